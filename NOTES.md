@@ -1,0 +1,21 @@
+# Notes
+
+## Open questions
+- **When is a second approach a second pass?** SPEC.md doesn't say. Counting visits to a circle
+  around the landmark would merge the two legs of a hairpin inside it, and would split a pass that
+  jitters along its edge. So two approaches are separate passes if, between them, the course gets
+  farther from the landmark than both by more than the landmark's *wobble*. It follows that a turn
+  or a lap at a steady distance from the landmark, as around a cone, is one pass.
+- **What happens after the last checkpoint?** Nothing was surveyed there, so that part keeps its
+  recorded length. A checkpoint at the last point fixes the total.
+
+## Rules that must always hold
+1. Distances are whole millimeters, and never run backward along the course.
+2. Every surveyed checkpoint is at exactly its official distance, in both directions of conversion.
+3. Adjoining stretches add up to the whole.
+4. When the course passes a landmark twice, both passes are reported, and one pass is reported once.
+5. Packing loses nothing: every recorded point comes back as it was given.
+6. Rounding doesn't pile up: a million tiny steps measure within a millimeter of their true length.
+7. A question about one place decodes only the blocks near it.
+
+## Other rules
