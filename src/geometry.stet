@@ -1,0 +1,45 @@
+// Points on a flat map, and the straight steps between them.
+
+// 100,000 km, which covers the Earth's map grids, zone prefixes included. Within it, an F64
+// measures the way between any two points to a tenth of a micrometer.
+pub const max_coordinate = 100_000_000_000
+
+// A million km, so that a length in nanometers fits in an Int.
+pub const max_distance = 1_000_000_000_000
+
+pub const nanometers_per_mm = 1_000_000
+
+// Whole millimeters from the map's origin.
+pub type Coordinate = Int where -max_coordinate <= it <= max_coordinate
+
+pub data Point { x: Coordinate, y: Coordinate }
+
+// Recorded lengths are kept far more finely than they're reported. A step of (71, 71) is 100.41 mm,
+// so rounding each one to a millimeter would take 172 m off a marathon.
+pub type Nanometers = Int where 0 <= it <= max_distance * nanometers_per_mm
+
+// A step from one point to the next, and how far along the recording each of its ends is.
+pub data Step { from: Point, to: Point, start: Nanometers, end: Nanometers }
+
+// Returns the length, in nanometers, of a step that's given in millimeters.
+pub inline fn step_length(dx: Int, dy: Int) -> Int {
+  nanometers = (F64(dx) * F64(dx) + F64(dy) * F64(dy)).sqrt() * F64(nanometers_per_mm)
+  (nanometers + 0.5).to_int() else panic("a step is longer than the map")
+}
+
+// Returns the spot on this step at a recorded distance, to the nearest millimeter on each axis.
+pub fn Step.position_at(self, recorded: Nanometers) -> Point {
+  require @start <= recorded <= @end
+
+  if recorded == @end { return @to }  // This covers a step that has no length.
+  fraction = F64(recorded - @start) / F64(@end - @start)
+  Point {
+    x: @from.x + share(@to.x - @from.x, fraction),
+    y: @from.y + share(@to.y - @from.y, fraction),
+  }
+}
+
+// Halves round up whatever their sign, so that a spot doesn't depend on the direction of travel.
+fn share(whole: Int, fraction: F64) -> Int {
+  (F64(whole) * fraction + 0.5).floor().to_int() else panic("a fraction isn't between 0 and 1")
+}
