@@ -1,0 +1,54 @@
+// A run of steps that can be decoded without any other: a column for x, and then one for y. Its
+// last point is also the next block's first.
+
+import ./column { Column }
+import ./geometry { Nanometers, Point, Step, step_length }
+
+pub const steps_per_block = 64
+
+// A block that's open for reading.
+pub type Block { x: Column, y: Column, step_count: Size, start: Nanometers }
+
+// Appends a block, and returns its length in nanometers, or none if that's too long for a course.
+pub fn pack(points: [Point], edit output: List<u8>) -> Nanometers? {
+  require 2 <= points.size <= steps_per_block + 1
+
+  column.pack(points.map(point => point.x), edit output)
+  column.pack(points.map(point => point.y), edit output)
+
+  var length: Nanometers = 0
+  for i in 1..points.size {
+    step = step_length(points[i].x - points[i - 1].x, points[i].y - points[i - 1].y)
+    length = try Nanometers.of(length + step)
+  }
+
+  length
+}
+
+// Opens the block at the start of `bytes`.
+pub inline fn Block.new(bytes: [u8], step_count: Size, start: Nanometers) -> Block {
+  x = Column(bytes)
+  Block { x, y: Column(bytes[x.byte_size(step_count)..]), step_count, start }
+}
+
+pub fn Block.step(self, index: Size) -> Step { @first_step_where((at, _) => at == index) }
+
+pub fn Block.step_reaching(self, recorded: Nanometers) -> Step {
+  @first_step_where((_, end) => end >= recorded)
+}
+
+// `is_wanted` is given each step's index, and the recorded distance of its end.
+inline fn Block.first_step_where(self, is_wanted: fn(Int, Int) -> Bool) -> Step {
+  var x = @x.first, y = @y.first, start: Int = @start
+  for index in 0..@step_count {
+    (dx, dy) = (@x.step(index), @y.step(index))
+    end = start + step_length(dx, dy)
+    if is_wanted(index, end) {
+      return Step { from: Point { x, y }, to: Point { x: x + dx, y: y + dy }, start, end }
+    }
+
+    (x, y, start) = (x + dx, y + dy, end)
+  }
+
+  panic("a step was looked for in the wrong block")
+}
