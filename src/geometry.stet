@@ -14,6 +14,9 @@ pub type Coordinate = Int where -max_coordinate <= it <= max_coordinate
 
 pub data Point { x: Coordinate, y: Coordinate }
 
+// Whole millimeters, along the course or across the map.
+pub type Distance = Int where 0 <= it <= max_distance
+
 // Recorded lengths are kept far more finely than they're reported. A step of (71, 71) is 100.41 mm,
 // so rounding each one to a millimeter would take 172 m off a marathon.
 pub type Nanometers = Int where 0 <= it <= max_distance * nanometers_per_mm
