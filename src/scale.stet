@@ -17,11 +17,12 @@ pub type Scale { pub readonly knots: List<Knot>, pub readonly recorded_length: N
   claim unstretched(@knots[@knots.size - 1], @recorded_length) <= max_distance
 
 // `contradicts` has the official distance of the checkpoint that's in the way, or 0 for the start.
-pub type BadCheckpoint = contradicts(Distance) | too_long
+pub type BadCheckpoint = no_such_point | contradicts(Distance) | too_long
 
 pub BadCheckpoint is Shown {
   fn text(self) -> Text {
     match self {
+      :no_such_point => "the checkpoint is at a point that the course doesn't have"
       :contradicts(0) => "the checkpoint contradicts the start, which is at 0 mm"
       :contradicts(other) => "the checkpoint contradicts the one at {other.with_commas()} mm"
       :too_long => "the checkpoint would stretch the course past {max_distance.with_commas()} mm"

@@ -119,6 +119,8 @@ pub fn Tree.blocks_in(self, area: Bounds) -> List<Size> {
 }
 
 simd fn Tree.collect(self, level: Size, index: Size, area: Bounds, edit blocks: List<Size>) {
+  claim terminates
+
   node = @levels[level][index]
   var touching = masks.bitmask_x32(slot => {
     (node.west[slot] <= area.east)
@@ -129,6 +131,8 @@ simd fn Tree.collect(self, level: Size, index: Size, area: Bounds, edit blocks: 
 
   while touching != 0 {
     child = index * fanout + touching.trailing_zeros()
+
+    // allow(deep-input): there is one call for each level, and a billion points need only five.
     if level == 0 { blocks.push(child) } else { @collect(level - 1, child, area, edit blocks) }
     touching &= touching - 1
   }

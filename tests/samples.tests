@@ -1,0 +1,57 @@
+// Courses for the tests.
+
+import course { Point }
+import random
+
+pub fn path(corners: [(Int, Int)]) -> List<Point> { corners.map(((x, y)) => Point { x, y }) }
+
+// Cuts each step of a path into `parts` shorter ones.
+pub fn subdivided(corners: [Point], parts: Int) -> List<Point> {
+  var points: List<Point> = [corners[0]]
+  for i in 1..corners.size {
+    (from, to) = (corners[i - 1], corners[i])
+    for part in 1..=parts {
+      points.push(Point {
+        x: from.x + (to.x - from.x) * part / parts,
+        y: from.y + (to.y - from.y) * part / parts,
+      })
+    }
+  }
+
+  points
+}
+
+pub table Stride | mm: Int {
+  tiny           | 2
+  close          | 100
+  sparse         | 30_000
+  vast           | 50_000_000
+}
+
+pub type StepCount = Int where 1 <= it <= 600
+
+// A shaky walk that now and then turns, stops or doubles back.
+pub data Walk { seed: u32, step_count: StepCount, stride: Stride }
+
+pub fn Walk.points(self) -> List<Point> {
+  stride = @stride.mm
+  var rng = random.new(@seed), heading = (stride, 0)
+  var at = Point { x: rng.between(-5_000_000_000, 5_000_000_000), y: 0 }
+  shake = rng.below(3) * stride / 20
+  var points: List<Point> = [at]
+  for _ in 0..@step_count {
+    if rng.chance(0.03) {
+      heading = (rng.between(-stride, stride), rng.between(-stride, stride))
+    }
+
+    if rng.chance(0.02) { heading = (-heading.0, -heading.1) }
+    if rng.chance(0.95) {
+      at.x += heading.0 + rng.between(-shake, shake)
+      at.y += heading.1 + rng.between(-shake, shake)
+    }
+
+    points.push(at)
+  }
+
+  points
+}
