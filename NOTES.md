@@ -19,3 +19,6 @@
 7. A question about one place decodes only the blocks near it.
 
 ## Other rules
+- A pass's gap is rounded to a whole millimeter before it's compared with the radius.
+- If several spots in one pass are equally near, the first is reported, as far as floats can tell.
+- The start and the finish can be passes, so a loop passes its start line twice.

@@ -4,14 +4,23 @@
 pub module
 
 import ./src/geometry
+import ./src/landmark { find_passes }
 import ./src/route { Route }
 import ./src/scale { Knot, Scale }
 
 pub type Coordinate = geometry.Coordinate
 pub type Distance = geometry.Distance
 pub type Point = geometry.Point
+pub type Landmark = landmark.Landmark
 pub type BadRecording = route.BadRecording
 pub type BadCheckpoint = scale.BadCheckpoint
+
+// Where the course comes nearest to a landmark, on one of the times that it goes by.
+pub data Pass {
+  distance: Distance,  // From the start.
+  position: Point,     // On the course.
+  gap: Distance,       // From there to the landmark.
+}
 
 // Every distance that a Course takes or returns is official: it's the recorded distance, stretched
 // to fit the checkpoints that have been added so far.
@@ -53,6 +62,13 @@ pub fn Course.position_at(self, distance: Int) -> Point? {
   claim (result is not none) == (0 <= distance <= @length())
 
   if 0 <= distance <= @length() { @route.position_at(@scale.recorded_at(distance)) } else { none }
+}
+
+// Returns every pass that comes within the landmark's radius, in order from the start.
+pub fn Course.passes(self, landmark: Landmark) -> List<Pass> {
+  find_passes(@route, landmark).map(pass => {
+    Pass { distance: @scale.official_at(pass.recorded), position: pass.position, gap: pass.gap }
+  })
 }
 
 // Fixes a recorded point at its official distance. Checkpoints may be added in any order, and one

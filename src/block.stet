@@ -31,6 +31,13 @@ pub inline fn Block.new(bytes: [u8], step_count: Size, start: Nanometers) -> Blo
   Block { x, y: Column(bytes[x.byte_size(step_count)..]), step_count, start }
 }
 
+pub fn Block.first_point(self) -> Point { Point { x: @x.first, y: @y.first } }
+
+// `visit` is given each step's index, and how far it moves in x and in y.
+pub inline fn Block.each_step(self, visit: fn(Size, F64, F64)) {
+  for index in 0..@step_count { visit(index, F64(@x.step(index)), F64(@y.step(index))) }
+}
+
 pub fn Block.step(self, index: Size) -> Step { @first_step_where((at, _) => at == index) }
 
 pub fn Block.step_reaching(self, recorded: Nanometers) -> Step {

@@ -30,6 +30,11 @@ pub inline fn step_length(dx: Int, dy: Int) -> Int {
   (nanometers + 0.5).to_int() else panic("a step is longer than the map")
 }
 
+// Returns the recorded distance of the spot that's some fraction of the way along this step.
+pub fn Step.distance_at(self, fraction: F64) -> Nanometers {
+  @start + share(@end - @start, fraction)
+}
+
 // Returns the spot on this step at a recorded distance, to the nearest millimeter on each axis.
 pub fn Step.position_at(self, recorded: Nanometers) -> Point {
   require @start <= recorded <= @end
@@ -42,7 +47,9 @@ pub fn Step.position_at(self, recorded: Nanometers) -> Point {
   }
 }
 
-// Halves round up whatever their sign, so that a spot doesn't depend on the direction of travel.
+// Halves round up whatever their sign, so that a step has the same middle in both directions.
 fn share(whole: Int, fraction: F64) -> Int {
-  (F64(whole) * fraction + 0.5).floor().to_int() else panic("a fraction isn't between 0 and 1")
+  exact = F64(whole) * fraction
+  below = exact.floor().to_int() else panic("a fraction isn't between 0 and 1")
+  below + Int(exact - exact.floor() >= 0.5)
 }

@@ -43,6 +43,8 @@ pub fn Route.new(points: [Point]) -> Route fails BadRecording {
   Route { bytes, offsets, tree: Tree(summaries), point_count: points.size, length }
 }
 
+pub fn Route.blocks_in(self, area: Bounds) -> List<Size> { @tree.blocks_in(area) }
+
 pub inline fn Route.block(self, index: Size) -> Block {
   step_count = min(steps_per_block, @point_count - 1 - index * steps_per_block)
   Block(@bytes[@offsets[index]..], step_count, @tree.start_of(index))

@@ -49,3 +49,43 @@ fn read_graph(xs: [F64], ys: [F64], x: F64) -> F64 {
   i = xs.find_where(other => other > x) else return ys[ys.size - 1]
   ys[i - 1] + (ys[i] - ys[i - 1]) * (x - xs[i - 1]) / (xs[i] - xs[i - 1])
 }
+
+pub data Sighting { distance: F64, gap: F64 }
+
+// Returns the gap to a landmark at each point, and at the nearest spot of each step.
+pub fn Model.sightings(self, landmark: Point) -> List<Sighting> {
+  target = spot_of(landmark)
+  var sightings: List<Sighting> = [Sighting { distance: 0.0, gap: @points[0].gap_to(target) }]
+  for i in 1..@points.size {
+    (from, to) = (@points[i - 1], @points[i])
+    length = from.gap_to(to)
+    if length == 0.0 { continue }
+
+    (east, north) = ((to.x - from.x) / length, (to.y - from.y) / length)
+    nearest = ((target.x - from.x) * east + (target.y - from.y) * north).clamp(0.0, length)
+    for along in [nearest, length] {
+      sightings.push(Sighting {
+        distance: read_graph(@recorded, @official, @walked[i - 1] + along),
+        gap: target.gap_to(Spot { x: from.x + east * along, y: from.y + north * along }),
+      })
+    }
+  }
+
+  sightings
+}
+
+// A sighting is a pass if, whichever way you go from it, the course backs away by more than the
+// wobble before it gets any nearer. Of two that are equally near, the first counts.
+pub fn passes(sightings: [Sighting], radius: Int, wobble: Int) -> List<Sighting> {
+  var found = List<Sighting>()
+  for i, here in sightings {
+    away = here.gap + F64(wobble) + 0.001
+    before = sightings[..i].last_where(other => other.gap <= here.gap or other.gap > away)
+    after = sightings[i + 1..].first_where(other => other.gap < here.gap or other.gap > away)
+    if before is some(earlier) and earlier.gap <= here.gap { continue }
+    if after is some(later) and later.gap < here.gap { continue }
+    if here.gap.round() <= F64(radius) { found.push(here) }
+  }
+
+  found
+}

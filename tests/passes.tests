@@ -1,0 +1,96 @@
+import course { Course, Landmark, Pass, Point }
+import random
+import ./model { Model, is_nearest, spot_of }
+import ./samples { Walk, path, subdivided }
+
+fn near(x: Int, y: Int, radius: Int) -> Landmark { Landmark { position: Point { x, y }, radius } }
+
+fn distances(race: Course, landmark: Landmark) -> List<Int> {
+  race.passes(landmark).map(pass => Int(pass.distance))
+}
+
+test "a pass is the nearest spot, even in the middle of a step" {
+  race = Course(path([(0, 0), (90_000, 0)]))
+  pass = Pass { distance: 1234, position: Point { x: 1234, y: 0 }, gap: 500 }
+  expect race.passes(near(1234, 500, 500)) == [pass]
+  expect race.passes(near(1234, 500, 499)) == []
+}
+
+test "a course that retraces its steps passes twice, whatever the radius" {
+  race = Course(subdivided(path([(0, 0), (50_000, 0), (0, 0)]), each(1, 500)))
+  expect distances(race, near(49_000, 0, each(0, 300, 5000, 1_000_000))) == [49_000, 51_000]
+  expect distances(race, near(51_000, 0, 5000)) == [50_000]
+}
+
+test "the legs of a hairpin are separate, though the turn is inside the radius" {
+  race = Course(subdivided(path([(0, 0), (50_000, 0), (50_000, 4000), (0, 4000)]), 500))
+  passes = race.passes(near(45_000, -1000, 20_000))
+  expect passes.map(pass => (pass.distance, pass.gap)) == [(45_000, 1000), (59_000, 5000)]
+}
+
+test "every lap is a pass, and so are the start and the finish" {
+  lap = path([(10_000, 0), (10_000, 10_000), (0, 10_000), (0, 0)])
+  race = Course(subdivided(path([(0, 0)]) + lap + lap + lap, each(1, 64, 128, 1000)))
+  expect distances(race, near(0, 0, 2000)) == [0, 40_000, 80_000, 120_000]
+}
+
+test "a shaky recording that stops beside a landmark passes it once" {
+  var rng = random.new(7), points = List<Point>()
+  for point in subdivided(path([(0, 0), (9000, 0), (9000, 0), (18_000, 0)]), 900) {
+    points.push(Point { x: point.x + rng.between(-50, 50), y: rng.between(-50, 50) })
+  }
+
+  // At the smaller radius, the recording keeps crossing the edge.
+  expect Course(points).passes(near(9000, 3000, each(3000, 8000))).size == 1
+}
+
+test "backing away by more than the wobble starts another pass" {
+  race = Course(path([(0, 0), (5000, 0), (0, 0)]))
+  expect distances(race, near(4750, 0, 1000)) == [4750]
+  expect distances(race, near(4749, 0, 1000)) == [4749, 5251]
+  expect distances(race, near(4990, 0, 9)) == [4990, 5010]
+  expect distances(race, Landmark { ..near(4999, 0, 1000), wobble: 0 }) == [4999, 5001]
+}
+
+test "a wobble can span blocks that are outside the radius" {
+  race = Course(subdivided(path([(0, 0), (2000, 0), (0, 0)]), 2000))
+  expect distances(race, Landmark { ..near(500, 0, 10), wobble: 1500 }) == [500]
+  expect distances(race, Landmark { ..near(500, 0, 10), wobble: 1499 }) == [500, 3500]
+}
+
+test "float error doesn't split a pass, even from across the map" {
+  edge = 100_000_000_000
+  race = Course(subdivided(path([(-edge, 1000 - edge), (1000 - edge, -edge)]), 1000))
+  landmark = Landmark { ..near(edge, edge, 10 * edge), wobble: each(0, 10 * edge) }
+  expect race.passes(landmark).map(pass => pass.gap) == [282_842_711_768]
+}
+
+test "passes agree with the plain version" (walk: Walk, seed: u32) {
+  var rng = random.new(seed)
+  points = walk.points()
+  (race, plain) = (Course(points), Model(points, []))
+  for _ in 0..5 {
+    beside = points[rng.below(points.size)]
+    spread = [0, 1, 5, 40][rng.below(4)] * walk.stride.mm
+    position = Point {
+      x: beside.x + rng.between(-spread, spread),
+      y: beside.y + rng.between(-spread, spread),
+    }
+
+    radius = rng.between(0, 3 * spread)
+    wobble = rng.between(0, [0, 1, 30][rng.below(3)] * walk.stride.mm)
+
+    sightings = plain.sightings(position)
+    expected = model.passes(sightings, radius, wobble)
+    passes = race.passes(Landmark { position, radius, wobble })
+    expect passes.size == expected.size and passes.map(pass => pass.distance).is_sorted()
+    for i, pass in passes {
+      expect is_nearest(pass.gap, expected[i].gap)
+      expect (spot_of(pass.position).gap_to(spot_of(position)) - expected[i].gap).abs() < 0.71
+
+      // Float error decides between spots that are equally near, so any of them will do.
+      tied = sightings.filter(other => (other.gap - expected[i].gap).abs() < 0.00001)
+      expect tied.any(other => is_nearest(pass.distance, other.distance))
+    }
+  }
+}
