@@ -81,6 +81,22 @@ pub fn Course.add_checkpoint(edit self, index: Int, official: Distance) fails Ba
   @scale.add(Knot { recorded: @route.distance_of(index), official })
 }
 
+// Like add_checkpoint, for a survey mark that needn't be at a recorded point. `pass_index` picks
+// one of the landmark's passes, counting from 0.
+pub fn Course.add_checkpoint_at_pass(
+  edit self,
+  landmark: Landmark,
+  pass_index: Int,
+  official: Distance,
+) fails BadCheckpoint {
+  claim if fails { identical(self, old self) }
+  claim @keeps_checkpoints_of(old self)
+
+  passes = find_passes(@route, landmark)
+  pass = passes.get(pass_index) else fail :no_such_pass
+  @scale.add(Knot { recorded: pass.recorded, official })
+}
+
 fn Course.has_point(self, index: Int) -> Bool { 0 <= index < @route.point_count }
 
 // Whether every checkpoint of an earlier course is still at the same place and official distance.

@@ -65,6 +65,41 @@ test "float error doesn't split a pass, even from across the map" {
   expect race.passes(landmark).map(pass => pass.gap) == [282_842_711_768]
 }
 
+test "each pass of a survey mark can be a checkpoint" {
+  var race = Course(path([(0, 0), (5000, 0), (0, 0)]))
+  nail = near(1000, 200, 1000)
+  race.add_checkpoint_at_pass(nail, 1, 18_000)
+  race.add_checkpoint_at_pass(nail, 0, 2000)
+  expect distances(race, nail) == [2000, 18_000]
+  expect race.distance_of(1) == 10_000 and race.length() == 19_000
+  expect race.add_checkpoint_at_pass(nail, 0, 2001) fails :contradicts(2000)
+  expect race.add_checkpoint_at_pass(nail, each(-1, 2), 18_500) fails :no_such_pass
+}
+
+test "a checkpoint at a pass is exact, however much it stretches" (walk: Walk, seed: u32) {
+  var rng = random.new(seed)
+  points = walk.points()
+  var race = Course(points)
+  beside = points[rng.below(points.size)]
+  nail = near(beside.x + rng.below(walk.stride.mm), beside.y + 1, 20 * walk.stride.mm)
+
+  // A pass at the start has to stay at 0.
+  var expected = copy race.passes(nail), official = 0
+  for index, edit pass in expected {
+    if pass.distance == 0 { continue }
+    official += [1, 1000, 1_000_000_000][rng.below(3)]
+    race.add_checkpoint_at_pass(nail, index, official)
+    pass.distance = official
+  }
+
+  passes = race.passes(nail)
+  expect passes.size == expected.size
+  for index, pass in expected {
+    if pass.distance == 0 { continue }
+    expect passes[index] == pass and race.position_at(pass.distance) == pass.position
+  }
+}
+
 test "passes agree with the plain version" (walk: Walk, seed: u32) {
   var rng = random.new(seed)
   points = walk.points()
