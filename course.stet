@@ -35,6 +35,9 @@ pub fn Course.new(points: [Point]) -> Course fails BadRecording {
 
 pub fn Course.point_count(self) -> Size { @route.point_count }
 
+// Returns the memory that the packed points and their tree take.
+pub fn Course.byte_size(self) -> Size { @route.byte_size() }
+
 // Returns the distance from the start to the finish.
 pub fn Course.length(self) -> Distance { @scale.finish().official }
 

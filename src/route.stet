@@ -43,6 +43,8 @@ pub fn Route.new(points: [Point]) -> Route fails BadRecording {
   Route { bytes, offsets, tree: Tree(summaries), point_count: points.size, length }
 }
 
+pub fn Route.byte_size(self) -> Size { @bytes.size + 8 * @offsets.size + @tree.byte_size() }
+
 pub fn Route.blocks_in(self, area: Bounds) -> List<Size> { @tree.blocks_in(area) }
 
 pub inline fn Route.block(self, index: Size) -> Block {

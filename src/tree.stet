@@ -33,6 +33,8 @@ type Node {
   north: [i32; fanout] = [nowhere.north; fanout],
 }
 
+const node_byte_size = fanout * (8 + 4 * 4)
+
 // The first level's slots are the blocks, and the last level has only the root.
 pub type Tree { levels: List<List<Node>> }
 
@@ -94,6 +96,8 @@ pub fn Tree.new(take blocks: List<Summary>) -> Tree {
     children = children.chunks(fanout).map(summarize)
   }
 }
+
+pub fn Tree.byte_size(self) -> Size { @levels.sum(level => level.size) * node_byte_size }
 
 pub fn Tree.start_of(self, block: Size) -> Nanometers {
   @levels[0][block / fanout].start[block % fanout]
