@@ -33,6 +33,13 @@ pub inline fn Block.new(bytes: [u8], step_count: Size, start: Nanometers) -> Blo
 
 pub fn Block.first_point(self) -> Point { Point { x: @x.first, y: @y.first } }
 
+// Whether the headers alone show that the block only gets nearer to the target, or only farther.
+pub fn Block.is_monotonic_from(self, target: Point) -> Bool {
+  (x_low, x_high) = @x.retreat_bounds(target.x, @step_count)
+  (y_low, y_high) = @y.retreat_bounds(target.y, @step_count)
+  x_low + y_low > 0 or x_high + y_high < 0
+}
+
 // `visit` is given each step's index, and how far it moves in x and in y.
 pub inline fn Block.each_step(self, visit: fn(Size, F64, F64)) {
   for index in 0..@step_count { visit(index, F64(@x.step(index)), F64(@y.step(index))) }

@@ -73,6 +73,16 @@ pub inline fn Column.step(self, index: Size) -> Int {
   @least + Int((@codes.load_le64(bit / 8) >> (bit % 8)) & ((u64(1) << @width) - 1))
 }
 
+// Returns a lower and an upper bound on a step times its offset from `target`, anywhere along the
+// column. That product is negative while the target is getting nearer. It reads only the header.
+pub fn Column.retreat_bounds(self, target: Coordinate, step_count: Size) -> (i128, i128) {
+  greatest = @least + (1 << @width) - 1
+  lowest = i128(@first - target + step_count * min(@least, 0))
+  highest = i128(@first - target + step_count * max(greatest, 0))
+  (a, b, c, d) = (lowest * @least, lowest * greatest, highest * @least, highest * greatest)
+  (min(min(a, b), min(c, d)), max(max(a, b), max(c, d)))
+}
+
 fn put_number(number: Int, edit output: List<u8>) {
   output.extend(u64.wrap(number).le_bytes()[..number_size])
 }

@@ -36,3 +36,16 @@ test "every width, at every alignment" {
     for size in 2..=coordinates.size { expect_round_trip(coordinates[..size]) }
   }
 }
+
+test "the header bounds every step's retreat" (first: i8, steps: List<i8>, target: i16) {
+  var coordinates: List<Coordinate> = [0, Int(first)]
+  for step in steps { coordinates.push(coordinates[coordinates.size - 1] + step) }
+
+  bytes = packed(coordinates) + List.filled(padding, u8(0))
+  (low, high) = Column(bytes).retreat_bounds(target, coordinates.size - 1)
+  for i in 1..coordinates.size {
+    for at in coordinates[i - 1..i + 1] {
+      expect low <= (at - target) * (coordinates[i] - coordinates[i - 1]) <= high
+    }
+  }
+}

@@ -79,6 +79,11 @@ fn DipFinder.add_block(edit self, route: Route, index: Size, landmark: Point) {
   // These are measured from the landmark, and are whole numbers that an F64 holds exactly.
   var x = F64(first.x - landmark.x), y = F64(first.y - landmark.y)
   @add(Sample { step: first_step, fraction: 0.0, gap: (x * x + y * y).sqrt() })
+
+  // Such a block has no dip or peak inside it. Its far end is the next block's first point, which
+  // is either sampled there or out of reach.
+  if index + 1 < route.block_count() and steps.is_monotonic_from(landmark) { return }
+
   steps.each_step((offset, dx, dy) => {
     step = first_step + offset
     (ahead, squared_length) = (-(x * dx + y * dy), dx * dx + dy * dy)

@@ -45,6 +45,8 @@ pub fn Route.new(points: [Point]) -> Route fails BadRecording {
 
 pub fn Route.byte_size(self) -> Size { @bytes.size + 8 * @offsets.size + @tree.byte_size() }
 
+pub fn Route.block_count(self) -> Size { @offsets.size }
+
 pub fn Route.blocks_in(self, area: Bounds) -> List<Size> { @tree.blocks_in(area) }
 
 pub inline fn Route.block(self, index: Size) -> Block {

@@ -90,6 +90,8 @@ pub fn Tree.new(take blocks: List<Summary>) -> Tree {
   require blocks.size > 0 and blocks[0].start == 0
 
   var levels = List<List<Node>>(), children = blocks
+
+  // allow(may-not-terminate): each level is a 32nd of the size of the one below.
   loop {
     levels.push(children.chunks(fanout).map(group => Node(group)))
     if children.size <= fanout { return Tree { levels } }

@@ -16,8 +16,14 @@ test "a pass is the nearest spot, even in the middle of a step" {
   expect race.passes(near(1234, 500, 499)) == []
 }
 
+test "a course that heads straight for a landmark is nearest at its finish" {
+  race = Course(subdivided(path([(0, 0), (90_000, 0)]), each(1, 64, 900)))
+  expect distances(race, near(91_000, 0, 50_000)) == [90_000]
+  expect distances(race, near(-1000, 0, 50_000)) == [0]
+}
+
 test "a course that retraces its steps passes twice, whatever the radius" {
-  race = Course(subdivided(path([(0, 0), (50_000, 0), (0, 0)]), each(1, 500)))
+  race = Course(subdivided(path([(0, 0), (50_000, 0), (0, 0)]), each(1, 128, 500)))
   expect distances(race, near(49_000, 0, each(0, 300, 5000, 1_000_000))) == [49_000, 51_000]
   expect distances(race, near(51_000, 0, 5000)) == [50_000]
 }

@@ -30,22 +30,24 @@ pub table Stride | mm: Int {
 
 pub type StepCount = Int where 1 <= it <= 600
 
-// A shaky walk that now and then turns, stops or doubles back.
-pub data Walk { seed: u32, step_count: StepCount, stride: Stride }
+// A shaky walk that now and then turns, stops or doubles back. A calm one has whole blocks that
+// don't.
+pub data Walk { seed: u32, step_count: StepCount, stride: Stride, is_calm: Bool }
 
 pub fn Walk.points(self) -> List<Point> {
   stride = @stride.mm
   var rng = random.new(@seed), heading = (stride, 0)
   var at = Point { x: rng.between(-5_000_000_000, 5_000_000_000), y: 0 }
   shake = rng.below(3) * stride / 20
+  unrest = if @is_calm { 0.001 } else { 0.01 }
   var points: List<Point> = [at]
   for _ in 0..@step_count {
-    if rng.chance(0.03) {
+    if rng.chance(3.0 * unrest) {
       heading = (rng.between(-stride, stride), rng.between(-stride, stride))
     }
 
-    if rng.chance(0.02) { heading = (-heading.0, -heading.1) }
-    if rng.chance(0.95) {
+    if rng.chance(2.0 * unrest) { heading = (-heading.0, -heading.1) }
+    if not rng.chance(5.0 * unrest) {
       at.x += heading.0 + rng.between(-shake, shake)
       at.y += heading.1 + rng.between(-shake, shake)
     }
