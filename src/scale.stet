@@ -61,11 +61,8 @@ pub fn Scale.add(edit self, knot: Knot) fails BadCheckpoint {
   @knots.insert(at, knot)
 }
 
-pub fn Scale.finish(self) -> Knot {
-  Knot {
-    recorded: @recorded_length,
-    official: unstretched(@knots[@knots.size - 1], @recorded_length),
-  }
+pub fn Scale.official_length(self) -> Distance {
+  unstretched(@knots[@knots.size - 1], @recorded_length)
 }
 
 pub fn Scale.official_at(self, recorded: Nanometers) -> Distance {
@@ -75,13 +72,15 @@ pub fn Scale.official_at(self, recorded: Nanometers) -> Distance {
     if knot.recorded == recorded { result == knot.official }
   }
 
-  (from, to) = @span(@knots.partition_point(knot => knot.recorded <= recorded) - 1)
-  from.official
-    + rescale(recorded - from.recorded, to.recorded - from.recorded, to.official - from.official)
+  next = @knots.partition_point(knot => knot.recorded <= recorded)
+  from = @knots[next - 1]
+  to = @knots.get(next) else return unstretched(from, recorded)
+  past = recorded - from.recorded
+  from.official + rescale(past, to.recorded - from.recorded, to.official - from.official)
 }
 
 pub fn Scale.recorded_at(self, official: Distance) -> Nanometers {
-  require official <= @finish().official
+  require official <= @official_length()
 
   claim every knot in @knots {
     if knot.official == official { result == knot.recorded }
@@ -89,16 +88,16 @@ pub fn Scale.recorded_at(self, official: Distance) -> Nanometers {
 
   claim result <= @recorded_length
 
-  (from, to) = @span(@knots.partition_point(knot => knot.official <= official) - 1)
-  from.recorded
-    + rescale(official - from.official, to.official - from.official, to.recorded - from.recorded)
-}
-
-// Returns a knot and the next one, which for the last is the finish.
-fn Scale.span(self, index: Size) -> (Knot, Knot) {
-  require index < @knots.size
-
-  (@knots[index], if index + 1 < @knots.size { @knots[index + 1] } else { @finish() })
+  next = @knots.partition_point(knot => knot.official <= official)
+  from = @knots[next - 1]
+  past = official - from.official
+  if @knots.get(next) is some(to) {
+    from.recorded + rescale(past, to.official - from.official, to.recorded - from.recorded)
+  } else if past > 0 and official == @official_length() {
+    @recorded_length  // The length was rounded, but its marker still belongs on the finish line.
+  } else {
+    from.recorded + past * nanometers_per_mm
+  }
 }
 
 // Nothing was surveyed after the last knot, so distances there go on as they were recorded.
@@ -108,11 +107,10 @@ fn unstretched(last: Knot, recorded: Nanometers) -> Int {
 
 // Returns the same share of `new_whole` as `part` is of `whole`, to the nearest whole number.
 fn rescale(part: Int, whole: Int, new_whole: Int) -> Int {
-  require 0 <= part <= whole, 0 <= new_whole
+  require 0 <= part < whole, 0 <= new_whole
 
   claim 0 <= result <= new_whole
 
-  if part == 0 { return 0 }  // This covers a `whole` of 0.
   Int((i128(part) * new_whole + whole / 2) / whole)
 }
 
@@ -123,7 +121,7 @@ pub proof fn official_never_runs_backward(scale: Scale, earlier: Nanometers, lat
 }
 
 pub proof fn recorded_never_runs_backward(scale: Scale, earlier: Distance, later: Distance) {
-  require earlier <= later <= scale.finish().official
+  require earlier <= later <= scale.official_length()
 
   claim scale.recorded_at(earlier) <= scale.recorded_at(later)
 }

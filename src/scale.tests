@@ -29,7 +29,17 @@ test "each span is stretched evenly" {
 
 test "distances are rounded to the nearest millimeter" {
   expect sample().official_at(101 * mm) == 200 and sample().official_at(102 * mm) == 201
-  expect Scale(1_499_999).finish().official == 1 and Scale(1_500_000).finish().official == 2
+  expect Scale(1_499_999).official_length() == 1 and Scale(1_500_000).official_length() == 2
+}
+
+// A generated course of this length once had all its distances stretched to meet its rounded
+// finish.
+test "rounding the length moves nothing but the finish" {
+  scale = Scale(444_811_160_500_001)
+  expect scale.official_at(98_012_704_410_831) == 98_012_704
+  expect scale.recorded_at(444_811_160) == 444_811_160 * mm
+  expect scale.recorded_at(444_811_161) == scale.recorded_length
+  expect Scale(1_400_000).recorded_at(1) == 1_400_000
 }
 
 test "a refusal names the knot that's in the way" {

@@ -26,7 +26,7 @@ pub fn Model.new(points: [Point], checkpoints: [(Int, Int)]) -> Model {
   for i in 1..spots.size { walked.push(walked[i - 1] + spots[i - 1].gap_to(spots[i])) }
 
   (last, last_official) = checkpoints.last() else (0, 0)
-  rest = (walked[spots.size - 1] - walked[last]).round()
+  rest = walked[spots.size - 1] - walked[last]
   recorded = [0.0] + checkpoints.map(((index, _)) => walked[index]) + [walked[spots.size - 1]]
   official = [0.0] + checkpoints.map(((_, mm)) => F64(mm)) + [F64(last_official) + rest]
   Model { points: spots, walked, recorded, official }
@@ -37,6 +37,7 @@ pub fn Model.distance_of(self, index: Int) -> F64 {
 }
 
 pub fn Model.position_at(self, distance: Int) -> Spot {
+  if F64(distance) >= @official[@official.size - 1].round() { return @points[@points.size - 1] }
   along = read_graph(@official, @recorded, F64(distance))
   Spot {
     x: read_graph(@walked, @points.map(spot => spot.x), along),
