@@ -1,0 +1,89 @@
+// Runs every call on courses of a million points, including the shapes that defeat the tree.
+
+import course { Course, Landmark, Point }
+import math { tau }
+import /demo/recording
+
+const step_count = 1_000_000
+
+fn main() {
+  marathon()
+  tiny_steps()
+  laps_of_a_track()
+  shuttle()
+  long_stop()
+}
+
+fn ensure(holds: Bool, rule: Str) {
+  if not holds { panic("expected that {rule}") }
+}
+
+fn near(x: Int, y: Int, radius: Int) -> Landmark { Landmark { position: Point { x, y }, radius } }
+
+fn marathon() {
+  points = recording.marathon()
+  var race = Course(points)
+  ensure(8 * race.byte_size() < 14 * points.size, "a point takes under 14 bits")
+  for n in reverse 1..41 { race.add_checkpoint(n * 10_000, n * 1_054_000) }
+
+  var total = 0
+  for index, point in points {
+    ensure(race.point(index) == point, "point {index} comes back")
+
+    // A step that ran backward would leave this total ahead of the distance.
+    if index > 0 {
+      total += race.length_between(index - 1, index) else panic("no point {index}")
+    }
+
+    ensure(race.distance_of(index) == total, "the steps add up at point {index}")
+    if index % 10_000 == 0 {
+      ensure(total == index / 10_000 * 1_054_000, "checkpoint {index} has its distance")
+      ensure(race.position_at(total) == point, "checkpoint {index} has its position")
+    }
+  }
+
+  // The two sides of the road are 4 m apart, and the turn begins at the 20th checkpoint.
+  for marker in 0..20 * 1_054_000 by 997 {
+    spot = race.position_at(marker) else panic("no marker at {marker}")
+    passes = race.passes(near(spot.x, spot.y, 15_000))
+    ensure(passes.size == 2, "marker {marker} is passed twice")
+    ensure((passes[0].distance - marker).abs() <= 1, "marker {marker} is passed at its distance")
+  }
+}
+
+fn tiny_steps() {
+  var race = Course(List.filled_by(step_count + 1, i => Point { x: i, y: i }))
+  ensure(race.length() == 1_414_214, "a million diagonals measure a million times the root of 2")
+
+  for index in 1..=step_count { race.add_checkpoint(index, 2 * index) }
+  for index in 0..=step_count {
+    ensure(race.distance_of(index) == 2 * index, "every point can be a checkpoint")
+  }
+}
+
+fn laps_of_a_track() {
+  steps_per_lap = 4000
+  race = Course(List.filled_by(step_count + 1, i => {
+    angle = tau * F64(i) / F64(steps_per_lap)
+    Point { x: whole(63_662.0 * angle.cos()), y: whole(63_662.0 * angle.sin()) }
+  }))
+
+  passes = race.passes(near(0, 66_000, 10_000))
+  ensure(passes.size == step_count / steps_per_lap, "every lap is a pass")
+}
+
+fn whole(mm: F64) -> Int { mm.round().to_int() else panic("the track is off the map") }
+
+fn shuttle() {
+  race = Course(List.filled_by(step_count + 1, i => Point { x: i % 2 * 1000, y: 0 }))
+  passes = race.passes(near(500, 0, 1000))
+  ensure(passes.size == step_count, "every step of a shuttle is a pass")
+  for index, pass in passes {
+    ensure(pass.distance == index * 1000 + 500, "a pass is mid-step")
+  }
+}
+
+fn long_stop() {
+  race = Course(List.filled(step_count + 1, Point { x: 7, y: 7 }))
+  ensure(race.length() == 0 and race.passes(near(0, 0, 100)).size == 1, "a stop is one pass")
+}
