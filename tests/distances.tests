@@ -1,4 +1,4 @@
-import course { Course, Point }
+import course { BadCheckpoint, BadRecording, Course, Point }
 import random
 import ./model { Model, is_nearest }
 import ./samples { Walk, path, subdivided }
@@ -34,6 +34,13 @@ test "a checkpoint stretches what's before it, and shifts what's after" {
   race.add_checkpoint(3, 12_100)
   expect race.distance_of(2) == 11_000 and race.length() == 12_100
   expect race.add_checkpoint(2, 12_100) fails :contradicts(12_100)
+}
+
+test "a refusal says why" {
+  expect "{BadRecording.too_few_points}" == "a course needs at least two points"
+  expect "{BadCheckpoint.contradicts(12_100)}" == "the checkpoint contradicts the one at 12,100 mm"
+  expect "{BadCheckpoint.contradicts(0)}"
+    == "the checkpoint contradicts the start, which is at 0 mm"
 }
 
 test "a course that never moves" {
