@@ -22,5 +22,7 @@
 - A pass's gap is rounded to a whole millimeter before it's compared with the radius.
 - If several spots in one pass are equally near, the first is reported, as far as floats can tell.
 - The start and the finish can be passes, so a loop passes its start line twice.
-- The start is always at 0 mm. Repeating a checkpoint exactly does nothing.
+- The length is rounded to a millimeter, and its marker is still exactly at the last point.
+- The first point is always at 0 mm, so a run-up has to be left out of the recording.
+- Repeating a checkpoint exactly does nothing.
 - Repeats of a point, as in a stop, are one place, and so have one distance.
