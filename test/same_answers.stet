@@ -1,0 +1,27 @@
+// Compares the package with the plain version on whole marathons, and on many odd courses. Unlike
+// the tests, this runs the real vector instructions. An argument multiplies the number of courses.
+
+import course { Point }
+import random
+import /bench/streets
+import /demo/recording
+import /tests/comparison { any_course, first_difference }
+
+fn main() {
+  rounds = Env.args().first()?.to_int() else 1
+  var rng = random.new(1)
+  compare("the demo", recording.marathon(), 50, edit rng)
+  for n in 0..2 * rounds {
+    compare("streets {n}", streets.recording(400_000, 100.0, edit rng), 50, edit rng)
+  }
+
+  for n in 0..400 * rounds {
+    compare("course {n}", any_course(rng.between(1, 4000), edit rng), 100, edit rng)
+  }
+}
+
+fn compare(name: Str, points: [Point], count: Size, edit rng: random.Rng) {
+  if first_difference(points, count, edit rng) is some(answer) {
+    panic("on {name}, {answer} isn't the plain version's")
+  }
+}

@@ -1,0 +1,121 @@
+// The package's answers, worked out in the plainest way that gives the very same numbers. It keeps
+// every point, looks at every step, and shares no code with the package. model.tests says that
+// these answers are right, and this says that tuning hasn't changed them.
+
+import course { Landmark, Pass, Point }
+
+data Knot { recorded: Int, official: Int }
+
+// `walked` and a knot's `recorded` are in nanometers.
+pub type Plain { points: List<Point>, walked: List<Int>, knots: List<Knot> }
+
+data Sample { step: Int, fraction: F64, gap: F64 }
+
+pub fn Plain.new(points: [Point]) -> Plain {
+  var walked: List<Int> = [0]
+  for i in 1..points.size {
+    (dx, dy) = (F64(points[i].x - points[i - 1].x), F64(points[i].y - points[i - 1].y))
+    walked.push(walked[i - 1] + whole(((dx * dx + dy * dy).sqrt() * 1e6 + 0.5).floor()))
+  }
+
+  Plain { points: copy points, walked, knots: [Knot { recorded: 0, official: 0 }] }
+}
+
+// Only give this a checkpoint that the package has accepted.
+pub fn Plain.add_checkpoint(edit self, index: Int, official: Int) {
+  @knots.push_unique(Knot { recorded: @walked[index], official })
+  @knots.sort_by(knot => knot.recorded)
+}
+
+pub fn Plain.length(self) -> Int { @distance_of(@points.size - 1) }
+
+pub fn Plain.distance_of(self, index: Int) -> Int { @official_at(@walked[index]) }
+
+pub fn Plain.position_at(self, official: Int) -> Point {
+  recorded = @recorded_at(official)
+  @spot(max(@walked.partition_point(walked => walked < recorded) - 1, 0), recorded)
+}
+
+pub fn Plain.passes(self, landmark: Landmark) -> List<Pass> {
+  wobble = F64(landmark.wobble else min(250, landmark.radius)) + 0.001
+  far_away = Sample { step: 0, fraction: 0.0, gap: F64.infinity() }
+  var passes = List<Pass>(), extreme = far_away, is_in_dip = false
+  for sample in @samples(landmark.position) + [far_away] {
+    if if is_in_dip { sample.gap < extreme.gap } else { sample.gap > extreme.gap } {
+      extreme = sample
+    } else if is_in_dip and sample.gap > extreme.gap + wobble {
+      if extreme.gap.round() <= F64(landmark.radius) { passes.push(@pass_at(extreme)) }
+      (is_in_dip, extreme) = (false, sample)
+    } else if not is_in_dip and sample.gap < extreme.gap - wobble {
+      (is_in_dip, extreme) = (true, sample)
+    }
+  }
+
+  passes
+}
+
+// Returns the gap at each point, and at each spot between two that's abreast of the target.
+fn Plain.samples(self, target: Point) -> List<Sample> {
+  var x = F64(@points[0].x - target.x), y = F64(@points[0].y - target.y)
+  var samples: List<Sample> = [Sample { step: 0, fraction: 0.0, gap: (x * x + y * y).sqrt() }]
+  for step in 0..@points.size - 1 {
+    (from, to) = (@points[step], @points[step + 1])
+    (dx, dy) = (F64(to.x - from.x), F64(to.y - from.y))
+    (ahead, aside, squared) = (-(x * dx + y * dy), x * dy - y * dx, dx * dx + dy * dy)
+    if 0.0 < ahead < squared {
+      gap = (aside * aside / squared).sqrt()
+      samples.push(Sample { step, fraction: ahead / squared, gap })
+    }
+
+    (x, y) = (x + dx, y + dy)
+    samples.push(Sample { step, fraction: 1.0, gap: (x * x + y * y).sqrt() })
+  }
+
+  samples
+}
+
+fn Plain.pass_at(self, sample: Sample) -> Pass {
+  (start, end) = (@walked[sample.step], @walked[sample.step + 1])
+  recorded = start + nearest(F64(end - start) * sample.fraction)
+  position = @spot(sample.step, recorded)
+  Pass { distance: @official_at(recorded), position, gap: nearest(sample.gap) }
+}
+
+fn Plain.spot(self, step: Int, recorded: Int) -> Point {
+  (from, to) = (@points[step], @points[step + 1])
+  if recorded == @walked[step + 1] { return to }
+  fraction = F64(recorded - @walked[step]) / F64(@walked[step + 1] - @walked[step])
+  Point {
+    x: from.x + nearest(F64(to.x - from.x) * fraction),
+    y: from.y + nearest(F64(to.y - from.y) * fraction),
+  }
+}
+
+fn Plain.official_at(self, recorded: Int) -> Int {
+  from = @knots.last_where(knot => knot.recorded <= recorded) else panic("before the start")
+  past = recorded - from.recorded
+  match @knots.first_where(knot => knot.recorded > recorded) {
+    some(to) =>
+      from.official + scaled(past, to.official - from.official, to.recorded - from.recorded)
+    none => from.official + scaled(past, 1, 1_000_000)
+  }
+}
+
+fn Plain.recorded_at(self, official: Int) -> Int {
+  from = @knots.last_where(knot => knot.official <= official) else panic("before the start")
+  past = official - from.official
+  match @knots.first_where(knot => knot.official > official) {
+    some(to) =>
+      from.recorded + scaled(past, to.recorded - from.recorded, to.official - from.official)
+    none if past > 0 and official == @length() => @walked[@points.size - 1]
+    none => from.recorded + past * 1_000_000
+  }
+}
+
+fn scaled(number: Int, times: Int, over: Int) -> Int {
+  Int((i128(number) * times + over / 2) / over)
+}
+
+fn nearest(exact: F64) -> Int { whole(exact.floor()) + Int(exact - exact.floor() >= 0.5) }
+
+fn whole(number: F64) -> Int { number.to_int() else panic("{number} is too large") }

@@ -1,0 +1,21 @@
+import random
+import /bench/streets
+import ./comparison { any_course, first_difference }
+import ./samples { Walk }
+
+type LongStepCount = Int where 1 <= it <= 2100
+
+test "a walk has exactly the plain version's answers" (walk: Walk, seed: u32) {
+  var rng = random.new(seed)
+  expect first_difference(walk.points(), 5, edit rng) is none
+}
+
+test "so does a course of any shape" (step_count: LongStepCount, seed: u32) {
+  var rng = random.new(seed)
+  expect first_difference(any_course(step_count, edit rng), 5, edit rng) is none
+}
+
+test "so does a recording of streets" {
+  var rng = random.new(each(1, 2))
+  expect first_difference(streets.recording(10_000, 100.0, edit rng), 20, edit rng) is none
+}
