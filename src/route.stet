@@ -1,9 +1,11 @@
-// The course as it was recorded: packed blocks under a tree. It knows nothing of checkpoints.
+// The course as it was recorded: packed sections under a tree. It knows nothing of checkpoints.
 
-import ./block { Block, steps_per_block }
-import ./column
+import cpu/simd512
 import ./geometry { Nanometers, Point, Step, max_distance }
+import ./narrow { Narrow, steps_per_section }
+import ./tape { Tape }
 import ./tree { Bounds, Summary, Tree }
+import ./wide { Wide }
 
 pub type BadRecording = too_few_points | too_long
 
@@ -16,9 +18,15 @@ pub BadRecording is Shown {
   }
 }
 
+// A section's last point is also the next one's first. Its distances are from its own start.
+pub type Section = narrow(Narrow) | wide(Wide)
+
+const section_byte_size = 328
+
+// Point n is in section n / 512, so the last section may have no steps.
 pub type Route {
-  bytes: List<u8>,
-  offsets: List<Size>,  // Where each block is in `bytes`.
+  pub readonly sections: List<Section>,
+  pub readonly tape: Tape,
   tree: Tree,
   pub readonly point_count: Size,
   pub readonly length: Nanometers,
@@ -27,52 +35,91 @@ pub type Route {
 pub fn Route.new(points: [Point]) -> Route fails BadRecording {
   if points.size < 2 { fail :too_few_points }
 
-  var bytes = List<u8>(), offsets = List<Size>(), summaries = List<Summary>()
+  var sections = List<Section>(), tape = Tape(), summaries = List<Summary>()
   var length: Nanometers = 0
-  for first in 0..points.size - 1 by steps_per_block {
-    run = points[first..].first_items(steps_per_block + 1)
-    offsets.push(bytes.size)
-    summaries.push(Summary { start: length, bounds: Bounds.of_points(run) })
-    run_length = block.pack(run, edit bytes) else fail :too_long
-    length = Nanometers.of(length + run_length) else fail :too_long
+  for first in 0..points.size by steps_per_section {
+    run = points[first..].first_items(steps_per_section + 1)
+    (section, bounds) = pack(run, edit tape) else fail :too_long
+    summaries.push(Summary { start: length, bounds })
+    length = Nanometers.of(length + section.length()) else fail :too_long
+    sections.push(section)
   }
 
-  bytes.grow_by(column.padding, 0)
-  bytes.shrink_to_fit()
-  offsets.shrink_to_fit()
-  Route { bytes, offsets, tree: Tree(summaries), point_count: points.size, length }
+  sections.shrink_to_fit()
+  tape.shrink_to_fit()
+  Route { sections, tape, tree: Tree(summaries), point_count: points.size, length }
 }
 
-pub fn Route.byte_size(self) -> Size { @bytes.size + 8 * @offsets.size + @tree.byte_size() }
-
-pub fn Route.block_count(self) -> Size { @offsets.size }
-
-pub fn Route.blocks_in(self, area: Bounds) -> List<Size> { @tree.blocks_in(area) }
-
-pub inline fn Route.block(self, index: Size) -> Block {
-  step_count = min(steps_per_block, @point_count - 1 - index * steps_per_block)
-  Block(@bytes[@offsets[index]..], step_count, @tree.start_of(index))
+// Returns none if the section is too long for a course.
+fn pack(points: [Point], edit tape: Tape) -> (Section, Bounds)? {
+  if narrow.pack(points, edit tape) is some((section, bounds)) { return (:narrow(section), bounds) }
+  (:wide(try wide.pack(points)), Bounds.of_points(points))
 }
+
+fn Section.length(self) -> Nanometers {
+  match self {
+    :narrow(section) => section.length()
+    :wide(section) => section.length
+  }
+}
+
+fn Section.byte_size(self) -> Size {
+  match self {
+    :narrow(_) => section_byte_size
+    :wide(section) => section_byte_size + section.byte_size()
+  }
+}
+
+pub fn Route.byte_size(self) -> Size {
+  @sections.sum(Section.byte_size) + @tape.byte_size() + @tree.byte_size()
+}
+
+pub fn Route.sections_in(self, area: Bounds) -> List<Size> { @tree.sections_in(area) }
 
 // Returns the step that leaves the point with this index.
-pub fn Route.step(self, index: Size) -> Step {
-  @block(index / steps_per_block).step(index % steps_per_block)
+pub simd fn Route.step(self, index: Size) -> Step {
+  simd512.enable()
+  step = match @sections[index / steps_per_section] {
+    :narrow(section) => section.step(@tape, index % steps_per_section)
+    :wide(section) => section.step(index % steps_per_section)
+  }
+
+  start = @tree.start_of(index / steps_per_section)
+  Step { ..step, start: start + step.start, end: start + step.end }
 }
 
-pub fn Route.point(self, index: Size) -> Point {
+pub simd fn Route.point(self, index: Size) -> Point {
   require index < @point_count
 
-  if index == 0 { @step(0).from } else { @step(index - 1).to }
+  simd512.enable()
+  match @sections[index / steps_per_section] {
+    :narrow(section) => section.point(@tape, index % steps_per_section)
+    :wide(section) => section.point(index % steps_per_section)
+  }
 }
 
-pub fn Route.distance_of(self, index: Size) -> Nanometers {
+pub simd fn Route.distance_of(self, index: Size) -> Nanometers {
   require index < @point_count
 
-  if index == 0 { 0 } else { @step(index - 1).end }
+  simd512.enable()
+  within = match @sections[index / steps_per_section] {
+    :narrow(section) => section.distance_of(@tape, index % steps_per_section)
+    :wide(section) => section.distance_of(index % steps_per_section)
+  }
+
+  @tree.start_of(index / steps_per_section) + within
 }
 
-pub fn Route.position_at(self, recorded: Nanometers) -> Point {
+pub simd fn Route.position_at(self, recorded: Nanometers) -> Point {
   require recorded <= @length
 
-  @block(@tree.block_at(recorded)).step_reaching(recorded).position_at(recorded)
+  simd512.enable()
+  index = @tree.section_at(recorded)
+  within = recorded - @tree.start_of(index)
+  step = match @sections[index] {
+    :narrow(section) => section.step_reaching(@tape, within)
+    :wide(section) => section.step_reaching(within)
+  }
+
+  step.position_at(within)
 }

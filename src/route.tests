@@ -1,4 +1,5 @@
 import random
+import ./block { steps_per_block }
 import ./geometry { max_coordinate, step_length }
 
 // Walks the points one by one, and expects the route to agree at each.
@@ -33,8 +34,36 @@ test "routes that end near the edge of a block" {
   expect_to_match(points)
 }
 
-test "a stop that lasts for several blocks" {
-  stop = List.filled(3 * steps_per_block, Point { x: 30, y: 40 })
+test "routes that end near the edge of a row, a chord or a section" {
+  step_count = each(16, 32, 48, 2 * steps_per_section) + each(-1, 0, 1)
+  spread = each(60, 10_000_000)
+  expect_to_match(List.filled_by(step_count + 1, i => Point { x: i * i % 7 * spread, y: -i }))
+}
+
+test "codes of every width, up to the longest step of a narrow section and past it" {
+  swing = (1 << each(0..=13)) + each(-1, 0)
+  points = List.filled_by(70, i => Point { x: i % 2 * swing, y: if i < 40 { i } else { -i } })
+  expect_to_match(points)
+  expect (Route(points).sections[0] is :narrow(_)) == (swing < 8192)
+}
+
+test "a narrow section holds the longest steps, even if one goes against the rest" {
+  (stride, back) = (each(8191, -8191), each(5, 1000))
+  points = List.filled_by(steps_per_section + 1, i => {
+    x = stride * if i < back { i } else { i - 2 }
+    Point { x, y: -x }
+  })
+
+  expect_to_match(points)
+  expect Route(points).sections[0] is :narrow(_)
+}
+
+test "a jump isn't mistaken for a short step with the same low bits" {
+  expect_to_match(List.filled_by(40, i => Point { x: i, y: if i == 9 { 1 << 32 } else { 0 } }))
+}
+
+test "a stop that lasts for several blocks or sections" {
+  stop = List.filled(each(3 * steps_per_block, 2 * steps_per_section), Point { x: 30, y: 40 })
   expect_to_match([Point { x: 0, y: 0 }] + stop + [Point { x: 30, y: 90 }] + stop)
 }
 
@@ -52,6 +81,6 @@ test "the longest route fits, and a longer one is refused" {
   expect Route(crossings(5) + [Point { x: max_coordinate, y: 1 }]) fails :too_long
   expect Route(crossings(1000)) fails :too_long
 
-  stop = List.filled(steps_per_block, Point { x: -max_coordinate, y: 0 })
+  stop = List.filled(each(steps_per_block, steps_per_section), Point { x: -max_coordinate, y: 0 })
   expect Route(crossings(4) + stop + crossings(4)) fails :too_long
 }

@@ -1,4 +1,4 @@
-// A shallow tree of running lengths and bounding boxes, which says which blocks to decode.
+// A shallow tree of running lengths and bounding boxes, which says which sections to decode.
 //
 // It never changes, so it needs no pointers: slot s of node n is child n * fanout + s on the level
 // below. Each field of a node is an array, so that vector instructions test all its slots at once.
@@ -21,7 +21,7 @@ const nowhere = Bounds {
   north: i32.min_value(),
 }
 
-// Where a block, or all that's under a node, starts along the recording and lies on the map.
+// Where a section, or all that's under a node, starts along the recording and lies on the map.
 pub data Summary { start: Nanometers, bounds: Bounds }
 
 // An unused slot keeps these defaults, which no search matches.
@@ -35,10 +35,20 @@ type Node {
 
 const node_byte_size = fanout * (8 + 4 * 4)
 
-// The first level's slots are the blocks, and the last level has only the root.
+// The first level's slots are the sections, and the last level has only the root.
 pub type Tree { levels: List<List<Node>> }
 
 fn cell(coordinate: Int) -> i32 { i32(coordinate >> cell_bits) }
+
+// Returns the part of the map that's between these sides.
+pub fn Bounds.new(west: Int, south: Int, east: Int, north: Int) -> Bounds {
+  Bounds {
+    west: cell(max(west, -max_coordinate)),
+    south: cell(max(south, -max_coordinate)),
+    east: cell(min(east, max_coordinate)),
+    north: cell(min(north, max_coordinate)),
+  }
+}
 
 pub fn Bounds.of_points(points: [Point]) -> Bounds {
   var bounds = nowhere
@@ -52,12 +62,7 @@ pub fn Bounds.of_points(points: [Point]) -> Bounds {
 
 // Returns the part of the map that's within `reach` of the center on both axes.
 pub fn Bounds.around(center: Point, reach: Size) -> Bounds {
-  Bounds {
-    west: cell(max(center.x - reach, -max_coordinate)),
-    south: cell(max(center.y - reach, -max_coordinate)),
-    east: cell(min(center.x + reach, max_coordinate)),
-    north: cell(min(center.y + reach, max_coordinate)),
-  }
+  Bounds(center.x - reach, center.y - reach, center.x + reach, center.y + reach)
 }
 
 fn Bounds.include(edit self, other: Bounds) {
@@ -86,10 +91,10 @@ fn summarize(children: [Summary]) -> Summary {
   Summary { start: children[0].start, bounds }
 }
 
-pub fn Tree.new(take blocks: List<Summary>) -> Tree {
-  require blocks.size > 0 and blocks[0].start == 0
+pub fn Tree.new(take sections: List<Summary>) -> Tree {
+  require sections.size > 0 and sections[0].start == 0
 
-  var levels = List<List<Node>>(), children = blocks
+  var levels = List<List<Node>>(), children = sections
 
   // allow(may-not-terminate): each level is a 32nd of the size of the one below.
   loop {
@@ -101,12 +106,12 @@ pub fn Tree.new(take blocks: List<Summary>) -> Tree {
 
 pub fn Tree.byte_size(self) -> Size { @levels.sum(level => level.size) * node_byte_size }
 
-pub fn Tree.start_of(self, block: Size) -> Nanometers {
-  @levels[0][block / fanout].start[block % fanout]
+pub fn Tree.start_of(self, section: Size) -> Nanometers {
+  @levels[0][section / fanout].start[section % fanout]
 }
 
-// Returns the last block that starts at or before a recorded distance.
-pub simd fn Tree.block_at(self, recorded: Nanometers) -> Size {
+// Returns the last section that starts at or before a recorded distance.
+pub simd fn Tree.section_at(self, recorded: Nanometers) -> Size {
   var index = 0
   for level in reverse @levels {
     node = level[index]
@@ -117,14 +122,14 @@ pub simd fn Tree.block_at(self, recorded: Nanometers) -> Size {
   index
 }
 
-// Returns the blocks whose boxes touch an area, in order along the course.
-pub fn Tree.blocks_in(self, area: Bounds) -> List<Size> {
-  var blocks = List<Size>()
-  @collect(@levels.size - 1, 0, area, edit blocks)
-  blocks
+// Returns the sections whose boxes touch an area, in order along the course.
+pub fn Tree.sections_in(self, area: Bounds) -> List<Size> {
+  var sections = List<Size>()
+  @collect(@levels.size - 1, 0, area, edit sections)
+  sections
 }
 
-simd fn Tree.collect(self, level: Size, index: Size, area: Bounds, edit blocks: List<Size>) {
+simd fn Tree.collect(self, level: Size, index: Size, area: Bounds, edit sections: List<Size>) {
   claim terminates
 
   node = @levels[level][index]
@@ -139,7 +144,7 @@ simd fn Tree.collect(self, level: Size, index: Size, area: Bounds, edit blocks: 
     child = index * fanout + touching.trailing_zeros()
 
     // allow(deep-input): there is one call for each level, and a billion points need only five.
-    if level == 0 { blocks.push(child) } else { @collect(level - 1, child, area, edit blocks) }
+    if level == 0 { sections.push(child) } else { @collect(level - 1, child, area, edit sections) }
     touching &= touching - 1
   }
 }

@@ -1,34 +1,36 @@
-// The blocks start 10 apart, and lie a meter apart in rows of 100.
-fn center_of(block: Int) -> Point { Point { x: block % 100 * 1000, y: -(block / 100) * 1000 } }
+// The sections start 10 apart, and lie a meter apart in rows of 100.
+fn center_of(section: Int) -> Point {
+  Point { x: section % 100 * 1000, y: -(section / 100) * 1000 }
+}
 
-fn grid(block_count: Size) -> Tree {
-  Tree(List.filled_by(block_count, block => {
-    Summary { start: block * 10, bounds: Bounds.of_points([center_of(block)]) }
+fn grid(section_count: Size) -> Tree {
+  Tree(List.filled_by(section_count, section => {
+    Summary { start: section * 10, bounds: Bounds.of_points([center_of(section)]) }
   }))
 }
 
-test "every block is found, in trees of one to four levels" {
+test "every section is found, in trees of one to four levels" {
   count = each(1, 2, 31, 32, 33, 1024, 1025, 32_769)
   tree = grid(count)
-  for block in 0..count {
-    expect tree.start_of(block) == block * 10
-    expect tree.block_at(block * 10) == block and tree.block_at(block * 10 + 9) == block
-    expect tree.blocks_in(Bounds.around(center_of(block), 500)) == [block]
+  for section in 0..count {
+    expect tree.start_of(section) == section * 10
+    expect tree.section_at(section * 10) == section and tree.section_at(section * 10 + 9) == section
+    expect tree.sections_in(Bounds.around(center_of(section), 500)) == [section]
   }
 
   everywhere = Bounds.around(center_of(0), 3 * max_coordinate)
-  expect tree.blocks_in(everywhere) == List.filled_by(count, block => Size(block))
+  expect tree.sections_in(everywhere) == List.filled_by(count, section => Size(section))
 }
 
-test "an area gives only the blocks that it touches, in order" {
+test "an area gives only the sections that it touches, in order" {
   area = Bounds.around(center_of(1024), 1000)
-  expect grid(2000).blocks_in(area) == [923, 924, 925, 1023, 1024, 1025, 1123, 1124, 1125]
+  expect grid(2000).sections_in(area) == [923, 924, 925, 1023, 1024, 1025, 1123, 1124, 1125]
 }
 
 test "rounding a box never loses a point" (a: Point, b: Point, center: Point) {
   tree = Tree([Summary { start: 0, bounds: Bounds.of_points([a, b]) }])
   for point in [a, b] {
     reach = max((point.x - center.x).abs(), (point.y - center.y).abs())
-    expect tree.blocks_in(Bounds.around(center, reach)) == [0]
+    expect tree.sections_in(Bounds.around(center, reach)) == [0]
   }
 }

@@ -1,0 +1,317 @@
+// A section whose steps are all under 8 m on each axis, packed for vector instructions.
+//
+// Every 32nd point is an anchor, whose position and distance are stored whole, and a chord is the
+// straight line from one anchor to the next. The steps along a chord are stored as codes for how
+// they differ from its mean step, in as few bits as that takes. They make two rows of 16, and each
+// row is decoded from the anchor that it touches, so no lookup adds up more than 16 steps.
+
+import masks
+import cpu/simd512
+import ./geometry { Nanometers, Point, Step, nanometers_per_mm }
+import ./lanes { fold, lane_count, lanes_of, running_totals, sum }
+import ./tape { Codes, Tape }
+import ./tree { Bounds }
+
+pub const steps_per_row = lane_count
+pub const steps_per_chord = 2 * steps_per_row
+pub const chord_count = lane_count
+pub const steps_per_section = chord_count * steps_per_chord
+
+// Within this, both axes' codes fit in one lane, and an F32 holds any sum of steps exactly.
+const step_limit = 1 << 13
+const max_width = 15
+const max_offset = steps_per_section * step_limit
+
+pub type StepIndex = Int where 0 <= it < steps_per_section
+pub type RowIndex = Int where 0 <= it < 2 * chord_count
+type Width = Int where 0 <= it <= max_width
+type Offset = i32 where -max_offset <= it <= max_offset
+
+// A section that's short is filled out by repeating its last point.
+pub type Narrow {
+  origin: Point,
+  x: [Offset; chord_count + 1],  // Each anchor's position and distance, from the first.
+  y: [Offset; chord_count + 1],
+  along: [Nanometers; chord_count + 1],
+
+  // A chord takes four codes from each lane of the tape. These are where the section starts on it,
+  // and the sum of the widths before each chord.
+  tape_start: Size,
+  widths_before: [u8; chord_count + 1],
+}
+
+// Sixteen steps, as whole millimeters. They lead from the anchor, or in a chord's second row, to
+// it.
+pub data Row { dx: [F32; lane_count], dy: [F32; lane_count] }
+
+// The steps along a chord, before they're written to the tape.
+type Chord { codes: [Codes; 2], width: Width, length: Int, drift: Size }
+
+// Appends a section to the tape, and returns it with its bounds. If a step is too long, it returns
+// none and leaves the tape as it was.
+pub simd fn pack(points: [Point], edit tape: Tape) -> (Narrow, Bounds)? {
+  require 1 <= points.size <= steps_per_section + 1
+
+  simd512.enable()
+  var section = Narrow {
+    origin: points[0],
+    x: [0; chord_count + 1],
+    y: [0; chord_count + 1],
+    along: [0; chord_count + 1],
+    tape_start: tape.size,
+    widths_before: [0; chord_count + 1],
+  }
+
+  last = points.size - 1
+  tail_start = last / steps_per_chord * steps_per_chord
+  var tail = [points[last]; steps_per_chord + 1]
+  tail[..points.size - tail_start].copy_from(points[tail_start..])
+
+  var codes = [[u32(0); lane_count]; 2 * chord_count], drift = 0
+  for index in 0..chord_count {
+    first = index * steps_per_chord
+    end = points[min(first + steps_per_chord, last)]
+    var (length, width) = (0, 0)
+    if first < last {
+      run = if first < tail_start { points[first..] } else { tail[..] }
+      chord = try encode(run[..steps_per_chord + 1])
+      (codes[2 * index], codes[2 * index + 1]) = (chord.codes[0], chord.codes[1])
+      (length, width, drift) = (chord.length, chord.width, max(drift, chord.drift))
+    }
+
+    section.x[index + 1] = i32(end.x - section.origin.x)
+    section.y[index + 1] = i32(end.y - section.origin.y)
+    section.along[index + 1] = section.along[index] + length
+    section.widths_before[index + 1] = u8(section.widths_before[index] + width)
+  }
+
+  for row in 0..2 * last.ceil_div(steps_per_chord) {
+    tape.write(codes[row], 2 * section.width(row / 2))
+  }
+
+  (section, section.bounds(drift))
+}
+
+inline fn encode(points: [Point]) -> Chord? {
+  require points.size == steps_per_chord + 1
+
+  var dx = [0; steps_per_chord], dy = [0; steps_per_chord], seen = 0
+  for k in 0..steps_per_chord { dx[k] = points[k + 1].x - points[k].x }
+  for k in 0..steps_per_chord { dy[k] = points[k + 1].y - points[k].y }
+  for k in 0..steps_per_chord { seen |= (dx[k] + step_limit) | (dy[k] + step_limit) }
+  if not (0 <= seen < 2 * step_limit) { return none }
+
+  // The test above has shown that these fit.
+  var x = [i32(0); steps_per_chord], y = [i32(0); steps_per_chord]
+  for k in 0..steps_per_chord { x[k] = i32.wrap(dx[k]) }
+  for k in 0..steps_per_chord { y[k] = i32.wrap(dy[k]) }
+
+  span_x = i32(points[steps_per_chord].x - points[0].x)
+  span_y = i32(points[steps_per_chord].y - points[0].y)
+  (mean_x, mean_y) = (mean_step(span_x), mean_step(span_y))
+  var bits = i32(0)
+  for k in 0..steps_per_chord { bits |= zigzag(x[k] -% mean_x) | zigzag(y[k] -% mean_y) }
+  width: Width = Int(bits).bit_width()
+
+  (least_x, least_y) = (mean_x - half_range(width), mean_y - half_range(width))
+  var all_codes = [u32(0); steps_per_chord]
+  for k in 0..steps_per_chord {
+    all_codes[k] = u32.wrap(x[k] -% least_x) | (u32.wrap(y[k] -% least_y) <<% width)
+  }
+
+  first = Row { dx: lanes_of(k => F32(x[k])), dy: lanes_of(k => F32(y[k])) }
+  second = Row { dx: lanes_of(k => F32(x[k + 16])), dy: lanes_of(k => F32(y[k + 16])) }
+  (a, b) = (first.lengths(), second.lengths())
+  length = Int(sum(lanes_of(k => a[k] + b[k])))
+
+  var ox = [i32(0); steps_per_chord], oy = [i32(0); steps_per_chord]
+  for k in 0..steps_per_chord { ox[k] = i32.wrap(points[k].x - points[0].x) }
+  for k in 0..steps_per_chord { oy[k] = i32.wrap(points[k].y - points[0].y) }
+  var squares = [F32(0); steps_per_chord]
+  for k in 0..steps_per_chord {
+    share = F32(k) / F32(steps_per_chord)
+    (off_x, off_y) = (F32(ox[k]) - share * F32(span_x), F32(oy[k]) - share * F32(span_y))
+    squares[k] = off_x * off_x + off_y * off_y
+  }
+
+  drift = fold(lanes_of(k => greater(squares[k], squares[k + 16])), greater).sqrt()
+  Chord {
+    codes: [lanes_of(k => all_codes[k]), lanes_of(k => all_codes[k + 16])],
+    width,
+    length,
+    drift: Int(drift) + 1,
+  }
+}
+
+inline fn greater(a: F32, b: F32) -> F32 {
+  if a > b { a } else { b }
+}
+
+inline fn zigzag(number: i32) -> i32 { (number <<% 1) ^ (number >> 31) }
+
+inline fn mean_step(span: i32) -> i32 { (span + (steps_per_chord - 1)) >> 5 }
+
+inline fn half_range(width: Width) -> i32 { (i32(1) << width) >> 1 }
+
+inline fn Narrow.width(self, chord: Int) -> Width {
+  Int(@widths_before[chord + 1]) - Int(@widths_before[chord])
+}
+
+inline fn Narrow.bounds(self, drift: Size) -> Bounds {
+  var west = 0, south = 0, east = 0, north = 0
+  for k in 1..=chord_count {
+    (west, east) = (min(west, @x[k]), max(east, @x[k]))
+    (south, north) = (min(south, @y[k]), max(north, @y[k]))
+  }
+
+  Bounds(
+    @origin.x + west - drift,
+    @origin.y + south - drift,
+    @origin.x + east + drift,
+    @origin.y + north + drift,
+  )
+}
+
+pub fn Narrow.length(self) -> Nanometers { @along[chord_count] }
+
+pub inline fn Narrow.row(self, tape: Tape, row: RowIndex) -> Row {
+  chord = row / 2
+  width = @width(chord)
+  codes = tape.read(@tape_start + 4 * Int(@widths_before[chord]) + row % 2 * 2 * width)
+  mask = (u32(1) << width) - 1
+  least_x = mean_step(@x[chord + 1] - @x[chord]) - half_range(width)
+  least_y = mean_step(@y[chord + 1] - @y[chord]) - half_range(width)
+  Row {
+    dx: lanes_of(k => F32(least_x + i32(codes[k] & mask))),
+    dy: lanes_of(k => F32(least_y + i32((codes[k] >> width) & mask))),
+  }
+}
+
+// Returns each step's length in whole nanometers, just as geometry.step_length would.
+inline fn Row.lengths(self) -> [F64; lane_count] {
+  lanes_of(k => {
+    (dx, dy) = (F64(@dx[k]), F64(@dy[k]))
+    (dx.mul_add(dx, dy * dy).sqrt() * F64(nanometers_per_mm) + 0.5).floor()
+  })
+}
+
+// For each point along a chord, 1 for the steps that lead to it from its anchor, or -1 for those
+// that lead from it to its anchor.
+const ways_from_anchor = List.filled_by(steps_per_chord, point => {
+  lanes_of(k => F32(Int(k < point % steps_per_row) - point / steps_per_row))
+})
+
+pub inline fn Narrow.point(self, tape: Tape, index: StepIndex) -> Point {
+  row = @row(tape, index / steps_per_row)
+  way = ways_from_anchor[index % steps_per_chord]
+  anchor = anchor_of(index / steps_per_row)
+  Point {
+    x: @origin.x + @x[anchor] + Int(sum(lanes_of(k => way[k] * row.dx[k]))),
+    y: @origin.y + @y[anchor] + Int(sum(lanes_of(k => way[k] * row.dy[k]))),
+  }
+}
+
+pub inline fn Narrow.distance_of(self, tape: Tape, index: StepIndex) -> Nanometers {
+  lengths = @row(tape, index / steps_per_row).lengths()
+  way = ways_from_anchor[index % steps_per_chord]
+  @along[anchor_of(index / steps_per_row)] + Int(sum(lanes_of(k => F64(way[k]) * lengths[k])))
+}
+
+pub inline fn Narrow.step(self, tape: Tape, index: StepIndex) -> Step {
+  @walk(tape, index / steps_per_row).step(index % steps_per_row)
+}
+
+pub inline fn Narrow.step_reaching(self, tape: Tape, distance: Nanometers) -> Step {
+  require distance <= @length()
+
+  chord = masks.bitmask_x16(k => @along[k + 1] < distance).count_ones()
+
+  // Near the middle of the chord, this may be the wrong row.
+  var row = 2 * chord + Int(2 * distance > @along[chord] + @along[chord + 1])
+  for _ in 0..2 {
+    if @walk(tape, row).step_reaching(distance) is some(step) { return step }
+    row ^= 1
+  }
+
+  panic("a chord's rows don't meet")
+}
+
+inline fn anchor_of(row: RowIndex) -> Int { (row + 1) / 2 }
+
+// A row's steps, and where each of them ends, measured from its anchor.
+type Walk {
+  anchor: Point,
+  anchor_distance: Nanometers,
+  row: Row,
+  lengths: [F64; lane_count],
+  x: [F32; lane_count],
+  y: [F32; lane_count],
+  along: [F64; lane_count],
+}
+
+inline fn Narrow.walk(self, tape: Tape, index: RowIndex) -> Walk {
+  row = @row(tape, index)
+  lengths = row.lengths()
+  anchor = anchor_of(index)
+  Walk {
+    anchor: Point { x: @origin.x + @x[anchor], y: @origin.y + @y[anchor] },
+    anchor_distance: @along[anchor],
+    row,
+    lengths,
+    x: ends(row.dx, F32(index % 2)),
+    y: ends(row.dy, F32(index % 2)),
+    along: ends(lengths, F64(index % 2)),
+  }
+}
+
+// Returns where each step ends, measured from the row's start (at 0) or from its end (at 1).
+inline fn ends<T: Float>(steps: [T; lane_count], from: T) -> [T; lane_count] {
+  totals = running_totals(steps)
+  lanes_of(k => totals[k] - from * totals[lane_count - 1])
+}
+
+inline fn Walk.step(self, lane: Int) -> Step {
+  to = Point { x: @anchor.x + Int(@x[lane]), y: @anchor.y + Int(@y[lane]) }
+  end = @anchor_distance + Int(@along[lane])
+  from = Point { x: to.x - Int(@row.dx[lane]), y: to.y - Int(@row.dy[lane]) }
+  Step { from, to, start: end - Int(@lengths[lane]), end }
+}
+
+inline fn Walk.step_reaching(self, distance: Nanometers) -> Step? {
+  wanted = F64(distance - @anchor_distance)
+  lane = masks.bitmask_x16(k => @along[k] < wanted).count_ones()
+  if lane == lane_count { return none }
+  step = @step(lane)
+  if step.start <= distance { step } else { none }
+}
+
+pub inline fn Narrow.row_from(self, tape: Tape, index: RowIndex, target: Point) -> Legs {
+  row = @row(tape, index)
+  anchor = anchor_of(index)
+  (x, y) = (ends(row.dx, F32(index % 2)), ends(row.dy, F32(index % 2)))
+  (anchor_x, anchor_y) =
+    (F64(@origin.x - target.x + @x[anchor]), F64(@origin.y - target.y + @y[anchor]))
+  Legs {
+    x: lanes_of(k => anchor_x + F64(x[k] - row.dx[k])),
+    y: lanes_of(k => anchor_y + F64(y[k] - row.dy[k])),
+    dx: lanes_of(k => F64(row.dx[k])),
+    dy: lanes_of(k => F64(row.dy[k])),
+  }
+}
+
+// Sixteen straight lines, end to end: where each starts, as seen from a target, and how far it
+// moves. These are whole millimeters, and small enough that the products below are exact.
+pub data Legs {
+  x: [F64; lane_count],
+  y: [F64; lane_count],
+  dx: [F64; lane_count],
+  dy: [F64; lane_count],
+}
+
+// Whether the legs only get nearer to the target, or only farther.
+pub inline fn Legs.is_monotonic(self) -> Bool {
+  retreat = lanes_of(k => @x[k].mul_add(@dx[k], @y[k] * @dy[k]))
+  at_end = lanes_of(k => @dx[k].mul_add(@dx[k], @dy[k].mul_add(@dy[k], retreat[k])))
+  masks.bitmask_x16(k => at_end[k] < 0.0) == 0xffff
+    or masks.bitmask_x16(k => retreat[k] > 0.0) == 0xffff
+}

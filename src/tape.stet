@@ -1,0 +1,36 @@
+// Sixteen streams of bits that advance together, so that one vector shift reads a code from each.
+// Word n holds bits 32n to 32n + 31 of every stream, lowest first.
+
+import ./lanes { lane_count, lanes_of }
+
+pub type Codes = [u32; lane_count]
+
+pub type CodeWidth = Int where 0 <= it < 32
+
+const blank: Codes = [0; lane_count]
+
+// A read loads two words, so the word that the next code starts in is always followed by another.
+pub type Tape { words: List<Codes>, pub readonly size: Size }
+
+pub fn Tape.new() -> Tape { Tape { words: [blank, blank], size: 0 } }
+
+// Each code has to fit in the width.
+pub inline fn Tape.write(edit self, codes: Codes, width: CodeWidth) {
+  (at, shift) = (@size / 32, @size % 32)
+  first = @words[at]
+  @words[at] = lanes_of(k => first[k] | (codes[k] <<% shift))
+  @words[at + 1] = lanes_of(k => (codes[k] >> 1) >> (31 - shift))
+  @size += width
+  if shift + width >= 32 { @words.push(blank) }
+}
+
+// Returns the 32 bits of each stream that start at a position.
+pub inline fn Tape.read(self, position: Size) -> Codes {
+  (at, shift) = (position / 32, position % 32)
+  (second, first) = (@words[at + 1], @words[at])
+  lanes_of(k => (first[k] >> shift) | ((second[k] <<% 1) <<% (31 - shift)))
+}
+
+pub fn Tape.shrink_to_fit(edit self) { @words.shrink_to_fit() }
+
+pub fn Tape.byte_size(self) -> Size { @words.size * 4 * lane_count }
