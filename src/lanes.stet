@@ -2,28 +2,28 @@
 
 pub const lane_count = 16
 
-pub inline fn lanes_of<T: Plain>(value: fn(Int) -> T) -> [T; lane_count] {
-  var lanes = [value(0); lane_count]
+pub inline fn lanes_of<T: Addable>(value: fn(Int) -> T) -> [T; lane_count] {
+  var lanes: [T; lane_count] = [0; lane_count]
   for k in 0..lane_count { lanes[k] = value(k) }
   lanes
 }
 
 // Combines all the lanes, in pairs.
-pub inline fn fold<T: Plain>(lanes: [T; lane_count], combine: fn(T, T) -> T) -> T {
+pub inline fn fold<T: Addable>(lanes: [T; lane_count], combine: fn(T, T) -> T) -> T {
   eighths = lanes_of(k => combine(lanes[k], lanes[k ^ 8]))
   quarters = lanes_of(k => combine(eighths[k], eighths[k ^ 4]))
   halves = lanes_of(k => combine(quarters[k], quarters[k ^ 2]))
   lanes_of(k => combine(halves[k], halves[k ^ 1]))[0]
 }
 
-pub inline fn sum<T: Float>(lanes: [T; lane_count]) -> T { fold(lanes, (a, b) => a + b) }
+pub inline fn sum<T: Addable>(lanes: [T; lane_count]) -> T { fold(lanes, (a, b) => a + b) }
 
 // Returns the sum of each lane and all those before it.
-pub inline fn running_totals<T: Float>(lanes: [T; lane_count]) -> [T; lane_count] {
+pub inline fn running_totals<T: Addable>(lanes: [T; lane_count]) -> [T; lane_count] {
   add_earlier(add_earlier(add_earlier(add_earlier(lanes, 1), 2), 4), 8)
 }
 
-inline fn add_earlier<T: Float>(lanes: [T; lane_count], by: Int) -> [T; lane_count] {
-  earlier: [T; lane_count] = lanes_of(k => if k >= by { lanes[k - by] } else { 0.0 })
+inline fn add_earlier<T: Addable>(lanes: [T; lane_count], by: Int) -> [T; lane_count] {
+  earlier: [T; lane_count] = lanes_of(k => if k >= by { lanes[k - by] } else { 0 })
   lanes_of(k => lanes[k] + earlier[k])
 }

@@ -7,6 +7,7 @@
 
 import masks
 import cpu/simd512
+import ./gaps { Leg, Legs }
 import ./geometry { Nanometers, Point, Step, nanometers_per_mm }
 import ./lanes { fold, lane_count, lanes_of, running_totals, sum }
 import ./tape { Codes, Tape }
@@ -19,8 +20,12 @@ pub const steps_per_section = chord_count * steps_per_chord
 
 // Within this, both axes' codes fit in one lane, and an F32 holds any sum of steps exactly.
 const step_limit = 1 << 13
+pub const max_step_length = 1.5 * F64(step_limit)
 const max_width = 15
 const max_offset = steps_per_section * step_limit
+
+// This stands for any drift that's as large or larger.
+pub const unknown_drift = 255
 
 pub type StepIndex = Int where 0 <= it < steps_per_section
 pub type RowIndex = Int where 0 <= it < 2 * chord_count
@@ -38,6 +43,9 @@ pub type Narrow {
   // and the sum of the widths before each chord.
   tape_start: Size,
   widths_before: [u8; chord_count + 1],
+
+  // No point is farther than this from where steady progress along its chord would have put it.
+  pub readonly drifts: [u8; chord_count],
 }
 
 // Sixteen steps, as whole millimeters. They lead from the anchor, or in a chord's second row, to
@@ -60,6 +68,7 @@ pub simd fn pack(points: [Point], edit tape: Tape) -> (Narrow, Bounds)? {
     along: [0; chord_count + 1],
     tape_start: tape.size,
     widths_before: [0; chord_count + 1],
+    drifts: [0; chord_count],
   }
 
   last = points.size - 1
@@ -77,6 +86,7 @@ pub simd fn pack(points: [Point], edit tape: Tape) -> (Narrow, Bounds)? {
       chord = try encode(run[..steps_per_chord + 1])
       (codes[2 * index], codes[2 * index + 1]) = (chord.codes[0], chord.codes[1])
       (length, width, drift) = (chord.length, chord.width, max(drift, chord.drift))
+      section.drifts[index] = u8(min(chord.drift, unknown_drift))
     }
 
     section.x[index + 1] = i32(end.x - section.origin.x)
@@ -136,10 +146,10 @@ inline fn encode(points: [Point]) -> Chord? {
 
   drift = fold(lanes_of(k => greater(squares[k], squares[k + 16])), greater).sqrt()
   Chord {
-    codes: [lanes_of(k => all_codes[k]), lanes_of(k => all_codes[k + 16])],
+    codes: [lanes_of<u32>(k => all_codes[k]), lanes_of<u32>(k => all_codes[k + 16])],
     width,
     length,
-    drift: Int(drift) + 1,
+    drift: Int(drift + 1.01),
   }
 }
 
@@ -265,7 +275,7 @@ inline fn Narrow.walk(self, tape: Tape, index: RowIndex) -> Walk {
 }
 
 // Returns where each step ends, measured from the row's start (at 0) or from its end (at 1).
-inline fn ends<T: Float>(steps: [T; lane_count], from: T) -> [T; lane_count] {
+inline fn ends<T: Float + Addable>(steps: [T; lane_count], from: T) -> [T; lane_count] {
   totals = running_totals(steps)
   lanes_of(k => totals[k] - from * totals[lane_count - 1])
 }
@@ -285,33 +295,59 @@ inline fn Walk.step_reaching(self, distance: Nanometers) -> Step? {
   if step.start <= distance { step } else { none }
 }
 
-pub inline fn Narrow.row_from(self, tape: Tape, index: RowIndex, target: Point) -> Legs {
+// A row's steps as seen from a target: its anchor, and where each step starts from there.
+pub data NearSteps {
+  anchor_x: F64,
+  anchor_y: F64,
+  x: [F32; lane_count],
+  y: [F32; lane_count],
+  dx: [F32; lane_count],
+  dy: [F32; lane_count],
+}
+
+pub inline fn Narrow.steps_near(self, tape: Tape, index: RowIndex, target: Point) -> NearSteps {
   row = @row(tape, index)
-  anchor = anchor_of(index)
   (x, y) = (ends(row.dx, F32(index % 2)), ends(row.dy, F32(index % 2)))
-  (anchor_x, anchor_y) =
-    (F64(@origin.x - target.x + @x[anchor]), F64(@origin.y - target.y + @y[anchor]))
-  Legs {
-    x: lanes_of(k => anchor_x + F64(x[k] - row.dx[k])),
-    y: lanes_of(k => anchor_y + F64(y[k] - row.dy[k])),
-    dx: lanes_of(k => F64(row.dx[k])),
-    dy: lanes_of(k => F64(row.dy[k])),
+  NearSteps {
+    anchor_x: F64(@origin.x - target.x + @x[anchor_of(index)]),
+    anchor_y: F64(@origin.y - target.y + @y[anchor_of(index)]),
+    x: lanes_of(k => x[k] - row.dx[k]),
+    y: lanes_of(k => y[k] - row.dy[k]),
+    dx: row.dx,
+    dy: row.dy,
   }
 }
 
-// Sixteen straight lines, end to end: where each starts, as seen from a target, and how far it
-// moves. These are whole millimeters, and small enough that the products below are exact.
-pub data Legs {
-  x: [F64; lane_count],
-  y: [F64; lane_count],
-  dx: [F64; lane_count],
-  dy: [F64; lane_count],
+pub inline fn NearSteps.leg(self, lane: Int) -> Leg {
+  (x, y) = (@anchor_x + F64(@x[lane]), @anchor_y + F64(@y[lane]))
+  Leg { x, y, dx: F64(@dx[lane]), dy: F64(@dy[lane]) }
 }
 
-// Whether the legs only get nearer to the target, or only farther.
-pub inline fn Legs.is_monotonic(self) -> Bool {
-  retreat = lanes_of(k => @x[k].mul_add(@dx[k], @y[k] * @dy[k]))
-  at_end = lanes_of(k => @dx[k].mul_add(@dx[k], @dy[k].mul_add(@dy[k], retreat[k])))
-  masks.bitmask_x16(k => at_end[k] < 0.0) == 0xffff
-    or masks.bitmask_x16(k => retreat[k] > 0.0) == 0xffff
+pub inline fn Narrow.steps_from(self, tape: Tape, index: RowIndex, target: Point) -> Legs {
+  steps = @steps_near(tape, index, target)
+  Legs {
+    x: lanes_of(k => steps.anchor_x + F64(steps.x[k])),
+    y: lanes_of(k => steps.anchor_y + F64(steps.y[k])),
+    dx: lanes_of(k => F64(steps.dx[k])),
+    dy: lanes_of(k => F64(steps.dy[k])),
+  }
+}
+
+pub inline fn Narrow.chords_from(self, target: Point) -> Legs {
+  (x, y) = (F64(@origin.x - target.x), F64(@origin.y - target.y))
+  Legs {
+    x: lanes_of(k => x + F64(@x[k])),
+    y: lanes_of(k => y + F64(@y[k])),
+    dx: lanes_of(k => F64(@x[k + 1] - @x[k])),
+    dy: lanes_of(k => F64(@y[k + 1] - @y[k])),
+  }
+}
+
+// Returns the spot on the chords where a row starts, as seen from a target.
+pub inline fn Narrow.middle_from(self, row: Int, target: Point) -> (F64, F64) {
+  (before, after) = (row / 2, (row + 1) / 2)
+  (
+    F64(2 * (@origin.x - target.x) + @x[before] + @x[after]) * 0.5,
+    F64(2 * (@origin.y - target.y) + @y[before] + @y[after]) * 0.5,
+  )
 }

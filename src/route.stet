@@ -21,7 +21,7 @@ pub BadRecording is Shown {
 // A section's last point is also the next one's first. Its distances are from its own start.
 pub type Section = narrow(Narrow) | wide(Wide)
 
-const section_byte_size = 328
+const section_byte_size = 344
 
 // Point n is in section n / 512, so the last section may have no steps.
 pub type Route {

@@ -18,8 +18,8 @@ pub fn Tape.new() -> Tape { Tape { words: [blank, blank], size: 0 } }
 pub inline fn Tape.write(edit self, codes: Codes, width: CodeWidth) {
   (at, shift) = (@size / 32, @size % 32)
   first = @words[at]
-  @words[at] = lanes_of(k => first[k] | (codes[k] <<% shift))
-  @words[at + 1] = lanes_of(k => (codes[k] >> 1) >> (31 - shift))
+  @words[at] = lanes_of<u32>(k => first[k] | (codes[k] <<% shift))
+  @words[at + 1] = lanes_of<u32>(k => (codes[k] >> 1) >> (31 - shift))
   @size += width
   if shift + width >= 32 { @words.push(blank) }
 }
@@ -28,7 +28,7 @@ pub inline fn Tape.write(edit self, codes: Codes, width: CodeWidth) {
 pub inline fn Tape.read(self, position: Size) -> Codes {
   (at, shift) = (position / 32, position % 32)
   (second, first) = (@words[at + 1], @words[at])
-  lanes_of(k => (first[k] >> shift) | ((second[k] <<% 1) <<% (31 - shift)))
+  lanes_of<u32>(k => (first[k] >> shift) | ((second[k] <<% 1) <<% (31 - shift)))
 }
 
 pub fn Tape.shrink_to_fit(edit self) { @words.shrink_to_fit() }

@@ -8,7 +8,7 @@ test "only the row that's abreast of a landmark is sampled in full, whatever the
   for index in nearby {
     :narrow(section) = route.sections[index] else panic("a section is wide")
     for row in 0..2 * chord_count {
-      if not section.row_from(route.tape, row, position).is_monotonic() {
+      if not section.steps_from(route.tape, row, position).nearing().is_steady() {
         sampled.push((index, row))
       }
     }

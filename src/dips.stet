@@ -1,0 +1,86 @@
+// Finds the dips in the gap to a landmark by sampling every step that could matter. This defines
+// the answer, and sketch.stet usually finds the same one sooner.
+
+import cpu/simd512
+import ./block { steps_per_block }
+import ./gaps { Leg, Sample, far_away }
+import ./geometry { Point }
+import ./narrow { Narrow, chord_count, steps_per_row, steps_per_section }
+import ./route { Route }
+import ./tape { Tape }
+import ./tree { Bounds }
+import ./wide { Wide }
+
+// Follows the gap along the route. While it's in a dip, `extreme` is the nearest sample of that
+// dip, and otherwise it's the farthest since the last one.
+type DipFinder { wobble: F64, is_in_dip: Bool, extreme: Sample, bottoms: List<Sample> }
+
+// Returns the bottom of each dip, in order. What's outside the area counts as infinitely far away.
+pub fn bottoms(route: Route, target: Point, area: Bounds, wobble: F64) -> List<Sample> {
+  var dips = DipFinder { wobble, is_in_dip: false, extreme: far_away, bottoms: [] }
+  var next_section = 0
+  for index in route.sections_in(area) {
+    if index != next_section { dips.add(far_away) }
+    first_step = index * steps_per_section
+    match route.sections[index] {
+      :narrow(section) => dips.add_narrow(section, route.tape, first_step, target)
+      :wide(section) => dips.add_wide(section, first_step, target)
+    }
+
+    next_section = index + 1
+  }
+
+  dips.add(far_away)
+  dips.bottoms
+}
+
+// A run of steps that only gets nearer to the target, or only farther, has no dip or peak inside
+// it, so these two sample just its start. Its end is the next run's start, or else is out of the
+// area.
+simd fn DipFinder.add_narrow(
+  edit self,
+  section: Narrow,
+  tape: Tape,
+  first_step: Size,
+  target: Point,
+) {
+  simd512.enable()
+  for row in 0..2 * chord_count {
+    legs = section.steps_from(tape, row, target)
+    first = first_step + row * steps_per_row
+    @add(legs.leg(0).start(first))
+    if legs.nearing().is_steady() { continue }
+    for k in 0..steps_per_row { legs.leg(k).each_sample(first + k, sample => @add(sample)) }
+  }
+}
+
+fn DipFinder.add_wide(edit self, section: Wide, first_step: Size, target: Point) {
+  for index in 0..section.block_count() {
+    steps = section.block(index)
+    first = first_step + index * steps_per_block
+    var x = F64(steps.first_point().x - target.x), y = F64(steps.first_point().y - target.y)
+    @add(Leg { x, y, dx: 0.0, dy: 0.0 }.start(first))
+
+    // The last block may end the course, and unlike a narrow section it isn't filled out.
+    if index + 1 < section.block_count() and steps.is_monotonic_from(target) { continue }
+    steps.each_step((offset, dx, dy) => {
+      Leg { x, y, dx, dy }.each_sample(first + offset, sample => @add(sample))
+      (x, y) = (x + dx, y + dy)
+    })
+  }
+}
+
+inline fn DipFinder.add(edit self, sample: Sample) {
+  if @is_in_dip {
+    if sample.gap < @extreme.gap {
+      @extreme = sample
+    } else if sample.gap > @extreme.gap + @wobble {
+      @bottoms.push(@extreme)
+      (@is_in_dip, @extreme) = (false, sample)
+    }
+  } else if sample.gap > @extreme.gap {
+    @extreme = sample
+  } else if sample.gap < @extreme.gap - @wobble {
+    (@is_in_dip, @extreme) = (true, sample)
+  }
+}

@@ -1,0 +1,50 @@
+import random
+import /bench/streets
+import ./dips
+
+fn sketched(route: Route, target: Point, radius: Int, wobble: Int) -> List<Sample>? {
+  area = Bounds.around(target, radius + wobble + 1)
+  bottoms(route, target, area, F64(radius), F64(wobble) + 0.001)
+}
+
+// A sketch that always gave up would still leave every answer right.
+test "nearly every landmark beside a street is settled by the sketch" {
+  var rng = random.new(3), settled = 0
+  points = streets.recording(10_000, 100.0, edit rng)
+  route = Route(points)
+  wobble = each(0, 250)
+  for beside in rng.sample(points, 100) {
+    target = Point { x: beside.x + rng.between(-9000, 9000), y: beside.y + 3000 }
+    settled += Int(sketched(route, target, 20_000, wobble) is some(found) and found.size > 0)
+  }
+
+  expect settled >= 98
+}
+
+// The course heads 6.4 m out and comes back. Just before the turn, one point lies 60 mm beyond it,
+// which the chords don't show.
+fn out_and_back() -> Route {
+  Route(List.filled_by(129, i => Point {
+    x: if i == 63 { 6360 } else { 6300 - (i - 64).abs() * 10 },
+    y: 0,
+  }))
+}
+
+test "a rise that the chords can't tell from the wobble is settled by the steps" {
+  (route, target) = (out_and_back(), Point { x: 6080, y: 0 })
+  area = Bounds.around(target, 400)
+  expect trace_route(route, target, area, 100.0, 250.001, 83) is none
+  expect sketched(route, target, 100, 250) is some(found)
+    and found.size == 2
+    and found == dips.bottoms(route, target, area, 250.001)
+}
+
+test "a rise that's well clear of the wobble is settled" {
+  expect sketched(out_and_back(), Point { x: 5800, y: 0 }, 100, 250)?.size == 2
+  expect sketched(out_and_back(), Point { x: 6250, y: 0 }, 100, 250)?.size == 1
+}
+
+test "a wide section is left to the full search" {
+  route = Route([Point { x: 0, y: 0 }, Point { x: 90_000, y: 0 }])
+  expect sketched(route, Point { x: 5, y: 5 }, 100, 250) is none
+}
