@@ -39,7 +39,7 @@ pub fn Course.point_count(self) -> Size { @route.point_count }
 pub fn Course.byte_size(self) -> Size { @route.byte_size() }
 
 // Returns the distance from the start to the finish.
-pub fn Course.length(self) -> Distance { @scale.official_length() }
+pub fn Course.length(self) -> Distance { @scale.official_length }
 
 // Returns a point just as it was recorded, or none if there's no such point.
 pub fn Course.point(self, index: Int) -> Point? {

@@ -4,17 +4,24 @@
 must only panic explicitly
 
 import ./geometry { Distance, Nanometers, max_distance, nanometers_per_mm }
+import ./guide { Guide }
 
 pub data Knot { recorded: Nanometers, official: Distance }
 
 // The knots are the start and then the checkpoints.
-pub type Scale { pub readonly knots: List<Knot>, pub readonly recorded_length: Nanometers }
+pub type Scale {
+  pub readonly knots: List<Knot>,
+  pub readonly recorded_length: Nanometers,
+  pub readonly official_length: Distance,
+  recorded_guide: Guide,  // These two have the checkpoints.
+  official_guide: Guide,
+}
   claim @knots.size > 0 and @knots[0] == Knot { recorded: 0, official: 0 }
   claim every j in 0..@knots.size {
     every i in 0..j { @knots[i].is_before(@knots[j]) }
   }
   claim every knot in @knots { knot.recorded <= @recorded_length }
-  claim unstretched(@knots[@knots.size - 1], @recorded_length) <= max_distance
+  claim unstretched(@knots[@knots.size - 1], @recorded_length) == @official_length
 
 // `contradicts` has the official distance of the checkpoint that's in the way, or 0 for the start.
 pub type BadCheckpoint = no_such_point | no_such_pass | contradicts(Distance) | too_long
@@ -37,7 +44,15 @@ pub fn Knot.is_before(self, other: Knot) -> Bool {
 }
 
 pub fn Scale.new(recorded_length: Nanometers) -> Scale {
-  Scale { knots: [Knot { recorded: 0, official: 0 }], recorded_length }
+  start = Knot { recorded: 0, official: 0 }
+  official_length = unstretched(start, recorded_length)
+  Scale {
+    knots: [start],
+    recorded_length,
+    official_length,
+    recorded_guide: Guide(recorded_length),
+    official_guide: Guide(official_length + official_length / 16),  // A survey may lengthen it.
+  }
 }
 
 // Adding a knot that's already there does nothing.
@@ -48,21 +63,38 @@ pub fn Scale.add(edit self, knot: Knot) fails BadCheckpoint {
   claim every other in old @knots { @knots.has(other) }
   claim @recorded_length == old @recorded_length
 
-  at = @knots.partition_point(other => other.recorded <= knot.recorded)
+  at = @knots_up_to_recorded(knot.recorded)
   previous = @knots[at - 1]
   if previous == knot { return }
   if not previous.is_before(knot) { fail :contradicts(previous.official) }
   if @knots.get(at) is some(next) {
     if not knot.is_before(next) { fail :contradicts(next.official) }
-  } else if unstretched(knot, @recorded_length) > max_distance {
-    fail :too_long
+  } else {
+    @official_length = Distance.of(unstretched(knot, @recorded_length)) else fail :too_long
   }
 
   @knots.insert(at, knot)
+  @recorded_guide.add(knot.recorded)
+  @official_guide.add(knot.official)
 }
 
-pub fn Scale.official_length(self) -> Distance {
-  unstretched(@knots[@knots.size - 1], @recorded_length)
+// These two count the knots that are at or before a distance.
+inline fn Scale.knots_up_to_recorded(self, recorded: Nanometers) -> Size {
+  guess = @recorded_guide.guess(recorded) + 1
+  if guess < @knots.size and @knots[guess - 1].recorded <= recorded < @knots[guess].recorded {
+    return guess
+  }
+
+  @knots.partition_point(knot => knot.recorded <= recorded)
+}
+
+inline fn Scale.knots_up_to_official(self, official: Distance) -> Size {
+  guess = @official_guide.guess(official) + 1
+  if guess < @knots.size and @knots[guess - 1].official <= official < @knots[guess].official {
+    return guess
+  }
+
+  @knots.partition_point(knot => knot.official <= official)
 }
 
 pub fn Scale.official_at(self, recorded: Nanometers) -> Distance {
@@ -72,7 +104,7 @@ pub fn Scale.official_at(self, recorded: Nanometers) -> Distance {
     if knot.recorded == recorded { result == knot.official }
   }
 
-  next = @knots.partition_point(knot => knot.recorded <= recorded)
+  next = @knots_up_to_recorded(recorded)
   from = @knots[next - 1]
   to = @knots.get(next) else return unstretched(from, recorded)
   past = recorded - from.recorded
@@ -80,7 +112,7 @@ pub fn Scale.official_at(self, recorded: Nanometers) -> Distance {
 }
 
 pub fn Scale.recorded_at(self, official: Distance) -> Nanometers {
-  require official <= @official_length()
+  require official <= @official_length
 
   claim every knot in @knots {
     if knot.official == official { result == knot.recorded }
@@ -88,12 +120,12 @@ pub fn Scale.recorded_at(self, official: Distance) -> Nanometers {
 
   claim result <= @recorded_length
 
-  next = @knots.partition_point(knot => knot.official <= official)
+  next = @knots_up_to_official(official)
   from = @knots[next - 1]
   past = official - from.official
   if @knots.get(next) is some(to) {
     from.recorded + rescale(past, to.official - from.official, to.recorded - from.recorded)
-  } else if past > 0 and official == @official_length() {
+  } else if past > 0 and official == @official_length {
     @recorded_length  // The length was rounded, but its marker still belongs on the finish line.
   } else {
     from.recorded + past * nanometers_per_mm
@@ -111,7 +143,9 @@ fn rescale(part: Int, whole: Int, new_whole: Int) -> Int {
 
   claim 0 <= result <= new_whole
 
-  Int((i128(part) * new_whole + whole / 2) / whole)
+  // The quotient fits in 64 bits, so this takes one instruction where an i128's `/` takes a call.
+  product = i128(part) * new_whole + whole / 2
+  Int(u64(product >> 64).div_wide(u64.wrap(product), u64(whole)).0)
 }
 
 pub proof fn official_never_runs_backward(scale: Scale, earlier: Nanometers, later: Nanometers) {
@@ -121,7 +155,7 @@ pub proof fn official_never_runs_backward(scale: Scale, earlier: Nanometers, lat
 }
 
 pub proof fn recorded_never_runs_backward(scale: Scale, earlier: Distance, later: Distance) {
-  require earlier <= later <= scale.official_length()
+  require earlier <= later <= scale.official_length
 
   claim scale.recorded_at(earlier) <= scale.recorded_at(later)
 }

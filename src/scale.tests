@@ -29,7 +29,7 @@ test "each span is stretched evenly" {
 
 test "distances are rounded to the nearest millimeter" {
   expect sample().official_at(101 * mm) == 200 and sample().official_at(102 * mm) == 201
-  expect Scale(1_499_999).official_length() == 1 and Scale(1_500_000).official_length() == 2
+  expect Scale(1_499_999).official_length == 1 and Scale(1_500_000).official_length == 2
 }
 
 // A generated course of this length once had all its distances stretched to meet its rounded
