@@ -29,24 +29,44 @@ pub const unknown_drift = 255
 
 pub type StepIndex = Int where 0 <= it < steps_per_section
 pub type RowIndex = Int where 0 <= it < 2 * chord_count
+pub type ChordIndex = Int where 0 <= it < chord_count
 type Width = Int where 0 <= it <= max_width
 type Offset = i32 where -max_offset <= it <= max_offset
 
+// An anchor's distance, and what's needed to read the chord that leaves it. From the highest bit:
+//
+//   44 bits  nanometers from the section's start, so that marks sort by distance
+//    8 bits  the chord's drift
+//    8 bits  the sum of the earlier chords' widths, each of which takes four codes from the tape
+//    4 bits  the width of the chord's codes
+type Mark = Int where it >= 0
+
+const along_shift = 20
+
 // A section that's short is filled out by repeating its last point.
 pub type Narrow {
+  pub readonly start: Nanometers,
   origin: Point,
-  x: [Offset; chord_count + 1],  // Each anchor's position and distance, from the first.
-  y: [Offset; chord_count + 1],
-  along: [Nanometers; chord_count + 1],
-
-  // A chord takes four codes from each lane of the tape. These are where the section starts on it,
-  // and the sum of the widths before each chord.
   tape_start: Size,
-  widths_before: [u8; chord_count + 1],
-
-  // No point is farther than this from where steady progress along its chord would have put it.
-  pub readonly drifts: [u8; chord_count],
+  x: [Offset; chord_count + 1],  // Each anchor's position, from the origin.
+  y: [Offset; chord_count + 1],
+  marks: [Mark; chord_count + 1],
+  pub readonly greatest_drift: u8,
 }
+
+inline fn mark(along: Int, drift: u8, widths_before: u8, width: Width) -> Mark {
+  (along << along_shift) | (Int(drift) << 12) | (Int(widths_before) << 4) | width
+}
+
+// Returns an anchor's distance from the section's start.
+pub inline fn Narrow.along(self, anchor: Int) -> Int { @marks[anchor] >> along_shift }
+
+// No point of a chord is farther than this from where steady progress along it would have been.
+pub inline fn Narrow.drift(self, chord: ChordIndex) -> Int { (@marks[chord] >> 12) & 0xff }
+
+inline fn Narrow.widths_before(self, chord: ChordIndex) -> Int { (@marks[chord] >> 4) & 0xff }
+
+inline fn Narrow.width(self, chord: ChordIndex) -> Width { @marks[chord] & 0xf }
 
 // Sixteen steps, as whole millimeters. They lead from the anchor, or in a chord's second row, to
 // it.
@@ -57,18 +77,18 @@ type Chord { codes: [Codes; 2], width: Width, length: Int, drift: Size }
 
 // Appends a section to the tape, and returns it with its bounds. If a step is too long, it returns
 // none and leaves the tape as it was.
-pub simd fn pack(points: [Point], edit tape: Tape) -> (Narrow, Bounds)? {
+pub simd fn pack(points: [Point], start: Nanometers, edit tape: Tape) -> (Narrow, Bounds)? {
   require 1 <= points.size <= steps_per_section + 1
 
   simd512.enable()
   var section = Narrow {
+    start,
     origin: points[0],
+    tape_start: tape.size,
     x: [0; chord_count + 1],
     y: [0; chord_count + 1],
-    along: [0; chord_count + 1],
-    tape_start: tape.size,
-    widths_before: [0; chord_count + 1],
-    drifts: [0; chord_count],
+    marks: [0; chord_count + 1],
+    greatest_drift: 0,
   }
 
   last = points.size - 1
@@ -76,25 +96,28 @@ pub simd fn pack(points: [Point], edit tape: Tape) -> (Narrow, Bounds)? {
   var tail = [points[last]; steps_per_chord + 1]
   tail[..points.size - tail_start].copy_from(points[tail_start..])
 
-  var codes = [[u32(0); lane_count]; 2 * chord_count], drift = 0
+  var codes = [[u32(0); lane_count]; 2 * chord_count], drift = 0, along = 0, widths = u8(0)
   for index in 0..chord_count {
     first = index * steps_per_chord
     end = points[min(first + steps_per_chord, last)]
-    var (length, width) = (0, 0)
     if first < last {
       run = if first < tail_start { points[first..] } else { tail[..] }
       chord = try encode(run[..steps_per_chord + 1])
       (codes[2 * index], codes[2 * index + 1]) = (chord.codes[0], chord.codes[1])
-      (length, width, drift) = (chord.length, chord.width, max(drift, chord.drift))
-      section.drifts[index] = u8(min(chord.drift, unknown_drift))
+      section.marks[index] = mark(along, u8(min(chord.drift, unknown_drift)), widths, chord.width)
+      (along, widths) = (along + chord.length, widths + u8(chord.width))
+      drift = max(drift, chord.drift)
+    } else {
+      // A short section is the last, so its spare chords can all read the 0s past the tape's end.
+      section.marks[index] = mark(along, 0, widths, 1)
     }
 
     section.x[index + 1] = i32(end.x - section.origin.x)
     section.y[index + 1] = i32(end.y - section.origin.y)
-    section.along[index + 1] = section.along[index] + length
-    section.widths_before[index + 1] = u8(section.widths_before[index] + width)
   }
 
+  section.marks[chord_count] = mark(along, 0, 0, 0)
+  section.greatest_drift = u8(min(drift, unknown_drift))
   for row in 0..2 * last.ceil_div(steps_per_chord) {
     tape.write(codes[row], 2 * section.width(row / 2))
   }
@@ -120,13 +143,16 @@ inline fn encode(points: [Point]) -> Chord? {
   span_y = i32(points[steps_per_chord].y - points[0].y)
   (mean_x, mean_y) = (mean_step(span_x), mean_step(span_y))
   var bits = i32(0)
-  for k in 0..steps_per_chord { bits |= zigzag(x[k] -% mean_x) | zigzag(y[k] -% mean_y) }
-  width: Width = Int(bits).bit_width()
+  for k in 0..steps_per_chord {
+    bits |= magnitude(mean_x -% x[k]) | magnitude(mean_y -% y[k])
+  }
 
-  (least_x, least_y) = (mean_x - half_range(width), mean_y - half_range(width))
+  width: Width = Int(bits).bit_width() + 1
+
   var all_codes = [u32(0); steps_per_chord]
   for k in 0..steps_per_chord {
-    all_codes[k] = u32.wrap(x[k] -% least_x) | (u32.wrap(y[k] -% least_y) <<% width)
+    all_codes[k] = (u32.wrap(mean_x -% x[k]) <<% (32 - width))
+      | ((u32.wrap(mean_y -% y[k]) <<% (32 - width)) >> width)
   }
 
   first = Row { dx: lanes_of(k => F32(x[k])), dy: lanes_of(k => F32(y[k])) }
@@ -157,15 +183,10 @@ inline fn greater(a: F32, b: F32) -> F32 {
   if a > b { a } else { b }
 }
 
-inline fn zigzag(number: i32) -> i32 { (number <<% 1) ^ (number >> 31) }
+// A number fits in a code that's one bit wider than this.
+inline fn magnitude(number: i32) -> i32 { number ^ (number >> 31) }
 
-inline fn mean_step(span: i32) -> i32 { (span + (steps_per_chord - 1)) >> 5 }
-
-inline fn half_range(width: Width) -> i32 { (i32(1) << width) >> 1 }
-
-inline fn Narrow.width(self, chord: Int) -> Width {
-  Int(@widths_before[chord + 1]) - Int(@widths_before[chord])
-}
+inline fn mean_step(span: i32) -> i32 { span >> 5 }
 
 inline fn Narrow.bounds(self, drift: Size) -> Bounds {
   var west = 0, south = 0, east = 0, north = 0
@@ -182,18 +203,20 @@ inline fn Narrow.bounds(self, drift: Size) -> Bounds {
   )
 }
 
-pub fn Narrow.length(self) -> Nanometers { @along[chord_count] }
+pub fn Narrow.length(self) -> Nanometers { @along(chord_count) }
 
 pub inline fn Narrow.row(self, tape: Tape, row: RowIndex) -> Row {
   chord = row / 2
   width = @width(chord)
-  codes = tape.read(@tape_start + 4 * Int(@widths_before[chord]) + row % 2 * 2 * width)
-  mask = (u32(1) << width) - 1
-  least_x = mean_step(@x[chord + 1] - @x[chord]) - half_range(width)
-  least_y = mean_step(@y[chord + 1] - @y[chord]) - half_range(width)
+  codes = tape.read(@tape_start + 4 * @widths_before(chord) + row % 2 * 2 * width)
+  spare = -width & 31
+  mean_x = mean_step(@x[chord + 1] - @x[chord])
+  mean_y = mean_step(@y[chord + 1] - @y[chord])
+
+  // No code or mean is over 2^18, so these can't wrap.
   Row {
-    dx: lanes_of(k => F32(least_x + i32(codes[k] & mask))),
-    dy: lanes_of(k => F32(least_y + i32((codes[k] >> width) & mask))),
+    dx: lanes_of(k => F32(mean_x -% (i32.wrap(codes[k]) >> spare))),
+    dy: lanes_of(k => F32(mean_y -% (i32.wrap(codes[k] <<% width) >> spare))),
   }
 }
 
@@ -224,7 +247,9 @@ pub inline fn Narrow.point(self, tape: Tape, index: StepIndex) -> Point {
 pub inline fn Narrow.distance_of(self, tape: Tape, index: StepIndex) -> Nanometers {
   lengths = @row(tape, index / steps_per_row).lengths()
   way = ways_from_anchor[index % steps_per_chord]
-  @along[anchor_of(index / steps_per_row)] + Int(sum(lanes_of(k => F64(way[k]) * lengths[k])))
+  @start
+    + @along(anchor_of(index / steps_per_row))
+    + Int(sum(lanes_of(k => F64(way[k]) * lengths[k])))
 }
 
 pub inline fn Narrow.step(self, tape: Tape, index: StepIndex) -> Step {
@@ -232,18 +257,25 @@ pub inline fn Narrow.step(self, tape: Tape, index: StepIndex) -> Step {
 }
 
 pub inline fn Narrow.step_reaching(self, tape: Tape, distance: Nanometers) -> Step {
-  require distance <= @length()
-
-  chord = masks.bitmask_x16(k => @along[k + 1] < distance).count_ones()
-
-  // Near the middle of the chord, this may be the wrong row.
-  var row = 2 * chord + Int(2 * distance > @along[chord] + @along[chord + 1])
+  along = distance - @start
+  var row = @row_in(@chord_at(along), along)
   for _ in 0..2 {
     if @walk(tape, row).step_reaching(distance) is some(step) { return step }
     row ^= 1
   }
 
   panic("a chord's rows don't meet")
+}
+
+// Returns the chord that holds a distance from the section's start.
+pub inline fn Narrow.chord_at(self, along: Int) -> ChordIndex {
+  lowest_mark = along << along_shift
+  masks.bitmask_x16(k => @marks[k + 1] < lowest_mark).count_ones()
+}
+
+// Near the middle of the chord, this may be the wrong row.
+inline fn Narrow.row_in(self, chord: ChordIndex, along: Int) -> RowIndex {
+  2 * chord + Int(2 * along > @along(chord) + @along(chord + 1))
 }
 
 inline fn anchor_of(row: RowIndex) -> Int { (row + 1) / 2 }
@@ -265,7 +297,7 @@ inline fn Narrow.walk(self, tape: Tape, index: RowIndex) -> Walk {
   anchor = anchor_of(index)
   Walk {
     anchor: Point { x: @origin.x + @x[anchor], y: @origin.y + @y[anchor] },
-    anchor_distance: @along[anchor],
+    anchor_distance: @start + @along(anchor),
     row,
     lengths,
     x: ends(row.dx, F32(index % 2)),

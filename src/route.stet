@@ -18,10 +18,10 @@ pub BadRecording is Shown {
   }
 }
 
-// A section's last point is also the next one's first. Its distances are from its own start.
+// A section's last point is also the next one's first.
 pub type Section = narrow(Narrow) | wide(Wide)
 
-const section_byte_size = 344
+const section_byte_size = 320
 
 // Point n is in section n / 512, so the last section may have no steps.
 pub type Route {
@@ -39,7 +39,7 @@ pub fn Route.new(points: [Point]) -> Route fails BadRecording {
   var length: Nanometers = 0
   for first in 0..points.size by steps_per_section {
     run = points[first..].first_items(steps_per_section + 1)
-    (section, bounds) = pack(run, edit tape) else fail :too_long
+    (section, bounds) = pack(run, length, edit tape) else fail :too_long
     summaries.push(Summary { start: length, bounds })
     length = Nanometers.of(length + section.length()) else fail :too_long
     sections.push(section)
@@ -51,9 +51,12 @@ pub fn Route.new(points: [Point]) -> Route fails BadRecording {
 }
 
 // Returns none if the section is too long for a course.
-fn pack(points: [Point], edit tape: Tape) -> (Section, Bounds)? {
-  if narrow.pack(points, edit tape) is some((section, bounds)) { return (:narrow(section), bounds) }
-  (:wide(try wide.pack(points)), Bounds.of_points(points))
+fn pack(points: [Point], start: Nanometers, edit tape: Tape) -> (Section, Bounds)? {
+  if narrow.pack(points, start, edit tape) is some((section, bounds)) {
+    return (:narrow(section), bounds)
+  }
+
+  (:wide(try wide.pack(points, start)), Bounds.of_points(points))
 }
 
 fn Section.length(self) -> Nanometers {
@@ -79,13 +82,10 @@ pub fn Route.sections_in(self, area: Bounds) -> List<Size> { @tree.sections_in(a
 // Returns the step that leaves the point with this index.
 pub simd fn Route.step(self, index: Size) -> Step {
   simd512.enable()
-  step = match @sections[index / steps_per_section] {
+  match @sections[index / steps_per_section] {
     :narrow(section) => section.step(@tape, index % steps_per_section)
     :wide(section) => section.step(index % steps_per_section)
   }
-
-  start = @tree.start_of(index / steps_per_section)
-  Step { ..step, start: start + step.start, end: start + step.end }
 }
 
 pub simd fn Route.point(self, index: Size) -> Point {
@@ -102,24 +102,20 @@ pub simd fn Route.distance_of(self, index: Size) -> Nanometers {
   require index < @point_count
 
   simd512.enable()
-  within = match @sections[index / steps_per_section] {
+  match @sections[index / steps_per_section] {
     :narrow(section) => section.distance_of(@tape, index % steps_per_section)
     :wide(section) => section.distance_of(index % steps_per_section)
   }
-
-  @tree.start_of(index / steps_per_section) + within
 }
 
 pub simd fn Route.position_at(self, recorded: Nanometers) -> Point {
   require recorded <= @length
 
   simd512.enable()
-  index = @tree.section_at(recorded)
-  within = recorded - @tree.start_of(index)
-  step = match @sections[index] {
-    :narrow(section) => section.step_reaching(@tape, within)
-    :wide(section) => section.step_reaching(within)
+  step = match @sections[@tree.section_at(recorded)] {
+    :narrow(section) => section.step_reaching(@tape, recorded)
+    :wide(section) => section.step_reaching(recorded)
   }
 
-  step.position_at(within)
+  step.position_at(recorded)
 }

@@ -96,14 +96,19 @@ inline fn Sketch.leave(edit self, route: Route, end: Size, gap: F64) {
 
 inline fn Sketch.follow_section(edit self, route: Route, section: Narrow, first: Size) {
   chords = section.chords_from(@target)
-  wild = masks.bitmask_x16(k => section.drifts[k] > @max_drift)
-  var drift = u8(0)
+  if section.greatest_drift <= @max_drift {
+    @error = max(@error, F64(section.greatest_drift) + @float_error)
+    @follow(route, chords, 0, chord_count, first, steps_per_chord)
+    return
+  }
+
+  wild = masks.bitmask_x16(k => section.drift(k) > @max_drift)
+  var drift = 0
   for k in 0..chord_count {
-    drift = max(drift, if section.drifts[k] > @max_drift { 0 } else { section.drifts[k] })
+    drift = max(drift, if section.drift(k) > @max_drift { 0 } else { section.drift(k) })
   }
 
   @error = max(@error, F64(drift) + @float_error)
-
   var rest = u32(wild) | (1 << chord_count), from = 0
   loop {
     to = rest.trailing_zeros()
@@ -250,7 +255,7 @@ inline fn greater(a: F32, b: F32) -> F32 {
 inline fn Sketch.starts_above(self, route: Route, row: Size, ceiling: F64) -> Bool {
   section = narrow_at(route, row)
   (x, y) = section.middle_from(row % rows_per_section, @target)
-  is_known = (row % 2 == 0) | (section.drifts[row % rows_per_section / 2] <= @max_drift)
+  is_known = (row % 2 == 0) | (section.drift(row % rows_per_section / 2) <= @max_drift)
   is_known & (x * x + y * y > ceiling * ceiling)
 }
 

@@ -1,5 +1,5 @@
 // Sixteen streams of bits that advance together, so that one vector shift reads a code from each.
-// Word n holds bits 32n to 32n + 31 of every stream, lowest first.
+// Word n holds bits 32n to 32n + 31 of every stream, highest first.
 
 import ./lanes { lane_count, lanes_of }
 
@@ -14,21 +14,21 @@ pub type Tape { words: List<Codes>, pub readonly size: Size }
 
 pub fn Tape.new() -> Tape { Tape { words: [blank, blank], size: 0 } }
 
-// Each code has to fit in the width.
+// Each code is in the highest bits of its lane, and the rest have to be 0.
 pub inline fn Tape.write(edit self, codes: Codes, width: CodeWidth) {
   (at, shift) = (@size / 32, @size % 32)
   first = @words[at]
-  @words[at] = lanes_of<u32>(k => first[k] | (codes[k] <<% shift))
-  @words[at + 1] = lanes_of<u32>(k => (codes[k] >> 1) >> (31 - shift))
+  @words[at] = lanes_of<u32>(k => first[k] | (codes[k] >> shift))
+  @words[at + 1] = lanes_of<u32>(k => (codes[k] <<% 1) <<% (31 - shift))
   @size += width
   if shift + width >= 32 { @words.push(blank) }
 }
 
-// Returns the 32 bits of each stream that start at a position.
-pub inline fn Tape.read(self, position: Size) -> Codes {
+// Returns the 32 bits of each stream that start at a position. Those past the end are 0.
+pub inline fn Tape.read(self, position: Int) -> Codes {
   (at, shift) = (position / 32, position % 32)
   (second, first) = (@words[at + 1], @words[at])
-  lanes_of<u32>(k => (first[k] >> shift) | ((second[k] <<% 1) <<% (31 - shift)))
+  lanes_of<u32>(k => (first[k] <<% shift) | ((second[k] >> 1) >> (31 - shift)))
 }
 
 pub fn Tape.shrink_to_fit(edit self) { @words.shrink_to_fit() }

@@ -106,10 +106,6 @@ pub fn Tree.new(take sections: List<Summary>) -> Tree {
 
 pub fn Tree.byte_size(self) -> Size { @levels.sum(level => level.size) * node_byte_size }
 
-pub fn Tree.start_of(self, section: Size) -> Nanometers {
-  @levels[0][section / fanout].start[section % fanout]
-}
-
 // Returns the last section that starts at or before a recorded distance.
 pub simd fn Tree.section_at(self, recorded: Nanometers) -> Size {
   var index = 0

@@ -13,7 +13,6 @@ test "every section is found, in trees of one to four levels" {
   count = each(1, 2, 31, 32, 33, 1024, 1025, 32_769)
   tree = grid(count)
   for section in 0..count {
-    expect tree.start_of(section) == section * 10
     expect tree.section_at(section * 10) == section and tree.section_at(section * 10 + 9) == section
     expect tree.sections_in(Bounds.around(center_of(section), 500)) == [section]
   }

@@ -17,7 +17,7 @@ pub type Wide {
 }
 
 // Returns none if the section is too long for a course.
-pub fn pack(points: [Point]) -> Wide? {
+pub fn pack(points: [Point], start: Nanometers) -> Wide? {
   require 2 <= points.size <= steps_per_section + 1
 
   var section = Wide {
@@ -31,7 +31,7 @@ pub fn pack(points: [Point]) -> Wide? {
   for index in 0..section.block_count() {
     run = points[index * steps_per_block..].first_items(steps_per_block + 1)
     section.offsets[index] = u16(section.bytes.size)
-    section.starts[index] = section.length
+    section.starts[index] = try Nanometers.of(start + section.length)
     length = try block.pack(run, edit section.bytes)
     section.length = try Nanometers.of(section.length + length)
   }
@@ -59,7 +59,7 @@ pub fn Wide.point(self, index: StepIndex) -> Point {
 }
 
 pub fn Wide.distance_of(self, index: StepIndex) -> Nanometers {
-  if index == 0 { 0 } else { @step(index - 1).end }
+  if index == 0 { @starts[0] } else { @step(index - 1).end }
 }
 
 pub fn Wide.step_reaching(self, distance: Nanometers) -> Step {
