@@ -3,6 +3,7 @@
 
 pub module
 
+import cpu/simd512
 import ./src/geometry
 import ./src/landmark { find_passes }
 import ./src/route { Route }
@@ -47,10 +48,17 @@ pub fn Course.point(self, index: Int) -> Point? {
 }
 
 // Returns the distance from the start to a recorded point, or none if there's no such point.
-pub fn Course.distance_of(self, index: Int) -> Distance? {
+pub simd fn Course.distance_of(self, index: Int) -> Distance? {
   claim (result is not none) == (0 <= index < @point_count())
 
-  if @has_point(index) { @scale.official_at(@route.distance_of(index)) } else { none }
+  simd512.enable()
+  if not @has_point(index) { return none }
+  if @route.estimate_distance(index) is some(estimate)
+      and @scale.official_near(estimate) is some(distance) {
+    return distance
+  }
+
+  @scale.official_at(@route.distance_of(index))
 }
 
 // Returns the length of the stretch between two recorded points, which may be in either order, or
@@ -61,9 +69,10 @@ pub fn Course.length_between(self, from: Int, to: Int) -> Distance? {
 }
 
 // Returns the spot for a distance marker, or none if it's before the start or past the finish.
-pub fn Course.position_at(self, distance: Int) -> Point? {
+pub simd fn Course.position_at(self, distance: Int) -> Point? {
   claim (result is not none) == (0 <= distance <= @length())
 
+  simd512.enable()
   if 0 <= distance <= @length() { @route.position_at(@scale.recorded_at(distance)) } else { none }
 }
 

@@ -24,6 +24,10 @@ pub type Nanometers = Int where 0 <= it <= max_distance * nanometers_per_mm
 // A step from one point to the next, and how far along the recording each of its ends is.
 pub data Step { from: Point, to: Point, start: Nanometers, end: Nanometers }
 
+// A recorded distance that's within `error` nanometers of `earliest + past`, and is certainly not
+// before `earliest` or after `latest`.
+pub data Estimate { earliest: Int, latest: Int, past: F64, error: F64 }
+
 // Returns the length, in nanometers, of a step that's given in millimeters.
 pub inline fn step_length(dx: Int, dy: Int) -> Int {
   nanometers = (F64(dx) * F64(dx) + F64(dy) * F64(dy)).sqrt() * F64(nanometers_per_mm)

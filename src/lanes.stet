@@ -18,6 +18,26 @@ pub inline fn fold<T: Addable>(lanes: [T; lane_count], combine: fn(T, T) -> T) -
 
 pub inline fn sum<T: Addable>(lanes: [T; lane_count]) -> T { fold(lanes, (a, b) => a + b) }
 
+// Adds up two rows in the time of one.
+pub inline fn sum_both(a: [F32; lane_count], b: [F32; lane_count]) -> (F32, F32) {
+  own = lanes_of(k => if k < 8 { a[k] } else { b[k] })
+  other = lanes_of(k => if k < 8 { a[k + 8] } else { b[k - 8] })
+  eighths = lanes_of(k => own[k] + other[k])
+  quarters = lanes_of(k => eighths[k] + eighths[k ^ 4])
+  halves = lanes_of(k => quarters[k] + quarters[k ^ 2])
+  sums = lanes_of(k => halves[k] + halves[k ^ 1])
+  (sums[0], sums[8])
+}
+
+// Unlike min and max, these are one instruction each, since they don't look for NaNs.
+pub inline fn lesser(a: F32, b: F32) -> F32 {
+  if a < b { a } else { b }
+}
+
+pub inline fn greater(a: F32, b: F32) -> F32 {
+  if a > b { a } else { b }
+}
+
 // Returns the sum of each lane and all those before it.
 pub inline fn running_totals<T: Addable>(lanes: [T; lane_count]) -> [T; lane_count] {
   add_earlier(add_earlier(add_earlier(add_earlier(lanes, 1), 2), 4), 8)

@@ -8,14 +8,15 @@
 import masks
 import cpu/simd512
 import ./gaps { Leg, Legs }
-import ./geometry { Nanometers, Point, Step, nanometers_per_mm }
-import ./lanes { fold, lane_count, lanes_of, running_totals, sum }
+import ./geometry { Estimate, Nanometers, Point, Step, nanometers_per_mm }
+import ./lanes { fold, greater, lane_count, lanes_of, lesser, running_totals, sum, sum_both }
 import ./tape { Codes, Tape }
 import ./tree { Bounds }
 
 pub const steps_per_row = lane_count
 pub const steps_per_chord = 2 * steps_per_row
 pub const chord_count = lane_count
+pub const rows_per_section = 2 * chord_count
 pub const steps_per_section = chord_count * steps_per_chord
 
 // Within this, both axes' codes fit in one lane, and an F32 holds any sum of steps exactly.
@@ -179,10 +180,6 @@ inline fn encode(points: [Point]) -> Chord? {
   }
 }
 
-inline fn greater(a: F32, b: F32) -> F32 {
-  if a > b { a } else { b }
-}
-
 // A number fits in a code that's one bit wider than this.
 inline fn magnitude(number: i32) -> i32 { number ^ (number >> 31) }
 
@@ -238,10 +235,75 @@ pub inline fn Narrow.point(self, tape: Tape, index: StepIndex) -> Point {
   row = @row(tape, index / steps_per_row)
   way = ways_from_anchor[index % steps_per_chord]
   anchor = anchor_of(index / steps_per_row)
-  Point {
-    x: @origin.x + @x[anchor] + Int(sum(lanes_of(k => way[k] * row.dx[k]))),
-    y: @origin.y + @y[anchor] + Int(sum(lanes_of(k => way[k] * row.dy[k]))),
+  (x, y) = sum_both(lanes_of(k => way[k] * row.dx[k]), lanes_of(k => way[k] * row.dy[k]))
+  @beside(anchor, x, y)
+}
+
+inline fn Narrow.beside(self, anchor: Int, x: F32, y: F32) -> Point {
+  Point { x: @origin.x + @x[anchor] + nearest(x), y: @origin.y + @y[anchor] + nearest(y) }
+}
+
+// Adding this to a number below 2^22 rounds it to a whole one, and leaves that in the lowest bits.
+const whole_bias = F32(3 << 22)
+
+inline fn nearest(number: F32) -> Int { Int((number + whole_bias).bits()) - Int(whole_bias.bits()) }
+
+// Returns each step's length in millimeters, to within two roundings of an F32. It's never 0.
+inline fn Row.rough_lengths(self) -> [F32; lane_count] {
+  lanes_of(k => @dx[k].mul_add(@dx[k], @dy[k].mul_add(@dy[k], 1e-20)).sqrt())
+}
+
+// The most that one operation on F32s is off by, as a share of its result.
+const rounding = F32.epsilon() / 2.0
+
+// A row's 16 lengths are each rounded to a nanometer, which moves their sum by less than this.
+const nanometer_error = 16.0
+
+pub inline fn Narrow.estimate_distance(self, tape: Tape, index: StepIndex) -> Estimate {
+  lengths = @row(tape, index / steps_per_row).rough_lengths()
+  way = ways_from_anchor[index % steps_per_chord]
+  offset = F64(sum(lanes_of(k => way[k] * lengths[k]))) * F64(nanometers_per_mm)
+  (from, to) = (@along(index / steps_per_chord), @along(index / steps_per_chord + 1))
+  Estimate {
+    earliest: @start + from,
+    latest: @start + to,
+    past: F64(index / steps_per_row % 2 * (to - from)) + offset,
+
+    // A length has two roundings, and the sum adds four.
+    error: offset.abs().mul_add(8.0 * F64(rounding), nanometer_error),
   }
+}
+
+// Finds a spot with F32s. It returns none if the spot isn't on this row, or if their error could
+// change how it's rounded.
+pub inline fn Narrow.quick_position(
+  self,
+  tape: Tape,
+  index: RowIndex,
+  recorded: Nanometers,
+) -> Point? {
+  row = @row(tape, index)
+  is_second = F32(index % 2)
+  offset = F32(recorded - @start - @along(anchor_of(index))) * (1.0 / F32(nanometers_per_mm))
+  lengths = row.rough_lengths()
+  ends = running_totals(lengths)
+  total = lanes_of(_ => ends[lane_count - 1])
+
+  into_row = lanes_of(k => is_second.mul_add(total[k], offset))
+  if not (0.0 <= into_row[0] <= total[0]) { return none }
+
+  // This is how much of each step lies before the spot.
+  covered = lanes_of(k => greater(lesser(into_row[k] + (lengths[k] - ends[k]), lengths[k]), 0.0))
+  per_length = lanes_of(k => 1.0 / lengths[k])
+  (x, y) = sum_both(
+    lanes_of(k => covered[k].mul_add(row.dx[k] * per_length[k], -is_second * row.dx[k])),
+    lanes_of(k => covered[k].mul_add(row.dy[k] * per_length[k], -is_second * row.dy[k])),
+  )
+
+  error = total[0].mul_add(48.0 * rounding, F32(2.0 * nanometer_error) / F32(nanometers_per_mm))
+  (off_x, off_y) = (x - (x + whole_bias - whole_bias), y - (y + whole_bias - whole_bias))
+  if greater(off_x.abs(), off_y.abs()) >= 0.5 - error { return none }
+  @beside(anchor_of(index), x, y)
 }
 
 pub inline fn Narrow.distance_of(self, tape: Tape, index: StepIndex) -> Nanometers {
@@ -257,8 +319,7 @@ pub inline fn Narrow.step(self, tape: Tape, index: StepIndex) -> Step {
 }
 
 pub inline fn Narrow.step_reaching(self, tape: Tape, distance: Nanometers) -> Step {
-  along = distance - @start
-  var row = @row_in(@chord_at(along), along)
+  var row = @row_near(distance)
   for _ in 0..2 {
     if @walk(tape, row).step_reaching(distance) is some(step) { return step }
     row ^= 1
@@ -267,15 +328,23 @@ pub inline fn Narrow.step_reaching(self, tape: Tape, distance: Nanometers) -> St
   panic("a chord's rows don't meet")
 }
 
-// Returns the chord that holds a distance from the section's start.
-pub inline fn Narrow.chord_at(self, along: Int) -> ChordIndex {
-  lowest_mark = along << along_shift
-  masks.bitmask_x16(k => @marks[k + 1] < lowest_mark).count_ones()
+// Returns how many rows come before a distance, with a fraction. It takes a chord's two rows to be
+// equally long, so near the middle of one it may be off by a little.
+pub inline fn Narrow.rows_before(self, recorded: Nanometers) -> F64 {
+  chord = @chord_at(recorded)
+  length = max(@along(chord + 1) - @along(chord), 1)
+  2.0 * (F64(chord) + F64(recorded - @start - @along(chord)) / F64(length))
 }
 
-// Near the middle of the chord, this may be the wrong row.
-inline fn Narrow.row_in(self, chord: ChordIndex, along: Int) -> RowIndex {
-  2 * chord + Int(2 * along > @along(chord) + @along(chord + 1))
+// Returns the row that holds a distance, or near the middle of a chord perhaps its other row.
+pub inline fn Narrow.row_near(self, recorded: Nanometers) -> RowIndex {
+  chord = @chord_at(recorded)
+  2 * chord + Int(2 * (recorded - @start) > @along(chord) + @along(chord + 1))
+}
+
+inline fn Narrow.chord_at(self, recorded: Nanometers) -> ChordIndex {
+  lowest_mark = (recorded - @start) << along_shift
+  masks.bitmask_x16(k => @marks[k + 1] < lowest_mark).count_ones()
 }
 
 inline fn anchor_of(row: RowIndex) -> Int { (row + 1) / 2 }

@@ -1,8 +1,10 @@
 // The course as it was recorded: packed sections under a tree. It knows nothing of checkpoints.
 
+import hint
 import cpu/simd512
-import ./geometry { Nanometers, Point, Step, max_distance }
-import ./narrow { Narrow, steps_per_section }
+import ./geometry { Estimate, Nanometers, Point, Step, max_distance }
+import ./mileposts { Mileposts }
+import ./narrow { Narrow, rows_per_section, steps_per_section }
 import ./tape { Tape }
 import ./tree { Bounds, Summary, Tree }
 import ./wide { Wide }
@@ -28,6 +30,7 @@ pub type Route {
   pub readonly sections: List<Section>,
   pub readonly tape: Tape,
   tree: Tree,
+  mileposts: Mileposts,
   pub readonly point_count: Size,
   pub readonly length: Nanometers,
 }
@@ -47,7 +50,21 @@ pub fn Route.new(points: [Point]) -> Route fails BadRecording {
 
   sections.shrink_to_fit()
   tape.shrink_to_fit()
-  Route { sections, tape, tree: Tree(summaries), point_count: points.size, length }
+  mileposts = mileposts_of(sections, length)
+  Route { sections, tape, tree: Tree(summaries), mileposts, point_count: points.size, length }
+}
+
+simd fn mileposts_of(sections: [Section], length: Nanometers) -> Mileposts {
+  var index = 0, start = 0
+  Mileposts(length, sections.size * rows_per_section, recorded => {
+    while recorded > start + sections[index].length() {
+      (index, start) = (index + 1, start + sections[index].length())
+    }
+
+    within = if sections[index] is :narrow(section) { section.rows_before(recorded) } else { 0.0 }
+
+    Int((F64(index * rows_per_section) + within) * F64(1 << mileposts.fraction_bits))
+  })
 }
 
 // Returns none if the section is too long for a course.
@@ -74,7 +91,7 @@ fn Section.byte_size(self) -> Size {
 }
 
 pub fn Route.byte_size(self) -> Size {
-  @sections.sum(Section.byte_size) + @tape.byte_size() + @tree.byte_size()
+  @sections.sum(Section.byte_size) + @tape.byte_size() + @tree.byte_size() + @mileposts.byte_size()
 }
 
 pub fn Route.sections_in(self, area: Bounds) -> List<Size> { @tree.sections_in(area) }
@@ -101,6 +118,7 @@ pub simd fn Route.point(self, index: Size) -> Point {
 pub simd fn Route.distance_of(self, index: Size) -> Nanometers {
   require index < @point_count
 
+  hint.no_inline()
   simd512.enable()
   match @sections[index / steps_per_section] {
     :narrow(section) => section.distance_of(@tape, index % steps_per_section)
@@ -108,9 +126,26 @@ pub simd fn Route.distance_of(self, index: Size) -> Nanometers {
   }
 }
 
-pub simd fn Route.position_at(self, recorded: Nanometers) -> Point {
+// Returns none in a wide section.
+pub inline fn Route.estimate_distance(self, index: Size) -> Estimate? {
+  :narrow(section) = @sections[index / steps_per_section] else return none
+  section.estimate_distance(@tape, index % steps_per_section)
+}
+
+pub inline fn Route.position_at(self, recorded: Nanometers) -> Point {
   require recorded <= @length
 
+  row = @mileposts.guess(recorded)
+  if @sections.get(row / rows_per_section) is some(:narrow(section))
+      and section.quick_position(@tape, row % rows_per_section, recorded) is some(spot) {
+    return spot
+  }
+
+  @search_for_position(recorded)
+}
+
+simd fn Route.search_for_position(self, recorded: Nanometers) -> Point {
+  hint.no_inline()
   simd512.enable()
   step = match @sections[@tree.section_at(recorded)] {
     :narrow(section) => section.step_reaching(@tape, recorded)

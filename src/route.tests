@@ -1,4 +1,6 @@
 import random
+import /bench/streets
+import /tests/comparison { any_course }
 import ./block { steps_per_block }
 import ./geometry { max_coordinate, step_length }
 
@@ -83,4 +85,45 @@ test "the longest route fits, and a longer one is refused" {
 
   stop = List.filled(each(steps_per_block, steps_per_section), Point { x: -max_coordinate, y: 0 })
   expect Route(crossings(4) + stop + crossings(4)) fails :too_long
+}
+
+test "an estimate is within its error of the true distance" (seed: u32) {
+  var rng = random.new(seed)
+  points = any_course(600, edit rng)
+  route = Route(points)
+  for index in 0..points.size {
+    estimate = route.estimate_distance(index) else continue
+    exact = route.distance_of(index)
+    expect estimate.earliest <= exact <= estimate.latest
+    expect (F64(exact - estimate.earliest) - estimate.past).abs() <= estimate.error
+  }
+}
+
+test "a quick position is the searched one, even where a spot is about to round the other way" (
+  seed: u32,
+) {
+  var rng = random.new(seed)
+  route = Route(any_course(100, edit rng))
+  step = route.step(rng.below(100))
+  longest = max((step.to.x - step.from.x).abs(), (step.to.y - step.from.y).abs())
+  halfway = step.distance_at((F64(rng.below(max(longest, 1))) + 0.5) / F64(max(longest, 1)))
+  for nudge in [0, 1, 10, 100, 300, 1000, 3000, 10_000, 100_000] {
+    for recorded in [max(halfway - nudge, 0), min(halfway + nudge, route.length)] {
+      expect route.position_at(recorded) == route.search_for_position(recorded)
+    }
+  }
+}
+
+// Code that always fell back on the search would still leave every answer right.
+test "nearly every spot on a street is found quickly" {
+  var rng = random.new(5), quick = 0
+  route = Route(streets.recording(20_000, 100.0, edit rng))
+  for _ in 0..1000 {
+    recorded = rng.below(route.length)
+    row = route.mileposts.guess(recorded)
+    :narrow(section) = route.sections[row / rows_per_section] else panic("a section is wide")
+    quick += Int(section.quick_position(route.tape, row % rows_per_section, recorded) is not none)
+  }
+
+  expect quick >= 900
 }

@@ -3,7 +3,7 @@
 
 must only panic explicitly
 
-import ./geometry { Distance, Nanometers, max_distance, nanometers_per_mm }
+import ./geometry { Distance, Estimate, Nanometers, max_distance, nanometers_per_mm }
 import ./guide { Guide }
 
 pub data Knot { recorded: Nanometers, official: Distance }
@@ -111,7 +111,28 @@ pub fn Scale.official_at(self, recorded: Nanometers) -> Distance {
   from.official + rescale(past, to.recorded - from.recorded, to.official - from.official)
 }
 
-pub fn Scale.recorded_at(self, official: Distance) -> Nanometers {
+// Returns what official_at would for the true distance, or none if the estimate isn't close enough
+// to tell, or may be at a knot.
+pub inline fn Scale.official_near(self, estimate: Estimate) -> Distance? {
+  next = @knots_up_to_recorded(estimate.earliest)
+  from = @knots[next - 1]
+  if from.recorded == estimate.earliest { return none }
+
+  var slope = 1.0 / F64(nanometers_per_mm)
+  if @knots.get(next) is some(to) {
+    if to.recorded <= estimate.latest { return none }
+    slope = F64(to.official - from.official) / F64(to.recorded - from.recorded)
+  }
+
+  past = (F64(estimate.earliest - from.recorded) + estimate.past) * slope
+  whole = past.round_half_even()
+
+  // The last term covers the roundings above, even at the greatest distance.
+  if (past - whole).abs() + estimate.error * slope + 0.001 >= 0.5 { return none }
+  from.official + Int(whole)
+}
+
+pub inline fn Scale.recorded_at(self, official: Distance) -> Nanometers {
   require official <= @official_length
 
   claim every knot in @knots {

@@ -10,14 +10,13 @@ import masks
 import cpu/simd512
 import ./gaps { Leg, Legs, Sample, far_away, gap_at }
 import ./geometry { Point }
-import ./lanes { fold, lane_count, lanes_of }
+import ./lanes { fold, greater, lane_count, lanes_of, lesser }
 import ./narrow {
-  Narrow, RowIndex, chord_count, max_step_length, steps_per_chord, steps_per_row, steps_per_section,
+  Narrow, RowIndex, chord_count, max_step_length, rows_per_section, steps_per_chord, steps_per_row,
+  steps_per_section,
 }
 import ./route { Route }
 import ./tree { Bounds }
-
-const rows_per_section = 2 * chord_count
 
 // A dip in the chords' gap. Its places are indexes of points.
 type Dip {
@@ -241,14 +240,6 @@ simd fn Sketch.find_bottom(self, route: Route, to: Size) -> Sample {
   }
 
   best
-}
-
-inline fn lesser(a: F32, b: F32) -> F32 {
-  if a < b { a } else { b }
-}
-
-inline fn greater(a: F32, b: F32) -> F32 {
-  if a > b { a } else { b }
 }
 
 // Whether the chords are known to be farther than `ceiling` from the target where a row starts.
