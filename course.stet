@@ -4,7 +4,7 @@
 pub module
 
 import cpu/simd512
-import ./src/geometry
+import ./src/geometry { Estimate, Nanometers }
 import ./src/landmark { find_passes }
 import ./src/route { Route }
 import ./src/scale { Knot, Scale }
@@ -52,13 +52,7 @@ pub simd fn Course.distance_of(self, index: Int) -> Distance? {
   claim (result is not none) == (0 <= index < @point_count())
 
   simd512.enable()
-  if not @has_point(index) { return none }
-  if @route.estimate_distance(index) is some(estimate)
-      and @scale.official_near(estimate) is some(distance) {
-    return distance
-  }
-
-  @scale.official_at(@route.distance_of(index))
+  if @has_point(index) { @distance_beyond(index, 0) } else { none }
 }
 
 // Returns the length of the stretch between two recorded points, which may be in either order, or
@@ -78,8 +72,12 @@ pub simd fn Course.position_at(self, distance: Int) -> Point? {
 
 // Returns every pass that comes within the landmark's radius, in order from the start.
 pub fn Course.passes(self, landmark: Landmark) -> List<Pass> {
-  find_passes(@route, landmark).map(pass => {
-    Pass { distance: @scale.official_at(pass.recorded), position: pass.position, gap: pass.gap }
+  find_passes(@route, landmark, pass => {
+    Pass {
+      distance: @distance_beyond(pass.index, pass.beyond),
+      position: pass.position,
+      gap: pass.gap,
+    }
   })
 }
 
@@ -104,9 +102,20 @@ pub fn Course.add_checkpoint_at_pass(
   claim if fails { identical(self, old self) }
   claim @keeps_checkpoints_of(old self)
 
-  passes = find_passes(@route, landmark)
-  pass = passes.get(pass_index) else fail :no_such_pass
-  @scale.add(Knot { recorded: pass.recorded, official })
+  passes = find_passes(@route, landmark, pass => @route.distance_of(pass.index) + pass.beyond)
+  recorded = passes.get(pass_index) else fail :no_such_pass
+  @scale.add(Knot { recorded, official })
+}
+
+// Returns the official distance of a spot that's on the step which leaves a recorded point.
+inline fn Course.distance_beyond(self, index: Size, beyond: Nanometers) -> Distance {
+  if @route.estimate_distance(index) is some(estimate)
+      and @scale.official_near(Estimate { ..estimate, past: estimate.past + F64(beyond) })
+        is some(distance) {
+    return distance
+  }
+
+  @scale.official_at(@route.distance_of(index) + beyond)
 }
 
 fn Course.has_point(self, index: Int) -> Bool { 0 <= index < @route.point_count }

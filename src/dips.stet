@@ -19,7 +19,7 @@ type DipFinder { wobble: F64, is_in_dip: Bool, extreme: Sample, bottoms: List<Sa
 pub fn bottoms(route: Route, target: Point, area: Bounds, wobble: F64) -> List<Sample> {
   var dips = DipFinder { wobble, is_in_dip: false, extreme: far_away, bottoms: [] }
   var next_section = 0
-  for index in route.sections_in(area) {
+  for index in route.tree.sections_in(area) {
     if index != next_section { dips.add(far_away) }
     first_step = index * steps_per_section
     match route.sections[index] {
@@ -46,7 +46,7 @@ simd fn DipFinder.add_narrow(
 ) {
   simd512.enable()
   for row in 0..2 * chord_count {
-    legs = section.steps_from(tape, row, target)
+    legs = section.steps_near(tape, row, target).legs()
     first = first_step + row * steps_per_row
     @add(legs.leg(0).start(first))
     if legs.nearing().is_steady() { continue }

@@ -12,6 +12,9 @@ pub const far_away = Sample { step: 0, fraction: 0.0, gap: F64.infinity() }
 // A step or a chord: where it starts, and how far it moves.
 pub data Leg { x: F64, y: F64, dx: F64, dy: F64 }
 
+// The nearest spot of a dip, and the step that it's on.
+pub data Bottom { leg: Leg, sample: Sample }
+
 // Sixteen legs, end to end.
 pub data Legs {
   x: [F64; lane_count],
@@ -40,6 +43,17 @@ pub inline fn Leg.abreast(self, step: Size) -> Sample {
 pub inline fn Leg.each_sample(self, step: Size, visit: fn(Sample)) {
   if 0.0 < @ahead() < @squared() { visit(@abreast(step)) }
   visit(Sample { step, fraction: 1.0, gap: gap_at(@x + @dx, @y + @dy) })
+}
+
+// Returns the first of each_sample's samples that has the least gap.
+pub inline fn Leg.nearest(self, step: Size) -> Sample {
+  (foot, end_gap) = (@abreast(step), gap_at(@x + @dx, @y + @dy))
+  is_foot = (0.0 < @ahead()) & (@ahead() < @squared()) & (foot.gap <= end_gap)
+  Sample {
+    step,
+    fraction: if is_foot { foot.fraction } else { 1.0 },
+    gap: if is_foot { foot.gap } else { end_gap },
+  }
 }
 
 inline fn Leg.ahead(self) -> F64 { -(@x * @dx + @y * @dy) }

@@ -29,14 +29,11 @@ pub data Step { from: Point, to: Point, start: Nanometers, end: Nanometers }
 pub data Estimate { earliest: Int, latest: Int, past: F64, error: F64 }
 
 // Returns the length, in nanometers, of a step that's given in millimeters.
-pub inline fn step_length(dx: Int, dy: Int) -> Int {
-  nanometers = (F64(dx) * F64(dx) + F64(dy) * F64(dy)).sqrt() * F64(nanometers_per_mm)
-  (nanometers + 0.5).to_int() else panic("a step is longer than the map")
-}
+pub inline fn step_length(dx: Int, dy: Int) -> Int { Int(length_of(F64(dx), F64(dy))) }
 
-// Returns the recorded distance of the spot that's some fraction of the way along this step.
-pub fn Step.distance_at(self, fraction: F64) -> Nanometers {
-  @start + share(@end - @start, fraction)
+// This is step_length for whole numbers that are held as floats.
+pub inline fn length_of(dx: F64, dy: F64) -> F64 {
+  ((dx * dx + dy * dy).sqrt() * F64(nanometers_per_mm) + 0.5).floor()
 }
 
 // Returns the spot on this step at a recorded distance, to the nearest millimeter on each axis.
@@ -46,14 +43,11 @@ pub fn Step.position_at(self, recorded: Nanometers) -> Point {
   if recorded == @end { return @to }  // This covers a step that has no length.
   fraction = F64(recorded - @start) / F64(@end - @start)
   Point {
-    x: @from.x + share(@to.x - @from.x, fraction),
-    y: @from.y + share(@to.y - @from.y, fraction),
+    x: @from.x + Int(share(F64(@to.x - @from.x), fraction)),
+    y: @from.y + Int(share(F64(@to.y - @from.y), fraction)),
   }
 }
 
-// Halves round up whatever their sign, so that a step has the same middle in both directions.
-fn share(whole: Int, fraction: F64) -> Int {
-  exact = F64(whole) * fraction
-  below = exact.floor().to_int() else panic("a fraction isn't between 0 and 1")
-  below + Int(exact - exact.floor() >= 0.5)
-}
+// Returns the whole number that's nearest to a fraction of another. Halves round up whatever their
+// sign, so that a step has the same middle in both directions.
+pub inline fn share(whole: F64, fraction: F64) -> F64 { (whole * fraction).round_half_ceiling() }

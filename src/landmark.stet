@@ -5,11 +5,15 @@
 // than the landmark's wobble. The radius only chooses which passes are reported, so the legs of a
 // hairpin stay separate even if the whole turn is inside it.
 
+import hint
+import cpu/simd512
+import ./bottom { Dip }
 import ./dips
-import ./gaps { Sample }
-import ./geometry { Distance, Nanometers, Point }
+import ./gaps { Bottom, Leg }
+import ./geometry { Distance, Nanometers, Point, Step, length_of, share }
+import ./lanes { greater }
 import ./route { Route }
-import ./sketch
+import ./sketch { Search }
 import ./tree { Bounds }
 
 // More than a measuring bicycle weaves, and less than the tightest turnaround.
@@ -29,24 +33,84 @@ pub data Landmark {
   wobble: Distance? = none,
 }
 
-pub data RecordedPass { recorded: Nanometers, position: Point, gap: Distance }
+// A pass that's `beyond` nanometers past the recorded point with this index.
+pub data RecordedPass { index: Size, beyond: Nanometers, position: Point, gap: Distance }
 
-// Returns the passes in order along the route.
-pub fn find_passes(route: Route, landmark: Landmark) -> List<RecordedPass> {
+// Returns the passes in order along the route, each in the form that `convert` gives it.
+pub simd fn find_passes<T: Plain>(
+  route: Route,
+  landmark: Landmark,
+  convert: fn(RecordedPass) -> T,
+) -> List<T> {
+  simd512.enable()
   wobble = landmark.wobble else min(usual_wobble, landmark.radius)
+  search = Search {
+    target: landmark.position,
+    radius: F64(landmark.radius),
+    wobble: F64(wobble) + float_slack,
 
-  // Anything beyond this reach ends every pass that's reported, so it doesn't matter how far it is.
-  // The extra millimeter allows for the rounding of gaps.
-  area = Bounds.around(landmark.position, landmark.radius + wobble + 1)
-  threshold = F64(wobble) + float_slack
-  bottoms = sketch.bottoms(route, landmark.position, area, F64(landmark.radius), threshold)
-    else dips.bottoms(route, landmark.position, area, threshold)
-  bottoms.filter_map(bottom => pass_within(route, bottom, landmark.radius))
+    // Anything beyond this ends every pass that's reported, so it doesn't matter how far it is. The
+    // extra millimeter allows for the rounding of gaps.
+    reach: landmark.radius + wobble + 1,
+  }
+
+  var passes = List<T>(), max_drift = search.usual_drift()
+
+  // If the chords make it too close to call, the second try follows every step.
+  // allow(may-not-terminate): there are two tries at most.
+  loop {
+    if sketch.each_dip(
+      route,
+      search,
+      max_drift,
+      dip => add_pass(route, landmark, dip, convert, edit passes),
+    ) {
+      return passes
+    }
+
+    if max_drift == 0 { break }
+    passes.clear()
+    max_drift = 0
+  }
+
+  search_in_full(route, landmark, search).map(convert)
 }
 
-fn pass_within(route: Route, bottom: Sample, radius: Distance) -> RecordedPass? {
-  gap = try bottom.gap.round().to_int(0, radius)
-  step = route.step(bottom.step)
-  recorded = step.distance_at(bottom.fraction)
-  RecordedPass { recorded, position: step.position_at(recorded), gap }
+simd fn add_pass<T: Plain>(
+  route: Route,
+  landmark: Landmark,
+  dip: Dip,
+  convert: fn(RecordedPass) -> T,
+  edit passes: List<T>,
+) {
+  hint.no_inline()
+  simd512.enable()
+  found = bottom.find(route, landmark.position, dip)
+  if pass_within(found, landmark) is some(pass) { passes.push(convert(pass)) }
+}
+
+fn search_in_full(route: Route, landmark: Landmark, search: Search) -> List<RecordedPass> {
+  area = Bounds.around(search.target, search.reach)
+  dips.bottoms(route, search.target, area, search.wobble).filter_map(sample => {
+    Step { from, to, .. } = route.step(sample.step)
+    (x, y) = (F64(from.x - search.target.x), F64(from.y - search.target.y))
+    leg = Leg { x, y, dx: F64(to.x - from.x), dy: F64(to.y - from.y) }
+    pass_within(Bottom { leg, sample }, landmark)
+  })
+}
+
+inline fn pass_within(found: Bottom, landmark: Landmark) -> RecordedPass? {
+  Bottom { leg, sample } = found
+  if sample.gap >= F64(landmark.radius) + 0.5 { return none }
+
+  // The position comes from the rounded distance, so that it's where a marker there would be.
+  length = length_of(leg.dx, leg.dy)
+  beyond = share(length, sample.fraction)
+  fraction = beyond / greater(length, 1.0)
+  position = Point {
+    x: landmark.position.x + Int(leg.x + share(leg.dx, fraction)),
+    y: landmark.position.y + Int(leg.y + share(leg.dy, fraction)),
+  }
+
+  RecordedPass { index: sample.step, beyond: Int(beyond), position, gap: Int(sample.gap.round()) }
 }

@@ -30,11 +30,11 @@ pub inline fn sum_both(a: [F32; lane_count], b: [F32; lane_count]) -> (F32, F32)
 }
 
 // Unlike min and max, these are one instruction each, since they don't look for NaNs.
-pub inline fn lesser(a: F32, b: F32) -> F32 {
+pub inline fn lesser<T: Number>(a: T, b: T) -> T {
   if a < b { a } else { b }
 }
 
-pub inline fn greater(a: F32, b: F32) -> F32 {
+pub inline fn greater<T: Number>(a: T, b: T) -> T {
   if a > b { a } else { b }
 }
 

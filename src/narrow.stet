@@ -8,7 +8,7 @@
 import masks
 import cpu/simd512
 import ./gaps { Leg, Legs }
-import ./geometry { Estimate, Nanometers, Point, Step, nanometers_per_mm }
+import ./geometry { Estimate, Nanometers, Point, Step, length_of, nanometers_per_mm }
 import ./lanes { fold, greater, lane_count, lanes_of, lesser, running_totals, sum, sum_both }
 import ./tape { Codes, Tape }
 import ./tree { Bounds }
@@ -202,10 +202,18 @@ inline fn Narrow.bounds(self, drift: Size) -> Bounds {
 
 pub fn Narrow.length(self) -> Nanometers { @along(chord_count) }
 
+inline fn Narrow.tape_position(self, row: RowIndex) -> Int {
+  @tape_start + 4 * @widths_before(row / 2) + row % 2 * 2 * @width(row / 2)
+}
+
+pub inline fn Narrow.prefetch(self, tape: Tape, chord: ChordIndex) {
+  tape.prefetch(@tape_position(2 * chord))
+}
+
 pub inline fn Narrow.row(self, tape: Tape, row: RowIndex) -> Row {
   chord = row / 2
   width = @width(chord)
-  codes = tape.read(@tape_start + 4 * @widths_before(chord) + row % 2 * 2 * width)
+  codes = tape.read(@tape_position(row))
   spare = -width & 31
   mean_x = mean_step(@x[chord + 1] - @x[chord])
   mean_y = mean_step(@y[chord + 1] - @y[chord])
@@ -217,12 +225,9 @@ pub inline fn Narrow.row(self, tape: Tape, row: RowIndex) -> Row {
   }
 }
 
-// Returns each step's length in whole nanometers, just as geometry.step_length would.
+// Returns each step's length in whole nanometers.
 inline fn Row.lengths(self) -> [F64; lane_count] {
-  lanes_of(k => {
-    (dx, dy) = (F64(@dx[k]), F64(@dy[k]))
-    (dx.mul_add(dx, dy * dy).sqrt() * F64(nanometers_per_mm) + 0.5).floor()
-  })
+  lanes_of(k => length_of(F64(@dx[k]), F64(@dy[k])))
 }
 
 // For each point along a chord, 1 for the steps that lead to it from its anchor, or -1 for those
@@ -424,13 +429,12 @@ pub inline fn NearSteps.leg(self, lane: Int) -> Leg {
   Leg { x, y, dx: F64(@dx[lane]), dy: F64(@dy[lane]) }
 }
 
-pub inline fn Narrow.steps_from(self, tape: Tape, index: RowIndex, target: Point) -> Legs {
-  steps = @steps_near(tape, index, target)
+pub inline fn NearSteps.legs(self) -> Legs {
   Legs {
-    x: lanes_of(k => steps.anchor_x + F64(steps.x[k])),
-    y: lanes_of(k => steps.anchor_y + F64(steps.y[k])),
-    dx: lanes_of(k => F64(steps.dx[k])),
-    dy: lanes_of(k => F64(steps.dy[k])),
+    x: lanes_of(k => @anchor_x + F64(@x[k])),
+    y: lanes_of(k => @anchor_y + F64(@y[k])),
+    dx: lanes_of(k => F64(@dx[k])),
+    dy: lanes_of(k => F64(@dy[k])),
   }
 }
 
@@ -444,11 +448,29 @@ pub inline fn Narrow.chords_from(self, target: Point) -> Legs {
   }
 }
 
-// Returns the spot on the chords where a row starts, as seen from a target.
-pub inline fn Narrow.middle_from(self, row: Int, target: Point) -> (F64, F64) {
-  (before, after) = (row / 2, (row + 1) / 2)
-  (
-    F64(2 * (@origin.x - target.x) + @x[before] + @x[after]) * 0.5,
-    F64(2 * (@origin.y - target.y) + @y[before] + @y[after]) * 0.5,
-  )
+// Returns the chord that leaves an anchor. The last anchor's has no length.
+pub inline fn Narrow.chord_from(self, anchor: Int, target: Point) -> Leg {
+  next = min(anchor + 1, chord_count)
+  Leg {
+    x: F64(@origin.x - target.x + @x[anchor]),
+    y: F64(@origin.y - target.y + @y[anchor]),
+    dx: F64(@x[next] - @x[anchor]),
+    dy: F64(@y[next] - @y[anchor]),
+  }
+}
+
+// Returns a bit for each row that starts, on its chord, surely farther than `ceiling` from a
+// target. If any chord drifts by more than `max_drift`, only the rows that start at an anchor
+// count.
+pub inline fn Narrow.rows_above(self, target: Point, ceiling: F64, max_drift: u8) -> u32 {
+  // Everything is doubled, to keep the middles whole.
+  (x, y) = (F32(2 * (@origin.x - target.x)), F32(2 * (@origin.y - target.y)))
+  limit = F32(2.0 * ceiling) * (1.0 + 16.0 * rounding) + (x.abs() + y.abs()) * (2.0 * rounding)
+  above = masks.bitmask_x32(row => {
+    (before, after) = (row / 2, (row + 1) / 2)
+    (row_x, row_y) = (x + F32(@x[before] + @x[after]), y + F32(@y[before] + @y[after]))
+    row_x.mul_add(row_x, row_y * row_y) > limit * limit
+  })
+
+  if @greatest_drift <= max_drift { above } else { above & 0x5555_5555 }
 }

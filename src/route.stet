@@ -29,7 +29,7 @@ const section_byte_size = 320
 pub type Route {
   pub readonly sections: List<Section>,
   pub readonly tape: Tape,
-  tree: Tree,
+  pub readonly tree: Tree,
   mileposts: Mileposts,
   pub readonly point_count: Size,
   pub readonly length: Nanometers,
@@ -94,7 +94,10 @@ pub fn Route.byte_size(self) -> Size {
   @sections.sum(Section.byte_size) + @tape.byte_size() + @tree.byte_size() + @mileposts.byte_size()
 }
 
-pub fn Route.sections_in(self, area: Bounds) -> List<Size> { @tree.sections_in(area) }
+pub inline fn Route.narrow_section(self, index: Size) -> read Narrow {
+  :narrow(section) = @sections[index] else panic("a wide section was taken for a narrow one")
+  section
+}
 
 // Returns the step that leaves the point with this index.
 pub simd fn Route.step(self, index: Size) -> Step {

@@ -106,7 +106,8 @@ test "a quick position is the searched one, even where a spot is about to round 
   route = Route(any_course(100, edit rng))
   step = route.step(rng.below(100))
   longest = max((step.to.x - step.from.x).abs(), (step.to.y - step.from.y).abs())
-  halfway = step.distance_at((F64(rng.below(max(longest, 1))) + 0.5) / F64(max(longest, 1)))
+  halfway = step.start
+    + (step.end - step.start) / max(2 * longest, 1) * (2 * rng.below(max(longest, 1)) + 1)
   for nudge in [0, 1, 10, 100, 300, 1000, 3000, 10_000, 100_000] {
     for recorded in [max(halfway - nudge, 0), min(halfway + nudge, route.length)] {
       expect route.position_at(recorded) == route.search_for_position(recorded)

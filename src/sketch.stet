@@ -8,249 +8,229 @@
 import hint
 import masks
 import cpu/simd512
-import ./gaps { Leg, Legs, Sample, far_away, gap_at }
-import ./geometry { Point }
-import ./lanes { fold, greater, lane_count, lanes_of, lesser }
+import ./bottom { Dip }
+import ./gaps { Leg, Nearing, gap_at }
+import ./geometry { Point, nanometers_per_mm }
+import ./lanes { greater, lane_count, lesser }
 import ./narrow {
-  Narrow, RowIndex, chord_count, max_step_length, rows_per_section, steps_per_chord, steps_per_row,
-  steps_per_section,
+  Narrow, chord_count, max_step_length, steps_per_chord, steps_per_row, steps_per_section,
 }
 import ./route { Route }
 import ./tree { Bounds }
 
-// A dip in the chords' gap. Its places are indexes of points.
-type Dip {
-  from: Size,   // A peak before it.
-  first: Size,  // These two enclose the turns whose gaps are within twice the error of the least.
-  last: Size,
-  gap: F64,
-}
+// Dips that are beyond `radius` needn't be found, and the gap doesn't matter beyond `reach`.
+pub data Search { target: Point, radius: F64, wobble: F64, reach: Size }
 
-// While this is in a dip, `dip.gap` is the least gap of that dip. Otherwise it's the greatest since
-// the last one, which is at `dip.from`.
+// Places are indexes of points.
 type Sketch {
-  target: Point,
-  radius: F64,
-  wobble: F64,
+  search: Search,
   max_drift: u8,
   float_error: F64,
   error: F64,
   closest_call: F64 = F64.infinity(),  // How near any rise or fall has come to the wobble.
   is_nearing: Bool = true,
   is_in_dip: Bool = false,
-  dip: Dip = Dip { from: 0, first: 0, last: 0, gap: F64.infinity() },
-  bottoms: List<Sample> = [],
+
+  // In a dip, this is its least gap. Otherwise it's the greatest since the last one, at `peak`.
+  extreme: F64 = F64.infinity(),
+  peak: Size = 0,
+
+  // These enclose the dip's turns whose gaps are within twice the error of the least.
+  first: Size = 0,
+  last: Size = 0,
 }
 
-// Returns what dips.bottoms would, though it may leave out those beyond the radius. It returns none
-// if the area has a wide section, or if float error makes it too close to call.
-pub fn bottoms(
-  route: Route,
-  target: Point,
-  area: Bounds,
-  radius: F64,
-  wobble: F64,
-) -> List<Sample>? {
-  max_drift = u8((wobble / 3.0).to_int_clamped(0, narrow.unknown_drift - 1))
-  trace_route(route, target, area, radius, wobble, max_drift)
-    else trace_route(route, target, area, radius, wobble, 0)
+// Returns the most that a chord can drift and still be worth following.
+pub fn Search.usual_drift(self) -> u8 {
+  u8((@wobble / 3.0).to_int_clamped(0, narrow.unknown_drift - 1))
 }
 
-// Follows the chords that drift by at most `max_drift`, and the steps of the rest.
-simd fn trace_route(
-  route: Route,
-  target: Point,
-  area: Bounds,
-  radius: F64,
-  wobble: F64,
-  max_drift: u8,
-) -> List<Sample>? {
-  simd512.enable()
-  float_error = (radius + wobble + F64(steps_per_section) * max_step_length) * 16.0 * F64.epsilon()
-  var sketch = Sketch { target, radius, wobble, max_drift, float_error, error: float_error }
-  var next_section = 0, end_gap = F64.infinity()
-  for index in route.sections_in(area) {
-    :narrow(section) = route.sections[index] else return none
-    if index != next_section {
-      sketch.leave(route, next_section * steps_per_section, end_gap)
-      sketch.dip.from = index * steps_per_section
+// Visits each dip in order, following the chords that drift by at most `max_drift` and the steps of
+// the rest. It returns false if the dips can't be trusted, because it was too close to call or
+// because there's a wide section in reach.
+pub inline fn each_dip(route: Route, search: Search, max_drift: u8, visit: fn(Dip)) -> Bool {
+  float_error =
+    (F64(search.reach) + F64(steps_per_section) * max_step_length) * 16.0 * F64.epsilon()
+  var sketch = Sketch { search, max_drift, float_error, error: float_error }
+
+  // The run of sections that's being followed ends before this one. It's 0 if there's none.
+  var end = 0, is_all_narrow = true
+  route.tree.each_section_in(Bounds.around(search.target, search.reach), index => {
+    :narrow(section) = route.sections[index] else {
+      is_all_narrow = false
+      return
     }
 
-    sketch.follow_section(route, section, index * steps_per_section)
-    (x, y) = section.middle_from(rows_per_section, target)
-    (next_section, end_gap) = (index + 1, gap_at(x, y))
-  }
+    if index != end {
+      if end > 0 { sketch.end_run(route, end, visit) }
+      sketch.peak = index * steps_per_section
+    }
 
-  sketch.leave(route, next_section * steps_per_section, end_gap)
-  if sketch.closest_call > 2.0 * sketch.error { sketch.bottoms } else { none }
+    sketch.follow_section(route, section, index * steps_per_section, visit)
+    end = index + 1
+  })
+
+  if end > 0 { sketch.end_run(route, end, visit) }
+  is_all_narrow and sketch.closest_call > 2.0 * sketch.error
 }
 
-// Ends a run of sections, after which the course is out of the area or over.
-inline fn Sketch.leave(edit self, route: Route, end: Size, gap: F64) {
-  if gap == F64.infinity() { return }
-  if @is_nearing { @turn(route, end, gap) }
-  if @is_in_dip { @close(route, end) }
-  (@is_nearing, @is_in_dip, @dip.gap) = (true, false, F64.infinity())
-}
-
-inline fn Sketch.follow_section(edit self, route: Route, section: Narrow, first: Size) {
-  chords = section.chords_from(@target)
-  if section.greatest_drift <= @max_drift {
-    @error = max(@error, F64(section.greatest_drift) + @float_error)
-    @follow(route, chords, 0, chord_count, first, steps_per_chord)
-    return
+// After a run of sections, the course is out of reach or over.
+inline fn Sketch.end_run(edit self, route: Route, end: Size, visit: fn(Dip)) {
+  if @is_nearing {
+    finish = route.narrow_section(end - 1).chord_from(chord_count, @search.target)
+    @turn(end * steps_per_section, gap_at(finish.x, finish.y), visit)
   }
 
-  wild = masks.bitmask_x16(k => section.drift(k) > @max_drift)
+  if @is_in_dip { @end_dip(end * steps_per_section, visit) }
+  (@is_nearing, @is_in_dip, @extreme) = (true, false, F64.infinity())
+}
+
+inline fn Sketch.follow_section(
+  edit self,
+  route: Route,
+  section: Narrow,
+  first: Size,
+  visit: fn(Dip),
+) {
+  nearing = section.chords_from(@search.target).nearing()
+  if section.greatest_drift > @max_drift {
+    return @follow_winding(route, section, nearing, first, visit)
+  }
+
+  @error = greater(@error, F64(section.greatest_drift) + @float_error)
+  @follow_chords(route, section, nearing, 0, chord_count, first, visit)
+}
+
+// Follows a section that has chords which drift too far.
+simd fn Sketch.follow_winding(
+  edit self,
+  route: Route,
+  section: Narrow,
+  nearing: Nearing,
+  first: Size,
+  visit: fn(Dip),
+) {
+  hint.no_inline()
+  simd512.enable()
+
+  // If a chord's steps are all out of reach, then so is the chord, and its drift doesn't matter.
+  chords = section.chords_from(@search.target)
+  in_reach = masks.bitmask_x16(k => {
+    length = F64(section.along(k + 1) - section.along(k)) * (1.0 / F64(nanometers_per_mm))
+    limit = F64(@search.reach) + length + 1.0
+    chords.x[k].mul_add(chords.x[k], chords.y[k] * chords.y[k]) <= limit * limit
+  })
+
+  drifting = masks.bitmask_x16(k => section.drift(k) > @max_drift) & in_reach
   var drift = 0
   for k in 0..chord_count {
     drift = max(drift, if section.drift(k) > @max_drift { 0 } else { section.drift(k) })
   }
 
-  @error = max(@error, F64(drift) + @float_error)
-  var rest = u32(wild) | (1 << chord_count), from = 0
+  @error = greater(@error, F64(drift) + @float_error)
+  var rest = u32(drifting) | (1 << chord_count), from = 0
+
+  // allow(may-not-terminate): each pass clears a bit of `rest`, and the highest one returns.
   loop {
     to = rest.trailing_zeros()
-    @follow(route, chords, from, to, first, steps_per_chord)
+    if from < to {
+      @follow_chords(route, section, nearing, from, to, first, visit)
+    }
+
     if to == chord_count { return }
-    @follow_steps(route, section, to, first)
+    for row in 2 * to..2 * to + 2 {
+      steps = section.steps_near(route.tape, row, @search.target)
+      @follow(
+        steps.legs().nearing(),
+        0,
+        lane_count,
+        first + row * steps_per_row,
+        1,
+        lane => steps.leg(lane),
+        visit,
+      )
+    }
+
     (rest, from) = (rest & (rest - 1), to + 1)
   }
 }
 
-simd fn Sketch.follow_steps(edit self, route: Route, section: Narrow, chord: Int, first: Size) {
-  hint.no_inline()
-  simd512.enable()
-  for row in 2 * chord..2 * chord + 2 {
-    steps = section.steps_from(route.tape, row, @target)
-    @follow(route, steps, 0, lane_count, first + row * steps_per_row, 1)
-  }
-}
-
-// Visits each place in some of the legs where the gap turns from falling to rising, or back.
-inline fn Sketch.follow(
+inline fn Sketch.follow_chords(
   edit self,
   route: Route,
-  legs: Legs,
+  section: Narrow,
+  nearing: Nearing,
+  from: Int,
+  to: Int,
+  first: Size,
+  visit: fn(Dip),
+) {
+  target = @search.target
+  @follow(nearing, from, to, first, steps_per_chord, lane => {
+    section.prefetch(route.tape, lane)  // A chord that has a turn is likely to be decoded.
+    section.chord_from(lane, target)
+  }, visit)
+}
+
+// Finds each place in some of 16 legs where the gap turns from falling to rising, or back.
+inline fn Sketch.follow(
+  edit self,
+  nearing: Nearing,
   from: Int,
   to: Int,
   first: Size,
   steps_per_leg: Size,
+  leg_at: fn(Int) -> Leg,
+  visit: fn(Dip),
 ) {
-  if from == to { return }
-  nearing = legs.nearing()
   (at_start, at_end) = (u32(nearing.at_start), u32(nearing.at_end))
   before = ((at_end << 1) & ~(u32(1) << from)) | (u32(Int(@is_nearing)) << from)
   (at_corner, within) = (at_start ^ before, at_start & ~at_end)
   @is_nearing = (at_end >> (to - 1)) & 1 == 1
 
-  var turning = (at_corner | within) & ((u32(1) << to) - (u32(1) << from))
-  while turning != 0 {
-    lane = turning.trailing_zeros()
-    (leg, start) = (legs.leg(lane), first + lane * steps_per_leg)
-    if (at_corner >> lane) & 1 == 1 { @turn(route, start, gap_at(leg.x, leg.y)) }
-    if (within >> lane) & 1 == 1 {
+  lanes = (u32(1) << to) - (u32(1) << from)
+  var corners = at_corner & lanes, feet = within & lanes
+  while corners | feet != 0 {
+    lane = (corners | feet).trailing_zeros()
+    (leg, start) = (leg_at(lane), first + lane * steps_per_leg)
+    var (at, gap) = (start, 0.0)
+    if (corners >> lane) & 1 == 1 {
+      (corners, gap) = (corners & (corners - 1), gap_at(leg.x, leg.y))
+    } else {
       foot = leg.abreast(start)
-      @turn(
-        route,
-        start + (foot.fraction * F64(steps_per_leg)).to_int_clamped(0, steps_per_leg - 1),
-        foot.gap,
-      )
+      at += (foot.fraction * F64(steps_per_leg)).to_int_clamped(0, steps_per_leg - 1)
+      (feet, gap) = (feet & (feet - 1), foot.gap)
     }
 
-    turning &= turning - 1
+    @turn(at, gap, visit)
   }
 }
 
-inline fn Sketch.turn(edit self, route: Route, at: Size, gap: F64) {
-  rise = gap - @dip.gap
+inline fn Sketch.turn(edit self, at: Size, gap: F64, visit: fn(Dip)) {
+  (rise, wobble) = (gap - @extreme, @search.wobble)
   if not @is_in_dip {
-    @closest_call = min(@closest_call, (rise + @wobble).abs())
-    if -rise > @wobble {
-      (@is_in_dip, @dip.first, @dip.last, @dip.gap) = (true, at, at, gap)
+    @closest_call = lesser(@closest_call, (rise + wobble).abs())
+    if -rise > wobble {
+      (@is_in_dip, @first, @last, @extreme) = (true, at, at, gap)
     } else if rise > 0.0 {
-      (@dip.from, @dip.gap) = (at, gap)
+      (@peak, @extreme) = (at, gap)
     }
 
     return
   }
 
-  @closest_call = min(@closest_call, (rise - @wobble).abs())
-  if rise > @wobble {
-    @close(route, at)
-    (@is_in_dip, @dip.from, @dip.gap) = (false, at, gap)
+  @closest_call = lesser(@closest_call, (rise - wobble).abs())
+  if rise > wobble {
+    @end_dip(at, visit)
+    (@is_in_dip, @peak, @extreme) = (false, at, gap)
   } else if rise <= 2.0 * @error {
-    if rise < -2.0 * @error { @dip.first = at }
-    (@dip.last, @dip.gap) = (at, min(@dip.gap, gap))
+    if rise < -2.0 * @error { @first = at }
+    (@last, @extreme) = (at, lesser(@extreme, gap))
   }
 }
 
-// Ends the dip at a peak, and finds its true bottom unless that's sure to be beyond the radius.
-inline fn Sketch.close(edit self, route: Route, to: Size) {
-  if @dip.gap - @error <= @radius + 0.5 { @bottoms.push(@find_bottom(route, to)) }
-}
-
-simd fn Sketch.find_bottom(self, route: Route, to: Size) -> Sample {
-  hint.no_inline()
-  simd512.enable()
-
-  // Beyond the dip's first and last turns, the chords stay above this once they've risen to it.
-  ceiling = @dip.gap + 2.0 * @error
-  (lowest, highest) = (@dip.from / steps_per_row, (to - 1) / steps_per_row)
-  var low = min(@dip.first / steps_per_row, highest), high = min(@dip.last / steps_per_row, highest)
-  while low > lowest and not @starts_above(route, low, ceiling) { low -= 1 }
-  while high < highest and not @starts_above(route, high + 1, ceiling) { high += 1 }
-
-  var best = far_away
-  if @dip.from == 0 and low == 0 {
-    (x, y) = narrow_at(route, 0).middle_from(0, @target)
-    best = Sample { step: 0, fraction: 0.0, gap: gap_at(x, y) }
-  }
-
-  // F32s pick out the steps that are worth sampling. Their error grows with the numbers involved.
-  magnitude = F32(ceiling + max_step_length)
-  var limit = F32.infinity()
-  for row in low..=high {
-    first = row * steps_per_row
-    steps = narrow_at(route, row).steps_near(route.tape, row % rows_per_section, @target)
-    (from_lane, to_lane) = (i32(max(@dip.from - first, 0)), i32(min(to - first, lane_count)))
-    squares = lanes_of(k => {
-      (x, y) = (F32(steps.anchor_x) + steps.x[k], F32(steps.anchor_y) + steps.y[k])
-      (dx, dy) = (steps.dx[k], steps.dy[k])
-      ahead = -x.mul_add(dx, y * dy)
-      fraction = lesser(greater(ahead / greater(dx.mul_add(dx, dy * dy), 1.0), 0.0), 1.0)
-      (near_x, near_y) = (fraction.mul_add(dx, x), fraction.mul_add(dy, y))
-
-      // A step that's leaving is nearest at its start, which belongs to the step before.
-      counts = (ahead >= magnitude * -0.00390625) & (from_lane <= i32(k)) & (i32(k) < to_lane)
-      if counts { near_x.mul_add(near_x, near_y * near_y) } else { F32.infinity() }
-    })
-
-    reach = fold(squares, lesser).sqrt() + magnitude * 0.000002
-    limit = lesser(limit, reach * reach)
-    var worthwhile = masks.bitmask_x16(k => (squares[k] <= limit) & (squares[k] < F32.infinity()))
-    while worthwhile != 0 {
-      lane = worthwhile.trailing_zeros()
-      steps.leg(lane).each_sample(first + lane, sample => {
-        if sample.gap < best.gap { best = sample }
-      })
-
-      worthwhile &= worthwhile - 1
-    }
-  }
-
-  best
-}
-
-// Whether the chords are known to be farther than `ceiling` from the target where a row starts.
-inline fn Sketch.starts_above(self, route: Route, row: Size, ceiling: F64) -> Bool {
-  section = narrow_at(route, row)
-  (x, y) = section.middle_from(row % rows_per_section, @target)
-  is_known = (row % 2 == 0) | (section.drift(row % rows_per_section / 2) <= @max_drift)
-  is_known & (x * x + y * y > ceiling * ceiling)
-}
-
-inline fn narrow_at(route: Route, row: Size) -> read Narrow {
-  :narrow(section) = route.sections[row / rows_per_section] else panic("a dip has a wide section")
-  section
+inline fn Sketch.end_dip(self, peak: Size, visit: fn(Dip)) {
+  if @extreme - @error > @search.radius + 0.5 { return }
+  ceiling = @extreme + 2.0 * @error
+  visit(Dip { from: @peak, to: peak, first: @first, last: @last, ceiling, max_drift: @max_drift })
 }

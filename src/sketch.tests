@@ -1,10 +1,30 @@
 import random
 import /bench/streets
 import ./dips
+import ./gaps { Sample }
 
+fn search_for(target: Point, radius: Int, wobble: Int) -> Search {
+  Search { target, radius: F64(radius), wobble: F64(wobble) + 0.001, reach: radius + wobble + 1 }
+}
+
+fn bottoms(route: Route, search: Search, max_drift: u8) -> List<Sample>? {
+  var found = List<Sample>()
+  if each_dip(
+    route,
+    search,
+    max_drift,
+    dip => found.push(bottom.find(route, search.target, dip).sample),
+  ) {
+    found
+  } else {
+    none
+  }
+}
+
+// Makes the same two tries as landmark.find_passes.
 fn sketched(route: Route, target: Point, radius: Int, wobble: Int) -> List<Sample>? {
-  area = Bounds.around(target, radius + wobble + 1)
-  bottoms(route, target, area, F64(radius), F64(wobble) + 0.001)
+  search = search_for(target, radius, wobble)
+  bottoms(route, search, search.usual_drift()) else bottoms(route, search, 0)
 }
 
 // A sketch that always gave up would still leave every answer right.
@@ -33,7 +53,7 @@ fn out_and_back() -> Route {
 test "a rise that the chords can't tell from the wobble is settled by the steps" {
   (route, target) = (out_and_back(), Point { x: 6080, y: 0 })
   area = Bounds.around(target, 400)
-  expect trace_route(route, target, area, 100.0, 250.001, 83) is none
+  expect bottoms(route, search_for(target, 100, 250), 83) is none
   expect sketched(route, target, 100, 250) is some(found)
     and found.size == 2
     and found == dips.bottoms(route, target, area, 250.001)

@@ -31,6 +31,11 @@ pub inline fn Tape.read(self, position: Int) -> Codes {
   lanes_of<u32>(k => (first[k] <<% shift) | ((second[k] >> 1) >> (31 - shift)))
 }
 
+pub inline fn Tape.prefetch(self, position: Int) {
+  @words.prefetch(position / 32)
+  @words.prefetch(position / 32 + 1)
+}
+
 pub fn Tape.shrink_to_fit(edit self) { @words.shrink_to_fit() }
 
 pub fn Tape.byte_size(self) -> Size { @words.size * 4 * lane_count }

@@ -8,6 +8,9 @@ import ./geometry { Nanometers, Point, max_coordinate }
 
 const fanout = 32
 
+// This is enough for a list of any size.
+const max_level_count = 12
+
 // Boxes are rounded outward to cells of 64 mm, so that each side fits in an i32.
 const cell_bits = 6
 
@@ -119,28 +122,42 @@ pub simd fn Tree.section_at(self, recorded: Nanometers) -> Size {
 }
 
 // Returns the sections whose boxes touch an area, in order along the course.
-pub fn Tree.sections_in(self, area: Bounds) -> List<Size> {
+pub simd fn Tree.sections_in(self, area: Bounds) -> List<Size> {
   var sections = List<Size>()
-  @collect(@levels.size - 1, 0, area, edit sections)
+  @each_section_in(area, section => sections.push(section))
   sections
 }
 
-simd fn Tree.collect(self, level: Size, index: Size, area: Bounds, edit sections: List<Size>) {
-  claim terminates
+pub inline fn Tree.each_section_in(self, area: Bounds, visit: fn(Size)) {
+  top = @levels.size - 1
+  var level = top, index = 0, waiting = [u32(0); max_level_count]
+  var touching = @levels[top][0].touching(area)
 
-  node = @levels[level][index]
-  var touching = masks.bitmask_x32(slot => {
-    (node.west[slot] <= area.east)
-      & (area.west <= node.east[slot])
-      & (node.south[slot] <= area.north)
-      & (area.south <= node.north[slot])
-  })
+  // allow(may-not-terminate): each slot of each node is taken at most once.
+  loop {
+    if touching == 0 {
+      if level == top { return }
+      (level, index, touching) = (level + 1, index / fanout, waiting[level + 1])
+      continue
+    }
 
-  while touching != 0 {
     child = index * fanout + touching.trailing_zeros()
-
-    // allow(deep-input): there is one call for each level, and a billion points need only five.
-    if level == 0 { sections.push(child) } else { @collect(level - 1, child, area, edit sections) }
     touching &= touching - 1
+    if level == 0 {
+      visit(child)
+    } else {
+      waiting[level] = touching
+      (level, index, touching) = (level - 1, child, @levels[level - 1][child].touching(area))
+    }
   }
+}
+
+// Returns a bit for each slot whose box touches an area.
+inline fn Node.touching(self, area: Bounds) -> u32 {
+  masks.bitmask_x32(slot => {
+    (@west[slot] <= area.east)
+      & (area.west <= @east[slot])
+      & (@south[slot] <= area.north)
+      & (area.south <= @north[slot])
+  })
 }
