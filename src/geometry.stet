@@ -32,8 +32,10 @@ pub data Estimate { earliest: Int, latest: Int, past: F64, error: F64 }
 pub inline fn step_length(dx: Int, dy: Int) -> Int { Int(length_of(F64(dx), F64(dy))) }
 
 // This is step_length for whole numbers that are held as floats.
-pub inline fn length_of(dx: F64, dy: F64) -> F64 {
-  ((dx * dx + dy * dy).sqrt() * F64(nanometers_per_mm) + 0.5).floor()
+pub inline fn length_of(dx: F64, dy: F64) -> F64 { length_from_square(dx * dx + dy * dy) }
+
+pub inline fn length_from_square(square: F64) -> F64 {
+  (square.sqrt() * F64(nanometers_per_mm) + 0.5).floor()
 }
 
 // Returns the spot on this step at a recorded distance, to the nearest millimeter on each axis.

@@ -10,10 +10,10 @@ pub inline fn lanes_of<T: Addable>(value: fn(Int) -> T) -> [T; lane_count] {
 
 // Combines all the lanes, in pairs.
 pub inline fn fold<T: Addable>(lanes: [T; lane_count], combine: fn(T, T) -> T) -> T {
-  eighths = lanes_of(k => combine(lanes[k], lanes[k ^ 8]))
-  quarters = lanes_of(k => combine(eighths[k], eighths[k ^ 4]))
-  halves = lanes_of(k => combine(quarters[k], quarters[k ^ 2]))
-  lanes_of(k => combine(halves[k], halves[k ^ 1]))[0]
+  eighths = lanes_of<T>(k => combine(lanes[k], lanes[k ^ 8]))
+  quarters = lanes_of<T>(k => combine(eighths[k], eighths[k ^ 4]))
+  halves = lanes_of<T>(k => combine(quarters[k], quarters[k ^ 2]))
+  lanes_of<T>(k => combine(halves[k], halves[k ^ 1]))[0]
 }
 
 pub inline fn sum<T: Addable>(lanes: [T; lane_count]) -> T { fold(lanes, (a, b) => a + b) }

@@ -8,7 +8,9 @@
 import masks
 import cpu/simd512
 import ./gaps { Leg, Legs }
-import ./geometry { Estimate, Nanometers, Point, Step, length_of, nanometers_per_mm }
+import ./geometry {
+  Estimate, Nanometers, Point, Step, length_from_square, length_of, nanometers_per_mm,
+}
 import ./lanes { fold, greater, lane_count, lanes_of, lesser, running_totals, sum, sum_both }
 import ./tape { Codes, Tape }
 import ./tree { Bounds }
@@ -92,92 +94,110 @@ pub simd fn pack(points: [Point], start: Nanometers, edit tape: Tape) -> (Narrow
     greatest_drift: 0,
   }
 
-  last = points.size - 1
-  tail_start = last / steps_per_chord * steps_per_chord
-  var tail = [points[last]; steps_per_chord + 1]
-  tail[..points.size - tail_start].copy_from(points[tail_start..])
-
-  var codes = [[u32(0); lane_count]; 2 * chord_count], drift = 0, along = 0, widths = u8(0)
-  for index in 0..chord_count {
-    first = index * steps_per_chord
-    end = points[min(first + steps_per_chord, last)]
-    if first < last {
-      run = if first < tail_start { points[first..] } else { tail[..] }
-      chord = try encode(run[..steps_per_chord + 1])
-      (codes[2 * index], codes[2 * index + 1]) = (chord.codes[0], chord.codes[1])
-      section.marks[index] = mark(along, u8(min(chord.drift, unknown_drift)), widths, chord.width)
-      (along, widths) = (along + chord.length, widths + u8(chord.width))
-      drift = max(drift, chord.drift)
-    } else {
-      // A short section is the last, so its spare chords can all read the 0s past the tape's end.
-      section.marks[index] = mark(along, 0, widths, 1)
+  used_count = (points.size - 1).ceil_div(steps_per_chord)
+  var codes = [[u32(0); lane_count]; rows_per_section]
+  var filled_out = [points[0]; steps_per_chord + 1]
+  var drift = 0, along = 0, widths = u8(0)
+  for index in 0..used_count {
+    rest = points[index * steps_per_chord..]
+    if rest.size <= steps_per_chord {
+      for k, edit point in filled_out { point = rest[min(k, rest.size - 1)] }
     }
 
-    section.x[index + 1] = i32(end.x - section.origin.x)
-    section.y[index + 1] = i32(end.y - section.origin.y)
+    run = if rest.size <= steps_per_chord { filled_out[..] } else { rest[..steps_per_chord + 1] }
+    for k in 0..steps_per_chord by 4 { rest.prefetch(256 + k) }
+    chord = try encode(run)
+    (codes[2 * index], codes[2 * index + 1]) = (chord.codes[0], chord.codes[1])
+    section.marks[index] = mark(along, u8(min(chord.drift, unknown_drift)), widths, chord.width)
+    section.x[index + 1] = i32(run[steps_per_chord].x - section.origin.x)
+    section.y[index + 1] = i32(run[steps_per_chord].y - section.origin.y)
+    (along, widths, drift) =
+      (along + chord.length, widths + u8(chord.width), max(drift, chord.drift))
   }
 
-  section.marks[chord_count] = mark(along, 0, 0, 0)
+  // A short section is the last, so its spare chords can all read the 0s past the tape's end.
+  section.marks[used_count..].fill(mark(along, 0, widths, 1))
+  section.x[used_count..].fill(section.x[used_count])
+  section.y[used_count..].fill(section.y[used_count])
   section.greatest_drift = u8(min(drift, unknown_drift))
-  for row in 0..2 * last.ceil_div(steps_per_chord) {
-    tape.write(codes[row], 2 * section.width(row / 2))
-  }
-
+  for row in 0..2 * used_count { tape.write(codes[row], 2 * section.width(row / 2)) }
   (section, section.bounds(drift))
 }
 
+// Returns none if a step is too long.
 inline fn encode(points: [Point]) -> Chord? {
   require points.size == steps_per_chord + 1
 
-  var dx = [0; steps_per_chord], dy = [0; steps_per_chord], seen = 0
-  for k in 0..steps_per_chord { dx[k] = points[k + 1].x - points[k].x }
-  for k in 0..steps_per_chord { dy[k] = points[k + 1].y - points[k].y }
-  for k in 0..steps_per_chord { seen |= (dx[k] + step_limit) | (dy[k] + step_limit) }
-  if not (0 <= seen < 2 * step_limit) { return none }
+  // Each point is measured from the first. Once that's known to fit in 30 bits, nothing below
+  // wraps.
+  var far_x = [0; steps_per_chord], far_y = [0; steps_per_chord]
+  for k in 0..steps_per_chord { far_x[k] = points[k + 1].x - points[0].x }
+  for k in 0..steps_per_chord { far_y[k] = points[k + 1].y - points[0].y }
+  if masks.bitmask_x16(k => (magnitude_of(far_x, k) | magnitude_of(far_y, k)) >= 1 << 29) != 0 {
+    return none
+  }
 
-  // The test above has shown that these fit.
   var x = [i32(0); steps_per_chord], y = [i32(0); steps_per_chord]
-  for k in 0..steps_per_chord { x[k] = i32.wrap(dx[k]) }
-  for k in 0..steps_per_chord { y[k] = i32.wrap(dy[k]) }
-
-  span_x = i32(points[steps_per_chord].x - points[0].x)
-  span_y = i32(points[steps_per_chord].y - points[0].y)
-  (mean_x, mean_y) = (mean_step(span_x), mean_step(span_y))
-  var bits = i32(0)
+  for k in 0..steps_per_chord { x[k] = i32.wrap(far_x[k]) }
+  for k in 0..steps_per_chord { y[k] = i32.wrap(far_y[k]) }
+  var dx = [i32(0); steps_per_chord], dy = [i32(0); steps_per_chord]
   for k in 0..steps_per_chord {
-    bits |= magnitude(mean_x -% x[k]) | magnitude(mean_y -% y[k])
+    dx[k] = x[k] -% if k > 0 { x[k - 1] } else { 0 }
   }
 
-  width: Width = Int(bits).bit_width() + 1
-
-  var all_codes = [u32(0); steps_per_chord]
   for k in 0..steps_per_chord {
-    all_codes[k] = (u32.wrap(mean_x -% x[k]) <<% (32 - width))
-      | ((u32.wrap(mean_y -% y[k]) <<% (32 - width)) >> width)
+    dy[k] = y[k] -% if k > 0 { y[k - 1] } else { 0 }
   }
 
-  first = Row { dx: lanes_of(k => F32(x[k])), dy: lanes_of(k => F32(y[k])) }
-  second = Row { dx: lanes_of(k => F32(x[k + 16])), dy: lanes_of(k => F32(y[k + 16])) }
-  (a, b) = (first.lengths(), second.lengths())
-  length = Int(sum(lanes_of(k => a[k] + b[k])))
+  too_long = masks.bitmask_x16(k => {
+    (magnitude(dx[k]) | magnitude(dx[k + 16]) | magnitude(dy[k]) | magnitude(dy[k + 16]))
+      >= step_limit
+  })
 
-  var ox = [i32(0); steps_per_chord], oy = [i32(0); steps_per_chord]
-  for k in 0..steps_per_chord { ox[k] = i32.wrap(points[k].x - points[0].x) }
-  for k in 0..steps_per_chord { oy[k] = i32.wrap(points[k].y - points[0].y) }
+  if too_long != 0 { return none }
+
+  span_x = i32.wrap(points[steps_per_chord].x - points[0].x)
+  span_y = i32.wrap(points[steps_per_chord].y - points[0].y)
+  var code_x = [i32(0); steps_per_chord], code_y = [i32(0); steps_per_chord]
+  for k in 0..steps_per_chord { code_x[k] = mean_step(span_x) -% dx[k] }
+  for k in 0..steps_per_chord { code_y[k] = mean_step(span_y) -% dy[k] }
+  bits = lanes_of<i32>(
+    k => magnitude(code_x[k])
+      | magnitude(code_x[k + 16])
+      | magnitude(code_y[k])
+      | magnitude(code_y[k + 16])
+  )
+  width: Width = Int(fold<i32>(bits, (a, b) => a | b)).bit_width() + 1
+
+  var codes = [u32(0); steps_per_chord]
+  var lengths = [0.0; steps_per_chord]
   var squares = [F32(0); steps_per_chord]
   for k in 0..steps_per_chord {
-    share = F32(k) / F32(steps_per_chord)
-    (off_x, off_y) = (F32(ox[k]) - share * F32(span_x), F32(oy[k]) - share * F32(span_y))
-    squares[k] = off_x * off_x + off_y * off_y
+    codes[k] =
+      (u32.wrap(code_x[k]) <<% (32 - width)) | ((u32.wrap(code_y[k]) <<% (32 - width)) >> width)
   }
 
-  drift = fold(lanes_of(k => greater(squares[k], squares[k + 16])), greater).sqrt()
-  Chord {
-    codes: [lanes_of<u32>(k => all_codes[k]), lanes_of<u32>(k => all_codes[k + 16])],
-    width,
-    length,
-    drift: Int(drift + 1.01),
+  for k in 0..steps_per_chord {
+    lengths[k] = length_from_square(F64(dx[k] *% dx[k] +% dy[k] *% dy[k]))
   }
+
+  for k in 0..steps_per_chord {
+    progress = F32(k + 1) / F32(-steps_per_chord)
+    (off_x, off_y) =
+      (progress.mul_add(F32(span_x), F32(x[k])), progress.mul_add(F32(span_y), F32(y[k])))
+    squares[k] = off_x.mul_add(off_x, off_y * off_y)
+  }
+
+  Chord {
+    codes: [lanes_of<u32>(k => codes[k]), lanes_of<u32>(k => codes[k + 16])],
+    width,
+    length: Int(sum(lanes_of(k => lengths[k] + lengths[k + 16]))),
+    drift: Int(fold(lanes_of(k => greater(squares[k], squares[k + 16])), greater).sqrt() + 1.01),
+  }
+}
+
+inline fn magnitude_of(row: [Int; steps_per_chord], k: Int) -> u64 {
+  u64.wrap(row[k] + (1 << 28)) | u64.wrap(row[k + 16] + (1 << 28))
 }
 
 // A number fits in a code that's one bit wider than this.
