@@ -48,14 +48,16 @@ const along_shift = 20
 
 // A section that's short is filled out by repeating its last point.
 pub type Narrow {
-  pub readonly start: Nanometers,
-  origin: Point,
-  tape_start: Size,
-  x: [Offset; chord_count + 1],  // Each anchor's position, from the origin.
-  y: [Offset; chord_count + 1],
-  marks: [Mark; chord_count + 1],
-  pub readonly greatest_drift: u8,
+  pub readonly start: Nanometers = 0,
+  origin: Point = Point { x: 0, y: 0 },
+  tape_start: Size = 0,
+  x: [Offset; chord_count + 1] = [0; chord_count + 1],  // Each anchor's position, from the origin.
+  y: [Offset; chord_count + 1] = [0; chord_count + 1],
+  marks: [Mark; chord_count + 1] = [0; chord_count + 1],
+  pub readonly greatest_drift: u8 = 0,
 }
+
+pub const placeholder = Narrow {}
 
 inline fn mark(along: Int, drift: u8, widths_before: u8, width: Width) -> Mark {
   (along << along_shift) | (Int(drift) << 12) | (Int(widths_before) << 4) | width
@@ -80,20 +82,11 @@ type Chord { codes: [Codes; 2], width: Width, length: Int, drift: Size }
 
 // Appends a section to the tape, and returns it with its bounds. If a step is too long, it returns
 // none and leaves the tape as it was.
-pub simd fn pack(points: [Point], start: Nanometers, edit tape: Tape) -> (Narrow, Bounds)? {
+pub simd fn pack(points: [Point], edit tape: Tape) -> (Narrow, Bounds)? {
   require 1 <= points.size <= steps_per_section + 1
 
   simd512.enable()
-  var section = Narrow {
-    start,
-    origin: points[0],
-    tape_start: tape.size,
-    x: [0; chord_count + 1],
-    y: [0; chord_count + 1],
-    marks: [0; chord_count + 1],
-    greatest_drift: 0,
-  }
-
+  var section = Narrow { origin: points[0], tape_start: tape.size }
   used_count = (points.size - 1).ceil_div(steps_per_chord)
   var codes = [[u32(0); lane_count]; rows_per_section]
   var filled_out = [points[0]; steps_per_chord + 1]
@@ -218,6 +211,12 @@ inline fn Narrow.bounds(self, drift: Size) -> Bounds {
     @origin.x + east + drift,
     @origin.y + north + drift,
   )
+}
+
+// Says where the section starts along the course, and where the tape that it was packed on now
+// starts.
+pub fn Narrow.place(edit self, start: Nanometers, tape_start: Size) {
+  (@start, @tape_start) = (start, @tape_start + tape_start)
 }
 
 pub fn Narrow.length(self) -> Nanometers { @along(chord_count) }

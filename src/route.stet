@@ -1,6 +1,7 @@
 // The course as it was recorded: packed sections under a tree. It knows nothing of checkpoints.
 
 import hint
+import parallel
 import cpu/simd512
 import ./geometry { Estimate, Nanometers, Point, Step, max_distance }
 import ./mileposts { Mileposts }
@@ -25,6 +26,11 @@ pub type Section = narrow(Narrow) | wide(Wide)
 
 const section_byte_size = 320
 
+// The sections are packed in parts, which can go to different cores. Each has a tape of its own,
+// with room at first for codes of 7 bits.
+const sections_per_part = 32
+const usual_tape_size = rows_per_section * 2 * 7
+
 // Point n is in section n / 512, so the last section may have no steps.
 pub type Route {
   pub readonly sections: List<Section>,
@@ -38,18 +44,37 @@ pub type Route {
 pub fn Route.new(points: [Point]) -> Route fails BadRecording {
   if points.size < 2 { fail :too_few_points }
 
-  var sections = List<Section>(), tape = Tape(), summaries = List<Summary>()
-  var length: Nanometers = 0
-  for first in 0..points.size by steps_per_section {
-    run = points[first..].first_items(steps_per_section + 1)
-    (section, bounds) = pack(run, length, edit tape) else fail :too_long
-    summaries.push(Summary { start: length, bounds })
-    length = Nanometers.of(length + section.length()) else fail :too_long
-    sections.push(section)
+  // These are allocated here, or each thread would keep a heap of its own.
+  section_count = points.size.ceil_div(steps_per_section)
+  var sections = List<Section>.filled(section_count, :narrow(narrow.placeholder))
+  var summaries = List.filled(section_count, Summary { start: 0, bounds: tree.nowhere })
+  var tapes = List.filled_by(section_count.ceil_div(sections_per_part), part => {
+    Tape(usual_tape_size * min(sections_per_part, section_count - part * sections_per_part))
+  })
+
+  parallel.each_index(tapes.size, part => {
+    edit tape = tapes[part]
+    edit part_sections = sections.chunk_up_to(part, sections_per_part)
+    edit part_summaries = summaries.chunk_up_to(part, sections_per_part)
+    for i in 0..part_sections.size {
+      first = (part * sections_per_part + i) * steps_per_section
+      (part_sections[i], part_summaries[i].bounds) = pack(
+        points[first..].first_items(steps_per_section + 1),
+        edit tape,
+      ) else fail BadRecording.too_long
+    }
+  })
+
+  var tape = Tape(tapes.sum(part => part.size.round_up(32)))
+  var length: Nanometers = 0, tape_start = 0
+  for index, edit section in sections {
+    if index % sections_per_part == 0 { tape_start = tape.append(tapes[index / sections_per_part]) }
+    start = length
+    length = Nanometers.of(start + section.length()) else fail :too_long
+    section.place(start, tape_start)
+    summaries[index].start = start
   }
 
-  sections.shrink_to_fit()
-  tape.shrink_to_fit()
   mileposts = mileposts_of(sections, length)
   Route { sections, tape, tree: Tree(summaries), mileposts, point_count: points.size, length }
 }
@@ -68,12 +93,17 @@ simd fn mileposts_of(sections: [Section], length: Nanometers) -> Mileposts {
 }
 
 // Returns none if the section is too long for a course.
-fn pack(points: [Point], start: Nanometers, edit tape: Tape) -> (Section, Bounds)? {
-  if narrow.pack(points, start, edit tape) is some((section, bounds)) {
-    return (:narrow(section), bounds)
-  }
+fn pack(points: [Point], edit tape: Tape) -> (Section, Bounds)? {
+  if narrow.pack(points, edit tape) is some((section, bounds)) { return (:narrow(section), bounds) }
 
-  (:wide(try wide.pack(points, start)), Bounds.of_points(points))
+  (:wide(try wide.pack(points)), Bounds.of_points(points))
+}
+
+fn Section.place(edit self, start: Nanometers, tape_start: Size) {
+  match edit self {
+    :narrow(section) => section.place(start, tape_start)
+    :wide(section) => section.place(start)
+  }
 }
 
 fn Section.length(self) -> Nanometers {

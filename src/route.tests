@@ -128,3 +128,23 @@ test "nearly every spot on a street is found quickly" {
 
   expect quick >= 900
 }
+
+test "a route of several parts, with a wide section where two of them meet" {
+  part_size = sections_per_part * steps_per_section
+  jump_at = each(part_size - 1, part_size + 1)
+  points = List.filled_by(2 * part_size + each(0, 1, 40), i => {
+    Point { x: i * 90 + i * i % 11, y: if i < jump_at { i % 5 } else { 70_000 } }
+  })
+
+  route = Route(points)
+  var walked = 0
+  for i in 1..points.size {
+    walked += step_length(points[i].x - points[i - 1].x, points[i].y - points[i - 1].y)
+    if i % 97 == 0 or (i + 50) % part_size < 100 {
+      expect route.point(i) == points[i] and route.distance_of(i) == walked
+      expect route.position_at(walked) == points[i]
+    }
+  }
+
+  expect route.length == walked
+}

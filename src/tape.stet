@@ -12,7 +12,13 @@ const blank: Codes = [0; lane_count]
 // A read loads two words, so the word that the next code starts in is always followed by another.
 pub type Tape { words: List<Codes>, pub readonly size: Size }
 
-pub fn Tape.new() -> Tape { Tape { words: [blank, blank], size: 0 } }
+// The tape starts with room for `capacity` bits in each stream, and grows if it needs more.
+pub fn Tape.new(capacity: Size = 0) -> Tape {
+  var words = List<Codes>()
+  words.reserve_exact(capacity / 32 + 2)
+  words.grow_by(2, blank)
+  Tape { words, size: 0 }
+}
 
 // Each code is in the highest bits of its lane, and the rest have to be 0.
 pub inline fn Tape.write(edit self, codes: Codes, width: CodeWidth) {
@@ -36,6 +42,13 @@ pub inline fn Tape.prefetch(self, position: Int) {
   @words.prefetch(position / 32 + 1)
 }
 
-pub fn Tape.shrink_to_fit(edit self) { @words.shrink_to_fit() }
+// Adds another tape at the start of a word, and returns where that is.
+pub fn Tape.append(edit self, other: Tape) -> Size {
+  start = @size.round_up(32)
+  @words.truncate(start / 32)
+  @words.extend(other.words)
+  @size = start + other.size
+  start
+}
 
 pub fn Tape.byte_size(self) -> Size { @words.size * 4 * lane_count }

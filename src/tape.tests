@@ -19,3 +19,15 @@ test "codes of any widths come back" (widths: List<CodeWidth>, seed: u32) {
     position += widths[i]
   }
 }
+
+test "a tape that's appended starts on a word, and is followed by 0s" (
+  first: CodeWidth,
+  second: CodeWidth,
+) {
+  var tape = Tape(), other = Tape()
+  tape.write(lanes_of<u32>(_ => ~(u32.max_value() >> first)), first)
+  other.write(lanes_of<u32>(_ => ~(u32.max_value() >> second)), second)
+  start = tape.append(other)
+  expect start == first.round_up(32) and tape.size == start + second
+  expect tape.read(start) == other.read(0) and tape.read(tape.size) == blank
+}

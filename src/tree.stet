@@ -17,7 +17,7 @@ const cell_bits = 6
 // The sides are included.
 pub type Bounds { west: i32, south: i32, east: i32, north: i32 }
 
-const nowhere = Bounds {
+pub const nowhere = Bounds {
   west: i32.max_value(),
   south: i32.max_value(),
   east: i32.min_value(),

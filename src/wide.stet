@@ -17,7 +17,7 @@ pub type Wide {
 }
 
 // Returns none if the section is too long for a course.
-pub fn pack(points: [Point], start: Nanometers) -> Wide? {
+pub fn pack(points: [Point]) -> Wide? {
   require 2 <= points.size <= steps_per_section + 1
 
   var section = Wide {
@@ -31,7 +31,7 @@ pub fn pack(points: [Point], start: Nanometers) -> Wide? {
   for index in 0..section.block_count() {
     run = points[index * steps_per_block..].first_items(steps_per_block + 1)
     section.offsets[index] = u16(section.bytes.size)
-    section.starts[index] = try Nanometers.of(start + section.length)
+    section.starts[index] = section.length
     length = try block.pack(run, edit section.bytes)
     section.length = try Nanometers.of(section.length + length)
   }
@@ -39,6 +39,11 @@ pub fn pack(points: [Point], start: Nanometers) -> Wide? {
   section.bytes.grow_by(column.padding, 0)
   section.bytes.shrink_to_fit()
   section
+}
+
+// Says where the section starts along the course.
+pub fn Wide.place(edit self, start: Nanometers) {
+  for edit block_start in @starts[..@block_count()] { block_start += start }
 }
 
 pub fn Wide.byte_size(self) -> Size { @bytes.size }
