@@ -40,7 +40,9 @@ type Leaders {
 const greatest_exact = F64(1 << 24)
 
 // Returns the first of the dip's nearest spots.
-pub inline fn find(route: Route, target: Point, dip: Dip) -> Bottom {
+pub inline fn find(route: Route, target: Point, outline: Dip) -> Bottom {
+  // The points that fill out the last section would all tie with the finish.
+  dip = Dip { ..outline, to: min(outline.to, route.point_count - 1) }
   (low, high) = rows_to_search(route, target, dip)
   if low > 0 and standout(route, target, dip, low, high) is some(bottom) { return bottom }
   sample_every_step(
@@ -156,8 +158,9 @@ simd fn sample_every_step(route: Route, target: Point, from: Size, to: Size) -> 
     for step in max(from, row * steps_per_row)..min(to, (row + 1) * steps_per_row) {
       leg = steps.leg(step % steps_per_row)
       if step == 0 { best = Bottom { leg, sample: leg.start(0) } }
-      sample = leg.nearest(step)
-      if sample.gap < best.sample.gap { best = Bottom { leg, sample } }
+      leg.each_sample(step, sample => {
+        if sample.gap < best.sample.gap { best = Bottom { leg, sample } }
+      })
     }
   }
 

@@ -24,7 +24,7 @@ pub fn bottoms(route: Route, target: Point, area: Bounds, wobble: F64) -> List<S
     first_step = index * steps_per_section
     match route.sections[index] {
       :narrow(section) => dips.add_narrow(section, route.tape, first_step, target)
-      :wide(section) => dips.add_wide(section, first_step, target)
+      :wide(section) => dips.add_wide(section, first_step, target, area)
     }
 
     next_section = index + 1
@@ -54,15 +54,21 @@ simd fn DipFinder.add_narrow(
   }
 }
 
-fn DipFinder.add_wide(edit self, section: Wide, first_step: Size, target: Point) {
+fn DipFinder.add_wide(edit self, section: Wide, first_step: Size, target: Point, area: Bounds) {
   for index in 0..section.block_count() {
+    if not section.bounds[index].touches(area) {
+      @add(far_away)
+      continue
+    }
+
     steps = section.block(index)
     first = first_step + index * steps_per_block
     var x = F64(steps.first_point().x - target.x), y = F64(steps.first_point().y - target.y)
     @add(Leg { x, y, dx: 0.0, dy: 0.0 }.start(first))
 
-    // The last block may end the course, and unlike a narrow section it isn't filled out.
-    if index + 1 < section.block_count() and steps.is_monotonic_from(target) { continue }
+    // The course ends in a section that isn't full, and unlike a narrow one it isn't filled out.
+    has_next = section.step_count == steps_per_section or index + 1 < section.block_count()
+    if has_next and steps.is_monotonic_from(target) { continue }
     steps.each_step((offset, dx, dy) => {
       Leg { x, y, dx, dy }.each_sample(first + offset, sample => @add(sample))
       (x, y) = (x + dx, y + dy)

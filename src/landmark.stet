@@ -54,23 +54,19 @@ pub simd fn find_passes<T: Plain>(
     reach: landmark.radius + wobble + 1,
   }
 
-  var passes = List<T>(), max_drift = search.usual_drift()
-
   // If the chords make it too close to call, the second try follows every step.
-  // allow(may-not-terminate): there are two tries at most.
-  loop {
-    if sketch.each_dip(
+  for max_drift in [search.usual_drift(), 0][..] {
+    var passes = List<T>()
+    match sketch.each_dip(
       route,
       search,
       max_drift,
       dip => add_pass(route, landmark, dip, convert, edit passes),
     ) {
-      return passes
+      :settled => return passes
+      :too_close_to_call if max_drift > 0 => {}
+      :too_close_to_call | :met_wide_section => break
     }
-
-    if max_drift == 0 { break }
-    passes.clear()
-    max_drift = 0
   }
 
   search_in_full(route, landmark, search).map(convert)

@@ -96,7 +96,9 @@ simd fn mileposts_of(sections: [Section], length: Nanometers) -> Mileposts {
 fn pack(points: [Point], edit tape: Tape) -> (Section, Bounds)? {
   if narrow.pack(points, edit tape) is some((section, bounds)) { return (:narrow(section), bounds) }
 
-  (:wide(try wide.pack(points)), Bounds.of_points(points))
+  section = try wide.pack(points)
+  bounds = Bounds.enclosing(section.bounds)
+  (:wide(section), bounds)
 }
 
 fn Section.place(edit self, start: Nanometers, tape_start: Size) {

@@ -45,10 +45,12 @@ pub fn Search.usual_drift(self) -> u8 {
   u8((@wobble / 3.0).to_int_clamped(0, narrow.unknown_drift - 1))
 }
 
+// Only the dips of a sketch that's `settled` can be trusted.
+pub type Outcome = settled | too_close_to_call | met_wide_section
+
 // Visits each dip in order, following the chords that drift by at most `max_drift` and the steps of
-// the rest. It returns false if the dips can't be trusted, because it was too close to call or
-// because there's a wide section in reach.
-pub inline fn each_dip(route: Route, search: Search, max_drift: u8, visit: fn(Dip)) -> Bool {
+// the rest.
+pub inline fn each_dip(route: Route, search: Search, max_drift: u8, visit: fn(Dip)) -> Outcome {
   float_error =
     (F64(search.reach) + F64(steps_per_section) * max_step_length) * 16.0 * F64.epsilon()
   var sketch = Sketch { search, max_drift, float_error, error: float_error }
@@ -56,6 +58,7 @@ pub inline fn each_dip(route: Route, search: Search, max_drift: u8, visit: fn(Di
   // The run of sections that's being followed ends before this one. It's 0 if there's none.
   var end = 0, is_all_narrow = true
   route.tree.each_section_in(Bounds.around(search.target, search.reach), index => {
+    if not is_all_narrow { return }
     :narrow(section) = route.sections[index] else {
       is_all_narrow = false
       return
@@ -70,8 +73,9 @@ pub inline fn each_dip(route: Route, search: Search, max_drift: u8, visit: fn(Di
     end = index + 1
   })
 
+  if not is_all_narrow { return :met_wide_section }
   if end > 0 { sketch.end_run(route, end, visit) }
-  is_all_narrow and sketch.closest_call > 2.0 * sketch.error
+  if sketch.closest_call > 2.0 * sketch.error { :settled } else { :too_close_to_call }
 }
 
 // After a run of sections, the course is out of reach or over.

@@ -9,16 +9,13 @@ fn search_for(target: Point, radius: Int, wobble: Int) -> Search {
 
 fn bottoms(route: Route, search: Search, max_drift: u8) -> List<Sample>? {
   var found = List<Sample>()
-  if each_dip(
+  outcome = each_dip(
     route,
     search,
     max_drift,
     dip => found.push(bottom.find(route, search.target, dip).sample),
-  ) {
-    found
-  } else {
-    none
-  }
+  )
+  if outcome is :settled { found } else { none }
 }
 
 // Makes the same two tries as landmark.find_passes.

@@ -68,6 +68,16 @@ pub fn Bounds.around(center: Point, reach: Size) -> Bounds {
   Bounds(center.x - reach, center.y - reach, center.x + reach, center.y + reach)
 }
 
+pub fn Bounds.enclosing(boxes: [Bounds]) -> Bounds {
+  var bounds = nowhere
+  for box in boxes { bounds.include(box) }
+  bounds
+}
+
+pub inline fn Bounds.touches(self, other: Bounds) -> Bool {
+  (@west <= other.east) & (other.west <= @east) & (@south <= other.north) & (other.south <= @north)
+}
+
 fn Bounds.include(edit self, other: Bounds) {
   @west = min(@west, other.west)
   @south = min(@south, other.south)
@@ -155,9 +165,11 @@ pub inline fn Tree.each_section_in(self, area: Bounds, visit: fn(Size)) {
 // Returns a bit for each slot whose box touches an area.
 inline fn Node.touching(self, area: Bounds) -> u32 {
   masks.bitmask_x32(slot => {
-    (@west[slot] <= area.east)
-      & (area.west <= @east[slot])
-      & (@south[slot] <= area.north)
-      & (area.south <= @north[slot])
+    area.touches(Bounds {
+      west: @west[slot],
+      south: @south[slot],
+      east: @east[slot],
+      north: @north[slot],
+    })
   })
 }

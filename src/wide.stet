@@ -5,6 +5,7 @@ import ./block { Block, steps_per_block }
 import ./column
 import ./geometry { Nanometers, Point, Step }
 import ./narrow { StepIndex, steps_per_section }
+import ./tree { Bounds }
 
 const max_block_count = steps_per_section / steps_per_block
 
@@ -12,6 +13,7 @@ pub type Wide {
   bytes: List<u8>,
   offsets: [u16; max_block_count],  // Where each block is in `bytes`.
   starts: [Nanometers; max_block_count],
+  pub readonly bounds: [Bounds; max_block_count],
   pub readonly step_count: Size,
   pub readonly length: Nanometers,
 }
@@ -24,6 +26,7 @@ pub fn pack(points: [Point]) -> Wide? {
     bytes: [],
     offsets: [0; max_block_count],
     starts: [0; max_block_count],
+    bounds: [tree.nowhere; max_block_count],
     step_count: points.size - 1,
     length: 0,
   }
@@ -32,6 +35,7 @@ pub fn pack(points: [Point]) -> Wide? {
     run = points[index * steps_per_block..].first_items(steps_per_block + 1)
     section.offsets[index] = u16(section.bytes.size)
     section.starts[index] = section.length
+    section.bounds[index] = Bounds.of_points(run)
     length = try block.pack(run, edit section.bytes)
     section.length = try Nanometers.of(section.length + length)
   }

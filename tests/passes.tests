@@ -22,6 +22,12 @@ test "a course that heads straight for a landmark is nearest at its finish" {
   expect distances(race, near(-1000, 0, 50_000)) == [0]
 }
 
+test "the finish is a pass, whatever the length and spacing of the course" {
+  (step_count, spacing) = (each(31, 32, 511, 512, 513, 1024), each(100, 10_000))
+  race = Course(List.filled_by(step_count + 1, i => Point { x: i * spacing, y: 0 }))
+  expect distances(race, near(step_count * spacing + 5, 5, 1000)) == [step_count * spacing]
+}
+
 test "a course that retraces its steps passes twice, whatever the radius" {
   race = Course(subdivided(path([(0, 0), (50_000, 0), (0, 0)]), each(1, 128, 500)))
   expect distances(race, near(49_000, 0, each(0, 300, 5000, 1_000_000))) == [49_000, 51_000]
