@@ -3,10 +3,11 @@
 import hint
 import masks
 import cpu/simd512
+import ./chord { max_step_length, steps_per_row }
 import ./gaps { Bottom, Leg, Sample, far_away }
 import ./geometry { Point }
-import ./lanes { fold, greater, lane_count, lanes_of, lesser }
-import ./narrow { Narrow, NearSteps, max_step_length, rows_per_section, steps_per_row }
+import ./lanes { fold, greater, lane_count, lanes_of, lesser, rounding }
+import ./narrow { NearSteps, rows_per_section }
 import ./route { Route }
 
 // The places here are indexes of points, and everything between the two peaks is in narrow
@@ -37,7 +38,7 @@ type Leaders {
 }
 
 // An F32 holds any whole number up to this.
-const greatest_exact = F64(1 << 24)
+const greatest_exact = F32(1 << 24)
 
 // Returns the first of the dip's nearest spots.
 pub inline fn find(route: Route, target: Point, outline: Dip) -> Bottom {
@@ -60,8 +61,8 @@ inline fn rows_to_search(route: Route, target: Point, dip: Dip) -> (Size, Size) 
   var high = min(dip.last / steps_per_row, highest) + 1
 
   // There's a bit for each row of the section that starts above the ceiling.
-  var section = low / rows_per_section
-  var above = route.narrow_section(section).rows_above(target, dip.ceiling, dip.max_drift)
+  section = low / rows_per_section
+  above = route.narrow_section(section).rows_above(target, dip.ceiling, dip.max_drift)
   earlier = above <<% (rows_per_section - 1 - low % rows_per_section)
   later = above >> (high % rows_per_section)
   if (earlier != 0) & (later != 0) & (high / rows_per_section == section) {
@@ -88,63 +89,72 @@ simd fn starts_above(route: Route, target: Point, dip: Dip, row: Size) -> Bool {
 inline fn standout(route: Route, target: Point, dip: Dip, low: Size, high: Size) -> Bottom? {
   // A step that could be the nearest starts within this of the target.
   magnitude = F32(dip.ceiling + max_step_length)
-  if F64(magnitude) > greatest_exact / 2.0 or high - low > u32.max_value() { return none }
+  if magnitude > greatest_exact / 2.0 or high - low > u32.max_value() { return none }
 
   var leaders = Leaders {}
   for row in low..=high {
-    steps = route.narrow_section(row / rows_per_section)
-      .steps_near(route.tape, row % rows_per_section, target)
-    first = row * steps_per_row
-    (from_lane, to_lane) = (i32(max(dip.from - first, 0)), i32(min(dip.to - first, lane_count)))
+    steps = steps_of(route, row, target)
     x = lanes_of(k => F32(steps.anchor_x) + steps.x[k])
     y = lanes_of(k => F32(steps.anchor_y) + steps.y[k])
+    from_lane = i32(max(dip.from - row * steps_per_row, 0))
+    to_lane = i32(min(dip.to - row * steps_per_row, lane_count))
     squares = lanes_of(k => {
-      (dx, dy) = (steps.dx[k], steps.dy[k])
-      ahead = -x[k].mul_add(dx, y[k] * dy)
-      fraction = lesser(greater(ahead / greater(dx.mul_add(dx, dy * dy), 1.0), 0.0), 1.0)
-      (near_x, near_y) = (fraction.mul_add(dx, x[k]), fraction.mul_add(dy, y[k]))
-
-      // A step that's surely leaving is nearest at its start, which belongs to the step before.
-      may_be_nearing = ahead >= magnitude * (-2.0 * F32.epsilon() * F32(max_step_length))
-      counts = may_be_nearing & (from_lane <= i32(k)) & (i32(k) < to_lane)
-      if counts { near_x.mul_add(near_x, near_y * near_y) } else { F32.infinity() }
+      square = rough_square_gap(x[k], y[k], steps.dx[k], steps.dy[k], magnitude)
+      if (from_lane <= i32(k)) & (i32(k) < to_lane) { square } else { F32.infinity() }
     })
 
+    best = leaders.squares
     leaders = Leaders {
-      squares: lanes_of(k => lesser(squares[k], leaders.squares[k])),
-      runners_up: lanes_of(
-        k => lesser(greater(squares[k], leaders.squares[k]), leaders.runners_up[k])
-      ),
-      rows: lanes_of<u32>(k => if squares[k] < leaders.squares[k] {
-        u32(row - low)
-      } else {
-        leaders.rows[k]
-      }),
-      x: lanes_of(k => if squares[k] < leaders.squares[k] { x[k] } else { leaders.x[k] }),
-      y: lanes_of(k => if squares[k] < leaders.squares[k] { y[k] } else { leaders.y[k] }),
-      dx: lanes_of(k => if squares[k] < leaders.squares[k] { steps.dx[k] } else { leaders.dx[k] }),
-      dy: lanes_of(k => if squares[k] < leaders.squares[k] { steps.dy[k] } else { leaders.dy[k] }),
+      squares: lanes_of(k => lesser(squares[k], best[k])),
+      runners_up: lanes_of(k => lesser(greater(squares[k], best[k]), leaders.runners_up[k])),
+      rows: where_less<u32>(squares, best, [u32(row - low); lane_count], leaders.rows),
+      x: where_less(squares, best, x, leaders.x),
+      y: where_less(squares, best, y, leaders.y),
+      dx: where_less(squares, best, steps.dx, leaders.dx),
+      dy: where_less(squares, best, steps.dy, leaders.dy),
     }
   }
 
-  // Each of two gaps is off by at most eight roundings of the magnitude.
-  least = fold(leaders.squares, lesser)
-  reach = least.sqrt() + magnitude * (8.0 * F32.epsilon())
-  rivals = masks.bitmask_x16(k => leaders.squares[k] <= reach * reach)
-  if rivals.count_ones() != 1
-      or masks.bitmask_x16(k => leaders.runners_up[k] <= reach * reach) != 0 {
-    return none
-  }
-
-  lane = masks.bitmask_x16(k => leaders.squares[k] == least).trailing_zeros()
-  leg = Leg {
-    x: F64(leaders.x[lane]),
-    y: F64(leaders.y[lane]),
-    dx: F64(leaders.dx[lane]),
-    dy: F64(leaders.dy[lane]),
-  }
-
+  lane = try leaders.clear_winner(magnitude)
+  (x, y) = (F64(leaders.x[lane]), F64(leaders.y[lane]))
+  leg = Leg { x, y, dx: F64(leaders.dx[lane]), dy: F64(leaders.dy[lane]) }
   Bottom { leg, sample: leg.nearest((low + leaders.rows[lane]) * steps_per_row + lane) }
+}
+
+// Returns the square of a step's least gap. A step that's surely leaving is nearest at its start,
+// which belongs to the step before, and so it gets infinity.
+inline fn rough_square_gap(x: F32, y: F32, dx: F32, dy: F32, magnitude: F32) -> F32 {
+  ahead = -x.mul_add(dx, y * dy)
+  fraction = lesser(greater(ahead / greater(dx.mul_add(dx, dy * dy), 1.0), 0.0), 1.0)
+  (near_x, near_y) = (fraction.mul_add(dx, x), fraction.mul_add(dy, y))
+  may_be_nearing = ahead >= magnitude * (-4.0 * rounding * F32(max_step_length))
+  if may_be_nearing { near_x.mul_add(near_x, near_y * near_y) } else { F32.infinity() }
+}
+
+// Takes each lane from `chosen` where a is less than b, and from `other` elsewhere.
+inline fn where_less<T: Addable>(
+  a: [F32; lane_count],
+  b: [F32; lane_count],
+  chosen: [T; lane_count],
+  other: [T; lane_count],
+) -> [T; lane_count] {
+  lanes_of<T>(k => if a[k] < b[k] { chosen[k] } else { other[k] })
+}
+
+inline fn Leaders.clear_winner(self, magnitude: F32) -> Int? {
+  // Each of two gaps is off by at most eight roundings of the magnitude.
+  least = fold(@squares, lesser)
+  reach = least.sqrt() + magnitude * (16.0 * rounding)
+  if masks.bitmask_x16(k => @squares[k] <= reach * reach).count_ones() != 1 { return none }
+  if masks.bitmask_x16(k => @runners_up[k] <= reach * reach) != 0 { return none }
+
+  // This is the lane that's counted above, but needn't wait for the square root.
+  masks.bitmask_x16(k => @squares[k] == least).trailing_zeros()
+}
+
+inline fn steps_of(route: Route, row: Size, target: Point) -> NearSteps {
+  section = route.narrow_section(row / rows_per_section)
+  section.steps_near(route.tape, row % rows_per_section, target)
 }
 
 // Searches the steps between two points.
@@ -153,8 +163,7 @@ simd fn sample_every_step(route: Route, target: Point, from: Size, to: Size) -> 
   simd512.enable()
   var best = Bottom { leg: Leg { x: 0.0, y: 0.0, dx: 0.0, dy: 0.0 }, sample: far_away }
   for row in from / steps_per_row..to.ceil_div(steps_per_row) {
-    steps = route.narrow_section(row / rows_per_section)
-      .steps_near(route.tape, row % rows_per_section, target)
+    steps = steps_of(route, row, target)
     for step in max(from, row * steps_per_row)..min(to, (row + 1) * steps_per_row) {
       leg = steps.leg(step % steps_per_row)
       if step == 0 { best = Bottom { leg, sample: leg.start(0) } }

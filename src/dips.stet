@@ -3,9 +3,10 @@
 
 import cpu/simd512
 import ./block { steps_per_block }
+import ./chord { steps_per_row }
 import ./gaps { Leg, Sample, far_away }
 import ./geometry { Point }
-import ./narrow { Narrow, chord_count, steps_per_row, steps_per_section }
+import ./narrow { Narrow, chord_count, steps_per_section }
 import ./route { Route }
 import ./tape { Tape }
 import ./tree { Bounds }

@@ -2,6 +2,9 @@
 
 pub const lane_count = 16
 
+// The most that one operation on F32s is off by, as a share of its result.
+pub const rounding = F32.epsilon() / 2.0
+
 pub inline fn lanes_of<T: Addable>(value: fn(Int) -> T) -> [T; lane_count] {
   var lanes: [T; lane_count] = [0; lane_count]
   for k in 0..lane_count { lanes[k] = value(k) }

@@ -9,12 +9,11 @@ import hint
 import masks
 import cpu/simd512
 import ./bottom { Dip }
+import ./chord { max_step_length, steps_per_chord, steps_per_row }
 import ./gaps { Leg, Nearing, gap_at }
 import ./geometry { Point, nanometers_per_mm }
 import ./lanes { greater, lane_count, lesser }
-import ./narrow {
-  Narrow, chord_count, max_step_length, steps_per_chord, steps_per_row, steps_per_section,
-}
+import ./narrow { Narrow, chord_count, steps_per_section }
 import ./route { Route }
 import ./tree { Bounds }
 
