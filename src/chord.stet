@@ -5,7 +5,7 @@
 
 import masks
 import ./geometry { Point, length_from_square, length_of }
-import ./lanes { fold, greater, lane_count, lanes_of, sum }
+import ./lanes { fold, greater, lane_count, lanes_of, lesser, sum }
 import ./tape { Codes }
 
 pub const steps_per_row = lane_count
@@ -23,6 +23,9 @@ pub data Chord {
   length: Int,  // Of the steps, in nanometers.
 
   // No point is farther than this from where steady progress along the chord would have been.
+  steady_drift: Size,
+
+  // The same, for progress that may be at any speed but never goes back.
   drift: Size,
 }
 
@@ -52,6 +55,7 @@ pub inline fn encode(points: [Point]) -> Chord? {
     lengths[k] = length_from_square(F64(x.steps[k] *% x.steps[k] +% y.steps[k] *% y.steps[k]))
   }
 
+  (steady_drift, drift) = drifts_of(x, y)
   Chord {
     rows: [
       lanes_of<u32>(k => join(code_x[k], code_y[k], width)),
@@ -59,7 +63,8 @@ pub inline fn encode(points: [Point]) -> Chord? {
     ],
     width,
     length: Int(sum(lanes_of(k => lengths[k] + lengths[k + steps_per_row]))),
-    drift: drift_of(x, y),
+    steady_drift,
+    drift,
   }
 }
 
@@ -105,17 +110,34 @@ inline fn axis_of(coordinate: fn(Int) -> Int) -> Axis? {
   Axis { ends, steps, span: i32.wrap(coordinate(steps_per_chord) - coordinate(0)) }
 }
 
-inline fn drift_of(x: Axis, y: Axis) -> Size {
-  var squares = [F32(0); steps_per_chord]
+inline fn drifts_of(x: Axis, y: Axis) -> (Size, Size) {
+  (span_x, span_y) = (F32(x.span), F32(y.span))
+  var squares = [F32(0); steps_per_chord], asides = [F32(0); steps_per_chord]
   for k in 0..steps_per_chord {
     progress = F32(k + 1) / F32(steps_per_chord)
-    off_x = progress.mul_add(-F32(x.span), F32(x.ends[k]))
-    off_y = progress.mul_add(-F32(y.span), F32(y.ends[k]))
+    off_x = progress.mul_add(-span_x, F32(x.ends[k]))
+    off_y = progress.mul_add(-span_y, F32(y.ends[k]))
     squares[k] = off_x.mul_add(off_x, off_y * off_y)
+
+    // While the steps go forward, each point can be matched with the spot that's abreast of it.
+    goes_forward = F32(x.steps[k]).mul_add(span_x, F32(y.steps[k]) * span_y) >= 0.0
+    asides[k] = if goes_forward {
+      off_x.mul_add(span_y, -off_y * span_x).abs()
+    } else {
+      F32.infinity()
+    }
   }
 
-  // This rounds up, with some to spare for float error.
-  Int(fold(lanes_of(k => greater(squares[k], squares[k + steps_per_row])), greater).sqrt() + 1.25)
+  steady = greatest(squares).sqrt()
+  span = span_x.mul_add(span_x, span_y * span_y).sqrt()
+  drift = if span > 0.0 { lesser(greatest(asides) / span, steady) } else { steady }
+
+  // These round up, with some to spare for float error.
+  (Int(steady + 1.25), Int(drift + 1.25))
+}
+
+inline fn greatest(numbers: [F32; steps_per_chord]) -> F32 {
+  fold(lanes_of(k => greater(numbers[k], numbers[k + steps_per_row])), greater)
 }
 
 inline fn mean_step(span: i32) -> i32 { span >> steps_per_chord.trailing_zeros() }

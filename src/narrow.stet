@@ -13,7 +13,9 @@ import cpu/simd512
 import ./chord { Row, Width, step_limit, steps_per_chord, steps_per_row }
 import ./gaps { Leg, Legs }
 import ./geometry { Estimate, Nanometers, Point, Step, nanometers_per_mm }
-import ./lanes { greater, lane_count, lanes_of, lesser, rounding, running_totals, sum, sum_both }
+import ./lanes {
+  fold, greater, lane_count, lanes_of, lesser, rounding, running_totals, sum, sum_both,
+}
 import ./tape { Tape }
 import ./tree { Bounds }
 
@@ -43,6 +45,7 @@ type Offset = i32 where -max_offset <= it <= max_offset
 type Mark = Int where it >= 0
 
 const along_shift = 20
+const drift_shift = 12
 
 // A section that's short is filled out by repeating its last point.
 pub type Narrow {
@@ -53,18 +56,22 @@ pub type Narrow {
   y: [Offset; chord_count + 1] = [0; chord_count + 1],
   marks: [Mark; chord_count + 1] = [0; chord_count + 1],
   pub readonly greatest_drift: u8 = 0,
+
+  // Whether the drifts are the chords' steady drifts. If so, a chord's middle stands for the point
+  // between its rows, which narrows the search for a pass.
+  is_steady: Bool = false,
 }
 
 pub const placeholder = Narrow {}
 
-inline fn mark(along: Int, drift: u8, widths_before: u8, width: Width) -> Mark {
-  (along << along_shift) | (Int(drift) << 12) | (Int(widths_before) << 4) | width
+inline fn mark(along: Int, widths_before: u8, width: Width) -> Mark {
+  (along << along_shift) | (Int(widths_before) << 4) | width
 }
 
 // Returns an anchor's distance from the section's start.
 pub inline fn Narrow.along(self, anchor: Int) -> Int { @marks[anchor] >> along_shift }
 
-pub inline fn Narrow.drift(self, chord: ChordIndex) -> Int { (@marks[chord] >> 12) & 0xff }
+pub inline fn Narrow.drift(self, chord: ChordIndex) -> Int { (@marks[chord] >> drift_shift) & 0xff }
 
 inline fn Narrow.widths_before(self, chord: ChordIndex) -> Int { (@marks[chord] >> 4) & 0xff }
 
@@ -80,7 +87,7 @@ pub simd fn pack(points: [Point], edit tape: Tape) -> (Narrow, Bounds)? {
   used_count = (points.size - 1).ceil_div(steps_per_chord)
   var codes = [[u32(0); lane_count]; rows_per_section]
   var filled_out = [points[0]; steps_per_chord + 1]
-  var drift = 0, along = 0, widths = u8(0)
+  var drifts = [0; chord_count], steady_drifts = [0; chord_count], along = 0, widths = u8(0)
   for index in 0..used_count {
     rest = points[index * steps_per_chord..]
     if rest.size <= steps_per_chord {
@@ -91,21 +98,32 @@ pub simd fn pack(points: [Point], edit tape: Tape) -> (Narrow, Bounds)? {
     for k in 0..steps_per_chord by points_per_cache_line { rest.prefetch(prefetch_distance + k) }
     encoded = try chord.encode(run)
     (codes[2 * index], codes[2 * index + 1]) = (encoded.rows[0], encoded.rows[1])
-    section.marks[index] = mark(along, u8(min(encoded.drift, unknown_drift)), widths, encoded.width)
+    section.marks[index] = mark(along, widths, encoded.width)
     section.x[index + 1] = i32(run[steps_per_chord].x - section.origin.x)
     section.y[index + 1] = i32(run[steps_per_chord].y - section.origin.y)
-    (along, widths, drift) =
-      (along + encoded.length, widths + u8(encoded.width), max(drift, encoded.drift))
+    (drifts[index], steady_drifts[index]) = (encoded.drift, encoded.steady_drift)
+    (along, widths) = (along + encoded.length, widths + u8(encoded.width))
   }
 
   // A short section is the last, so its spare chords can all read the 0s past the tape's end.
-  section.marks[used_count..].fill(mark(along, 0, widths, 1))
+  section.marks[used_count..].fill(mark(along, widths, 1))
   section.x[used_count..].fill(section.x[used_count])
   section.y[used_count..].fill(section.y[used_count])
-  section.greatest_drift = u8(min(drift, unknown_drift))
+
+  // Steady drifts are worth having unless they're much the greater.
+  section.is_steady = greatest(steady_drifts) <= 2 * greatest(drifts)
+  if section.is_steady { drifts = steady_drifts }
+  for k in 0..chord_count {
+    section.marks[k] |= min(drifts[k], unknown_drift) << drift_shift
+  }
+
+  section.greatest_drift = u8(min(greatest(drifts), unknown_drift))
+
   for row in 0..2 * used_count { tape.write(codes[row], 2 * section.width(row / 2)) }
-  (section, section.bounds(drift))
+  (section, section.bounds(greatest(drifts)))
 }
+
+inline fn greatest(drifts: [Int; chord_count]) -> Int { fold(drifts, (a, b) => max(a, b)) }
 
 inline fn Narrow.bounds(self, drift: Size) -> Bounds {
   var west = 0, south = 0, east = 0, north = 0

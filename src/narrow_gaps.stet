@@ -61,8 +61,8 @@ pub inline fn Narrow.chord_from(self, anchor: Int, target: Point) -> Leg {
 }
 
 // Returns a bit for each row that starts, on its chord, surely farther than `ceiling` from a
-// target. If any chord drifts by more than `max_drift`, only the rows that start at an anchor
-// count.
+// target. Unless the chords are steady and drift by at most `max_drift`, only the rows that start
+// at an anchor count.
 pub inline fn Narrow.rows_above(self, target: Point, ceiling: F64, max_drift: u8) -> u32 {
   // Everything is doubled, to keep the middles whole.
   (x, y) = (F32(2 * (@origin.x - target.x)), F32(2 * (@origin.y - target.y)))
@@ -73,5 +73,5 @@ pub inline fn Narrow.rows_above(self, target: Point, ceiling: F64, max_drift: u8
     row_x.mul_add(row_x, row_y * row_y) > limit * limit
   })
 
-  if @greatest_drift <= max_drift { above } else { above & 0x5555_5555 }
+  if @is_steady & (@greatest_drift <= max_drift) { above } else { above & 0x5555_5555 }
 }

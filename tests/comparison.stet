@@ -6,10 +6,11 @@ import random
 import ./plain { Plain }
 
 // Returns a course of straights, bends, corners, hairpins, stops and gaps in the recording. Its
-// spacing is anything from a millimeter to 20 m, and it may or may not shake.
+// spacing is anything from a millimeter to 20 m, and it may or may not be even, or shake.
 pub fn any_course(step_count: Size, edit rng: random.Rng) -> List<Point> {
   spacing = pick([1.0, 7.0, 100.0, 100.0, 100.0, 1000.0, 8150.0, 20_000.0], edit rng)
   shake = pick([0, 0, 1, 2, 10, 10, 40, 150], edit rng)
+  unevenness = pick([0.0, 0.0, 0.2, 0.9], edit rng)
   var x = F64(rng.between(-90_000_000_000, 90_000_000_000)), y = F64(rng.below(6_000_000_000))
   var heading = 0.0, points = List<Point>()
   while points.size <= step_count {
@@ -22,7 +23,8 @@ pub fn any_course(step_count: Size, edit rng: random.Rng) -> List<Point> {
 
     for _ in 0..rng.between(1, pick([20, 300, 700], edit rng)) {
       heading += turn
-      (x, y) = (x + stride * heading.cos(), y + stride * heading.sin())
+      step = stride * (1.0 + unevenness * (2.0 * rng.float() - 1.0))
+      (x, y) = (x + step * heading.cos(), y + step * heading.sin())
       points.push(Point { x: shaken(x, shake, edit rng), y: shaken(y, shake, edit rng) })
     }
   }
