@@ -50,7 +50,7 @@ simd fn DipFinder.add_narrow(
     legs = section.steps_near(tape, row, target).legs()
     first = first_step + row * steps_per_row
     @add(legs.leg(0).start(first))
-    if legs.nearing().is_steady() { continue }
+    if legs.nearing().is_monotonic() { continue }
     for k in 0..steps_per_row { legs.leg(k).each_sample(first + k, sample => @add(sample)) }
   }
 }

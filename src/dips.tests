@@ -8,7 +8,7 @@ test "only the row that's abreast of a landmark is sampled in full, whatever the
   for index in nearby {
     :narrow(section) = route.sections[index] else panic("a section is wide")
     for row in 0..2 * chord_count {
-      if not section.steps_near(route.tape, row, position).legs().nearing().is_steady() {
+      if not section.steps_near(route.tape, row, position).legs().nearing().is_monotonic() {
         sampled.push((index, row))
       }
     }

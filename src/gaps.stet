@@ -74,4 +74,4 @@ pub inline fn Legs.nearing(self) -> Nearing {
 }
 
 // Whether the legs never turn from nearing the landmark to leaving it, or back.
-pub inline fn Nearing.is_steady(self) -> Bool { @at_end == 0xffff or @at_start == 0 }
+pub inline fn Nearing.is_monotonic(self) -> Bool { @at_end == 0xffff or @at_start == 0 }

@@ -57,12 +57,11 @@ pub simd fn find_passes<T: Plain>(
   // If the chords make it too close to call, the second try follows every step.
   for max_drift in [search.usual_drift(), 0][..] {
     var passes = List<T>()
-    match sketch.each_dip(
-      route,
-      search,
-      max_drift,
-      dip => add_pass(route, landmark, dip, convert, edit passes),
-    ) {
+    outcome = sketch.each_dip(route, search, max_drift, dip => {
+      add_pass(route, landmark, dip, convert, edit passes)
+    })
+
+    match outcome {
       :settled => return passes
       :too_close_to_call if max_drift > 0 => {}
       :too_close_to_call | :met_wide_section => break

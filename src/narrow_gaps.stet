@@ -32,21 +32,31 @@ pub inline fn NearSteps.leg(self, lane: Int) -> Leg {
 
 pub inline fn NearSteps.legs(self) -> Legs {
   Legs {
-    x: lanes_of(k => @anchor_x + F64(@x[k])),
-    y: lanes_of(k => @anchor_y + F64(@y[k])),
+    x: widened(@x, @anchor_x),
+    y: widened(@y, @anchor_y),
     dx: lanes_of(k => F64(@dx[k])),
     dy: lanes_of(k => F64(@dy[k])),
   }
 }
 
 pub inline fn Narrow.chords_from(self, target: Point) -> Legs {
-  (x, y) = (F64(@origin.x - target.x), F64(@origin.y - target.y))
+  // These are measured from the last anchor only because, for AVX2, lanes that come straight from
+  // memory are widened one at a time.
+  last = @chord_from(chord_count, target)
+  x = lanes_of<i32>(k => @x[k] - @x[chord_count])
+  y = lanes_of<i32>(k => @y[k] - @y[chord_count])
   Legs {
-    x: lanes_of(k => x + F64(@x[k])),
-    y: lanes_of(k => y + F64(@y[k])),
+    x: widened(x, last.x),
+    y: widened(y, last.y),
     dx: lanes_of(k => F64(@x[k + 1] - @x[k])),
     dy: lanes_of(k => F64(@y[k + 1] - @y[k])),
   }
+}
+
+// For AVX2, this is only vectorized as two loops.
+inline fn widened<T: Number>(offsets: [T; lane_count], from: F64) -> [F64; lane_count] {
+  wide = lanes_of(k => F64(offsets[k]))
+  lanes_of(k => from + wide[k])
 }
 
 // Returns the chord that leaves an anchor. The last anchor's has no length.

@@ -143,15 +143,8 @@ simd fn Sketch.follow_winding(
     if to == chord_count { return }
     for row in 2 * to..2 * to + 2 {
       steps = section.steps_near(route.tape, row, @search.target)
-      @follow(
-        steps.legs().nearing(),
-        0,
-        lane_count,
-        first + row * steps_per_row,
-        1,
-        lane => steps.leg(lane),
-        visit,
-      )
+      (turns, start) = (steps.legs().nearing(), first + row * steps_per_row)
+      @follow(turns, 0, lane_count, start, 1, lane => steps.leg(lane), visit)
     }
 
     (rest, from) = (rest & (rest - 1), to + 1)
