@@ -85,6 +85,7 @@ pub fn Course.passes(self, landmark: Landmark) -> List<Pass> {
 // that's refused changes nothing.
 pub fn Course.add_checkpoint(edit self, index: Int, official: Distance) fails BadCheckpoint {
   claim if succeeds { @distance_of(index) == official } else { identical(self, old self) }
+  claim if succeeds { @has_checkpoint(index, official) }
   claim @keeps_checkpoints_of(old self)
 
   if not @has_point(index) { fail :no_such_point }
@@ -119,6 +120,10 @@ inline fn Course.distance_beyond(self, index: Size, beyond: Nanometers) -> Dista
 }
 
 fn Course.has_point(self, index: Int) -> Bool { 0 <= index < @route.point_count }
+
+internal spec fn Course.has_checkpoint(self, index: Int, official: Distance) -> Bool {
+  @has_point(index) and @scale.knots.has(Knot { recorded: @route.distance_of(index), official })
+}
 
 // Whether every checkpoint of an earlier course is still at the same place and official distance.
 spec fn Course.keeps_checkpoints_of(self, earlier: Course) -> Bool {

@@ -29,6 +29,8 @@ pub fn checkpoint_stays_exact(
 
   race.add_checkpoint(index, official)
   for (other_index, other_official) in others {
+    invariant race.has_checkpoint(index, official)
+
     race.add_checkpoint(other_index, other_official) catch _ {}
   }
 }

@@ -26,7 +26,7 @@ pub data Step { from: Point, to: Point, start: Nanometers, end: Nanometers }
 
 // A recorded distance that's within `error` nanometers of `earliest + past`, and is certainly not
 // before `earliest` or after `latest`.
-pub data Estimate { earliest: Int, latest: Int, past: F64, error: F64 }
+pub data Estimate { earliest: Nanometers, latest: Int, past: F64, error: F64 }
 
 // Returns the length, in nanometers, of a step that's given in millimeters.
 pub inline fn step_length(dx: Int, dy: Int) -> Int { Int(length_of(F64(dx), F64(dy))) }

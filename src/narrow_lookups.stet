@@ -28,7 +28,15 @@ inline fn nearest(number: F32) -> Int { Int((number + whole_bias).bits()) - Int(
 // A row's 16 lengths are each rounded to a nanometer, which moves their sum by less than this.
 const nanometer_error = 16.0
 
+// Whether a distance is between those of the anchors on either side of a point.
+pub fn Narrow.brackets(self, index: StepIndex, recorded: Int) -> Bool {
+  @along(index / steps_per_chord) <= recorded - @start <= @along(index / steps_per_chord + 1)
+}
+
 pub inline fn Narrow.estimate_distance(self, tape: Tape, index: StepIndex) -> Estimate {
+  claim result.earliest == @start + @along(index / steps_per_chord)
+  claim result.latest == @start + @along(index / steps_per_chord + 1)
+
   lengths = @row(tape, index / steps_per_row).rough_lengths()
   way = ways_from_anchor[index % steps_per_chord]
   offset = F64(sum(lanes_of(k => way[k] * lengths[k]))) * F64(nanometers_per_mm)
@@ -78,11 +86,16 @@ pub inline fn Narrow.quick_position(
 }
 
 pub inline fn Narrow.distance_of(self, tape: Tape, index: StepIndex) -> Nanometers {
+  claim @brackets(index, result)
+
   lengths = @row(tape, index / steps_per_row).lengths()
   way = ways_from_anchor[index % steps_per_chord]
-  @start
-    + @along(anchor_of(index / steps_per_row))
-    + Int(sum(lanes_of(k => F64(way[k]) * lengths[k])))
+  offset = Int(sum(lanes_of(k => F64(way[k]) * lengths[k])))
+  recorded = @start + @along(anchor_of(index / steps_per_row)) + offset
+
+  // A checkpoint relies on this, to be sure that an estimate is never used in its place.
+  if not @brackets(index, recorded) { panic("a point isn't between its anchors") }
+  recorded
 }
 
 pub inline fn Narrow.step(self, tape: Tape, index: StepIndex) -> Step {

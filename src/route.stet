@@ -153,6 +153,8 @@ pub simd fn Route.point(self, index: Size) -> Point {
 pub simd fn Route.distance_of(self, index: Size) -> Nanometers {
   require index < @point_count
 
+  claim if @estimate_distance(index) is some(near) { near.earliest <= result <= near.latest }
+
   hint.no_inline()
   simd512.enable()
   match @sections[index / steps_per_section] {

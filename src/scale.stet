@@ -80,6 +80,9 @@ pub fn Scale.add(edit self, knot: Knot) fails BadCheckpoint {
 
 // These two count the knots that are at or before a distance.
 inline fn Scale.knots_up_to_recorded(self, recorded: Nanometers) -> Size {
+  claim 0 < result <= @knots.size
+  claim every i in 0..@knots.size { (i < result) == (@knots[i].recorded <= recorded) }
+
   guess = @recorded_guide.guess(recorded) + 1
   if guess < @knots.size and @knots[guess - 1].recorded <= recorded < @knots[guess].recorded {
     return guess
@@ -89,6 +92,9 @@ inline fn Scale.knots_up_to_recorded(self, recorded: Nanometers) -> Size {
 }
 
 inline fn Scale.knots_up_to_official(self, official: Distance) -> Size {
+  claim 0 < result <= @knots.size
+  claim every i in 0..@knots.size { (i < result) == (@knots[i].official <= official) }
+
   guess = @official_guide.guess(official) + 1
   if guess < @knots.size and @knots[guess - 1].official <= official < @knots[guess].official {
     return guess
@@ -114,6 +120,10 @@ pub fn Scale.official_at(self, recorded: Nanometers) -> Distance {
 // Returns what official_at would for the true distance, or none if the estimate isn't close enough
 // to tell, or may be at a knot.
 pub inline fn Scale.official_near(self, estimate: Estimate) -> Distance? {
+  claim every knot in @knots {
+    if estimate.earliest <= knot.recorded <= estimate.latest { result is none }
+  }
+
   next = @knots_up_to_recorded(estimate.earliest)
   from = @knots[next - 1]
   if from.recorded == estimate.earliest { return none }
@@ -129,7 +139,7 @@ pub inline fn Scale.official_near(self, estimate: Estimate) -> Distance? {
 
   // The last term covers the roundings above, even at the greatest distance.
   if (past - whole).abs() + estimate.error * slope + 0.001 >= 0.5 { return none }
-  from.official + Int(whole)
+  from.official + (try whole.to_int(0, max_distance - from.official))
 }
 
 pub inline fn Scale.recorded_at(self, official: Distance) -> Nanometers {
@@ -163,6 +173,7 @@ fn rescale(part: Int, whole: Int, new_whole: Int) -> Int {
   require 0 <= part < whole, 0 <= new_whole
 
   claim 0 <= result <= new_whole
+  claim result == (i128(part) * new_whole + whole / 2) / whole
 
   // The quotient fits in 64 bits, so this takes one instruction where an i128's `/` takes a call.
   product = i128(part) * new_whole + whole / 2
