@@ -1,6 +1,5 @@
 // Finds the very spot at the bottom of a dip that sketch.stet has outlined.
 
-import hint
 import masks
 import cpu/simd512
 import ./chord { max_step_length, steps_per_row }
@@ -72,14 +71,12 @@ inline fn rows_to_search(route: Route, target: Point, dip: Dip) -> (Size, Size) 
     )
   }
 
-  hint.cold_path()
   while low > lowest and not starts_above(route, target, dip, low) { low -= 1 }
   while high <= highest and not starts_above(route, target, dip, high) { high += 1 }
   (low, high - 1)
 }
 
 simd fn starts_above(route: Route, target: Point, dip: Dip, row: Size) -> Bool {
-  hint.no_inline()
   above =
     route.narrow_section(row / rows_per_section).rows_above(target, dip.ceiling, dip.max_drift)
   (above >> (row % rows_per_section)) & 1 == 1
@@ -159,7 +156,6 @@ inline fn steps_of(route: Route, row: Size, target: Point) -> NearSteps {
 
 // Searches the steps between two points.
 simd fn sample_every_step(route: Route, target: Point, from: Size, to: Size) -> Bottom {
-  hint.no_inline()
   simd512.enable()
   var best = Bottom { leg: Leg { x: 0.0, y: 0.0, dx: 0.0, dy: 0.0 }, sample: far_away }
   for row in from / steps_per_row..to.ceil_div(steps_per_row) {

@@ -5,7 +5,6 @@
 // than the landmark's wobble. The radius only chooses which passes are reported, so the legs of a
 // hairpin stay separate even if the whole turn is inside it.
 
-import hint
 import cpu/simd512
 import ./bottom { Dip }
 import ./dips
@@ -78,7 +77,6 @@ simd fn add_pass<T: Plain>(
   convert: fn(RecordedPass) -> T,
   edit passes: List<T>,
 ) {
-  hint.no_inline()
   simd512.enable()
   found = bottom.find(route, landmark.position, dip)
   if pass_within(found, landmark) is some(pass) { passes.push(convert(pass)) }

@@ -1,6 +1,5 @@
 // The course as it was recorded: packed sections under a tree. It knows nothing of checkpoints.
 
-import hint
 import parallel
 import cpu/simd512
 import ./geometry { Estimate, Nanometers, Point, Step, max_distance }
@@ -58,13 +57,13 @@ pub fn Route.new(points: [Point]) -> Route fails BadRecording {
     edit part_summaries = summaries.chunk_up_to(part, sections_per_part)
     for i in 0..part_sections.size {
       first = (part * sections_per_part + i) * steps_per_section
-      (part_sections[i], part_summaries[i].bounds) = pack(
-        points[first..].first_items(steps_per_section + 1),
-        edit tape,
-      ) else fail BadRecording.too_long
+      run = points[first..].first_items(steps_per_section + 1)
+      packed = pack(run, edit tape) else fail BadRecording.too_long
+      (part_sections[i], part_summaries[i].bounds) = packed
     }
   })
 
+  // Only now is it known where each section starts, along the course and on the whole tape.
   var tape = Tape(tapes.sum(part => part.size.round_up(32)))
   var length: Nanometers = 0, tape_start = 0
   for index, edit section in sections {
@@ -87,7 +86,6 @@ simd fn mileposts_of(sections: [Section], length: Nanometers) -> Mileposts {
     }
 
     within = if sections[index] is :narrow(section) { section.rows_before(recorded) } else { 0.0 }
-
     Int((F64(index * rows_per_section) + within) * F64(1 << mileposts.fraction_bits))
   })
 }
@@ -155,7 +153,6 @@ pub simd fn Route.distance_of(self, index: Size) -> Nanometers {
 
   claim if @estimate_distance(index) is some(near) { near.earliest <= result <= near.latest }
 
-  hint.no_inline()
   simd512.enable()
   match @sections[index / steps_per_section] {
     :narrow(section) => section.distance_of(@tape, index % steps_per_section)
@@ -182,7 +179,6 @@ pub inline fn Route.position_at(self, recorded: Nanometers) -> Point {
 }
 
 simd fn Route.search_for_position(self, recorded: Nanometers) -> Point {
-  hint.no_inline()
   simd512.enable()
   step = match @sections[@tree.section_at(recorded)] {
     :narrow(section) => section.step_reaching(@tape, recorded)

@@ -5,7 +5,6 @@
 // the course, and each dip's true bottom is where the chords are within twice that of their own. A
 // chord that drifts too far to be of use, as at a corner, is replaced by its steps.
 
-import hint
 import masks
 import cpu/simd512
 import ./bottom { Dip }
@@ -113,7 +112,6 @@ simd fn Sketch.follow_winding(
   first: Size,
   visit: fn(Dip),
 ) {
-  hint.no_inline()
   simd512.enable()
 
   // If a chord's steps are all out of reach, then so is the chord, and its drift doesn't matter.
