@@ -18,7 +18,7 @@ pub fn any_course(step_count: Size, edit rng: random.Rng) -> List<Point> {
     turn = pick([0.0, 0.0, 0.0, 0.002, -0.01, 0.05], edit rng)
     stride = spacing * pick([1.0, 1.0, 1.0, 1.0, 0.0, rng.float()], edit rng)
     if rng.chance(0.02) {
-      x += pick([8191.0, -8193.0, 50_000.0, 4_294_967_296.0], edit rng)
+      x += -x.sign() * pick([8191.0, 8193.0, 50_000.0, 4_294_967_296.0], edit rng)
     }
 
     for _ in 0..rng.between(1, pick([20, 300, 700], edit rng)) {
@@ -36,7 +36,7 @@ pub fn any_course(step_count: Size, edit rng: random.Rng) -> List<Point> {
 // Returns a landmark that's on, beside or well away from a course.
 pub fn any_landmark(points: [Point], edit rng: random.Rng) -> Landmark {
   beside = points[rng.below(points.size)]
-  spread = pick([0, 3, 300, 3000, 30_000, 30_000, 1_000_000], edit rng)
+  spread = pick([0, 3, 300, 3000, 30_000, 30_000, 1_000_000, 20_000_000, 9_000_000_000], edit rng)
   Landmark {
     position: Point {
       x: beside.x + rng.between(-spread, spread),
