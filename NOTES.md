@@ -16,7 +16,8 @@
 4. When the course passes a landmark twice, both passes are reported, and one pass is reported once.
 5. Packing loses nothing: every recorded point comes back as it was given.
 6. Rounding doesn't pile up: a million tiny steps measure within a millimeter of their true length.
-7. A question about one place decodes only the blocks near it.
+7. A question about one place decodes only the steps near it.
+8. A guess or a float shortcut never changes an answer. If it might, the exact way is taken.
 
 ## Other rules
 - A pass's gap is rounded to a whole millimeter before it's compared with the radius.

@@ -36,7 +36,7 @@ demo/main.stet measures a whole marathon: `stet build demo/main.stet -o tmp/demo
 
 | Call | What it does |
 |-|-|
-| `Course(points)` | Packs two or more points, joined by straight steps. |
+| `Course(points)` | Packs two or more points, joined by straight steps. Past 16,384 points it uses every core. |
 | `position_at(distance)` | Returns the spot for a distance marker. |
 | `passes(landmark)` | Returns each pass in order, with its distance, its position and its gap from the landmark. |
 | `add_checkpoint(index, official)` | Fixes a recorded point at an official distance. |
@@ -60,40 +60,59 @@ phone, or lower for a landmark that's very near a turn or very far from the cour
 
 ## How it works
 
-Each block of 64 steps stores, for each axis, its least step and how far the others exceed it, in
-as few bits as that takes (src/column.stet, src/block.stet). A 32-way tree holds the blocks'
-running lengths and bounding boxes, and has three levels for up to two million points
-(src/tree.stet). A marker decodes one block. A landmark decodes only those nearby blocks in which
-the course might stop nearing it or leaving it (src/landmark.stet). Lengths are summed in
-nanometers, and rounded once, as they're stretched to official millimeters (src/scale.stet).
+**Packing.** The course is cut into sections of 512 steps, under a 32-way tree of running lengths
+and bounding boxes (src/route.stet, src/tree.stet). Every 32nd point is an *anchor*, and a *chord*
+joins two anchors. Each step is stored as how far it differs from its chord's mean step, in as few
+bits as that takes, and a few vector instructions decode the 16 steps on one side of an anchor
+(src/narrow.stet, src/chord.stet, src/tape.stet). A section with a step of over 8 m on an axis is
+stored in blocks instead, which are decoded a step at a time (src/wide.stet).
 
-The demo's 400,041 points take 678 KB, which is 13.6 bits each with the headers and the tree.
-bench/main.stet gives these times for it, at random places, on one x86-64 core:
+**Markers and distances.** Lengths are summed in nanometers, and rounded once, as they're stretched
+to official millimeters (src/scale.stet). A lookup first guesses its place from a small table, and
+adds up 32-bit floats. If the guess is wrong, or their error could change the rounding, it goes down
+the tree and adds exactly (src/narrow_lookups.stet).
 
-| `Course(points)` | `position_at` | `distance_of` | `passes`, finding two | `passes`, finding none |
-|-|-|-|-|-|
-| 2.6 ms | 0.22 µs | 0.13 µs | 1.2 µs | 0.04 µs |
+**Passes.** A search follows the nearby chords, and decodes only the steps at the bottom of each dip
+in the gap (src/sketch.stet, src/bottom.stet). Where the chords are too rough to tell, it follows the
+steps, and near a section of blocks it samples them one by one (src/dips.stet).
+
+## Speed and size
+
+bench/season.stet runs marathons of 400,000 points, 10 cm apart with 2 to 10 mm of shake. Each takes
+about 780 KB, which is 15.5 bits a point with the anchors and the tables. These are its best times
+on a 2 GHz x86-64 with AVX-512. With only AVX2, they come to about a fifth more.
+
+| `Course(points)` | `position_at` | `point` or `distance_of` | `passes` |
+|-|-|-|-|
+| 0.6 ms on four cores, 1.2 ms on one | 53 ns in order, 67 ns scattered | 25 ns | 0.5 µs |
+
+With steps of over 8 m, a lookup takes about 0.3 µs and `passes` 2.3 µs. bench/odd.stet times such
+unusual courses, and bench/main.stet times each call on the demo's.
 
 ## What's proved
 
 These hold of every call that returns.
 
 - A point that's made a checkpoint has exactly its official distance, whatever checkpoints are added
-  later. A checkpoint that's refused changes nothing.
-- Stretching never makes a distance run backward and is exact at every checkpoint, both from
-  recorded to official and from official to recorded. Its arithmetic can't overflow.
+  later. That rests on the point's lying between its two anchors, which is checked on every exact
+  lookup. A checkpoint that's refused changes nothing.
+- Exact stretching never makes a distance run backward and is exact at every checkpoint, both from
+  recorded to official and from official to recorded. Its arithmetic can't overflow. Most distances
+  come from the floats instead, and that they agree with it is only tested.
 - For three points whose distances are in order, the two stretches add up to the whole.
 
 ## What's only tested
 
-The packing, the tree and the search for passes have no proofs of their answers, and some of their
-indexes and sums are checked at run time. They're tested on worked examples, against a plain version
-(tests/model.tests) on generated courses, and on courses of a million points (test/full_size.stet).
-That covers these rules:
+The packing, the tree, the float shortcuts and the search for passes have no proofs of their answers,
+and some of their indexes and sums are checked at run time. They're tested on worked examples, on
+courses of a million points (test/full_size.stet), and on generated courses against two plain
+versions. One allows for rounding (tests/model.tests), and the other has to give the very same numbers
+(tests/plain.stet, test/same_answers.stet). That covers these rules:
 
 - Every point comes back as it was given, and the recorded distances that get stretched are in order.
 - A million tiny steps measure within a millimeter of their true length.
 - A marker is at the nearest whole millimeters to its true spot, and a checkpoint's is exactly there.
 - Every pass is reported once, and one that's made a checkpoint has exactly its official distance.
 - A checkpoint that fits the others is accepted.
-- Only nearby blocks are decoded.
+- A shortcut gives the exact answer or declines, and seldom declines on an ordinary course.
+- Only nearby sections are decoded.

@@ -36,7 +36,7 @@ pub fn Course.new(points: [Point]) -> Course fails BadRecording {
 
 pub fn Course.point_count(self) -> Size { @route.point_count }
 
-// Returns the memory that the packed points and their tree take.
+// Returns the memory that the packed points, their tree and their mileposts take.
 pub fn Course.byte_size(self) -> Size { @route.byte_size() }
 
 // Returns the distance from the start to the finish.

@@ -1,5 +1,5 @@
-// A run of steps that can be decoded without any other: a column for x, and then one for y. Its
-// last point is also the next block's first.
+// A run of a wide section's steps that can be decoded without any other: a column for x, and then
+// one for y. Its last point is also the next block's first.
 
 import ./column { Column }
 import ./geometry { Nanometers, Point, Step, step_length }
