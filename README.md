@@ -114,5 +114,5 @@ versions. One allows for rounding (tests/model.tests), and the other has to give
 - A marker is at the nearest whole millimeters to its true spot, and a checkpoint's is exactly there.
 - Every pass is reported once, and one that's made a checkpoint has exactly its official distance.
 - A checkpoint that fits the others is accepted.
-- A shortcut gives the exact answer or declines, and seldom declines on an ordinary course.
+- A shortcut gives the exact answer or declines. Those for markers and passes seldom decline on streets.
 - Only nearby sections are decoded.
