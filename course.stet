@@ -84,6 +84,7 @@ pub fn Course.passes(self, landmark: Landmark) -> List<Pass> {
 // Fixes a recorded point at its official distance. Checkpoints may be added in any order, and one
 // that's refused changes nothing.
 pub fn Course.add_checkpoint(edit self, index: Int, official: Distance) fails BadCheckpoint {
+  claim succeeds == (old self).has_room_for(index, official)
   claim if succeeds { @distance_of(index) == official } else { identical(self, old self) }
   claim if succeeds { @has_checkpoint(index, official) }
   claim @keeps_checkpoints_of(old self)
@@ -123,6 +124,10 @@ fn Course.has_point(self, index: Int) -> Bool { 0 <= index < @route.point_count 
 
 internal spec fn Course.has_checkpoint(self, index: Int, official: Distance) -> Bool {
   @has_point(index) and @scale.knots.has(Knot { recorded: @route.distance_of(index), official })
+}
+
+spec fn Course.has_room_for(self, index: Int, official: Distance) -> Bool {
+  @has_point(index) and @scale.has_room_for(Knot { recorded: @route.distance_of(index), official })
 }
 
 // Whether every checkpoint of an earlier course is still at the same place and official distance.

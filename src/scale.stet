@@ -59,6 +59,7 @@ pub fn Scale.new(recorded_length: Nanometers) -> Scale {
 pub fn Scale.add(edit self, knot: Knot) fails BadCheckpoint {
   require knot.recorded <= @recorded_length
 
+  claim succeeds == (old self).has_room_for(knot)
   claim if succeeds { @knots.has(knot) } else { identical(self, old self) }
   claim every other in old @knots { @knots.has(other) }
   claim @recorded_length == old @recorded_length
@@ -76,6 +77,18 @@ pub fn Scale.add(edit self, knot: Knot) fails BadCheckpoint {
   @knots.insert(at, knot)
   @recorded_guide.add(knot.recorded)
   @official_guide.add(knot.official)
+}
+
+// Whether a knot is in the same order with each other one by both of its distances, and if it's the
+// last, leaves the finish within the greatest distance.
+pub spec fn Scale.has_room_for(self, knot: Knot) -> Bool {
+  is_in_order = every other in @knots {
+    (knot.recorded - other.recorded).sign() == (knot.official - other.official).sign()
+  }
+
+  finish = knot.official * nanometers_per_mm + @recorded_length - knot.recorded
+  is_last = every other in @knots { other.recorded < knot.recorded }
+  is_in_order and (not is_last or 2 * finish < (2 * max_distance + 1) * nanometers_per_mm)
 }
 
 // These two count the knots that are at or before a distance.
