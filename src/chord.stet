@@ -3,10 +3,12 @@
 // A code is how far a step falls short of the chord's mean step, as a signed number. A lane holds
 // a step's code for x in its highest bits, and then its code for y.
 
+part proofs/chord
+
 import masks
-import ./geometry { Point, length_from_square, length_of }
-import ./lanes { fold, greater, lane_count, lanes_of, lesser, sum }
-import ./tape { Codes }
+import ./geometry { Point, length_after, length_of, step_length, walked }
+import ./lanes { fold, greater, lane_count, lanes_of, lanes_telescope, lesser, whole_sum }
+import ./tape { Codes, highest }
 
 pub const steps_per_row = lane_count
 pub const steps_per_chord = 2 * steps_per_row
@@ -30,31 +32,40 @@ pub data Chord {
 }
 
 // Sixteen steps, as whole millimeters.
-pub data Row { dx: [F32; lane_count], dy: [F32; lane_count] }
+pub data Row { dx: [i32; lane_count], dy: [i32; lane_count] }
+pub data FloatRow { dx: [F32; lane_count], dy: [F32; lane_count] }
 
 // Where a chord's steps end, how far they move, and how far they all move, along one axis.
-type Axis { ends: [i32; steps_per_chord], steps: [i32; steps_per_chord], span: i32 }
+type Axis { ends: Steps, steps: Steps, span: i32 }
+
+// A number for each step of a chord.
+type Steps = [i32; steps_per_chord]
 
 // Returns none if a step is too long.
 pub inline fn encode(points: [Point]) -> Chord? {
   require points.size == steps_per_chord + 1
 
-  x = try axis_of(k => points[k].x)
-  y = try axis_of(k => points[k].y)
-  if masks.bitmask_x16(k => magnitudes(x.steps, y.steps, k) >= step_limit) != 0 { return none }
-
-  // Every step is now known to be short, so none of this wraps.
-  var code_x = [i32(0); steps_per_chord], code_y = [i32(0); steps_per_chord]
-  for k in 0..steps_per_chord { code_x[k] = mean_step(x.span) -% x.steps[k] }
-  for k in 0..steps_per_chord { code_y[k] = mean_step(y.span) -% y.steps[k] }
-  bits = fold<i32>(lanes_of<i32>(k => magnitudes(code_x, code_y, k)), (a, b) => a | b)
-  width: Width = Int(bits).bit_width() + 1
-
-  var lengths = [0.0; steps_per_chord]
-  for k in 0..steps_per_chord {
-    lengths[k] = length_from_square(F64(x.steps[k] *% x.steps[k] +% y.steps[k] *% y.steps[k]))
+  claim if result is some(chord) {
+    chord.width > 0 and every k in 0..steps_per_chord {
+      is_code_for(
+        chord.rows[k / steps_per_row][k % steps_per_row],
+        chord.width,
+        points[0],
+        points[steps_per_chord],
+        points[k],
+        points[k + 1],
+      )
+    }
   }
 
+  claim if result is some(chord) { chord.length == walked(points, steps_per_chord) }
+
+  x = try axis_of(k => points[k].x)
+  y = try axis_of(k => points[k].y)
+  if not are_short(x.steps, y.steps) { return none }
+
+  (code_x, code_y) = (codes_of(x), codes_of(y))
+  width = width_for(code_x, code_y)
   (steady_drift, drift) = drifts_of(x, y)
   Chord {
     rows: [
@@ -62,7 +73,7 @@ pub inline fn encode(points: [Point]) -> Chord? {
       lanes_of<u32>(k => join(code_x[k + steps_per_row], code_y[k + steps_per_row], width)),
     ],
     width,
-    length: Int(sum(lanes_of(k => lengths[k] + lengths[k + steps_per_row]))),
+    length: total_length(x.steps, y.steps, proof_only(points)),
     steady_drift,
     drift,
   }
@@ -70,13 +81,37 @@ pub inline fn encode(points: [Point]) -> Chord? {
 
 // The spans are how far the whole chord moves.
 pub inline fn decode(codes: Codes, width: Width, span_x: i32, span_y: i32) -> Row {
-  spare = (32 - width) % 32
-
-  // A mean and a code each take at most 27 bits, so these can't wrap.
   Row {
-    dx: lanes_of(k => F32(mean_step(span_x) -% (i32.wrap(codes[k]) >> spare))),
-    dy: lanes_of(k => F32(mean_step(span_y) -% (i32.wrap(codes[k] <<% width) >> spare))),
+    dx: lanes_of<i32>(k => step_from(codes[k], width, span_x)),
+    dy: lanes_of<i32>(k => step_from(codes[k] <<% width, width, span_y)),
   }
+}
+
+// Decodes the code that's in the highest bits.
+inline fn step_from(bits: u32, width: Width, span: i32) -> i32 {
+  mean_step(span) -% (i32.wrap(bits) >> ((32 - width) % 32))
+}
+
+// Whether the highest bits of a lane decode to the step between two points, on the chord between
+// two anchors.
+pub spec fn is_code_for(
+  bits: u32,
+  width: Width,
+  first: Point,
+  last: Point,
+  from: Point,
+  to: Point,
+) -> Bool {
+  step_from(bits, width, i32.wrap(last.x - first.x)) == to.x - from.x
+    and step_from(bits <<% width, width, i32.wrap(last.y - first.y)) == to.y - from.y
+    and is_short(to.x - from.x)
+    and is_short(to.y - from.y)
+}
+
+pub spec fn is_short(step: Int) -> Bool { -step_limit <= step < step_limit }
+
+pub inline fn Row.as_floats(self) -> FloatRow {
+  FloatRow { dx: lanes_of(k => F32(@dx[k])), dy: lanes_of(k => F32(@dy[k])) }
 }
 
 // Returns each step's length in whole nanometers.
@@ -86,11 +121,20 @@ pub inline fn Row.lengths(self) -> [F64; lane_count] {
 
 // Returns each step's length in millimeters, to within two roundings of an F32. It's never 0.
 pub inline fn Row.rough_lengths(self) -> [F32; lane_count] {
-  lanes_of(k => @dx[k].mul_add(@dx[k], @dy[k].mul_add(@dy[k], 1e-20)).sqrt())
+  lanes_of(k => rough_length(@dx[k], @dy[k]))
+}
+
+inline fn rough_length(dx: i32, dy: i32) -> F32 {
+  F32(dx).mul_add(F32(dx), F32(dy).mul_add(F32(dy), 1e-20)).sqrt()
 }
 
 // Returns none if a point is too far from the first for 32-bit lanes.
 inline fn axis_of(coordinate: fn(Int) -> Int) -> Axis? {
+  claim if result is some(axis) {
+    axis.span == coordinate(steps_per_chord) - coordinate(0)
+      and every k in 0..steps_per_chord { axis.steps[k] == coordinate(k + 1) - coordinate(k) }
+  }
+
   var far = [0; steps_per_chord]
   for k in 0..steps_per_chord { far[k] = coordinate(k + 1) - coordinate(0) }
 
@@ -100,14 +144,100 @@ inline fn axis_of(coordinate: fn(Int) -> Int) -> Axis? {
   })
 
   if too_far != 0 { return none }
+  prove every k in 0..lane_count {
+    far[k].abs() <= 1 << 28 and far[k + steps_per_row].abs() <= 1 << 28
+  } by {
+    both_are_small(far[k] + (1 << 28), far[k + steps_per_row] + (1 << 28))
+  }
+
+  prove every k in 0..steps_per_chord { far[k].abs() <= 1 << 28 } by {
+    cases k < 16
+    prove k < 16 or far[(k - 16) + 16].abs() <= 1 << 28
+  }
 
   var ends = [i32(0); steps_per_chord], steps = [i32(0); steps_per_chord]
   for k in 0..steps_per_chord { ends[k] = i32.wrap(far[k]) }
+  prove every k in 0..steps_per_chord { ends[k] == far[k] }
   for k in 0..steps_per_chord {
+    invariant every i in 0..k { steps[i] == coordinate(i + 1) - coordinate(i) }
+
     steps[k] = ends[k] -% (if k > 0 { ends[k - 1] } else { 0 })
   }
 
   Axis { ends, steps, span: i32.wrap(coordinate(steps_per_chord) - coordinate(0)) }
+}
+
+inline fn are_short(x: Steps, y: Steps) -> Bool {
+  claim if result {
+    every k in 0..steps_per_chord { is_short(x[k]) and is_short(y[k]) }
+  }
+
+  masks.bitmask_x16(k => magnitudes(x, y, k) >= step_limit) == 0
+}
+
+inline fn codes_of(axis: Axis) -> Steps {
+  claim every k in 0..steps_per_chord { result[k] == mean_step(axis.span) -% axis.steps[k] }
+
+  var codes = [i32(0); steps_per_chord]
+  for k in 0..steps_per_chord { codes[k] = mean_step(axis.span) -% axis.steps[k] }
+  codes
+}
+
+inline fn width_for(x: Steps, y: Steps) -> Width {
+  claim result > 0 and every k in 0..steps_per_chord { fits(x[k], result) and fits(y[k], result) }
+
+  bits = any_bits(lanes_of<i32>(k => magnitudes(x, y, k)))
+  prove every k in 0..steps_per_chord { magnitude(x[k]) <= bits and magnitude(y[k]) <= bits } by {
+    prove magnitudes(x, y, k % 16) <= bits
+  }
+
+  prove bits < 1 << Int(bits).bit_width()
+  Int(bits).bit_width() + 1
+}
+
+inline fn any_bits(lanes: [i32; lane_count]) -> i32 {
+  proved require every lane in lanes { lane >= 0 }
+
+  claim every k in 0..lane_count { lanes[k] <= result }
+
+  fold<i32>(lanes, (a, b) => a | b)
+}
+
+inline fn total_length(x: Steps, y: Steps, points: ProofOnly<List<Point>>) -> Int {
+  proved require every k in 0..steps_per_chord {
+    is_short(x[k]) and is_short(y[k]) and step_length(x[k], y[k]) == length_after(points, k)
+  }
+
+  claim result == walked(points, steps_per_chord)
+
+  var lengths = [0.0; steps_per_chord]
+  for k in 0..steps_per_chord { lengths[k] = length_of(F64(x[k]), F64(y[k])) }
+  prove every k in 0..steps_per_chord {
+    0 <= length_after(points, k) <= 12_000_000_000
+      and (lengths[k] - F64(length_after(points, k))).abs() <= 0.0001
+  } by {
+    length_is_whole(x[k], y[k])
+  }
+
+  pairs = lanes_of(k => lengths[k] + lengths[k + steps_per_row])
+  spec exact = range_list(0, lane_count)
+    .map(k => length_after(points, k) + length_after(points, k + steps_per_row))
+  prove every k in 0..lane_count {
+    0 <= exact[k] <= 24_000_000_000 and (pairs[k] - F64(exact[k])).abs() <= 0.001
+  } by {
+    pair_is_whole(
+      lengths[k],
+      lengths[k + 16],
+      length_after(points, k),
+      length_after(points, k + 16),
+    )
+  }
+
+  proof lanes_telescope(
+    exact,
+    range_list(0, lane_count + 1).map(k => walked(points, k) + walked(points, k + steps_per_row)),
+  )
+  whole_sum(pairs, proof_only(exact))
 }
 
 inline fn drifts_of(x: Axis, y: Axis) -> (Size, Size) {
@@ -145,11 +275,19 @@ inline fn mean_step(span: i32) -> i32 { span >> steps_per_chord.trailing_zeros()
 inline fn join(x: i32, y: i32, width: Width) -> u32 {
   require width > 0
 
+  claim if fits(x, width) and fits(y, width) {
+    i32.wrap(result) >> (32 - width) == x and i32.wrap(result <<% width) >> (32 - width) == y
+  } by bits
+
   (u32.wrap(x) <<% (32 - width)) | ((u32.wrap(y) <<% (32 - width)) >> width)
 }
 
 // Returns the bits other than the sign that one lane's numbers need, in both rows.
-inline fn magnitudes(x: [i32; steps_per_chord], y: [i32; steps_per_chord], lane: Int) -> i32 {
+inline fn magnitudes(x: Steps, y: Steps, lane: Int) -> i32 {
+  claim every k in [lane, lane + steps_per_row] {
+    0 <= magnitude(x[k]) <= result and 0 <= magnitude(y[k]) <= result
+  }
+
   other = lane + steps_per_row
   magnitude(x[lane]) | magnitude(x[other]) | magnitude(y[lane]) | magnitude(y[other])
 }

@@ -8,7 +8,7 @@ test "the codes, worked by hand" {
   chord = chord_through(k => 100 * k + 3 * Int(k == 1), _ => 0)
   expect chord.width == 3 and chord.length == 3200 * 1_000_000
   expect chord.rows[0][..3] == [0b101_000 << 26, 0b011_000 << 26, 0]
-  expect decode(chord.rows[0], chord.width, 3200, 0).dx[..3] == [103.0, 97.0, 100.0]
+  expect decode(chord.rows[0], chord.width, 3200, 0).dx[..3] == [103, 97, 100]
 }
 
 test "a change of speed adds only to the steady drift" {

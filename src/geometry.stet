@@ -14,6 +14,9 @@ pub type Coordinate = Int where -max_coordinate <= it <= max_coordinate
 
 pub data Point { x: Coordinate, y: Coordinate }
 
+// How far one point is from another along an axis.
+pub type Span = Int where -2 * max_coordinate <= it <= 2 * max_coordinate
+
 // Whole millimeters, along the course or across the map.
 pub type Distance = Int where 0 <= it <= max_distance
 
@@ -29,13 +32,19 @@ pub data Step { from: Point, to: Point, start: Nanometers, end: Nanometers }
 pub data Estimate { earliest: Nanometers, latest: Int, past: F64, error: F64 }
 
 // Returns the length, in nanometers, of a step that's given in millimeters.
-pub inline fn step_length(dx: Int, dy: Int) -> Int { Int(length_of(F64(dx), F64(dy))) }
+pub inline fn step_length(dx: Span, dy: Span) -> Nanometers {
+  claim never panics
+  claim (result == 0) == (dx == 0 and dy == 0)
+  claim if dx.abs() <= 1 << 13 and dy.abs() <= 1 << 13 {
+    (length_of(F64(dx), F64(dy)) - F64(result)).abs() <= 0.0001
+  }
+
+  Int(length_of(F64(dx), F64(dy)))
+}
 
 // This is step_length for whole numbers that are held as floats.
-pub inline fn length_of(dx: F64, dy: F64) -> F64 { length_from_square(dx * dx + dy * dy) }
-
-pub inline fn length_from_square(square: F64) -> F64 {
-  (square.sqrt() * F64(nanometers_per_mm) + 0.5).floor()
+pub inline fn length_of(dx: F64, dy: F64) -> F64 {
+  ((dx * dx + dy * dy).sqrt() * F64(nanometers_per_mm) + 0.5).floor()
 }
 
 // Returns the spot on this step at a recorded distance, to the nearest millimeter on each axis.
@@ -53,3 +62,30 @@ pub fn Step.position_at(self, recorded: Nanometers) -> Point {
 // Returns the whole number that's nearest to a fraction of another. Halves round up whatever their
 // sign, so that a step has the same middle in both directions.
 pub inline fn share(whole: F64, fraction: F64) -> F64 { (whole * fraction).round_half_ceiling() }
+
+// A recording's point. The course stays at its last one, which is how a short section is filled
+// out.
+pub spec fn point_at(points: [Point], index: Int) -> Point {
+  if points.is_empty() { Point { x: 0, y: 0 } } else { points[index.clamp(0, points.size - 1)] }
+}
+
+// The length of the step that leaves a recording's point.
+pub spec fn length_after(points: [Point], index: Int) -> Int {
+  claim result >= 0
+
+  (from, to) = (point_at(points, index), point_at(points, index + 1))
+  step_length(to.x - from.x, to.y - from.y)
+}
+
+// The recorded distance of a point, which is the sum of the steps before it.
+pub spec fn walked(points: [Point], index: Int) -> Int {
+  claim result >= 0
+
+  if index <= 0 { 0 } else { walked(points, index - 1) + length_after(points, index - 1) }
+}
+
+pub proof fn walked_never_falls(points: [Point], earlier: Int, later: Int) {
+  require earlier <= later
+
+  claim walked(points, earlier) <= walked(points, later)
+}

@@ -6,6 +6,8 @@ pub const lane_count = 16
 pub const rounding = F32.epsilon() / 2.0
 
 pub inline fn lanes_of<T: Addable>(value: fn(Int) -> T) -> [T; lane_count] {
+  claim every k in 0..lane_count { identical(result[k], value(k)) }
+
   var lanes: [T; lane_count] = [0; lane_count]
   for k in 0..lane_count { lanes[k] = value(k) }
   lanes
@@ -20,6 +22,34 @@ pub inline fn fold<T: Addable>(lanes: [T; lane_count], combine: fn(T, T) -> T) -
 }
 
 pub inline fn sum<T: Addable>(lanes: [T; lane_count]) -> T { fold(lanes, (a, b) => a + b) }
+
+// Adds up floats that stand for whole numbers. The half is only for the prover, which allows for a
+// rounding even where there's none.
+pub inline fn whole_sum(lanes: [F64; lane_count], exact: ProofOnly<List<Int>>) -> Int {
+  proved require exact.size == lane_count
+  proved require every k in 0..lane_count {
+    0 <= exact[k] <= 24_000_000_000 and (lanes[k] - F64(exact[k])).abs() <= 0.001
+  }
+
+  claim result == total(exact)
+
+  Int(sum(lanes) + 0.5)
+}
+
+// This is `sum`, written out so that a proof can follow the rounding of each lane.
+pub spec fn total(n: [Int]) -> Int {
+  require n.size == lane_count
+
+  (n[0] + n[1] + n[2] + n[3] + n[4] + n[5] + n[6] + n[7])
+    + (n[8] + n[9] + n[10] + n[11] + n[12] + n[13] + n[14] + n[15])
+}
+
+pub proof fn lanes_telescope(steps: [Int], ends: [Int]) {
+  require steps.size == lane_count, ends.size == lane_count + 1
+  require every k in 0..lane_count { steps[k] == ends[k + 1] - ends[k] }
+
+  claim total(steps) == ends[lane_count] - ends[0]
+}
 
 // Adds up two rows in the time of one.
 pub inline fn sum_both(a: [F32; lane_count], b: [F32; lane_count]) -> (F32, F32) {

@@ -13,7 +13,7 @@ pub data NearSteps {
 }
 
 pub inline fn Narrow.steps_near(self, tape: Tape, index: RowIndex, target: Point) -> NearSteps {
-  row = @row(tape, index)
+  row = @row(tape, index).as_floats()
   (x, y) = (ends(row.dx, F32(index % 2)), ends(row.dy, F32(index % 2)))
   NearSteps {
     anchor_x: F64(@origin.x - target.x + @x[anchor_of(index)]),

@@ -9,7 +9,7 @@ const ways_from_anchor = List.filled_by(steps_per_chord, point => {
 })
 
 pub inline fn Narrow.point(self, tape: Tape, index: StepIndex) -> Point {
-  row = @row(tape, index / steps_per_row)
+  row = @row(tape, index / steps_per_row).as_floats()
   way = ways_from_anchor[index % steps_per_chord]
   anchor = anchor_of(index / steps_per_row)
   (x, y) = sum_both(lanes_of(k => way[k] * row.dx[k]), lanes_of(k => way[k] * row.dy[k]))
@@ -59,10 +59,11 @@ pub inline fn Narrow.quick_position(
   index: RowIndex,
   recorded: Nanometers,
 ) -> Point? {
-  row = @row(tape, index)
+  steps = @row(tape, index)
+  row = steps.as_floats()
   is_second = F32(index % 2)
   offset = F32(recorded - @start - @along(anchor_of(index))) * (1.0 / F32(nanometers_per_mm))
-  lengths = row.rough_lengths()
+  lengths = steps.rough_lengths()
   ends = running_totals(lengths)
   total = lanes_of(_ => ends[lane_count - 1])
 
@@ -151,8 +152,8 @@ inline fn Narrow.walk(self, tape: Tape, index: RowIndex) -> Walk {
     anchor_distance: @start + @along(anchor),
     row,
     lengths,
-    x: ends(row.dx, F32(index % 2)),
-    y: ends(row.dy, F32(index % 2)),
+    x: ends(row.as_floats().dx, F32(index % 2)),
+    y: ends(row.as_floats().dy, F32(index % 2)),
     along: ends(lengths, F64(index % 2)),
   }
 }
