@@ -6,7 +6,7 @@
 part proofs/chord
 
 import masks
-import ./geometry { Point, length_after, length_of, step_length, walked }
+import ./geometry { Point, length_after, length_of, point_at, step_length, walked }
 import ./lanes { fold, greater, lane_count, lanes_of, lanes_telescope, lesser, whole_sum }
 import ./tape { Codes, highest }
 
@@ -22,13 +22,22 @@ pub type Width = Int where 0 <= it <= 15
 pub data Chord {
   rows: [Codes; 2],
   width: Width,
-  length: Int,  // Of the steps, in nanometers.
+  length: Size,  // Of the steps, in nanometers.
 
   // No point is farther than this from where steady progress along the chord would have been.
   steady_drift: Size,
 
   // The same, for progress that may be at any speed but never goes back.
   drift: Size,
+}
+
+// The chord of a course that has finished.
+pub const standstill = Chord {
+  rows: [[0; lane_count]; 2],
+  width: 1,
+  length: 0,
+  steady_drift: 0,
+  drift: 0,
 }
 
 // Sixteen steps, as whole millimeters.
@@ -41,24 +50,19 @@ type Axis { ends: Steps, steps: Steps, span: i32 }
 // A number for each step of a chord.
 type Steps = [i32; steps_per_chord]
 
+// Whether these are the steps that follow a recording's point.
+pub spec fn Row.has_steps(self, points: [Point], first: Int) -> Bool {
+  every k in 0..lane_count {
+    (from, to) = (point_at(points, first + k), point_at(points, first + k + 1))
+    @dx[k] == to.x - from.x and @dy[k] == to.y - from.y and is_short(@dx[k]) and is_short(@dy[k])
+  }
+}
+
 // Returns none if a step is too long.
 pub inline fn encode(points: [Point]) -> Chord? {
   require points.size == steps_per_chord + 1
 
-  claim if result is some(chord) {
-    chord.width > 0 and every k in 0..steps_per_chord {
-      is_code_for(
-        chord.rows[k / steps_per_row][k % steps_per_row],
-        chord.width,
-        points[0],
-        points[steps_per_chord],
-        points[k],
-        points[k + 1],
-      )
-    }
-  }
-
-  claim if result is some(chord) { chord.length == walked(points, steps_per_chord) }
+  claim if result is some(chord) { chord.encodes(points, 0) }
 
   x = try axis_of(k => points[k].x)
   y = try axis_of(k => points[k].y)
@@ -90,6 +94,25 @@ pub inline fn decode(codes: Codes, width: Width, span_x: i32, span_y: i32) -> Ro
 // Decodes the code that's in the highest bits.
 inline fn step_from(bits: u32, width: Width, span: i32) -> i32 {
   mean_step(span) -% (i32.wrap(bits) >> ((32 - width) % 32))
+}
+
+// Whether this is the chord that leaves a recording's point.
+pub spec fn Chord.encodes(self, points: [Point], first: Int) -> Bool {
+  (from, to) = (point_at(points, first), point_at(points, first + steps_per_chord))
+  @width > 0
+    and @length == walked(points, first + steps_per_chord) - walked(points, first)
+    and every row in 0..2 {
+      every k in 0..steps_per_row {
+        is_code_for(
+          @rows[row][k],
+          @width,
+          from,
+          to,
+          point_at(points, first + row * steps_per_row + k),
+          point_at(points, first + row * steps_per_row + k + 1),
+        )
+      }
+    }
 }
 
 // Whether the highest bits of a lane decode to the step between two points, on the chord between

@@ -89,3 +89,13 @@ pub proof fn walked_never_falls(points: [Point], earlier: Int, later: Int) {
 
   claim walked(points, earlier) <= walked(points, later)
 }
+
+// A run that's cut from a recording is as long as that part of it.
+pub proof fn run_walks_alike(run: [Point], points: [Point], first: Int, count: Int) {
+  require first >= 0, count >= 0
+  require every k in 0..=count { point_at(run, k) == point_at(points, first + k) }
+
+  claim walked(run, count) == walked(points, first + count) - walked(points, first)
+
+  if count > 0 { run_walks_alike(run, points, first, count - 1) }
+}

@@ -6,17 +6,23 @@
 // 16, and each row is decoded from the anchor that it touches, so no lookup adds up more than 16
 // steps.
 
-part narrow_lookups, narrow_gaps
+part narrow_lookups, narrow_gaps, proofs/narrow
 
 import masks
 import cpu/simd512
-import ./chord { Row, Width, step_limit, steps_per_chord, steps_per_row }
+import ./chord {
+  Chord, Row, Width, is_code_for, is_short, later_codes_are_ignored, standstill, step_limit,
+  steps_per_chord, steps_per_row,
+}
 import ./gaps { Leg, Legs }
-import ./geometry { Estimate, Nanometers, Point, Step, nanometers_per_mm }
+import ./geometry {
+  Estimate, Nanometers, Point, Step, length_after, nanometers_per_mm, point_at, run_walks_alike,
+  walked,
+}
 import ./lanes {
   fold, greater, lane_count, lanes_of, lesser, rounding, running_totals, sum, sum_both,
 }
-import ./tape { Tape }
+import ./tape { Tape, copy_has_code, copy_of_a_copy, highest }
 import ./tree { Bounds }
 
 pub const chord_count = lane_count
@@ -60,68 +66,171 @@ pub type Narrow {
   // Whether the drifts are the chords' steady drifts. If so, a chord's middle stands for the point
   // between its rows, which narrows the search for a pass.
   is_steady: Bool = false,
+
+  pub readonly points: ProofOnly<List<Point>> = proof_only([]),  // Those that it was packed from.
 }
+  claim every k in 0..=chord_count {
+    anchor = point_at(@points, k * steps_per_chord)
+    @origin.x + @x[k] == anchor.x and @origin.y + @y[k] == anchor.y
+  }
+  claim every k in 0..=chord_count { along_in(@marks[k]) == walked(@points, k * steps_per_chord) }
 
 pub const placeholder = Narrow {}
 
-inline fn mark(along: Int, widths_before: u8, width: Width) -> Mark {
-  (along << along_shift) | (Int(widths_before) << 4) | width
+type Along = Int where 0 <= it < 1 << (63 - along_shift)
+
+inline fn mark(along: Along, drift: u8, widths_before: u8, width: Width) -> Mark {
+  claim along_in(result) == along
+    and widths_before_in(result) == widths_before
+    and width_in(result) == width by bits
+
+  (along << along_shift) | (Int(drift) << drift_shift) | (Int(widths_before) << 4) | width
 }
 
+inline fn along_in(mark: Mark) -> Along { mark >> along_shift }
+
+inline fn widths_before_in(mark: Mark) -> Int { (mark >> 4) & 0xff }
+
+inline fn width_in(mark: Mark) -> Width { mark & 0xf }
+
 // Returns an anchor's distance from the section's start.
-pub inline fn Narrow.along(self, anchor: Int) -> Int { @marks[anchor] >> along_shift }
+pub inline fn Narrow.along(self, anchor: Int) -> Int { along_in(@marks[anchor]) }
 
 pub inline fn Narrow.drift(self, chord: ChordIndex) -> Int { (@marks[chord] >> drift_shift) & 0xff }
 
-inline fn Narrow.widths_before(self, chord: ChordIndex) -> Int { (@marks[chord] >> 4) & 0xff }
+inline fn Narrow.width(self, chord: ChordIndex) -> Width { width_in(@marks[chord]) }
 
-inline fn Narrow.width(self, chord: ChordIndex) -> Width { @marks[chord] & 0xf }
+// Whether a tape has the codes of all the section's steps, where the section looks for them.
+pub spec fn Narrow.is_on(self, tape: Tape) -> Bool {
+  every row in 0..rows_per_section {
+    has_row(tape, @tape_position(row), @width(row / 2), @points, row)
+  }
+}
 
 // Appends a section to the tape, and returns it with its bounds. If a step is too long, it returns
 // none and leaves the tape as it was.
 pub simd fn pack(points: [Point], edit tape: Tape) -> (Narrow, Bounds)? {
   require 1 <= points.size <= steps_per_section + 1
 
+  claim tape.has_copy(old tape, 0)
+  claim if result is some((section, _)) { section.points == points and section.is_on(tape) }
+
   simd512.enable()
-  var section = Narrow { origin: points[0], tape_start: tape.size }
-  used_count = (points.size - 1).ceil_div(steps_per_chord)
-  var codes = [[u32(0); lane_count]; rows_per_section]
-  var filled_out = [points[0]; steps_per_chord + 1]
-  var drifts = [0; chord_count], steady_drifts = [0; chord_count], along = 0, widths = u8(0)
-  for index in 0..used_count {
+  var chords = [standstill; chord_count], filled_out = [points[0]; steps_per_chord + 1]
+  for index in 0..(points.size - 1).ceil_div(steps_per_chord) {
+    invariant every k in 0..index { chords[k].encodes(points, k * steps_per_chord) }
+    invariant every k in index..chord_count { chords[k] == standstill }
+
     rest = points[index * steps_per_chord..]
     if rest.size <= steps_per_chord {
-      for k, edit point in filled_out { point = rest[min(k, rest.size - 1)] }
+      for k in 0..=steps_per_chord { filled_out[k] = rest[min(k, rest.size - 1)] }
     }
 
     run = if rest.size <= steps_per_chord { filled_out[..] } else { rest[..steps_per_chord + 1] }
     for k in 0..steps_per_chord by points_per_cache_line { rest.prefetch(prefetch_distance + k) }
-    encoded = try chord.encode(run)
-    (codes[2 * index], codes[2 * index + 1]) = (encoded.rows[0], encoded.rows[1])
-    section.marks[index] = mark(along, widths, encoded.width)
-    section.x[index + 1] = i32(run[steps_per_chord].x - section.origin.x)
-    section.y[index + 1] = i32(run[steps_per_chord].y - section.origin.y)
-    (drifts[index], steady_drifts[index]) = (encoded.drift, encoded.steady_drift)
-    (along, widths) = (along + encoded.length, widths + u8(encoded.width))
+    chords[index] = try chord.encode(run)
+    proof run_has_same_chord(chords[index], run, points, index * steps_per_chord)
   }
 
-  // A short section is the last, so its spare chords can all read the 0s past the tape's end.
-  section.marks[used_count..].fill(mark(along, widths, 1))
-  section.x[used_count..].fill(section.x[used_count])
-  section.y[used_count..].fill(section.y[used_count])
+  prove every k in 0..chord_count { chords[k].encodes(points, k * steps_per_chord) } by {
+    finish_is_standstill(points, k * steps_per_chord)
+  }
 
   // Steady drifts are worth having unless they're much the greater.
-  section.is_steady = greatest(steady_drifts) <= 2 * greatest(drifts)
-  if section.is_steady { drifts = steady_drifts }
-  for k in 0..chord_count {
-    section.marks[k] |= min(drifts[k], unknown_drift) << drift_shift
+  steady_drifts = lanes_of<Int>(k => chords[k].steady_drift)
+  any_drifts = lanes_of<Int>(k => chords[k].drift)
+  is_steady = greatest(steady_drifts) <= 2 * greatest(any_drifts)
+  drifts = if is_steady { steady_drifts } else { any_drifts }
+
+  section = Narrow {
+    origin: points[0],
+    tape_start: tape.size,
+    x: offsets_of(k => points[min(k * steps_per_chord, points.size - 1)].x),
+    y: offsets_of(k => points[min(k * steps_per_chord, points.size - 1)].y),
+    marks: marks_of(chords, drifts, proof_only(points)),
+    greatest_drift: stored_drift(greatest(drifts)),
+    is_steady,
+    points: proof_only(points),
   }
 
-  section.greatest_drift = u8(min(greatest(drifts), unknown_drift))
-
-  for row in 0..2 * used_count { tape.write(codes[row], 2 * section.width(row / 2)) }
+  section.write(chords, edit tape)
   (section, section.bounds(greatest(drifts)))
 }
+
+inline fn offsets_of(coordinate: fn(Int) -> Int) -> [Offset; chord_count + 1] {
+  claim every k in 0..=chord_count { result[k] == coordinate(k) - coordinate(0) }
+
+  var offsets: [Offset; chord_count + 1] = [0; chord_count + 1]
+  for k in 1..chord_count + 1 { offsets[k] = i32(coordinate(k) - coordinate(0)) }
+  offsets
+}
+
+inline fn marks_of(
+  chords: [Chord; chord_count],
+  drifts: [Int; chord_count],
+  points: ProofOnly<List<Point>>,
+) -> [Mark; chord_count + 1] {
+  proved require every k in 0..chord_count {
+    chords[k].length
+      == walked(points, (k + 1) * steps_per_chord) - walked(points, k * steps_per_chord)
+  }
+
+  claim every k in 0..=chord_count { along_in(result[k]) == walked(points, k * steps_per_chord) }
+  claim widths_before_in(result[0]) == 0
+  claim every k in 0..chord_count {
+    width_in(result[k]) == chords[k].width
+      and widths_before_in(result[k + 1]) == widths_before_in(result[k]) + chords[k].width
+  }
+
+  var marks: [Mark; chord_count + 1] = [0; chord_count + 1], along = 0, widths = u8(0)
+  for k in 0..chord_count {
+    invariant along == walked(points, k * steps_per_chord) and (k > 0 or widths == 0)
+    invariant k == 0 or widths_before_in(marks[0]) == 0
+    invariant every i in 0..k {
+      along_in(marks[i]) == walked(points, i * steps_per_chord)
+        and width_in(marks[i]) == chords[i].width
+        and widths_before_in(marks[i]) + chords[i].width
+          == if i + 1 < k { widths_before_in(marks[i + 1]) } else { Int(widths) }
+    }
+
+    marks[k] = mark(along, stored_drift(drifts[k]), widths, chords[k].width)
+    (along, widths) = (along + chords[k].length, widths + u8(chords[k].width))
+  }
+
+  marks[chord_count] = mark(along, 0, widths, 0)
+  marks
+}
+
+inline fn Narrow.write(self, chords: [Chord; chord_count], edit tape: Tape) {
+  proved require @tape_start == tape.size and widths_before_in(@marks[0]) == 0
+  proved require every k in 0..chord_count {
+    chords[k].encodes(@points, k * steps_per_chord)
+      and @width(k) == chords[k].width
+      and widths_before_in(@marks[k + 1]) == widths_before_in(@marks[k]) + chords[k].width
+  }
+
+  claim tape.has_copy(old tape, 0) and @is_on(tape)
+
+  for row in 0..rows_per_section {
+    invariant tape.has_copy(old tape, 0)
+    invariant row == rows_per_section or tape.size == @tape_position(row)
+    invariant every done in 0..row {
+      has_row(tape, @tape_position(done), @width(done / 2), @points, done)
+    }
+
+    spec before = tape
+    tape.write(chords[row / 2].rows[row % 2], 2 * chords[row / 2].width)
+    proof copy_of_a_copy(tape, before, old tape)
+    proof row_is_written(tape, before.size, chords[row / 2], @points, row)
+    prove every done in 0..row {
+      has_row(tape, @tape_position(done), @width(done / 2), @points, done)
+    } by {
+      row_is_copied(tape, before, 0, @tape_position(done), @width(done / 2), @points, done)
+    }
+  }
+}
+
+inline fn stored_drift(drift: Int) -> u8 { u8(min(drift, unknown_drift)) }
 
 inline fn greatest(drifts: [Int; chord_count]) -> Int { fold(drifts, (a, b) => max(a, b)) }
 
@@ -143,13 +252,34 @@ inline fn Narrow.bounds(self, drift: Size) -> Bounds {
 // Says where the section starts along the course, and where the tape that it was packed on now
 // starts.
 pub fn Narrow.place(edit self, start: Nanometers, tape_start: Size) {
+  claim @start == start and @points == old @points
+  claim every tape: Tape {
+    every whole: Tape {
+      if (old self).is_on(tape) and whole.has_copy(tape, tape_start) { @is_on(whole) }
+    }
+  } by {
+    prove every row in 0..rows_per_section {
+      has_row(whole, @tape_position(row), @width(row / 2), @points, row)
+    } by {
+      row_is_copied(
+        whole,
+        tape,
+        tape_start,
+        (old self).tape_position(row),
+        @width(row / 2),
+        @points,
+        row,
+      )
+    }
+  }
+
   (@start, @tape_start) = (start, @tape_start + tape_start)
 }
 
 pub fn Narrow.length(self) -> Nanometers { @along(chord_count) }
 
 inline fn Narrow.tape_position(self, row: RowIndex) -> Int {
-  @tape_start + 4 * @widths_before(row / 2) + row % 2 * 2 * @width(row / 2)
+  @tape_start + 4 * widths_before_in(@marks[row / 2]) + row % 2 * 2 * @width(row / 2)
 }
 
 pub inline fn Narrow.prefetch(self, tape: Tape, chord: ChordIndex) {
@@ -157,9 +287,18 @@ pub inline fn Narrow.prefetch(self, tape: Tape, chord: ChordIndex) {
 }
 
 pub inline fn Narrow.row(self, tape: Tape, row: RowIndex) -> Row {
+  claim if @is_on(tape) { result.has_steps(@points, row * steps_per_row) }
+
   index = row / 2
   (span_x, span_y) = (@x[index + 1] - @x[index], @y[index + 1] - @y[index])
-  chord.decode(tape.read(@tape_position(row)), @width(index), span_x, span_y)
+  codes = tape.read(@tape_position(row))
+  prove if @is_on(tape) {
+    every k in 0..lane_count { is_code_of(codes[k], @width(index), @points, row, k) }
+  } by {
+    row_is_read(tape, @tape_position(row), @width(index), @points, row)
+  }
+
+  chord.decode(codes, @width(index), span_x, span_y)
 }
 
 // A chord's first row leads from an anchor, and its second leads to the next.

@@ -75,3 +75,9 @@ pub proof fn copy_has_code(
     other.size % 32,
   )
 }
+
+pub proof fn copy_of_a_copy(latest: Tape, later: Tape, first: Tape) {
+  require latest.has_copy(later, 0), later.has_copy(first, 0)
+
+  claim latest.has_copy(first, 0)
+}
