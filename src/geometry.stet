@@ -99,3 +99,11 @@ pub proof fn run_walks_alike(run: [Point], points: [Point], first: Int, count: I
 
   if count > 0 { run_walks_alike(run, points, first, count - 1) }
 }
+
+// Whether this is the step that leaves a point, in a run that's `offset` along the recording.
+pub spec fn Step.leaves(self, points: [Point], index: Int, offset: Int) -> Bool {
+  @from == point_at(points, index)
+    and @to == point_at(points, index + 1)
+    and @start == offset + walked(points, index)
+    and @end == offset + walked(points, index + 1)
+}

@@ -51,15 +51,30 @@ pub proof fn lanes_telescope(steps: [Int], ends: [Int]) {
   claim total(steps) == ends[lane_count] - ends[0]
 }
 
-// Adds up two rows in the time of one.
-pub inline fn sum_both(a: [F32; lane_count], b: [F32; lane_count]) -> (F32, F32) {
-  own = lanes_of(k => if k < 8 { a[k] } else { b[k] })
-  other = lanes_of(k => if k < 8 { a[k + 8] } else { b[k - 8] })
-  eighths = lanes_of(k => own[k] + other[k])
-  quarters = lanes_of(k => eighths[k] + eighths[k ^ 4])
-  halves = lanes_of(k => quarters[k] + quarters[k ^ 2])
-  sums = lanes_of(k => halves[k] + halves[k ^ 1])
-  (sums[0], sums[8])
+// Folds two rows in the time of one.
+pub inline fn fold_both<T: Addable>(
+  a: [T; lane_count],
+  b: [T; lane_count],
+  combine: fn(T, T) -> T,
+) -> (T, T) {
+  own = lanes_of<T>(k => if k < 8 { a[k] } else { b[k] })
+  other = lanes_of<T>(k => if k < 8 { a[k + 8] } else { b[k - 8] })
+  eighths = lanes_of<T>(k => combine(own[k], other[k]))
+  quarters = lanes_of<T>(k => combine(eighths[k], eighths[k ^ 4]))
+  halves = lanes_of<T>(k => combine(quarters[k], quarters[k ^ 2]))
+  wholes = lanes_of<T>(k => combine(halves[k], halves[k ^ 1]))
+  (wholes[0], wholes[8])
+}
+
+// Adds up two rows of small numbers, with no test for overflow.
+pub inline fn sum_both_exactly(a: [i32; lane_count], b: [i32; lane_count]) -> (i32, i32) {
+  proved require every k in 0..lane_count {
+    -(1 << 16) <= a[k] <= 1 << 16 and -(1 << 16) <= b[k] <= 1 << 16
+  }
+
+  claim result.0 == total(a) and result.1 == total(b)
+
+  fold_both<i32>(a, b, (m, n) => m +% n)
 }
 
 // Unlike min and max, these are one instruction each, since they don't look for NaNs.

@@ -11,16 +11,17 @@ part narrow_lookups, narrow_gaps, proofs/narrow
 import masks
 import cpu/simd512
 import ./chord {
-  Chord, Row, Width, is_code_for, is_short, later_codes_are_ignored, standstill, step_limit,
-  steps_per_chord, steps_per_row,
+  Chord, Row, Width, is_code_for, is_short, later_codes_are_ignored, length_is_whole, standstill,
+  step_limit, steps_per_chord, steps_per_row,
 }
 import ./gaps { Leg, Legs }
 import ./geometry {
   Estimate, Nanometers, Point, Step, length_after, nanometers_per_mm, point_at, run_walks_alike,
-  walked,
+  step_length, walked_never_falls, walked,
 }
 import ./lanes {
-  fold, greater, lane_count, lanes_of, lesser, rounding, running_totals, sum, sum_both,
+  fold, greater, lane_count, lanes_of, lesser, rounding, running_totals, sum, sum_both_exactly,
+  fold_both, lanes_telescope, total, whole_sum,
 }
 import ./tape { Tape, copy_has_code, copy_of_a_copy, highest }
 import ./tree { Bounds }

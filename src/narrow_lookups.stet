@@ -2,18 +2,48 @@
 
 part of narrow
 
-// For each point along a chord, 1 for the steps that lead to it from its anchor, or -1 for those
-// that lead from it to its anchor.
-const ways_from_anchor = List.filled_by(steps_per_chord, point => {
-  lanes_of(k => F32(Int(k < point % steps_per_row) - point / steps_per_row))
-})
+// Keeps the lanes of the steps that lie between a point and its row's anchor, and zeroes the rest.
+inline fn between<T: Addable>(lanes: [T; lane_count], index: StepIndex) -> [T; lane_count] {
+  claim every k in 0..lane_count {
+    identical(result[k], if is_between(k, index) { lanes[k] } else { 0 })
+  }
+
+  lanes_of<T>(k => if is_between(k, index) { lanes[k] } else { 0 })
+}
+
+inline fn is_between(lane: Int, index: StepIndex) -> Bool {
+  (i32(lane) < i32(index % steps_per_row)) != is_before_anchor(index)
+}
+
+inline fn is_before_anchor(index: StepIndex) -> Bool { index / steps_per_row % 2 == 1 }
+
+// Returns 1 if a point is after its row's anchor, and -1 if it's before.
+inline fn side_of(index: StepIndex) -> Int {
+  if is_before_anchor(index) { -1 } else { 1 }
+}
 
 pub inline fn Narrow.point(self, tape: Tape, index: StepIndex) -> Point {
-  row = @row(tape, index / steps_per_row).as_floats()
-  way = ways_from_anchor[index % steps_per_chord]
+  proved require @is_on(tape)
+
+  claim result == point_at(@points, index)
+
+  row = @row(tape, index / steps_per_row)
+  (dx, dy) = (between(row.dx, index), between(row.dy, index))
+  (x, y) = sum_both_exactly(dx, dy)
+  proof lanes_telescope(
+    dx,
+    range_list(0, lane_count + 1).map(k => Int(point_at(@points, stop(index, k)).x)),
+  )
+  proof lanes_telescope(
+    dy,
+    range_list(0, lane_count + 1).map(k => Int(point_at(@points, stop(index, k)).y)),
+  )
+
   anchor = anchor_of(index / steps_per_row)
-  (x, y) = sum_both(lanes_of(k => way[k] * row.dx[k]), lanes_of(k => way[k] * row.dy[k]))
-  @beside(anchor, x, y)
+  Point {
+    x: @origin.x + @x[anchor] + side_of(index) * x,
+    y: @origin.y + @y[anchor] + side_of(index) * y,
+  }
 }
 
 inline fn Narrow.beside(self, anchor: Int, x: F32, y: F32) -> Point {
@@ -38,8 +68,7 @@ pub inline fn Narrow.estimate_distance(self, tape: Tape, index: StepIndex) -> Es
   claim result.latest == @start + @along(index / steps_per_chord + 1)
 
   lengths = @row(tape, index / steps_per_row).rough_lengths()
-  way = ways_from_anchor[index % steps_per_chord]
-  offset = F64(sum(lanes_of(k => way[k] * lengths[k]))) * F64(nanometers_per_mm)
+  offset = F64(side_of(index)) * F64(sum(between(lengths, index))) * F64(nanometers_per_mm)
   (from, to) = (@along(index / steps_per_chord), @along(index / steps_per_chord + 1))
   Estimate {
     earliest: @start + from,
@@ -65,48 +94,77 @@ pub inline fn Narrow.quick_position(
   offset = F32(recorded - @start - @along(anchor_of(index))) * (1.0 / F32(nanometers_per_mm))
   lengths = steps.rough_lengths()
   ends = running_totals(lengths)
-  total = lanes_of(_ => ends[lane_count - 1])
+  totals = lanes_of(_ => ends[lane_count - 1])
 
-  into_row = lanes_of(k => is_second.mul_add(total[k], offset))
-  if not (0.0 <= into_row[0] <= total[0]) { return none }
+  into_row = lanes_of(k => is_second.mul_add(totals[k], offset))
+  if not (0.0 <= into_row[0] <= totals[0]) { return none }
 
   // This is how much of each step lies before the spot.
   covered = lanes_of(k => greater(lesser(into_row[k] + (lengths[k] - ends[k]), lengths[k]), 0.0))
   per_length = lanes_of(k => 1.0 / lengths[k])
-  (x, y) = sum_both(
+  (x, y) = fold_both(
     lanes_of(k => covered[k].mul_add(row.dx[k] * per_length[k], -is_second * row.dx[k])),
     lanes_of(k => covered[k].mul_add(row.dy[k] * per_length[k], -is_second * row.dy[k])),
+    (a, b) => a + b,
   )
 
   // The offset, the total and a step's end are each off by under ten roundings of the total. Two
   // steps that meet near the spot can both be affected, and the products and sums add nine more.
-  error = total[0].mul_add(48.0 * rounding, F32(2.0 * nanometer_error) / F32(nanometers_per_mm))
+  error = totals[0].mul_add(48.0 * rounding, F32(2.0 * nanometer_error) / F32(nanometers_per_mm))
   (off_x, off_y) = (x - (x + whole_bias - whole_bias), y - (y + whole_bias - whole_bias))
   if greater(off_x.abs(), off_y.abs()) >= 0.5 - error { return none }
   @beside(anchor_of(index), x, y)
 }
 
 pub inline fn Narrow.distance_of(self, tape: Tape, index: StepIndex) -> Nanometers {
+  proved require @is_on(tape)
+
+  claim result == @start + walked(@points, index)
   claim @brackets(index, result)
 
-  lengths = @row(tape, index / steps_per_row).lengths()
-  way = ways_from_anchor[index % steps_per_chord]
-  offset = Int(sum(lanes_of(k => F64(way[k]) * lengths[k])))
-  recorded = @start + @along(anchor_of(index / steps_per_row)) + offset
+  row = @row(tape, index / steps_per_row)
+  lengths = between(row.lengths(), index)
+  spec exact = lengths_between(@points, index)
+  prove every k in 0..lane_count {
+    0 <= exact[k] <= 24_000_000_000 and (lengths[k] - F64(exact[k])).abs() <= 0.001
+  } by {
+    length_is_whole(row.dx[k], row.dy[k])
+  }
 
-  // A checkpoint relies on this, to be sure that an estimate is never used in its place.
-  if not @brackets(index, recorded) { panic("a point isn't between its anchors") }
-  recorded
+  proof walked_never_falls(@points, index / 32 * 32, index)
+  proof walked_never_falls(@points, index, index / 32 * 32 + 32)
+
+  offset = whole_sum(lengths, proof_only(exact))
+  @start + @along(anchor_of(index / steps_per_row)) + side_of(index) * offset
 }
 
 pub inline fn Narrow.step(self, tape: Tape, index: StepIndex) -> Step {
-  @walk(tape, index / steps_per_row).step(index % steps_per_row)
+  proved require @is_on(tape)
+
+  claim result.leaves(@points, index, @start)
+
+  (row, lane) = (@row(tape, index / steps_per_row), index % steps_per_row)
+  (from, start) = (@point(tape, index), @distance_of(tape, index))
+  to = Point { x: from.x + row.dx[lane], y: from.y + row.dy[lane] }
+  Step { from, to, start, end: start + step_length(row.dx[lane], row.dy[lane]) }
 }
 
 pub inline fn Narrow.step_reaching(self, tape: Tape, distance: Nanometers) -> Step {
+  proved require @is_on(tape)
+
+  claim any index in 0..steps_per_section { result.leaves(@points, index, @start) }
+
+  @step(tape, @index_reaching(tape, distance))
+}
+
+inline fn Narrow.index_reaching(self, tape: Tape, distance: Nanometers) -> StepIndex {
   var row = @row_near(distance)
   for _ in 0..2 {
-    if @walk(tape, row).step_reaching(distance) is some(step) { return step }
+    lengths = @row(tape, row).lengths()
+    along = ends(lengths, F64(row % 2))
+    wanted = F64(distance - @start - @along(anchor_of(row)))
+    lane = masks.bitmask_x16(k => along[k] < wanted).count_ones()
+    if lane < lane_count and along[0] - lengths[0] <= wanted { return row * steps_per_row + lane }
     row ^= 1
   }
 
@@ -130,45 +188,4 @@ pub inline fn Narrow.row_near(self, recorded: Nanometers) -> RowIndex {
 inline fn Narrow.chord_at(self, recorded: Nanometers) -> ChordIndex {
   lowest_mark = (recorded - @start) << along_shift
   masks.bitmask_x16(k => @marks[k + 1] < lowest_mark).count_ones()
-}
-
-// A row's steps, and where each of them ends, measured from its anchor.
-type Walk {
-  anchor: Point,
-  anchor_distance: Nanometers,
-  row: Row,
-  lengths: [F64; lane_count],
-  x: [F32; lane_count],
-  y: [F32; lane_count],
-  along: [F64; lane_count],
-}
-
-inline fn Narrow.walk(self, tape: Tape, index: RowIndex) -> Walk {
-  row = @row(tape, index)
-  lengths = row.lengths()
-  anchor = anchor_of(index)
-  Walk {
-    anchor: Point { x: @origin.x + @x[anchor], y: @origin.y + @y[anchor] },
-    anchor_distance: @start + @along(anchor),
-    row,
-    lengths,
-    x: ends(row.as_floats().dx, F32(index % 2)),
-    y: ends(row.as_floats().dy, F32(index % 2)),
-    along: ends(lengths, F64(index % 2)),
-  }
-}
-
-inline fn Walk.step(self, lane: Int) -> Step {
-  to = Point { x: @anchor.x + Int(@x[lane]), y: @anchor.y + Int(@y[lane]) }
-  end = @anchor_distance + Int(@along[lane])
-  from = Point { x: to.x - Int(@row.dx[lane]), y: to.y - Int(@row.dy[lane]) }
-  Step { from, to, start: end - Int(@lengths[lane]), end }
-}
-
-inline fn Walk.step_reaching(self, distance: Nanometers) -> Step? {
-  wanted = F64(distance - @anchor_distance)
-  lane = masks.bitmask_x16(k => @along[k] < wanted).count_ones()
-  if lane == lane_count { return none }
-  step = @step(lane)
-  if step.start <= distance { step } else { none }
 }

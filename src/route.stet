@@ -30,6 +30,9 @@ const section_byte_size = 320
 const sections_per_part = 32
 const usual_tape_size = rows_per_section * 2 * 7
 
+// A part doesn't fail when it's too long, since no proof can follow a parallel pass that may fail.
+type Part { tape: Tape, is_too_long: Bool = false }
+
 // Point n is in section n / 512, so the last section may have no steps.
 pub type Route {
   pub readonly sections: List<Section>,
@@ -39,6 +42,7 @@ pub type Route {
   pub readonly point_count: Size,
   pub readonly length: Nanometers,
 }
+  claim every index in 0..@sections.size { @sections[index].is_on(@tape) }
 
 pub fn Route.new(points: [Point]) -> Route fails BadRecording {
   if points.size < 2 { fail :too_few_points }
@@ -47,36 +51,94 @@ pub fn Route.new(points: [Point]) -> Route fails BadRecording {
   section_count = points.size.ceil_div(steps_per_section)
   var sections = List<Section>.filled(section_count, :narrow(narrow.placeholder))
   var summaries = List.filled(section_count, Summary { start: 0, bounds: tree.nowhere })
-  var tapes = List.filled_by(section_count.ceil_div(sections_per_part), part => {
-    Tape(usual_tape_size * min(sections_per_part, section_count - part * sections_per_part))
-  })
-
-  parallel.each_index(tapes.size, part => {
-    edit tape = tapes[part]
-    edit part_sections = sections.chunk_up_to(part, sections_per_part)
-    edit part_summaries = summaries.chunk_up_to(part, sections_per_part)
-    for i in 0..part_sections.size {
-      first = (part * sections_per_part + i) * steps_per_section
-      run = points[first..].first_items(steps_per_section + 1)
-      packed = pack(run, edit tape) else fail BadRecording.too_long
-      (part_sections[i], part_summaries[i].bounds) = packed
-    }
-  })
+  parts = pack_in_parts(points, edit sections, edit summaries)
+  if parts.any(part => part.is_too_long) { fail :too_long }
 
   // Only now is it known where each section starts, along the course and on the whole tape.
-  var tape = Tape(tapes.sum(part => part.size.round_up(32)))
+  var tape = Tape(parts.sum(part => part.tape.size.round_up(32)))
   var length: Nanometers = 0, tape_start = 0
-  for index, edit section in sections {
-    if index % sections_per_part == 0 { tape_start = tape.append(tapes[index / sections_per_part]) }
+  for index in 0..section_count {
+    invariant every done in 0..index { sections[done].is_on(tape) }
+    invariant every later in index..section_count {
+      sections[later].is_on(parts[later / sections_per_part].tape)
+    }
+
+    invariant index % sections_per_part == 0
+      or tape.has_copy(parts[index / sections_per_part].tape, tape_start)
+
+    if index % sections_per_part == 0 {
+      spec before = tape
+      tape_start = tape.append(parts[index / sections_per_part].tape)
+      prove every done in 0..index { sections[done].is_on(tape) } by {
+        stays_on_tape(sections[done], before, tape)
+      }
+    }
+
     start = length
-    length = Nanometers.of(start + section.length()) else fail :too_long
-    section.place(start, tape_start)
+    length = Nanometers.of(start + sections[index].length()) else fail :too_long
+    sections[index].place(start, tape_start)
     summaries[index].start = start
   }
 
   mileposts = mileposts_of(sections, length)
   Route { sections, tape, tree: Tree(summaries), mileposts, point_count: points.size, length }
 }
+
+fn pack_in_parts(
+  points: [Point],
+  edit sections: [Section],
+  edit summaries: [Summary],
+) -> List<Part> {
+  claim result.size == sections.size.ceil_div(sections_per_part)
+  claim every index in 0..sections.size { result[index / sections_per_part].has(sections[index]) }
+
+  count = sections.size
+  var parts = List.filled_by(count.ceil_div(sections_per_part), part => {
+    Part { tape: Tape(usual_tape_size * min(sections_per_part, count - part * sections_per_part)) }
+  })
+
+  parallel.each_index(parts.size, part => {
+    invariant every index in 0..min(part * sections_per_part, count) {
+      parts[index / sections_per_part].has(sections[index])
+    }
+
+    edit part_sections = sections.chunk_up_to(part, sections_per_part)
+    edit part_summaries = summaries.chunk_up_to(part, sections_per_part)
+    parts[part].pack(points, part * sections_per_part, edit part_sections, edit part_summaries)
+  })
+
+  parts
+}
+
+// Packs consecutive sections, the first of which has the index `first` in the whole route.
+fn Part.pack(
+  edit self,
+  points: [Point],
+  first: Size,
+  edit sections: [Section],
+  edit summaries: [Summary],
+) {
+  claim every i in 0..sections.size { @has(sections[i]) }
+
+  for i in 0..sections.size {
+    invariant every done in 0..i { sections[done].is_on(@tape) }
+
+    spec before = @tape
+    run = points[(first + i) * steps_per_section..].first_items(steps_per_section + 1)
+    (section, bounds) = pack(run, edit @tape) else {
+      @is_too_long = true
+      return
+    }
+
+    prove every done in 0..i { sections[done].is_on(@tape) } by {
+      stays_on_tape(sections[done], before, @tape)
+    }
+
+    (sections[i], summaries[i].bounds) = (section, bounds)
+  }
+}
+
+spec fn Part.has(self, section: Section) -> Bool { @is_too_long or section.is_on(@tape) }
 
 simd fn mileposts_of(sections: [Section], length: Nanometers) -> Mileposts {
   var index = 0, start = 0
@@ -92,6 +154,9 @@ simd fn mileposts_of(sections: [Section], length: Nanometers) -> Mileposts {
 
 // Returns none if the section is too long for a course.
 fn pack(points: [Point], edit tape: Tape) -> (Section, Bounds)? {
+  claim tape.has_copy(old tape, 0)
+  claim if result is some((section, _)) { section.is_on(tape) }
+
   if narrow.pack(points, edit tape) is some((section, bounds)) { return (:narrow(section), bounds) }
 
   section = try wide.pack(points)
@@ -100,10 +165,33 @@ fn pack(points: [Point], edit tape: Tape) -> (Section, Bounds)? {
 }
 
 fn Section.place(edit self, start: Nanometers, tape_start: Size) {
+  claim every tape: Tape {
+    every whole: Tape {
+      if (old self).is_on(tape) and whole.has_copy(tape, tape_start) { @is_on(whole) }
+    }
+  }
+
   match edit self {
     :narrow(section) => section.place(start, tape_start)
     :wide(section) => section.place(start)
   }
+}
+
+spec fn Section.is_on(self, tape: Tape) -> Bool {
+  opaque
+
+  match self {
+    :narrow(section) => section.is_on(tape)
+    :wide(_) => true
+  }
+}
+
+proof fn stays_on_tape(section: Section, tape: Tape, longer: Tape) {
+  require section.is_on(tape), longer.has_copy(tape, 0)
+
+  claim section.is_on(longer)
+
+  if section is :narrow(packed) { narrow.stays_on_tape(packed, tape, longer) }
 }
 
 fn Section.length(self) -> Nanometers {

@@ -103,3 +103,50 @@ proof fn row_is_read(tape: Tape, position: Int, width: Width, points: [Point], r
     only_the_code_counts(tape.bits_from(position, lane), width, points, row, lane)
   }
 }
+
+// The steps between a point and its anchor, followed lane by lane, stand at this point before
+// `lane`.
+spec fn stop(index: Int, lane: Int) -> Int {
+  (first, own) = (index - index % steps_per_row, index % steps_per_row)
+  first + if index / steps_per_row % 2 == 0 { min(lane, own) } else { max(lane, own) }
+}
+
+spec fn lengths_between(points: [Point], index: StepIndex) -> [Int] {
+  claim result.size == lane_count
+  claim every k in 0..lane_count {
+    result[k]
+      == if is_between(k, index) {
+        length_after(points, index - index % steps_per_row + k)
+      } else {
+        0
+      }
+  }
+
+  claim total(result)
+      == walked(points, stop(index, lane_count)) - walked(points, stop(index, 0)) by {
+    lanes_telescope(result, range_list(0, lane_count + 1).map(k => walked(points, stop(index, k))))
+  }
+
+  range_list(0, lane_count)
+    .map(k => walked(points, stop(index, k + 1)) - walked(points, stop(index, k)))
+}
+
+pub proof fn stays_on_tape(section: Narrow, tape: Tape, longer: Tape) {
+  require section.is_on(tape), longer.has_copy(tape, 0)
+
+  claim section.is_on(longer)
+
+  prove every row in 0..rows_per_section {
+    has_row(longer, section.tape_position(row), section.width(row / 2), section.points, row)
+  } by {
+    row_is_copied(
+      longer,
+      tape,
+      0,
+      section.tape_position(row),
+      section.width(row / 2),
+      section.points,
+      row,
+    )
+  }
+}
