@@ -25,10 +25,10 @@ pub fn pack(points: [Point], edit output: List<u8>) -> Nanometers? {
   length
 }
 
-// Opens the block at the start of `bytes`.
-pub inline fn Block.new(bytes: [u8], step_count: Size, start: Nanometers) -> Block {
-  x = Column(bytes)
-  Block { x, y: Column(bytes[x.byte_size(step_count)..]), step_count, start }
+// Opens the block that starts `at` bytes in.
+pub inline fn Block.new(bytes: [u8], at: Size, step_count: Size, start: Nanometers) -> Block {
+  x = Column(bytes, at)
+  Block { x, y: Column(bytes, x.end(step_count)), step_count, start }
 }
 
 pub fn Block.first_point(self) -> Point { Point { x: @x.first, y: @y.first } }

@@ -1,5 +1,3 @@
-import ./geometry { max_coordinate }
-
 fn packed(coordinates: [Coordinate]) -> List<u8> {
   var bytes = List<u8>()
   pack(coordinates, edit bytes)
@@ -11,7 +9,7 @@ fn expect_round_trip(coordinates: [Coordinate]) {
   bytes = packed(coordinates) + List.filled(padding, u8(0xff))
   column = Column(bytes)
   expect column.first == coordinates[0]
-  expect column.byte_size(coordinates.size - 1) == bytes.size - padding
+  expect column.end(coordinates.size - 1) == bytes.size - padding
   for i in 0..coordinates.size - 1 { expect column.step(i) == coordinates[i + 1] - coordinates[i] }
 }
 

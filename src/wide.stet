@@ -56,7 +56,7 @@ pub fn Wide.block_count(self) -> Size { @step_count.ceil_div(steps_per_block) }
 
 pub inline fn Wide.block(self, index: Size) -> Block {
   step_count = min(steps_per_block, @step_count - index * steps_per_block)
-  Block(@bytes[Int(@offsets[index])..], step_count, @starts[index])
+  Block(@bytes, Int(@offsets[index]), step_count, @starts[index])
 }
 
 pub fn Wide.step(self, index: Size) -> Step {
