@@ -1,23 +1,43 @@
 // A run of a wide section's steps that can be decoded without any other: a column for x, and then
 // one for y. Its last point is also the next block's first.
 
-import ./column { Column }
-import ./geometry { Nanometers, Point, Step, step_length }
+import ./column { Column, column_is_kept, end_of, first_in, is_column, step_in }
+import ./geometry { Nanometers, Point, Step, step_length, walked }
 
 pub const steps_per_block = 64
 
 // A block that's open for reading.
-pub type Block { x: Column, y: Column, step_count: Size, start: Nanometers }
+pub type Block {
+  x: Column,
+  y: Column,
+  pub readonly step_count: Size,
+  pub readonly start: Nanometers,
+  pub readonly points: ProofOnly<List<Point>>,  // Those that it was packed from.
+}
+  claim @points.size == @step_count + 1
+  claim @x.first == @points[0].x and @y.first == @points[0].y
+  claim every i in 0..@step_count {
+    step_in(@x.bytes, @x.at, i) == @points[i + 1].x - @points[i].x
+      and step_in(@y.bytes, @y.at, i) == @points[i + 1].y - @points[i].y
+  }
 
 // Appends a block, and returns its length in nanometers, or none if that's too long for a course.
 pub fn pack(points: [Point], edit output: List<u8>) -> Nanometers? {
   require 2 <= points.size <= steps_per_block + 1
 
+  claim output.starts_with(old output) and is_block(output, old output.size, points)
+  claim if result is some(length) { length == walked(points, points.size - 1) }
+
+  spec at = output.size
   column.pack(points.map(point => point.x), edit output)
+  spec with_x = output
   column.pack(points.map(point => point.y), edit output)
+  proof column_is_kept(with_x, output, at, points.map(point => point.x))
 
   var length: Nanometers = 0
   for i in 1..points.size {
+    invariant length == walked(points, i - 1)
+
     step = step_length(points[i].x - points[i - 1].x, points[i].y - points[i - 1].y)
     length = try Nanometers.of(length + step)
   }
@@ -26,9 +46,19 @@ pub fn pack(points: [Point], edit output: List<u8>) -> Nanometers? {
 }
 
 // Opens the block that starts `at` bytes in.
-pub inline fn Block.new(bytes: [u8], at: Size, step_count: Size, start: Nanometers) -> Block {
+pub inline fn Block.new(
+  bytes: [u8],
+  at: Size,
+  step_count: Size,
+  start: Nanometers,
+  points: ProofOnly<List<Point>>,
+) -> Block {
+  proved require points.size == step_count + 1 and is_block(bytes, at, points)
+
+  claim result.points == points and result.start == start and result.step_count == step_count
+
   x = Column(bytes, at)
-  Block { x, y: Column(bytes, x.end(step_count)), step_count, start }
+  Block { x, y: Column(bytes, x.end(step_count)), step_count, start, points }
 }
 
 pub fn Block.first_point(self) -> Point { Point { x: @x.first, y: @y.first } }
@@ -45,9 +75,15 @@ pub inline fn Block.each_step(self, visit: fn(Size, F64, F64)) {
   for index in 0..@step_count { visit(index, F64(@x.step(index)), F64(@y.step(index))) }
 }
 
-pub fn Block.step(self, index: Size) -> Step { @first_step_where((at, _) => at == index) }
+pub fn Block.step(self, index: Size) -> Step {
+  claim index < @step_count and result.leaves(@points, index, @start)
+
+  @first_step_where((at, _) => at == index)
+}
 
 pub fn Block.step_reaching(self, recorded: Nanometers) -> Step {
+  claim any index in 0..@step_count { result.leaves(@points, index, @start) }
+
   @first_step_where((_, end) => end >= recorded)
 }
 
@@ -55,6 +91,10 @@ pub fn Block.step_reaching(self, recorded: Nanometers) -> Step {
 inline fn Block.first_step_where(self, is_wanted: fn(Int, Int) -> Bool) -> Step {
   var x = @x.first, y = @y.first, start: Int = @start
   for index in 0..@step_count {
+    invariant x == @points[index].x
+      and y == @points[index].y
+      and start == @start + walked(@points, index)
+
     (dx, dy) = (@x.step(index), @y.step(index))
     end = start + step_length(dx, dy)
     if is_wanted(index, end) {
@@ -65,4 +105,22 @@ inline fn Block.first_step_where(self, is_wanted: fn(Int, Int) -> Bool) -> Step 
   }
 
   panic("a step was looked for in the wrong block")
+}
+
+// Whether the block that starts at a position has these points.
+pub spec fn is_block(bytes: [u8], at: Int, points: [Point]) -> Bool {
+  opaque
+
+  is_column(bytes, at, points.map(point => point.x))
+    and is_column(bytes, end_of(bytes, at, points.size - 1), points.map(point => point.y))
+}
+
+pub proof fn block_is_kept(bytes: [u8], longer: [u8], at: Int, points: [Point]) {
+  require longer.starts_with(bytes), is_block(bytes, at, points)
+
+  claim is_block(longer, at, points)
+
+  unfold is_block(bytes, at, points)
+  column_is_kept(bytes, longer, at, points.map(point => point.x))
+  column_is_kept(bytes, longer, end_of(bytes, at, points.size - 1), points.map(point => point.y))
 }

@@ -107,3 +107,41 @@ pub spec fn Step.leaves(self, points: [Point], index: Int, offset: Int) -> Bool 
     and @start == offset + walked(points, index)
     and @end == offset + walked(points, index + 1)
 }
+
+// The points that `count` steps join, from the one at `first`. There are fewer at the finish.
+pub spec fn run_of(points: [Point], first: Int, count: Int) -> [Point] {
+  if 0 <= first < points.size and count >= 0 {
+    points[first..min(first + count + 1, points.size)]
+  } else {
+    []
+  }
+}
+
+pub proof fn run_agrees(points: [Point], first: Int, count: Int, index: Int) {
+  require 0 <= first < points.size, 0 <= index <= count
+
+  spec run = run_of(points, first, count)
+
+  claim point_at(run, index) == point_at(points, first + index)
+  claim walked(points, first) + walked(run, index) == walked(points, first + index)
+
+  run_walks_alike(run, points, first, index)
+}
+
+pub proof fn step_is_in_whole(step: Step, points: [Point], first: Int, count: Int, offset: Int) {
+  spec run = run_of(points, first, count)
+
+  require 0 <= first < points.size
+  require any index in 0..count { step.leaves(run, index, offset + walked(points, first)) }
+
+  claim any index in first..first + count { step.leaves(points, index, offset) }
+
+  prove every index in 0..count {
+    if step.leaves(run, index, offset + walked(points, first)) {
+      step.leaves(points, first + index, offset)
+    }
+  } by {
+    run_agrees(points, first, count, index)
+    run_agrees(points, first, count, index + 1)
+  }
+}

@@ -1,9 +1,11 @@
 // A section with a step that's too long for narrow.stet. It's a series of blocks, which take steps
 // of any length and are decoded one step at a time.
 
-import ./block { Block, steps_per_block }
+import ./block { Block, block_is_kept, is_block, steps_per_block }
 import ./column
-import ./geometry { Nanometers, Point, Step }
+import ./geometry {
+  Nanometers, Point, Step, point_at, run_agrees, run_of, step_is_in_whole, walked,
+}
 import ./narrow { StepIndex, steps_per_section }
 import ./tree { Bounds }
 
@@ -16,61 +18,133 @@ pub type Wide {
   pub readonly bounds: [Bounds; max_block_count],
   pub readonly step_count: Size,
   pub readonly length: Nanometers,
+  pub readonly points: ProofOnly<List<Point>>,  // Those that it was packed from.
+}
+  claim 0 < @step_count <= steps_per_section and @points.size == @step_count + 1
+  claim @length == walked(@points, @step_count)
+  claim every index in 0..@step_count.ceil_div(steps_per_block) {
+    @starts[index] == @starts[0] + walked(@points, index * steps_per_block)
+  }
+  claim every index in 0..@step_count.ceil_div(steps_per_block) {
+    has_block(@bytes, @offsets[index], @points, index)
+  }
+
+spec fn has_block(bytes: [u8], at: Int, points: [Point], index: Int) -> Bool {
+  is_block(bytes, at, run_of(points, index * steps_per_block, steps_per_block))
 }
 
 // Returns none if the section is too long for a course.
 pub fn pack(points: [Point]) -> Wide? {
   require 2 <= points.size <= steps_per_section + 1
 
-  var section = Wide {
-    bytes: [],
-    offsets: [0; max_block_count],
-    starts: [0; max_block_count],
-    bounds: [tree.nowhere; max_block_count],
-    step_count: points.size - 1,
-    length: 0,
-  }
+  claim if result is some(section) { section.points == points and section.start() == 0 }
 
-  for index in 0..section.block_count() {
+  step_count = points.size - 1
+  block_count = step_count.ceil_div(steps_per_block)
+  var bytes = List<u8>()
+  var offsets = [u16(0); max_block_count]
+  var bounds = [tree.nowhere; max_block_count]
+  var starts: [Nanometers; max_block_count] = [0; max_block_count], length: Nanometers = 0
+  for index in 0..block_count {
+    invariant length == walked(points, min(index * steps_per_block, step_count))
+    invariant every done in 0..index { starts[done] == walked(points, done * steps_per_block) }
+    invariant every done in 0..index { has_block(bytes, offsets[done], points, done) }
+
+    spec before = bytes
     run = points[index * steps_per_block..].first_items(steps_per_block + 1)
-    section.offsets[index] = u16(section.bytes.size)
-    section.starts[index] = section.length
-    section.bounds[index] = Bounds.of_points(run)
-    length = try block.pack(run, edit section.bytes)
-    section.length = try Nanometers.of(section.length + length)
+    prove run == run_of(points, index * steps_per_block, steps_per_block)
+    (offsets[index], starts[index], bounds[index]) =
+      (u16(bytes.size), length, Bounds.of_points(run))
+    length = try Nanometers.of(length + (try block.pack(run, edit bytes)))
+    proof run_agrees(points, index * steps_per_block, steps_per_block, run.size - 1)
+    proof blocks_are_kept(before, bytes, offsets, points, index)
   }
 
-  section.bytes.grow_by(column.padding, 0)
-  section.bytes.shrink_to_fit()
-  section
+  spec unpadded = bytes
+  bytes.grow_by(column.padding, 0)
+  bytes.shrink_to_fit()
+  proof blocks_are_kept(unpadded, bytes, offsets, points, block_count)
+  Wide { bytes, offsets, starts, bounds, step_count, length, points: proof_only(points) }
+}
+
+proof fn blocks_are_kept(bytes: [u8], longer: [u8], offsets: [u16], points: [Point], count: Int) {
+  require longer.starts_with(bytes), count <= offsets.size
+  require every index in 0..count { has_block(bytes, offsets[index], points, index) }
+
+  claim every index in 0..count { has_block(longer, offsets[index], points, index) } by {
+    block_is_kept(
+      bytes,
+      longer,
+      offsets[index],
+      run_of(points, index * steps_per_block, steps_per_block),
+    )
+  }
 }
 
 // Says where the section starts along the course.
 pub fn Wide.place(edit self, start: Nanometers) {
-  for edit block_start in @starts[..@block_count()] { block_start += start }
+  claim @start() == start and @points == old @points
+
+  shift = start - @start()
+  for index in 0..@block_count() {
+    invariant every i in 0..max_block_count {
+      @starts[i] == (old @starts)[i] + if i < index { shift } else { 0 }
+    }
+
+    @starts[index] += shift
+  }
 }
+
+pub fn Wide.start(self) -> Nanometers { @starts[0] }
 
 pub fn Wide.byte_size(self) -> Size { @bytes.size }
 
 pub fn Wide.block_count(self) -> Size { @step_count.ceil_div(steps_per_block) }
 
 pub inline fn Wide.block(self, index: Size) -> Block {
+  require index * steps_per_block < @step_count
+
+  claim result.points == run_of(@points, index * steps_per_block, steps_per_block)
+  claim result.start == @start() + walked(@points, index * steps_per_block)
+
   step_count = min(steps_per_block, @step_count - index * steps_per_block)
-  Block(@bytes, Int(@offsets[index]), step_count, @starts[index])
+  Block(
+    @bytes,
+    Int(@offsets[index]),
+    step_count,
+    @starts[index],
+    proof_only(run_of(@points, index * steps_per_block, steps_per_block)),
+  )
 }
 
 pub fn Wide.step(self, index: Size) -> Step {
-  @block(index / steps_per_block).step(index % steps_per_block)
+  claim result.leaves(@points, index, @start())
+
+  (number, offset) = (index / steps_per_block, index % steps_per_block)
+  step = @block(number).step(offset)
+  proof run_agrees(@points, number * steps_per_block, steps_per_block, offset)
+  proof run_agrees(@points, number * steps_per_block, steps_per_block, offset + 1)
+  step
 }
 
 pub fn Wide.point(self, index: StepIndex) -> Point {
+  claim result == point_at(@points, index)
+
   if index == 0 { @step(0).from } else { @step(index - 1).to }
 }
 
 pub fn Wide.distance_of(self, index: StepIndex) -> Nanometers {
-  if index == 0 { @starts[0] } else { @step(index - 1).end }
+  claim result == @start() + walked(@points, index)
+
+  if index == 0 { @start() } else { @step(index - 1).end }
 }
 
 pub fn Wide.step_reaching(self, distance: Nanometers) -> Step {
-  @block(@starts[1..@block_count()].count(start => start <= distance)).step_reaching(distance)
+  claim any index in 0..steps_per_section { result.leaves(@points, index, @start()) }
+
+  number = @starts[1..@block_count()].count(start => start <= distance)
+  steps = @block(number)
+  step = steps.step_reaching(distance)
+  proof step_is_in_whole(step, @points, number * steps_per_block, steps_per_block, @start())
+  step
 }
