@@ -30,6 +30,8 @@ pub type Course { route: Route, scale: Scale }
 
 // Packs the course that runs straight from each point to the next. Points may repeat.
 pub fn Course.new(points: [Point]) -> Course fails BadRecording {
+  claim if succeeds { result.recording() == points }
+
   packed = Route(points)
   Course { scale: Scale(packed.length), route: packed }
 }
@@ -44,6 +46,8 @@ pub fn Course.length(self) -> Distance { @scale.official_length }
 
 // Returns a point just as it was recorded, or none if there's no such point.
 pub fn Course.point(self, index: Int) -> Point? {
+  claim result == @recording().get(index)
+
   if @has_point(index) { @route.point(index) } else { none }
 }
 
@@ -121,6 +125,9 @@ inline fn Course.distance_beyond(self, index: Size, beyond: Nanometers) -> Dista
 }
 
 fn Course.has_point(self, index: Int) -> Bool { 0 <= index < @route.point_count }
+
+// The points that the course was made from.
+pub spec fn Course.recording(self) -> [Point] { @route.points }
 
 internal spec fn Course.has_checkpoint(self, index: Int, official: Distance) -> Bool {
   @has_point(index) and @scale.knots.has(Knot { recorded: @route.distance_of(index), official })

@@ -145,3 +145,9 @@ pub proof fn step_is_in_whole(step: Step, points: [Point], first: Int, count: In
     run_agrees(points, first, count, index + 1)
   }
 }
+
+pub proof fn walked_stops(points: [Point], index: Int) {
+  require index >= points.size - 1
+
+  claim walked(points, index) == walked(points, points.size - 1)
+}

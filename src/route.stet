@@ -1,8 +1,13 @@
 // The course as it was recorded: packed sections under a tree. It knows nothing of checkpoints.
 
+part proofs/route
+
 import parallel
 import cpu/simd512
-import ./geometry { Estimate, Nanometers, Point, Step, max_distance }
+import ./geometry {
+  Estimate, Nanometers, Point, Step, max_distance, run_agrees, run_of, step_is_in_whole, walked,
+  walked_stops,
+}
 import ./mileposts { Mileposts }
 import ./narrow { Narrow, rows_per_section, steps_per_section }
 import ./tape { Tape }
@@ -41,10 +46,19 @@ pub type Route {
   mileposts: Mileposts,
   pub readonly point_count: Size,
   pub readonly length: Nanometers,
+  pub readonly points: ProofOnly<List<Point>>,  // Those that it was packed from.
 }
-  claim every index in 0..@sections.size { @sections[index].is_on(@tape) }
+  claim @point_count == @points.size and @point_count >= 2
+  claim @length == walked(@points, @point_count - 1)
+  claim @sections.size == @point_count.ceil_div(steps_per_section)
+  claim every index in 0..@sections.size {
+    @sections[index].is_packed(@points, index, @tape)
+      and @sections[index].start() == walked(@points, index * steps_per_section)
+  }
 
 pub fn Route.new(points: [Point]) -> Route fails BadRecording {
+  claim if succeeds { result.points == points }
+
   if points.size < 2 { fail :too_few_points }
 
   // These are allocated here, or each thread would keep a heap of its own.
@@ -58,9 +72,14 @@ pub fn Route.new(points: [Point]) -> Route fails BadRecording {
   var tape = Tape(parts.sum(part => part.tape.size.round_up(32)))
   var length: Nanometers = 0, tape_start = 0
   for index in 0..section_count {
-    invariant every done in 0..index { sections[done].is_on(tape) }
+    invariant length == walked(points, index * steps_per_section)
+    invariant every done in 0..index {
+      sections[done].is_packed(points, done, tape)
+        and sections[done].start() == walked(points, done * steps_per_section)
+    }
+
     invariant every later in index..section_count {
-      sections[later].is_on(parts[later / sections_per_part].tape)
+      sections[later].is_packed(points, later, parts[later / sections_per_part].tape)
     }
 
     invariant index % sections_per_part == 0
@@ -75,13 +94,23 @@ pub fn Route.new(points: [Point]) -> Route fails BadRecording {
     }
 
     start = length
+    proof run_agrees(points, index * steps_per_section, steps_per_section, steps_per_section)
     length = Nanometers.of(start + sections[index].length()) else fail :too_long
     sections[index].place(start, tape_start)
     summaries[index].start = start
   }
 
+  proof walked_stops(points, section_count * steps_per_section)
   mileposts = mileposts_of(sections, length)
-  Route { sections, tape, tree: Tree(summaries), mileposts, point_count: points.size, length }
+  Route {
+    sections,
+    tape,
+    tree: Tree(summaries),
+    mileposts,
+    point_count: points.size,
+    length,
+    points: proof_only(points),
+  }
 }
 
 fn pack_in_parts(
@@ -90,7 +119,9 @@ fn pack_in_parts(
   edit summaries: [Summary],
 ) -> List<Part> {
   claim result.size == sections.size.ceil_div(sections_per_part)
-  claim every index in 0..sections.size { result[index / sections_per_part].has(sections[index]) }
+  claim every index in 0..sections.size {
+    result[index / sections_per_part].has(sections[index], points, index)
+  }
 
   count = sections.size
   var parts = List.filled_by(count.ceil_div(sections_per_part), part => {
@@ -99,7 +130,7 @@ fn pack_in_parts(
 
   parallel.each_index(parts.size, part => {
     invariant every index in 0..min(part * sections_per_part, count) {
-      parts[index / sections_per_part].has(sections[index])
+      parts[index / sections_per_part].has(sections[index], points, index)
     }
 
     edit part_sections = sections.chunk_up_to(part, sections_per_part)
@@ -118,13 +149,14 @@ fn Part.pack(
   edit sections: [Section],
   edit summaries: [Summary],
 ) {
-  claim every i in 0..sections.size { @has(sections[i]) }
+  claim every i in 0..sections.size { @has(sections[i], points, first + i) }
 
   for i in 0..sections.size {
-    invariant every done in 0..i { sections[done].is_on(@tape) }
+    invariant every done in 0..i { sections[done].is_packed(points, first + done, @tape) }
 
     spec before = @tape
     run = points[(first + i) * steps_per_section..].first_items(steps_per_section + 1)
+    prove run == run_of(points, (first + i) * steps_per_section, steps_per_section)
     (section, bounds) = pack(run, edit @tape) else {
       @is_too_long = true
       return
@@ -137,8 +169,6 @@ fn Part.pack(
     (sections[i], summaries[i].bounds) = (section, bounds)
   }
 }
-
-spec fn Part.has(self, section: Section) -> Bool { @is_too_long or section.is_on(@tape) }
 
 simd fn mileposts_of(sections: [Section], length: Nanometers) -> Mileposts {
   var index = 0, start = 0
@@ -155,7 +185,7 @@ simd fn mileposts_of(sections: [Section], length: Nanometers) -> Mileposts {
 // Returns none if the section is too long for a course.
 fn pack(points: [Point], edit tape: Tape) -> (Section, Bounds)? {
   claim tape.has_copy(old tape, 0)
-  claim if result is some((section, _)) { section.is_on(tape) }
+  claim if result is some((section, _)) { section.points() == points and section.is_on(tape) }
 
   if narrow.pack(points, edit tape) is some((section, bounds)) { return (:narrow(section), bounds) }
 
@@ -165,6 +195,7 @@ fn pack(points: [Point], edit tape: Tape) -> (Section, Bounds)? {
 }
 
 fn Section.place(edit self, start: Nanometers, tape_start: Size) {
+  claim @start() == start and @points() == (old self).points()
   claim every tape: Tape {
     every whole: Tape {
       if (old self).is_on(tape) and whole.has_copy(tape, tape_start) { @is_on(whole) }
@@ -177,24 +208,13 @@ fn Section.place(edit self, start: Nanometers, tape_start: Size) {
   }
 }
 
-spec fn Section.is_on(self, tape: Tape) -> Bool {
-  opaque
-
-  match self {
-    :narrow(section) => section.is_on(tape)
-    :wide(_) => true
-  }
-}
-
-proof fn stays_on_tape(section: Section, tape: Tape, longer: Tape) {
-  require section.is_on(tape), longer.has_copy(tape, 0)
-
-  claim section.is_on(longer)
-
-  if section is :narrow(packed) { narrow.stays_on_tape(packed, tape, longer) }
-}
-
 fn Section.length(self) -> Nanometers {
+  claim result == walked(@points(), steps_per_section)
+
+  proof {
+    if self is :wide(section) { walked_stops(section.points, steps_per_section) }
+  }
+
   match self {
     :narrow(section) => section.length()
     :wide(section) => section.length
@@ -229,7 +249,15 @@ pub simd fn Route.step(self, index: Size) -> Step {
 pub simd fn Route.point(self, index: Size) -> Point {
   require index < @point_count
 
+  claim result == @points[index]
+
   simd512.enable()
+  proof run_agrees(
+    @points,
+    index - index % steps_per_section,
+    steps_per_section,
+    index % steps_per_section,
+  )
   match @sections[index / steps_per_section] {
     :narrow(section) => section.point(@tape, index % steps_per_section)
     :wide(section) => section.point(index % steps_per_section)
@@ -240,8 +268,15 @@ pub simd fn Route.distance_of(self, index: Size) -> Nanometers {
   require index < @point_count
 
   claim if @estimate_distance(index) is some(near) { near.earliest <= result <= near.latest }
+  claim result == walked(@points, index)
 
   simd512.enable()
+  proof run_agrees(
+    @points,
+    index - index % steps_per_section,
+    steps_per_section,
+    index % steps_per_section,
+  )
   match @sections[index / steps_per_section] {
     :narrow(section) => section.distance_of(@tape, index % steps_per_section)
     :wide(section) => section.distance_of(index % steps_per_section)
