@@ -4,7 +4,7 @@
 pub module
 
 import cpu/simd512
-import ./src/geometry { Estimate, Nanometers }
+import ./src/geometry { Estimate, Nanometers, walked, walked_never_falls }
 import ./src/landmark { find_passes }
 import ./src/route { Route }
 import ./src/scale { Knot, Scale }
@@ -46,6 +46,7 @@ pub fn Course.length(self) -> Distance { @scale.official_length }
 
 // Returns a point just as it was recorded, or none if there's no such point.
 pub fn Course.point(self, index: Int) -> Point? {
+  claim never panics
   claim result == @recording().get(index)
 
   if @has_point(index) { @route.point(index) } else { none }
@@ -53,9 +54,15 @@ pub fn Course.point(self, index: Int) -> Point? {
 
 // Returns the distance from the start to a recorded point, or none if there's no such point.
 pub simd fn Course.distance_of(self, index: Int) -> Distance? {
+  claim never panics
   claim (result is not none) == (0 <= index < @point_count())
+  claim if result is some(distance) { distance == @exact_distance_of(index) }
 
   simd512.enable()
+  proof {
+    if @has_point(index) { walked_never_falls(@recording(), index, @point_count() - 1) }
+  }
+
   if @has_point(index) { @distance_beyond(index, 0) } else { none }
 }
 
@@ -115,9 +122,16 @@ pub fn Course.add_checkpoint_at_pass(
 
 // Returns the official distance of a spot that's on the step which leaves a recorded point.
 inline fn Course.distance_beyond(self, index: Size, beyond: Nanometers) -> Distance {
+  spec recorded = walked(@recording(), index) + beyond
+
+  claim if recorded <= @route.length { result == @scale.official_at(recorded) }
+
   if @route.estimate_distance(index) is some(estimate)
-      and @scale.official_near(Estimate { ..estimate, past: estimate.past + F64(beyond) })
-        is some(distance) {
+      and @scale.official_near(Estimate {
+        ..estimate,
+        low: estimate.low + beyond,
+        high: estimate.high + beyond,
+      }) is some(distance) {
     return distance
   }
 
@@ -128,6 +142,12 @@ fn Course.has_point(self, index: Int) -> Bool { 0 <= index < @route.point_count 
 
 // The points that the course was made from.
 pub spec fn Course.recording(self) -> [Point] { @route.points }
+
+// The sum of the steps that lead to a point, stretched to fit the checkpoints.
+internal spec fn Course.exact_distance_of(self, index: Int) -> Int {
+  recorded = walked(@recording(), index)
+  if recorded <= @route.length { @scale.official_at(recorded) } else { @length() }
+}
 
 internal spec fn Course.has_checkpoint(self, index: Int, official: Distance) -> Bool {
   @has_point(index) and @scale.knots.has(Knot { recorded: @route.distance_of(index), official })
@@ -140,4 +160,24 @@ spec fn Course.has_room_for(self, index: Int, official: Distance) -> Bool {
 // Whether every checkpoint of an earlier course is still at the same place and official distance.
 spec fn Course.keeps_checkpoints_of(self, earlier: Course) -> Bool {
   identical(@route, earlier.route) and every knot in earlier.scale.knots { @scale.knots.has(knot) }
+}
+
+pub proof fn distances_never_run_backward(race: Course, earlier: Int, later: Int) {
+  require 0 <= earlier <= later < race.point_count()
+
+  claim race.distance_of(earlier) is some(near)
+    and race.distance_of(later) is some(far)
+    and near <= far
+
+  walked_never_falls(race.recording(), earlier, later)
+  walked_never_falls(race.recording(), later, race.point_count() - 1)
+  scale.official_never_runs_backward(
+    race.scale,
+    walked(race.recording(), earlier),
+    walked(race.recording(), later),
+  )
+}
+
+pub proof fn distances_span_the_course(race: Course) {
+  claim race.distance_of(0) == 0 and race.distance_of(race.point_count() - 1) == race.length()
 }

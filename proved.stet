@@ -1,17 +1,17 @@
 // Laws about several calls. This file is only here for its proofs, and users can't import it.
 
-import ./course { Course, Distance }
+import ./course { Course, Distance, distances_never_run_backward }
 
-// The premise is that the three points come in this order. scale.stet proves that stretching keeps
-// them so, but that the decoder's running lengths do is only tested.
+// Any three points, in order along the course, make two stretches that add up to the whole.
 pub fn adjoining_stretches_add_up(race: Course, from: Int, via: Int, to: Int) -> Bool {
   claim result
 
-  start = race.distance_of(from) else return true
-  middle = race.distance_of(via) else return true
-  end = race.distance_of(to) else return true
-  if not (start <= middle <= end) { return true }
+  if not (0 <= from <= via <= to < race.point_count()) { return true }
+  proof distances_never_run_backward(race, from, via)
+  proof distances_never_run_backward(race, via, to)
 
+  start = race.distance_of(from) else return false
+  end = race.distance_of(to) else return false
   first = race.length_between(from, via) else return false
   second = race.length_between(via, to) else return false
   whole = race.length_between(from, to) else return false

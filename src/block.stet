@@ -1,8 +1,10 @@
 // A run of a wide section's steps that can be decoded without any other: a column for x, and then
 // one for y. Its last point is also the next block's first.
 
-import ./column { Column, column_is_kept, end_of, first_in, is_column, step_in }
-import ./geometry { Nanometers, Point, Step, step_length, walked }
+import ./column { Column, column_is_kept, end_of, is_column, step_in }
+import ./geometry {
+  Nanometers, Point, Step, max_nanometers, step_length, walked, walked_never_falls,
+}
 
 pub const steps_per_block = 64
 
@@ -15,6 +17,8 @@ pub type Block {
   pub readonly points: ProofOnly<List<Point>>,  // Those that it was packed from.
 }
   claim @points.size == @step_count + 1
+  claim @start + walked(@points, @step_count) <= max_nanometers
+  claim @x.can_read(@step_count) and @y.can_read(@step_count)
   claim @x.first == @points[0].x and @y.first == @points[0].y
   claim every i in 0..@step_count {
     step_in(@x.bytes, @x.at, i) == @points[i + 1].x - @points[i].x
@@ -25,7 +29,7 @@ pub type Block {
 pub fn pack(points: [Point], edit output: List<u8>) -> Nanometers? {
   require 2 <= points.size <= steps_per_block + 1
 
-  claim output.starts_with(old output) and is_block(output, old output.size, points)
+  claim output.starts_with(old output) and is_block(output, old output.size, points, 0)
   claim if result is some(length) { length == walked(points, points.size - 1) }
 
   spec at = output.size
@@ -53,9 +57,20 @@ pub inline fn Block.new(
   start: Nanometers,
   points: ProofOnly<List<Point>>,
 ) -> Block {
-  proved require points.size == step_count + 1 and is_block(bytes, at, points)
+  proved require points.size == step_count + 1 and is_block(bytes, at, points, column.padding)
+  proved require start + walked(points, step_count) <= max_nanometers
 
   claim result.points == points and result.start == start and result.step_count == step_count
+
+  proof unfold is_block(bytes, at, points, column.padding)
+  spec y_at = end_of(bytes, at, step_count)
+  prove every index in 0..step_count {
+    end_of(bytes, at, index) <= y_at
+      and end_of(bytes, y_at, index) <= end_of(bytes, y_at, step_count)
+  } by {
+    column.end_never_falls(bytes, at, index, step_count)
+    column.end_never_falls(bytes, y_at, index, step_count)
+  }
 
   x = Column(bytes, at)
   Block { x, y: Column(bytes, x.end(step_count)), step_count, start, points }
@@ -76,7 +91,10 @@ pub inline fn Block.each_step(self, visit: fn(Size, F64, F64)) {
 }
 
 pub fn Block.step(self, index: Size) -> Step {
-  claim index < @step_count and result.leaves(@points, index, @start)
+  require index < @step_count
+
+  claim never panics
+  claim result.leaves(@points, index, @start)
 
   @first_step_where((at, _) => at == index)
 }
@@ -91,10 +109,15 @@ pub fn Block.step_reaching(self, recorded: Nanometers) -> Step {
 inline fn Block.first_step_where(self, is_wanted: fn(Int, Int) -> Bool) -> Step {
   var x = @x.first, y = @y.first, start: Int = @start
   for index in 0..@step_count {
+    invariant every earlier in 0..index {
+      not is_wanted(earlier, @start + walked(@points, earlier + 1))
+    }
+
     invariant x == @points[index].x
       and y == @points[index].y
       and start == @start + walked(@points, index)
 
+    proof walked_never_falls(@points, index + 1, @step_count)
     (dx, dy) = (@x.step(index), @y.step(index))
     end = start + step_length(dx, dy)
     if is_wanted(index, end) {
@@ -107,20 +130,24 @@ inline fn Block.first_step_where(self, is_wanted: fn(Int, Int) -> Bool) -> Step 
   panic("a step was looked for in the wrong block")
 }
 
-// Whether the block that starts at a position has these points.
-pub spec fn is_block(bytes: [u8], at: Int, points: [Point]) -> Bool {
+// Whether the block that starts at a position has these points, and is followed by `spare` bytes.
+pub spec fn is_block(bytes: [u8], at: Int, points: [Point], spare: Int) -> Bool {
   opaque
 
+  y_at = end_of(bytes, at, points.size - 1)
   is_column(bytes, at, points.map(point => point.x))
-    and is_column(bytes, end_of(bytes, at, points.size - 1), points.map(point => point.y))
+    and is_column(bytes, y_at, points.map(point => point.y))
+    and end_of(bytes, y_at, points.size - 1) + spare <= bytes.size
 }
 
-pub proof fn block_is_kept(bytes: [u8], longer: [u8], at: Int, points: [Point]) {
-  require longer.starts_with(bytes), is_block(bytes, at, points)
+pub proof fn block_is_kept(bytes: [u8], longer: [u8], at: Int, points: [Point], spare: Int) {
+  require longer.starts_with(bytes),
+    is_block(bytes, at, points, 0),
+    bytes.size + spare <= longer.size
 
-  claim is_block(longer, at, points)
+  claim is_block(longer, at, points, spare)
 
-  unfold is_block(bytes, at, points)
+  unfold is_block(bytes, at, points, 0)
   column_is_kept(bytes, longer, at, points.map(point => point.x))
   column_is_kept(bytes, longer, end_of(bytes, at, points.size - 1), points.map(point => point.y))
 }

@@ -149,6 +149,9 @@ inline fn unsigned(number: Span) -> Int {
 
 // Opens the column that starts at a position.
 pub inline fn Column.new(bytes: [u8], at: Size = 0) -> Column {
+  proved require at + header_size + padding <= bytes.size and width_in(bytes, at) <= max_width
+
+  claim never panics
   claim result.bytes == bytes and result.at == at
 
   first = load_number(bytes, at)
@@ -165,6 +168,9 @@ pub inline fn Column.end(self, step_count: Size) -> Size {
 }
 
 pub inline fn Column.step(self, index: Size) -> Int {
+  proved require @can_read(index + 1)
+
+  claim never panics
   claim result == step_in(@bytes, @at, index)
 
   @least + load(@bytes, 8 * (@at + header_size) + index * @width, @width)
@@ -203,6 +209,7 @@ inline fn load(bytes: [u8], position: Int, width: BitCount) -> Int {
 pub spec fn is_column(bytes: [u8], at: Int, coordinates: [Int]) -> Bool {
   coordinates.size > 0
     and at >= 0
+    and width_in(bytes, at) <= max_width
     and end_of(bytes, at, coordinates.size - 1) <= bytes.size
     and first_in(bytes, at) == coordinates[0]
     and every i in 0..coordinates.size - 1 {
@@ -210,7 +217,14 @@ pub spec fn is_column(bytes: [u8], at: Int, coordinates: [Int]) -> Bool {
     }
 }
 
+// Whether enough bytes follow to load each of this many steps.
+pub spec fn Column.can_read(self, step_count: Int) -> Bool {
+  every index in 0..step_count { end_of(@bytes, @at, index) + padding <= @bytes.size }
+}
+
 pub spec fn end_of(bytes: [u8], at: Int, step_count: Int) -> Int {
+  claim step_count < 0 or result >= at + header_size
+
   at + header_size + (step_count * width_in(bytes, at) + 7) / 8
 }
 

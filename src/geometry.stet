@@ -8,6 +8,7 @@ pub const max_coordinate = 100_000_000_000
 pub const max_distance = 1_000_000_000_000
 
 pub const nanometers_per_mm = 1_000_000
+pub const max_nanometers = max_distance * nanometers_per_mm
 
 // Whole millimeters from the map's origin.
 pub type Coordinate = Int where -max_coordinate <= it <= max_coordinate
@@ -22,14 +23,14 @@ pub type Distance = Int where 0 <= it <= max_distance
 
 // Recorded lengths are kept far more finely than they're reported. A step of (71, 71) is 100.41 mm,
 // so rounding each one to a millimeter would take 172 m off a marathon.
-pub type Nanometers = Int where 0 <= it <= max_distance * nanometers_per_mm
+pub type Nanometers = Int where 0 <= it <= max_nanometers
 
 // A step from one point to the next, and how far along the recording each of its ends is.
 pub data Step { from: Point, to: Point, start: Nanometers, end: Nanometers }
 
-// A recorded distance that's within `error` nanometers of `earliest + past`, and is certainly not
-// before `earliest` or after `latest`.
-pub data Estimate { earliest: Nanometers, latest: Int, past: F64, error: F64 }
+// A recorded distance that's somewhere from `low` to `high`. `nearby` is known sooner, since it
+// takes no decoding, so that's what to look the checkpoints up by.
+pub data Estimate { nearby: Nanometers, low: Int, high: Int }
 
 // Returns the length, in nanometers, of a step that's given in millimeters.
 pub inline fn step_length(dx: Span, dy: Span) -> Nanometers {

@@ -33,7 +33,9 @@ pub inline fn whole_sum(lanes: [F64; lane_count], exact: ProofOnly<List<Int>>) -
 
   claim result == total(exact)
 
-  Int(sum(lanes) + 0.5)
+  rounded = sum(lanes) + 0.5
+  prove 0.0 <= rounded <= 1e12
+  Int(rounded)
 }
 
 // This is `sum`, written out so that a proof can follow the rounding of each lane.

@@ -11,13 +11,13 @@ part narrow_lookups, narrow_gaps, proofs/narrow
 import masks
 import cpu/simd512
 import ./chord {
-  Chord, Row, Width, is_code_for, is_short, later_codes_are_ignored, length_is_whole, standstill,
-  step_limit, steps_per_chord, steps_per_row,
+  Chord, Row, Width, is_code_for, is_short, later_codes_are_ignored, length_is_whole,
+  rough_length_is_close, standstill, step_limit, steps_per_chord, steps_per_row,
 }
 import ./gaps { Leg, Legs }
 import ./geometry {
-  Estimate, Nanometers, Point, Step, length_after, nanometers_per_mm, point_at, run_walks_alike,
-  step_length, walked_never_falls, walked,
+  Estimate, Nanometers, Point, Step, length_after, max_nanometers, walked_never_falls,
+  nanometers_per_mm, point_at, run_walks_alike, step_length, walked,
 }
 import ./lanes {
   fold, greater, lane_count, lanes_of, lesser, rounding, running_totals, sum, sum_both_exactly,
@@ -75,6 +75,7 @@ pub type Narrow {
     @origin.x + @x[k] == anchor.x and @origin.y + @y[k] == anchor.y
   }
   claim every k in 0..=chord_count { along_in(@marks[k]) == walked(@points, k * steps_per_chord) }
+  claim @start + along_in(@marks[chord_count]) <= max_nanometers
 
 pub const placeholder = Narrow {}
 
@@ -253,6 +254,8 @@ inline fn Narrow.bounds(self, drift: Size) -> Bounds {
 // Says where the section starts along the course, and where the tape that it was packed on now
 // starts.
 pub fn Narrow.place(edit self, start: Nanometers, tape_start: Size) {
+  proved require start + @length() <= max_nanometers
+
   claim @start == start and @points == old @points
   claim every tape: Tape {
     every whole: Tape {
@@ -292,6 +295,13 @@ pub inline fn Narrow.row(self, tape: Tape, row: RowIndex) -> Row {
 
   index = row / 2
   (span_x, span_y) = (@x[index + 1] - @x[index], @y[index + 1] - @y[index])
+  proof {
+    if @is_on(tape) {
+      unfold has_row(tape, @tape_position(row), @width(index), @points, row)
+    }
+  }
+
+  prove if @is_on(tape) { 0 <= @tape_position(row) <= tape.size }
   codes = tape.read(@tape_position(row))
   prove if @is_on(tape) {
     every k in 0..lane_count { is_code_of(codes[k], @width(index), @points, row, k) }

@@ -58,26 +58,51 @@ inline fn nearest(number: F32) -> Int { Int((number + whole_bias).bits()) - Int(
 // A row's 16 lengths are each rounded to a nanometer, which moves their sum by less than this.
 const nanometer_error = 16.0
 
-// Whether a distance is between those of the anchors on either side of a point.
-pub fn Narrow.brackets(self, index: StepIndex, recorded: Int) -> Bool {
-  @along(index / steps_per_chord) <= recorded - @start <= @along(index / steps_per_chord + 1)
+pub inline fn Narrow.estimate_distance(self, tape: Tape, index: StepIndex) -> Estimate {
+  proved require @is_on(tape)
+
+  claim result.low <= @start + walked(@points, index) <= result.high
+
+  row = @row(tape, index / steps_per_row)
+  lengths = between(row.rough_lengths(), index)
+  spec exact = lengths_between(@points, index)
+  prove every k in 0..lane_count {
+    0 <= exact[k] <= 12_000_000_000
+      and 0.0 <= lengths[k] <= 12_000.0
+      and (F64(lengths[k]) * 1e6 - F64(exact[k])).abs() <= F64(lengths[k]) * 0.19 + 1.0
+  } by {
+    rough_length_is_close(row.dx[k], row.dy[k])
+  }
+
+  proof walked_never_falls(@points, index / steps_per_chord * steps_per_chord, steps_per_section)
+  (offset, error) = rough_total(lengths, proof_only(exact))
+  middle = @start + @along(anchor_of(index / steps_per_row)) + side_of(index) * offset
+  Estimate {
+    nearby: @start + @along(index / steps_per_chord),
+    low: middle - error,
+    high: middle + error,
+  }
 }
 
-pub inline fn Narrow.estimate_distance(self, tape: Tape, index: StepIndex) -> Estimate {
-  claim result.earliest == @start + @along(index / steps_per_chord)
-  claim result.latest == @start + @along(index / steps_per_chord + 1)
-
-  lengths = @row(tape, index / steps_per_row).rough_lengths()
-  offset = F64(side_of(index)) * F64(sum(between(lengths, index))) * F64(nanometers_per_mm)
-  (from, to) = (@along(index / steps_per_chord), @along(index / steps_per_chord + 1))
-  Estimate {
-    earliest: @start + from,
-    latest: @start + to,
-    past: F64(index / steps_per_row % 2 * (to - from)) + offset,
-
-    // A length has two roundings, and the sum adds four.
-    error: offset.abs().mul_add(8.0 * F64(rounding), nanometer_error),
+// Adds up lengths in millimeters, and returns nanometers and the most that they're off by.
+inline fn rough_total(lengths: [F32; lane_count], exact: ProofOnly<List<Int>>) -> (Int, Int) {
+  proved require exact.size == lane_count
+  proved require every k in 0..lane_count {
+    0 <= exact[k] <= 12_000_000_000
+      and 0.0 <= lengths[k] <= 12_000.0
+      and (F64(lengths[k]) * 1e6 - F64(exact[k])).abs() <= F64(lengths[k]) * 0.19 + 1.0
   }
+
+  claim (result.0 - total(exact)).abs() <= result.1
+  claim 0 <= result.0 <= 1 << 38 and 0 <= result.1 <= 1 << 18
+
+  millimeters = sum(lengths)
+  prove 0.0 <= millimeters <= 200_000.0
+  prove (F64(millimeters) * 1e6 - F64(total(exact))).abs() <= F64(millimeters) * 0.47 + 17.0
+  nanometers = Int(F64(millimeters) * F64(nanometers_per_mm))
+
+  // This is eight roundings of an F32. A length has at most three, and the sum adds four.
+  (nanometers, (nanometers >> 21) + 20)
 }
 
 // Finds a spot with F32s. It returns none if the spot isn't on this row, or if their error could
@@ -120,7 +145,6 @@ pub inline fn Narrow.distance_of(self, tape: Tape, index: StepIndex) -> Nanomete
   proved require @is_on(tape)
 
   claim result == @start + walked(@points, index)
-  claim @brackets(index, result)
 
   row = @row(tape, index / steps_per_row)
   lengths = between(row.lengths(), index)
@@ -131,9 +155,7 @@ pub inline fn Narrow.distance_of(self, tape: Tape, index: StepIndex) -> Nanomete
     length_is_whole(row.dx[k], row.dy[k])
   }
 
-  proof walked_never_falls(@points, index / 32 * 32, index)
-  proof walked_never_falls(@points, index, index / 32 * 32 + 32)
-
+  proof walked_never_falls(@points, index, steps_per_section)
   offset = whole_sum(lengths, proof_only(exact))
   @start + @along(anchor_of(index / steps_per_row)) + side_of(index) * offset
 }

@@ -5,8 +5,8 @@ part proofs/route
 import parallel
 import cpu/simd512
 import ./geometry {
-  Estimate, Nanometers, Point, Step, max_distance, run_agrees, run_of, step_is_in_whole, walked,
-  walked_stops,
+  Estimate, Nanometers, Point, Step, max_distance, max_nanometers, run_agrees, run_of,
+  step_is_in_whole, walked, walked_stops,
 }
 import ./mileposts { Mileposts }
 import ./narrow { Narrow, rows_per_section, steps_per_section }
@@ -195,6 +195,8 @@ fn pack(points: [Point], edit tape: Tape) -> (Section, Bounds)? {
 }
 
 fn Section.place(edit self, start: Nanometers, tape_start: Size) {
+  proved require start + @length() <= max_nanometers
+
   claim @start() == start and @points() == (old self).points()
   claim every tape: Tape {
     every whole: Tape {
@@ -267,7 +269,6 @@ pub simd fn Route.point(self, index: Size) -> Point {
 pub simd fn Route.distance_of(self, index: Size) -> Nanometers {
   require index < @point_count
 
-  claim if @estimate_distance(index) is some(near) { near.earliest <= result <= near.latest }
   claim result == walked(@points, index)
 
   simd512.enable()
@@ -285,7 +286,15 @@ pub simd fn Route.distance_of(self, index: Size) -> Nanometers {
 
 // Returns none in a wide section.
 pub inline fn Route.estimate_distance(self, index: Size) -> Estimate? {
+  claim if result is some(near) { near.low <= walked(@points, index) <= near.high }
+
   :narrow(section) = @sections[index / steps_per_section] else return none
+  proof run_agrees(
+    @points,
+    index - index % steps_per_section,
+    steps_per_section,
+    index % steps_per_section,
+  )
   section.estimate_distance(@tape, index % steps_per_section)
 }
 

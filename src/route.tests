@@ -94,8 +94,7 @@ test "an estimate is within its error of the true distance" (seed: u32) {
   for index in 0..points.size {
     estimate = route.estimate_distance(index) else continue
     exact = route.distance_of(index)
-    expect estimate.earliest <= exact <= estimate.latest
-    expect (F64(exact - estimate.earliest) - estimate.past).abs() <= estimate.error
+    expect estimate.low <= exact <= estimate.high
   }
 }
 

@@ -131,28 +131,49 @@ pub fn Scale.official_at(self, recorded: Nanometers) -> Distance {
 }
 
 // Returns what official_at would for the true distance, or none if the estimate isn't close enough
-// to tell, or may be at a knot.
+// to tell.
 pub inline fn Scale.official_near(self, estimate: Estimate) -> Distance? {
-  claim every knot in @knots {
-    if estimate.earliest <= knot.recorded <= estimate.latest { result is none }
+  claim if result is some(distance) {
+    every recorded: Nanometers {
+      if estimate.low <= recorded <= min(estimate.high, @recorded_length) {
+        @official_at(recorded) == distance
+      }
+    }
   }
 
-  next = @knots_up_to_recorded(estimate.earliest)
+  next = @knots_up_to_recorded(estimate.nearby)
   from = @knots[next - 1]
-  if from.recorded == estimate.earliest { return none }
+  if estimate.low < from.recorded or estimate.high < estimate.low { return none }
 
-  var slope = 1.0 / F64(nanometers_per_mm)
+  var whole = nanometers_per_mm, new_whole = 1
   if @knots.get(next) is some(to) {
-    if to.recorded <= estimate.latest { return none }
-    slope = F64(to.official - from.official) / F64(to.recorded - from.recorded)
+    if to.recorded <= estimate.high { return none }
+    (whole, new_whole) = (to.recorded - from.recorded, to.official - from.official)
   }
 
-  past = (F64(estimate.earliest - from.recorded) + estimate.past) * slope
-  whole = past.round_half_even()
+  past = try rescale_roughly(
+    estimate.low - from.recorded,
+    estimate.high - from.recorded,
+    whole,
+    new_whole,
+  )
+  prove every recorded: Nanometers {
+    if estimate.low <= recorded <= min(estimate.high, @recorded_length) {
+      @official_at(recorded) == from.official + past
+    }
+  } by {
+    share_is_nearest(
+      estimate.low - from.recorded,
+      recorded - from.recorded,
+      estimate.high - from.recorded,
+      whole,
+      new_whole,
+      past,
+    )
+    prove @knots_up_to_recorded(recorded) == next
+  }
 
-  // The last term covers the roundings above, even at the greatest distance.
-  if (past - whole).abs() + estimate.error * slope + 0.001 >= 0.5 { return none }
-  from.official + (try whole.to_int(0, max_distance - from.official))
+  Distance.of(from.official + past)
 }
 
 pub inline fn Scale.recorded_at(self, official: Distance) -> Nanometers {
@@ -191,6 +212,35 @@ fn rescale(part: Int, whole: Int, new_whole: Int) -> Int {
   // The quotient fits in 64 bits, so this takes one instruction where an i128's `/` takes a call.
   product = i128(part) * new_whole + whole / 2
   Int(u64(product >> 64).div_wide(u64.wrap(product), u64(whole)).0)
+}
+
+// Returns the whole number that every part from `low` to `high` rescales to, if floats can tell
+// that there's just one.
+inline fn rescale_roughly(low: Int, high: Int, whole: Int, new_whole: Int) -> Distance? {
+  proved require 0 <= low <= high
+  proved require 0 < whole <= max_distance * nanometers_per_mm, 0 < new_whole <= max_distance
+
+  claim if result is some(share) {
+    (2 * share - 1) * whole < 2 * low * new_whole and 2 * high * new_whole < (2 * share + 1) * whole
+  }
+
+  slope = F64(new_whole) / F64(whole)
+  share = try (F64(low) * slope + 0.5).to_int(0, max_distance)
+
+  // What's left of the half covers the roundings here, even at the greatest distance.
+  if F64(share) - 0.499 < F64(low) * slope and F64(high) * slope < F64(share) + 0.499 {
+    share
+  } else {
+    none
+  }
+}
+
+proof fn share_is_nearest(low: Int, part: Int, high: Int, whole: Int, new_whole: Int, share: Int) {
+  require 0 <= low <= part <= high, 0 < whole, 0 < new_whole
+  require (2 * share - 1) * whole < 2 * low * new_whole,
+    2 * high * new_whole < (2 * share + 1) * whole
+
+  claim share == (part * new_whole + whole / 2) / whole
 }
 
 pub proof fn official_never_runs_backward(scale: Scale, earlier: Nanometers, later: Nanometers) {

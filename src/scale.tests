@@ -74,17 +74,18 @@ test "the largest distances are exact" {
   expect scale.add(knot(5, 5)) succeeds
 }
 
-fn near(recorded: Int, error: F64) -> Estimate {
-  Estimate { earliest: recorded - mm, latest: recorded + mm, past: F64(mm), error }
+fn near(recorded: Int, error: Int) -> Estimate {
+  Estimate { nearby: recorded - mm, low: recorded - error, high: recorded + error }
 }
 
 test "an estimate is converted only if its error can't matter" {
-  expect sample().official_near(near(30 * mm, 1000.0)) == 60
-  expect sample().official_near(near(450 * mm, 1000.0)) == 350
-  expect sample().official_near(near(30 * mm + 249_500, 1000.0)) is none
-  expect sample().official_near(near(450 * mm + 500_000, 0.0)) is none
+  expect sample().official_near(near(30 * mm, 1000)) == 60
+  expect sample().official_near(near(450 * mm, 1000)) == 350
+  expect sample().official_near(near(30 * mm + 249_500, 1000)) is none
+  expect sample().official_near(near(450 * mm + 500_000, 0)) is none
 }
 
-test "an estimate that may be at a knot isn't converted" {
-  expect sample().official_near(near(each(99, 100, 101, 401) * mm, 0.0)) is none
+test "an estimate that may be on either side of a knot isn't converted" {
+  expect sample().official_near(near(each(99, 100, 101, 401) * mm, mm + 1)) is none
+  expect sample().official_near(near(each(100, 400) * mm, each(0, 1))) is none
 }

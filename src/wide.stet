@@ -4,7 +4,8 @@
 import ./block { Block, block_is_kept, is_block, steps_per_block }
 import ./column
 import ./geometry {
-  Nanometers, Point, Step, point_at, run_agrees, run_of, step_is_in_whole, walked,
+  Nanometers, Point, Step, max_nanometers, point_at, walked_never_falls, run_agrees, run_of,
+  step_is_in_whole, walked,
 }
 import ./narrow { StepIndex, steps_per_section }
 import ./tree { Bounds }
@@ -21,16 +22,16 @@ pub type Wide {
   pub readonly points: ProofOnly<List<Point>>,  // Those that it was packed from.
 }
   claim 0 < @step_count <= steps_per_section and @points.size == @step_count + 1
-  claim @length == walked(@points, @step_count)
+  claim @length == walked(@points, @step_count) and @starts[0] + @length <= max_nanometers
   claim every index in 0..@step_count.ceil_div(steps_per_block) {
     @starts[index] == @starts[0] + walked(@points, index * steps_per_block)
   }
   claim every index in 0..@step_count.ceil_div(steps_per_block) {
-    has_block(@bytes, @offsets[index], @points, index)
+    has_block(@bytes, @offsets[index], @points, index, column.padding)
   }
 
-spec fn has_block(bytes: [u8], at: Int, points: [Point], index: Int) -> Bool {
-  is_block(bytes, at, run_of(points, index * steps_per_block, steps_per_block))
+spec fn has_block(bytes: [u8], at: Int, points: [Point], index: Int, spare: Int) -> Bool {
+  is_block(bytes, at, run_of(points, index * steps_per_block, steps_per_block), spare)
 }
 
 // Returns none if the section is too long for a course.
@@ -48,7 +49,7 @@ pub fn pack(points: [Point]) -> Wide? {
   for index in 0..block_count {
     invariant length == walked(points, min(index * steps_per_block, step_count))
     invariant every done in 0..index { starts[done] == walked(points, done * steps_per_block) }
-    invariant every done in 0..index { has_block(bytes, offsets[done], points, done) }
+    invariant every done in 0..index { has_block(bytes, offsets[done], points, done, 0) }
 
     spec before = bytes
     run = points[index * steps_per_block..].first_items(steps_per_block + 1)
@@ -57,32 +58,42 @@ pub fn pack(points: [Point]) -> Wide? {
       (u16(bytes.size), length, Bounds.of_points(run))
     length = try Nanometers.of(length + (try block.pack(run, edit bytes)))
     proof run_agrees(points, index * steps_per_block, steps_per_block, run.size - 1)
-    proof blocks_are_kept(before, bytes, offsets, points, index)
+    proof blocks_are_kept(before, bytes, offsets, points, index, 0)
   }
 
   spec unpadded = bytes
   bytes.grow_by(column.padding, 0)
   bytes.shrink_to_fit()
-  proof blocks_are_kept(unpadded, bytes, offsets, points, block_count)
+  proof blocks_are_kept(unpadded, bytes, offsets, points, block_count, column.padding)
   Wide { bytes, offsets, starts, bounds, step_count, length, points: proof_only(points) }
 }
 
-proof fn blocks_are_kept(bytes: [u8], longer: [u8], offsets: [u16], points: [Point], count: Int) {
-  require longer.starts_with(bytes), count <= offsets.size
-  require every index in 0..count { has_block(bytes, offsets[index], points, index) }
+proof fn blocks_are_kept(
+  bytes: [u8],
+  longer: [u8],
+  offsets: [u16],
+  points: [Point],
+  count: Int,
+  spare: Int,
+) {
+  require longer.starts_with(bytes), bytes.size + spare <= longer.size, count <= offsets.size
+  require every index in 0..count { has_block(bytes, offsets[index], points, index, 0) }
 
-  claim every index in 0..count { has_block(longer, offsets[index], points, index) } by {
+  claim every index in 0..count { has_block(longer, offsets[index], points, index, spare) } by {
     block_is_kept(
       bytes,
       longer,
       offsets[index],
       run_of(points, index * steps_per_block, steps_per_block),
+      spare,
     )
   }
 }
 
 // Says where the section starts along the course.
 pub fn Wide.place(edit self, start: Nanometers) {
+  proved require start + @length <= max_nanometers
+
   claim @start() == start and @points == old @points
 
   shift = start - @start()
@@ -108,6 +119,8 @@ pub inline fn Wide.block(self, index: Size) -> Block {
   claim result.start == @start() + walked(@points, index * steps_per_block)
 
   step_count = min(steps_per_block, @step_count - index * steps_per_block)
+  proof run_agrees(@points, index * steps_per_block, steps_per_block, step_count)
+  proof walked_never_falls(@points, index * steps_per_block + step_count, @step_count)
   Block(
     @bytes,
     Int(@offsets[index]),
@@ -118,6 +131,9 @@ pub inline fn Wide.block(self, index: Size) -> Block {
 }
 
 pub fn Wide.step(self, index: Size) -> Step {
+  require index < @step_count
+
+  claim never panics
   claim result.leaves(@points, index, @start())
 
   (number, offset) = (index / steps_per_block, index % steps_per_block)

@@ -76,3 +76,11 @@ pub proof fn column_is_kept(bytes: [u8], longer: [u8], at: Int, coordinates: [In
     number_is_in_prefix(bytes, longer, 8 * (at + header_size) + i * width, width)
   }
 }
+
+pub proof fn end_never_falls(bytes: [u8], at: Int, fewer: Int, more: Int) {
+  require 0 <= fewer <= more
+
+  claim end_of(bytes, at, fewer) <= end_of(bytes, at, more)
+
+  prove fewer * width_in(bytes, at) <= more * width_in(bytes, at)
+}
