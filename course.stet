@@ -76,9 +76,20 @@ pub fn Course.length_between(self, from: Int, to: Int) -> Distance? {
 // Returns the spot for a distance marker, or none if it's before the start or past the finish.
 pub simd fn Course.position_at(self, distance: Int) -> Point? {
   claim (result is not none) == (0 <= distance <= @length())
+  claim every index in 0..@point_count() {
+    if @has_checkpoint(index, distance) { result == @recording()[index] }
+  }
 
   simd512.enable()
-  if 0 <= distance <= @length() { @route.position_at(@scale.recorded_at(distance)) } else { none }
+  if not (0 <= distance <= @length()) { return none }
+  recorded = @scale.recorded_at(distance)
+
+  // The float shortcut isn't proved, so a checkpoint doesn't take it.
+  if @scale.has_knot_at(distance) {
+    @route.search_for_position(recorded)
+  } else {
+    @route.position_at(recorded)
+  }
 }
 
 // Returns every pass that comes within the landmark's radius, in order from the start.
@@ -149,8 +160,10 @@ internal spec fn Course.exact_distance_of(self, index: Int) -> Int {
   if recorded <= @route.length { @scale.official_at(recorded) } else { @length() }
 }
 
-internal spec fn Course.has_checkpoint(self, index: Int, official: Distance) -> Bool {
-  @has_point(index) and @scale.knots.has(Knot { recorded: @route.distance_of(index), official })
+internal spec fn Course.has_checkpoint(self, index: Int, official: Int) -> Bool {
+  @has_point(index) and any knot in @scale.knots {
+    knot.recorded == walked(@recording(), index) and knot.official == official
+  }
 }
 
 spec fn Course.has_room_for(self, index: Int, official: Distance) -> Bool {

@@ -26,6 +26,7 @@ pub fn checkpoint_stays_exact(
   others: [(Int, Distance)],
 ) {
   claim if succeeds { race.distance_of(index) == official }
+  claim if succeeds and race.position_at(official) returns spot { spot == race.point(index) }
 
   race.add_checkpoint(index, official)
   for (other_index, other_official) in others {

@@ -52,7 +52,10 @@ pub inline fn length_of(dx: F64, dy: F64) -> F64 {
 pub fn Step.position_at(self, recorded: Nanometers) -> Point {
   require @start <= recorded <= @end
 
+  claim if recorded == @end { result == @to } else if recorded == @start { result == @from }
+
   if recorded == @end { return @to }  // This covers a step that has no length.
+  if recorded == @start { return @from }
   fraction = F64(recorded - @start) / F64(@end - @start)
   Point {
     x: @from.x + Int(share(F64(@to.x - @from.x), fraction)),
@@ -151,4 +154,39 @@ pub proof fn walked_stops(points: [Point], index: Int) {
   require index >= points.size - 1
 
   claim walked(points, index) == walked(points, points.size - 1)
+}
+
+pub proof fn one_distance_is_one_place(points: [Point], earlier: Int, later: Int) {
+  require 0 <= earlier <= later, walked(points, earlier) == walked(points, later)
+  decreases later - earlier
+
+  claim point_at(points, earlier) == point_at(points, later)
+
+  if earlier < later {
+    walked_never_falls(points, earlier, later - 1)
+    one_distance_is_one_place(points, earlier, later - 1)
+  }
+}
+
+// If a point's distance is on a step, then the point is one of the step's ends.
+pub proof fn point_is_an_end(step: Step, points: [Point], first: Int, index: Int) {
+  spec point = point_at(points, index)
+  spec recorded = walked(points, index)
+
+  require first >= 0, index >= 0, step.leaves(points, first, 0), step.start <= recorded <= step.end
+
+  claim if recorded == step.end {
+    point == step.to
+  } else {
+    recorded == step.start and point == step.from
+  }
+
+  if index <= first {
+    walked_never_falls(points, index, first)
+    one_distance_is_one_place(points, index, first)
+    if recorded == step.end { one_distance_is_one_place(points, index, first + 1) }
+  } else {
+    walked_never_falls(points, first + 1, index)
+    one_distance_is_one_place(points, first + 1, index)
+  }
 }

@@ -5,8 +5,8 @@ part proofs/route
 import parallel
 import cpu/simd512
 import ./geometry {
-  Estimate, Nanometers, Point, Step, max_distance, max_nanometers, run_agrees, run_of,
-  step_is_in_whole, walked, walked_stops,
+  Estimate, Nanometers, Point, Step, max_distance, max_nanometers, point_is_an_end, run_agrees,
+  run_of, step_is_in_whole, walked, walked_stops,
 }
 import ./mileposts { Mileposts }
 import ./narrow { Narrow, rows_per_section, steps_per_section }
@@ -310,12 +310,31 @@ pub inline fn Route.position_at(self, recorded: Nanometers) -> Point {
   @search_for_position(recorded)
 }
 
-simd fn Route.search_for_position(self, recorded: Nanometers) -> Point {
+// This is position_at with no shortcuts.
+pub simd fn Route.search_for_position(self, recorded: Nanometers) -> Point {
+  claim every index in 0..@point_count {
+    if walked(@points, index) == recorded { result == @points[index] }
+  }
+
   simd512.enable()
-  step = match @sections[@tree.section_at(recorded)] {
+  found = @tree.section_at(recorded)
+  step = match @sections[found] {
     :narrow(section) => section.step_reaching(@tape, recorded)
     :wide(section) => section.step_reaching(recorded)
   }
 
-  step.position_at(recorded)
+  spec from = found * steps_per_section
+  proof step_is_in_whole(step, @points, from, steps_per_section, 0)
+  spot = step.position_at(recorded)
+  prove every first in from..from + steps_per_section {
+    every index in 0..@point_count {
+      if step.leaves(@points, first, 0) and walked(@points, index) == recorded {
+        spot == @points[index]
+      }
+    }
+  } by {
+    point_is_an_end(step, @points, first, index)
+  }
+
+  spot
 }

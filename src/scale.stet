@@ -176,6 +176,12 @@ pub inline fn Scale.official_near(self, estimate: Estimate) -> Distance? {
   Distance.of(from.official + past)
 }
 
+pub inline fn Scale.has_knot_at(self, official: Distance) -> Bool {
+  claim result == any knot in @knots { knot.official == official }
+
+  @knots[@knots_up_to_official(official) - 1].official == official
+}
+
 pub inline fn Scale.recorded_at(self, official: Distance) -> Nanometers {
   require official <= @official_length
 
