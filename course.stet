@@ -5,7 +5,7 @@ pub module
 
 import cpu/simd512
 import ./src/geometry { Estimate, Nanometers, walked, walked_never_falls }
-import ./src/landmark { find_passes }
+import ./src/landmark { RecordedPass, find_passes }
 import ./src/route { Route }
 import ./src/scale { Knot, Scale }
 
@@ -93,8 +93,18 @@ pub simd fn Course.position_at(self, distance: Int) -> Point? {
 }
 
 // Returns every pass that comes within the landmark's radius, in order from the start.
-pub fn Course.passes(self, landmark: Landmark) -> List<Pass> {
-  find_passes(@route, landmark, pass => {
+pub simd fn Course.passes(self, landmark: Landmark) -> List<Pass> {
+  spec found = find_passes(@route, landmark)
+
+  claim result.size == found.size
+  claim every i in 0..result.size {
+    if @recorded_at(found[i]) <= @route.length {
+      result[i].distance == @scale.official_at(@recorded_at(found[i]))
+    }
+  }
+
+  simd512.enable()
+  find_passes(@route, landmark).map(pass => {
     Pass {
       distance: @distance_beyond(pass.index, pass.beyond),
       position: pass.position,
@@ -123,12 +133,18 @@ pub fn Course.add_checkpoint_at_pass(
   pass_index: Int,
   official: Distance,
 ) fails BadCheckpoint {
-  claim if fails { identical(self, old self) }
+  claim succeeds == (old self).has_room_for_pass(landmark, pass_index, official)
+  claim if succeeds {
+    @has_pass_checkpoint(landmark, pass_index, official)
+  } else {
+    identical(self, old self)
+  }
+
   claim @keeps_checkpoints_of(old self)
 
-  passes = find_passes(@route, landmark, pass => @route.distance_of(pass.index) + pass.beyond)
-  recorded = passes.get(pass_index) else fail :no_such_pass
-  @scale.add(Knot { recorded, official })
+  passes = find_passes(@route, landmark)
+  pass = passes.get(pass_index) else fail :no_such_pass
+  @scale.add(Knot { recorded: @route.distance_of(pass.index) + pass.beyond, official })
 }
 
 // Returns the official distance of a spot that's on the step which leaves a recorded point.
@@ -168,6 +184,32 @@ internal spec fn Course.has_checkpoint(self, index: Int, official: Int) -> Bool 
 
 spec fn Course.has_room_for(self, index: Int, official: Distance) -> Bool {
   @has_point(index) and @scale.has_room_for(Knot { recorded: @route.distance_of(index), official })
+}
+
+spec fn Course.recorded_at(self, pass: RecordedPass) -> Int {
+  walked(@recording(), pass.index) + pass.beyond
+}
+
+internal spec fn Course.has_pass_checkpoint(
+  self,
+  landmark: Landmark,
+  pass_index: Int,
+  official: Distance,
+) -> Bool {
+  find_passes(@route, landmark).get(pass_index) is some(pass) and any knot in @scale.knots {
+    knot.recorded == @recorded_at(pass) and knot.official == official
+  }
+}
+
+spec fn Course.has_room_for_pass(
+  self,
+  landmark: Landmark,
+  pass_index: Int,
+  official: Distance,
+) -> Bool {
+  find_passes(@route, landmark).get(pass_index) is some(pass)
+    and Nanometers.of(@recorded_at(pass)) is some(recorded)
+    and @scale.has_room_for(Knot { recorded, official })
 }
 
 // Whether every checkpoint of an earlier course is still at the same place and official distance.

@@ -1,6 +1,6 @@
 // Laws about several calls. This file is only here for its proofs, and users can't import it.
 
-import ./course { Course, Distance, distances_never_run_backward }
+import ./course { Course, Distance, Landmark, distances_never_run_backward }
 
 // Any three points, in order along the course, make two stretches that add up to the whole.
 pub fn adjoining_stretches_add_up(race: Course, from: Int, via: Int, to: Int) -> Bool {
@@ -18,20 +18,51 @@ pub fn adjoining_stretches_add_up(race: Course, from: Int, via: Int, to: Int) ->
   first + second == whole and whole == end - start
 }
 
-// A checkpoint stays exact, whatever others are later added or refused.
+pub type Checkpoint = at_point(Int, Distance) | at_pass(Landmark, Int, Distance)
+
+// A checkpoint stays exact, in both directions, whatever others are later added or refused.
 pub fn checkpoint_stays_exact(
   edit race: Course,
   index: Int,
   official: Distance,
-  others: [(Int, Distance)],
+  others: [Checkpoint],
 ) {
   claim if succeeds { race.distance_of(index) == official }
   claim if succeeds and race.position_at(official) returns spot { spot == race.point(index) }
 
   race.add_checkpoint(index, official)
-  for (other_index, other_official) in others {
+  for other in others {
     invariant race.has_checkpoint(index, official)
 
-    race.add_checkpoint(other_index, other_official) catch _ {}
+    add_if_it_fits(edit race, other)
+  }
+}
+
+// So does a pass that's made a checkpoint.
+pub fn pass_stays_exact(
+  edit race: Course,
+  landmark: Landmark,
+  pass_index: Int,
+  official: Distance,
+  others: [Checkpoint],
+) {
+  claim if succeeds and race.passes(landmark) returns passes {
+    passes.get(pass_index)?.distance == official
+  }
+
+  race.add_checkpoint_at_pass(landmark, pass_index, official)
+  for other in others {
+    invariant race.has_pass_checkpoint(landmark, pass_index, official)
+
+    add_if_it_fits(edit race, other)
+  }
+}
+
+fn add_if_it_fits(edit race: Course, checkpoint: Checkpoint) {
+  match checkpoint {
+    :at_point(index, official) => race.add_checkpoint(index, official) catch _ {}
+    :at_pass(landmark, index, official) => race.add_checkpoint_at_pass(
+      landmark, index, official,
+    ) catch _ {}
   }
 }

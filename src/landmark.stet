@@ -35,12 +35,8 @@ pub data Landmark {
 // A pass that's `beyond` nanometers past the recorded point with this index.
 pub data RecordedPass { index: Size, beyond: Nanometers, position: Point, gap: Distance }
 
-// Returns the passes in order along the route, each in the form that `convert` gives it.
-pub simd fn find_passes<T: Plain>(
-  route: Route,
-  landmark: Landmark,
-  convert: fn(RecordedPass) -> T,
-) -> List<T> {
+// Returns the passes in order along the route.
+pub simd fn find_passes(route: Route, landmark: Landmark) -> List<RecordedPass> {
   simd512.enable()
   wobble = landmark.wobble else min(usual_wobble, landmark.radius)
   search = Search {
@@ -55,9 +51,9 @@ pub simd fn find_passes<T: Plain>(
 
   // If the chords make it too close to call, the second try follows every step.
   for max_drift in [search.usual_drift(), 0][..] {
-    var passes = List<T>()
+    var passes = List<RecordedPass>()
     outcome = sketch.each_dip(route, search, max_drift, dip => {
-      add_pass(route, landmark, dip, convert, edit passes)
+      add_pass(route, landmark, dip, edit passes)
     })
 
     match outcome {
@@ -67,19 +63,13 @@ pub simd fn find_passes<T: Plain>(
     }
   }
 
-  search_in_full(route, landmark, search).map(convert)
+  search_in_full(route, landmark, search)
 }
 
-simd fn add_pass<T: Plain>(
-  route: Route,
-  landmark: Landmark,
-  dip: Dip,
-  convert: fn(RecordedPass) -> T,
-  edit passes: List<T>,
-) {
+simd fn add_pass(route: Route, landmark: Landmark, dip: Dip, edit passes: List<RecordedPass>) {
   simd512.enable()
   found = bottom.find(route, landmark.position, dip)
-  if pass_within(found, landmark) is some(pass) { passes.push(convert(pass)) }
+  if pass_within(found, landmark) is some(pass) { passes.push(pass) }
 }
 
 fn search_in_full(route: Route, landmark: Landmark, search: Search) -> List<RecordedPass> {

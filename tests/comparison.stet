@@ -1,6 +1,6 @@
 // Asks the package and the plain version the same questions, on courses of many shapes.
 
-import course { Course, Landmark, Point }
+import course { BadCheckpoint, Course, Landmark, Point }
 import math { pi }
 import random
 import ./plain { Plain }
@@ -52,13 +52,7 @@ pub fn any_landmark(points: [Point], edit rng: random.Rng) -> Landmark {
 pub fn first_difference(points: [Point], count: Size, edit rng: random.Rng) -> Text? {
   var race = Course(points) catch e { return "{e}" }
   var plain = Plain(points)
-  for _ in 0..pick([0, 3, 50, 400], edit rng) {
-    index = rng.below(points.size)
-    official = (plain.distance_of(index) + 1) * rng.between(990, 1010) / 1000
-    race.add_checkpoint(index, official) catch _ { continue }
-    plain.add_checkpoint(index, official)
-  }
-
+  if survey(edit race, edit plain, points, edit rng) is some(answer) { return answer }
   if race.length() != plain.length() { return "the length" }
   for _ in 0..count {
     landmark = any_landmark(points, edit rng)
@@ -75,6 +69,45 @@ pub fn first_difference(points: [Point], count: Size, edit rng: random.Rng) -> T
   }
 
   none
+}
+
+// Offers both versions the same checkpoints, some of which contradict the others.
+fn survey(edit race: Course, edit plain: Plain, points: [Point], edit rng: random.Rng) -> Text? {
+  for _ in 0..pick([0, 3, 50, 400], edit rng) {
+    index = rng.below(points.size)
+    official = remeasured(plain.distance_of(index), edit rng)
+    if is_accepted(() => race.add_checkpoint(index, official))
+        != plain.add_checkpoint(index, official) {
+      return "whether point {index} can be at {official}"
+    }
+  }
+
+  for _ in 0..pick([0, 4], edit rng) {
+    nail = any_landmark(points, edit rng)
+    passes = plain.passes(nail)
+    index = rng.between(0, passes.size)  // The last of these isn't a pass.
+    official = remeasured(passes.get(index)?.distance else 0, edit rng)
+    fits = plain.add_checkpoint_at_pass(nail, index, official)
+    if is_accepted(() => race.add_checkpoint_at_pass(nail, index, official)) != fits {
+      return "whether pass {index} of {nail} can be at {official}"
+    }
+
+    if race.passes(nail) != plain.passes(nail) { return "the passes of the surveyed {nail}" }
+    if fits and race.position_at(official) != passes[index].position {
+      return "the marker of pass {index} of {nail}"
+    }
+  }
+
+  none
+}
+
+fn remeasured(distance: Int, edit rng: random.Rng) -> Int {
+  (distance + 1) * rng.between(990, 1010) / 1000
+}
+
+fn is_accepted(add: fn() fails BadCheckpoint) -> Bool {
+  add() catch _ { return false }
+  true
 }
 
 fn pick<T: Copy>(choices: [T], edit rng: random.Rng) -> T { choices[rng.below(choices.size)] }

@@ -21,10 +21,32 @@ pub fn Plain.new(points: [Point]) -> Plain {
   Plain { points: copy points, walked, knots: [Knot { recorded: 0, official: 0 }] }
 }
 
-// Only give this a checkpoint that the package has accepted.
-pub fn Plain.add_checkpoint(edit self, index: Int, official: Int) {
-  @knots.push_unique(Knot { recorded: @walked[index], official })
-  @knots.sort_by(knot => knot.recorded)
+// These two return whether the checkpoint fits. It has to leave the course within the longest.
+pub fn Plain.add_checkpoint(edit self, index: Int, official: Int) -> Bool {
+  @add(Knot { recorded: @walked[index], official })
+}
+
+pub fn Plain.add_checkpoint_at_pass(
+  edit self,
+  landmark: Landmark,
+  pass_index: Int,
+  official: Int,
+) -> Bool {
+  bottoms = @bottoms(landmark)
+  bottom = bottoms.get(pass_index) else return false
+  @add(Knot { recorded: @recorded_of(bottom), official })
+}
+
+fn Plain.add(edit self, knot: Knot) -> Bool {
+  if @knots.any(
+    other => (knot.recorded - other.recorded).sign() != (knot.official - other.official).sign()
+  ) {
+    return false
+  }
+
+  @knots.push_unique(knot)
+  @knots.sort_by(each => each.recorded)
+  true
 }
 
 pub fn Plain.length(self) -> Int { @distance_of(@points.size - 1) }
@@ -37,21 +59,25 @@ pub fn Plain.position_at(self, official: Int) -> Point {
 }
 
 pub fn Plain.passes(self, landmark: Landmark) -> List<Pass> {
+  @bottoms(landmark).map(bottom => @pass_at(bottom))
+}
+
+fn Plain.bottoms(self, landmark: Landmark) -> List<Sample> {
   wobble = F64(landmark.wobble else min(250, landmark.radius)) + 0.001
   far_away = Sample { step: 0, fraction: 0.0, gap: F64.infinity() }
-  var passes = List<Pass>(), extreme = far_away, is_in_dip = false
+  var bottoms = List<Sample>(), extreme = far_away, is_in_dip = false
   for sample in @samples(landmark.position) + [far_away] {
     if if is_in_dip { sample.gap < extreme.gap } else { sample.gap > extreme.gap } {
       extreme = sample
     } else if is_in_dip and sample.gap > extreme.gap + wobble {
-      if extreme.gap.round() <= F64(landmark.radius) { passes.push(@pass_at(extreme)) }
+      if extreme.gap.round() <= F64(landmark.radius) { bottoms.push(extreme) }
       (is_in_dip, extreme) = (false, sample)
     } else if not is_in_dip and sample.gap < extreme.gap - wobble {
       (is_in_dip, extreme) = (true, sample)
     }
   }
 
-  passes
+  bottoms
 }
 
 // Returns the gap at each point, and at each spot between two that's abreast of the target.
@@ -74,9 +100,13 @@ fn Plain.samples(self, target: Point) -> List<Sample> {
   samples
 }
 
-fn Plain.pass_at(self, sample: Sample) -> Pass {
+fn Plain.recorded_of(self, sample: Sample) -> Int {
   (start, end) = (@walked[sample.step], @walked[sample.step + 1])
-  recorded = start + nearest(F64(end - start) * sample.fraction)
+  start + nearest(F64(end - start) * sample.fraction)
+}
+
+fn Plain.pass_at(self, sample: Sample) -> Pass {
+  recorded = @recorded_of(sample)
   position = @spot(sample.step, recorded)
   Pass { distance: @official_at(recorded), position, gap: nearest(sample.gap) }
 }
