@@ -54,14 +54,12 @@ pub inline fn each_dip(route: Route, search: Search, max_drift: u8, visit: fn(Di
   var sketch = Sketch { search, max_drift, float_error, error: float_error }
 
   // The run of sections that's being followed ends before this one. It's 0 if there's none.
-  var end = 0, is_all_narrow = true
-  route.tree.each_section_in(Bounds.around(search.target, search.reach), index => {
-    if not is_all_narrow { return }
-    :narrow(section) = route.sections[index] else {
-      is_all_narrow = false
-      return
-    }
+  var end: Size = 0
+  area = Bounds.around(search.target, search.reach)
+  while route.tree.first_section_in(area, end) is some(index) {
+    decreases (1 << 56) - end
 
+    :narrow(section) = route.sections[index] else return :met_wide_section
     if index != end {
       if end > 0 { sketch.end_run(route, end, visit) }
       sketch.peak = index * steps_per_section
@@ -69,9 +67,8 @@ pub inline fn each_dip(route: Route, search: Search, max_drift: u8, visit: fn(Di
 
     sketch.follow_section(route, section, index * steps_per_section, visit)
     end = index + 1
-  })
+  }
 
-  if not is_all_narrow { return :met_wide_section }
   if end > 0 { sketch.end_run(route, end, visit) }
   if sketch.closest_call > 2.0 * sketch.error { :settled } else { :too_close_to_call }
 }

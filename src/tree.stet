@@ -3,10 +3,13 @@
 // It never changes, so it needs no pointers: slot s of node n is child n * fanout + s on the level
 // below. Each field of a node is an array, so that vector instructions test all its slots at once.
 
+part proofs/tree
+
 import masks
 import ./geometry { Nanometers, Point, max_coordinate }
 
-const fanout = 32
+const fanout_bits = 5
+const fanout = 1 << fanout_bits
 
 // This is enough for a list of any size.
 const max_level_count = 12
@@ -39,7 +42,13 @@ type Node {
 const node_byte_size = fanout * (8 + 4 * 4)
 
 // The first level's slots are the sections, and the last level has only the root.
-pub type Tree { levels: List<List<Node>> }
+pub type Tree {
+  levels: List<List<Node>>,
+  pub readonly sections: ProofOnly<List<Summary>>,  // Those that it was built from.
+}
+  claim 0 < @levels.size <= max_level_count and @levels[@levels.size - 1].size == 1
+  claim every level in 0..@levels.size { has_boxes_over(@levels[level], level, @sections) }
+  claim every index in 0..@sections.size { box_in(@levels[0], index) == @sections[index].bounds }
 
 fn cell(coordinate: Int) -> i32 { i32(coordinate >> cell_bits) }
 
@@ -69,6 +78,8 @@ pub fn Bounds.around(center: Point, reach: Size) -> Bounds {
 }
 
 pub fn Bounds.enclosing(boxes: [Bounds]) -> Bounds {
+  claim every box in boxes { result.covers(box) }
+
   var bounds = nowhere
   for box in boxes { bounds.include(box) }
   bounds
@@ -76,6 +87,10 @@ pub fn Bounds.enclosing(boxes: [Bounds]) -> Bounds {
 
 pub inline fn Bounds.touches(self, other: Bounds) -> Bool {
   (@west <= other.east) & (other.west <= @east) & (@south <= other.north) & (other.south <= @north)
+}
+
+pub spec fn Bounds.covers(self, other: Bounds) -> Bool {
+  @west <= other.west and other.east <= @east and @south <= other.south and other.north <= @north
 }
 
 fn Bounds.include(edit self, other: Bounds) {
@@ -86,8 +101,14 @@ fn Bounds.include(edit self, other: Bounds) {
 }
 
 fn Node.new(children: [Summary]) -> Node {
+  require children.size <= fanout
+
+  claim every slot in 0..children.size { result.box(slot) == children[slot].bounds }
+
   var node = Node {}
   for slot, child in children {
+    invariant every done in 0..slot { node.box(done) == children[done].bounds }
+
     node.start[slot] = child.start
     node.west[slot] = child.bounds.west
     node.south[slot] = child.bounds.south
@@ -99,6 +120,10 @@ fn Node.new(children: [Summary]) -> Node {
 }
 
 fn summarize(children: [Summary]) -> Summary {
+  require children.size > 0
+
+  claim every child in children { result.bounds.covers(child.bounds) }
+
   var bounds = nowhere
   for child in children { bounds.include(child.bounds) }
   Summary { start: children[0].start, bounds }
@@ -107,14 +132,54 @@ fn summarize(children: [Summary]) -> Summary {
 pub fn Tree.new(take sections: List<Summary>) -> Tree {
   require sections.size > 0 and sections[0].start == 0
 
-  var levels = List<List<Node>>(), children = sections
+  claim result.sections == sections
+  claim terminates
 
-  // allow(may-not-terminate): each level is a 32nd of the size of the one below.
+  spec all = sections
+  var levels = List<List<Node>>(), children = sections
   loop {
-    levels.push(children.chunks(fanout).map(group => Node(group)))
-    if children.size <= fanout { return Tree { levels } }
-    children = children.chunks(fanout).map(summarize)
+    invariant 0 < children.size <= 1 << (56 - fanout_bits * levels.size)
+      and levels.size < max_level_count
+    invariant are_over(children, levels.size, all) and (levels.size > 0 or children == all)
+    invariant every level in 0..levels.size { has_boxes_over(levels[level], level, all) }
+    invariant levels.size == 0
+      or every index in 0..all.size { box_in(levels[0], index) == all[index].bounds }
+    decreases children.size
+
+    nodes = nodes_of(children)
+    proof nodes_are_over(nodes, children, levels.size, all)
+    levels.push(nodes)
+    if children.size <= fanout { return Tree { levels, sections: proof_only(all) } }
+
+    parents = parents_of(children)
+    proof parents_are_over(parents, children, levels.size - 1, all)
+    prove parents.size <= 1 << (56 - fanout_bits * levels.size)
+        and levels.size < max_level_count by {
+      cases levels.size
+    }
+
+    children = parents
   }
+}
+
+fn nodes_of(children: [Summary]) -> List<Node> {
+  claim result.size == children.size.ceil_div(fanout)
+  claim every index in 0..children.size { box_in(result, index) == children[index].bounds }
+
+  List.filled_by(children.size.ceil_div(fanout), node => Node(group_of(children, node)))
+}
+
+fn parents_of(children: [Summary]) -> List<Summary> {
+  claim result.size == children.size.ceil_div(fanout)
+  claim every index in 0..children.size {
+    result[index / fanout].bounds.covers(children[index].bounds)
+  }
+
+  List.filled_by(children.size.ceil_div(fanout), node => summarize(group_of(children, node)))
+}
+
+inline fn group_of(children: [Summary], node: Int) -> [Summary] {
+  children[node * fanout..min((node + 1) * fanout, children.size)]
 }
 
 pub fn Tree.byte_size(self) -> Size { @levels.sum(level => level.size) * node_byte_size }
@@ -133,43 +198,86 @@ pub simd fn Tree.section_at(self, recorded: Nanometers) -> Size {
 
 // Returns the sections whose boxes touch an area, in order along the course.
 pub simd fn Tree.sections_in(self, area: Bounds) -> List<Size> {
-  var sections = List<Size>()
-  @each_section_in(area, section => sections.push(section))
+  claim every index in 0..@sections.size { result.has(index) == @is_in(area, index) }
+  claim every i in 1..result.size { result[i - 1] < result[i] }
+  claim terminates
+
+  var sections = List<Size>(), from: Size = 0
+  while @first_section_in(area, from) is some(section) {
+    invariant every index in 0..@sections.size {
+      sections.has(index) == (index < from and @is_in(area, index))
+    }
+
+    invariant every i in 0..sections.size {
+      sections[i] < from and (i == 0 or sections[i - 1] < sections[i])
+    }
+
+    decreases (1 << 56) - from
+
+    sections.push(section)
+    from = section + 1
+  }
+
   sections
 }
 
-pub inline fn Tree.each_section_in(self, area: Bounds, visit: fn(Size)) {
-  top = @levels.size - 1
-  var level = top, index = 0, waiting = [u32(0); max_level_count]
-  var touching = @levels[top][0].touching(area)
+// Returns the first section whose box touches an area, out of those that aren't before `from`.
+pub inline fn Tree.first_section_in(self, area: Bounds, from: Size) -> Size? {
+  claim if result is some(found) {
+    from <= found and (found >= @sections.size or @is_in(area, found))
+  }
 
-  // allow(may-not-terminate): each slot of each node is taken at most once.
-  loop {
-    if touching == 0 {
-      if level == top { return }
-      (level, index, touching) = (level + 1, index / fanout, waiting[level + 1])
-      continue
+  claim every index in from..@sections.size {
+    if @is_in(area, index) { result is some(found) and found <= index }
+  }
+
+  claim terminates
+
+  // On this level, `child` is the first slot that's left to try.
+  top = @levels.size - 1
+  var level = if from == 0 { top } else { 0 }, child: Int = from
+  while @levels[level].get(child / fanout) is some(node) {
+    invariant 0 <= level <= top and child >= 0 and from <= child << (fanout_bits * level)
+    invariant every index in from..@sections.size {
+      if @is_in(area, index) { child <= ancestor(index, level) }
     }
 
-    child = index * fanout + touching.trailing_zeros()
-    touching &= touching - 1
-    if level == 0 {
-      visit(child)
+    decreases (sections_left(child, level), level)
+
+    touching = node.touching(area) >> (child % fanout)
+    skipped = if touching == 0 { fanout - child % fanout } else { touching.trailing_zeros() }
+    proof skipped_slots_are_clear(node.touching(area), child % fanout, skipped)
+    prove every index in from..@sections.size {
+      if @is_in(area, index) { child + skipped <= ancestor(index, level) }
+    } by {
+      prove box_in(@levels[level], ancestor(index, level)).covers(@sections[index].bounds)
+    }
+
+    proof later_slots_start_later(child, skipped, level)
+    child += skipped
+    if touching == 0 {
+      if level == top { return none }
+      (level, child) = (level + 1, child / fanout)
     } else {
-      waiting[level] = touching
-      (level, index, touching) = (level - 1, child, @levels[level - 1][child].touching(area))
+      if level == 0 { return child }
+      (level, child) = (level - 1, child * fanout)
     }
   }
+
+  none
+}
+
+pub spec fn Tree.is_in(self, area: Bounds, section: Int) -> Bool {
+  0 <= section < @sections.size and area.touches(@sections[section].bounds)
 }
 
 // Returns a bit for each slot whose box touches an area.
 inline fn Node.touching(self, area: Bounds) -> u32 {
-  masks.bitmask_x32(slot => {
-    area.touches(Bounds {
-      west: @west[slot],
-      south: @south[slot],
-      east: @east[slot],
-      north: @north[slot],
-    })
-  })
+  claim every slot in 0..fanout { has_bit32(result, slot) == area.touches(@box(slot)) }
+
+  masks.bitmask_x32(slot => area.touches(@box(slot)))
+}
+
+inline fn Node.box(self, slot: Int) -> Bounds {
+  Bounds { west: @west[slot], south: @south[slot], east: @east[slot], north: @north[slot] }
 }

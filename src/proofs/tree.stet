@@ -1,0 +1,84 @@
+part of tree
+
+// The slot that a section is under, counting along a whole level.
+spec fn ancestor(section: Int, level: Int) -> Int {
+  claim section < 0 or result >= 0
+
+  if level <= 0 { section } else { ancestor(section, level - 1) / fanout }
+}
+
+spec fn box_in(nodes: [Node], slot: Int) -> Bounds {
+  if 0 <= slot < fanout * nodes.size { nodes[slot / fanout].box(slot % fanout) } else { nowhere }
+}
+
+// Whether each section's box is inside that of the slot that it's under, on this level.
+spec fn has_boxes_over(nodes: [Node], level: Int, sections: [Summary]) -> Bool {
+  every index in 0..sections.size {
+    ancestor(index, level) < fanout * nodes.size
+      and box_in(nodes, ancestor(index, level)).covers(sections[index].bounds)
+  }
+}
+
+// The same, for a level that has yet to be put in nodes.
+spec fn are_over(slots: [Summary], level: Int, sections: [Summary]) -> Bool {
+  every index in 0..sections.size {
+    ancestor(index, level) < slots.size
+      and slots[ancestor(index, level)].bounds.covers(sections[index].bounds)
+  }
+}
+
+proof fn nodes_are_over(nodes: [Node], slots: [Summary], level: Int, sections: [Summary]) {
+  require are_over(slots, level, sections), slots.size <= fanout * nodes.size
+  require every slot in 0..slots.size { box_in(nodes, slot) == slots[slot].bounds }
+
+  claim has_boxes_over(nodes, level, sections)
+}
+
+proof fn parents_are_over(parents: [Summary], slots: [Summary], level: Int, sections: [Summary]) {
+  require level >= 0, are_over(slots, level, sections), slots.size <= fanout * parents.size
+  require every slot in 0..slots.size { parents[slot / fanout].bounds.covers(slots[slot].bounds) }
+
+  claim are_over(parents, level + 1, sections)
+}
+
+proof fn skipped_slots_are_clear(mask: u32, first: Int, count: Int) {
+  require 0 <= first < fanout
+  require count
+    == if mask >> first == 0 { fanout - first } else { (mask >> first).trailing_zeros() }
+
+  claim 0 <= count
+    and if mask >> first != 0 {
+      first + count < fanout and has_bit32(mask, first + count)
+    } else {
+      true
+    } by bits
+
+  claim every slot in 0..32 {
+    not (first <= slot < first + count and has_bit32(mask, slot))
+  } by bits
+}
+
+// The first section under a slot is `slot << (fanout_bits * level)`. This counts those from there
+// to the end of a tree that's far larger than any real one.
+spec fn sections_left(slot: Int, level: Int) -> Int {
+  if 0 <= level < max_level_count { (i128(1) << 120) - (slot << (fanout_bits * level)) } else { 0 }
+}
+
+proof fn later_slots_start_later(slot: Int, count: Int, level: Int) {
+  require 0 <= level < max_level_count, 0 <= slot <= 1 << 62, 0 <= count <= fanout
+
+  spec shift = fanout_bits * level
+  spec later = slot + count
+
+  claim (slot << shift) + count <= later << shift and sections_left(later, level) > 0 by {
+    cases level
+  }
+
+  claim if later % fanout == 0 { (later / fanout) << (shift + fanout_bits) == later << shift } by {
+    cases level
+  }
+
+  claim if level > 0 { (later * fanout) << (shift - fanout_bits) == later << shift } by {
+    cases level
+  }
+}
