@@ -7,7 +7,9 @@ part proofs/chord
 
 import masks
 import ./geometry { Point, length_after, length_of, point_at, step_length, walked }
-import ./lanes { fold, greater, lane_count, lanes_of, lanes_telescope, lesser, whole_sum }
+import ./lanes {
+  fold, fold_both, greater, lane_count, lanes_of, lanes_telescope, lesser, whole_sum,
+}
 import ./tape { Codes, highest }
 
 pub const steps_per_row = lane_count
@@ -29,6 +31,12 @@ pub data Chord {
 
   // The same, for progress that may be at any speed but never goes back.
   drift: Size,
+
+  // How far its points reach on each side, measured from the first.
+  west: i32,
+  south: i32,
+  east: i32,
+  north: i32,
 }
 
 // The chord of a course that has finished.
@@ -38,6 +46,10 @@ pub const standstill = Chord {
   length: 0,
   steady_drift: 0,
   drift: 0,
+  west: 0,
+  south: 0,
+  east: 0,
+  north: 0,
 }
 
 // Sixteen steps, as whole millimeters.
@@ -62,7 +74,7 @@ pub spec fn Row.has_steps(self, points: [Point], first: Int) -> Bool {
 pub inline fn encode(points: [Point]) -> Chord? {
   require points.size == steps_per_chord + 1
 
-  claim if result is some(chord) { chord.encodes(points, 0) }
+  claim if result is some(chord) { chord.encodes(points, 0) and chord.encloses(points, 0) }
 
   x = try axis_of(k => points[k].x)
   y = try axis_of(k => points[k].y)
@@ -70,6 +82,8 @@ pub inline fn encode(points: [Point]) -> Chord? {
 
   (code_x, code_y) = (codes_of(x), codes_of(y))
   width = width_for(code_x, code_y)
+  (west, south) = least_ends(x.ends, y.ends)
+  (east, north) = greatest_ends(x.ends, y.ends)
   (steady_drift, drift) = drifts_of(x, y)
   Chord {
     rows: [
@@ -80,6 +94,10 @@ pub inline fn encode(points: [Point]) -> Chord? {
     length: total_length(x.steps, y.steps, proof_only(points)),
     steady_drift,
     drift,
+    west,
+    south,
+    east,
+    north,
   }
 }
 
@@ -113,6 +131,14 @@ pub spec fn Chord.encodes(self, points: [Point], first: Int) -> Bool {
         )
       }
     }
+}
+
+pub spec fn Chord.encloses(self, points: [Point], first: Int) -> Bool {
+  from = point_at(points, first)
+  every index in first..=first + steps_per_chord {
+    point = point_at(points, index)
+    @west <= point.x - from.x <= @east and @south <= point.y - from.y <= @north
+  }
 }
 
 // Whether the highest bits of a lane decode to the step between two points, on the chord between
@@ -154,8 +180,10 @@ inline fn rough_length(dx: i32, dy: i32) -> F32 {
 // Returns none if a point is too far from the first for 32-bit lanes.
 inline fn axis_of(coordinate: fn(Int) -> Int) -> Axis? {
   claim if result is some(axis) {
-    axis.span == coordinate(steps_per_chord) - coordinate(0)
-      and every k in 0..steps_per_chord { axis.steps[k] == coordinate(k + 1) - coordinate(k) }
+    axis.span == coordinate(steps_per_chord) - coordinate(0) and every k in 0..steps_per_chord {
+      axis.steps[k] == coordinate(k + 1) - coordinate(k)
+        and axis.ends[k] == coordinate(k + 1) - coordinate(0)
+    }
   }
 
   var far = [0; steps_per_chord]
@@ -261,6 +289,31 @@ inline fn total_length(x: Steps, y: Steps, points: ProofOnly<List<Point>>) -> In
     range_list(0, lane_count + 1).map(k => walked(points, k) + walked(points, k + steps_per_row)),
   )
   whole_sum(pairs, proof_only(exact))
+}
+
+inline fn least_ends(x: Steps, y: Steps) -> (i32, i32) {
+  claim result.0 <= 0 and result.1 <= 0
+  claim every k in 0..steps_per_chord { result.0 <= x[k] and result.1 <= y[k] } by { cases k }
+
+  outermost(x, y, (a, b) => min(a, b))
+}
+
+inline fn greatest_ends(x: Steps, y: Steps) -> (i32, i32) {
+  claim result.0 >= 0 and result.1 >= 0
+  claim every k in 0..steps_per_chord { result.0 >= x[k] and result.1 >= y[k] } by { cases k }
+
+  outermost(x, y, (a, b) => max(a, b))
+}
+
+// The chord's first point counts too, and is at 0.
+inline fn outermost(x: Steps, y: Steps, outer: fn(i32, i32) -> i32) -> (i32, i32) {
+  (most_x, most_y) = fold_both<i32>(
+    lanes_of<i32>(k => outer(x[k], x[k + steps_per_row])),
+    lanes_of<i32>(k => outer(y[k], y[k + steps_per_row])),
+    outer,
+  )
+
+  (outer(most_x, 0), outer(most_y, 0))
 }
 
 inline fn drifts_of(x: Axis, y: Axis) -> (Size, Size) {

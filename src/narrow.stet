@@ -70,6 +70,7 @@ pub type Narrow {
 
   pub readonly points: ProofOnly<List<Point>> = proof_only([]),  // Those that it was packed from.
 }
+  claim @origin == point_at(@points, 0)
   claim every k in 0..=chord_count {
     anchor = point_at(@points, k * steps_per_chord)
     @origin.x + @x[k] == anchor.x and @origin.y + @y[k] == anchor.y
@@ -116,11 +117,16 @@ pub simd fn pack(points: [Point], edit tape: Tape) -> (Narrow, Bounds)? {
 
   claim tape.has_copy(old tape, 0)
   claim if result is some((section, _)) { section.points == points and section.is_on(tape) }
+  claim if result is some((_, bounds)) { bounds.encloses(points) }
 
   simd512.enable()
   var chords = [standstill; chord_count], filled_out = [points[0]; steps_per_chord + 1]
   for index in 0..(points.size - 1).ceil_div(steps_per_chord) {
-    invariant every k in 0..index { chords[k].encodes(points, k * steps_per_chord) }
+    invariant every k in 0..index {
+      chords[k].encodes(points, k * steps_per_chord)
+        and chords[k].encloses(points, k * steps_per_chord)
+    }
+
     invariant every k in index..chord_count { chords[k] == standstill }
 
     rest = points[index * steps_per_chord..]
@@ -134,7 +140,10 @@ pub simd fn pack(points: [Point], edit tape: Tape) -> (Narrow, Bounds)? {
     proof run_has_same_chord(chords[index], run, points, index * steps_per_chord)
   }
 
-  prove every k in 0..chord_count { chords[k].encodes(points, k * steps_per_chord) } by {
+  prove every k in 0..chord_count {
+    chords[k].encodes(points, k * steps_per_chord)
+      and chords[k].encloses(points, k * steps_per_chord)
+  } by {
     finish_is_standstill(points, k * steps_per_chord)
   }
 
@@ -156,7 +165,7 @@ pub simd fn pack(points: [Point], edit tape: Tape) -> (Narrow, Bounds)? {
   }
 
   section.write(chords, edit tape)
-  (section, section.bounds(greatest(drifts)))
+  (section, section.bounds(chords))
 }
 
 inline fn offsets_of(coordinate: fn(Int) -> Int) -> [Offset; chord_count + 1] {
@@ -236,19 +245,24 @@ inline fn stored_drift(drift: Int) -> u8 { u8(min(drift, unknown_drift)) }
 
 inline fn greatest(drifts: [Int; chord_count]) -> Int { fold(drifts, (a, b) => max(a, b)) }
 
-inline fn Narrow.bounds(self, drift: Size) -> Bounds {
+inline fn Narrow.bounds(self, chords: [Chord; chord_count]) -> Bounds {
+  proved require every k in 0..chord_count { chords[k].encloses(@points, k * steps_per_chord) }
+
+  claim every index in 0..=steps_per_section { result.has(point_at(@points, index)) }
+
   var west = 0, south = 0, east = 0, north = 0
-  for k in 1..=chord_count {
-    (west, east) = (min(west, @x[k]), max(east, @x[k]))
-    (south, north) = (min(south, @y[k]), max(north, @y[k]))
+  for k in 0..chord_count {
+    invariant every index in 0..=k * steps_per_chord {
+      point = point_at(@points, index)
+      west <= point.x - @origin.x <= east and south <= point.y - @origin.y <= north
+    }
+
+    (x, y) = (Int(@x[k]), Int(@y[k]))
+    (west, east) = (min(west, x + chords[k].west), max(east, x + chords[k].east))
+    (south, north) = (min(south, y + chords[k].south), max(north, y + chords[k].north))
   }
 
-  Bounds(
-    @origin.x + west - drift,
-    @origin.y + south - drift,
-    @origin.x + east + drift,
-    @origin.y + north + drift,
-  )
+  Bounds(@origin.x + west, @origin.y + south, @origin.x + east, @origin.y + north)
 }
 
 // Says where the section starts along the course, and where the tape that it was packed on now

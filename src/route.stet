@@ -11,7 +11,7 @@ import ./geometry {
 import ./mileposts { Mileposts }
 import ./narrow { Narrow, rows_per_section, steps_per_section }
 import ./tape { Tape }
-import ./tree { Bounds, Summary, Tree }
+import ./tree { Bounds, Summary, Tree, comes_near, near_step_touches }
 import ./wide { Wide }
 
 pub type BadRecording = too_few_points | too_long
@@ -50,6 +50,8 @@ pub type Route {
 }
   claim @point_count == @points.size and @point_count >= 2
   claim @length == walked(@points, @point_count - 1)
+  claim @tree.sections.size == @sections.size
+  claim every index in 0..@sections.size { has_box(@tree.sections[index], @points, index) }
   claim @sections.size == @point_count.ceil_div(steps_per_section)
   claim every index in 0..@sections.size {
     @sections[index].is_packed(@points, index, @tape)
@@ -72,6 +74,7 @@ pub fn Route.new(points: [Point]) -> Route fails BadRecording {
   var tape = Tape(parts.sum(part => part.tape.size.round_up(32)))
   var length: Nanometers = 0, tape_start = 0
   for index in 0..section_count {
+    invariant every k in 0..section_count { has_box(summaries[k], points, k) }
     invariant length == walked(points, index * steps_per_section)
     invariant every done in 0..index {
       sections[done].is_packed(points, done, tape)
@@ -118,9 +121,11 @@ fn pack_in_parts(
   edit sections: [Section],
   edit summaries: [Summary],
 ) -> List<Part> {
+  proved require summaries.size == sections.size
+
   claim result.size == sections.size.ceil_div(sections_per_part)
   claim every index in 0..sections.size {
-    result[index / sections_per_part].has(sections[index], points, index)
+    result[index / sections_per_part].has(sections[index], summaries[index], points, index)
   }
 
   count = sections.size
@@ -130,7 +135,7 @@ fn pack_in_parts(
 
   parallel.each_index(parts.size, part => {
     invariant every index in 0..min(part * sections_per_part, count) {
-      parts[index / sections_per_part].has(sections[index], points, index)
+      parts[index / sections_per_part].has(sections[index], summaries[index], points, index)
     }
 
     edit part_sections = sections.chunk_up_to(part, sections_per_part)
@@ -149,10 +154,15 @@ fn Part.pack(
   edit sections: [Section],
   edit summaries: [Summary],
 ) {
-  claim every i in 0..sections.size { @has(sections[i], points, first + i) }
+  proved require summaries.size == sections.size
+
+  claim every i in 0..sections.size { @has(sections[i], summaries[i], points, first + i) }
 
   for i in 0..sections.size {
-    invariant every done in 0..i { sections[done].is_packed(points, first + done, @tape) }
+    invariant every done in 0..i {
+      sections[done].is_packed(points, first + done, @tape)
+        and has_box(summaries[done], points, first + done)
+    }
 
     spec before = @tape
     run = points[(first + i) * steps_per_section..].first_items(steps_per_section + 1)
@@ -186,6 +196,7 @@ simd fn mileposts_of(sections: [Section], length: Nanometers) -> Mileposts {
 fn pack(points: [Point], edit tape: Tape) -> (Section, Bounds)? {
   claim tape.has_copy(old tape, 0)
   claim if result is some((section, _)) { section.points() == points and section.is_on(tape) }
+  claim if result is some((_, bounds)) { bounds.encloses(points) }
 
   if narrow.pack(points, edit tape) is some((section, bounds)) { return (:narrow(section), bounds) }
 
@@ -337,4 +348,23 @@ pub simd fn Route.search_for_position(self, recorded: Nanometers) -> Point {
   }
 
   spot
+}
+
+// The tree finds the section of every step that could come within `reach` of a place.
+pub proof fn no_step_is_missed(route: Route, step: Size, center: Point, reach: Size) {
+  require step + 1 < route.point_count
+  require comes_near(route.points[step], route.points[step + 1], center, reach)
+
+  claim route.tree.is_in(Bounds.around(center, reach), step / steps_per_section)
+
+  (section, offset) = (step / steps_per_section, step % steps_per_section)
+  run = run_of(route.points, section * steps_per_section, steps_per_section)
+  prove run[offset] == route.points[step] and run[offset + 1] == route.points[step + 1]
+  near_step_touches(
+    route.tree.sections[section].bounds,
+    run[offset],
+    run[offset + 1],
+    center,
+    reach,
+  )
 }

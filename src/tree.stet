@@ -54,6 +54,10 @@ fn cell(coordinate: Int) -> i32 { i32(coordinate >> cell_bits) }
 
 // Returns the part of the map that's between these sides.
 pub fn Bounds.new(west: Int, south: Int, east: Int, north: Int) -> Bounds {
+  claim every point: Point {
+    if west <= point.x <= east and south <= point.y <= north { result.has(point) }
+  }
+
   Bounds {
     west: cell(max(west, -max_coordinate)),
     south: cell(max(south, -max_coordinate)),
@@ -63,6 +67,8 @@ pub fn Bounds.new(west: Int, south: Int, east: Int, north: Int) -> Bounds {
 }
 
 pub fn Bounds.of_points(points: [Point]) -> Bounds {
+  claim every point in points { result.has(point) }
+
   var bounds = nowhere
   for point in points {
     (x, y) = (cell(point.x), cell(point.y))
@@ -91,6 +97,14 @@ pub inline fn Bounds.touches(self, other: Bounds) -> Bool {
 
 pub spec fn Bounds.covers(self, other: Bounds) -> Bool {
   @west <= other.west and other.east <= @east and @south <= other.south and other.north <= @north
+}
+
+pub spec fn Bounds.has(self, point: Point) -> Bool {
+  @west <= point.x >> cell_bits <= @east and @south <= point.y >> cell_bits <= @north
+}
+
+pub spec fn Bounds.encloses(self, points: [Point]) -> Bool {
+  every index in 0..points.size { @has(points[index]) }
 }
 
 fn Bounds.include(edit self, other: Bounds) {

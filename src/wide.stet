@@ -39,6 +39,11 @@ pub fn pack(points: [Point]) -> Wide? {
   require 2 <= points.size <= steps_per_section + 1
 
   claim if result is some(section) { section.points == points and section.start() == 0 }
+  claim if result is some(section) {
+    every index in 0..points.size {
+      section.bounds[max(index - 1, 0) / steps_per_block].has(points[index])
+    }
+  }
 
   step_count = points.size - 1
   block_count = step_count.ceil_div(steps_per_block)
@@ -47,6 +52,10 @@ pub fn pack(points: [Point]) -> Wide? {
   var bounds = [tree.nowhere; max_block_count]
   var starts: [Nanometers; max_block_count] = [0; max_block_count], length: Nanometers = 0
   for index in 0..block_count {
+    invariant every i in 0..min(index * steps_per_block + Int(index > 0), points.size) {
+      bounds[max(i - 1, 0) / steps_per_block].has(points[i])
+    }
+
     invariant length == walked(points, min(index * steps_per_block, step_count))
     invariant every done in 0..index { starts[done] == walked(points, done * steps_per_block) }
     invariant every done in 0..index { has_block(bytes, offsets[done], points, done, 0) }
@@ -56,6 +65,10 @@ pub fn pack(points: [Point]) -> Wide? {
     prove run == run_of(points, index * steps_per_block, steps_per_block)
     (offsets[index], starts[index], bounds[index]) =
       (u16(bytes.size), length, Bounds.of_points(run))
+    prove every i in index * steps_per_block..index * steps_per_block + run.size {
+      points[i] == run[i - index * steps_per_block]
+    }
+
     length = try Nanometers.of(length + (try block.pack(run, edit bytes)))
     proof run_agrees(points, index * steps_per_block, steps_per_block, run.size - 1)
     proof blocks_are_kept(before, bytes, offsets, points, index, 0)

@@ -25,16 +25,22 @@ spec fn has_row(tape: Tape, position: Int, width: Width, points: [Point], row: I
 }
 
 proof fn run_has_same_chord(chord: Chord, run: [Point], points: [Point], first: Int) {
-  require first >= 0, chord.encodes(run, 0)
+  require first >= 0, chord.encodes(run, 0), chord.encloses(run, 0)
   require every k in 0..=steps_per_chord { point_at(run, k) == point_at(points, first + k) }
 
-  claim chord.encodes(points, first)
+  claim chord.encodes(points, first) and chord.encloses(points, first)
+
+  prove every index in first..=first + steps_per_chord {
+    point_at(points, index) == point_at(run, index - first)
+  }
 
   run_walks_alike(run, points, first, steps_per_chord)
 }
 
 proof fn finish_is_standstill(points: [Point], first: Int) {
-  claim if first >= points.size - 1 and first >= 0 { standstill.encodes(points, first) }
+  claim if first >= points.size - 1 and first >= 0 {
+    standstill.encodes(points, first) and standstill.encloses(points, first)
+  }
 
   if first >= points.size - 1 and first >= 0 {
     prove every k in first..=first + steps_per_chord { walked(points, k) == walked(points, first) }

@@ -28,8 +28,12 @@ spec fn Section.is_packed(self, points: [Point], index: Int, tape: Tape) -> Bool
   @points() == run_of(points, index * steps_per_section, steps_per_section) and @is_on(tape)
 }
 
-spec fn Part.has(self, section: Section, points: [Point], index: Int) -> Bool {
-  @is_too_long or section.is_packed(points, index, @tape)
+spec fn has_box(summary: Summary, points: [Point], index: Int) -> Bool {
+  summary.bounds.encloses(run_of(points, index * steps_per_section, steps_per_section))
+}
+
+spec fn Part.has(self, section: Section, summary: Summary, points: [Point], index: Int) -> Bool {
+  @is_too_long or (section.is_packed(points, index, @tape) and has_box(summary, points, index))
 }
 
 proof fn stays_on_tape(section: Section, tape: Tape, longer: Tape) {

@@ -82,3 +82,19 @@ proof fn later_slots_start_later(slot: Int, count: Int, level: Int) {
     cases level
   }
 }
+
+// Whether some of the rectangle between two points is within `reach` of a center, on both axes.
+pub spec fn comes_near(from: Point, to: Point, center: Point, reach: Int) -> Bool {
+  min(from.x, to.x) <= center.x + reach
+    and center.x - reach <= max(from.x, to.x)
+    and min(from.y, to.y) <= center.y + reach
+    and center.y - reach <= max(from.y, to.y)
+}
+
+pub proof fn near_step_touches(box: Bounds, from: Point, to: Point, center: Point, reach: Size) {
+  require box.has(from), box.has(to), comes_near(from, to, center, reach)
+
+  claim Bounds.around(center, reach).touches(box)
+
+  unfold Bounds.new
+}
