@@ -30,6 +30,7 @@ pub type Course { route: Route, scale: Scale }
 
 // Packs the course that runs straight from each point to the next. Points may repeat.
 pub fn Course.new(points: [Point]) -> Course fails BadRecording {
+  claim terminates
   claim if succeeds { result.recording() == points }
 
   packed = Route(points)
@@ -46,6 +47,7 @@ pub fn Course.length(self) -> Distance { @scale.official_length }
 
 // Returns a point just as it was recorded, or none if there's no such point.
 pub fn Course.point(self, index: Int) -> Point? {
+  claim terminates
   claim never panics
   claim result == @recording().get(index)
 
@@ -54,6 +56,7 @@ pub fn Course.point(self, index: Int) -> Point? {
 
 // Returns the distance from the start to a recorded point, or none if there's no such point.
 pub simd fn Course.distance_of(self, index: Int) -> Distance? {
+  claim terminates
   claim never panics
   claim (result is not none) == (0 <= index < @point_count())
   claim if result is some(distance) { distance == @exact_distance_of(index) }
@@ -69,12 +72,16 @@ pub simd fn Course.distance_of(self, index: Int) -> Distance? {
 // Returns the length of the stretch between two recorded points, which may be in either order, or
 // none if one of them doesn't exist.
 pub fn Course.length_between(self, from: Int, to: Int) -> Distance? {
+  claim never panics
+  claim terminates
+
   // The ends are rounded, and not the length, or adjoining stretches wouldn't add up.
   ((try @distance_of(to)) - (try @distance_of(from))).abs()
 }
 
 // Returns the spot for a distance marker, or none if it's before the start or past the finish.
 pub simd fn Course.position_at(self, distance: Int) -> Point? {
+  claim terminates
   claim (result is not none) == (0 <= distance <= @length())
   claim every index in 0..@point_count() {
     if @has_checkpoint(index, distance) { result == @recording()[index] }
@@ -96,6 +103,7 @@ pub simd fn Course.position_at(self, distance: Int) -> Point? {
 pub simd fn Course.passes(self, landmark: Landmark) -> List<Pass> {
   spec found = find_passes(@route, landmark)
 
+  claim terminates
   claim result.size == found.size
   claim every i in 0..result.size {
     if @recorded_at(found[i]) <= @route.length {
@@ -116,6 +124,7 @@ pub simd fn Course.passes(self, landmark: Landmark) -> List<Pass> {
 // Fixes a recorded point at its official distance. Checkpoints may be added in any order, and one
 // that's refused changes nothing.
 pub fn Course.add_checkpoint(edit self, index: Int, official: Distance) fails BadCheckpoint {
+  claim terminates
   claim succeeds == (old self).has_room_for(index, official)
   claim if succeeds { @distance_of(index) == official } else { identical(self, old self) }
   claim if succeeds { @has_checkpoint(index, official) }
@@ -133,6 +142,7 @@ pub fn Course.add_checkpoint_at_pass(
   pass_index: Int,
   official: Distance,
 ) fails BadCheckpoint {
+  claim terminates
   claim succeeds == (old self).has_room_for_pass(landmark, pass_index, official)
   claim if succeeds {
     @has_pass_checkpoint(landmark, pass_index, official)

@@ -7,6 +7,7 @@ import ./geometry {
 }
 
 pub const steps_per_block = 64
+pub const max_byte_size = 2 * (column.header_size + steps_per_block * column.max_code_size)
 
 // A block that's open for reading.
 pub type Block {
@@ -30,6 +31,7 @@ pub fn pack(points: [Point], edit output: List<u8>) -> Nanometers? {
   require 2 <= points.size <= steps_per_block + 1
 
   claim output.starts_with(old output) and is_block(output, old output.size, points, 0)
+  claim output.size <= old output.size + max_byte_size
   claim if result is some(length) { length == walked(points, points.size - 1) }
 
   spec at = output.size

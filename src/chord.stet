@@ -6,7 +6,7 @@
 part proofs/chord
 
 import masks
-import ./geometry { Point, length_after, length_of, point_at, step_length, walked }
+import ./geometry { Coordinate, Point, length_after, length_of, point_at, step_length, walked }
 import ./lanes {
   fold, fold_both, greater, lane_count, lanes_of, lanes_telescope, lesser, whole_sum,
 }
@@ -19,7 +19,17 @@ pub const steps_per_chord = 2 * steps_per_row
 pub const step_limit = 1 << 13
 pub const max_step_length = 1.5 * F64(step_limit)
 
+pub const max_chord_length = steps_per_chord * 12_000_000_000  // In nanometers.
+
 pub type Width = Int where 0 <= it <= 15
+
+// This stands for any drift that's as large or larger. A search has no use for one near it.
+const max_drift = 1 << 16
+
+type Drift = Int where 0 <= it <= max_drift
+
+// The index of a point along a chord, whose anchors are the first and the last.
+type PointIndex = Int where 0 <= it <= steps_per_chord
 
 pub data Chord {
   rows: [Codes; 2],
@@ -27,10 +37,10 @@ pub data Chord {
   length: Size,  // Of the steps, in nanometers.
 
   // No point is farther than this from where steady progress along the chord would have been.
-  steady_drift: Size,
+  steady_drift: Drift,
 
   // The same, for progress that may be at any speed but never goes back.
-  drift: Size,
+  drift: Drift,
 
   // How far its points reach on each side, measured from the first.
   west: i32,
@@ -74,11 +84,17 @@ pub spec fn Row.has_steps(self, points: [Point], first: Int) -> Bool {
 pub inline fn encode(points: [Point]) -> Chord? {
   require points.size == steps_per_chord + 1
 
+  claim never panics
   claim if result is some(chord) { chord.encodes(points, 0) and chord.encloses(points, 0) }
 
   x = try axis_of(k => points[k].x)
   y = try axis_of(k => points[k].y)
   if not are_short(x.steps, y.steps) { return none }
+
+  prove -steps_per_chord * step_limit <= x.span < steps_per_chord * step_limit
+      and -steps_per_chord * step_limit <= y.span < steps_per_chord * step_limit by {
+    short_steps_add_up(points, steps_per_chord)
+  }
 
   (code_x, code_y) = (codes_of(x), codes_of(y))
   width = width_for(code_x, code_y)
@@ -118,6 +134,9 @@ inline fn step_from(bits: u32, width: Width, span: i32) -> i32 {
 pub spec fn Chord.encodes(self, points: [Point], first: Int) -> Bool {
   (from, to) = (point_at(points, first), point_at(points, first + steps_per_chord))
   @width > 0
+    and @length <= max_chord_length
+    and (to.x - from.x).abs() <= steps_per_chord * step_limit
+    and (to.y - from.y).abs() <= steps_per_chord * step_limit
     and @length == walked(points, first + steps_per_chord) - walked(points, first)
     and every row in 0..2 {
       every k in 0..steps_per_row {
@@ -178,7 +197,7 @@ inline fn rough_length(dx: i32, dy: i32) -> F32 {
 }
 
 // Returns none if a point is too far from the first for 32-bit lanes.
-inline fn axis_of(coordinate: fn(Int) -> Int) -> Axis? {
+inline fn axis_of(coordinate: fn(PointIndex) -> Coordinate) -> Axis? {
   claim if result is some(axis) {
     axis.span == coordinate(steps_per_chord) - coordinate(0) and every k in 0..steps_per_chord {
       axis.steps[k] == coordinate(k + 1) - coordinate(k)
@@ -235,6 +254,10 @@ inline fn codes_of(axis: Axis) -> Steps {
 }
 
 inline fn width_for(x: Steps, y: Steps) -> Width {
+  proved require every k in 0..steps_per_chord {
+    x[k].abs() < 2 * step_limit and y[k].abs() < 2 * step_limit
+  }
+
   claim result > 0 and every k in 0..steps_per_chord { fits(x[k], result) and fits(y[k], result) }
 
   bits = any_bits(lanes_of<i32>(k => magnitudes(x, y, k)))
@@ -242,6 +265,8 @@ inline fn width_for(x: Steps, y: Steps) -> Width {
     prove magnitudes(x, y, k % 16) <= bits
   }
 
+  prove 0 <= bits < 2 * step_limit
+  prove Int(bits).bit_width() <= 14
   prove bits < 1 << Int(bits).bit_width()
   Int(bits).bit_width() + 1
 }
@@ -250,6 +275,7 @@ inline fn any_bits(lanes: [i32; lane_count]) -> i32 {
   proved require every lane in lanes { lane >= 0 }
 
   claim every k in 0..lane_count { lanes[k] <= result }
+  claim if every lane in lanes { lane < 2 * step_limit } { result < 2 * step_limit }
 
   fold<i32>(lanes, (a, b) => a | b)
 }
@@ -259,7 +285,7 @@ inline fn total_length(x: Steps, y: Steps, points: ProofOnly<List<Point>>) -> In
     is_short(x[k]) and is_short(y[k]) and step_length(x[k], y[k]) == length_after(points, k)
   }
 
-  claim result == walked(points, steps_per_chord)
+  claim result == walked(points, steps_per_chord) and result <= max_chord_length
 
   var lengths = [0.0; steps_per_chord]
   for k in 0..steps_per_chord { lengths[k] = length_of(F64(x[k]), F64(y[k])) }
@@ -316,7 +342,7 @@ inline fn outermost(x: Steps, y: Steps, outer: fn(i32, i32) -> i32) -> (i32, i32
   (outer(most_x, 0), outer(most_y, 0))
 }
 
-inline fn drifts_of(x: Axis, y: Axis) -> (Size, Size) {
+inline fn drifts_of(x: Axis, y: Axis) -> (Drift, Drift) {
   (span_x, span_y) = (F32(x.span), F32(y.span))
   var squares = [F32(0); steps_per_chord], asides = [F32(0); steps_per_chord]
   for k in 0..steps_per_chord {
@@ -338,9 +364,11 @@ inline fn drifts_of(x: Axis, y: Axis) -> (Size, Size) {
   span = span_x.mul_add(span_x, span_y * span_y).sqrt()
   drift = if span > 0.0 { lesser(greatest(asides) / span, steady) } else { steady }
 
-  // These round up, with some to spare for float error.
-  (Int(steady + 1.25), Int(drift + 1.25))
+  (rounded_up(steady), rounded_up(drift))
 }
+
+// This has some to spare for float error.
+inline fn rounded_up(drift: F32) -> Drift { (drift + 1.25).to_int_clamped(0, max_drift) }
 
 inline fn greatest(numbers: [F32; steps_per_chord]) -> F32 {
   fold(lanes_of(k => greater(numbers[k], numbers[k + steps_per_row])), greater)
@@ -362,6 +390,12 @@ inline fn join(x: i32, y: i32, width: Width) -> u32 {
 inline fn magnitudes(x: Steps, y: Steps, lane: Int) -> i32 {
   claim every k in [lane, lane + steps_per_row] {
     0 <= magnitude(x[k]) <= result and 0 <= magnitude(y[k]) <= result
+  }
+
+  claim if every k in [lane, lane + steps_per_row] {
+    x[k].abs() < 2 * step_limit and y[k].abs() < 2 * step_limit
+  } {
+    result < 2 * step_limit
   }
 
   other = lane + steps_per_row

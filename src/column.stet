@@ -15,10 +15,11 @@ import ./geometry { Coordinate, Span, max_coordinate }
 
 const number_size = 5
 const number_bits = 8 * number_size
-const header_size = 2 * number_size + 1
+pub const header_size = 2 * number_size + 1
 
 // The largest code comes of crossing the whole map and coming back.
 const max_width = 39
+pub const max_code_size = 5  // In bytes.
 
 // A reader loads eight bytes at a time, so this many have to follow the last column.
 pub const padding = 8
@@ -42,6 +43,7 @@ pub fn pack(coordinates: [Coordinate], edit output: List<u8>) {
   require coordinates.size >= 2
 
   claim output.starts_with(old output) and is_column(output, old output.size, coordinates)
+  claim output.size <= old output.size + header_size + (coordinates.size - 1) * max_code_size
   claim output.size == end_of(output, old output.size, coordinates.size - 1)
 
   var least = coordinates[1] - coordinates[0]

@@ -37,6 +37,8 @@ pub data RecordedPass { index: Size, beyond: Nanometers, position: Point, gap: D
 
 // Returns the passes in order along the route.
 pub simd fn find_passes(route: Route, landmark: Landmark) -> List<RecordedPass> {
+  claim terminates
+
   simd512.enable()
   wobble = landmark.wobble else min(usual_wobble, landmark.radius)
   search = Search {

@@ -12,7 +12,7 @@ import masks
 import cpu/simd512
 import ./chord {
   Chord, Row, Width, is_code_for, is_short, later_codes_are_ignored, length_is_whole,
-  rough_length_is_close, standstill, step_limit, steps_per_chord, steps_per_row,
+  max_chord_length, rough_length_is_close, standstill, step_limit, steps_per_chord, steps_per_row,
 }
 import ./gaps { Leg, Legs }
 import ./geometry {
@@ -42,6 +42,7 @@ pub type StepIndex = Int where 0 <= it < steps_per_section
 pub type RowIndex = Int where 0 <= it < 2 * chord_count
 pub type ChordIndex = Int where 0 <= it < chord_count
 type Offset = i32 where -max_offset <= it <= max_offset
+type Offsets = [Offset; chord_count + 1]
 
 // An anchor's distance, and what's needed to read the chord that leaves it. From the highest bit:
 //
@@ -59,8 +60,8 @@ pub type Narrow {
   pub readonly start: Nanometers = 0,
   origin: Point = Point { x: 0, y: 0 },
   tape_start: Size = 0,
-  x: [Offset; chord_count + 1] = [0; chord_count + 1],  // Each anchor's position, from the origin.
-  y: [Offset; chord_count + 1] = [0; chord_count + 1],
+  x: Offsets = [0; chord_count + 1],  // Each anchor's position, from the origin.
+  y: Offsets = [0; chord_count + 1],
   marks: [Mark; chord_count + 1] = [0; chord_count + 1],
   pub readonly greatest_drift: u8 = 0,
 
@@ -115,6 +116,7 @@ pub spec fn Narrow.is_on(self, tape: Tape) -> Bool {
 pub simd fn pack(points: [Point], edit tape: Tape) -> (Narrow, Bounds)? {
   require 1 <= points.size <= steps_per_section + 1
 
+  claim never panics
   claim tape.has_copy(old tape, 0)
   claim if result is some((section, _)) { section.points == points and section.is_on(tape) }
   claim if result is some((_, bounds)) { bounds.encloses(points) }
@@ -153,11 +155,12 @@ pub simd fn pack(points: [Point], edit tape: Tape) -> (Narrow, Bounds)? {
   is_steady = greatest(steady_drifts) <= 2 * greatest(any_drifts)
   drifts = if is_steady { steady_drifts } else { any_drifts }
 
+  (x, y) = offsets_of(points)
   section = Narrow {
     origin: points[0],
     tape_start: tape.size,
-    x: offsets_of(k => points[min(k * steps_per_chord, points.size - 1)].x),
-    y: offsets_of(k => points[min(k * steps_per_chord, points.size - 1)].y),
+    x,
+    y,
     marks: marks_of(chords, drifts, proof_only(points)),
     greatest_drift: stored_drift(greatest(drifts)),
     is_steady,
@@ -168,12 +171,31 @@ pub simd fn pack(points: [Point], edit tape: Tape) -> (Narrow, Bounds)? {
   (section, section.bounds(chords))
 }
 
-inline fn offsets_of(coordinate: fn(Int) -> Int) -> [Offset; chord_count + 1] {
-  claim every k in 0..=chord_count { result[k] == coordinate(k) - coordinate(0) }
+// Returns each anchor's position, from the first.
+inline fn offsets_of(points: [Point]) -> (Offsets, Offsets) {
+  proved require points.size > 0
+  proved require every k in 0..chord_count {
+    (from, to) =
+      (point_at(points, k * steps_per_chord), point_at(points, (k + 1) * steps_per_chord))
+    (to.x - from.x).abs() <= steps_per_chord * step_limit
+      and (to.y - from.y).abs() <= steps_per_chord * step_limit
+  }
 
-  var offsets: [Offset; chord_count + 1] = [0; chord_count + 1]
-  for k in 1..chord_count + 1 { offsets[k] = i32(coordinate(k) - coordinate(0)) }
-  offsets
+  claim never panics
+  claim every k in 0..=chord_count { is_anchor(points, k, result.0[k], result.1[k]) }
+
+  var x: Offsets = [0; chord_count + 1], y: Offsets = [0; chord_count + 1]
+  for k in 0..chord_count {
+    invariant x[k].abs() <= k * steps_per_chord * step_limit
+      and y[k].abs() <= k * steps_per_chord * step_limit
+    invariant every i in 0..=k { is_anchor(points, i, x[i], y[i]) }
+
+    anchor = points[min((k + 1) * steps_per_chord, points.size - 1)]
+    prove anchor == point_at(points, (k + 1) * steps_per_chord) and is_anchor(points, k, x[k], y[k])
+    (x[k + 1], y[k + 1]) = (i32(anchor.x - points[0].x), i32(anchor.y - points[0].y))
+  }
+
+  (x, y)
 }
 
 inline fn marks_of(
@@ -186,6 +208,10 @@ inline fn marks_of(
       == walked(points, (k + 1) * steps_per_chord) - walked(points, k * steps_per_chord)
   }
 
+  proved require every k in 0..chord_count {
+    chords[k].length <= max_chord_length and drifts[k] >= 0
+  }
+
   claim every k in 0..=chord_count { along_in(result[k]) == walked(points, k * steps_per_chord) }
   claim widths_before_in(result[0]) == 0
   claim every k in 0..chord_count {
@@ -196,6 +222,7 @@ inline fn marks_of(
   var marks: [Mark; chord_count + 1] = [0; chord_count + 1], along = 0, widths = u8(0)
   for k in 0..chord_count {
     invariant along == walked(points, k * steps_per_chord) and (k > 0 or widths == 0)
+    invariant along <= k * max_chord_length and widths <= 15 * k
     invariant k == 0 or widths_before_in(marks[0]) == 0
     invariant every i in 0..k {
       along_in(marks[i]) == walked(points, i * steps_per_chord)
@@ -243,7 +270,11 @@ inline fn Narrow.write(self, chords: [Chord; chord_count], edit tape: Tape) {
 
 inline fn stored_drift(drift: Int) -> u8 { u8(min(drift, unknown_drift)) }
 
-inline fn greatest(drifts: [Int; chord_count]) -> Int { fold(drifts, (a, b) => max(a, b)) }
+inline fn greatest(drifts: [Int; chord_count]) -> Int {
+  claim result >= drifts[0]
+
+  fold(drifts, (a, b) => max(a, b))
+}
 
 inline fn Narrow.bounds(self, chords: [Chord; chord_count]) -> Bounds {
   proved require every k in 0..chord_count { chords[k].encloses(@points, k * steps_per_chord) }

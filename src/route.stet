@@ -122,16 +122,21 @@ fn pack_in_parts(
   edit summaries: [Summary],
 ) -> List<Part> {
   proved require summaries.size == sections.size
+  proved require sections.size == points.size.ceil_div(steps_per_section)
 
+  claim never panics
   claim result.size == sections.size.ceil_div(sections_per_part)
   claim every index in 0..sections.size {
     result[index / sections_per_part].has(sections[index], summaries[index], points, index)
   }
 
   count = sections.size
-  var parts = List.filled_by(count.ceil_div(sections_per_part), part => {
-    Part { tape: Tape(usual_tape_size * min(sections_per_part, count - part * sections_per_part)) }
-  })
+  var parts = List<Part>()
+  for part in 0..count.ceil_div(sections_per_part) {
+    parts.push(Part {
+      tape: Tape(usual_tape_size * min(sections_per_part, count - part * sections_per_part)),
+    })
+  }
 
   parallel.each_index(parts.size, part => {
     invariant every index in 0..min(part * sections_per_part, count) {
@@ -155,7 +160,9 @@ fn Part.pack(
   edit summaries: [Summary],
 ) {
   proved require summaries.size == sections.size
+  proved require first + sections.size <= points.size.ceil_div(steps_per_section)
 
+  claim never panics
   claim every i in 0..sections.size { @has(sections[i], summaries[i], points, first + i) }
 
   for i in 0..sections.size {
@@ -194,6 +201,9 @@ simd fn mileposts_of(sections: [Section], length: Nanometers) -> Mileposts {
 
 // Returns none if the section is too long for a course.
 fn pack(points: [Point], edit tape: Tape) -> (Section, Bounds)? {
+  require 1 <= points.size <= steps_per_section + 1
+
+  claim never panics
   claim tape.has_copy(old tape, 0)
   claim if result is some((section, _)) { section.points() == points and section.is_on(tape) }
   claim if result is some((_, bounds)) { bounds.encloses(points) }

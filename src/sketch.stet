@@ -57,7 +57,7 @@ pub inline fn each_dip(route: Route, search: Search, max_drift: u8, visit: fn(Di
   var end: Size = 0
   area = Bounds.around(search.target, search.reach)
   while route.tree.first_section_in(area, end) is some(index) {
-    decreases (1 << 56) - end
+    decreases route.sections.size - end
 
     :narrow(section) = route.sections[index] else return :met_wide_section
     if index != end {
@@ -128,8 +128,10 @@ simd fn Sketch.follow_winding(
   @error = greater(@error, F64(drift) + @float_error)
   var rest = u32(drifting) | (1 << chord_count), from = 0
 
-  // allow(may-not-terminate): each pass clears a bit of `rest`, and the highest one returns.
   loop {
+    invariant rest >> chord_count == 1
+    decreases rest
+
     to = rest.trailing_zeros()
     if from < to {
       @follow_chords(route, section, nearing, from, to, first, visit)
@@ -182,6 +184,8 @@ inline fn Sketch.follow(
   lanes = (u32(1) << to) - (u32(1) << from)
   var corners = at_corner & lanes, feet = within & lanes
   while corners | feet != 0 {
+    decreases Int(corners) + feet
+
     lane = (corners | feet).trailing_zeros()
     (leg, start) = (leg_at(lane), first + lane * steps_per_leg)
     var (at, gap) = (start, 0.0)

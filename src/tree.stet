@@ -237,9 +237,8 @@ pub simd fn Tree.sections_in(self, area: Bounds) -> List<Size> {
 
 // Returns the first section whose box touches an area, out of those that aren't before `from`.
 pub inline fn Tree.first_section_in(self, area: Bounds, from: Size) -> Size? {
-  claim if result is some(found) {
-    from <= found and (found >= @sections.size or @is_in(area, found))
-  }
+  claim if result is some(found) { from <= found }
+  claim if result is some(found) and found < @sections.size { @is_in(area, found) }
 
   claim every index in from..@sections.size {
     if @is_in(area, index) { result is some(found) and found <= index }

@@ -38,6 +38,7 @@ spec fn has_block(bytes: [u8], at: Int, points: [Point], index: Int, spare: Int)
 pub fn pack(points: [Point]) -> Wide? {
   require 2 <= points.size <= steps_per_section + 1
 
+  claim never panics
   claim if result is some(section) { section.points == points and section.start() == 0 }
   claim if result is some(section) {
     every index in 0..points.size {
@@ -56,6 +57,7 @@ pub fn pack(points: [Point]) -> Wide? {
       bounds[max(i - 1, 0) / steps_per_block].has(points[i])
     }
 
+    invariant bytes.size <= index * block.max_byte_size
     invariant length == walked(points, min(index * steps_per_block, step_count))
     invariant every done in 0..index { starts[done] == walked(points, done * steps_per_block) }
     invariant every done in 0..index { has_block(bytes, offsets[done], points, done, 0) }

@@ -47,3 +47,15 @@ pub proof fn rough_length_is_close(dx: i32, dy: i32) {
   prove (F64(rough) - root).abs() <= F64(rough) * 1.85e-7 + 1e-8
   prove (length_of(F64(dx), F64(dy)) - root * 1e6).abs() <= 0.51
 }
+
+proof fn short_steps_add_up(points: [Point], count: Int) {
+  require 0 < count, count < points.size
+  require every k in 0..count {
+    is_short(points[k + 1].x - points[k].x) and is_short(points[k + 1].y - points[k].y)
+  }
+
+  claim -count * step_limit <= points[count].x - points[0].x < count * step_limit
+  claim -count * step_limit <= points[count].y - points[0].y < count * step_limit
+
+  if count > 1 { short_steps_add_up(points, count - 1) }
+}

@@ -156,3 +156,8 @@ pub proof fn stays_on_tape(section: Narrow, tape: Tape, longer: Tape) {
     )
   }
 }
+
+spec fn is_anchor(points: [Point], anchor: Int, x: Int, y: Int) -> Bool {
+  (origin, point) = (point_at(points, 0), point_at(points, anchor * steps_per_chord))
+  origin.x + x == point.x and origin.y + y == point.y
+}
