@@ -33,7 +33,10 @@ pub data Step { from: Point, to: Point, start: Nanometers, end: Nanometers }
 pub data Estimate { nearby: Nanometers, low: Int, high: Int }
 
 // Returns the length, in nanometers, of a step that's given in millimeters.
-pub inline fn step_length(dx: Span, dy: Span) -> Nanometers {
+pub inline fn step_length(dx: Int, dy: Int) -> Int {
+  proved require dx.abs() <= 2 * max_coordinate and dy.abs() <= 2 * max_coordinate
+
+  claim 0 <= result <= max_nanometers
   claim never panics
   claim (result == 0) == (dx == 0 and dy == 0)
   claim if dx.abs() <= 1 << 13 and dy.abs() <= 1 << 13 {

@@ -18,16 +18,25 @@ inline fn is_between(lane: Int, index: StepIndex) -> Bool {
 inline fn is_before_anchor(index: StepIndex) -> Bool { index / steps_per_row % 2 == 1 }
 
 // Returns 1 if a point is after its row's anchor, and -1 if it's before.
-inline fn side_of(index: StepIndex) -> Int {
-  if is_before_anchor(index) { -1 } else { 1 }
+inline fn side_of(index: StepIndex) -> Int { 1 - 2 * (index / steps_per_row % 2) }
+
+// Returns the row that has the step which leaves a point.
+inline fn Narrow.row_with(self, tape: Tape, index: StepIndex) -> Row {
+  proved require @is_on(tape)
+
+  claim never panics
+  claim result.has_steps(@points, index - index % steps_per_row)
+
+  @row(tape, index / steps_per_row)
 }
 
 pub inline fn Narrow.point(self, tape: Tape, index: StepIndex) -> Point {
   proved require @is_on(tape)
 
+  claim never panics
   claim result == point_at(@points, index)
 
-  row = @row(tape, index / steps_per_row)
+  row = @row_with(tape, index)
   (dx, dy) = (between(row.dx, index), between(row.dy, index))
   (x, y) = sum_both_exactly(dx, dy)
   proof lanes_telescope(
@@ -61,9 +70,10 @@ const nanometer_error = 16.0
 pub inline fn Narrow.estimate_distance(self, tape: Tape, index: StepIndex) -> Estimate {
   proved require @is_on(tape)
 
+  claim never panics
   claim result.low <= @start + walked(@points, index) <= result.high
 
-  row = @row(tape, index / steps_per_row)
+  row = @row_with(tape, index)
   lengths = between(row.rough_lengths(), index)
   spec exact = lengths_between(@points, index)
   prove every k in 0..lane_count {
@@ -85,7 +95,7 @@ pub inline fn Narrow.estimate_distance(self, tape: Tape, index: StepIndex) -> Es
 }
 
 // Adds up lengths in millimeters, and returns nanometers and the most that they're off by.
-inline fn rough_total(lengths: [F32; lane_count], exact: ProofOnly<List<Int>>) -> (Int, Int) {
+inline fn rough_total(lengths: [F32; lane_count], exact: ProofOnly<List<Int>>) -> (Along, Along) {
   proved require exact.size == lane_count
   proved require every k in 0..lane_count {
     0 <= exact[k] <= 12_000_000_000
@@ -94,12 +104,11 @@ inline fn rough_total(lengths: [F32; lane_count], exact: ProofOnly<List<Int>>) -
   }
 
   claim (result.0 - total(exact)).abs() <= result.1
-  claim 0 <= result.0 <= 1 << 38 and 0 <= result.1 <= 1 << 18
 
   millimeters = sum(lengths)
   prove 0.0 <= millimeters <= 200_000.0
   prove (F64(millimeters) * 1e6 - F64(total(exact))).abs() <= F64(millimeters) * 0.47 + 17.0
-  nanometers = Int(F64(millimeters) * F64(nanometers_per_mm))
+  nanometers = Along(Int(F64(millimeters) * F64(nanometers_per_mm)))
 
   // This is eight roundings of an F32. A length has at most three, and the sum adds four.
   (nanometers, (nanometers >> 21) + 20)
@@ -144,9 +153,10 @@ pub inline fn Narrow.quick_position(
 pub inline fn Narrow.distance_of(self, tape: Tape, index: StepIndex) -> Nanometers {
   proved require @is_on(tape)
 
+  claim never panics
   claim result == @start + walked(@points, index)
 
-  row = @row(tape, index / steps_per_row)
+  row = @row_with(tape, index)
   lengths = between(row.lengths(), index)
   spec exact = lengths_between(@points, index)
   prove every k in 0..lane_count {
@@ -165,7 +175,7 @@ pub inline fn Narrow.step(self, tape: Tape, index: StepIndex) -> Step {
 
   claim result.leaves(@points, index, @start)
 
-  (row, lane) = (@row(tape, index / steps_per_row), index % steps_per_row)
+  (row, lane) = (@row_with(tape, index), index % steps_per_row)
   (from, start) = (@point(tape, index), @distance_of(tape, index))
   to = Point { x: from.x + row.dx[lane], y: from.y + row.dy[lane] }
   Step { from, to, start, end: start + step_length(row.dx[lane], row.dy[lane]) }

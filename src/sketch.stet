@@ -14,7 +14,7 @@ import ./geometry { Point, nanometers_per_mm }
 import ./lanes { greater, lane_count, lesser }
 import ./narrow { Narrow, chord_count, steps_per_section }
 import ./route { Route }
-import ./tree { Bounds }
+import ./tree { Bounds, Cursor }
 
 // Dips that are beyond `radius` needn't be found, and the gap doesn't matter beyond `reach`.
 pub data Search { target: Point, radius: F64, wobble: F64, reach: Size }
@@ -54,9 +54,10 @@ pub inline fn each_dip(route: Route, search: Search, max_drift: u8, visit: fn(Di
   var sketch = Sketch { search, max_drift, float_error, error: float_error }
 
   // The run of sections that's being followed ends before this one. It's 0 if there's none.
-  var end: Size = 0
+  var end: Size = 0, cursor = Cursor()
   area = Bounds.around(search.target, search.reach)
-  while route.tree.first_section_in(area, end) is some(index) {
+  while route.tree.next_section_in(area, edit cursor) is some(index) {
+    invariant cursor.is_in(route.tree, area) and cursor.from == end
     decreases route.sections.size - end
 
     :narrow(section) = route.sections[index] else return :met_wide_section

@@ -50,6 +50,16 @@ pub type Tree {
   claim every level in 0..@levels.size { has_boxes_over(@levels[level], level, @sections) }
   claim every index in 0..@sections.size { box_in(@levels[0], index) == @sections[index].bounds }
 
+// How far a search has got. It's in the lowest node that ends before the section `end`, and has a
+// bit for each section there that it has yet to return.
+pub type Cursor { end: Size, touching: u32, pub readonly from: ProofOnly<Int> }
+
+pub fn Cursor.new() -> Cursor {
+  claim result.from == 0 and result.end == 0 and result.touching == 0
+
+  Cursor { end: 0, touching: 0, from: proof_only(0) }
+}
+
 fn cell(coordinate: Int) -> i32 { i32(coordinate >> cell_bits) }
 
 // Returns the part of the map that's between these sides.
@@ -216,51 +226,103 @@ pub simd fn Tree.sections_in(self, area: Bounds) -> List<Size> {
   claim every i in 1..result.size { result[i - 1] < result[i] }
   claim terminates
 
-  var sections = List<Size>(), from: Size = 0
-  while @first_section_in(area, from) is some(section) {
+  var sections = List<Size>(), cursor = Cursor()
+  while @next_section_in(area, edit cursor) is some(section) {
+    invariant cursor.is_in(self, area)
     invariant every index in 0..@sections.size {
-      sections.has(index) == (index < from and @is_in(area, index))
+      sections.has(index) == (index < cursor.from and @is_in(area, index))
     }
 
     invariant every i in 0..sections.size {
-      sections[i] < from and (i == 0 or sections[i - 1] < sections[i])
+      sections[i] < cursor.from and (i == 0 or sections[i - 1] < sections[i])
     }
+
+    spec from = cursor.from
 
     decreases (1 << 56) - from
 
     sections.push(section)
-    from = section + 1
   }
 
   sections
 }
 
-// Returns the first section whose box touches an area, out of those that aren't before `from`.
-pub inline fn Tree.first_section_in(self, area: Bounds, from: Size) -> Size? {
-  claim if result is some(found) { from <= found }
-  claim if result is some(found) and found < @sections.size { @is_in(area, found) }
+// Returns the first section whose box touches an area, out of those that the cursor hasn't passed.
+pub inline fn Tree.next_section_in(self, area: Bounds, edit cursor: Cursor) -> Size? {
+  proved require cursor.is_in(self, area)
 
+  spec from = old cursor.from
+
+  claim if result is some(found) {
+    from <= found and cursor.from == found + 1 and cursor.is_in(self, area)
+  }
+
+  claim if result is some(found) and found < @sections.size { @is_in(area, found) }
   claim every index in from..@sections.size {
     if @is_in(area, index) { result is some(found) and found <= index }
   }
 
   claim terminates
 
+  prove every index in cursor.from..min(cursor.end, @sections.size) {
+    @is_in(area, index) == has_bit32(cursor.touching, index - (cursor.end - fanout))
+  }
+
+  if cursor.touching == 0 {
+    (node, touching) = try @first_node_in(area, cursor.end / fanout)
+    cursor = Cursor { from: proof_only(node * fanout), end: (node + 1) * fanout, touching }
+  }
+
+  slot = cursor.touching.trailing_zeros()
+  found = cursor.end - fanout + slot
+  proof skipped_slots_are_clear(cursor.touching, 0, slot)
+  proof lowest_bit_is_cleared(cursor.touching)
+  prove every index in from..min(found, @sections.size) { not @is_in(area, index) } by {
+    prove index < cursor.end - fanout
+      or not has_bit32(cursor.touching, index - (cursor.end - fanout))
+  }
+
+  cursor.touching &= cursor.touching - 1
+  cursor.from = proof_only(found + 1)
+  found
+}
+
+// Returns the first node on the lowest level that has boxes which touch an area, out of those that
+// aren't before `from`, and a bit for each of those boxes.
+inline fn Tree.first_node_in(self, area: Bounds, from: Size) -> (Size, u32)? {
+  claim if result is some((node, touching)) {
+    from <= node
+      and node < @levels[0].size
+      and touching != 0
+      and touching == @levels[0][node].touching(area)
+  }
+
+  claim every index in from * fanout..@sections.size {
+    if @is_in(area, index) { result is some((node, _)) and node * fanout <= index }
+  }
+
+  claim terminates
+
   // On this level, `child` is the first slot that's left to try.
   top = @levels.size - 1
-  var level = if from == 0 { top } else { 0 }, child: Int = from
+  var level = if from == 0 { top } else { min(1, top) }
+  var child = if level == 0 { from * fanout } else { from }
+  prove every index in from * fanout..@sections.size { ancestor(index, 1) == index / fanout }
   while @levels[level].get(child / fanout) is some(node) {
-    invariant 0 <= level <= top and child >= 0 and from <= child << (fanout_bits * level)
-    invariant every index in from..@sections.size {
+    invariant 0 <= level <= top and child >= 0 and (level > 0 or child % fanout == 0)
+    invariant from * fanout <= child << (fanout_bits * level)
+    invariant every index in from * fanout..@sections.size {
       if @is_in(area, index) { child <= ancestor(index, level) }
     }
 
     decreases (sections_left(child, level), level)
 
     touching = node.touching(area) >> (child % fanout)
+    if level == 0 and touching != 0 { return (child / fanout, touching) }
+
     skipped = if touching == 0 { fanout - child % fanout } else { touching.trailing_zeros() }
     proof skipped_slots_are_clear(node.touching(area), child % fanout, skipped)
-    prove every index in from..@sections.size {
+    prove every index in from * fanout..@sections.size {
       if @is_in(area, index) { child + skipped <= ancestor(index, level) }
     } by {
       prove box_in(@levels[level], ancestor(index, level)).covers(@sections[index].bounds)
@@ -272,7 +334,6 @@ pub inline fn Tree.first_section_in(self, area: Bounds, from: Size) -> Size? {
       if level == top { return none }
       (level, child) = (level + 1, child / fanout)
     } else {
-      if level == 0 { return child }
       (level, child) = (level - 1, child * fanout)
     }
   }

@@ -98,3 +98,19 @@ pub proof fn near_step_touches(box: Bounds, from: Point, to: Point, center: Poin
 
   unfold Bounds.new
 }
+
+pub spec fn Cursor.is_in(self, tree: Tree, area: Bounds) -> Bool {
+  first = @end - fanout
+  @end % fanout == 0 and 0 <= @from and first <= @from <= @end and every slot in 0..fanout {
+    has_bit32(@touching, slot)
+      == (first + slot >= @from and area.touches(box_in(tree.levels[0], first + slot)))
+  }
+}
+
+proof fn lowest_bit_is_cleared(mask: u32) {
+  require mask != 0
+
+  claim every slot in 0..32 {
+    has_bit32(mask & (mask - 1), slot) == (has_bit32(mask, slot) and slot > mask.trailing_zeros())
+  } by bits
+}
