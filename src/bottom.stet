@@ -39,6 +39,9 @@ type Leaders {
 // An F32 holds any whole number up to this.
 const greatest_exact = F32(1 << 24)
 
+// The most that a rough gap is off by, as a share of how far from the target its step may start.
+const gap_error = 8.0 * rounding
+
 // Returns the first of the dip's nearest spots.
 pub inline fn find(route: Route, target: Point, outline: Dip) -> Bottom {
   // The points that fill out the last section would all tie with the finish.
@@ -139,9 +142,8 @@ inline fn where_less<T: Addable>(
 }
 
 inline fn Leaders.clear_winner(self, magnitude: F32) -> Int? {
-  // Each of two gaps is off by at most eight roundings of the magnitude.
   least = fold(@squares, lesser)
-  reach = least.sqrt() + magnitude * (16.0 * rounding)
+  reach = least.sqrt() + magnitude * (2.0 * gap_error)
   if masks.bitmask_x16(k => @squares[k] <= reach * reach).count_ones() != 1 { return none }
   if masks.bitmask_x16(k => @runners_up[k] <= reach * reach) != 0 { return none }
 

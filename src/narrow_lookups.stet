@@ -122,6 +122,21 @@ pub inline fn Narrow.quick_position(
   index: RowIndex,
   recorded: Nanometers,
 ) -> Point? {
+  RoughSpot { x, y, error } = try @rough_position(tape, index, recorded)
+  (off_x, off_y) = (x - (x + whole_bias - whole_bias), y - (y + whole_bias - whole_bias))
+  if greater(off_x.abs(), off_y.abs()) >= 0.5 - error { return none }
+  @beside(anchor_of(index), x, y)
+}
+
+// A spot that's measured from its row's anchor, and the most that it's off by on either axis.
+type RoughSpot { x: F32, y: F32, error: F32 }
+
+inline fn Narrow.rough_position(
+  self,
+  tape: Tape,
+  index: RowIndex,
+  recorded: Nanometers,
+) -> RoughSpot? {
   steps = @row(tape, index)
   row = steps.as_floats()
   is_second = F32(index % 2)
@@ -145,9 +160,7 @@ pub inline fn Narrow.quick_position(
   // The offset, the total and a step's end are each off by under ten roundings of the total. Two
   // steps that meet near the spot can both be affected, and the products and sums add nine more.
   error = totals[0].mul_add(48.0 * rounding, F32(2.0 * nanometer_error) / F32(nanometers_per_mm))
-  (off_x, off_y) = (x - (x + whole_bias - whole_bias), y - (y + whole_bias - whole_bias))
-  if greater(off_x.abs(), off_y.abs()) >= 0.5 - error { return none }
-  @beside(anchor_of(index), x, y)
+  RoughSpot { x, y, error }
 }
 
 pub inline fn Narrow.distance_of(self, tape: Tape, index: StepIndex) -> Nanometers {

@@ -43,14 +43,18 @@ pub fn Search.usual_drift(self) -> u8 {
   u8((@wobble / 3.0).to_int_clamped(0, narrow.unknown_drift - 1))
 }
 
+// Returns the most that F64s are off by in a gap, anywhere in a section that comes within reach.
+inline fn Search.float_error(self) -> F64 {
+  (F64(@reach) + F64(steps_per_section) * max_step_length) * 16.0 * F64.epsilon()
+}
+
 // Only the dips of a sketch that's `settled` can be trusted.
 pub type Outcome = settled | too_close_to_call | met_wide_section
 
 // Visits each dip in order, following the chords that drift by at most `max_drift` and the steps of
 // the rest.
 pub inline fn each_dip(route: Route, search: Search, max_drift: u8, visit: fn(Dip)) -> Outcome {
-  float_error =
-    (F64(search.reach) + F64(steps_per_section) * max_step_length) * 16.0 * F64.epsilon()
+  float_error = search.float_error()
   var sketch = Sketch { search, max_drift, float_error, error: float_error }
 
   // The run of sections that's being followed ends before this one. It's 0 if there's none.

@@ -1,5 +1,6 @@
 import random
 import /bench/streets
+import ./close_calls { bowed_laps, retraced_steps }
 import ./comparison { any_course, first_difference }
 import ./samples { Walk }
 
@@ -18,4 +19,14 @@ test "so does a course of any shape" (step_count: LongStepCount, seed: u32) {
 test "so does a recording of streets" {
   var rng = random.new(each(1, 2))
   expect first_difference(streets.recording(10_000, 100.0, edit rng), 20, edit rng) is none
+}
+
+test "so do laps whose chords mislead" (seed: u32) {
+  var rng = random.new(seed)
+  expect bowed_laps(edit rng).has_plain_passes()
+}
+
+test "so does a pass whose nearest spots tie" (seed: u32) {
+  var rng = random.new(seed)
+  expect retraced_steps(edit rng).has_plain_passes()
 }
