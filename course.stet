@@ -31,6 +31,7 @@ pub type Course { route: Route, scale: Scale }
 // Packs the course that runs straight from each point to the next. Points may repeat.
 pub fn Course.new(points: [Point]) -> Course fails BadRecording {
   claim terminates
+  claim succeeds == (points.size >= 2 and not geometry.is_too_long(points))
   claim if succeeds { result.recording() == points }
 
   packed = Route(points)

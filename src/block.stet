@@ -32,7 +32,7 @@ pub fn pack(points: [Point], edit output: List<u8>) -> Nanometers? {
 
   claim output.starts_with(old output) and is_block(output, old output.size, points, 0)
   claim output.size <= old output.size + max_byte_size
-  claim if result is some(length) { length == walked(points, points.size - 1) }
+  claim result == Nanometers.of(walked(points, points.size - 1))
 
   spec at = output.size
   column.pack(points.map(point => point.x), edit output)
@@ -44,6 +44,7 @@ pub fn pack(points: [Point], edit output: List<u8>) -> Nanometers? {
   for i in 1..points.size {
     invariant length == walked(points, i - 1)
 
+    proof walked_never_falls(points, i, points.size - 1)
     step = step_length(points[i].x - points[i - 1].x, points[i].y - points[i - 1].y)
     length = try Nanometers.of(length + step)
   }

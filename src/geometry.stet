@@ -193,3 +193,17 @@ pub proof fn point_is_an_end(step: Step, points: [Point], first: Int, index: Int
     one_distance_is_one_place(points, first + 1, index)
   }
 }
+
+pub spec fn is_too_long(points: [Point]) -> Bool {
+  walked(points, points.size - 1) > max_nanometers
+}
+
+pub proof fn never_past_the_finish(points: [Point], index: Int) {
+  claim walked(points, index) <= walked(points, points.size - 1)
+
+  if index < points.size {
+    walked_never_falls(points, index, points.size - 1)
+  } else {
+    walked_stops(points, index)
+  }
+}

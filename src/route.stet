@@ -6,7 +6,7 @@ import parallel
 import cpu/simd512
 import ./geometry {
   Estimate, Nanometers, Point, Step, max_distance, max_nanometers, point_is_an_end, run_agrees,
-  run_of, step_is_in_whole, walked, walked_stops,
+  run_of, step_is_in_whole, walked, is_too_long, never_past_the_finish, walked_stops,
 }
 import ./mileposts { Mileposts }
 import ./narrow { Narrow, rows_per_section, steps_per_section }
@@ -59,6 +59,7 @@ pub type Route {
   }
 
 pub fn Route.new(points: [Point]) -> Route fails BadRecording {
+  claim succeeds == (points.size >= 2 and not is_too_long(points))
   claim if succeeds { result.points == points }
 
   if points.size < 2 { fail :too_few_points }
@@ -97,6 +98,7 @@ pub fn Route.new(points: [Point]) -> Route fails BadRecording {
     }
 
     start = length
+    proof never_past_the_finish(points, (index + 1) * steps_per_section)
     proof run_agrees(points, index * steps_per_section, steps_per_section, steps_per_section)
     length = Nanometers.of(start + sections[index].length()) else fail :too_long
     sections[index].place(start, tape_start)
@@ -126,6 +128,7 @@ fn pack_in_parts(
 
   claim never panics
   claim result.size == sections.size.ceil_div(sections_per_part)
+  claim every part in result { not part.is_too_long or is_too_long(points) }
   claim every index in 0..sections.size {
     result[index / sections_per_part].has(sections[index], summaries[index], points, index)
   }
@@ -139,6 +142,7 @@ fn pack_in_parts(
   }
 
   parallel.each_index(parts.size, part => {
+    invariant every k in 0..parts.size { not parts[k].is_too_long or is_too_long(points) }
     invariant every index in 0..min(part * sections_per_part, count) {
       parts[index / sections_per_part].has(sections[index], summaries[index], points, index)
     }
@@ -163,6 +167,7 @@ fn Part.pack(
   proved require first + sections.size <= points.size.ceil_div(steps_per_section)
 
   claim never panics
+  claim if @is_too_long { old @is_too_long or is_too_long(points) }
   claim every i in 0..sections.size { @has(sections[i], summaries[i], points, first + i) }
 
   for i in 0..sections.size {
@@ -175,6 +180,7 @@ fn Part.pack(
     run = points[(first + i) * steps_per_section..].first_items(steps_per_section + 1)
     prove run == run_of(points, (first + i) * steps_per_section, steps_per_section)
     (section, bounds) = pack(run, edit @tape) else {
+      proof run_is_no_longer(points, (first + i) * steps_per_section)
       @is_too_long = true
       return
     }
@@ -205,6 +211,7 @@ fn pack(points: [Point], edit tape: Tape) -> (Section, Bounds)? {
 
   claim never panics
   claim tape.has_copy(old tape, 0)
+  claim if result is none { is_too_long(points) }
   claim if result is some((section, _)) { section.points() == points and section.is_on(tape) }
   claim if result is some((_, bounds)) { bounds.encloses(points) }
 

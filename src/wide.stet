@@ -4,8 +4,8 @@
 import ./block { Block, block_is_kept, is_block, steps_per_block }
 import ./column
 import ./geometry {
-  Nanometers, Point, Step, max_nanometers, point_at, walked_never_falls, run_agrees, run_of,
-  step_is_in_whole, walked,
+  Nanometers, Point, Step, is_too_long, max_nanometers, point_at, walked_never_falls, run_agrees,
+  run_of, step_is_in_whole, walked,
 }
 import ./narrow { StepIndex, steps_per_section }
 import ./tree { Bounds }
@@ -39,6 +39,7 @@ pub fn pack(points: [Point]) -> Wide? {
   require 2 <= points.size <= steps_per_section + 1
 
   claim never panics
+  claim (result is none) == is_too_long(points)
   claim if result is some(section) { section.points == points and section.start() == 0 }
   claim if result is some(section) {
     every index in 0..points.size {
@@ -71,8 +72,9 @@ pub fn pack(points: [Point]) -> Wide? {
       points[i] == run[i - index * steps_per_block]
     }
 
-    length = try Nanometers.of(length + (try block.pack(run, edit bytes)))
     proof run_agrees(points, index * steps_per_block, steps_per_block, run.size - 1)
+    proof walked_never_falls(points, index * steps_per_block + run.size - 1, step_count)
+    length = try Nanometers.of(length + (try block.pack(run, edit bytes)))
     proof blocks_are_kept(before, bytes, offsets, points, index, 0)
   }
 

@@ -43,3 +43,14 @@ proof fn stays_on_tape(section: Section, tape: Tape, longer: Tape) {
 
   if section is :narrow(packed) { narrow.stays_on_tape(packed, tape, longer) }
 }
+
+proof fn run_is_no_longer(points: [Point], first: Int) {
+  spec run = run_of(points, first, steps_per_section)
+
+  require 0 <= first < points.size
+
+  claim if is_too_long(run) { is_too_long(points) }
+
+  run_agrees(points, first, steps_per_section, run.size - 1)
+  never_past_the_finish(points, first + run.size - 1)
+}
