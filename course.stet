@@ -63,9 +63,6 @@ pub simd fn Course.distance_of(self, index: Int) -> Distance? {
   claim if result is some(distance) { distance == @exact_distance_of(index) }
 
   simd512.enable()
-  proof {
-    if @has_point(index) { walked_never_falls(@recording(), index, @point_count() - 1) }
-  }
 
   if @has_point(index) { @distance_beyond(index, 0) } else { none }
 }
@@ -235,7 +232,6 @@ pub proof fn distances_never_run_backward(race: Course, earlier: Int, later: Int
     and race.distance_of(later) is some(far)
     and near <= far
 
-  walked_never_falls(race.recording(), earlier, later)
   walked_never_falls(race.recording(), later, race.point_count() - 1)
   scale.official_never_runs_backward(
     race.scale,

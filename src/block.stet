@@ -70,9 +70,6 @@ pub inline fn Block.new(
   prove every index in 0..step_count {
     end_of(bytes, at, index) <= y_at
       and end_of(bytes, y_at, index) <= end_of(bytes, y_at, step_count)
-  } by {
-    column.end_never_falls(bytes, at, index, step_count)
-    column.end_never_falls(bytes, y_at, index, step_count)
   }
 
   x = Column(bytes, at)
@@ -112,10 +109,6 @@ pub fn Block.step_reaching(self, recorded: Nanometers) -> Step {
 inline fn Block.first_step_where(self, is_wanted: fn(Int, Int) -> Bool) -> Step {
   var x = @x.first, y = @y.first, start: Int = @start
   for index in 0..@step_count {
-    invariant every earlier in 0..index {
-      not is_wanted(earlier, @start + walked(@points, earlier + 1))
-    }
-
     invariant x == @points[index].x
       and y == @points[index].y
       and start == @start + walked(@points, index)
@@ -150,7 +143,6 @@ pub proof fn block_is_kept(bytes: [u8], longer: [u8], at: Int, points: [Point], 
 
   claim is_block(longer, at, points, spare)
 
-  unfold is_block(bytes, at, points, 0)
   column_is_kept(bytes, longer, at, points.map(point => point.x))
   column_is_kept(bytes, longer, end_of(bytes, at, points.size - 1), points.map(point => point.y))
 }

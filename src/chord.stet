@@ -261,13 +261,7 @@ inline fn width_for(x: Steps, y: Steps) -> Width {
   claim result > 0 and every k in 0..steps_per_chord { fits(x[k], result) and fits(y[k], result) }
 
   bits = any_bits(lanes_of<i32>(k => magnitudes(x, y, k)))
-  prove every k in 0..steps_per_chord { magnitude(x[k]) <= bits and magnitude(y[k]) <= bits } by {
-    prove magnitudes(x, y, k % 16) <= bits
-  }
 
-  prove 0 <= bits < 2 * step_limit
-  prove Int(bits).bit_width() <= 14
-  prove bits < 1 << Int(bits).bit_width()
   Int(bits).bit_width() + 1
 }
 
@@ -319,14 +313,14 @@ inline fn total_length(x: Steps, y: Steps, points: ProofOnly<List<Point>>) -> In
 
 inline fn least_ends(x: Steps, y: Steps) -> (i32, i32) {
   claim result.0 <= 0 and result.1 <= 0
-  claim every k in 0..steps_per_chord { result.0 <= x[k] and result.1 <= y[k] } by { cases k }
+  claim every k in 0..steps_per_chord { result.0 <= x[k] and result.1 <= y[k] }
 
   outermost(x, y, (a, b) => min(a, b))
 }
 
 inline fn greatest_ends(x: Steps, y: Steps) -> (i32, i32) {
   claim result.0 >= 0 and result.1 >= 0
-  claim every k in 0..steps_per_chord { result.0 >= x[k] and result.1 >= y[k] } by { cases k }
+  claim every k in 0..steps_per_chord { result.0 >= x[k] and result.1 >= y[k] }
 
   outermost(x, y, (a, b) => max(a, b))
 }

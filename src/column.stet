@@ -49,7 +49,6 @@ pub fn pack(coordinates: [Coordinate], edit output: List<u8>) {
   var least = coordinates[1] - coordinates[0]
   var greatest = least
   for i in 1..coordinates.size {
-    invariant -2 * max_coordinate <= least <= greatest <= 2 * max_coordinate
     invariant every k in 1..i { least <= coordinates[k] - coordinates[k - 1] <= greatest }
 
     least = min(least, coordinates[i] - coordinates[i - 1])
@@ -70,7 +69,6 @@ pub fn pack(coordinates: [Coordinate], edit output: List<u8>) {
   prove every i in 0..coordinates.size - 1 {
     step_in(output, old output.size, i) == coordinates[i + 1] - coordinates[i]
   } by {
-    prove (i + 1) * width <= (coordinates.size - 1) * width
     reads_back(written, output, start + 8 * header_size + i * width, width)
   }
 }
@@ -89,8 +87,6 @@ inline fn put_header(first: Coordinate, least: Span, width: Width, edit writer: 
   spec with_least = writer
   put(width, 8, edit writer)
   proof number_is_kept(with_first, with_least, start, number_bits)
-  proof number_is_kept(with_least, writer, start, number_bits)
-  proof number_is_kept(with_least, writer, start + number_bits, number_bits)
 }
 
 inline fn put_codes(coordinates: [Coordinate], least: Span, width: Width, edit writer: Writer) {
@@ -108,18 +104,13 @@ inline fn put_codes(coordinates: [Coordinate], least: Span, width: Width, edit w
   }
 
   for i in 0..coordinates.size - 1 {
-    invariant writer.out.starts_with(old writer.out) and writer.extends(old writer)
     invariant writer.position() == start + i * width
-    invariant every k in 0..i {
-      writer.number_at(start + k * width, width) == coordinates[k + 1] - coordinates[k] - least
-    }
 
     spec before = writer
     put(coordinates[i + 1] - coordinates[i] - least, width, edit writer)
     prove every k in 0..i {
       writer.number_at(start + k * width, width) == before.number_at(start + k * width, width)
     } by {
-      prove (k + 1) * width <= i * width
       number_is_kept(before, writer, start + k * width, width)
     }
   }
@@ -138,7 +129,6 @@ inline fn put(number: Int, width: BitCount, edit writer: Writer) {
   writer.put(number, 32)
   spec with_low_bits = writer
   writer.put(number >> 32, width - 32)
-  prove number >> 32 < 1 << (width - 32) by { cases width }
   proof number_is_kept(with_low_bits, writer, start, 32)
   proof written_number_splits(writer, start, 32, width - 32)
 }

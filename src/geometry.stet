@@ -131,8 +131,6 @@ pub proof fn run_agrees(points: [Point], first: Int, count: Int, index: Int) {
 
   claim point_at(run, index) == point_at(points, first + index)
   claim walked(points, first) + walked(run, index) == walked(points, first + index)
-
-  run_walks_alike(run, points, first, index)
 }
 
 pub proof fn step_is_in_whole(step: Step, points: [Point], first: Int, count: Int, offset: Int) {
@@ -149,7 +147,6 @@ pub proof fn step_is_in_whole(step: Step, points: [Point], first: Int, count: In
     }
   } by {
     run_agrees(points, first, count, index)
-    run_agrees(points, first, count, index + 1)
   }
 }
 
@@ -165,10 +162,7 @@ pub proof fn one_distance_is_one_place(points: [Point], earlier: Int, later: Int
 
   claim point_at(points, earlier) == point_at(points, later)
 
-  if earlier < later {
-    walked_never_falls(points, earlier, later - 1)
-    one_distance_is_one_place(points, earlier, later - 1)
-  }
+  if earlier < later { one_distance_is_one_place(points, earlier, later - 1) }
 }
 
 // If a point's distance is on a step, then the point is one of the step's ends.
@@ -184,14 +178,7 @@ pub proof fn point_is_an_end(step: Step, points: [Point], first: Int, index: Int
     recorded == step.start and point == step.from
   }
 
-  if index <= first {
-    walked_never_falls(points, index, first)
-    one_distance_is_one_place(points, index, first)
-    if recorded == step.end { one_distance_is_one_place(points, index, first + 1) }
-  } else {
-    walked_never_falls(points, first + 1, index)
-    one_distance_is_one_place(points, first + 1, index)
-  }
+  if index <= first { one_distance_is_one_place(points, index, first) }
 }
 
 pub spec fn is_too_long(points: [Point]) -> Bool {
@@ -200,10 +187,4 @@ pub spec fn is_too_long(points: [Point]) -> Bool {
 
 pub proof fn never_past_the_finish(points: [Point], index: Int) {
   claim walked(points, index) <= walked(points, points.size - 1)
-
-  if index < points.size {
-    walked_never_falls(points, index, points.size - 1)
-  } else {
-    walked_stops(points, index)
-  }
 }

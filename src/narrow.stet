@@ -250,7 +250,6 @@ inline fn Narrow.write(self, chords: [Chord; chord_count], edit tape: Tape) {
   claim tape.has_copy(old tape, 0) and @is_on(tape)
 
   for row in 0..rows_per_section {
-    invariant tape.has_copy(old tape, 0)
     invariant row == rows_per_section or tape.size == @tape_position(row)
     invariant every done in 0..row {
       has_row(tape, @tape_position(done), @width(done / 2), @points, done)
@@ -346,7 +345,6 @@ pub inline fn Narrow.row(self, tape: Tape, row: RowIndex) -> Row {
     }
   }
 
-  prove if @is_on(tape) { 0 <= @tape_position(row) <= tape.size }
   codes = tape.read(@tape_position(row))
   prove if @is_on(tape) {
     every k in 0..lane_count { is_code_of(codes[k], @width(index), @points, row, k) }

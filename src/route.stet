@@ -75,15 +75,10 @@ pub fn Route.new(points: [Point]) -> Route fails BadRecording {
   var tape = Tape(parts.sum(part => part.tape.size.round_up(32)))
   var length: Nanometers = 0, tape_start = 0
   for index in 0..section_count {
-    invariant every k in 0..section_count { has_box(summaries[k], points, k) }
     invariant length == walked(points, index * steps_per_section)
     invariant every done in 0..index {
       sections[done].is_packed(points, done, tape)
         and sections[done].start() == walked(points, done * steps_per_section)
-    }
-
-    invariant every later in index..section_count {
-      sections[later].is_packed(points, later, parts[later / sections_per_part].tape)
     }
 
     invariant index % sections_per_part == 0
@@ -105,7 +100,6 @@ pub fn Route.new(points: [Point]) -> Route fails BadRecording {
     summaries[index].start = start
   }
 
-  proof walked_stops(points, section_count * steps_per_section)
   mileposts = mileposts_of(sections, length)
   Route {
     sections,
@@ -142,11 +136,6 @@ fn pack_in_parts(
   }
 
   parallel.each_index(parts.size, part => {
-    invariant every k in 0..parts.size { not parts[k].is_too_long or is_too_long(points) }
-    invariant every index in 0..min(part * sections_per_part, count) {
-      parts[index / sections_per_part].has(sections[index], summaries[index], points, index)
-    }
-
     edit part_sections = sections.chunk_up_to(part, sections_per_part)
     edit part_summaries = summaries.chunk_up_to(part, sections_per_part)
     parts[part].pack(points, part * sections_per_part, edit part_sections, edit part_summaries)
@@ -171,14 +160,8 @@ fn Part.pack(
   claim every i in 0..sections.size { @has(sections[i], summaries[i], points, first + i) }
 
   for i in 0..sections.size {
-    invariant every done in 0..i {
-      sections[done].is_packed(points, first + done, @tape)
-        and has_box(summaries[done], points, first + done)
-    }
-
     spec before = @tape
     run = points[(first + i) * steps_per_section..].first_items(steps_per_section + 1)
-    prove run == run_of(points, (first + i) * steps_per_section, steps_per_section)
     (section, bounds) = pack(run, edit @tape) else {
       proof run_is_no_longer(points, (first + i) * steps_per_section)
       @is_too_long = true
@@ -241,10 +224,6 @@ fn Section.place(edit self, start: Nanometers, tape_start: Size) {
 fn Section.length(self) -> Nanometers {
   claim result == walked(@points(), steps_per_section)
 
-  proof {
-    if self is :wide(section) { walked_stops(section.points, steps_per_section) }
-  }
-
   match self {
     :narrow(section) => section.length()
     :wide(section) => section.length
@@ -282,12 +261,6 @@ pub simd fn Route.point(self, index: Size) -> Point {
   claim result == @points[index]
 
   simd512.enable()
-  proof run_agrees(
-    @points,
-    index - index % steps_per_section,
-    steps_per_section,
-    index % steps_per_section,
-  )
   match @sections[index / steps_per_section] {
     :narrow(section) => section.point(@tape, index % steps_per_section)
     :wide(section) => section.point(index % steps_per_section)
@@ -373,15 +346,4 @@ pub proof fn no_step_is_missed(route: Route, step: Size, center: Point, reach: S
   require comes_near(route.points[step], route.points[step + 1], center, reach)
 
   claim route.tree.is_in(Bounds.around(center, reach), step / steps_per_section)
-
-  (section, offset) = (step / steps_per_section, step % steps_per_section)
-  run = run_of(route.points, section * steps_per_section, steps_per_section)
-  prove run[offset] == route.points[step] and run[offset + 1] == route.points[step + 1]
-  near_step_touches(
-    route.tree.sections[section].bounds,
-    run[offset],
-    run[offset + 1],
-    center,
-    reach,
-  )
 }

@@ -170,7 +170,6 @@ pub inline fn Scale.official_near(self, estimate: Estimate) -> Distance? {
       new_whole,
       past,
     )
-    prove @knots_up_to_recorded(recorded) == next
   }
 
   Distance.of(from.official + past)

@@ -61,7 +61,6 @@ pub inline fn each_dip(route: Route, search: Search, max_drift: u8, visit: fn(Di
   var end: Size = 0, cursor = Cursor()
   area = Bounds.around(search.target, search.reach)
   while route.tree.next_section_in(area, edit cursor) is some(index) {
-    invariant cursor.is_in(route.tree, area) and cursor.from == end
     decreases route.sections.size - end
 
     :narrow(section) = route.sections[index] else return :met_wide_section
@@ -134,7 +133,6 @@ simd fn Sketch.follow_winding(
   var rest = u32(drifting) | (1 << chord_count), from = 0
 
   loop {
-    invariant rest >> chord_count == 1
     decreases rest
 
     to = rest.trailing_zeros()

@@ -131,8 +131,6 @@ fn Node.new(children: [Summary]) -> Node {
 
   var node = Node {}
   for slot, child in children {
-    invariant every done in 0..slot { node.box(done) == children[done].bounds }
-
     node.start[slot] = child.start
     node.west[slot] = child.bounds.west
     node.south[slot] = child.bounds.south
@@ -165,22 +163,15 @@ pub fn Tree.new(take sections: List<Summary>) -> Tree {
     invariant 0 < children.size <= 1 << (56 - fanout_bits * levels.size)
       and levels.size < max_level_count
     invariant are_over(children, levels.size, all) and (levels.size > 0 or children == all)
-    invariant every level in 0..levels.size { has_boxes_over(levels[level], level, all) }
     invariant levels.size == 0
       or every index in 0..all.size { box_in(levels[0], index) == all[index].bounds }
     decreases children.size
 
     nodes = nodes_of(children)
-    proof nodes_are_over(nodes, children, levels.size, all)
     levels.push(nodes)
     if children.size <= fanout { return Tree { levels, sections: proof_only(all) } }
 
     parents = parents_of(children)
-    proof parents_are_over(parents, children, levels.size - 1, all)
-    prove parents.size <= 1 << (56 - fanout_bits * levels.size)
-        and levels.size < max_level_count by {
-      cases levels.size
-    }
 
     children = parents
   }
@@ -228,7 +219,6 @@ pub simd fn Tree.sections_in(self, area: Bounds) -> List<Size> {
 
   var sections = List<Size>(), cursor = Cursor()
   while @next_section_in(area, edit cursor) is some(section) {
-    invariant cursor.is_in(self, area)
     invariant every index in 0..@sections.size {
       sections.has(index) == (index < cursor.from and @is_in(area, index))
     }
@@ -264,10 +254,6 @@ pub inline fn Tree.next_section_in(self, area: Bounds, edit cursor: Cursor) -> S
 
   claim terminates
 
-  prove every index in cursor.from..min(cursor.end, @sections.size) {
-    @is_in(area, index) == has_bit32(cursor.touching, index - (cursor.end - fanout))
-  }
-
   if cursor.touching == 0 {
     (node, touching) = try @first_node_in(area, cursor.end / fanout)
     cursor = Cursor { from: proof_only(node * fanout), end: (node + 1) * fanout, touching }
@@ -275,12 +261,7 @@ pub inline fn Tree.next_section_in(self, area: Bounds, edit cursor: Cursor) -> S
 
   slot = cursor.touching.trailing_zeros()
   found = cursor.end - fanout + slot
-  proof skipped_slots_are_clear(cursor.touching, 0, slot)
   proof lowest_bit_is_cleared(cursor.touching)
-  prove every index in from..min(found, @sections.size) { not @is_in(area, index) } by {
-    prove index < cursor.end - fanout
-      or not has_bit32(cursor.touching, index - (cursor.end - fanout))
-  }
 
   cursor.touching &= cursor.touching - 1
   cursor.from = proof_only(found + 1)
@@ -307,7 +288,6 @@ inline fn Tree.first_node_in(self, area: Bounds, from: Size) -> (Size, u32)? {
   top = @levels.size - 1
   var level = if from == 0 { top } else { min(1, top) }
   var child = if level == 0 { from * fanout } else { from }
-  prove every index in from * fanout..@sections.size { ancestor(index, 1) == index / fanout }
   while @levels[level].get(child / fanout) is some(node) {
     invariant 0 <= level <= top and child >= 0 and (level > 0 or child % fanout == 0)
     invariant from * fanout <= child << (fanout_bits * level)
@@ -321,7 +301,6 @@ inline fn Tree.first_node_in(self, area: Bounds, from: Size) -> (Size, u32)? {
     if level == 0 and touching != 0 { return (child / fanout, touching) }
 
     skipped = if touching == 0 { fanout - child % fanout } else { touching.trailing_zeros() }
-    proof skipped_slots_are_clear(node.touching(area), child % fanout, skipped)
     prove every index in from * fanout..@sections.size {
       if @is_in(area, index) { child + skipped <= ancestor(index, level) }
     } by {

@@ -58,30 +58,21 @@ pub fn pack(points: [Point]) -> Wide? {
       bounds[max(i - 1, 0) / steps_per_block].has(points[i])
     }
 
-    invariant bytes.size <= index * block.max_byte_size
     invariant length == walked(points, min(index * steps_per_block, step_count))
     invariant every done in 0..index { starts[done] == walked(points, done * steps_per_block) }
-    invariant every done in 0..index { has_block(bytes, offsets[done], points, done, 0) }
 
     spec before = bytes
     run = points[index * steps_per_block..].first_items(steps_per_block + 1)
-    prove run == run_of(points, index * steps_per_block, steps_per_block)
     (offsets[index], starts[index], bounds[index]) =
       (u16(bytes.size), length, Bounds.of_points(run))
-    prove every i in index * steps_per_block..index * steps_per_block + run.size {
-      points[i] == run[i - index * steps_per_block]
-    }
 
     proof run_agrees(points, index * steps_per_block, steps_per_block, run.size - 1)
-    proof walked_never_falls(points, index * steps_per_block + run.size - 1, step_count)
     length = try Nanometers.of(length + (try block.pack(run, edit bytes)))
     proof blocks_are_kept(before, bytes, offsets, points, index, 0)
   }
 
-  spec unpadded = bytes
   bytes.grow_by(column.padding, 0)
   bytes.shrink_to_fit()
-  proof blocks_are_kept(unpadded, bytes, offsets, points, block_count, column.padding)
   Wide { bytes, offsets, starts, bounds, step_count, length, points: proof_only(points) }
 }
 
@@ -114,13 +105,7 @@ pub fn Wide.place(edit self, start: Nanometers) {
   claim @start() == start and @points == old @points
 
   shift = start - @start()
-  for index in 0..@block_count() {
-    invariant every i in 0..max_block_count {
-      @starts[i] == (old @starts)[i] + if i < index { shift } else { 0 }
-    }
-
-    @starts[index] += shift
-  }
+  for index in 0..@block_count() { @starts[index] += shift }
 }
 
 pub fn Wide.start(self) -> Nanometers { @starts[0] }
@@ -137,7 +122,6 @@ pub inline fn Wide.block(self, index: Size) -> Block {
 
   step_count = min(steps_per_block, @step_count - index * steps_per_block)
   proof run_agrees(@points, index * steps_per_block, steps_per_block, step_count)
-  proof walked_never_falls(@points, index * steps_per_block + step_count, @step_count)
   Block(
     @bytes,
     Int(@offsets[index]),
@@ -156,7 +140,6 @@ pub fn Wide.step(self, index: Size) -> Step {
   (number, offset) = (index / steps_per_block, index % steps_per_block)
   step = @block(number).step(offset)
   proof run_agrees(@points, number * steps_per_block, steps_per_block, offset)
-  proof run_agrees(@points, number * steps_per_block, steps_per_block, offset + 1)
   step
 }
 

@@ -22,8 +22,6 @@ pub proof fn length_is_whole(dx: i32, dy: i32) {
 
   claim step_length(dx, dy) <= 12_000_000_000
   claim (length_of(F64(dx), F64(dy)) - F64(step_length(dx, dy))).abs() <= 0.0001
-
-  prove identical(F64(dx), F64(Int(dx))) and identical(F64(dy), F64(Int(dy)))
 }
 
 proof fn pair_is_whole(a: F64, b: F64, m: Int, n: Int) {
@@ -42,10 +40,6 @@ pub proof fn rough_length_is_close(dx: i32, dy: i32) {
   claim (F64(rough) * 1e6 - F64(step_length(dx, dy))).abs() <= F64(rough) * 0.19 + 1.0
 
   length_is_whole(dx, dy)
-  root = (F64(dx) * F64(dx) + F64(dy) * F64(dy)).sqrt()
-  prove 0.0 <= root <= 11_600.0
-  prove (F64(rough) - root).abs() <= F64(rough) * 1.85e-7 + 1e-8
-  prove (length_of(F64(dx), F64(dy)) - root * 1e6).abs() <= 0.51
 }
 
 proof fn short_steps_add_up(points: [Point], count: Int) {

@@ -30,10 +30,6 @@ proof fn reads_back(writer: Writer, bytes: [u8], position: Int, width: Int) {
   require is_output_of(bytes, writer), 0 <= position, position + width <= writer.position()
 
   claim number_at(bytes, position, width) == writer.number_at(position, width)
-
-  low_bits.written_number_reads_back(
-    bytes, writer.out, writer.out.size, writer.buffer, position, width,
-  )
 }
 
 proof fn header_is_kept(header: Writer, writer: Writer, bytes: [u8], start: Int) {
@@ -45,19 +41,13 @@ proof fn header_is_kept(header: Writer, writer: Writer, bytes: [u8], start: Int)
     == header.number_at(start + number_bits, number_bits)
   claim number_at(bytes, start + 2 * number_bits, 8) == header.number_at(start + 2 * number_bits, 8)
 
-  prove is_output_of(bytes, header)
-
   reads_back(header, bytes, start, number_bits)
-  reads_back(header, bytes, start + number_bits, number_bits)
-  reads_back(header, bytes, start + 2 * number_bits, 8)
 }
 
 proof fn number_is_in_prefix(bytes: [u8], longer: [u8], position: Int, width: Int) {
   require longer.starts_with(bytes), 0 <= position, position + width <= 8 * bytes.size
 
   claim number_at(longer, position, width) == number_at(bytes, position, width)
-
-  low_bits.same_bits_give_same_number(longer, position, bytes, position, width)
 }
 
 pub proof fn column_is_kept(bytes: [u8], longer: [u8], at: Int, coordinates: [Int]) {
@@ -67,12 +57,10 @@ pub proof fn column_is_kept(bytes: [u8], longer: [u8], at: Int, coordinates: [In
   claim end_of(longer, at, coordinates.size - 1) == end_of(bytes, at, coordinates.size - 1)
 
   width = width_in(bytes, at)
-  prove (coordinates.size - 1) * width >= 0
   number_is_in_prefix(bytes, longer, 8 * at, number_bits)
   number_is_in_prefix(bytes, longer, 8 * at + number_bits, number_bits)
   number_is_in_prefix(bytes, longer, 8 * at + 2 * number_bits, 8)
   prove every i in 0..coordinates.size - 1 { step_in(longer, at, i) == step_in(bytes, at, i) } by {
-    prove (i + 1) * width <= (coordinates.size - 1) * width
     number_is_in_prefix(bytes, longer, 8 * (at + header_size) + i * width, width)
   }
 }
@@ -81,6 +69,4 @@ pub proof fn end_never_falls(bytes: [u8], at: Int, fewer: Int, more: Int) {
   require 0 <= fewer <= more
 
   claim end_of(bytes, at, fewer) <= end_of(bytes, at, more)
-
-  prove fewer * width_in(bytes, at) <= more * width_in(bytes, at)
 }

@@ -29,21 +29,11 @@ proof fn run_has_same_chord(chord: Chord, run: [Point], points: [Point], first: 
   require every k in 0..=steps_per_chord { point_at(run, k) == point_at(points, first + k) }
 
   claim chord.encodes(points, first) and chord.encloses(points, first)
-
-  prove every index in first..=first + steps_per_chord {
-    point_at(points, index) == point_at(run, index - first)
-  }
-
-  run_walks_alike(run, points, first, steps_per_chord)
 }
 
 proof fn finish_is_standstill(points: [Point], first: Int) {
   claim if first >= points.size - 1 and first >= 0 {
     standstill.encodes(points, first) and standstill.encloses(points, first)
-  }
-
-  if first >= points.size - 1 and first >= 0 {
-    prove every k in first..=first + steps_per_chord { walked(points, k) == walked(points, first) }
   }
 }
 
@@ -58,7 +48,6 @@ proof fn only_the_code_counts(bits: u32, width: Width, points: [Point], row: Int
     point_at(points, row / 2 * steps_per_chord + steps_per_chord),
   )
   later_codes_are_ignored(bits, highest(bits, 2 * width), width, i32.wrap(to.x - from.x))
-  later_codes_are_ignored(bits, highest(bits, 2 * width), width, i32.wrap(to.y - from.y))
 }
 
 proof fn row_is_written(tape: Tape, position: Size, chord: Chord, points: [Point], row: RowIndex) {
@@ -73,7 +62,6 @@ proof fn row_is_written(tape: Tape, position: Size, chord: Chord, points: [Point
   prove every lane in 0..lane_count {
     is_code_of(tape.code(position, 2 * chord.width, lane), chord.width, points, row, lane)
   } by {
-    prove is_code_of(chord.rows[row % 2][lane], chord.width, points, row, lane)
     only_the_code_counts(chord.rows[row % 2][lane], chord.width, points, row, lane)
   }
 }
@@ -91,7 +79,6 @@ proof fn row_is_copied(
 
   claim has_row(tape, start + position, width, points, row)
 
-  unfold has_row(other, position, width, points, row)
   prove every lane in 0..lane_count {
     tape.code(start + position, 2 * width, lane) == other.code(position, 2 * width, lane)
   } by {
@@ -105,7 +92,6 @@ proof fn row_is_read(tape: Tape, position: Int, width: Width, points: [Point], r
   claim every lane in 0..lane_count {
     is_code_of(tape.bits_from(position, lane), width, points, row, lane)
   } by {
-    unfold has_row(tape, position, width, points, row)
     only_the_code_counts(tape.bits_from(position, lane), width, points, row, lane)
   }
 }

@@ -52,5 +52,4 @@ proof fn run_is_no_longer(points: [Point], first: Int) {
   claim if is_too_long(run) { is_too_long(points) }
 
   run_agrees(points, first, steps_per_section, run.size - 1)
-  never_past_the_finish(points, first + run.size - 1)
 }

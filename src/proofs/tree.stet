@@ -27,37 +27,6 @@ spec fn are_over(slots: [Summary], level: Int, sections: [Summary]) -> Bool {
   }
 }
 
-proof fn nodes_are_over(nodes: [Node], slots: [Summary], level: Int, sections: [Summary]) {
-  require are_over(slots, level, sections), slots.size <= fanout * nodes.size
-  require every slot in 0..slots.size { box_in(nodes, slot) == slots[slot].bounds }
-
-  claim has_boxes_over(nodes, level, sections)
-}
-
-proof fn parents_are_over(parents: [Summary], slots: [Summary], level: Int, sections: [Summary]) {
-  require level >= 0, are_over(slots, level, sections), slots.size <= fanout * parents.size
-  require every slot in 0..slots.size { parents[slot / fanout].bounds.covers(slots[slot].bounds) }
-
-  claim are_over(parents, level + 1, sections)
-}
-
-proof fn skipped_slots_are_clear(mask: u32, first: Int, count: Int) {
-  require 0 <= first < fanout
-  require count
-    == if mask >> first == 0 { fanout - first } else { (mask >> first).trailing_zeros() }
-
-  claim 0 <= count
-    and if mask >> first != 0 {
-      first + count < fanout and has_bit32(mask, first + count)
-    } else {
-      true
-    } by bits
-
-  claim every slot in 0..32 {
-    not (first <= slot < first + count and has_bit32(mask, slot))
-  } by bits
-}
-
 // The first section under a slot is `slot << (fanout_bits * level)`. This counts those from there
 // to the end of a tree that's far larger than any real one.
 spec fn sections_left(slot: Int, level: Int) -> Int {
@@ -70,17 +39,11 @@ proof fn later_slots_start_later(slot: Int, count: Int, level: Int) {
   spec shift = fanout_bits * level
   spec later = slot + count
 
-  claim (slot << shift) + count <= later << shift and sections_left(later, level) > 0 by {
-    cases level
-  }
+  claim (slot << shift) + count <= later << shift and sections_left(later, level) > 0
 
-  claim if later % fanout == 0 { (later / fanout) << (shift + fanout_bits) == later << shift } by {
-    cases level
-  }
+  claim if later % fanout == 0 { (later / fanout) << (shift + fanout_bits) == later << shift }
 
-  claim if level > 0 { (later * fanout) << (shift - fanout_bits) == later << shift } by {
-    cases level
-  }
+  claim if level > 0 { (later * fanout) << (shift - fanout_bits) == later << shift }
 }
 
 // Whether some of the rectangle between two points is within `reach` of a center, on both axes.
