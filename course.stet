@@ -63,15 +63,14 @@ pub simd fn Course.distance_of(self, index: Int) -> Distance? {
   claim if result is some(distance) { distance == @exact_distance_of(index) }
 
   simd512.enable()
-
   if @has_point(index) { @distance_beyond(index, 0) } else { none }
 }
 
 // Returns the length of the stretch between two recorded points, which may be in either order, or
 // none if one of them doesn't exist.
 pub fn Course.length_between(self, from: Int, to: Int) -> Distance? {
-  claim never panics
   claim terminates
+  claim never panics
 
   // The ends are rounded, and not the length, or adjoining stretches wouldn't add up.
   ((try @distance_of(to)) - (try @distance_of(from))).abs()
@@ -184,12 +183,14 @@ internal spec fn Course.exact_distance_of(self, index: Int) -> Int {
   if recorded <= @route.length { @scale.official_at(recorded) } else { @length() }
 }
 
+// Whether a point is fixed at an official distance.
 internal spec fn Course.has_checkpoint(self, index: Int, official: Int) -> Bool {
   @has_point(index) and any knot in @scale.knots {
     knot.recorded == walked(@recording(), index) and knot.official == official
   }
 }
 
+// Whether a point could be fixed there without contradicting the start or another checkpoint.
 spec fn Course.has_room_for(self, index: Int, official: Distance) -> Bool {
   @has_point(index) and @scale.has_room_for(Knot { recorded: @route.distance_of(index), official })
 }
@@ -198,6 +199,7 @@ spec fn Course.recorded_at(self, pass: RecordedPass) -> Int {
   walked(@recording(), pass.index) + pass.beyond
 }
 
+// These two say the same of a pass.
 internal spec fn Course.has_pass_checkpoint(
   self,
   landmark: Landmark,
@@ -225,6 +227,7 @@ spec fn Course.keeps_checkpoints_of(self, earlier: Course) -> Bool {
   identical(@route, earlier.route) and every knot in earlier.scale.knots { @scale.knots.has(knot) }
 }
 
+// A later point is never at a lesser distance, whether or not the floats answered.
 pub proof fn distances_never_run_backward(race: Course, earlier: Int, later: Int) {
   require 0 <= earlier <= later < race.point_count()
 
@@ -240,6 +243,7 @@ pub proof fn distances_never_run_backward(race: Course, earlier: Int, later: Int
   )
 }
 
+// The first point is at 0, and the last is at the length.
 pub proof fn distances_span_the_course(race: Course) {
   claim race.distance_of(0) == 0 and race.distance_of(race.point_count() - 1) == race.length()
 }

@@ -152,6 +152,7 @@ pub spec fn Chord.encodes(self, points: [Point], first: Int) -> Bool {
     }
 }
 
+// Whether none of the chord's points is beyond its sides.
 pub spec fn Chord.encloses(self, points: [Point], first: Int) -> Bool {
   from = point_at(points, first)
   every index in first..=first + steps_per_chord {
@@ -187,7 +188,7 @@ pub inline fn Row.lengths(self) -> [F64; lane_count] {
   lanes_of(k => length_of(F64(@dx[k]), F64(@dy[k])))
 }
 
-// Returns each step's length in millimeters, to within two roundings of an F32. It's never 0.
+// Returns each step's length in millimeters, to within three roundings of an F32. It's never 0.
 pub inline fn Row.rough_lengths(self) -> [F32; lane_count] {
   lanes_of(k => rough_length(@dx[k], @dy[k]))
 }

@@ -1,5 +1,7 @@
 // Points on a flat map, and the straight steps between them.
 
+part proofs/geometry
+
 // 100,000 km, which covers the Earth's map grids, zone prefixes included. Within it, an F64
 // measures the way between any two points to a tenth of a micrometer.
 pub const max_coordinate = 100_000_000_000
@@ -39,6 +41,8 @@ pub inline fn step_length(dx: Int, dy: Int) -> Int {
   claim 0 <= result <= max_nanometers
   claim never panics
   claim (result == 0) == (dx == 0 and dy == 0)
+
+  // The float that a short step's length comes from is whole, which lets such floats be added up.
   claim if dx.abs() <= 1 << 13 and dy.abs() <= 1 << 13 {
     (length_of(F64(dx), F64(dy)) - F64(result)).abs() <= 0.0001
   }
@@ -91,22 +95,6 @@ pub spec fn walked(points: [Point], index: Int) -> Int {
   if index <= 0 { 0 } else { walked(points, index - 1) + length_after(points, index - 1) }
 }
 
-pub proof fn walked_never_falls(points: [Point], earlier: Int, later: Int) {
-  require earlier <= later
-
-  claim walked(points, earlier) <= walked(points, later)
-}
-
-// A run that's cut from a recording is as long as that part of it.
-pub proof fn run_walks_alike(run: [Point], points: [Point], first: Int, count: Int) {
-  require first >= 0, count >= 0
-  require every k in 0..=count { point_at(run, k) == point_at(points, first + k) }
-
-  claim walked(run, count) == walked(points, first + count) - walked(points, first)
-
-  if count > 0 { run_walks_alike(run, points, first, count - 1) }
-}
-
 // Whether this is the step that leaves a point, in a run that's `offset` along the recording.
 pub spec fn Step.leaves(self, points: [Point], index: Int, offset: Int) -> Bool {
   @from == point_at(points, index)
@@ -124,67 +112,6 @@ pub spec fn run_of(points: [Point], first: Int, count: Int) -> [Point] {
   }
 }
 
-pub proof fn run_agrees(points: [Point], first: Int, count: Int, index: Int) {
-  require 0 <= first < points.size, 0 <= index <= count
-
-  spec run = run_of(points, first, count)
-
-  claim point_at(run, index) == point_at(points, first + index)
-  claim walked(points, first) + walked(run, index) == walked(points, first + index)
-}
-
-pub proof fn step_is_in_whole(step: Step, points: [Point], first: Int, count: Int, offset: Int) {
-  spec run = run_of(points, first, count)
-
-  require 0 <= first < points.size
-  require any index in 0..count { step.leaves(run, index, offset + walked(points, first)) }
-
-  claim any index in first..first + count { step.leaves(points, index, offset) }
-
-  prove every index in 0..count {
-    if step.leaves(run, index, offset + walked(points, first)) {
-      step.leaves(points, first + index, offset)
-    }
-  } by {
-    run_agrees(points, first, count, index)
-  }
-}
-
-pub proof fn walked_stops(points: [Point], index: Int) {
-  require index >= points.size - 1
-
-  claim walked(points, index) == walked(points, points.size - 1)
-}
-
-pub proof fn one_distance_is_one_place(points: [Point], earlier: Int, later: Int) {
-  require 0 <= earlier <= later, walked(points, earlier) == walked(points, later)
-  decreases later - earlier
-
-  claim point_at(points, earlier) == point_at(points, later)
-
-  if earlier < later { one_distance_is_one_place(points, earlier, later - 1) }
-}
-
-// If a point's distance is on a step, then the point is one of the step's ends.
-pub proof fn point_is_an_end(step: Step, points: [Point], first: Int, index: Int) {
-  spec point = point_at(points, index)
-  spec recorded = walked(points, index)
-
-  require first >= 0, index >= 0, step.leaves(points, first, 0), step.start <= recorded <= step.end
-
-  claim if recorded == step.end {
-    point == step.to
-  } else {
-    recorded == step.start and point == step.from
-  }
-
-  if index <= first { one_distance_is_one_place(points, index, first) }
-}
-
 pub spec fn is_too_long(points: [Point]) -> Bool {
   walked(points, points.size - 1) > max_nanometers
-}
-
-pub proof fn never_past_the_finish(points: [Point], index: Int) {
-  claim walked(points, index) <= walked(points, points.size - 1)
 }

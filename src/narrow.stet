@@ -16,12 +16,12 @@ import ./chord {
 }
 import ./gaps { Leg, Legs }
 import ./geometry {
-  Estimate, Nanometers, Point, Step, length_after, max_nanometers, walked_never_falls,
-  nanometers_per_mm, point_at, run_walks_alike, step_length, walked,
+  Estimate, Nanometers, Point, Step, length_after, max_nanometers, nanometers_per_mm, point_at,
+  run_walks_alike, step_length, walked, walked_never_falls,
 }
 import ./lanes {
-  fold, greater, lane_count, lanes_of, lesser, rounding, running_totals, sum, sum_both_exactly,
-  fold_both, lanes_telescope, total, whole_sum,
+  fold, fold_both, greater, lane_count, lanes_of, lanes_telescope, lesser, rounding, running_totals,
+  sum, sum_both_exactly, total, whole_sum,
 }
 import ./tape { Tape, copy_has_code, copy_of_a_copy, highest }
 import ./tree { Bounds }
@@ -71,6 +71,7 @@ pub type Narrow {
 
   pub readonly points: ProofOnly<List<Point>> = proof_only([]),  // Those that it was packed from.
 }
+  // Each anchor is where its point is, and at the sum of the steps before it.
   claim @origin == point_at(@points, 0)
   claim every k in 0..=chord_count {
     anchor = point_at(@points, k * steps_per_chord)
@@ -239,6 +240,7 @@ inline fn marks_of(
   marks
 }
 
+// Adds the chords' codes to the tape, where the marks say that they are.
 inline fn Narrow.write(self, chords: [Chord; chord_count], edit tape: Tape) {
   proved require @tape_start == tape.size and widths_before_in(@marks[0]) == 0
   proved require every k in 0..chord_count {

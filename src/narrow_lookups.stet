@@ -15,6 +15,7 @@ inline fn is_between(lane: Int, index: StepIndex) -> Bool {
   (i32(lane) < i32(index % steps_per_row)) != is_before_anchor(index)
 }
 
+// A chord's second row is decoded from the anchor that follows it.
 inline fn is_before_anchor(index: StepIndex) -> Bool { index / steps_per_row % 2 == 1 }
 
 // Returns 1 if a point is after its row's anchor, and -1 if it's before.
@@ -64,9 +65,6 @@ const whole_bias = F32(3 << 22)
 
 inline fn nearest(number: F32) -> Int { Int((number + whole_bias).bits()) - Int(whole_bias.bits()) }
 
-// A row's 16 lengths are each rounded to a nanometer, which moves their sum by less than this.
-const nanometer_error = 16.0
-
 pub inline fn Narrow.estimate_distance(self, tape: Tape, index: StepIndex) -> Estimate {
   proved require @is_on(tape)
 
@@ -95,6 +93,7 @@ pub inline fn Narrow.estimate_distance(self, tape: Tape, index: StepIndex) -> Es
 }
 
 // Adds up lengths in millimeters, and returns nanometers and the most that they're off by.
+// No step is 12 m long, and three roundings come to under 0.19 nm in each millimeter.
 inline fn rough_total(lengths: [F32; lane_count], exact: ProofOnly<List<Int>>) -> (Along, Along) {
   proved require exact.size == lane_count
   proved require every k in 0..lane_count {
@@ -110,7 +109,7 @@ inline fn rough_total(lengths: [F32; lane_count], exact: ProofOnly<List<Int>>) -
   prove (F64(millimeters) * 1e6 - F64(total(exact))).abs() <= F64(millimeters) * 0.47 + 17.0
   nanometers = Along(Int(F64(millimeters) * F64(nanometers_per_mm)))
 
-  // This is eight roundings of an F32. A length has at most three, and the sum adds four.
+  // The error is eight roundings of an F32, and what rounding each length to a nanometer adds.
   (nanometers, (nanometers >> 21) + 20)
 }
 
@@ -127,6 +126,9 @@ pub inline fn Narrow.quick_position(
   if greater(off_x.abs(), off_y.abs()) >= 0.5 - error { return none }
   @beside(anchor_of(index), x, y)
 }
+
+// A row's 16 lengths are each rounded to a nanometer, which moves their sum by less than this.
+const nanometer_error = 16.0
 
 // A spot that's measured from its row's anchor, and the most that it's off by on either axis.
 type RoughSpot { x: F32, y: F32, error: F32 }

@@ -5,8 +5,9 @@ part proofs/route
 import parallel
 import cpu/simd512
 import ./geometry {
-  Estimate, Nanometers, Point, Step, max_distance, max_nanometers, point_is_an_end, run_agrees,
-  run_of, step_is_in_whole, walked, is_too_long, never_past_the_finish, walked_stops,
+  Estimate, Nanometers, Point, Step, is_too_long, max_distance, max_nanometers,
+  never_past_the_finish, point_is_an_end, run_agrees, run_of, step_is_in_whole, walked,
+  walked_stops,
 }
 import ./mileposts { Mileposts }
 import ./narrow { Narrow, rows_per_section, steps_per_section }
@@ -64,7 +65,6 @@ pub fn Route.new(points: [Point]) -> Route fails BadRecording {
 
   if points.size < 2 { fail :too_few_points }
 
-  // These are allocated here, or each thread would keep a heap of its own.
   section_count = points.size.ceil_div(steps_per_section)
   var sections = List<Section>.filled(section_count, :narrow(narrow.placeholder))
   var summaries = List.filled(section_count, Summary { start: 0, bounds: tree.nowhere })
@@ -127,6 +127,7 @@ fn pack_in_parts(
     result[index / sections_per_part].has(sections[index], summaries[index], points, index)
   }
 
+  // The tapes are allocated here, or each thread would keep a heap of its own.
   count = sections.size
   var parts = List<Part>()
   for part in 0..count.ceil_div(sections_per_part) {

@@ -17,6 +17,8 @@ const max_level_count = 12
 // Boxes are rounded outward to cells of 64 mm, so that each side fits in an i32.
 const cell_bits = 6
 
+type Slot = Int where 0 <= it < fanout
+
 // The sides are included.
 pub type Bounds { west: i32, south: i32, east: i32, north: i32 }
 
@@ -109,6 +111,7 @@ pub spec fn Bounds.covers(self, other: Bounds) -> Bool {
   @west <= other.west and other.east <= @east and @south <= other.south and other.north <= @north
 }
 
+// Whether a point is in one of the box's cells.
 pub spec fn Bounds.has(self, point: Point) -> Bool {
   @west <= point.x >> cell_bits <= @east and @south <= point.y >> cell_bits <= @north
 }
@@ -167,13 +170,9 @@ pub fn Tree.new(take sections: List<Summary>) -> Tree {
       or every index in 0..all.size { box_in(levels[0], index) == all[index].bounds }
     decreases children.size
 
-    nodes = nodes_of(children)
-    levels.push(nodes)
+    levels.push(nodes_of(children))
     if children.size <= fanout { return Tree { levels, sections: proof_only(all) } }
-
-    parents = parents_of(children)
-
-    children = parents
+    children = parents_of(children)
   }
 }
 
@@ -262,7 +261,6 @@ pub inline fn Tree.next_section_in(self, area: Bounds, edit cursor: Cursor) -> S
   slot = cursor.touching.trailing_zeros()
   found = cursor.end - fanout + slot
   proof lowest_bit_is_cleared(cursor.touching)
-
   cursor.touching &= cursor.touching - 1
   cursor.from = proof_only(found + 1)
   found
@@ -320,6 +318,7 @@ inline fn Tree.first_node_in(self, area: Bounds, from: Size) -> (Size, u32)? {
   none
 }
 
+// Whether a section's box touches an area.
 pub spec fn Tree.is_in(self, area: Bounds, section: Int) -> Bool {
   0 <= section < @sections.size and area.touches(@sections[section].bounds)
 }
@@ -331,6 +330,6 @@ inline fn Node.touching(self, area: Bounds) -> u32 {
   masks.bitmask_x32(slot => area.touches(@box(slot)))
 }
 
-inline fn Node.box(self, slot: Int) -> Bounds {
+inline fn Node.box(self, slot: Slot) -> Bounds {
   Bounds { west: @west[slot], south: @south[slot], east: @east[slot], north: @north[slot] }
 }

@@ -4,8 +4,8 @@
 import ./block { Block, block_is_kept, is_block, steps_per_block }
 import ./column
 import ./geometry {
-  Nanometers, Point, Step, is_too_long, max_nanometers, point_at, walked_never_falls, run_agrees,
-  run_of, step_is_in_whole, walked,
+  Nanometers, Point, Step, is_too_long, max_nanometers, point_at, run_agrees, run_of,
+  step_is_in_whole, walked, walked_never_falls,
 }
 import ./narrow { StepIndex, steps_per_section }
 import ./tree { Bounds }
