@@ -122,6 +122,7 @@ pub simd fn Course.passes(self, landmark: Landmark) -> List<Pass> {
 // that's refused changes nothing.
 pub fn Course.add_checkpoint(edit self, index: Int, official: Distance) fails BadCheckpoint {
   claim terminates
+  claim never panics
   claim succeeds == (old self).has_room_for(index, official)
   claim if succeeds { @distance_of(index) == official } else { identical(self, old self) }
   claim if succeeds { @has_checkpoint(index, official) }
