@@ -70,7 +70,7 @@ stored in blocks instead, which are decoded a step at a time (src/wide.stet).
 **Markers and distances.** Lengths are summed in nanometers, and rounded once, as they're stretched
 to official millimeters (src/scale.stet). A lookup first guesses its place from a small table, and
 adds up 32-bit floats. If the guess is wrong, or their error could change the rounding, it goes down
-the tree and adds exactly (src/narrow_lookups.stet).
+the tree and adds exactly, as it always does for a checkpoint's marker (src/narrow_lookups.stet).
 
 **Passes.** A search follows the nearby chords, and decodes only the steps at the bottom of each dip
 in the gap (src/sketch.stet, src/bottom.stet). Where the chords are too rough to tell, it follows the
@@ -84,35 +84,52 @@ on a 2 GHz x86-64 with AVX-512. With only AVX2, they come to about a fifth more.
 
 | `Course(points)` | `position_at` | `point` or `distance_of` | `passes` |
 |-|-|-|-|
-| 0.6 ms on four cores, 1.2 ms on one | 53 ns in order, 67 ns scattered | 25 ns | 0.5 µs |
+| 0.7 ms on four cores, 1.6 ms on one | 55 ns in order, 67 ns scattered | 28 ns | 0.5 µs |
 
-With steps of over 8 m, a lookup takes about 0.3 µs and `passes` 2.3 µs. bench/odd.stet times such
+With steps of over 8 m, a lookup takes about 0.3 µs and `passes` 2.4 µs. bench/odd.stet times such
 unusual courses, and bench/main.stet times each call on the demo's.
 
 ## What's proved
 
-These hold of every call that returns.
+`stet prove --list-claims` lists the claims. Those on the calls are in course.stet and proved.stet,
+and most lemmas are in src/proofs/. The proofs go by IEEE floats, and cover the parallel packing.
 
-- A point that's made a checkpoint has exactly its official distance, whatever checkpoints are added
-  later. That rests on the point's lying between its two anchors, which is checked on every exact
-  lookup. A checkpoint that's refused changes nothing.
-- Exact stretching never makes a distance run backward and is exact at every checkpoint, both from
-  recorded to official and from official to recorded. Its arithmetic can't overflow. Most distances
-  come from the floats instead, and that they agree with it is only tested.
-- For three points whose distances are in order, the two stretches add up to the whole.
+- **Packing loses nothing.** Every point comes back as it was given. A recording is refused only if
+  it has fewer than two points or is too long.
+- **A point's distance is exact.** It's the sum of the steps before it, stretched to fit the
+  checkpoints, whether or not the floats gave the answer. So is the distance of the spot that's found
+  for a pass.
+- **Distances never run backward** from one point to a later one. The first point is at 0, and the
+  last is at `length()`. A later marker is never looked for earlier in the recording.
+- **Adjoining stretches add up** to the whole, for any three points in order.
+- **A checkpoint is accepted just when it fits** the start and the others, and leaves the course
+  within the greatest length. One that's refused changes nothing.
+- **A checkpoint stays exact,** whatever others are added later. A point has its official distance,
+  and the marker for that distance is at the point. A pass has its official distance.
+- **The tree misses no section.** It finds, in order, each one that has a step within reach of a
+  landmark, and skips each one whose box is out of reach.
+- **Packing, lookups, searches and checkpoints always end.** `point`, `distance_of`, `length_between`
+  and `add_checkpoint` never panic.
+
+`Course(points)`, `position_at`, `passes` and `add_checkpoint_at_pass` still have indexes, sums and
+ranges that are checked at run time, so what's said of them holds of every call that returns. In
+particular, the exact way to a marker checks that the step it found has that distance.
 
 ## What's only tested
 
-The packing, the tree, the float shortcuts and the search for passes have no proofs of their answers,
-and some of their indexes and sums are checked at run time. They're tested on worked examples, on
-courses of a million points (test/full_size.stet), and on generated courses against two plain
-versions. One allows for rounding (tests/model.tests), and the other has to give the very same numbers
-(tests/plain.stet, test/same_answers.stet). That covers these rules:
+These are tested on worked examples, on courses of a million points (test/full_size.stet), and on
+generated courses against two plain versions. One allows for rounding (tests/model.tests), and the
+other has to give the very same numbers (tests/plain.stet, test/same_answers.stet).
 
-- Every point comes back as it was given, and the recorded distances that get stretched are in order.
-- A million tiny steps measure within a millimeter of their true length.
-- A marker is at the nearest whole millimeters to its true spot, and a checkpoint's is exactly there.
-- Every pass is reported once, and one that's made a checkpoint has exactly its official distance.
-- A checkpoint that fits the others is accepted.
-- A shortcut gives the exact answer or declines. Those for markers and passes seldom decline on streets.
-- Only nearby sections are decoded.
+- A step's length is right to a nanometer, so a million tiny steps measure within a millimeter of
+  their true length. The proofs take the formula for one step as given.
+- The stretching between two checkpoints is even, and rounds to the nearest millimeter.
+- Any other marker is at the nearest whole millimeters to its true spot, and that of a pass which was
+  made a checkpoint is at the pass.
+- Every pass is reported once, in order, and at its nearest spot. Nothing is proved of how the search
+  uses the sections that the tree finds.
+- The float shortcuts for markers and passes give the exact answer or decline, and seldom decline on
+  streets. Their error bounds aren't proved. Tests measure the errors themselves, and fail unless
+  there's room to spare (src/narrow.tests, src/bottom.tests, src/chord.tests, src/sketch.tests). Others
+  use courses that are made to mislead the search (tests/close_calls.stet).
+- Only nearby rows are decoded.
