@@ -70,6 +70,19 @@ test "a wobble can span blocks that are outside the radius" {
   expect distances(race, Landmark { ..near(500, 0, 10), wobble: 1499 }) == [500, 3500]
 }
 
+test "a pass is at a swerve toward the landmark, though the course was smooth until then" {
+  // For its first 512 steps the course is made of straights, and comes nearest at y = 0.
+  heights = List.filled(13, 100) + [0, 130, 20, 22, 24, 2000]
+  corners = List.filled_by(heights.size, i => Point { x: (i - 15) * 320, y: heights[i] })
+  var points = subdivided(corners, 32)
+  points[528] = Point { x: 480, y: -20 }
+
+  // At the smaller radius, only the swerve is near enough.
+  race = Course(points)
+  passes = race.passes(near(480, -100_000, each(101_000, 99_990)))
+  expect passes.map(pass => (pass.position, pass.gap)) == [(points[528], 99_980)]
+}
+
 test "float error doesn't split a pass, even from across the map" {
   edge = 100_000_000_000
   race = Course(subdivided(path([(-edge, 1000 - edge), (1000 - edge, -edge)]), 1000))
