@@ -5,7 +5,7 @@ import course { Point }
 import random
 import /bench/streets
 import /demo/recording
-import /tests/close_calls { bowed_laps, retraced_steps }
+import /tests/close_calls { bowed_laps, changing_roughness, retraced_steps }
 import /tests/comparison { any_course, first_difference }
 
 fn main() {
@@ -21,7 +21,7 @@ fn main() {
   }
 
   for n in 0..20_000 * rounds {
-    for call in [bowed_laps(edit rng), retraced_steps(edit rng)] {
+    for call in [bowed_laps(edit rng), changing_roughness(edit rng), retraced_steps(edit rng)] {
       if not call.has_plain_passes() {
         panic("in round {n}, the passes of {call.landmark} aren't the plain version's")
       }

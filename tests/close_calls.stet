@@ -41,6 +41,32 @@ pub fn bowed_laps(edit rng: random.Rng) -> CloseCall {
   CloseCall { points, landmark: Landmark { position: Point { x: 0, y: 0 }, radius: reach, wobble } }
 }
 
+// Runs past a distant landmark at a nearly steady gap. Its sections of 512 steps are by turns
+// smooth and rough, so how far the chords can be trusted changes in the middle of a pass.
+pub fn changing_roughness(edit rng: random.Rng) -> CloseCall {
+  (wobble, roughness) = if rng.chance(0.5) { (250, 45) } else { (5000, 240) }
+  var points = List<Point>(), from = 0, is_rough = rng.chance(0.7)
+  for run in 0..16 * rng.between(1, 2) + rng.between(1, 2) {
+    if run % 16 == 0 { is_rough = not is_rough }
+
+    // Most runs of 32 steps end nearly as near as the nearest, and the rest make humps between
+    // those.
+    to = if rng.chance(0.8) { rng.below(roughness / 2) } else { 3 * roughness }
+    swerve_at = rng.between(1, 31)
+    for k in 0..32 {
+      swerve = if is_rough and k == swerve_at { rng.between(-roughness / 4, roughness) } else { 0 }
+      points.push(Point { x: 10 * points.size, y: from + (to - from) * k / 32 - swerve })
+    }
+
+    from = to
+  }
+
+  gap = 4_000_000
+  position = Point { x: rng.below(10 * points.size), y: -gap }
+  radius = gap + if rng.chance(0.5) { rng.between(-roughness, 0) } else { 1000 }
+  CloseCall { points, landmark: Landmark { position, radius, wobble } }
+}
+
 // Goes out in long steps and comes back along the same ones. The wobble makes that one pass, whose
 // two nearest spots tie.
 pub fn retraced_steps(edit rng: random.Rng) -> CloseCall {

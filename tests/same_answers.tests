@@ -1,6 +1,6 @@
 import random
 import /bench/streets
-import ./close_calls { bowed_laps, retraced_steps }
+import ./close_calls { bowed_laps, changing_roughness, retraced_steps }
 import ./comparison { any_course, first_difference }
 import ./samples { Walk }
 
@@ -24,6 +24,11 @@ test "so does a recording of streets" {
 test "so do laps whose chords mislead" (seed: u32) {
   var rng = random.new(seed)
   expect bowed_laps(edit rng).has_plain_passes()
+}
+
+test "so does a course that gets rougher or smoother during a pass" (seed: u32) {
+  var rng = random.new(seed)
+  for _ in 0..30 { expect changing_roughness(edit rng).has_plain_passes() }
 }
 
 test "so does a pass whose nearest spots tie" (seed: u32) {
