@@ -24,7 +24,7 @@ type Sketch {
   search: Search,
   max_drift: u8,
   float_error: F64,
-  error: F64,
+  error: F64,                          // Of the chords so far. A later section may raise it.
   closest_call: F64 = F64.infinity(),  // How near any rise or fall has come to the wobble.
   is_nearing: Bool = true,
   is_in_dip: Bool = false,
@@ -33,7 +33,7 @@ type Sketch {
   extreme: F64 = F64.infinity(),
   peak: Size = 0,
 
-  // These enclose the dip's turns whose gaps are within twice the error of the least.
+  // These enclose the dip's turns whose gaps are within the margin of the least.
   first: Size = 0,
   last: Size = 0,
 }
@@ -221,11 +221,15 @@ inline fn Sketch.turn(edit self, at: Size, gap: F64, visit: fn(Dip)) {
   if rise > wobble {
     @end_dip(at, visit)
     (@is_in_dip, @peak, @extreme) = (false, at, gap)
-  } else if rise <= 2.0 * @error {
-    if rise < -2.0 * @error { @first = at }
+  } else if rise <= @margin() {
+    if rise < -@margin() { @first = at }
     (@last, @extreme) = (at, lesser(@extreme, gap))
   }
 }
+
+// Returns twice the most that the error can ever be. A turn is judged before the chords that rise
+// from it are seen, and they may drift more than any so far.
+inline fn Sketch.margin(self) -> F64 { 2.0 * (F64(@max_drift) + @float_error) }
 
 inline fn Sketch.end_dip(self, peak: Size, visit: fn(Dip)) {
   if @extreme - @error > @search.radius + 0.5 { return }
