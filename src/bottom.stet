@@ -158,6 +158,8 @@ inline fn steps_of(route: Route, row: Size, target: Point) -> NearSteps {
 
 // Searches the steps between two points.
 simd fn sample_every_step(route: Route, target: Point, from: Size, to: Size) -> Bottom {
+  require from < to  // With no step to sample, the pass would be silently lost.
+
   simd512.enable()
   var best = Bottom { leg: Leg { x: 0.0, y: 0.0, dx: 0.0, dy: 0.0 }, sample: far_away }
   for row in from / steps_per_row..to.ceil_div(steps_per_row) {
