@@ -103,7 +103,8 @@ and most lemmas are in src/proofs/. The proofs go by IEEE floats, and cover the 
   last is at `length()`. A later marker is never looked for earlier in the recording.
 - **Adjoining stretches add up** to the whole, for any three points in order.
 - **A checkpoint is accepted just when it fits** the start and the others, and leaves the course
-  within the greatest length. One that's refused changes nothing.
+  within the greatest length. One that's refused changes nothing, and a course has only the
+  checkpoints that it was given.
 - **A checkpoint stays exact,** whatever others are added later. A point has its official distance,
   and the marker for that distance is at the point. A pass has its official distance.
 - **The tree misses no section.** It finds, in order, each one that has a step within reach of a

@@ -33,6 +33,7 @@ pub fn Course.new(points: [Point]) -> Course fails BadRecording {
   claim terminates
   claim succeeds == (points.size >= 2 and not geometry.is_too_long(points))
   claim if succeeds { result.recording() == points }
+  claim if succeeds { result.has_no_checkpoints() }
 
   packed = Route(points)
   Course { scale: Scale(packed.length), route: packed }
@@ -126,7 +127,7 @@ pub fn Course.add_checkpoint(edit self, index: Int, official: Distance) fails Ba
   claim succeeds == (old self).has_room_for(index, official)
   claim if succeeds { @distance_of(index) == official } else { identical(self, old self) }
   claim if succeeds { @has_checkpoint(index, official) }
-  claim @keeps_checkpoints_of(old self)
+  claim @keeps_checkpoints_of(old self) and @gains_no_checkpoint_but(official, old self)
 
   if not @has_point(index) { fail :no_such_point }
   @scale.add(Knot { recorded: @route.distance_of(index), official })
@@ -148,7 +149,7 @@ pub fn Course.add_checkpoint_at_pass(
     identical(self, old self)
   }
 
-  claim @keeps_checkpoints_of(old self)
+  claim @keeps_checkpoints_of(old self) and @gains_no_checkpoint_but(official, old self)
 
   passes = find_passes(@route, landmark)
   pass = passes.get(pass_index) else fail :no_such_pass
@@ -226,6 +227,14 @@ spec fn Course.has_room_for_pass(
 // Whether every checkpoint of an earlier course is still at the same place and official distance.
 spec fn Course.keeps_checkpoints_of(self, earlier: Course) -> Bool {
   identical(@route, earlier.route) and every knot in earlier.scale.knots { @scale.knots.has(knot) }
+}
+
+// The one knot is the start.
+spec fn Course.has_no_checkpoints(self) -> Bool { @scale.knots.size == 1 }
+
+// Whether each checkpoint is an earlier course's, or else is the one at this official distance.
+spec fn Course.gains_no_checkpoint_but(self, official: Distance, earlier: Course) -> Bool {
+  every knot in @scale.knots { knot.official == official or earlier.scale.knots.has(knot) }
 }
 
 // A later point is never at a lesser distance, whether or not the floats answered.

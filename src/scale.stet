@@ -62,6 +62,7 @@ pub fn Scale.add(edit self, knot: Knot) fails BadCheckpoint {
   claim succeeds == (old self).has_room_for(knot)
   claim if succeeds { @knots.has(knot) } else { identical(self, old self) }
   claim every other in old @knots { @knots.has(other) }
+  claim every other in @knots { other == knot or (old @knots).has(other) }
   claim @recorded_length == old @recorded_length
 
   at = @knots_up_to_recorded(knot.recorded)
