@@ -96,9 +96,9 @@ and most lemmas are in src/proofs/. The proofs go by IEEE floats, and cover the 
 
 - **Packing loses nothing.** Every point comes back as it was given. A recording is refused only if
   it has fewer than two points or is too long.
-- **A point's distance is exact.** It's the sum of the steps before it, stretched to fit the
-  checkpoints, whether or not the floats gave the answer. So is the distance of the spot that's found
-  for a pass.
+- **A point's distance is exact.** It's the sum of the steps before it, stretched evenly between
+  checkpoints and not at all after the last, to the nearest millimeter. That holds whether or not the
+  floats gave the answer, and also for the spot that's found for a pass.
 - **Distances never run backward** from one point to a later one. The first point is at 0, and the
   last is at `length()`. A later marker is never looked for earlier in the recording.
 - **Adjoining stretches add up** to the whole, for any three points in order.
@@ -124,7 +124,6 @@ other has to give the very same numbers (tests/plain.stet, test/same_answers.ste
 
 - A step's length is right to a nanometer, so a million tiny steps measure within a millimeter of
   their true length. The proofs take the formula for one step as given.
-- The stretching between two checkpoints is even, and rounds to the nearest millimeter.
 - Any other marker is at the nearest whole millimeters to its true spot, and that of a pass which was
   made a checkpoint is at the pass.
 - Every pass is reported once, in order, and at its nearest spot. Nothing is proved of how the search

@@ -260,3 +260,30 @@ pub proof fn recorded_never_runs_backward(scale: Scale, earlier: Distance, later
 
   claim scale.recorded_at(earlier) <= scale.recorded_at(later)
 }
+
+// Between two knots, a recorded distance and its official one are the same share of the way, to
+// within half a millimeter.
+pub proof fn stretching_is_even(scale: Scale, next: Int, recorded: Nanometers) {
+  require 0 < next < scale.knots.size
+
+  spec from = scale.knots[next - 1]
+  spec to = scale.knots[next]
+
+  require from.recorded <= recorded <= to.recorded
+
+  spec whole = to.recorded - from.recorded
+  spec exact = (recorded - from.recorded) * (to.official - from.official)
+
+  claim 2 * ((scale.official_at(recorded) - from.official) * whole - exact).abs() <= whole
+}
+
+// After the last knot, distances grow as they were recorded, to within half a millimeter.
+pub proof fn the_rest_is_not_stretched(scale: Scale, recorded: Nanometers) {
+  spec last = scale.knots[scale.knots.size - 1]
+
+  require last.recorded <= recorded <= scale.recorded_length
+
+  spec past = (scale.official_at(recorded) - last.official) * nanometers_per_mm
+
+  claim 2 * (past - (recorded - last.recorded)).abs() <= nanometers_per_mm
+}
