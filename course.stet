@@ -245,6 +245,7 @@ pub proof fn distances_never_run_backward(race: Course, earlier: Int, later: Int
     and race.distance_of(later) is some(far)
     and near <= far
 
+  // The later point isn't past the finish, so the scale covers both.
   walked_never_falls(race.recording(), later, race.point_count() - 1)
   scale.official_never_runs_backward(
     race.scale,
