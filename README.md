@@ -55,8 +55,9 @@ One that contradicts another is refused.
 **A pass** is a closest approach within the landmark's `radius`. Two approaches are separate passes
 if, between them, the course gets farther from the landmark than both by more than its `wobble`. So
 a hairpin gives two passes even if the turn is inside the radius, and a shaky recording gives one.
-The wobble is 250 mm, or the radius if that's less. Set it higher for a noisy recording, as from a
-phone, or lower for a landmark that's very near a turn or very far from the course.
+The wobble is 250 mm, or the radius if that's less. Set it higher if the recording shakes by more
+than that, as from a phone, or lower for a landmark that's very near a turn or very far from the
+course.
 
 ## How it works
 
@@ -100,7 +101,7 @@ and most lemmas are in src/proofs/. The proofs go by IEEE floats, and cover the 
   checkpoints and not at all after the last, to the nearest millimeter. That holds whether or not the
   floats gave the answer, and also for the spot that's found for a pass.
 - **Distances never run backward** from one point to a later one. The first point is at 0, and the
-  last is at `length()`. A later marker is never looked for earlier in the recording.
+  last is at `length()`. That markers come in order along the course is only tested.
 - **Adjoining stretches add up** to the whole, for any three points in order.
 - **A checkpoint is accepted just when it fits** the start and the others, and leaves the course
   within the greatest length. One that's refused changes nothing, and a course has only the
@@ -122,8 +123,8 @@ These are tested on worked examples, on courses of a million points (test/full_s
 generated courses against two plain versions. One allows for rounding (tests/model.tests), and the
 other has to give the very same numbers (tests/plain.stet, test/same_answers.stet).
 
-- A step's length is right to a nanometer, so a million tiny steps measure within a millimeter of
-  their true length. The proofs take the formula for one step as given.
+- A step of up to 1,000 km is measured to a nanometer, so a million tiny steps measure within a
+  millimeter of their true length. The proofs take the formula for one step as given.
 - Any other marker is at the nearest whole millimeters to its true spot, and that of a pass which was
   made a checkpoint is at the pass.
 - Every pass is reported once, in order, and at its nearest spot. Nothing is proved of how the search
