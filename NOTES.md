@@ -6,8 +6,21 @@
   jitters along its edge. So two approaches are separate passes if, between them, the course gets
   farther from the landmark than both by more than the landmark's *wobble*. It follows that a turn
   or a lap at a steady distance from the landmark, as around a cone, is one pass.
+  - Shake then decides where that pass is. Around a cone 2 m away, it moves by over 4 m.
+  - An out-and-back is one pass for a landmark that's 30 m aside and within 3.8 m of the turn.
+  - A radius that's smaller than the shake lowers the usual wobble, and a stop is then many passes.
+  - The alternative is to count the legs by their direction, which would give a cone two passes.
 - **What happens after the last checkpoint?** Nothing was surveyed there, so that part keeps its
-  recorded length. A checkpoint at the last point fixes the total.
+  recorded length. A checkpoint at the last point fixes the total. The alternative is to carry on
+  with the last stretch's ratio.
+- **Is shake part of the distance?** Every recorded step counts. A stop of 1,200 points that shake by
+  10 mm adds 13 m, and checkpoints spread that evenly, so a marker beside the stop can be 6 m off.
+  The alternative is to leave out movement below some size, which SPEC.md doesn't give.
+- **How far may a checkpoint be from the recording?** Any that's in order with the others is
+  accepted, even a slip that stretches 50 m to 50 km. The alternative is a limit that the caller sets.
+- **Are two spots within a millimeter one place?** They aren't, so they can't share an official
+  distance. A pass that's 0.2 mm after the start is reported at 0, but is refused as a checkpoint at
+  0. The alternative is to accept it and change nothing, but its marker might then be 1 mm off.
 
 ## Rules that must always hold
 1. Distances are whole millimeters, and never run backward along the course.
