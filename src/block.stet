@@ -90,6 +90,17 @@ pub inline fn Block.each_step(self, visit: fn(Size, F64, F64)) {
   for index in 0..@step_count { visit(index, F64(@x.step(index)), F64(@y.step(index))) }
 }
 
+// Fills a slice with the block's first points.
+pub fn Block.unpack(self, edit points: [Point]) {
+  require 1 <= points.size <= @step_count + 1
+
+  points[0] = @first_point()
+  for index in 0..points.size - 1 {
+    from = points[index]
+    points[index + 1] = Point { x: from.x + @x.step(index), y: from.y + @y.step(index) }
+  }
+}
+
 pub fn Block.step(self, index: Size) -> Step {
   require index < @step_count
 

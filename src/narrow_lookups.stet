@@ -56,6 +56,20 @@ pub inline fn Narrow.point(self, tape: Tape, index: StepIndex) -> Point {
   }
 }
 
+// Fills a slice with the section's first points.
+pub inline fn Narrow.unpack(self, tape: Tape, edit points: [Point]) {
+  require points.size <= steps_per_section
+
+  var point = @origin
+  for index in 0..points.size.ceil_div(steps_per_row) {
+    row = @row(tape, index)
+    for lane in 0..min(steps_per_row, points.size - index * steps_per_row) {
+      points[index * steps_per_row + lane] = point
+      point = Point { x: point.x + row.dx[lane], y: point.y + row.dy[lane] }
+    }
+  }
+}
+
 inline fn Narrow.beside(self, anchor: Int, x: F32, y: F32) -> Point {
   Point { x: @origin.x + @x[anchor] + nearest(x), y: @origin.y + @y[anchor] + nearest(y) }
 }

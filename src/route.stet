@@ -268,6 +268,21 @@ pub simd fn Route.point(self, index: Size) -> Point {
   }
 }
 
+// Returns every point, much sooner than asking for each would.
+pub simd fn Route.unpack(self) -> List<Point> {
+  simd512.enable()
+  var points = List.filled(@point_count, Point { x: 0, y: 0 })
+  for index, packed in @sections {
+    edit run = points.chunk_up_to(index, steps_per_section)
+    match packed {
+      :narrow(section) => section.unpack(@tape, edit run)
+      :wide(section) => section.unpack(edit run)
+    }
+  }
+
+  points
+}
+
 pub simd fn Route.distance_of(self, index: Size) -> Nanometers {
   require index < @point_count
 

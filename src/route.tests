@@ -19,6 +19,7 @@ fn expect_to_match(points: [Point]) {
   }
 
   expect route.length == walked and route.point_count == points.size
+  expect route.unpack() == points
 }
 
 test "points anywhere on the map come back" (a: Point, b: Point, c: Point, d: Point) {

@@ -149,6 +149,16 @@ pub fn Wide.point(self, index: StepIndex) -> Point {
   if index == 0 { @step(0).from } else { @step(index - 1).to }
 }
 
+// Fills a slice with the section's first points.
+pub fn Wide.unpack(self, edit points: [Point]) {
+  require @step_count <= points.size <= @step_count + 1
+
+  for index in 0..@block_count() {
+    first = index * steps_per_block
+    @block(index).unpack(edit points[first..min(first + steps_per_block + 1, points.size)])
+  }
+}
+
 pub fn Wide.distance_of(self, index: StepIndex) -> Nanometers {
   claim result == @start() + walked(@points, index)
 
