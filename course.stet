@@ -4,10 +4,12 @@
 pub module
 
 import cpu/simd512
+import ./src/checkpoint { Checkpoint }
 import ./src/geometry { Estimate, Nanometers, walked, walked_never_falls }
 import ./src/landmark { RecordedPass, find_passes }
 import ./src/route { Route }
 import ./src/scale { Knot, Scale }
+import ./src/selection { Selection }
 
 pub type Coordinate = geometry.Coordinate
 pub type Distance = geometry.Distance
@@ -15,6 +17,8 @@ pub type Point = geometry.Point
 pub type Landmark = landmark.Landmark
 pub type BadRecording = route.BadRecording
 pub type BadCheckpoint = scale.BadCheckpoint
+pub type BadRange = checkpoint.BadRange
+pub type PointRange = selection.PointRange
 
 // Where the course comes nearest to a landmark, on one of the times that it goes by.
 pub data Pass {
@@ -25,7 +29,14 @@ pub data Pass {
 
 // Every distance that a Course takes or returns is official: it's the recorded distance, stretched
 // to fit the checkpoints that have been added so far.
-pub type Course { route: Route, scale: Scale }
+pub type Course {
+  // The kept points are packed as if no others had been recorded, so lookups needn't know of them.
+  route: Route,
+  scale: Scale,
+  selection: Selection,
+  whole: Route? = none,  // Every point, if some are left out.
+  checkpoints: Set<Checkpoint> = Set(),
+}
   claim @scale.recorded_length == @route.length
 
 // Packs the course that runs straight from each point to the next. Points may repeat.
@@ -36,39 +47,43 @@ pub fn Course.new(points: [Point]) -> Course fails BadRecording {
   claim if succeeds { result.has_no_checkpoints() }
 
   packed = Route(points)
-  Course { scale: Scale(packed.length), route: packed }
+  Course { scale: Scale(packed.length), route: packed, selection: Selection(points.size) }
 }
 
-pub fn Course.point_count(self) -> Size { @route.point_count }
+// This includes the points that are left out.
+pub fn Course.point_count(self) -> Size { @selection.point_count }
 
 // Returns the memory that the packed points, their tree and their mileposts take.
-pub fn Course.byte_size(self) -> Size { @route.byte_size() }
+pub fn Course.byte_size(self) -> Size {
+  @route.byte_size() + (@whole?.byte_size() else 0) + @selection.byte_size()
+}
 
 // Returns the distance from the start to the finish.
 pub fn Course.length(self) -> Distance { @scale.official_length }
 
-// Returns a point just as it was recorded, or none if there's no such point.
+// Returns a point just as it was recorded, even if it's left out, or none if there's no such point.
 pub fn Course.point(self, index: Int) -> Point? {
   claim terminates
   claim never panics
   claim result == @recording().get(index)
 
-  if @has_point(index) { @route.point(index) } else { none }
+  if @has_point(index) { @every_point().point(index) } else { none }
 }
 
-// Returns the distance from the start to a recorded point, or none if there's no such point.
+// Returns the distance from the start to a recorded point, or none if it's left out or there's no
+// such point.
 pub simd fn Course.distance_of(self, index: Int) -> Distance? {
   claim terminates
   claim never panics
-  claim (result is not none) == (0 <= index < @point_count())
+  claim (result is not none) == @is_kept(index)
   claim if result is some(distance) { distance == @exact_distance_of(index) }
 
   simd512.enable()
-  if @has_point(index) { @distance_beyond(index, 0) } else { none }
+  @distance_beyond(try @selection.rank_of(index), 0)
 }
 
 // Returns the length of the stretch between two recorded points, which may be in either order, or
-// none if one of them doesn't exist.
+// none if one of them is left out or doesn't exist.
 pub fn Course.length_between(self, from: Int, to: Int) -> Distance? {
   claim terminates
   claim never panics
@@ -130,7 +145,9 @@ pub fn Course.add_checkpoint(edit self, index: Int, official: Distance) fails Ba
   claim @keeps_checkpoints_of(old self) and @gains_no_checkpoint_but(official, old self)
 
   if not @has_point(index) { fail :no_such_point }
-  @scale.add(Knot { recorded: @route.distance_of(index), official })
+  rank = @selection.rank_of(index) else fail :left_out
+  @scale.add(Knot { recorded: @route.distance_of(rank), official })
+  @checkpoints.add(Checkpoint { spot: :at_point(index), official })
 }
 
 // Like add_checkpoint, for a survey mark that needn't be at a recorded point. `pass_index` picks
@@ -154,6 +171,46 @@ pub fn Course.add_checkpoint_at_pass(
   passes = find_passes(@route, landmark)
   pass = passes.get(pass_index) else fail :no_such_pass
   @scale.add(Knot { recorded: @route.distance_of(pass.index) + pass.beyond, official })
+  @checkpoints.add(Checkpoint { spot: checkpoint.spot_of(pass, @route, @selection), official })
+}
+
+// Leaves out the points from `first` to `last`, both included, so that the course goes straight
+// across them. Checkpoints keep their spots and their distances, and a refusal changes nothing.
+pub fn Course.leave_out(edit self, first: Int, last: Int) fails BadRange {
+  @set_kept(first, last, false)
+}
+
+// Puts a range of points back in the same way. Either range may have points that are already as
+// asked.
+pub fn Course.put_back(edit self, first: Int, last: Int) fails BadRange {
+  @set_kept(first, last, true)
+}
+
+// Returns the ranges that are left out, in order. No two of them touch.
+pub fn Course.left_out(self) -> List<PointRange> { @selection.left_out() }
+
+fn Course.set_kept(edit self, first: Int, last: Int, is_kept: Bool) fails BadRange {
+  if first > last { fail :backward }
+  if not (@has_point(first) and @has_point(last)) { fail :no_such_point }
+
+  var flags = @selection.flags()
+  flags[first..last + 1].fill(is_kept)
+  chosen = Selection.of(flags)
+  packed = Route(chosen.kept_of(@every_point().unpack())) catch e {
+    fail match e {
+      :too_few_points => :too_few_points
+      :too_long => :too_long
+    }
+  }
+
+  @scale = checkpoint.scale_for(@checkpoints.keys(), packed, chosen)
+  previous = replace(edit @route, packed)
+  if chosen.keeps_all() { @whole = none } else if @whole is none { @whole = previous }
+  @selection = chosen
+}
+
+inline fn Course.every_point(self) -> read Route {
+  if @whole is some(whole) { whole } else { @route }
 }
 
 // Returns the official distance of a spot that's on the step which leaves a recorded point.
@@ -174,10 +231,12 @@ inline fn Course.distance_beyond(self, index: Size, beyond: Nanometers) -> Dista
   @scale.official_at(@route.distance_of(index) + beyond)
 }
 
-fn Course.has_point(self, index: Int) -> Bool { 0 <= index < @route.point_count }
+fn Course.has_point(self, index: Int) -> Bool { 0 <= index < @point_count() }
+
+pub spec fn Course.is_kept(self, index: Int) -> Bool { @selection.rank_of(index) is not none }
 
 // The points that the course was made from.
-pub spec fn Course.recording(self) -> [Point] { @route.points }
+pub spec fn Course.recording(self) -> [Point] { @every_point().points }
 
 // The sum of the steps that lead to a point, stretched to fit the checkpoints.
 internal spec fn Course.exact_distance_of(self, index: Int) -> Int {

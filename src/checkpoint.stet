@@ -41,10 +41,10 @@ fn named(official: Distance) -> Text { "the checkpoint at {official.with_commas(
 
 // In this file, a route is made of the points that its selection keeps.
 pub fn spot_of(pass: RecordedPass, route: Route, selection: Selection) -> Spot {
-  from = selection.number_of(pass.index)
+  from = selection.number_at(pass.index)
   if pass.beyond == 0 { return :at_point(from) }
 
-  to = selection.number_of(pass.index + 1)
+  to = selection.number_at(pass.index + 1)
   length = route.distance_of(pass.index + 1) - route.distance_of(pass.index)
   if pass.beyond == length { :at_point(to) } else { :on_step(from, to, pass.beyond) }
 }
@@ -66,13 +66,13 @@ pub fn scale_for(checkpoints: [Checkpoint], route: Route, selection: Selection) 
 fn Checkpoint.knot(self, route: Route, selection: Selection) -> Knot fails BadRange {
   recorded = match @spot {
     :at_point(number) => {
-      index = selection.index_of(number) else fail :loses_point(@official)
-      route.distance_of(index)
+      rank = selection.rank_of(number) else fail :loses_point(@official)
+      route.distance_of(rank)
     }
     :on_step(from, to, beyond) => {
-      index = selection.index_of(from) else fail :loses_step(@official)
-      if selection.index_of(to) != index + 1 { fail :loses_step(@official) }
-      route.distance_of(index) + beyond
+      rank = selection.rank_of(from) else fail :loses_step(@official)
+      if selection.rank_of(to) != rank + 1 { fail :loses_step(@official) }
+      route.distance_of(rank) + beyond
     }
   }
 

@@ -24,12 +24,13 @@ pub type Scale {
   claim unstretched(@knots[@knots.size - 1], @recorded_length) == @official_length
 
 // `contradicts` has the official distance of the checkpoint that's in the way, or 0 for the start.
-pub type BadCheckpoint = no_such_point | no_such_pass | contradicts(Distance) | too_long
+pub type BadCheckpoint = no_such_point | left_out | no_such_pass | contradicts(Distance) | too_long
 
 pub BadCheckpoint is Shown {
   fn text(self) -> Text {
     match self {
       :no_such_point => "the checkpoint is at a point that the course doesn't have"
+      :left_out => "the checkpoint is at a point that's left out"
       :no_such_pass => "the checkpoint is at a pass that the course doesn't make"
       :contradicts(0) => "the checkpoint contradicts the start, which is at 0 mm"
       :contradicts(other) => "the checkpoint contradicts the one at {other.with_commas()} mm"

@@ -1,5 +1,7 @@
 // Says which points of a recording are kept. A point's *number* is its place in the recording, and
-// its *index* is its place among those that are kept.
+// its *rank* is its place among those that are kept, which is its index in a route of just those.
+
+import ./geometry { Point }
 
 // The numbers of a first and a last point. Both are in the range.
 pub data PointRange { first: Size, last: Size }
@@ -43,15 +45,30 @@ pub fn Selection.left_out(self) -> List<PointRange> {
 }
 
 // Returns none if the point is left out, or doesn't exist.
-pub inline fn Selection.index_of(self, number: Int) -> Size? {
+pub inline fn Selection.rank_of(self, number: Int) -> Size? {
   if not (0 <= number < @point_count) { return none }
   cut = @cuts.get(@cuts.partition_point(each => each.first <= number) - 1) else return number
   if number > cut.last { cut.kept_before + (number - cut.last - 1) } else { none }
 }
 
-pub fn Selection.number_of(self, index: Size) -> Size {
-  cut = @cuts.get(@cuts.partition_point(each => each.kept_before <= index) - 1) else return index
-  cut.last + 1 + (index - cut.kept_before)
+pub fn Selection.number_at(self, rank: Size) -> Size {
+  cut = @cuts.get(@cuts.partition_point(each => each.kept_before <= rank) - 1) else return rank
+  cut.last + 1 + (rank - cut.kept_before)
+}
+
+// Returns those of a recording's points that are kept.
+pub fn Selection.kept_of(self, points: [Point]) -> List<Point> {
+  require points.size == @point_count
+
+  var kept = List<Point>(), next = 0
+  kept.reserve(points.size)
+  for cut in @cuts {
+    kept.extend(points[next..cut.first])
+    next = cut.last + 1
+  }
+
+  kept.extend(points[next..])
+  kept
 }
 
 pub fn Selection.byte_size(self) -> Size { 24 * @cuts.size }

@@ -4,24 +4,24 @@ test "ranges are listed in order, and those that touch are one" {
   expect not selection.keeps_all()
 }
 
-test "with nothing left out, a point's index is its number" {
+test "with nothing left out, a point's rank is its number" {
   selection = Selection(3)
   expect selection == Selection.of([true, true, true]) and selection.keeps_all()
-  expect selection.index_of(2) == 2 and selection.number_of(2) == 2
-  expect selection.index_of(each(Int.min_value(), -1, 3, Int.max_value())) is none
+  expect selection.rank_of(2) == 2 and selection.number_at(2) == 2
+  expect selection.rank_of(each(Int.min_value(), -1, 3, Int.max_value())) is none
 }
 
 test "the kept points are counted in order" (is_kept: List<Bool>) {
   selection = Selection.of(is_kept)
   expect selection.flags() == is_kept
 
-  var index = 0
+  var rank = 0
   for number, flag in is_kept {
     if flag {
-      expect selection.index_of(number) == index and selection.number_of(index) == number
-      index += 1
+      expect selection.rank_of(number) == rank and selection.number_at(rank) == number
+      rank += 1
     } else {
-      expect selection.index_of(number) is none
+      expect selection.rank_of(number) is none
     }
   }
 }
