@@ -10,6 +10,7 @@ import ./src/landmark { RecordedPass, find_passes }
 import ./src/route { Route }
 import ./src/scale { Knot, Scale }
 import ./src/selection { Selection }
+import ./src/stops
 
 pub type Coordinate = geometry.Coordinate
 pub type Distance = geometry.Distance
@@ -19,6 +20,7 @@ pub type BadRecording = route.BadRecording
 pub type BadCheckpoint = scale.BadCheckpoint
 pub type BadRange = checkpoint.BadRange
 pub type PointRange = selection.PointRange
+pub type StopSize = stops.StopSize
 
 // Where the course comes nearest to a landmark, on one of the times that it goes by.
 pub data Pass {
@@ -188,6 +190,14 @@ pub fn Course.put_back(edit self, first: Int, last: Int) fails BadRange {
 
 // Returns the ranges that are left out, in order. No two of them touch.
 pub fn Course.left_out(self) -> List<PointRange> { @selection.left_out() }
+
+// Returns each stop's first and last points, in order. A stop is a kept point and those that follow
+// it while they're no farther than `reach` from it, if that makes at least `least_count` of them.
+pub fn Course.find_stops(self, reach: Distance, least_count: StopSize) -> List<PointRange> {
+  stops.find(@route.unpack(), reach, least_count).map(stop => {
+    PointRange { first: @selection.number_at(stop.first), last: @selection.number_at(stop.last) }
+  })
+}
 
 fn Course.set_kept(edit self, first: Int, last: Int, is_kept: Bool) fails BadRange {
   if first > last { fail :backward }
