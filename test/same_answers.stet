@@ -6,7 +6,7 @@ import random
 import /bench/streets
 import /demo/recording
 import /tests/close_calls { bowed_laps, changing_roughness, retraced_steps }
-import /tests/comparison { any_course, first_difference }
+import /tests/comparison { any_course, first_difference, first_difference_as_edited, on_a_grid }
 
 fn main() {
   rounds = Env.args().first()?.to_int() else 1
@@ -26,6 +26,18 @@ fn main() {
         panic("in round {n}, the passes of {call.landmark} aren't the plain version's")
       }
     }
+  }
+
+  compare_edits("edited streets", streets.recording(400_000, 100.0, edit rng), edit rng)
+  for n in 0..2000 * rounds {
+    compare_edits("edited course {n}", any_course(rng.between(1, 2000), edit rng), edit rng)
+    compare_edits("edited grid {n}", on_a_grid(rng.between(1, 12), edit rng), edit rng)
+  }
+}
+
+fn compare_edits(name: Str, points: [Point], edit rng: random.Rng) {
+  if first_difference_as_edited(points, 3, edit rng) is some(answer) {
+    panic("on {name}, {answer} isn't the plain version's")
   }
 }
 

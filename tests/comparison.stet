@@ -1,6 +1,6 @@
 // Asks the package and the plain version the same questions, on courses of many shapes.
 
-import course { BadCheckpoint, Course, Landmark, Point }
+import course { Course, Landmark, Point }
 import math { pi }
 import random
 import ./plain { Plain }
@@ -33,6 +33,15 @@ pub fn any_course(step_count: Size, edit rng: random.Rng) -> List<Point> {
   points
 }
 
+// Returns a course among six places, so that leaving out a part often joins two repeats.
+pub fn on_a_grid(step_count: Size, edit rng: random.Rng) -> List<Point> {
+  spacing = pick([1, 1000, 20_000], edit rng)
+  List.filled_by(step_count + 1, _ => Point {
+    x: spacing * rng.below(3),
+    y: spacing * rng.below(2),
+  })
+}
+
 // Returns a landmark that's on, beside or well away from a course.
 pub fn any_landmark(points: [Point], edit rng: random.Rng) -> Landmark {
   beside = points[rng.below(points.size)]
@@ -53,6 +62,62 @@ pub fn first_difference(points: [Point], count: Size, edit rng: random.Rng) -> T
   var race = Course(points) catch e { return "{e}" }
   var plain = Plain(points)
   if survey(edit race, edit plain, points, edit rng) is some(answer) { return answer }
+  ask(race, plain, points, count, edit rng)
+}
+
+// Like first_difference, but leaves out and puts back ranges between the checkpoints and questions.
+pub fn first_difference_as_edited(points: [Point], count: Size, edit rng: random.Rng) -> Text? {
+  var race = Course(points) catch e { return "{e}" }
+  var plain = Plain(points), fixed: List<Int> = [0, points.size - 1]
+  for _ in 0..12 {
+    // Ranges often end at or beside a checkpoint, or an earlier range.
+    first = any_index(points, fixed, edit rng)
+    last = if rng.chance(0.4) { first + rng.below(3) } else { any_index(points, fixed, edit rng) }
+    is_kept = rng.chance(0.35)
+    is_done = is_accepted(() => {
+      if is_kept { race.put_back(first, last) } else { race.leave_out(first, last) }
+    })
+
+    if is_done != plain.set_kept(first, last, is_kept) {
+      return "whether {first} to {last} can be {if is_kept { "put back" } else { "left out" }}"
+    }
+
+    fixed += [first, last]
+    if rng.chance(0.4) {
+      index = any_index(points, fixed, edit rng).clamp(0, points.size - 1)
+      difference = if rng.chance(0.5) {
+        offer_point(edit race, edit plain, index, edit rng)
+      } else {
+        aside = pick([0, 1, 30], edit rng)
+        position = Point { x: points[index].x + aside, y: points[index].y }
+        offer_pass(edit race, edit plain, Landmark { position, radius: 50_000 }, edit rng)
+      }
+
+      if difference is some(answer) { return answer }
+      fixed.push(index)
+    }
+
+    if ask(race, plain, points, count, edit rng) is some(answer) { return answer }
+  }
+
+  none
+}
+
+// Returns the index of a point, or one that's just off the course.
+fn any_index(points: [Point], favorites: [Int], edit rng: random.Rng) -> Int {
+  if rng.chance(0.5) {
+    rng.below(points.size)
+  } else {
+    pick(favorites, edit rng) + rng.between(-1, 1)
+  }
+}
+
+fn ask(race: Course, plain: Plain, points: [Point], count: Size, edit rng: random.Rng) -> Text? {
+  if race.point_count() != points.size { return "the count" }
+  if race.left_out().map(range => (Int(range.first), Int(range.last))) != plain.left_out() {
+    return "what's left out"
+  }
+
   if race.length() != plain.length() { return "the length" }
   for _ in 0..count {
     landmark = any_landmark(points, edit rng)
@@ -62,7 +127,7 @@ pub fn first_difference(points: [Point], count: Size, edit rng: random.Rng) -> T
       index = rng.below(points.size)
       if race.point(index) != points[index] { return "point {index}" }
       if race.distance_of(index) != plain.distance_of(index) { return "the distance of {index}" }
-      for marker in [plain.distance_of(index), rng.between(0, plain.length())] {
+      for marker in [plain.distance_of(index) else 0, rng.between(0, plain.length())] {
         if race.position_at(marker) != plain.position_at(marker) { return "marker {marker}" }
       }
     }
@@ -75,27 +140,39 @@ pub fn first_difference(points: [Point], count: Size, edit rng: random.Rng) -> T
 fn survey(edit race: Course, edit plain: Plain, points: [Point], edit rng: random.Rng) -> Text? {
   for _ in 0..pick([0, 3, 50, 400], edit rng) {
     index = rng.below(points.size)
-    official = remeasured(plain.distance_of(index), edit rng)
-    if is_accepted(() => race.add_checkpoint(index, official))
-        != plain.add_checkpoint(index, official) {
-      return "whether point {index} can be at {official}"
-    }
+    if offer_point(edit race, edit plain, index, edit rng) is some(answer) { return answer }
   }
 
   for _ in 0..pick([0, 4], edit rng) {
     nail = any_landmark(points, edit rng)
-    passes = plain.passes(nail)
-    index = rng.between(0, passes.size)  // The last of these isn't a pass.
-    official = remeasured(passes.get(index)?.distance else 0, edit rng)
-    fits = plain.add_checkpoint_at_pass(nail, index, official)
-    if is_accepted(() => race.add_checkpoint_at_pass(nail, index, official)) != fits {
-      return "whether pass {index} of {nail} can be at {official}"
-    }
+    if offer_pass(edit race, edit plain, nail, edit rng) is some(answer) { return answer }
+  }
 
-    if race.passes(nail) != plain.passes(nail) { return "the passes of the surveyed {nail}" }
-    if fits and race.position_at(official) != passes[index].position {
-      return "the marker of pass {index} of {nail}"
-    }
+  none
+}
+
+fn offer_point(edit race: Course, edit plain: Plain, index: Int, edit rng: random.Rng) -> Text? {
+  official = remeasured(plain.distance_of(index) else 0, edit rng)
+  if is_accepted(() => race.add_checkpoint(index, official))
+      != plain.add_checkpoint(index, official) {
+    return "whether point {index} can be at {official}"
+  }
+
+  none
+}
+
+fn offer_pass(edit race: Course, edit plain: Plain, nail: Landmark, edit rng: random.Rng) -> Text? {
+  passes = plain.passes(nail)
+  index = rng.between(0, passes.size)  // The last of these isn't a pass.
+  official = remeasured(passes.get(index)?.distance else 0, edit rng)
+  fits = plain.add_checkpoint_at_pass(nail, index, official)
+  if is_accepted(() => race.add_checkpoint_at_pass(nail, index, official)) != fits {
+    return "whether pass {index} of {nail} can be at {official}"
+  }
+
+  if race.passes(nail) != plain.passes(nail) { return "the passes of the surveyed {nail}" }
+  if fits and race.position_at(official) != passes[index].position {
+    return "the marker of pass {index} of {nail}"
   }
 
   none
@@ -105,8 +182,8 @@ fn remeasured(distance: Int, edit rng: random.Rng) -> Int {
   (distance + 1) * rng.between(990, 1010) / 1000
 }
 
-fn is_accepted(add: fn() fails BadCheckpoint) -> Bool {
-  add() catch _ { return false }
+fn is_accepted<E>(change: fn() fails E) -> Bool {
+  change() catch _ { return false }
   true
 }
 

@@ -6,24 +6,75 @@ import course { Landmark, Pass, Point }
 
 data Knot { recorded: Int, official: Int }
 
-// `walked` and a knot's `recorded` are in nanometers.
-pub type Plain { points: List<Point>, walked: List<Int>, knots: List<Knot> }
+// A checkpoint that's `beyond` point number `from` on the step to `to`. At a point, both are that
+// point.
+data Nail { from: Int, to: Int, beyond: Int, official: Int }
+
+// `numbers`, `points` and `walked` are of the kept points. `walked`, `beyond` and a knot's
+// `recorded` are in nanometers.
+pub type Plain {
+  recording: List<Point>,
+  numbers: List<Int>,
+  points: List<Point>,
+  walked: List<Int>,
+  knots: List<Knot>,
+  nails: List<Nail>,
+}
 
 data Sample { step: Int, fraction: F64, gap: F64 }
 
-pub fn Plain.new(points: [Point]) -> Plain {
+pub fn Plain.new(points: [Point]) -> Plain { keeping(points, List.filled_by(points.size, n => n)) }
+
+fn keeping(recording: [Point], numbers: [Int]) -> Plain {
+  points = numbers.map(number => recording[number])
   var walked: List<Int> = [0]
   for i in 1..points.size {
     (dx, dy) = (F64(points[i].x - points[i - 1].x), F64(points[i].y - points[i - 1].y))
     walked.push(walked[i - 1] + whole(((dx * dx + dy * dy).sqrt() * 1e6 + 0.5).floor()))
   }
 
-  Plain { points: copy points, walked, knots: [Knot { recorded: 0, official: 0 }] }
+  knots: List<Knot> = [Knot { recorded: 0, official: 0 }]
+  Plain { recording: copy recording, numbers: copy numbers, points, walked, knots, nails: [] }
+}
+
+// Leaves out a range or puts it back, by starting again and entering every checkpoint. It returns
+// whether that can be done, and the course has to stay within the longest.
+pub fn Plain.set_kept(edit self, first: Int, last: Int, is_kept: Bool) -> Bool {
+  if not (0 <= first <= last < @recording.size) { return false }
+  numbers = @numbers.filter(number => number < first)
+    + List.filled_by(if is_kept { last - first + 1 } else { 0 }, n => first + n)
+    + @numbers.filter(number => number > last)
+  if numbers.size < 2 { return false }
+
+  var fresh = keeping(@recording, numbers)
+  for nail in @nails {
+    if not fresh.add(nail) { return false }
+  }
+
+  self = fresh
+  true
+}
+
+// Returns the first and last numbers of each range that's left out.
+pub fn Plain.left_out(self) -> List<(Int, Int)> {
+  var ranges = List<(Int, Int)>(), next = 0
+  for number in @numbers + [@recording.size] {
+    if number > next { ranges.push((next, number - 1)) }
+    next = number + 1
+  }
+
+  ranges
+}
+
+// Returns a point's place among those that are kept.
+fn Plain.place_of(self, number: Int) -> Int? {
+  place = @numbers.partition_point(other => other < number)
+  if @numbers.get(place) == number { place } else { none }
 }
 
 // These two return whether the checkpoint fits. It has to leave the course within the longest.
 pub fn Plain.add_checkpoint(edit self, index: Int, official: Int) -> Bool {
-  @add(Knot { recorded: @walked[index], official })
+  @add(Nail { from: index, to: index, beyond: 0, official })
 }
 
 pub fn Plain.add_checkpoint_at_pass(
@@ -34,10 +85,21 @@ pub fn Plain.add_checkpoint_at_pass(
 ) -> Bool {
   bottoms = @bottoms(landmark)
   bottom = bottoms.get(pass_index) else return false
-  @add(Knot { recorded: @recorded_of(bottom), official })
+  (step, recorded) = (bottom.step, @recorded_of(bottom))
+  for end in [step, step + 1] {
+    if recorded == @walked[end] { return @add_checkpoint(@numbers[end], official) }
+  }
+
+  beyond = recorded - @walked[step]
+  @add(Nail { from: @numbers[step], to: @numbers[step + 1], beyond, official })
 }
 
-fn Plain.add(edit self, knot: Knot) -> Bool {
+fn Plain.add(edit self, nail: Nail) -> Bool {
+  from = @place_of(nail.from) else return false
+  to = @place_of(nail.to) else return false
+  if to > from + 1 { return false }
+
+  knot = Knot { recorded: @walked[from] + nail.beyond, official: nail.official }
   if @knots.any(
     other => (knot.recorded - other.recorded).sign() != (knot.official - other.official).sign()
   ) {
@@ -46,12 +108,13 @@ fn Plain.add(edit self, knot: Knot) -> Bool {
 
   @knots.push_unique(knot)
   @knots.sort_by(each => each.recorded)
+  @nails.push(nail)
   true
 }
 
-pub fn Plain.length(self) -> Int { @distance_of(@points.size - 1) }
+pub fn Plain.length(self) -> Int { @official_at(@walked[@points.size - 1]) }
 
-pub fn Plain.distance_of(self, index: Int) -> Int { @official_at(@walked[index]) }
+pub fn Plain.distance_of(self, index: Int) -> Int? { @official_at(@walked[try @place_of(index)]) }
 
 pub fn Plain.position_at(self, official: Int) -> Point {
   recorded = @recorded_at(official)

@@ -1,7 +1,7 @@
 import random
 import /bench/streets
 import ./close_calls { bowed_laps, changing_roughness, retraced_steps }
-import ./comparison { any_course, first_difference }
+import ./comparison { any_course, first_difference, first_difference_as_edited, on_a_grid }
 import ./samples { Walk }
 
 type LongStepCount = Int where 1 <= it <= 2100
@@ -34,4 +34,16 @@ test "so does a course that gets rougher or smoother during a pass" (seed: u32) 
 test "so does a pass whose nearest spots tie" (seed: u32) {
   var rng = random.new(seed)
   expect retraced_steps(edit rng).has_plain_passes()
+}
+
+test "so does a walk that has parts left out and put back" (walk: Walk, seed: u32) {
+  var rng = random.new(seed)
+  expect first_difference_as_edited(walk.points(), 1, edit rng) is none
+}
+
+type FewSteps = Int where 1 <= it <= 12
+
+test "so does one that keeps coming back to the same few places" (step_count: FewSteps, seed: u32) {
+  var rng = random.new(seed)
+  expect first_difference_as_edited(on_a_grid(step_count, edit rng), 1, edit rng) is none
 }
