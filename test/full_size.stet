@@ -12,6 +12,9 @@ fn main() {
   laps_of_a_track()
   shuttle()
   long_stop()
+  marathon_with_stops()
+  long_wrong_turn()
+  stops_that_fall_short()
 }
 
 fn ensure(holds: Bool, rule: Str) {
@@ -59,6 +62,9 @@ fn tiny_steps() {
   for index in 0..=step_count {
     ensure(race.distance_of(index) == 2 * index, "every point can be a checkpoint")
   }
+
+  race.put_back(0, step_count)
+  ensure(race.distance_of(777_777) == 2 * 777_777, "a million checkpoints can be fitted afresh")
 }
 
 fn laps_of_a_track() {
@@ -86,4 +92,51 @@ fn shuttle() {
 fn long_stop() {
   race = Course(List.filled(step_count + 1, Point { x: 7, y: 7 }))
   ensure(race.length() == 0 and race.passes(near(0, 0, 100)).size == 1, "a stop is one pass")
+}
+
+// Each of a hundred stops lasts five minutes, and ends where it began.
+fn marathon_with_stops() {
+  ride = recording.marathon()
+  var points = List<Point>()
+  for index, point in ride {
+    points.push(point)
+    if index % 4000 != 2000 { continue }
+    for n in 1..=3000 { points.push(Point { x: point.x, y: point.y + n % 3 * 10 }) }
+  }
+
+  var race = Course(points), clean = Course(ride)
+  race.add_checkpoint(points.size - 1, 42_195_000)
+  clean.add_checkpoint(ride.size - 1, 42_195_000)
+
+  stops = race.find_stops(50, 20)
+  ensure(stops.size == 100, "every stop is found")
+  for stop in stops { race.leave_out(stop.first + 1, stop.last - 1) }
+  for marker in 0..=42_195_000 by 997 {
+    ensure(race.position_at(marker) == clean.position_at(marker), "no stop moves marker {marker}")
+  }
+
+  for index, point in points {
+    ensure(race.point(index) == point, "point {index} comes back")
+  }
+}
+
+// These questions would take hours if each decoded what's left out.
+fn long_wrong_turn() {
+  var race = Course(List.filled_by(step_count + 1, i => Point { x: min(i, step_count - i), y: 0 }))
+  race.leave_out(1001, step_count - 1001)
+  ensure(race.length() == 2000, "a wrong turn adds nothing")
+  for _ in 0..1_000_000 {
+    ensure(race.distance_of(step_count - 1000) == 1000, "the point after it has its distance")
+    ensure(race.position_at(1000) == Point { x: 1000, y: 0 }, "the marker beside it is in place")
+    ensure(race.passes(near(1500, 0, 1000)).size == 1, "only what's kept is passed")
+  }
+}
+
+// A search that began again from each point would take minutes over these.
+fn stops_that_fall_short() {
+  jolted = Course(List.filled_by(step_count + 1, i => Point { x: Int(i % 300_000 == 0), y: 0 }))
+  ensure(jolted.find_stops(0, 300_000).is_empty(), "a jolt ends a stop")
+
+  straight = Course(List.filled_by(step_count + 1, i => Point { x: i, y: 0 }))
+  ensure(straight.find_stops(300_000, 300_002).is_empty(), "a straight isn't a stop")
 }
