@@ -4,7 +4,7 @@
 pub module
 
 import cpu/simd512
-import ./src/checkpoint { Checkpoint }
+import ./src/checkpoint { Checkpoint, Checkpoints }
 import ./src/geometry { Estimate, Nanometers, walked, walked_never_falls }
 import ./src/landmark { RecordedPass, find_passes }
 import ./src/route { Route }
@@ -37,7 +37,7 @@ pub type Course {
   scale: Scale,
   selection: Selection,
   whole: Route? = none,  // Every point, if some are left out.
-  checkpoints: Set<Checkpoint> = Set(),
+  checkpoints: Checkpoints = Checkpoints(),
 }
   claim @scale.recorded_length == @route.length
 
@@ -148,8 +148,7 @@ pub fn Course.add_checkpoint(edit self, index: Int, official: Distance) fails Ba
 
   if not @has_point(index) { fail :no_such_point }
   rank = @selection.rank_of(index) else fail :left_out
-  @scale.add(Knot { recorded: @route.distance_of(rank), official })
-  @checkpoints.add(Checkpoint { spot: :at_point(index), official })
+  @fix(Checkpoint { spot: :at_point(index), official }, @route.distance_of(rank))
 }
 
 // Like add_checkpoint, for a survey mark that needn't be at a recorded point. `pass_index` picks
@@ -172,8 +171,14 @@ pub fn Course.add_checkpoint_at_pass(
 
   passes = find_passes(@route, landmark)
   pass = passes.get(pass_index) else fail :no_such_pass
-  @scale.add(Knot { recorded: @route.distance_of(pass.index) + pass.beyond, official })
-  @checkpoints.add(Checkpoint { spot: checkpoint.spot_of(pass, @route, @selection), official })
+  spot = checkpoint.spot_of(pass, @route, @selection)
+  @fix(Checkpoint { spot, official }, @route.distance_of(pass.index) + pass.beyond)
+}
+
+inline fn Course.fix(edit self, given: Checkpoint, recorded: Nanometers) fails BadCheckpoint {
+  knot_count = @scale.knots.size
+  @scale.add(Knot { recorded, official: given.official })
+  @checkpoints.add(given, @scale.knots.size > knot_count)
 }
 
 // Leaves out the points from `first` to `last`, both included, so that the course goes straight
@@ -213,7 +218,7 @@ fn Course.set_kept(edit self, first: Int, last: Int, is_kept: Bool) fails BadRan
     }
   }
 
-  @scale = checkpoint.scale_for(@checkpoints.keys(), packed, chosen)
+  @scale = checkpoint.scale_for(@checkpoints.all(), packed, chosen)
   previous = replace(edit @route, packed)
   if chosen.keeps_all() { @whole = none } else if @whole is none { @whole = previous }
   @selection = chosen

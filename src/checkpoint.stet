@@ -11,6 +11,18 @@ pub type Spot = at_point(Size) | on_step(Size, Size, Nanometers)
 
 pub data Checkpoint { spot: Spot, official: Distance }
 
+// Every checkpoint that was accepted. Most are the first at their place, and so can't be repeats.
+// Those go in a list, since a set would make adding very many twice as slow.
+pub type Checkpoints { firsts: List<Checkpoint> = [], others: Set<Checkpoint> = Set() }
+
+pub fn Checkpoints.new() -> Checkpoints { Checkpoints {} }
+
+pub fn Checkpoints.add(edit self, checkpoint: Checkpoint, is_first_there: Bool) {
+  if is_first_there { @firsts.push(checkpoint) } else { @others.add(checkpoint) }
+}
+
+pub fn Checkpoints.all(self) -> List<Checkpoint> { @firsts + @others.keys() }
+
 // Why a range can't be left out or put back. A checkpoint is named by its official distance.
 pub type BadRange =
   | backward

@@ -47,3 +47,12 @@ test "only the last checkpoint decides whether the course is too long" {
   expect scale_with([(:at_point(1), max_distance - 1)]) fails BadRange.too_long
   expect scale_with([(:at_point(1), max_distance - 1), (:at_point(4), max_distance)]) succeeds
 }
+
+test "repeats of a checkpoint don't pile up" {
+  var checkpoints = Checkpoints()
+  (first, second) =
+    (Checkpoint { spot: :at_point(1), official: 7 }, Checkpoint { spot: :at_point(3), official: 7 })
+  checkpoints.add(first, true)
+  for _ in 0..100 { checkpoints.add(second, false) }
+  expect checkpoints.all() == [first, second]
+}
