@@ -4,7 +4,7 @@
 pub module
 
 import cpu/simd512
-import ./src/checkpoint { Checkpoint, Checkpoints }
+import ./src/checkpoint { Checkpoint, Checkpoints, is_fitted }
 import ./src/geometry { Estimate, Nanometers, walked, walked_never_falls }
 import ./src/landmark { RecordedPass, find_passes }
 import ./src/route { Route }
@@ -40,6 +40,11 @@ pub type Course {
   checkpoints: Checkpoints = Checkpoints(),
 }
   claim @scale.recorded_length == @route.length
+  claim @selection.picks(
+    if @whole is some(whole) { whole.points } else { @route.points },
+    @route.points,
+  )
+  claim is_fitted(@scale, @checkpoints.given, @route.points, @selection)
 
 // Packs the course that runs straight from each point to the next. Points may repeat.
 pub fn Course.new(points: [Point]) -> Course fails BadRecording {
@@ -47,8 +52,12 @@ pub fn Course.new(points: [Point]) -> Course fails BadRecording {
   claim succeeds == (points.size >= 2 and not geometry.is_too_long(points))
   claim if succeeds { result.recording() == points }
   claim if succeeds { result.has_no_checkpoints() }
+  claim if succeeds {
+    every index in 0..points.size { result.is_kept(index) }
+  }
 
   packed = Route(points)
+  proof selection.all_are_picked(Selection(points.size), points, points)
   Course { scale: Scale(packed.length), route: packed, selection: Selection(points.size) }
 }
 
@@ -143,7 +152,10 @@ pub fn Course.add_checkpoint(edit self, index: Int, official: Distance) fails Ba
   claim never panics
   claim succeeds == (old self).has_room_for(index, official)
   claim if succeeds { @distance_of(index) == official } else { identical(self, old self) }
-  claim if succeeds { @has_checkpoint(index, official) }
+  claim if succeeds {
+    @has_checkpoint(index, official) and @was_surveyed(index, official)
+  }
+
   claim @keeps_checkpoints_of(old self) and @gains_no_checkpoint_but(official, old self)
 
   if not @has_point(index) { fail :no_such_point }
@@ -171,11 +183,14 @@ pub fn Course.add_checkpoint_at_pass(
 
   passes = find_passes(@route, landmark)
   pass = passes.get(pass_index) else fail :no_such_pass
-  spot = checkpoint.spot_of(pass, @route, @selection)
-  @fix(Checkpoint { spot, official }, @route.distance_of(pass.index) + pass.beyond)
+  recorded = @route.distance_of(pass.index) + pass.beyond
+  @fix(Checkpoint { spot: checkpoint.spot_of(pass, @route, @selection), official }, recorded)
 }
 
 inline fn Course.fix(edit self, given: Checkpoint, recorded: Nanometers) fails BadCheckpoint {
+  proved require given.spot.is_on(@selection)
+  proved require given.spot.recorded(@route.points, @selection) == recorded
+
   knot_count = @scale.knots.size
   @scale.add(Knot { recorded, official: given.official })
   @checkpoints.add(given, @scale.knots.size > knot_count)
@@ -184,27 +199,53 @@ inline fn Course.fix(edit self, given: Checkpoint, recorded: Nanometers) fails B
 // Leaves out the points from `first` to `last`, both included, so that the course goes straight
 // across them. Checkpoints keep their spots and their distances, and a refusal changes nothing.
 pub fn Course.leave_out(edit self, first: Int, last: Int) fails BadRange {
+  claim terminates
+  claim if succeeds {
+    @has_set_kept(first, last, false, old self)
+  } else {
+    identical(self, old self)
+  }
+
   @set_kept(first, last, false)
 }
 
 // Puts a range of points back in the same way. Either range may have points that are already as
 // asked.
 pub fn Course.put_back(edit self, first: Int, last: Int) fails BadRange {
+  claim terminates
+  claim if succeeds {
+    @has_set_kept(first, last, true, old self)
+  } else {
+    identical(self, old self)
+  }
+
   @set_kept(first, last, true)
 }
 
 // Returns the ranges that are left out, in order. No two of them touch.
-pub fn Course.left_out(self) -> List<PointRange> { @selection.left_out() }
+pub fn Course.left_out(self) -> List<PointRange> {
+  claim selection.lists_what_is_left_out(result, @selection.is_kept)
+
+  @selection.left_out()
+}
 
 // Returns each stop's first and last points, in order. A stop is a kept point and those that follow
 // it while they're no farther than `reach` from it, if that makes at least `least_count` of them.
 pub fn Course.find_stops(self, reach: Distance, least_count: StopSize) -> List<PointRange> {
+  claim terminates
+
   stops.find(@route.unpack(), reach, least_count).map(stop => {
     PointRange { first: @selection.number_at(stop.first), last: @selection.number_at(stop.last) }
   })
 }
 
 fn Course.set_kept(edit self, first: Int, last: Int, is_kept: Bool) fails BadRange {
+  claim if succeeds {
+    @has_set_kept(first, last, is_kept, old self)
+  } else {
+    identical(self, old self)
+  }
+
   if first > last { fail :backward }
   if not (@has_point(first) and @has_point(last)) { fail :no_such_point }
 
@@ -215,6 +256,12 @@ fn Course.set_kept(edit self, first: Int, last: Int, is_kept: Bool) fails BadRan
     fail match e {
       :too_few_points => :too_few_points
       :too_long => :too_long
+    }
+  }
+
+  proof {
+    if chosen.keeps_all() {
+      selection.all_are_picked(chosen, @recording(), packed.points)
     }
   }
 
@@ -230,7 +277,7 @@ inline fn Course.every_point(self) -> read Route {
 
 // Returns the official distance of a spot that's on the step which leaves a recorded point.
 inline fn Course.distance_beyond(self, index: Size, beyond: Nanometers) -> Distance {
-  spec recorded = walked(@recording(), index) + beyond
+  spec recorded = walked(@route.points, index) + beyond
 
   claim if recorded <= @route.length { result == @scale.official_at(recorded) }
 
@@ -248,34 +295,47 @@ inline fn Course.distance_beyond(self, index: Size, beyond: Nanometers) -> Dista
 
 fn Course.has_point(self, index: Int) -> Bool { 0 <= index < @point_count() }
 
-pub spec fn Course.is_kept(self, index: Int) -> Bool { @selection.rank_of(index) is not none }
+pub spec fn Course.is_kept(self, index: Int) -> Bool { @selection.keeps(index) }
 
 // The points that the course was made from.
 pub spec fn Course.recording(self) -> [Point] { @every_point().points }
 
+// The sum of the steps from one kept point to the next, as far as this one.
+internal spec fn Course.walked_to(self, index: Int) -> Int {
+  walked(@route.points, @selection.rank(index))
+}
+
 // The sum of the steps that lead to a point, stretched to fit the checkpoints.
 internal spec fn Course.exact_distance_of(self, index: Int) -> Int {
-  recorded = walked(@recording(), index)
+  recorded = @walked_to(index)
   if recorded <= @route.length { @scale.official_at(recorded) } else { @length() }
 }
 
 // Whether a point is fixed at an official distance.
 internal spec fn Course.has_checkpoint(self, index: Int, official: Int) -> Bool {
-  @has_point(index) and any knot in @scale.knots {
-    knot.recorded == walked(@recording(), index) and knot.official == official
+  @is_kept(index) and any knot in @scale.knots {
+    knot.recorded == @walked_to(index) and knot.official == official
   }
 }
 
 // Whether a point could be fixed there without contradicting the start or another checkpoint.
 spec fn Course.has_room_for(self, index: Int, official: Distance) -> Bool {
-  @has_point(index) and @scale.has_room_for(Knot { recorded: @route.distance_of(index), official })
+  @selection.rank_of(index) is some(rank)
+    and @scale.has_room_for(Knot { recorded: @route.distance_of(rank), official })
 }
 
 spec fn Course.recorded_at(self, pass: RecordedPass) -> Int {
-  walked(@recording(), pass.index) + pass.beyond
+  walked(@route.points, pass.index) + pass.beyond
 }
 
-// These two say the same of a pass.
+// Whether a checkpoint was given for this very point, and not just for a repeat of it.
+internal spec fn Course.was_surveyed(self, index: Int, official: Distance) -> Bool {
+  any given in @checkpoints.given {
+    given.spot is :at_point(number) and number == index and given.official == official
+  }
+}
+
+// These two are has_checkpoint and has_room_for for a pass.
 internal spec fn Course.has_pass_checkpoint(
   self,
   landmark: Landmark,
@@ -300,11 +360,28 @@ spec fn Course.has_room_for_pass(
 
 // Whether every checkpoint of an earlier course is still at the same place and official distance.
 spec fn Course.keeps_checkpoints_of(self, earlier: Course) -> Bool {
-  identical(@route, earlier.route) and every knot in earlier.scale.knots { @scale.knots.has(knot) }
+  identical(@route, earlier.route)
+    and identical(@selection, earlier.selection)
+    and @recording() == earlier.recording()
+    and (every given in earlier.checkpoints.given { @checkpoints.given.has(given) })
+    and every knot in earlier.scale.knots { @scale.knots.has(knot) }
+}
+
+// Whether this is an earlier course with just one range left out or put back. It has the same
+// points and the same checkpoints, which Course's own claims tie to their spots.
+spec fn Course.has_set_kept(self, first: Int, last: Int, is_kept: Bool, earlier: Course) -> Bool {
+  0 <= first <= last < @point_count()
+    and @recording() == earlier.recording()
+    and @checkpoints.given == earlier.checkpoints.given
+    and every index in 0..@point_count() {
+      @is_kept(index) == if first <= index <= last { is_kept } else { earlier.is_kept(index) }
+    }
 }
 
 // The one knot is the start.
-spec fn Course.has_no_checkpoints(self) -> Bool { @scale.knots.size == 1 }
+spec fn Course.has_no_checkpoints(self) -> Bool {
+  @scale.knots.size == 1 and @checkpoints.given.is_empty()
+}
 
 // Whether each checkpoint is an earlier course's, or else is the one at this official distance.
 spec fn Course.gains_no_checkpoint_but(self, official: Distance, earlier: Course) -> Bool {
@@ -313,22 +390,26 @@ spec fn Course.gains_no_checkpoint_but(self, official: Distance, earlier: Course
 
 // A later point is never at a lesser distance, whether or not the floats answered.
 pub proof fn distances_never_run_backward(race: Course, earlier: Int, later: Int) {
-  require 0 <= earlier <= later < race.point_count()
+  require earlier <= later, race.is_kept(earlier), race.is_kept(later)
 
   claim race.distance_of(earlier) is some(near)
     and race.distance_of(later) is some(far)
     and near <= far
 
   // The later point isn't past the finish, so the scale covers both.
-  walked_never_falls(race.recording(), later, race.point_count() - 1)
-  scale.official_never_runs_backward(
-    race.scale,
-    walked(race.recording(), earlier),
-    walked(race.recording(), later),
-  )
+  geometry.never_past_the_finish(race.route.points, race.selection.rank(later))
+  selection.ranks_rise(race.selection, earlier, later)
+  walked_never_falls(race.route.points, race.selection.rank(earlier), race.selection.rank(later))
+  scale.official_never_runs_backward(race.scale, race.walked_to(earlier), race.walked_to(later))
 }
 
-// The first point is at 0, and the last is at the length.
-pub proof fn distances_span_the_course(race: Course) {
-  claim race.distance_of(0) == 0 and race.distance_of(race.point_count() - 1) == race.length()
+// The first kept point is at 0, and the last is at the length.
+pub proof fn distances_span_the_course(race: Course, first: Int, last: Int) {
+  require race.is_kept(first), race.is_kept(last)
+  require every index in 0..race.point_count() { first <= index <= last or not race.is_kept(index) }
+
+  claim race.distance_of(first) == 0 and race.distance_of(last) == race.length()
+
+  selection.count_of_alike(race.selection.is_kept, 0, first, false)
+  selection.count_of_alike(race.selection.is_kept, last + 1, race.point_count(), false)
 }

@@ -2,11 +2,13 @@
 
 import ./course { Course, Distance, Landmark, distances_never_run_backward }
 
-// Any three points, in order along the course, make two stretches that add up to the whole.
+// Any three kept points, in order along the course, make two stretches that add up to the whole.
 pub fn adjoining_stretches_add_up(race: Course, from: Int, via: Int, to: Int) -> Bool {
+  proved require race.is_kept(from) and race.is_kept(via) and race.is_kept(to)
+
   claim result
 
-  if not (0 <= from <= via <= to < race.point_count()) { return true }
+  if not (from <= via <= to) { return true }
   proof distances_never_run_backward(race, from, via)
   proof distances_never_run_backward(race, via, to)
 
@@ -20,25 +22,32 @@ pub fn adjoining_stretches_add_up(race: Course, from: Int, via: Int, to: Int) ->
 
 pub type Checkpoint = at_point(Int, Distance) | at_pass(Landmark, Int, Distance)
 
-// A checkpoint stays exact, in both directions, whatever others are later added or refused.
+pub type Change = fix(Checkpoint) | leave_out(Int, Int) | put_back(Int, Int)
+
+// A checkpoint stays exact, in both directions, whatever is later added, left out, put back or
+// refused.
 pub fn checkpoint_stays_exact(
   edit race: Course,
   index: Int,
   official: Distance,
-  others: [Checkpoint],
+  changes: [Change],
 ) {
   claim if succeeds { race.distance_of(index) == official }
   claim if succeeds and race.position_at(official) returns spot { spot == race.point(index) }
 
   race.add_checkpoint(index, official)
-  for other in others {
-    invariant race.has_checkpoint(index, official)
+  for change in changes {
+    invariant race.was_surveyed(index, official)
 
-    add_if_it_fits(edit race, other)
+    match change {
+      :fix(other) => add_if_it_fits(edit race, other)
+      :leave_out(first, last) => race.leave_out(first, last) catch _ {}
+      :put_back(first, last) => race.put_back(first, last) catch _ {}
+    }
   }
 }
 
-// So does a pass that's made a checkpoint.
+// A pass that's made a checkpoint stays exact, whatever others are later added or refused.
 pub fn pass_stays_exact(
   edit race: Course,
   landmark: Landmark,

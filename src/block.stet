@@ -94,8 +94,12 @@ pub inline fn Block.each_step(self, visit: fn(Size, F64, F64)) {
 pub fn Block.unpack(self, edit points: [Point]) {
   require 1 <= points.size <= @step_count + 1
 
+  claim every i in 0..points.size { points[i] == @points[i] }
+
   points[0] = @first_point()
   for index in 0..points.size - 1 {
+    invariant every i in 0..=index { points[i] == @points[i] }
+
     from = points[index]
     points[index + 1] = Point { x: from.x + @x.step(index), y: from.y + @y.step(index) }
   }

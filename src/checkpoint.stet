@@ -1,6 +1,8 @@
 // Checkpoints as they were given: by point number, so that they stay put whatever is left out.
 
-import ./geometry { Distance, Nanometers, max_distance }
+part proofs/checkpoint
+
+import ./geometry { Distance, Nanometers, Point, max_distance, nanometers_per_mm, walked }
 import ./landmark { RecordedPass }
 import ./route { Route }
 import ./scale { Knot, Scale }
@@ -13,15 +15,27 @@ pub data Checkpoint { spot: Spot, official: Distance }
 
 // Every checkpoint that was accepted. Most are the first at their place, and so can't be repeats.
 // Those go in a list, since a set would make adding very many twice as slow.
-pub type Checkpoints { firsts: List<Checkpoint> = [], others: Set<Checkpoint> = Set() }
+pub type Checkpoints {
+  firsts: List<Checkpoint> = [],
+  others: Set<Checkpoint> = Set(),
+  pub readonly given: ProofOnly<List<Checkpoint>> = proof_only([]),
+}
+  claim every each: Checkpoint { @given.has(each) == (@firsts.has(each) or @others.has(each)) }
 
 pub fn Checkpoints.new() -> Checkpoints { Checkpoints {} }
 
 pub fn Checkpoints.add(edit self, checkpoint: Checkpoint, is_first_there: Bool) {
+  claim @given == old @given + [checkpoint]
+
   if is_first_there { @firsts.push(checkpoint) } else { @others.add(checkpoint) }
+  @given = proof_only(@given + [checkpoint])
 }
 
-pub fn Checkpoints.all(self) -> List<Checkpoint> { @firsts + @others.keys() }
+pub fn Checkpoints.all(self) -> List<Checkpoint> {
+  claim every each: Checkpoint { result.has(each) == @given.has(each) }
+
+  @firsts + @others.keys()
+}
 
 // Why a range can't be left out or put back. A checkpoint is named by its official distance.
 pub type BadRange =
@@ -53,6 +67,11 @@ fn named(official: Distance) -> Text { "the checkpoint at {official.with_commas(
 
 // In this file, a route is made of the points that its selection keeps.
 pub fn spot_of(pass: RecordedPass, route: Route, selection: Selection) -> Spot {
+  proved require route.point_count == selection.kept_count() and pass.index < route.point_count
+
+  claim result.is_on(selection)
+  claim result.recorded(route.points, selection) == walked(route.points, pass.index) + pass.beyond
+
   from = selection.number_at(pass.index)
   if pass.beyond == 0 { return :at_point(from) }
 
@@ -64,18 +83,55 @@ pub fn spot_of(pass: RecordedPass, route: Route, selection: Selection) -> Spot {
 // Stretches a route afresh to fit the checkpoints.
 pub fn scale_for(checkpoints: [Checkpoint], route: Route, selection: Selection) -> Scale
     fails BadRange {
-  var knots = checkpoints.map(checkpoint => checkpoint.knot(route, selection))
-  knots.sort_by(knot => knot.recorded)
+  proved require route.point_count == selection.kept_count()
+
+  claim succeeds == can_fit(checkpoints, route.points, selection)
+  claim if succeeds { result.recorded_length == route.length }
+  claim if succeeds { is_fitted(result, checkpoints, route.points, selection) }
+
+  knots = checkpoints.map(checkpoint => checkpoint.knot(route, selection))
+  prove every i in 0..knots.size { checkpoints[i].is_at(knots[i], route.points, selection) }
+  scale_through(knots.sorted_by(knot => knot.recorded), route.length)
+}
+
+fn scale_through(knots: [Knot], length: Nanometers) -> Scale fails BadRange {
+  proved require every j in 0..knots.size {
+    every i in 0..j { knots[i].recorded <= knots[j].recorded }
+  }
+
+  claim succeeds == every knot in knots { fits_among(knot, knots, length) }
+  claim if succeeds { result.recorded_length == length }
+  claim if succeeds {
+    every knot in knots { result.knots.has(knot) }
+  }
+
+  claim if succeeds {
+    every knot in result.knots { knot.official == 0 or knots.has(knot) }
+  }
+
+  var scale = Scale(length)
+  last = knots.last() else return scale
 
   // The last knot goes first, since it alone decides the length. An earlier one that was the last
   // for a moment could make the course too long.
-  var scale = Scale(route.length)
-  if knots.last() is some(last) { add_again(edit scale, last) }
-  for knot in knots { add_again(edit scale, knot) }
+  add_again(edit scale, last)
+  for at, knot in knots {
+    invariant scale.recorded_length == length and scale.knots.has(last)
+    invariant every i in 0..at { scale.knots.has(knots[i]) }
+    invariant every other in scale.knots { other.official == 0 or knots.has(other) }
+
+    add_again(edit scale, knot)
+  }
+
   scale
 }
 
 fn Checkpoint.knot(self, route: Route, selection: Selection) -> Knot fails BadRange {
+  proved require route.point_count == selection.kept_count()
+
+  claim succeeds == @spot.is_on(selection)
+  claim if succeeds { @is_at(result, route.points, selection) }
+
   recorded = match @spot {
     :at_point(number) => {
       rank = selection.rank_of(number) else fail :loses_point(@official)

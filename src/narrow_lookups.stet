@@ -59,11 +59,22 @@ pub inline fn Narrow.point(self, tape: Tape, index: StepIndex) -> Point {
 // Fills a slice with the section's first points.
 pub inline fn Narrow.unpack(self, tape: Tape, edit points: [Point]) {
   require points.size <= steps_per_section
+  proved require @is_on(tape)
+
+  claim every i in 0..points.size { points[i] == point_at(@points, i) }
 
   var point = @origin
   for index in 0..points.size.ceil_div(steps_per_row) {
+    invariant point == point_at(@points, min(index * steps_per_row, points.size))
+    invariant every i in 0..min(index * steps_per_row, points.size) {
+      points[i] == point_at(@points, i)
+    }
+
     row = @row(tape, index)
     for lane in 0..min(steps_per_row, points.size - index * steps_per_row) {
+      invariant point == point_at(@points, index * steps_per_row + lane)
+      invariant every i in 0..index * steps_per_row + lane { points[i] == point_at(@points, i) }
+
       points[index * steps_per_row + lane] = point
       point = Point { x: point.x + row.dx[lane], y: point.y + row.dy[lane] }
     }

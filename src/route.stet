@@ -270,9 +270,14 @@ pub simd fn Route.point(self, index: Size) -> Point {
 
 // Returns every point, much sooner than asking for each would.
 pub simd fn Route.unpack(self) -> List<Point> {
+  claim result == @points
+
   simd512.enable()
   var points = List.filled(@point_count, Point { x: 0, y: 0 })
   for index, packed in @sections {
+    invariant points.size == @point_count
+    invariant every i in 0..min(index * steps_per_section, @point_count) { points[i] == @points[i] }
+
     edit run = points.chunk_up_to(index, steps_per_section)
     match packed {
       :narrow(section) => section.unpack(@tape, edit run)

@@ -45,6 +45,8 @@ pub fn Knot.is_before(self, other: Knot) -> Bool {
 }
 
 pub fn Scale.new(recorded_length: Nanometers) -> Scale {
+  claim result.recorded_length == recorded_length and result.knots.size == 1
+
   start = Knot { recorded: 0, official: 0 }
   official_length = unstretched(start, recorded_length)
   Scale {

@@ -1,6 +1,8 @@
 // Says which points of a recording are kept. A point's *number* is its place in the recording, and
 // its *rank* is its place among those that are kept, which is its index in a route of just those.
 
+part proofs/selection
+
 import ./geometry { Point }
 
 // The numbers of a first and a last point. Both are in the range.
@@ -9,16 +11,32 @@ pub data PointRange { first: Size, last: Size }
 // A range that's left out, and how many points are kept before it.
 data Cut { first: Size, last: Size, kept_before: Size }
 
-// The cuts are in order, and no two touch.
-pub type Selection { pub readonly point_count: Size, cuts: List<Cut> }
+pub type Selection {
+  pub readonly point_count: Size,
+  cuts: List<Cut>,
+  pub readonly is_kept: ProofOnly<List<Bool>>,  // A flag for each point.
+}
+  claim @is_kept.size == @point_count and describes(@cuts, @is_kept, @point_count)
 
 // Keeps every point.
-pub fn Selection.new(point_count: Size) -> Selection { Selection { point_count, cuts: [] } }
+pub fn Selection.new(point_count: Size) -> Selection {
+  claim result.point_count == point_count and result.keeps_all()
+
+  Selection {
+    point_count,
+    cuts: [],
+    is_kept: proof_only(range_list(0, point_count).map(_ => true)),
+  }
+}
 
 // Keeps each point whose flag is set.
 pub fn Selection.of(is_kept: [Bool]) -> Selection {
+  claim result.is_kept == is_kept
+
   var cuts = List<Cut>(), kept_before = 0
   for number in 0..is_kept.size {
+    invariant kept_before == count_kept(is_kept, number) and describes(cuts, is_kept, number)
+
     if is_kept[number] {
       kept_before += 1
     } else if number > 0 and not is_kept[number - 1] {
@@ -28,31 +46,56 @@ pub fn Selection.of(is_kept: [Bool]) -> Selection {
     }
   }
 
-  Selection { point_count: is_kept.size, cuts }
+  Selection { point_count: is_kept.size, cuts, is_kept: proof_only(is_kept) }
 }
 
 // Returns a flag for each point, which is set if it's kept.
 pub fn Selection.flags(self) -> List<Bool> {
+  claim result == @is_kept
+
   var is_kept = List.filled(@point_count, true)
-  for cut in @cuts { is_kept[cut.first..cut.last + 1].fill(false) }
+  for at, cut in @cuts {
+    invariant is_kept.size == @point_count
+    invariant every n in 0..@point_count { is_kept[n] == (@is_kept[n] or n >= end_of(@cuts, at)) }
+
+    is_kept[cut.first..cut.last + 1].fill(false)
+  }
+
   is_kept
 }
 
-pub fn Selection.keeps_all(self) -> Bool { @cuts.is_empty() }
+pub fn Selection.keeps_all(self) -> Bool {
+  claim result == every number in 0..@point_count { @is_kept[number] }
+
+  prove if @cuts.first() is some(cut) { not @is_kept[cut.first] }
+  @cuts.is_empty()
+}
 
 pub fn Selection.left_out(self) -> List<PointRange> {
+  claim lists_what_is_left_out(result, @is_kept)
+
   @cuts.map(cut => PointRange { first: cut.first, last: cut.last })
 }
 
 // Returns none if the point is left out, or doesn't exist.
 pub inline fn Selection.rank_of(self, number: Int) -> Size? {
+  claim never panics
+  claim (result is not none) == @keeps(number)
+  claim if result is some(rank) { rank == @rank(number) }
+
   if not (0 <= number < @point_count) { return none }
-  cut = @cuts.get(@cuts.partition_point(each => each.first <= number) - 1) else return number
+  passed = @cuts.partition_point(each => each.first <= number)
+  proof ranks_after_cut(self, passed)
+  cut = @cuts.get(passed - 1) else return number
   if number > cut.last { cut.kept_before + (number - cut.last - 1) } else { none }
 }
 
 pub fn Selection.number_at(self, rank: Size) -> Size {
-  cut = @cuts.get(@cuts.partition_point(each => each.kept_before <= rank) - 1) else return rank
+  claim if rank < @kept_count() { @keeps(result) and @rank(result) == rank }
+
+  passed = @cuts.partition_point(each => each.kept_before <= rank)
+  proof ranks_after_cut(self, passed)
+  cut = @cuts.get(passed - 1) else return rank
   cut.last + 1 + (rank - cut.kept_before)
 }
 
@@ -60,13 +103,23 @@ pub fn Selection.number_at(self, rank: Size) -> Size {
 pub fn Selection.kept_of(self, points: [Point]) -> List<Point> {
   require points.size == @point_count
 
+  claim @picks(points, result)
+
   var kept = List<Point>(), next = 0
   kept.reserve(points.size)
-  for cut in @cuts {
+  for at, cut in @cuts {
+    invariant next == end_of(@cuts, at) and kept.size == @rank(next)
+    invariant every n in 0..next {
+      if @is_kept[n] { kept.get(@rank(n)) == points[n] }
+    }
+
+    proof ranks_after_cut(self, at)
+    proof ranks_after_cut(self, at + 1)
     kept.extend(points[next..cut.first])
     next = cut.last + 1
   }
 
+  proof ranks_after_cut(self, @cuts.size)
   kept.extend(points[next..])
   kept
 }

@@ -6,7 +6,7 @@ test "ranges are listed in order, and those that touch are one" {
 
 test "with nothing left out, a point's rank is its number" {
   selection = Selection(3)
-  expect selection == Selection.of([true, true, true]) and selection.keeps_all()
+  expect selection.keeps_all() and Selection.of([true, true, true]).keeps_all()
   expect selection.rank_of(2) == 2 and selection.number_at(2) == 2
   expect selection.rank_of(each(Int.min_value(), -1, 3, Int.max_value())) is none
 }

@@ -8,8 +8,29 @@ pub type StopSize = Int where it >= 3
 
 // Returns the indexes of each stop's first and last points, in order.
 pub fn find(points: [Point], reach: Distance, least_count: StopSize) -> List<PointRange> {
+  claim terminates
+  claim every stop in result { is_stop(stop, points, reach, least_count) }
+  claim every i in 1..result.size { result[i - 1].last < result[i].first }
+
+  // None is missed: a point that has enough others after it within reach is part of a stop.
+  claim every index in 0..points.size {
+    if stays_near(points, index, index + least_count, reach) { is_in(result, index) }
+  }
+
   var stops = List<PointRange>(), first = 0, stray = 0
   while least_count <= points.size - first {
+    invariant 0 <= first <= points.size and 0 <= stray < first + least_count
+    invariant every stop in stops {
+      is_stop(stop, points, reach, least_count) and stop.last < first
+    }
+
+    invariant every i in 1..stops.size { stops[i - 1].last < stops[i].first }
+    invariant every index in 0..first {
+      if stays_near(points, index, index + least_count, reach) { is_in(stops, index) }
+    }
+
+    decreases points.size - first
+
     center = points[first]
 
     // One stray among the next points rules out a stop. The last of them is the likeliest to rule
@@ -22,7 +43,12 @@ pub fn find(points: [Point], reach: Distance, least_count: StopSize) -> List<Poi
       (first, stray) = (first + 1, first + offset)
     } else {
       var last = first + least_count - 1
-      while last + 1 < points.size and is_within(points[last + 1], center, reach) { last += 1 }
+      while last + 1 < points.size and is_within(points[last + 1], center, reach) {
+        invariant first + least_count - 1 <= last and stays_near(points, first, last + 1, reach)
+
+        last += 1
+      }
+
       stops.push(PointRange { first, last })
       first = last + 1
     }
@@ -32,6 +58,29 @@ pub fn find(points: [Point], reach: Distance, least_count: StopSize) -> List<Poi
 }
 
 inline fn is_within(point: Point, center: Point, reach: Distance) -> Bool {
+  claim result == is_near(point, center, reach)
+
   (dx, dy) = (i128(point.x - center.x), i128(point.y - center.y))
   dx * dx + dy * dy <= i128(reach) * reach
+}
+
+spec fn is_near(point: Point, center: Point, reach: Int) -> Bool {
+  (dx, dy) = (point.x - center.x, point.y - center.y)
+  dx * dx + dy * dy <= reach * reach
+}
+
+// Whether there's a point at each index from `first` up to `end`, all within reach of the first.
+spec fn stays_near(points: [Point], first: Int, end: Int, reach: Int) -> Bool {
+  0 <= first < end <= points.size
+    and every i in first..end { is_near(points[i], points[first], reach) }
+}
+
+spec fn is_stop(stop: PointRange, points: [Point], reach: Int, least_count: Int) -> Bool {
+  stop.last - stop.first + 1 >= least_count
+    and stays_near(points, stop.first, stop.last + 1, reach)
+    and not stays_near(points, stop.first, stop.last + 2, reach)
+}
+
+spec fn is_in(stops: [PointRange], index: Int) -> Bool {
+  any stop in stops { stop.first <= index <= stop.last }
 }

@@ -153,7 +153,13 @@ pub fn Wide.point(self, index: StepIndex) -> Point {
 pub fn Wide.unpack(self, edit points: [Point]) {
   require @step_count <= points.size <= @step_count + 1
 
+  claim every i in 0..points.size { points[i] == @points[i] }
+
   for index in 0..@block_count() {
+    invariant every i in 0..min(index * steps_per_block + Int(index > 0), points.size) {
+      points[i] == @points[i]
+    }
+
     first = index * steps_per_block
     @block(index).unpack(edit points[first..min(first + steps_per_block + 1, points.size)])
   }
