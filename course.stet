@@ -200,6 +200,7 @@ inline fn Course.fix(edit self, given: Checkpoint, recorded: Nanometers) fails B
 // across them. Checkpoints keep their spots and their distances, and a refusal changes nothing.
 pub fn Course.leave_out(edit self, first: Int, last: Int) fails BadRange {
   claim terminates
+  claim succeeds == (old self).can_set_kept(first, last, false)
   claim if succeeds {
     @has_set_kept(first, last, false, old self)
   } else {
@@ -213,6 +214,7 @@ pub fn Course.leave_out(edit self, first: Int, last: Int) fails BadRange {
 // asked.
 pub fn Course.put_back(edit self, first: Int, last: Int) fails BadRange {
   claim terminates
+  claim succeeds == (old self).can_set_kept(first, last, true)
   claim if succeeds {
     @has_set_kept(first, last, true, old self)
   } else {
@@ -232,7 +234,16 @@ pub fn Course.left_out(self) -> List<PointRange> {
 // Returns each stop's first and last points, in order. A stop is a kept point and those that follow
 // it while they're no farther than `reach` from it, if that makes at least `least_count` of them.
 pub fn Course.find_stops(self, reach: Distance, least_count: StopSize) -> List<PointRange> {
+  spec found = stops.find(@route.unpack(), reach, least_count)
+
   claim terminates
+  claim result.size == found.size
+  claim every i, stop in result {
+    @is_kept(stop.first)
+      and @selection.rank(stop.first) == found[i].first
+      and @is_kept(stop.last)
+      and @selection.rank(stop.last) == found[i].last
+  }
 
   stops.find(@route.unpack(), reach, least_count).map(stop => {
     PointRange { first: @selection.number_at(stop.first), last: @selection.number_at(stop.last) }
@@ -246,12 +257,12 @@ fn Course.set_kept(edit self, first: Int, last: Int, is_kept: Bool) fails BadRan
     identical(self, old self)
   }
 
+  claim succeeds == (old self).can_set_kept(first, last, is_kept)
+
   if first > last { fail :backward }
   if not (@has_point(first) and @has_point(last)) { fail :no_such_point }
 
-  var flags = @selection.flags()
-  flags[first..last + 1].fill(is_kept)
-  chosen = Selection.of(flags)
+  chosen = @selection.with_range(PointRange { first, last }, is_kept)
   packed = Route(chosen.kept_of(@every_point().unpack())) catch e {
     fail match e {
       :too_few_points => :too_few_points
@@ -367,6 +378,17 @@ spec fn Course.keeps_checkpoints_of(self, earlier: Course) -> Bool {
     and every knot in earlier.scale.knots { @scale.knots.has(knot) }
 }
 
+// Whether a range exists, and the points that would then be kept make a course that every
+// checkpoint fits.
+spec fn Course.can_set_kept(self, first: Int, last: Int, is_kept: Bool) -> Bool {
+  if not (0 <= first <= last < @point_count()) { return false }
+  chosen = @selection.with_range(PointRange { first, last }, is_kept)
+  kept = chosen.kept_of(@recording())
+  kept.size >= 2
+    and not geometry.is_too_long(kept)
+    and checkpoint.can_fit(@checkpoints.given, kept, chosen)
+}
+
 // Whether this is an earlier course with just one range left out or put back. It has the same
 // points and the same checkpoints, which Course's own claims tie to their spots.
 spec fn Course.has_set_kept(self, first: Int, last: Int, is_kept: Bool, earlier: Course) -> Bool {
@@ -385,7 +407,8 @@ spec fn Course.has_no_checkpoints(self) -> Bool {
 
 // Whether each checkpoint is an earlier course's, or else is the one at this official distance.
 spec fn Course.gains_no_checkpoint_but(self, official: Distance, earlier: Course) -> Bool {
-  every knot in @scale.knots { knot.official == official or earlier.scale.knots.has(knot) }
+  @checkpoints.given.size <= earlier.checkpoints.given.size + 1
+    and every knot in @scale.knots { knot.official == official or earlier.scale.knots.has(knot) }
 }
 
 // A later point is never at a lesser distance, whether or not the floats answered.

@@ -49,8 +49,23 @@ pub fn Selection.of(is_kept: [Bool]) -> Selection {
   Selection { point_count: is_kept.size, cuts, is_kept: proof_only(is_kept) }
 }
 
+// Returns this selection with one range all kept, or all left out.
+pub fn Selection.with_range(self, range: PointRange, is_kept: Bool) -> Selection {
+  require range.first <= range.last < @point_count
+
+  claim result.point_count == @point_count
+  claim every number in 0..@point_count {
+    result.is_kept[number]
+      == if range.first <= number <= range.last { is_kept } else { @is_kept[number] }
+  }
+
+  var flags = @flags()
+  flags[range.first..range.last + 1].fill(is_kept)
+  Selection.of(flags)
+}
+
 // Returns a flag for each point, which is set if it's kept.
-pub fn Selection.flags(self) -> List<Bool> {
+fn Selection.flags(self) -> List<Bool> {
   claim result == @is_kept
 
   var is_kept = List.filled(@point_count, true)
