@@ -1,5 +1,7 @@
-import course { BadCheckpoint, BadRange, Course, Landmark, Point }
-import ./samples { path }
+import course { BadCheckpoint, BadRange, Course, Landmark, Pass, Point }
+import random
+import ./comparison { any_landmark }
+import ./samples { Walk, path }
 
 // Point 2 is the wrong turn.
 fn wrong_turn() -> Course {
@@ -172,4 +174,42 @@ test "a refused range says why" {
     == "the checkpoint at 3,000 mm would contradict the start, which is at 0 mm"
   expect "{BadRange.contradicts(200, 1000)}"
     == "the checkpoint at 200 mm would contradict another, at 1,000 mm"
+}
+
+// Returns evenly spaced markers, and the passes of each landmark.
+fn answers(race: Course, landmarks: [Landmark]) -> (List<Point?>, List<List<Pass>>) {
+  markers = List.filled_by(51, n => race.position_at(race.length() * n / 50))
+  (markers, landmarks.map(landmark => race.passes(landmark)))
+}
+
+test "a course answers as if only its kept points were recorded, until the rest are put back" (
+  walk: Walk,
+  seed: u32,
+) {
+  var rng = random.new(seed)
+  points = walk.points()
+  if points.size < 3 { return }
+
+  first = rng.between(1, points.size - 2)
+  last = rng.between(first, points.size - 2)
+  kept = points[..first] + points[last + 1..]
+  var race = Course(points), fresh = Course(kept)
+  if fresh.length() > 0 {
+    official = rng.between(1, 2 * fresh.length())
+    race.add_checkpoint(points.size - 1, official)
+    fresh.add_checkpoint(kept.size - 1, official)
+  }
+
+  before = race
+  landmarks = List.filled_by(5, _ => any_landmark(points, edit rng))
+  race.leave_out(first, last)
+  expect answers(race, landmarks) == answers(fresh, landmarks)
+  for i in 0..kept.size {
+    expect race.distance_of(if i < first { i } else { i + last + 1 - first })
+      == fresh.distance_of(i)
+  }
+
+  race.put_back(first, last)
+  expect answers(race, landmarks) == answers(before, landmarks)
+  for i in 0..points.size { expect race.distance_of(i) == before.distance_of(i) }
 }
