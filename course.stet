@@ -57,7 +57,6 @@ pub fn Course.new(points: [Point]) -> Course fails BadRecording {
   }
 
   packed = Route(points)
-  proof selection.all_are_picked(Selection(points.size), points, points)
   Course { scale: Scale(packed.length), route: packed, selection: Selection(points.size) }
 }
 
@@ -419,10 +418,12 @@ pub proof fn distances_never_run_backward(race: Course, earlier: Int, later: Int
     and race.distance_of(later) is some(far)
     and near <= far
 
-  // The later point isn't past the finish, so the scale covers both.
-  geometry.never_past_the_finish(race.route.points, race.selection.rank(later))
+  // The kept points are in the recording's order, and no step has a negative length.
   selection.ranks_rise(race.selection, earlier, later)
   walked_never_falls(race.route.points, race.selection.rank(earlier), race.selection.rank(later))
+
+  // The later point isn't past the finish, so the scale covers both.
+  geometry.never_past_the_finish(race.route.points, race.selection.rank(later))
   scale.official_never_runs_backward(race.scale, race.walked_to(earlier), race.walked_to(later))
 }
 

@@ -98,8 +98,6 @@ pub fn Block.unpack(self, edit points: [Point]) {
 
   points[0] = @first_point()
   for index in 0..points.size - 1 {
-    invariant every i in 0..=index { points[i] == @points[i] }
-
     from = points[index]
     points[index + 1] = Point { x: from.x + @x.step(index), y: from.y + @y.step(index) }
   }

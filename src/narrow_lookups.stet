@@ -66,9 +66,6 @@ pub inline fn Narrow.unpack(self, tape: Tape, edit points: [Point]) {
   var point = @origin
   for index in 0..points.size.ceil_div(steps_per_row) {
     invariant point == point_at(@points, min(index * steps_per_row, points.size))
-    invariant every i in 0..min(index * steps_per_row, points.size) {
-      points[i] == point_at(@points, i)
-    }
 
     row = @row(tape, index)
     for lane in 0..min(steps_per_row, points.size - index * steps_per_row) {

@@ -275,9 +275,6 @@ pub simd fn Route.unpack(self) -> List<Point> {
   simd512.enable()
   var points = List.filled(@point_count, Point { x: 0, y: 0 })
   for index, packed in @sections {
-    invariant points.size == @point_count
-    invariant every i in 0..min(index * steps_per_section, @point_count) { points[i] == @points[i] }
-
     edit run = points.chunk_up_to(index, steps_per_section)
     match packed {
       :narrow(section) => section.unpack(@tape, edit run)

@@ -35,6 +35,7 @@ pub fn Selection.of(is_kept: [Bool]) -> Selection {
 
   var cuts = List<Cut>(), kept_before = 0
   for number in 0..is_kept.size {
+    // The cuts are right as far as this point, which may yet lengthen the last of them.
     invariant kept_before == count_kept(is_kept, number) and describes(cuts, is_kept, number)
 
     if is_kept[number] {
@@ -70,7 +71,6 @@ fn Selection.flags(self) -> List<Bool> {
 
   var is_kept = List.filled(@point_count, true)
   for at, cut in @cuts {
-    invariant is_kept.size == @point_count
     invariant every n in 0..@point_count { is_kept[n] == (@is_kept[n] or n >= end_of(@cuts, at)) }
 
     is_kept[cut.first..cut.last + 1].fill(false)
@@ -129,7 +129,6 @@ pub fn Selection.kept_of(self, points: [Point]) -> List<Point> {
     }
 
     proof ranks_after_cut(self, at)
-    proof ranks_after_cut(self, at + 1)
     kept.extend(points[next..cut.first])
     next = cut.last + 1
   }

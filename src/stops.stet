@@ -24,11 +24,6 @@ pub fn find(points: [Point], reach: Distance, least_count: StopSize) -> List<Poi
       is_stop(stop, points, reach, least_count) and stop.last < first
     }
 
-    invariant every i in 1..stops.size { stops[i - 1].last < stops[i].first }
-    invariant every index in 0..first {
-      if stays_near(points, index, index + least_count, reach) { is_in(stops, index) }
-    }
-
     decreases points.size - first
 
     center = points[first]

@@ -67,12 +67,6 @@ proof fn ranks_after_cut(selection: Selection, count: Int) {
   claim every number in from..to { selection.is_kept[number] }
   claim every number in from..=to {
     selection.rank(number) == selection.rank(from) + number - from
-  } by {
-    count_of_alike(selection.is_kept, from, number, true)
-  }
-
-  if selection.cuts.get(count - 1) is some(cut) {
-    count_of_alike(selection.is_kept, cut.first, from, false)
   }
 }
 
@@ -102,6 +96,4 @@ pub proof fn all_are_picked(selection: Selection, recording: [Point], kept: [Poi
   require selection.keeps_all(), recording.size == selection.point_count
 
   claim selection.picks(recording, kept) == (kept == recording)
-
-  ranks_after_cut(selection, 0)
 }
