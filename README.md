@@ -3,6 +3,7 @@
 A Stet package that converts between distance from the start of a course and position on the
 ground. It packs hundreds of thousands of recorded points into a few bits each, stretches their
 distances to fit surveyed checkpoints, and keeps apart the passes of a course that doubles back.
+Stops, wrong turns and run-ups can be left out, and put back.
 
 Add it to a program with `stet add PATH_TO_THIS_FOLDER survey/course`.
 
@@ -42,11 +43,15 @@ demo/main.stet measures a whole marathon: `stet build demo/main.stet -o tmp/demo
 | `add_checkpoint(index, official)` | Fixes a recorded point at an official distance. |
 | `add_checkpoint_at_pass(landmark, pass_index, official)` | Does the same for one pass of a survey mark, which may lie between points. |
 | `distance_of(index)`, `length_between(from, to)` | Return the distance to a recorded point, and between two. |
+| `leave_out(first, last)`, `put_back(first, last)` | Leave a range of points out of the course, and put one back. Both ends are included. |
+| `left_out()` | Returns the ranges that are left out, in order, joining those that touch. |
+| `find_stops(reach, least_count)` | Returns each stop's first and last points, in order. It changes nothing. |
 | `length()`, `point(index)`, `point_count()`, `byte_size()` | Describe the course. |
 
 Indexes count from 0. Asking about a point or a distance that's off the course returns none.
 Coordinates can be up to 100,000 km from the origin, and a course up to a million km long. A number
-outside `Coordinate` or `Distance` panics where it's used as one, so test input with their `of`.
+outside `Coordinate`, `Distance` or `StopSize` (a least count, which is three or more) panics where
+it's used as one, so test input with their `of`.
 
 **Checkpoints** can be added in any order, though in course order is fastest if there are very
 many. The recording is stretched evenly between them, and keeps its recorded length after the last.
@@ -58,6 +63,59 @@ a hairpin gives two passes even if the turn is inside the radius, and a shaky re
 The wobble is 250 mm, or the radius if that's less. Set it higher if the recording shakes by more
 than that, as from a phone, or lower for a landmark that's very near a turn or very far from the
 course.
+
+## Leaving out stops, wrong turns and run-ups
+
+Every recorded step counts as distance, even the shake of standing still, until it's left out. To
+take out the stops, find them, and leave out what's between each one's first and last points.
+
+```stet
+import survey/course { Course, Point }
+
+fn main() {
+  // This course goes 200 m east, and halfway along it stands and shakes for 1,000 points.
+  var points: List<Point> = [Point { x: 0, y: 0 }]
+  for n in 0..=1000 { points.push(Point { x: 100_000, y: n % 2 * 10 }) }
+  points.push(Point { x: 200_000, y: 0 })
+
+  var race = Course(points)
+  Console.print("The recording is {race.length()} long")
+
+  // Here a stop is at least 20 points in a row that are within 50 mm of the first of them.
+  for stop in race.find_stops(50, 20) {
+    race.leave_out(stop.first + 1, stop.last - 1) catch e {
+      Console.print("The stop at point {stop.first} stays in, since {e}")
+    }
+  }
+
+  Console.print("The course is {race.length()} long")
+}
+```
+```text
+The recording is 210000 long
+The course is 200000 long
+```
+
+**A stop at a turn can cut the corner by up to twice the reach,** so make the reach little more than
+the shake.
+
+The course goes straight from the kept point before a range to the kept point after it. It starts at
+the first kept point, at 0 mm, and finishes at the last. Markers, passes and stops all follow what's
+kept. Points keep their indexes, and `point` still returns one that's left out, but it has no
+distance, can't end a stretch and can't be a checkpoint. A range may have points that are already as
+asked, and `put_back` puts back all of them, whenever they were left out.
+
+Each checkpoint keeps its official distance, and the course is stretched afresh between them. It
+stays with the very point that it was given for. One at a pass stays with the point there (the first,
+if it has repeats), or else at its spot on the step between two. A range is refused with a `BadRange`
+that says why, and nothing changes, if:
+
+- it's backward, or names a point that doesn't exist;
+- fewer than two points would be kept, or the course would be too long;
+- a checkpoint's point would be left out, or its step would no longer be a step of the course;
+- a checkpoint would contradict another, or the start.
+
+So if there's a checkpoint inside a stop, leave out the points on each side of it.
 
 ## How it works
 
@@ -77,6 +135,12 @@ the tree and adds exactly, as it always does for a checkpoint's marker (src/narr
 in the gap (src/sketch.stet, src/bottom.stet). Where the chords are too rough to tell, it follows the
 steps, and near a section of blocks it samples them one by one (src/dips.stet).
 
+**Leaving out.** Each change packs the kept points afresh, as if no others had been recorded, so a
+lookup never meets what's left out. A list of the ranges converts between the two ways of counting
+points (src/selection.stet). Checkpoints are remembered by their points, and fitted again
+(src/checkpoint.stet). While anything is left out, the whole recording is kept as well, which up to
+doubles the course's size.
+
 ## Speed and size
 
 bench/season.stet runs marathons of 400,000 points, 10 cm apart with 2 to 10 mm of shake. Each takes
@@ -90,32 +154,46 @@ on a 2 GHz x86-64 with AVX-512. With only AVX2, they come to about a fifth more.
 With steps of over 8 m, a lookup takes about 0.3 µs and `passes` 2.4 µs. bench/odd.stet times such
 unusual courses, and bench/main.stet times each call on the demo's.
 
+Leaving out or putting back takes time for every point of the recording, however short the range. In
+bench/stops.stet, a marathon with a hundred five-minute stops has 700,000 points. Finding its stops
+takes about 5 ms, and leaving them all out takes about half a second.
+
 ## What's proved
 
 `stet prove --list-claims` lists the claims. Those on the calls are in course.stet and proved.stet,
 and most lemmas are in src/proofs/. The proofs go by IEEE floats, and cover the parallel packing.
 
-- **Packing loses nothing.** Every point comes back as it was given. A recording is refused only if
-  it has fewer than two points or is too long.
-- **A point's distance is exact.** It's the sum of the steps before it, stretched evenly between
-  checkpoints and not at all after the last, to the nearest millimeter. That holds whether or not the
-  floats gave the answer, and also for the spot that's found for a pass.
-- **Distances never run backward** from one point to a later one. The first point is at 0, and the
+- **Packing loses nothing.** Every point comes back as it was given, even if it's left out. A
+  recording is refused only if it has fewer than two points or is too long.
+- **A kept point's distance is exact.** It's the sum of the steps from one kept point to the next,
+  stretched evenly between checkpoints and not at all after the last, to the nearest millimeter. That
+  holds whether or not the floats gave the answer, and also for the spot that's found for a pass. A
+  point that's left out has no distance.
+- **Distances never run backward** from one kept point to a later one. The first is at 0, and the
   last is at `length()`. That markers come in order along the course is only tested.
-- **Adjoining stretches add up** to the whole, for any three points in order.
-- **A checkpoint is accepted just when it fits** the start and the others, and leaves the course
-  within the greatest length. One that's refused changes nothing, and a course has only the
-  checkpoints that it was given.
+- **Adjoining stretches add up** to the whole, for any three kept points in order.
+- **A checkpoint is accepted just when it fits** the start and the others, isn't left out, and leaves
+  the course within the greatest length. One that's refused changes nothing, and a course has only
+  the checkpoints that it was given.
 - **A checkpoint stays exact,** whatever others are added later. A point has its official distance,
-  and the marker for that distance is at the point. A pass has its official distance.
+  and the marker for that distance is at the point, whatever is left out or put back too. A pass has
+  its official distance.
+- **Leaving out and putting back change just their range.** The course is then packed from exactly
+  the kept points, and stretched to exactly the checkpoints that it had, each at its own point or its
+  spot on its step. `left_out` lists just the points that aren't kept, in ranges that don't touch.
+- **A range is refused just for the reasons above,** and then nothing changes. That it gives the
+  right reason is only tested.
+- **The stops are just those that the rule gives.** Each has at least the least count, and runs for
+  as long as the kept points are within reach of its first. They're in order, and none is missed.
 - **The tree misses no section.** It finds, in order, each one that has a step within reach of a
   landmark, and skips each one whose box is out of reach.
-- **Packing, lookups, searches and checkpoints always end.** `point`, `distance_of`, `length_between`
-  and `add_checkpoint` never panic.
+- **Packing, lookups, searches, checkpoints, leaving out and putting back always end.** `point`,
+  `distance_of`, `length_between` and `add_checkpoint` never panic.
 
-`Course(points)`, `position_at`, `passes` and `add_checkpoint_at_pass` still have indexes, sums and
-ranges that are checked at run time, so what's said of them holds of every call that returns. In
-particular, the exact way to a marker checks that the step it found has that distance.
+`Course(points)`, `position_at`, `passes`, `add_checkpoint_at_pass`, `leave_out`, `put_back` and
+`find_stops` still have indexes, sums and ranges that are checked at run time, so what's said of them
+holds of every call that returns. In particular, the exact way to a marker checks that the step it
+found has that distance.
 
 ## What's only tested
 
@@ -133,4 +211,7 @@ other has to give the very same numbers (tests/plain.stet, test/same_answers.ste
   streets. Their error bounds aren't proved. Tests measure the errors themselves, and fail unless
   there's room to spare (src/narrow.tests, src/bottom.tests, src/chord.tests, src/sketch.tests). Others
   use courses that are made to mislead the search (tests/close_calls.stet).
-- Only nearby rows are decoded.
+- A course with parts left out has the same markers and passes as one recorded with only its kept
+  points, and putting them back restores every answer (tests/leaving_out.tests).
+- A checkpoint at a pass that's at a point is tied to that point, and not to a step beside it.
+- Only nearby rows are decoded, even beside a long part that's left out.
