@@ -138,7 +138,7 @@ steps, and near a section of blocks it samples them one by one (src/dips.stet).
 **Leaving out.** Each change packs the kept points afresh, as if no others had been recorded, so a
 lookup never meets what's left out. A list of the ranges converts between the two ways of counting
 points (src/selection.stet). Checkpoints are remembered by their points, and fitted again
-(src/checkpoint.stet). While anything is left out, the whole recording is kept as well, which up to
+(src/checkpoint.stet). While anything is left out, the whole recording is kept as well, which about
 doubles the course's size.
 
 ## Speed and size
@@ -175,9 +175,9 @@ and most lemmas are in src/proofs/. The proofs go by IEEE floats, and cover the 
 - **A checkpoint is accepted just when it fits** the start and the others, isn't left out, and leaves
   the course within the greatest length. One that's refused changes nothing, and a course has only
   the checkpoints that it was given.
-- **A checkpoint stays exact,** whatever others are added later. A point has its official distance,
-  and the marker for that distance is at the point, whatever is left out or put back too. A pass has
-  its official distance.
+- **A checkpoint stays exact,** whatever others are added later. A pass has its official distance.
+  So does a point, and the marker for that distance is at the point, even after other points are left
+  out or put back.
 - **Leaving out and putting back change just their range.** The course is then packed from exactly
   the kept points, and stretched to exactly the checkpoints that it had, each at its own point or its
   spot on its step. `left_out` lists just the points that aren't kept, in ranges that don't touch.

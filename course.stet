@@ -285,13 +285,13 @@ inline fn Course.every_point(self) -> read Route {
   if @whole is some(whole) { whole } else { @route }
 }
 
-// Returns the official distance of a spot that's on the step which leaves a recorded point.
-inline fn Course.distance_beyond(self, index: Size, beyond: Nanometers) -> Distance {
-  spec recorded = walked(@route.points, index) + beyond
+// Returns the official distance of a spot that's on the step which leaves a kept point.
+inline fn Course.distance_beyond(self, rank: Size, beyond: Nanometers) -> Distance {
+  spec recorded = walked(@route.points, rank) + beyond
 
   claim if recorded <= @route.length { result == @scale.official_at(recorded) }
 
-  if @route.estimate_distance(index) is some(estimate)
+  if @route.estimate_distance(rank) is some(estimate)
       and @scale.official_near(Estimate {
         ..estimate,
         low: estimate.low + beyond,
@@ -300,7 +300,7 @@ inline fn Course.distance_beyond(self, index: Size, beyond: Nanometers) -> Dista
     return distance
   }
 
-  @scale.official_at(@route.distance_of(index) + beyond)
+  @scale.official_at(@route.distance_of(rank) + beyond)
 }
 
 fn Course.has_point(self, index: Int) -> Bool { 0 <= index < @point_count() }

@@ -1,4 +1,5 @@
-// The course as it was recorded: packed sections under a tree. It knows nothing of checkpoints.
+// A recording, as packed sections under a tree. It knows nothing of checkpoints, or of points that
+// are left out.
 
 part proofs/route
 
