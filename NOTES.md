@@ -1,12 +1,10 @@
 # Notes
 
 ## Open questions
-- **Which repeat has a checkpoint that's at a pass?** It stays with "the point there", but a course
-  that stands still has several. It's the first, since that's the spot which the pass reports. So
-  the later repeats can be left out, and the first can't. The alternative is to let it move to any
-  repeat that's kept, though a checkpoint is never meant to move.
-- **Should a checkpoint be removable?** None is, so one that's on a straight join stops the points
-  under that join from ever being put back.
+- **What should leaving out the stops do about a checkpoint inside one?** The ticket doesn't say, and
+  rule 10 forbids losing it. So the points that checkpoints need stay, as the other rules say, and
+  the rest of the stop goes. The alternatives are to skip that stop or to refuse the call, but both
+  leave more shake in. The call doesn't report such points, though they show as gaps in its ranges.
 
 ## Rules that must always hold
 1. Distances are whole millimeters, and never run backward along the course.
@@ -23,6 +21,8 @@
    with only its kept points, with checkpoints at the same spots. So putting back what was just left
    out restores every answer.
 10. Leaving out and putting back never lose or move a checkpoint, and change nothing if refused.
+11. After leaving out the stops, every answer is the same as if the ranges that it gave back had been
+    left out one at a time. Putting those ranges back restores every answer.
 
 ## Other rules
 - The wobble decides what's a second pass, so a turn or a lap at a steady distance from the
@@ -43,13 +43,25 @@
   a checkpoint of its own.
 - The course goes straight across what's left out, and those points have no distance, can't end a
   stretch and can't be checkpoints.
-- A checkpoint stays with the point that it was given for. One at a pass stays with the point there,
-  or else at its spot on the step between two.
+- A checkpoint stays with the point that it was given for. One at a pass stays with the point there
+  (the first, if it has repeats), or else at its spot on the step between two.
+- A checkpoint can't be removed, so a wrong one means building the course again.
 - Leaving out or putting back is refused if the range is backward or names a point that doesn't
   exist, if fewer than two points would be kept, if the course would be too long, if a checkpoint
   would lose its point or its step, or if one would contradict another or the start.
 - A stop is a kept point and all the kept points that follow it without going beyond the reach from
   it, if there are at least the least count of them. The search goes on after a stop's last point.
   The reach is compared exactly, with no rounding.
+- Leaving out the stops searches once, and leaves out the points between each stop's first and last,
+  so that as little shake as possible counts as distance. It gives back just the points that it left
+  out, as ranges in order, joining those that touch. With none, it changes nothing.
+- Inside a stop, a checkpoint's point stays, and so do both ends of a checkpoint's step.
+- If leaving out the stops would make one place of two checkpoints that are apart, or of one and the
+  start, one point between them stays. It's the nearest that isn't at that place, and the first of
+  those that tie.
+- Leaving out the stops is refused only if the course would be too long. That takes one that's at the
+  very limit, since a straight join is only ever longer than the steps it replaces by rounding.
+- However many stops there are, leaving them out takes about as long as finding them and leaving out
+  a few ranges.
 - A course with nothing left out packs its points once, and pays nothing for leaving out in its
   lookups. Finding a marathon's stops and leaving out a hundred takes a second or two at most.
