@@ -261,7 +261,17 @@ fn Course.set_kept(edit self, first: Int, last: Int, is_kept: Bool) fails BadRan
   if first > last { fail :backward }
   if not (@has_point(first) and @has_point(last)) { fail :no_such_point }
 
-  chosen = @selection.with_range(PointRange { first, last }, is_kept)
+  @select(@selection.with_range(PointRange { first, last }, is_kept))
+}
+
+// Packs the chosen points afresh, and fits the checkpoints to them.
+fn Course.select(edit self, take chosen: Selection) fails BadRange {
+  proved require chosen.point_count == @point_count()
+
+  claim succeeds == (old self).can_select(chosen)
+  claim if succeeds { identical(@selection, chosen) } else { identical(self, old self) }
+  claim @recording() == (old self).recording() and @checkpoints.given == old @checkpoints.given
+
   packed = Route(chosen.kept_of(@every_point().unpack())) catch e {
     fail match e {
       :too_few_points => :too_few_points
@@ -377,11 +387,14 @@ spec fn Course.keeps_checkpoints_of(self, earlier: Course) -> Bool {
     and every knot in earlier.scale.knots { @scale.knots.has(knot) }
 }
 
-// Whether a range exists, and the points that would then be kept make a course that every
-// checkpoint fits.
+// Whether a range exists, and the points that would then be kept can be selected.
 spec fn Course.can_set_kept(self, first: Int, last: Int, is_kept: Bool) -> Bool {
   if not (0 <= first <= last < @point_count()) { return false }
-  chosen = @selection.with_range(PointRange { first, last }, is_kept)
+  @can_select(@selection.with_range(PointRange { first, last }, is_kept))
+}
+
+// Whether the chosen points make a course that every checkpoint fits.
+spec fn Course.can_select(self, chosen: Selection) -> Bool {
   kept = chosen.kept_of(@recording())
   kept.size >= 2
     and not geometry.is_too_long(kept)
