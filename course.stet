@@ -10,6 +10,7 @@ import ./src/landmark { RecordedPass, find_passes }
 import ./src/route { Route }
 import ./src/scale { Knot, Scale }
 import ./src/selection { Selection }
+import ./src/shake
 import ./src/stops
 
 pub type Coordinate = geometry.Coordinate
@@ -247,6 +248,16 @@ pub fn Course.find_stops(self, reach: Distance, least_count: StopSize) -> List<P
   stops.find(@route.unpack(), reach, least_count).map(stop => {
     PointRange { first: @selection.number_at(stop.first), last: @selection.number_at(stop.last) }
   })
+}
+
+// Finds the stops once, and leaves out the points between each one's first and last. Returns the
+// ranges that this call left out, in order. A refusal changes nothing.
+pub fn Course.leave_out_stops(edit self, reach: Distance, least_count: StopSize) -> List<PointRange>
+    fails BadRange {
+  chosen = shake.take_out(@selection, @find_stops(reach, least_count))
+  ranges = chosen.left_out_since(@selection)
+  if not ranges.is_empty() { @select(chosen) }
+  ranges
 }
 
 fn Course.set_kept(edit self, first: Int, last: Int, is_kept: Bool) fails BadRange {

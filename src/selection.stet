@@ -66,7 +66,7 @@ pub fn Selection.with_range(self, range: PointRange, is_kept: Bool) -> Selection
 }
 
 // Returns a flag for each point, which is set if it's kept.
-fn Selection.flags(self) -> List<Bool> {
+pub fn Selection.flags(self) -> List<Bool> {
   claim result == @is_kept
 
   var is_kept = List.filled(@point_count, true)
@@ -90,6 +90,14 @@ pub fn Selection.left_out(self) -> List<PointRange> {
   claim lists_what_is_left_out(result, @is_kept)
 
   @cuts.map(cut => PointRange { first: cut.first, last: cut.last })
+}
+
+// Returns the ranges that this leaves out and an earlier selection kept.
+pub fn Selection.left_out_since(self, earlier: Selection) -> List<PointRange> {
+  require earlier.point_count == @point_count
+
+  (is_kept, was_kept) = (@flags(), earlier.flags())
+  Selection.of(List.filled_by(@point_count, n => is_kept[n] or not was_kept[n])).left_out()
 }
 
 // Returns none if the point is left out, or doesn't exist.

@@ -13,6 +13,7 @@ fn main() {
   shuttle()
   long_stop()
   marathon_with_stops()
+  very_many_stops()
   long_wrong_turn()
   stops_that_fall_short()
 }
@@ -117,6 +118,20 @@ fn marathon_with_stops() {
 
   for index, point in points {
     ensure(race.point(index) == point, "point {index} comes back")
+  }
+}
+
+// Leaving these out one at a time would take minutes.
+fn very_many_stops() {
+  var race = Course(List.filled_by(300_000, i => Point { x: i / 3 * 1000, y: i % 3 % 2 * 10 }))
+  ensure(race.length() == 101_999_000, "the shake counts at first")
+
+  start = Clock.monotonic()
+  ranges = race.leave_out_stops(10, 3)
+  ensure(Clock.monotonic() - start < 1s, "100,000 stops take under a second")
+  ensure(ranges.size == 100_000 and race.length() == 99_999_000, "every stop is left out")
+  for k, range in ranges {
+    ensure(range.first == 3 * k + 1 and range.last == range.first, "stop {k} loses its middle")
   }
 }
 

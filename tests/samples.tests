@@ -1,9 +1,26 @@
 // Courses for the tests.
 
-import course { Point }
+import course { Point, PointRange }
 import random
 
 pub fn path(corners: [(Int, Int)]) -> List<Point> { corners.map(((x, y)) => Point { x, y }) }
+
+pub fn pairs(ranges: [PointRange]) -> List<(Int, Int)> {
+  ranges.map(range => (Int(range.first), Int(range.last)))
+}
+
+// A straight 5 km, which stands and shakes from point 25,000 to point 28,000.
+pub fn five_minute_stop() -> List<Point> {
+  List.filled_by(53_001, i => {
+    if i <= 25_000 {
+      Point { x: 100 * i, y: 0 }
+    } else if i <= 28_000 {
+      Point { x: 2_500_000, y: if i % 2 == 1 { 10 } else { -10 } }
+    } else {
+      Point { x: 100 * (i - 3000), y: 0 }
+    }
+  })
+}
 
 // Cuts each step of a path into `parts` shorter ones.
 pub fn subdivided(corners: [Point], parts: Int) -> List<Point> {

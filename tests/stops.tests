@@ -1,8 +1,8 @@
 import course { Course, Point }
-import ./samples { path }
+import ./samples { five_minute_stop, pairs, path }
 
 fn stops(race: Course, reach: Int, least_count: Int) -> List<(Int, Int)> {
-  race.find_stops(reach, least_count).map(stop => (Int(stop.first), Int(stop.last)))
+  pairs(race.find_stops(reach, least_count))
 }
 
 test "a stop's edges" {
@@ -28,16 +28,7 @@ test "a stop's edges" {
 }
 
 test "leaving out a five-minute stop puts the markers right" {
-  var race = Course(List.filled_by(53_001, i => {
-    if i <= 25_000 {
-      Point { x: 100 * i, y: 0 }
-    } else if i <= 28_000 {
-      Point { x: 2_500_000, y: if i % 2 == 1 { 10 } else { -10 } }
-    } else {
-      Point { x: 100 * (i - 3000), y: 0 }
-    }
-  }))
-
+  var race = Course(five_minute_stop())
   race.add_checkpoint(53_000, 5_000_000)
   expect race.position_at(2_000_000) == Point { x: 2_023_996, y: 0 }
   expect stops(race, 50, 20) == [(25_000, 28_000)]

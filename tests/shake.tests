@@ -1,0 +1,79 @@
+import course { Course, Point }
+import ./samples { five_minute_stop, pairs, path }
+
+fn two_stops() -> Course {
+  Course(path([
+    (0, 0),
+    (1000, 0),
+    (1000, 30),
+    (1000, -30),
+    (1000, 0),
+    (2000, 0),
+    (2030, 40),
+    (2000, 0),
+    (3000, 0),
+  ]))
+}
+
+test "two stops are left out in one call" {
+  var race = two_stops()
+  expect race.length() == 3220
+  expect pairs(race.leave_out_stops(50, 3)) == [(2, 3), (6, 6)]
+  expect race.length() == 3000 and race.distance_of(7) == 2000
+  expect race.position_at(2500) == Point { x: 2500, y: 0 }
+  expect race.distance_of(6) is none and race.point(6) == Point { x: 2030, y: 40 }
+}
+
+test "with no stops, nothing changes" {
+  var race = two_stops()
+  expect race.leave_out_stops(29, 3) == []
+  expect race.leave_out_stops(50, 5) == []
+  expect race.length() == 3220 and race.byte_size() == two_stops().byte_size()
+
+  expect pairs(race.leave_out_stops(50, 4)) == [(2, 3)]
+  expect race.length() == 3100
+}
+
+test "a stop's first and last points stay, also at the start and the finish" {
+  var race = Course(path([(0, 0), (0, 10), (0, 0), (1000, 0), (1000, 10), (1000, 0)]))
+  expect race.length() == 1040
+  expect pairs(race.leave_out_stops(10, 3)) == [(1, 1), (4, 4)]
+  expect race.length() == 1000
+}
+
+test "a course may be all one stop" {
+  var race = Course(path([(0, 0), (30, 40), (0, 0)]))
+  expect pairs(race.leave_out_stops(50, 3)) == [(1, 1)]
+  expect race.length() == 0
+}
+
+test "a point that was already out stays out, and is in none of the ranges" {
+  var race =
+    Course(path([(0, 0), (1000, 0), (1000, 30), (1000, 5000), (1000, -30), (1000, 0), (2000, 0)]))
+  race.leave_out(3, 3)
+  expect race.length() == 2120
+
+  ranges = race.leave_out_stops(50, 4)
+  expect pairs(ranges) == [(2, 2), (4, 4)]
+  expect pairs(race.left_out()) == [(2, 4)] and race.length() == 2000
+
+  for range in ranges { race.put_back(range.first, range.last) }
+  expect pairs(race.left_out()) == [(3, 3)] and race.length() == 2120
+}
+
+test "a stop that comes to light waits for another call" {
+  var race = Course(path([(0, 0), (1000, 0), (1040, 0), (1080, 0), (1040, 0), (2000, 0)]))
+  expect race.length() == 2080
+  expect pairs(race.leave_out_stops(50, 3)) == [(3, 3)]
+  expect race.length() == 2000
+  expect pairs(race.leave_out_stops(50, 3)) == [(2, 2)]
+  expect race.leave_out_stops(50, 3) == []
+}
+
+test "one call puts the markers right after a five-minute stop" {
+  var race = Course(five_minute_stop())
+  race.add_checkpoint(53_000, 5_000_000)
+  expect race.position_at(2_000_000) == Point { x: 2_023_996, y: 0 }
+  expect pairs(race.leave_out_stops(50, 20)) == [(25_001, 27_999)]
+  expect race.position_at(2_000_000) == Point { x: 2_000_004, y: 0 } and race.length() == 5_000_000
+}
