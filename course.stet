@@ -250,11 +250,12 @@ pub fn Course.find_stops(self, reach: Distance, least_count: StopSize) -> List<P
   })
 }
 
-// Finds the stops once, and leaves out the points between each one's first and last. Returns the
-// ranges that this call left out, in order. A refusal changes nothing.
+// Finds the stops once, and leaves out the points between each one's first and last, apart from
+// those that checkpoints need. Returns the ranges that this call left out, in order. It's refused,
+// and changes nothing, only if rounding would take the course past the greatest length.
 pub fn Course.leave_out_stops(edit self, reach: Distance, least_count: StopSize) -> List<PointRange>
     fails BadRange {
-  chosen = shake.take_out(@selection, @find_stops(reach, least_count))
+  chosen = shake.take_out(@selection, @find_stops(reach, least_count), @checkpoints.all())
   ranges = chosen.left_out_since(@selection)
   if not ranges.is_empty() { @select(chosen) }
   ranges

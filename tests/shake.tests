@@ -1,4 +1,4 @@
-import course { Course, Point }
+import course { Course, Landmark, Point }
 import ./samples { five_minute_stop, pairs, path }
 
 fn two_stops() -> Course {
@@ -76,4 +76,58 @@ test "one call puts the markers right after a five-minute stop" {
   expect race.position_at(2_000_000) == Point { x: 2_023_996, y: 0 }
   expect pairs(race.leave_out_stops(50, 20)) == [(25_001, 27_999)]
   expect race.position_at(2_000_000) == Point { x: 2_000_004, y: 0 } and race.length() == 5_000_000
+}
+
+// The stop is points 1 to 7, and each of its steps is at least 10 long.
+fn zigzag() -> Course {
+  Course(path([
+    (0, 0),
+    (1000, 0),
+    (1000, 20),
+    (1010, 20),
+    (1010, -20),
+    (1020, -20),
+    (1020, 20),
+    (1030, 0),
+    (2000, 0),
+  ]))
+}
+
+fn nail(x: Int, y: Int) -> Landmark { Landmark { position: Point { x, y }, radius: 0 } }
+
+test "a checkpoint's point stays, and the rest of its stop goes" {
+  var race = zigzag()
+  if each(true, false) {
+    race.add_checkpoint(4, 1100)
+  } else {
+    race.add_checkpoint_at_pass(nail(1010, -20), 0, 1100)
+  }
+
+  expect pairs(race.leave_out_stops(50, 3)) == [(2, 3), (5, 6)]
+  expect race.distance_of(4) == 1100 and race.position_at(1100) == Point { x: 1010, y: -20 }
+  expect race.leave_out_stops(50, 3) == []
+}
+
+test "both ends of a checkpoint's step stay" {
+  var race = zigzag()
+  race.add_checkpoint_at_pass(nail(1010, 5), 0, 1100)
+  expect pairs(race.leave_out_stops(50, 3)) == [(2, 2), (5, 6)]
+  expect race.passes(nail(1010, 5)).map(pass => pass.distance) == [1100]
+}
+
+test "so do the ends of a straight join, and what's under it stays out" {
+  var race = zigzag()
+  race.leave_out(4, 5)
+  race.add_checkpoint_at_pass(nail(1015, 20), 0, 1100)
+  expect pairs(race.leave_out_stops(50, 3)) == [(2, 2)]
+  expect pairs(race.left_out()) == [(2, 2), (4, 5)]
+  expect race.position_at(1100) == Point { x: 1015, y: 20 }
+}
+
+test "of a point's repeats, just those with a checkpoint stay" {
+  var race = Course(path([(0, 0), (990, 0)] + List.filled(6, (1000, 0)) + [(2000, 0)]))
+  race.add_checkpoint_at_pass(nail(1000, 0), 0, 1010)
+  race.add_checkpoint(5, 1010)
+  expect pairs(race.leave_out_stops(50, 3)) == [(3, 4), (6, 6)]
+  expect race.distance_of(2) == 1010 and race.distance_of(5) == 1010
 }
