@@ -255,7 +255,8 @@ pub fn Course.find_stops(self, reach: Distance, least_count: StopSize) -> List<P
 // and changes nothing, only if rounding would take the course past the greatest length.
 pub fn Course.leave_out_stops(edit self, reach: Distance, least_count: StopSize) -> List<PointRange>
     fails BadRange {
-  chosen = shake.take_out(@selection, @find_stops(reach, least_count), @checkpoints.all())
+  found = @find_stops(reach, least_count)
+  chosen = shake.take_out(@selection, found, @checkpoints.all(), @every_point().unpack())
   ranges = chosen.left_out_since(@selection)
   if not ranges.is_empty() { @select(chosen) }
   ranges

@@ -55,8 +55,12 @@ pub fn find(points: [Point], reach: Distance, least_count: StopSize) -> List<Poi
 inline fn is_within(point: Point, center: Point, reach: Distance) -> Bool {
   claim result == is_near(point, center, reach)
 
+  squared_gap(point, center) <= i128(reach) * reach
+}
+
+pub inline fn squared_gap(point: Point, center: Point) -> i128 {
   (dx, dy) = (i128(point.x - center.x), i128(point.y - center.y))
-  dx * dx + dy * dy <= i128(reach) * reach
+  dx * dx + dy * dy
 }
 
 spec fn is_near(point: Point, center: Point, reach: Int) -> Bool {

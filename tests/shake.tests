@@ -1,4 +1,4 @@
-import course { Course, Landmark, Point }
+import course { BadRange, Course, Landmark, Point }
 import ./samples { five_minute_stop, pairs, path }
 
 fn two_stops() -> Course {
@@ -130,4 +130,59 @@ test "of a point's repeats, just those with a checkpoint stay" {
   race.add_checkpoint(5, 1010)
   expect pairs(race.leave_out_stops(50, 3)) == [(3, 4), (6, 6)]
   expect race.distance_of(2) == 1010 and race.distance_of(5) == 1010
+}
+
+// The stop is points 1 to 7, and it's back at (1000, 0) at points 3 and 7.
+fn rocking() -> Course {
+  Course(path([
+    (0, 0),
+    (1000, 0),
+    (1000, 30),
+    (1000, 0),
+    (1000, -10),
+    (1010, 0),
+    (1020, 0),
+    (1000, 0),
+    (2000, 0),
+  ]))
+}
+
+test "two checkpoints at one spot are kept apart by the first of the nearest points" {
+  var race = rocking()
+  race.add_checkpoint(7, 1100)
+  race.add_checkpoint(1, 1000)
+  expect pairs(race.leave_out_stops(50, 3)) == [(2, 3), (5, 6)]
+  expect race.distance_of(1) == 1000 and race.distance_of(4) == 1050 and race.distance_of(7) == 1100
+}
+
+test "each such pair has a point of its own, and never one that was already out" {
+  var race = rocking()
+  race.leave_out(4, 5)
+  for index in [1, 3, 7] { race.add_checkpoint(index, 1000 + index) }
+  expect race.leave_out_stops(50, 3) == []
+  expect pairs(race.left_out()) == [(4, 5)]
+}
+
+test "a checkpoint between them keeps them apart by itself" {
+  var race = rocking()
+  race.add_checkpoint(1, 1000)
+  race.add_checkpoint(7, 1100)
+  race.add_checkpoint_at_pass(nail(1005, -5), 0, 1050)
+  expect pairs(race.leave_out_stops(50, 3)) == [(2, 3), (6, 6)]
+}
+
+test "a checkpoint is kept apart from the start, which is the first kept point" {
+  var race = rocking()
+  race.leave_out(0, 0)
+  race.add_checkpoint(7, 100)
+  expect pairs(race.leave_out_stops(50, 3)) == [(2, 3), (5, 6)]
+  expect race.distance_of(7) == 100 and race.length() == 1100
+}
+
+test "the call is refused if rounding would make the course too long" {
+  // The step from point 1 to point 3 rounds to a nanometer more than the two that it replaces.
+  var race = Course(path([(-1000, 0), (0, 0), (2, 2), (10, 10), (1307, 530)]))
+  race.add_checkpoint(1, 1_000_000_000_000 - 1411)
+  expect race.leave_out_stops(50, 3) fails BadRange.too_long
+  expect race.left_out() == [] and race.length() == 1_000_000_000_000
 }
