@@ -6,7 +6,10 @@ import random
 import /bench/streets
 import /demo/recording
 import /tests/close_calls { bowed_laps, changing_roughness, retraced_steps }
-import /tests/comparison { any_course, first_difference, first_difference_as_edited, on_a_grid }
+import /tests/comparison {
+  any_course, first_difference, first_difference_as_edited, first_difference_without_stops,
+  on_a_grid,
+}
 
 fn main() {
   rounds = Env.args().first()?.to_int() else 1
@@ -32,6 +35,20 @@ fn main() {
   for n in 0..2000 * rounds {
     compare_edits("edited course {n}", any_course(rng.between(1, 2000), edit rng), edit rng)
     compare_edits("edited grid {n}", on_a_grid(rng.between(1, 12), edit rng), edit rng)
+  }
+
+  for n in 0..300 * rounds {
+    compare_stops("stops of course {n}", any_course(rng.between(1, 1000), edit rng), edit rng)
+  }
+
+  for n in 0..20_000 * rounds {
+    compare_stops("stops of grid {n}", on_a_grid(rng.between(1, 12), edit rng), edit rng)
+  }
+}
+
+fn compare_stops(name: Str, points: [Point], edit rng: random.Rng) {
+  if first_difference_without_stops(points, 1, edit rng) is some(answer) {
+    panic("on {name}, {answer} isn't the plain version's")
   }
 }
 

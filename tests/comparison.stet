@@ -85,15 +85,10 @@ pub fn first_difference_as_edited(points: [Point], count: Size, edit rng: random
     fixed += [first, last]
     if rng.chance(0.4) {
       index = any_index(points, fixed, edit rng).clamp(0, points.size - 1)
-      difference = if rng.chance(0.5) {
-        offer_point(edit race, edit plain, index, edit rng)
-      } else {
-        aside = pick([0, 1, 30], edit rng)
-        position = Point { x: points[index].x + aside, y: points[index].y }
-        offer_pass(edit race, edit plain, Landmark { position, radius: 50_000 }, edit rng)
+      if offer_near(edit race, edit plain, points, index, edit rng) is some(answer) {
+        return answer
       }
 
-      if difference is some(answer) { return answer }
       fixed.push(index)
     }
 
@@ -101,6 +96,53 @@ pub fn first_difference_as_edited(points: [Point], count: Size, edit rng: random
   }
 
   none
+}
+
+// Edits and surveys a course, and leaves out its stops. The plain version leaves out the ranges
+// that come back one at a time, and then the package puts them back.
+pub fn first_difference_without_stops(points: [Point], count: Size, edit rng: random.Rng) -> Text? {
+  var race = Course(points) catch e { return "{e}" }
+  var plain = Plain(points)
+  for _ in 0..rng.below(3) {
+    index = rng.below(points.size)
+    if plain.set_kept(index, index, false) {
+      race.leave_out(index, index) catch e { return "{e}" }
+    }
+  }
+
+  // Checkpoints come close together, so that one stop often has several.
+  var fixed: List<Int> = [0, rng.below(points.size)]
+  for _ in 0..pick([0, 1, 2, 3, 12], edit rng) {
+    index = any_index(points, fixed, edit rng).clamp(0, points.size - 1)
+    if offer_near(edit race, edit plain, points, index, edit rng) is some(answer) { return answer }
+    fixed.push(index)
+  }
+
+  before = plain
+  (reach, least_count) = (pick([0, 1, 3, 50, 1000, 3000, 50_000], edit rng), rng.between(3, 5))
+  inside = plain.inside_stops(reach, least_count)
+  ranges = race.leave_out_stops(reach, least_count) catch e { return "{e}" }
+  var gone = Set<Int>()
+  for at, range in ranges {
+    if at > 0 and ranges[at - 1].last + 1 >= range.first { return "the order of {ranges}" }
+    if not plain.set_kept(range.first, range.last, false) { return "whether {range} can go" }
+    for number in range.first..=range.last { gone.add(number) }
+  }
+
+  if not Set.of(inside).has_all(gone) { return "whether {ranges} were kept, and inside stops" }
+  for number in inside.filter(number => not gone.has(number)) {
+    if plain.set_kept(number, number, false) { return "whether point {number} is needed" }
+  }
+
+  // Longer courses have too many choices, and rounding can favor any of them by a nanometer.
+  if points.size <= 13 and plain.walk() != before.least_walk(inside) { return "the least shake" }
+  if ask(race, plain, points, count, edit rng) is some(answer) { return answer }
+
+  for range in ranges {
+    race.put_back(range.first, range.last) catch e { return "{e}" }
+  }
+
+  ask(race, before, points, count, edit rng)
 }
 
 // Returns the index of a point, or one that's just off the course.
@@ -149,6 +191,21 @@ fn survey(edit race: Course, edit plain: Plain, points: [Point], edit rng: rando
   }
 
   none
+}
+
+// Offers a point as a checkpoint, or else a pass of a mark that's at or beside it.
+fn offer_near(
+  edit race: Course,
+  edit plain: Plain,
+  points: [Point],
+  index: Int,
+  edit rng: random.Rng,
+) -> Text? {
+  if rng.chance(0.5) { return offer_point(edit race, edit plain, index, edit rng) }
+
+  aside = pick([0, 1, 30], edit rng)
+  position = Point { x: points[index].x + aside, y: points[index].y }
+  offer_pass(edit race, edit plain, Landmark { position, radius: 50_000 }, edit rng)
 }
 
 fn offer_point(edit race: Course, edit plain: Plain, index: Int, edit rng: random.Rng) -> Text? {

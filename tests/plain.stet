@@ -66,6 +66,35 @@ pub fn Plain.left_out(self) -> List<(Int, Int)> {
   ranges
 }
 
+// Returns the numbers of the kept points that are between a stop's first and last.
+pub fn Plain.inside_stops(self, reach: Int, least_count: Int) -> List<Int> {
+  var inside = List<Int>(), at = 0
+  while at < @points.size {
+    rest = @points[at..]
+    count = rest.find_where(next => {
+      (dx, dy) = (i128(next.x - rest[0].x), i128(next.y - rest[0].y))
+      dx * dx + dy * dy > i128(reach) * reach
+    }) else rest.size
+
+    if count >= least_count { inside.extend(@numbers[at + 1..at + count - 1]) }
+    at += if count >= least_count { count } else { 1 }
+  }
+
+  inside
+}
+
+// Returns the least that the recorded length can be if any of these points may be left out. It
+// tries every choice of them.
+pub fn Plain.least_walk(self, optional: [Int]) -> Int {
+  number = optional.first() else return @walk()
+  with_it = @least_walk(optional[1..])
+  var without = copy self
+  if not without.set_kept(number, number, false) { return with_it }
+  min(with_it, without.least_walk(optional[1..]))
+}
+
+pub fn Plain.walk(self) -> Int { @walked[@points.size - 1] }
+
 // Returns a point's place among those that are kept.
 fn Plain.place_of(self, number: Int) -> Int? {
   place = @numbers.partition_point(other => other < number)
@@ -112,7 +141,7 @@ fn Plain.add(edit self, nail: Nail) -> Bool {
   true
 }
 
-pub fn Plain.length(self) -> Int { @official_at(@walked[@points.size - 1]) }
+pub fn Plain.length(self) -> Int { @official_at(@walk()) }
 
 pub fn Plain.distance_of(self, index: Int) -> Int? { @official_at(@walked[try @place_of(index)]) }
 

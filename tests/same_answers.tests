@@ -1,7 +1,10 @@
 import random
 import /bench/streets
 import ./close_calls { bowed_laps, changing_roughness, retraced_steps }
-import ./comparison { any_course, first_difference, first_difference_as_edited, on_a_grid }
+import ./comparison {
+  any_course, first_difference, first_difference_as_edited, first_difference_without_stops,
+  on_a_grid,
+}
 import ./samples { Walk }
 
 type LongStepCount = Int where 1 <= it <= 2100
@@ -46,4 +49,14 @@ type FewSteps = Int where 1 <= it <= 12
 test "so does one that keeps coming back to the same few places" (step_count: FewSteps, seed: u32) {
   var rng = random.new(seed)
   expect first_difference_as_edited(on_a_grid(step_count, edit rng), 1, edit rng) is none
+}
+
+test "so does a walk that has its stops left out" (walk: Walk, seed: u32) {
+  var rng = random.new(seed)
+  expect first_difference_without_stops(walk.points(), 1, edit rng) is none
+}
+
+test "so do stops that are crowded with checkpoints" (step_count: FewSteps, seed: u32) {
+  var rng = random.new(seed)
+  expect first_difference_without_stops(on_a_grid(step_count, edit rng), 1, edit rng) is none
 }
