@@ -1,4 +1,5 @@
-// Times finding a marathon's stops, and leaving out a hundred of them.
+// Times finding a marathon's stops, and leaving out a hundred of them: in one call, and one at a
+// time.
 
 import course { Course, Point }
 import random
@@ -23,6 +24,11 @@ fn main() {
   }
 
   Console.print("{points.size} points in {race.byte_size()} bytes")
+  var other = copy race
+  before = Clock.monotonic()
+  ranges = other.leave_out_stops(50, 2000)
+  Console.print("One call left out {ranges.size} ranges in {Clock.monotonic() - before}")
+
   start = Clock.monotonic()
   stops = race.find_stops(50, 2000)
   found = Clock.monotonic()

@@ -14,6 +14,7 @@ fn main() {
   long_stop()
   marathon_with_stops()
   very_many_stops()
+  stop_full_of_checkpoints()
   long_wrong_turn()
   stops_that_fall_short()
 }
@@ -132,6 +133,19 @@ fn very_many_stops() {
   ensure(ranges.size == 100_000 and race.length() == 99_999_000, "every stop is left out")
   for k, range in ranges {
     ensure(range.first == 3 * k + 1 and range.last == range.first, "stop {k} loses its middle")
+  }
+}
+
+// The course is one stop, and every fourth point is a checkpoint at the start's spot.
+fn stop_full_of_checkpoints() {
+  var race = Course(List.filled_by(step_count + 1, i => Point { x: [0, 30, 10, 20][i % 4], y: 0 }))
+  for index in 4..=step_count by 4 { race.add_checkpoint(index, index) }
+
+  ranges = race.leave_out_stops(50, 3)
+  ensure(ranges.size == step_count / 2, "two of every four points go")
+  for index in 0..=step_count {
+    expected = if index % 2 == 0 { some(index) } else { none }
+    ensure(race.distance_of(index) == expected, "just the checkpoints and the nearest points stay")
   }
 }
 
