@@ -255,9 +255,42 @@ pub fn Course.find_stops(self, reach: Distance, least_count: StopSize) -> List<P
 // and changes nothing, only if rounding would take the course past the greatest length.
 pub fn Course.leave_out_stops(edit self, reach: Distance, least_count: StopSize) -> List<PointRange>
     fails BadRange {
+  claim terminates
+  claim @recording() == (old self).recording() and @checkpoints.given == old @checkpoints.given
+  claim if fails or result.is_empty() { identical(self, old self) }
+  claim if fails {
+    not @can_select(
+      shake.take_out(@selection, @find_stops(reach, least_count), @checkpoints.all(), @recording())
+    )
+  }
+
+  claim if succeeds { @selection.lists_what_went(result, old @selection) }
+  claim if succeeds {
+    shake.is_taken_out(
+      @selection,
+      old @selection,
+      (old self).find_stops(reach, least_count),
+      @checkpoints.given,
+      @recording(),
+    )
+  }
+
   found = @find_stops(reach, least_count)
-  chosen = shake.take_out(@selection, found, @checkpoints.all(), @every_point().unpack())
+  checkpoints = @checkpoints.all()
+  chosen = shake.take_out(@selection, found, checkpoints, @every_point().unpack())
   ranges = chosen.left_out_since(@selection)
+
+  // The checkpoints' order doesn't matter. With no ranges, the chosen points are already those
+  // kept.
+  proof shake.order_is_ignored(
+    chosen,
+    @selection,
+    found,
+    checkpoints,
+    @checkpoints.given,
+    @recording(),
+  )
+  prove if ranges.is_empty() { chosen.is_kept == @selection.is_kept }
   if not ranges.is_empty() { @select(chosen) }
   ranges
 }

@@ -1,6 +1,6 @@
 // Laws about several calls. This file is only here for its proofs, and users can't import it.
 
-import ./course { Course, Distance, Landmark, distances_never_run_backward }
+import ./course { Course, Distance, Landmark, StopSize, distances_never_run_backward }
 
 // Any three kept points, in order along the course, make two stretches that add up to the whole.
 pub fn adjoining_stretches_add_up(race: Course, from: Int, via: Int, to: Int) -> Bool {
@@ -22,7 +22,11 @@ pub fn adjoining_stretches_add_up(race: Course, from: Int, via: Int, to: Int) ->
 
 pub type Checkpoint = at_point(Int, Distance) | at_pass(Landmark, Int, Distance)
 
-pub type Change = fix(Checkpoint) | leave_out(Int, Int) | put_back(Int, Int)
+pub type Change =
+  | fix(Checkpoint)
+  | leave_out(Int, Int)
+  | put_back(Int, Int)
+  | leave_out_stops(Distance, StopSize)
 
 // A checkpoint stays exact, in both directions, whatever is later added, left out, put back or
 // refused.
@@ -43,6 +47,7 @@ pub fn checkpoint_stays_exact(
       :fix(other) => add_if_it_fits(edit race, other)
       :leave_out(first, last) => race.leave_out(first, last) catch _ {}
       :put_back(first, last) => race.put_back(first, last) catch _ {}
+      :leave_out_stops(reach, count) => _ = race.leave_out_stops(reach, count) catch _ {}
     }
   }
 }

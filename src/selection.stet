@@ -96,6 +96,8 @@ pub fn Selection.left_out(self) -> List<PointRange> {
 pub fn Selection.left_out_since(self, earlier: Selection) -> List<PointRange> {
   require earlier.point_count == @point_count
 
+  claim @lists_what_went(result, earlier)
+
   (is_kept, was_kept) = (@flags(), earlier.flags())
   Selection.of(List.filled_by(@point_count, n => is_kept[n] or not was_kept[n])).left_out()
 }

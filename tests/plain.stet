@@ -86,7 +86,11 @@ pub fn Plain.inside_stops(self, reach: Int, least_count: Int) -> List<Int> {
 // Returns the least that the recorded length can be if any of these points may be left out. It
 // tries every choice of them.
 pub fn Plain.least_walk(self, optional: [Int]) -> Int {
+  claim terminates
+
   number = optional.first() else return @walk()
+
+  // allow(deep-input): trying every choice is only feasible for a dozen points or so.
   with_it = @least_walk(optional[1..])
   var without = copy self
   if not without.set_kept(number, number, false) { return with_it }

@@ -37,6 +37,16 @@ pub spec fn lists_what_is_left_out(ranges: [PointRange], is_kept: [Bool]) -> Boo
     }
 }
 
+// This says the same of the points that an earlier selection kept and this one doesn't.
+pub spec fn Selection.lists_what_went(self, ranges: [PointRange], earlier: Selection) -> Bool {
+  (every range in ranges { range.first <= range.last < @point_count })
+    and (every i in 1..ranges.size { ranges[i - 1].last + 1 < ranges[i].first })
+    and every number in 0..@point_count {
+      (earlier.keeps(number) and not @keeps(number))
+        == any range in ranges { range.first <= number <= range.last }
+    }
+}
+
 // Whether these are the cuts for the points before `end`.
 spec fn describes(cuts: [Cut], is_kept: [Bool], end: Int) -> Bool {
   end <= is_kept.size

@@ -1,0 +1,144 @@
+part of shake
+
+// Whether this selection is an earlier one without the points inside the stops, apart from those
+// that a checkpoint is tied to, and those that alone keep two fixed points apart.
+pub spec fn is_taken_out(
+  chosen: Selection,
+  earlier: Selection,
+  found: [PointRange],
+  checkpoints: [Checkpoint],
+  recording: [Point],
+) -> Bool {
+  chosen.point_count == earlier.point_count == recording.size
+    and every number in 0..recording.size {
+      if not earlier.keeps(number) {
+        not chosen.keeps(number)
+      } else if is_tied(checkpoints, number) or not is_inside(found, number) {
+        chosen.keeps(number)
+      } else {
+        not chosen.keeps(number) or any from in 0..number {
+          any to in number + 1..recording.size {
+            is_fixed(earlier, checkpoints, from)
+              and is_fixed(earlier, checkpoints, to)
+              and is_least_detour(number, recording, from, to, earlier.is_kept, chosen.is_kept)
+          }
+        }
+      }
+    }
+}
+
+spec fn is_inside(found: [PointRange], number: Int) -> Bool {
+  any stop in found { stop.first < number < stop.last }
+}
+
+// Whether a checkpoint is at this point, or on a step that it's an end of.
+spec fn is_tied(checkpoints: [Checkpoint], number: Int) -> Bool {
+  any given in checkpoints {
+    match given.spot {
+      :at_point(at) => at == number
+      :on_step(from, to, _) => from == number or to == number
+    }
+  }
+}
+
+// Whether a point is the start or a checkpoint, and so has an official distance of its own.
+spec fn is_fixed(selection: Selection, checkpoints: [Checkpoint], number: Int) -> Bool {
+  (selection.keeps(number) and selection.rank(number) == 0)
+    or any given in checkpoints { given.spot is :at_point(at) and at == number }
+}
+
+// Whether this is a kept point that's somewhere other than `from`.
+spec fn is_away(number: Int, recording: [Point], from: Int, is_kept: [Bool]) -> Bool {
+  is_kept.get(number) == true and recording.get(number) != recording.get(from)
+}
+
+// Whether this is the only kept point from `from` to `to` that's away from their place, and none of
+// those that were kept is nearer.
+spec fn is_least_detour(
+  number: Int,
+  recording: [Point],
+  from: Int,
+  to: Int,
+  was_kept: [Bool],
+  is_kept: [Bool],
+) -> Bool {
+  0 <= from < number < to < recording.size
+    and is_nearest(number, recording, from, to, was_kept)
+    and every other in from..=to {
+      is_away(other, recording, from, is_kept) == (other == number)
+    }
+}
+
+spec fn is_nearest(number: Int, recording: [Point], from: Int, to: Int, was_kept: [Bool]) -> Bool {
+  0 <= from < number <= to < recording.size
+    and is_away(number, recording, from, was_kept)
+    and every other in from..=to {
+      not is_away(other, recording, from, was_kept)
+        or squared(recording[number], recording[from]) <= squared(recording[other], recording[from])
+    }
+}
+
+spec fn squared(point: Point, place: Point) -> Int {
+  (point.x - place.x) * (point.x - place.x) + (point.y - place.y) * (point.y - place.y)
+}
+
+// Whether the kept points from `from` to `to` are more than one place.
+spec fn moves(recording: [Point], from: Int, to: Int, is_kept: [Bool]) -> Bool {
+  any number in from..=to { is_away(number, recording, from, is_kept) }
+}
+
+// If two selections agree on whether the course moves from each fixed point to the next, they agree
+// for any two.
+proof fn moves_alike(
+  fixed: [Size],
+  from: Int,
+  to: Int,
+  recording: [Point],
+  was_kept: [Bool],
+  is_kept: [Bool],
+) {
+  require 0 <= from <= to < fixed.size, fixed.is_sorted()
+  require every n in fixed { was_kept.get(n) == true and is_kept.get(n) == true }
+  require every i in 1..fixed.size {
+    moves(recording, fixed[i - 1], fixed[i], is_kept)
+      == moves(recording, fixed[i - 1], fixed[i], was_kept)
+  }
+
+  decreases to - from
+
+  claim moves(recording, fixed[from], fixed[to], is_kept)
+    == moves(recording, fixed[from], fixed[to], was_kept)
+
+  if from < to {
+    moves_alike(fixed, from, to - 1, recording, was_kept, is_kept)
+    moves_in_two_parts(recording, fixed[from], fixed[to - 1], fixed[to], was_kept)
+    moves_in_two_parts(recording, fixed[from], fixed[to - 1], fixed[to], is_kept)
+  }
+}
+
+proof fn moves_in_two_parts(recording: [Point], from: Int, via: Int, to: Int, is_kept: [Bool]) {
+  require from <= via <= to, is_kept.get(via) == true
+
+  claim moves(recording, from, to, is_kept)
+    == (moves(recording, from, via, is_kept) or moves(recording, via, to, is_kept))
+}
+
+pub proof fn order_is_ignored(
+  chosen: Selection,
+  earlier: Selection,
+  found: [PointRange],
+  checkpoints: [Checkpoint],
+  others: [Checkpoint],
+  recording: [Point],
+) {
+  require every each: Checkpoint { checkpoints.has(each) == others.has(each) }
+  require is_taken_out(chosen, earlier, found, checkpoints, recording)
+
+  claim is_taken_out(chosen, earlier, found, others, recording)
+
+  // These two are all that it asks of the checkpoints.
+  prove every n in 0..recording.size {
+    is_tied(checkpoints, n) == is_tied(others, n)
+      and is_fixed(earlier, checkpoints, n) == is_fixed(earlier, others, n)
+  }
+}
