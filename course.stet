@@ -477,8 +477,10 @@ pub proof fn distances_never_run_backward(race: Course, earlier: Int, later: Int
     and race.distance_of(later) is some(far)
     and near <= far
 
-  // The kept points are in the recording's order, and no step has a negative length.
+  // The kept points are in the recording's order.
   selection.ranks_rise(race.selection, earlier, later)
+
+  // No step has a negative length.
   walked_never_falls(race.route.points, race.selection.rank(earlier), race.selection.rank(later))
 
   // The later point isn't past the finish, so the scale covers both.

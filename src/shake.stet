@@ -4,7 +4,7 @@ part proofs/shake
 
 import ./checkpoint { Checkpoint }
 import ./geometry { Point }
-import ./selection { PointRange, Selection, ranks_rise }
+import ./selection { PointRange, Selection }
 import ./stops { squared_gap }
 
 // Returns a selection without the points between each stop's first and last, apart from those that
@@ -33,7 +33,6 @@ pub fn take_out(
   was_kept = selection.flags()
   var is_kept = copy was_kept
   for at, stop in found {
-    invariant is_kept.size == was_kept.size
     invariant every n in 0..is_kept.size {
       is_kept[n] == (was_kept[n] and not is_inside(found[..at], n))
     }
@@ -41,17 +40,14 @@ pub fn take_out(
     is_kept[stop.first + 1..stop.last].fill(false)
   }
 
-  // A checkpoint on a step is kept apart from the others by that step, so it isn't among these.
   start = selection.number_at(0)
   prove every n in 0..recording.size {
     if selection.keeps(n) and n != start { start < n and selection.rank(n) > 0 }
-  } by {
-    if n < start { ranks_rise(selection, n, start) } else { ranks_rise(selection, start, n) }
   }
 
+  // A checkpoint on a step is kept apart from the others by that step, so it isn't among these.
   var fixed: List<Size> = [start]
   for at, given in checkpoints {
-    invariant is_kept.size == was_kept.size
     invariant every n in 0..is_kept.size {
       is_kept[n] == (was_kept[n] and (not is_inside(found, n) or is_tied(checkpoints[..at], n)))
     }
@@ -119,11 +115,6 @@ fn keep_apart(fixed: [Size], recording: [Point], was_kept: [Bool], edit is_kept:
     }
   }
 
-  prove every i in 1..fixed.size {
-    moves(recording, fixed[i - 1], fixed[i], is_kept)
-      == moves(recording, fixed[i - 1], fixed[i], was_kept)
-  }
-
   prove every j in 0..fixed.size {
     every i in 0..j {
       moves(recording, fixed[i], fixed[j], is_kept)
@@ -147,7 +138,6 @@ fn detour(recording: [Point], from: Size, to: Size, was_kept: [Bool], is_kept: [
   place = recording[from]
   var nearest: Size? = none
   for number in from + 1..to + 1 {
-    invariant not moves(recording, from, number - 1, is_kept)
     invariant if nearest is some(best) {
       is_nearest(best, recording, from, number - 1, was_kept)
     } else {
