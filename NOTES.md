@@ -5,6 +5,10 @@
   rule 10 forbids losing it. So the points that checkpoints need stay, as the other rules say, and
   the rest of the stop goes. The alternatives are to skip that stop or to refuse the call, but both
   leave more shake in. The call doesn't report such points, though they show as gaps in its ranges.
+- **Is a pass that's under half a nanometer past a repeated point at that point?** Today its checkpoint
+  goes to the last repeat, whose step it's on, and not to the first. It takes a step of over 2 km, as
+  from (0, 0) to (1, 3000000) with a mark at (1, 0). It's left so, since the ticket that made the first
+  repeat the rule also says that the other calls stay as they are.
 
 ## Rules that must always hold
 1. Distances are whole millimeters, and never run backward along the course.

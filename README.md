@@ -46,6 +46,7 @@ demo/main.stet measures a whole marathon: `stet build demo/main.stet -o tmp/demo
 | `leave_out(first, last)`, `put_back(first, last)` | Leave a range of points out of the course, and put one back. Both ends are included. |
 | `left_out()` | Returns the ranges that are left out, in order, joining those that touch. |
 | `find_stops(reach, least_count)` | Returns each stop's first and last points, in order. It changes nothing. |
+| `leave_out_stops(reach, least_count)` | Finds the stops, and leaves out what's between each one's first and last points. Returns the ranges that it left out. |
 | `length()`, `point(index)`, `point_count()`, `byte_size()` | Describe the course. |
 
 Indexes count from 0. Asking about a point or a distance that's off the course returns none.
@@ -55,7 +56,8 @@ it's used as one, so test input with their `of`.
 
 **Checkpoints** can be added in any order, though in course order is fastest if there are very
 many. The recording is stretched evenly between them, and keeps its recorded length after the last.
-One that contradicts another is refused.
+One that contradicts another is refused. **A checkpoint can't be removed,** so a wrong one means
+building the course again.
 
 **A pass** is a closest approach within the landmark's `radius`. Two approaches are separate passes
 if, between them, the course gets farther from the landmark than both by more than its `wobble`. So
@@ -66,8 +68,8 @@ course.
 
 ## Leaving out stops, wrong turns and run-ups
 
-Every recorded step counts as distance, even the shake of standing still, until it's left out. To
-take out the stops, find them, and leave out what's between each one's first and last points.
+Every recorded step counts as distance, even the shake of standing still, until it's left out. One
+call finds the stops, and leaves out what's between each one's first and last points.
 
 ```stet
 import survey/course { Course, Point }
@@ -82,10 +84,8 @@ fn main() {
   Console.print("The recording is {race.length()} long")
 
   // Here a stop is at least 20 points in a row that are within 50 mm of the first of them.
-  for stop in race.find_stops(50, 20) {
-    race.leave_out(stop.first + 1, stop.last - 1) catch e {
-      Console.print("The stop at point {stop.first} stays in, since {e}")
-    }
+  for range in race.leave_out_stops(50, 20) {
+    Console.print("Points {range.first} to {range.last} are left out")
   }
 
   Console.print("The course is {race.length()} long")
@@ -93,11 +93,23 @@ fn main() {
 ```
 ```text
 The recording is 210000 long
+Points 2 to 1000 are left out
 The course is 200000 long
 ```
 
 **A stop at a turn can cut the corner by up to twice the reach,** so make the reach little more than
 the shake.
+
+`leave_out_stops` returns just the points that it left out, as ranges in order, joining those that
+touch, so putting those back undoes it. It searches once, and any stops that it brings to light wait
+for another call. Inside a stop, it keeps only what checkpoints need:
+
+- a checkpoint's point, or both ends of its step;
+- one point between two checkpoints that would otherwise become one place, or between one and the
+  start. It's the nearest that isn't at that place.
+
+So a checkpoint in a stop doesn't get the call refused. It fails, with `too_long`, only if rounding
+would take a course past a million km, and then nothing changes.
 
 The course goes straight from the kept point before a range to the kept point after it. It starts at
 the first kept point, at 0 mm, and finishes at the last. Markers, passes and stops all follow what's
@@ -114,8 +126,6 @@ that says why, and nothing changes, if:
 - fewer than two points would be kept, or the course would be too long;
 - a checkpoint's point would be left out, or its step would no longer be a step of the course;
 - a checkpoint would contradict another, or the start.
-
-So if there's a checkpoint inside a stop, leave out the points on each side of it.
 
 ## How it works
 
@@ -139,7 +149,8 @@ steps, and near a section of blocks it samples them one by one (src/dips.stet).
 lookup never meets what's left out. A list of the ranges converts between the two ways of counting
 points (src/selection.stet). Checkpoints are remembered by their points, and fitted again
 (src/checkpoint.stet). While anything is left out, the whole recording is kept as well, which about
-doubles the course's size.
+doubles the course's size. `leave_out_stops` chooses all of its points first, and so packs just once
+(src/shake.stet).
 
 ## Speed and size
 
@@ -156,7 +167,8 @@ unusual courses, and bench/main.stet times each call on the demo's.
 
 Leaving out or putting back takes time for every point of the recording, however short the range. In
 bench/stops.stet, a marathon with a hundred five-minute stops has 700,000 points. Finding its stops
-takes about 5 ms, and leaving them all out takes about half a second.
+takes about 5 ms. `leave_out_stops` takes about 15 ms, where a `leave_out` for each takes half a
+second. On 300,000 points with 100,000 stops, it takes about 11 ms.
 
 ## What's proved
 
@@ -185,15 +197,20 @@ and most lemmas are in src/proofs/. The proofs go by IEEE floats, and cover the 
   right reason is only tested.
 - **The stops are just those that the rule gives.** Each has at least the least count, and runs for
   as long as the kept points are within reach of its first. They're in order, and none is missed.
+- **Leaving out the stops takes just the points inside them,** apart from those that checkpoints need,
+  as listed above. Nothing is put back, every point and checkpoint survives, and no two checkpoints at
+  points become one place, nor does one and the start. The ranges have just the points that this call
+  left out, in order and not touching. If there are none, or it's refused, nothing changes. That it's
+  only refused for length is only tested.
 - **The tree misses no section.** It finds, in order, each one that has a step within reach of a
   landmark, and skips each one whose box is out of reach.
 - **Packing, lookups, searches, checkpoints, leaving out and putting back always end.** `point`,
   `distance_of`, `length_between` and `add_checkpoint` never panic.
 
-`Course(points)`, `position_at`, `passes`, `add_checkpoint_at_pass`, `leave_out`, `put_back` and
-`find_stops` still have indexes, sums and ranges that are checked at run time, so what's said of them
-holds of every call that returns. In particular, the exact way to a marker checks that the step it
-found has that distance.
+`Course(points)`, `position_at`, `passes`, `add_checkpoint_at_pass`, `leave_out`, `put_back`,
+`find_stops` and `leave_out_stops` still have indexes, sums and ranges that are checked at run time,
+so what's said of them holds of every call that returns. In particular, the exact way to a marker
+checks that the step it found has that distance.
 
 ## What's only tested
 
@@ -213,5 +230,8 @@ other has to give the very same numbers (tests/plain.stet, test/same_answers.ste
   use courses that are made to mislead the search (tests/close_calls.stet).
 - A course with parts left out has the same markers and passes as one recorded with only its kept
   points, and putting them back restores every answer (tests/leaving_out.tests).
+- After `leave_out_stops`, every answer is as if its ranges had been left out one at a time, and
+  putting them back restores every answer. On short courses, no other choice of the stops' points
+  leaves less shake (tests/comparison.stet). Of points that are equally near, it keeps the first.
 - A checkpoint at a pass that's at a point is tied to that point, and not to a step beside it.
 - Only nearby rows are decoded, even beside a long part that's left out.
