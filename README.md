@@ -177,40 +177,47 @@ and most lemmas are in src/proofs/. The proofs go by IEEE floats, and cover the 
 
 - **Packing loses nothing.** Every point comes back as it was given, even if it's left out. A
   recording is refused only if it has fewer than two points or is too long.
-- **A kept point's distance is exact.** It's the sum of the steps from one kept point to the next,
-  stretched evenly between checkpoints and not at all after the last, to the nearest millimeter. That
-  holds whether or not the floats gave the answer, and also for the spot that's found for a pass. A
-  point that's left out has no distance.
+- **A kept point's distance is the sum of the steps before it,** to the nearest millimeter. It's
+  stretched evenly between checkpoints, and not at all after the last. A point that's left out has no
+  distance.
 - **Distances never run backward** from one kept point to a later one. The first is at 0, and the
-  last is at `length()`. That markers come in order along the course is only tested.
+  last is at `length()`.
 - **Adjoining stretches add up** to the whole, for any three kept points in order.
-- **A checkpoint is accepted just when it fits** the start and the others, isn't left out, and leaves
-  the course within the greatest length. One that's refused changes nothing, and a course has only
-  the checkpoints that it was given.
-- **A checkpoint stays exact,** whatever others are added later. A pass has its official distance.
-  So does a point, and the marker for that distance is at the point, even after other points are left
-  out or put back.
-- **Leaving out and putting back change just their range.** The course is then packed from exactly
-  the kept points, and stretched to exactly the checkpoints that it had, each at its own point or its
-  spot on its step. `left_out` lists just the points that aren't kept, in ranges that don't touch.
+- **A checkpoint is accepted just when it fits** the start and the others, isn't left out, and doesn't
+  make the course too long. One that's refused changes nothing, and a course has only the checkpoints
+  that it was given.
+- **A checkpoint at a point stays exact.** The point has its official distance, and the marker for
+  that distance is at the point, whatever is later added, left out or put back.
+- **A checkpoint at a pass stays exact as other checkpoints are added.** After points are left out or
+  put back, its spot keeps the official distance, but the course may now come nearer to the survey
+  mark somewhere else. `passes` then reports that other spot and its distance.
+- **Leaving out and putting back change just their range.** The course then runs through exactly the
+  kept points, and every checkpoint keeps its spot and its official distance. `left_out` lists just
+  the points that aren't kept, in ranges that don't touch.
 - **A range is refused just for the reasons above,** and then nothing changes. That it gives the
   right reason is only tested.
-- **The stops are just those that the rule gives.** Each has at least the least count, and runs for
-  as long as the kept points are within reach of its first. They're in order, and none is missed.
-- **Leaving out the stops takes just the points inside them,** apart from those that checkpoints need,
-  as listed above. Nothing is put back, every point and checkpoint survives, and no two checkpoints at
-  points become one place, nor does one and the start. The ranges have just the points that this call
-  left out, in order and not touching. If there are none, or it's refused, nothing changes. That it's
-  only refused for length is only tested.
-- **The tree misses no section.** It finds, in order, each one that has a step within reach of a
-  landmark, and skips each one whose box is out of reach.
+- **`find_stops` finds every stop, in order, and nothing else.** A stop is a kept point and those that
+  follow it while they stay within reach of it, if that makes at least the least count. The search
+  goes on after a stop's last point.
+- **`leave_out_stops` takes just the points inside the stops,** apart from those that checkpoints
+  need, as listed above. Every checkpoint survives, and nothing is put back. The ranges have just the
+  points that this call left out, in order and not touching. If there are none, or it's refused,
+  nothing changes. That it's refused only for length is only tested.
+- **The tree of boxes misses no part of the course** that's near a given place. How `passes` uses it
+  is only tested.
 - **Packing, lookups, searches, checkpoints, leaving out and putting back always end.** `point`,
   `distance_of`, `length_between` and `add_checkpoint` never panic.
 
-`Course(points)`, `position_at`, `passes`, `add_checkpoint_at_pass`, `leave_out`, `put_back`,
-`find_stops` and `leave_out_stops` still have indexes, sums and ranges that are checked at run time,
-so what's said of them holds of every call that returns. In particular, the exact way to a marker
-checks that the step it found has that distance.
+These rules share four gaps:
+
+- **One step's length.** The proofs take its formula as given.
+- **Finding passes.** A pass's distance is proved to be stretched like a point's. That each pass is
+  found, and at the right spot, is only tested. So is which point or step its checkpoint is tied to.
+- **Markers.** Only the marker for a checkpoint at a point is proved, and that rests on a check, on
+  every call, that the right step was found. The other markers, and their order, are only tested.
+- **Panics.** `Course(points)`, `position_at`, `passes`, `add_checkpoint_at_pass`, `leave_out`,
+  `put_back`, `find_stops` and `leave_out_stops` aren't proved never to panic. What's said of them
+  holds of every call that returns.
 
 ## What's only tested
 
@@ -219,11 +226,10 @@ generated courses against two plain versions. One allows for rounding (tests/mod
 other has to give the very same numbers (tests/plain.stet, test/same_answers.stet).
 
 - A step of up to 1,000 km is measured to a nanometer, so a million tiny steps measure within a
-  millimeter of their true length. The proofs take the formula for one step as given.
-- Any other marker is at the nearest whole millimeters to its true spot, and that of a pass which was
+  millimeter of their true length.
+- A marker is at the nearest whole millimeters to its true spot, and that of a pass which was
   made a checkpoint is at the pass.
-- Every pass is reported once, in order, and at its nearest spot. Nothing is proved of how the search
-  uses the sections that the tree finds.
+- Every pass is reported once, in order, and at its nearest spot.
 - The float shortcuts for markers and passes give the exact answer or decline, and seldom decline on
   streets. Their error bounds aren't proved. Tests measure the errors themselves, and fail unless
   there's room to spare (src/narrow.tests, src/bottom.tests, src/chord.tests, src/sketch.tests). Others
