@@ -37,3 +37,46 @@ Each of these is allowed by README.md, NOTES.md or a ticket, but could hurt a us
    where 40,000 took under a second. `find_stops(50, 300_000)` took 59 s on 300,000 points that are by
    turns (30, 0) and (-30, 0), followed by as many at (0, 0). With runs and a least count of 3,000,
    600,000 such points took 0.6 s.
+
+## 2027-01-08, at 04190a8
+
+**No bug found.** This review looked where the one above didn't, and uses the same units.
+
+### What was tried
+- Builds without AVX-512: test/same_answers.stet at five times its size, and test/full_size.stet on
+  one to four cores. The usual, AVX2, `--min` and `--dev` builds agreed on 96,000 searches for passes.
+- 29 million searches on 600,000 tangled courses against tests/plain.stet, half of them with AVX2. The
+  courses swerve, stall and jump within a chord, and many wobbles and radiuses were at the very
+  millimeter where a pass comes or goes. No answer differed.
+- A release build of a program that added the package, on a serpentine whose answers are known. It
+  had up to 40 million points, and sizes on both sides of each new level of the tree. The same
+  program edited 64 copies of a course in parallel, and got the same answers as in turn.
+- 100,000 checkpoints at a pass of a point with up to 3,000 repeats, across rows and both kinds of
+  section. Each was tied to the first repeat, and leaving that out was refused for the right reason.
+- Every marker of 1,500 wildly stretched courses, 231 million in all. None ran backward.
+- Radiuses, wobbles, reaches and counts from tiny to huge, on a million points of shake. No call took
+  over 0.6 s.
+- Nothing was run on ARM, JavaScript, Wasm, or an x86-64 without AVX2.
+
+### For the owner to decide
+Each of these follows the rules as written, but could hurt a user.
+
+1. **A landmark inside an ordinary corner is passed twice.** On (0, 0), (100000, 0), (100000, 100000),
+   a mark at (99000, 1000), radius 10,000, has passes at 99,000 and 101,000, though the course goes by
+   once. With the usual wobble, that happens from 604 mm inside both legs of a right angle. It shifts
+   `pass_index`. If that course comes back the same way, the mark, with radius 2,000, has four passes.
+   Fixing pass 1 at 300,000, meaning the way back, is accepted, and the length goes from 400,000 to
+   599,000. Should a corner be one pass, or should README.md warn of it?
+2. **On a loop, a wider radius can move a checkpoint by a whole lap.** Start at (0, 0), and go twice
+   through (100000, 0), (100000, 100000), (-100000, 100000), (-100000, 0), (0, 0). A mark at
+   (-5000, 1000) is 5 m before the line. With radius 2,000, its passes are at 595,000 and 1,195,000.
+   With radius 10,000, the start is a pass too, though the course only moves away from the mark
+   there. Fixing pass 1 at 1,195,000 then takes the length from 1,200,000 to 1,800,000, with no
+   warning. Should README.md say to look at `passes` before choosing a `pass_index`?
+3. **README.md's advice on the reach can leave a whole stop in.** It says to make the reach "little
+   more than the shake", and its speed section calls ±10 mm on each axis "10 mm of shake". But the
+   reach is measured from a point that shakes too. Between (0, 0) and (200000, 0), put 3,000 points
+   that are by turns (100000, 10) and (100000, -10). With count 20, reach 12 or 19 leaves out nothing,
+   and the length stays 259,980. Reach 20 gives 200,020. On a random shake of ±10, reach 12 gave back
+   19 ranges, which looks like success, but left 28 m of the 33. Should the advice be the shake's
+   whole width, from corner to corner?
