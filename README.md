@@ -66,6 +66,21 @@ The wobble is 250 mm, or the radius if that's less. Set it higher if the recordi
 than that, as from a phone, or lower for a landmark that's very near a turn or very far from the
 course.
 
+**Look at `passes` before you choose one by its number,** with the same radius and wobble. There may
+be more than you expect, and a checkpoint on the wrong one is accepted if it fits the others.
+
+- **A landmark inside a corner can be passed on each leg.** With the usual wobble, that starts at
+  604 mm inside both legs of a right angle. To make a right angle one pass, set the wobble to at
+  least 0.42 of the landmark's distance from the nearer leg. Half is easy to remember: 500 mm for a
+  mark that's a meter inside. A sharper corner takes more.
+- **A larger wobble joins a hairpin's legs farther from the turn,** and then only the nearer leg is
+  reported, or the first if they tie. On a course that comes back along its own line, a mark on that
+  line has one pass if it's within the wobble of the turn. A mark that's a meter to the side has one
+  within 750 mm of the turn with the usual wobble, and within 1,118 mm with a wobble of 500.
+- **A wider radius can add a pass at the start or the finish,** even if the course only leaves the
+  landmark there, or never reaches it. On a loop, a mark that's 5 m before the line is also passed at
+  0 once the radius takes in the start, and each lap's pass then has the next number.
+
 ## Leaving out stops, wrong turns and run-ups
 
 Every recorded step counts as distance, even the shake of standing still, until it's left out. One

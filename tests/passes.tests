@@ -64,6 +64,45 @@ test "backing away by more than the wobble starts another pass" {
   expect distances(race, Landmark { ..near(4999, 0, 1000), wobble: 0 }) == [4999, 5001]
 }
 
+test "a mark inside a corner is passed on each leg, unless the wobble joins them" {
+  var race = Course(path([(0, 0), (100_000, 0), (100_000, 100_000), (100_000, 0), (0, 0)]))
+  mark = near(99_000, 1000, 2000)
+  joined = Landmark { ..mark, wobble: 500 }
+  expect distances(race, mark) == [99_000, 101_000, 299_000, 301_000]
+  expect distances(race, joined) == [99_000, 299_000]
+  expect race.passes(near(100_000 - 603, 603, 2000)).size == 2
+  expect race.passes(near(100_000 - 604, 604, 2000)).size == 4
+
+  (chosen, length) = each((mark, 599_000), (joined, 401_000))
+  race.add_checkpoint_at_pass(chosen, 1, 300_000)
+  expect race.length() == length
+}
+
+type Inset = Int where 1 <= it <= 50_000
+
+test "the wobble that README.md advises makes a right angle one pass" (inset: Inset, more: Inset) {
+  race = Course(subdivided(path([(200_000, 0), (0, 0), (0, 200_000)]), each(1, 100)))
+  (x, y) = each((inset, inset), (inset, inset + more), (inset + more, inset))
+  expect race.passes(Landmark { ..near(x, y, 100_000), wobble: (42 * inset).ceil_div(100) }).size
+    == 1
+}
+
+test "a larger wobble joins a hairpin's legs farther from the turn" {
+  race = Course(path([(5000, 0), (0, 0), (5000, 0)]))
+  (wobble, aside, limit) = each((250, 0, 250), (500, 0, 500), (250, 1000, 750), (500, 1000, 1118))
+  expect race.passes(Landmark { ..near(limit, aside, 2000), wobble }).size == 1
+  expect race.passes(Landmark { ..near(limit + 1, aside, 2000), wobble }).size == 2
+}
+
+test "a wider radius can add a pass at the start or the finish of a loop" {
+  lap = path([(100_000, 0), (100_000, 100_000), (-100_000, 100_000), (-100_000, 0), (0, 0)])
+  race = Course(path([(0, 0)]) + lap + lap)
+  expect distances(race, near(-5000, 1000, 2000)) == [595_000, 1_195_000]
+  expect distances(race, near(-5000, 1000, 10_000)) == [0, 595_000, 1_195_000]
+  expect distances(race, near(5000, 1000, 2000)) == [5000, 605_000]
+  expect distances(race, near(5000, 1000, 10_000)) == [5000, 605_000, 1_200_000]
+}
+
 test "a wobble can span blocks that are outside the radius" {
   race = Course(subdivided(path([(0, 0), (2000, 0), (0, 0)]), 2000))
   expect distances(race, Landmark { ..near(500, 0, 10), wobble: 1500 }) == [500]
