@@ -112,8 +112,10 @@ Points 2 to 1000 are left out
 The course is 200000 long
 ```
 
-**A stop at a turn can cut the corner by up to twice the reach,** so make the reach little more than
-the shake.
+**Make the reach the shake's whole width, from corner to corner,** since it's measured from a point
+that shakes too. For a shake of 10 mm each way on both axes, that's the diagonal of a 20 mm square,
+so use **29 mm**. A smaller reach can leave some or all of a stop in, with no warning. Don't go far
+above it, since a stop at a turn can cut the corner by up to twice the reach.
 
 `leave_out_stops` returns just the points that it left out, as ranges in order, joining those that
 touch, so putting those back undoes it. It searches once, and any stops that it brings to light wait

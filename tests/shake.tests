@@ -1,4 +1,5 @@
 import course { BadRange, Course, Landmark, Point }
+import random
 import ./samples { five_minute_stop, pairs, path }
 
 fn two_stops() -> Course {
@@ -76,6 +77,33 @@ test "one call puts the markers right after a five-minute stop" {
   expect race.position_at(2_000_000) == Point { x: 2_023_996, y: 0 }
   expect pairs(race.leave_out_stops(50, 20)) == [(25_001, 27_999)]
   expect race.position_at(2_000_000) == Point { x: 2_000_004, y: 0 } and race.length() == 5_000_000
+}
+
+// Goes 200 m east, and stands halfway. `shake` gives each of those points' offsets.
+fn with_a_stop(count: Size, shake: fn(Int) -> (Int, Int)) -> Course {
+  stop = List.filled_by(count, n => shake(n)).map(((x, y)) => (100_000 + x, y))
+  Course(path([(0, 0)] + stop + [(200_000, 0)]))
+}
+
+test "a reach that's less than the shake's width leaves the stop in" {
+  var race = with_a_stop(3000, n => (0, [10, -10][n % 2]))
+  expect race.leave_out_stops(each(12, 19), 20) == [] and race.length() == 259_980
+  expect pairs(race.leave_out_stops(20, 20)) == [(2, 2999)] and race.length() == 200_020
+}
+
+test "a shake of 10 mm each way on both axes can need a reach of 29" {
+  var race = with_a_stop(3000, n => [(10, 10), (-10, -10)][n % 2])
+  expect race.leave_out_stops(28, 20) == []
+  expect pairs(race.leave_out_stops(29, 20)) == [(2, 2999)]
+}
+
+type Shake = Int where 0 <= it <= 30
+
+test "the reach that README.md advises takes a whole stop out" (x: Shake, y: Shake, seed: u32) {
+  var rng = random.new(seed)
+  var race = with_a_stop(300, _ => (rng.between(-x, x), rng.between(-y, y)))
+  diagonal = F64(2 * x).hypot(F64(2 * y)).ceil().to_int() else panic("the shake is too wide")
+  expect pairs(race.leave_out_stops(diagonal, 20)) == [(2, 299)]
 }
 
 // The stop is points 1 to 7, and each of its steps is at least 10 long.
