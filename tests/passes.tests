@@ -129,6 +129,20 @@ test "float error doesn't split a pass, even from across the map" {
   expect race.passes(landmark).map(pass => pass.gap) == [282_842_711_768]
 }
 
+test "of two equally near spots in one pass, the first is reported and surveyed" {
+  var race = Course(path([(0, 9000), (9000, 9000), (-90_000, 9000)]))
+  mark = near(7638, 1243, 45_000)
+  expect race.passes(mark).map(pass => (pass.distance, pass.gap)) == [(7638, 7757)]
+
+  race.add_checkpoint_at_pass(mark, 0, 7638)
+  expect race.length() == 108_000
+}
+
+test "the first is reported after a longer step too" {
+  race = Course(path([(0, 0), (133_761, 0), (-77_678, 0)]))
+  expect distances(race, near(131_874, 7216, 10_000)) == [131_874]
+}
+
 test "each pass of a survey mark can be a checkpoint" {
   var race = Course(path([(0, 0), (5000, 0), (0, 0)]))
   nail = near(1000, 200, 1000)
