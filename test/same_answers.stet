@@ -5,7 +5,9 @@ import course { Point }
 import random
 import /bench/streets
 import /demo/recording
-import /tests/close_calls { bowed_laps, changing_roughness, retraced_steps }
+import /tests/close_calls {
+  bowed_laps, changing_roughness, retraced_steps, shuttle, sides_of_a_square,
+}
 import /tests/comparison {
   any_course, first_difference, first_difference_as_edited, first_difference_without_stops,
   on_a_grid,
@@ -24,7 +26,15 @@ fn main() {
   }
 
   for n in 0..20_000 * rounds {
-    for call in [bowed_laps(edit rng), changing_roughness(edit rng), retraced_steps(edit rng)] {
+    calls = [
+      bowed_laps(edit rng),
+      changing_roughness(edit rng),
+      retraced_steps(edit rng),
+      shuttle(edit rng).call,
+      sides_of_a_square(edit rng),
+    ]
+
+    for call in calls {
       if not call.has_plain_passes() {
         panic("in round {n}, the passes of {call.landmark} aren't the plain version's")
       }

@@ -88,4 +88,68 @@ pub fn retraced_steps(edit rng: random.Rng) -> CloseCall {
   }
 }
 
+// A course that goes back and forth along a line, and how far along it the first nearest spot is.
+pub data Shuttle { call: CloseCall, distance: F64 }
+
+// The line has any direction, the steps have any lengths, and the wobble makes it all one pass. The
+// landmark is often abreast of a point, or so nearly that floats can't tell.
+pub fn shuttle(edit rng: random.Rng) -> Shuttle {
+  size = 1 << rng.between(0, if rng.chance(0.5) { 10 } else { 29 })
+  dx = rng.between(1, size) * [1, -1][rng.below(2)]
+  dy = [0, dx + 1, rng.between(-size, size)][rng.below(3)]
+
+  // Each point is a whole number of (dx, dy) from the origin.
+  var places: List<Int> = [0]
+  for _ in 0..rng.between(1, 12) {
+    (from, to) = (places[places.size - 1], rng.between(-30, 30))
+    stride = if rng.chance(0.5) { 1 } else { 60 }
+    for n in 1..(to - from).abs() / stride { places.push(from + n * (to - from).sign()) }
+    places.push(to)
+  }
+
+  (beside, aside) = (places[rng.below(places.size)], rng.between(-60, 60))
+  nudge = rng.between(-1, 1) * [1, rng.below(size)][rng.below(2)]
+  position = Point { x: beside * dx - aside * dy + nudge, y: beside * dy + aside * dx - nudge }
+
+  // The nearest spot is the one that's abreast, or else an end. Here, places are `unit` apart.
+  unit = i128(dx) * dx + i128(dy) * dy
+  marks = places.map(place => unit * place)
+  nearest = (i128(position.x) * dx + i128(position.y) * dy).clamp(
+    marks.min() else panic("no points"),
+    marks.max() else panic("no points"),
+  )
+
+  var walked = i128(0), at = 0
+  while not (min(marks[at], marks[at + 1]) <= nearest <= max(marks[at], marks[at + 1])) {
+    (walked, at) = (walked + (marks[at + 1] - marks[at]).abs(), at + 1)
+  }
+
+  Shuttle {
+    call: CloseCall {
+      points: places.map(place => Point { x: place * dx, y: place * dy }),
+      landmark: Landmark { position, radius: 200 * size, wobble: 200 * size },
+    },
+    distance: F64(walked + (nearest - marks[at]).abs()) / F64(unit).sqrt(),
+  }
+}
+
+// Goes by the landmark on several sides of a square, which is tilted. Each side is equally near, or
+// all but, and its nearest spot may be a point or between two.
+pub fn sides_of_a_square(edit rng: random.Rng) -> CloseCall {
+  size = 1 << rng.between(1, if rng.chance(0.5) { 10 } else { 31 })
+  var x = rng.between(1, size), y = rng.between(0, size), points = List<Point>()
+  for _ in 0..rng.between(2, 6) {
+    for along in [-rng.between(1, 9), rng.between(-1, 1), rng.between(1, 9)] {
+      points.push(Point { x: x - along * y + Int(rng.chance(0.1)), y: y + along * x })
+    }
+
+    // The next side is reached from well outside the square.
+    points.push(Point { x: 3 * (x - y), y: 3 * (x + y) })
+    (x, y) = (-y, x)
+  }
+
+  landmark = Landmark { position: Point { x: 0, y: 0 }, radius: 2 * size, wobble: 20 * size }
+  CloseCall { points, landmark }
+}
+
 fn whole(mm: F64) -> Int { mm.round().to_int() else panic("the course is off the map") }

@@ -1,5 +1,6 @@
 import course { Course, Landmark, Pass, Point }
 import random
+import ./close_calls { shuttle }
 import ./model { Model, is_nearest, spot_of }
 import ./samples { Walk, path, subdivided }
 
@@ -141,6 +142,22 @@ test "of two equally near spots in one pass, the first is reported and surveyed"
 test "the first is reported after a longer step too" {
   race = Course(path([(0, 0), (133_761, 0), (-77_678, 0)]))
   expect distances(race, near(131_874, 7216, 10_000)) == [131_874]
+}
+
+test "the first of the nearest spots is reported and surveyed, on any line" (seed: u32) {
+  var rng = random.new(seed)
+  for _ in 0..10 {
+    drawn = shuttle(edit rng)
+    var race = Course(drawn.call.points)
+    passes = race.passes(drawn.call.landmark)
+    expect passes.size == 1 and is_nearest(passes[0].distance, drawn.distance)
+
+    // A checkpoint that's at the same spot stretches nothing, apart from rounding.
+    if passes[0].distance == 0 { continue }
+    length = race.length()
+    race.add_checkpoint_at_pass(drawn.call.landmark, 0, passes[0].distance)
+    expect (race.length() - length).abs() <= 1
+  }
 }
 
 test "each pass of a survey mark can be a checkpoint" {

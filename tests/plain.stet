@@ -2,6 +2,7 @@
 // every point, looks at every step, and shares no code with the package. model.tests says that
 // these answers are right, and this says that tuning hasn't changed them.
 
+import big { Integer }
 import course { Landmark, Pass, Point }
 
 data Knot { recorded: Int, official: Int }
@@ -21,7 +22,8 @@ pub type Plain {
   nails: List<Nail>,
 }
 
-data Sample { step: Int, fraction: F64, gap: F64 }
+// A spot that's `is_abreast` is between its step's ends. Any other is at one of them.
+data Sample { step: Int, fraction: F64, gap: F64, is_abreast: Bool = false }
 
 pub fn Plain.new(points: [Point]) -> Plain { keeping(points, List.filled_by(points.size, n => n)) }
 
@@ -161,19 +163,54 @@ pub fn Plain.passes(self, landmark: Landmark) -> List<Pass> {
 fn Plain.bottoms(self, landmark: Landmark) -> List<Sample> {
   wobble = F64(landmark.wobble else min(250, landmark.radius)) + 0.001
   far_away = Sample { step: 0, fraction: 0.0, gap: F64.infinity() }
-  var bottoms = List<Sample>(), extreme = far_away, is_in_dip = false
-  for sample in @samples(landmark.position) + [far_away] {
+  samples = @samples(landmark.position) + [far_away]
+  var bottoms = List<Sample>(), extreme = far_away, is_in_dip = false, peak = 0
+  for at, sample in samples {
     if if is_in_dip { sample.gap < extreme.gap } else { sample.gap > extreme.gap } {
       extreme = sample
+      if not is_in_dip { peak = at }
     } else if is_in_dip and sample.gap > extreme.gap + wobble {
-      if extreme.gap.round() <= F64(landmark.radius) { bottoms.push(extreme) }
-      (is_in_dip, extreme) = (false, sample)
+      // Floats are good to far less than a hundredth of a millimeter.
+      rivals = samples[peak..at].filter(other => other.gap < extreme.gap + 0.01)
+      bottom = @first_nearest(rivals, landmark.position)
+      if bottom.gap.round() <= F64(landmark.radius) { bottoms.push(bottom) }
+      (is_in_dip, extreme, peak) = (false, sample, at)
     } else if not is_in_dip and sample.gap < extreme.gap - wobble {
       (is_in_dip, extreme) = (true, sample)
     }
   }
 
   bottoms
+}
+
+fn Plain.first_nearest(self, samples: [Sample], target: Point) -> Sample {
+  var best = samples[0]
+  for sample in samples[1..] {
+    (top, bottom) = @squared_gap(sample, target)
+    (best_top, best_bottom) = @squared_gap(best, target)
+    if top.mul(best_bottom).compare(best_top.mul(bottom)) < 0 { best = sample }
+  }
+
+  best
+}
+
+// Returns the top and the bottom of an exact fraction.
+fn Plain.squared_gap(self, sample: Sample, target: Point) -> (Integer, Integer) {
+  (from, to) = (@points[sample.step], @points[sample.step + 1])
+  if not sample.is_abreast {
+    end = if sample.fraction == 0.0 { from } else { to }
+    return (Integer.from_i128(dot(end, target, target)), Integer.from_int(1))
+  }
+
+  // This is Pythagoras: the square of the way to the target, less that of its share along the step.
+  squared = Integer.from_i128(dot(from, to, to))
+  ahead = Integer.from_i128(dot(from, to, target))
+  (Integer.from_i128(dot(from, target, target)).mul(squared).sub(ahead.mul(ahead)), squared)
+}
+
+// The dot product of the ways from one point to two others.
+fn dot(from: Point, a: Point, b: Point) -> i128 {
+  i128(a.x - from.x) * (b.x - from.x) + i128(a.y - from.y) * (b.y - from.y)
 }
 
 // Returns the gap at each point, and at each spot between two that's abreast of the target.
@@ -184,9 +221,9 @@ fn Plain.samples(self, target: Point) -> List<Sample> {
     (from, to) = (@points[step], @points[step + 1])
     (dx, dy) = (F64(to.x - from.x), F64(to.y - from.y))
     (ahead, aside, squared) = (-(x * dx + y * dy), x * dy - y * dx, dx * dx + dy * dy)
-    if 0.0 < ahead < squared {
+    if dot(from, to, target) > 0 and dot(to, from, target) > 0 {
       gap = (aside * aside / squared).sqrt()
-      samples.push(Sample { step, fraction: ahead / squared, gap })
+      samples.push(Sample { step, fraction: min(ahead / squared, 1.0), gap, is_abreast: true })
     }
 
     (x, y) = (x + dx, y + dy)

@@ -1,6 +1,6 @@
 import random
 import /bench/streets
-import ./close_calls { bowed_laps, changing_roughness, retraced_steps }
+import ./close_calls { bowed_laps, changing_roughness, retraced_steps, shuttle, sides_of_a_square }
 import ./comparison {
   any_course, first_difference, first_difference_as_edited, first_difference_without_stops,
   on_a_grid,
@@ -37,6 +37,14 @@ test "so does a course that gets rougher or smoother during a pass" (seed: u32) 
 test "so does a pass whose nearest spots tie" (seed: u32) {
   var rng = random.new(seed)
   expect retraced_steps(edit rng).has_plain_passes()
+}
+
+test "so does one whose nearest spots tie on different steps, or nearly tie" (seed: u32) {
+  var rng = random.new(seed)
+  for _ in 0..10 {
+    expect shuttle(edit rng).call.has_plain_passes()
+    expect sides_of_a_square(edit rng).has_plain_passes()
+  }
 }
 
 test "so does a walk that has parts left out and put back" (walk: Walk, seed: u32) {
