@@ -27,6 +27,7 @@
 10. Leaving out and putting back never lose or move a checkpoint, and change nothing if refused.
 11. After leaving out the stops, every answer is the same as if the ranges that it gave back had been
     left out one at a time. Putting those ranges back restores every answer.
+12. Of the nearest spots in one pass, the first is reported, and a checkpoint at that pass goes there.
 
 ## Other rules
 - The wobble decides what's a second pass, so a turn or a lap at a steady distance from the
@@ -37,7 +38,7 @@
 - Spots under a millimeter apart are still two places, so they can't share an official distance. A
   pass that's 0.2 mm after the start is reported at 0, but is refused as a checkpoint at 0.
 - A pass's gap is rounded to a whole millimeter before it's compared with the radius.
-- If several spots in one pass are equally near, the first is reported, as far as floats can tell.
+- Spots in one pass are compared exactly, so one that's nearer by any amount is the one reported.
 - The start and the finish can be passes, so a loop passes its start line twice.
 - The length is rounded to a millimeter, and its marker is still exactly at the last kept point.
 - The first kept point is always at 0 mm. Fixing it there makes it a checkpoint like any other, so

@@ -62,6 +62,7 @@ building the course again.
 **A pass** is a closest approach within the landmark's `radius`. Two approaches are separate passes
 if, between them, the course gets farther from the landmark than both by more than its `wobble`. So
 a hairpin gives two passes even if the turn is inside the radius, and a shaky recording gives one.
+If several spots in one pass are exactly equally near, and none is nearer, the first is reported.
 The wobble is 250 mm, or the radius if that's less. Set it higher if the recording shakes by more
 than that, as from a phone, or lower for a landmark that's very near a turn or very far from the
 course.
@@ -160,7 +161,8 @@ the tree and adds exactly, as it always does for a checkpoint's marker (src/narr
 
 **Passes.** A search follows the nearby chords, and decodes only the steps at the bottom of each dip
 in the gap (src/sketch.stet, src/bottom.stet). Where the chords are too rough to tell, it follows the
-steps, and near a section of blocks it samples them one by one (src/dips.stet).
+steps, and near a section of blocks it samples them one by one (src/dips.stet). Two spots whose gaps
+are within a micrometer are compared as exact fractions (src/squared_gap.stet).
 
 **Leaving out.** Each change packs the kept points afresh, as if no others had been recorded, so a
 lookup never meets what's left out. A list of the ranges converts between the two ways of counting
@@ -246,11 +248,11 @@ other has to give the very same numbers (tests/plain.stet, test/same_answers.ste
   millimeter of their true length.
 - A marker is at the nearest whole millimeters to its true spot, and that of a pass which was
   made a checkpoint is at the pass.
-- Every pass is reported once, in order, and at its nearest spot.
+- Every pass is reported once, in order, and at the first of its nearest spots.
 - The float shortcuts for markers and passes give the exact answer or decline, and seldom decline on
   streets. Their error bounds aren't proved. Tests measure the errors themselves, and fail unless
-  there's room to spare (src/narrow.tests, src/bottom.tests, src/chord.tests, src/sketch.tests). Others
-  use courses that are made to mislead the search (tests/close_calls.stet).
+  there's room to spare (src/narrow.tests, src/bottom.tests, src/chord.tests, src/sketch.tests,
+  src/gaps.tests). Others use courses that are made to mislead the search (tests/close_calls.stet).
 - A course with parts left out has the same markers and passes as one recorded with only its kept
   points, and putting them back restores every answer (tests/leaving_out.tests).
 - After `leave_out_stops`, every answer is as if its ranges had been left out one at a time, and

@@ -3,7 +3,7 @@
 import masks
 import cpu/simd512
 import ./chord { max_step_length, steps_per_row }
-import ./gaps { Bottom, Leg, Sample, far_away }
+import ./gaps { Bottom, Leg, far_away }
 import ./geometry { Point }
 import ./lanes { fold, greater, lane_count, lanes_of, lesser, rounding }
 import ./narrow { NearSteps, rows_per_section }
@@ -161,14 +161,15 @@ simd fn sample_every_step(route: Route, target: Point, from: Size, to: Size) -> 
   require from < to  // With no step to sample, the pass would be silently lost.
 
   simd512.enable()
-  var best = Bottom { leg: Leg { x: 0.0, y: 0.0, dx: 0.0, dy: 0.0 }, sample: far_away }
+  var best = far_away
   for row in from / steps_per_row..to.ceil_div(steps_per_row) {
     steps = steps_of(route, row, target)
     for step in max(from, row * steps_per_row)..min(to, (row + 1) * steps_per_row) {
       leg = steps.leg(step % steps_per_row)
       if step == 0 { best = Bottom { leg, sample: leg.start(0) } }
       leg.each_sample(step, sample => {
-        if sample.gap < best.sample.gap { best = Bottom { leg, sample } }
+        spot = Bottom { leg, sample }
+        if spot.is_nearer_than(best) { best = spot }
       })
     }
   }

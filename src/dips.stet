@@ -4,21 +4,31 @@
 import cpu/simd512
 import ./block { steps_per_block }
 import ./chord { steps_per_row }
-import ./gaps { Leg, Sample, far_away }
+import ./gaps { Bottom, Leg, far_away }
 import ./geometry { Point }
+import ./lanes { lesser }
 import ./narrow { Narrow, chord_count, steps_per_section }
 import ./route { Route }
 import ./tape { Tape }
 import ./tree { Bounds }
 import ./wide { Wide }
 
-// Follows the gap along the route. While it's in a dip, `extreme` is the nearest sample of that
-// dip, and otherwise it's the farthest since the last one.
-type DipFinder { wobble: F64, is_in_dip: Bool, extreme: Sample, bottoms: List<Sample> }
+// Follows the gap along the route.
+type DipFinder {
+  wobble: F64,
+  is_in_dip: Bool = false,
+
+  // In a dip, this is its least gap. Otherwise it's the greatest since the last one.
+  extreme: F64 = F64.infinity(),
+
+  // The first of the nearest spots since that greatest gap.
+  nearest: Bottom = far_away,
+  bottoms: List<Bottom> = [],
+}
 
 // Returns the bottom of each dip, in order. What's outside the area counts as infinitely far away.
-pub fn bottoms(route: Route, target: Point, area: Bounds, wobble: F64) -> List<Sample> {
-  var dips = DipFinder { wobble, is_in_dip: false, extreme: far_away, bottoms: [] }
+pub fn bottoms(route: Route, target: Point, area: Bounds, wobble: F64) -> List<Bottom> {
+  var dips = DipFinder { wobble }
   var next_section = 0
   for index in route.tree.sections_in(area) {
     if index != next_section { dips.add(far_away) }
@@ -49,9 +59,9 @@ simd fn DipFinder.add_narrow(
   for row in 0..2 * chord_count {
     legs = section.steps_near(tape, row, target).legs()
     first = first_step + row * steps_per_row
-    @add(legs.leg(0).start(first))
+    @add_start(legs.leg(0), first)
     if legs.nearing().is_monotonic() { continue }
-    for k in 0..steps_per_row { legs.leg(k).each_sample(first + k, sample => @add(sample)) }
+    for k in 0..steps_per_row { @add_step(legs.leg(k), first + k) }
   }
 }
 
@@ -65,29 +75,37 @@ fn DipFinder.add_wide(edit self, section: Wide, first_step: Size, target: Point,
     steps = section.block(index)
     first = first_step + index * steps_per_block
     var x = F64(steps.first_point().x - target.x), y = F64(steps.first_point().y - target.y)
-    @add(Leg { x, y, dx: 0.0, dy: 0.0 }.start(first))
+    @add_start(Leg { x, y, dx: 0.0, dy: 0.0 }, first)
 
     // The course ends in a section that isn't full, and unlike a narrow one it isn't filled out.
     has_next = section.step_count == steps_per_section or index + 1 < section.block_count()
     if has_next and steps.is_monotonic_from(target) { continue }
     steps.each_step((offset, dx, dy) => {
-      Leg { x, y, dx, dy }.each_sample(first + offset, sample => @add(sample))
+      @add_step(Leg { x, y, dx, dy }, first + offset)
       (x, y) = (x + dx, y + dy)
     })
   }
 }
 
-inline fn DipFinder.add(edit self, sample: Sample) {
-  if @is_in_dip {
-    if sample.gap < @extreme.gap {
-      @extreme = sample
-    } else if sample.gap > @extreme.gap + @wobble {
-      @bottoms.push(@extreme)
-      (@is_in_dip, @extreme) = (false, sample)
-    }
-  } else if sample.gap > @extreme.gap {
-    @extreme = sample
-  } else if sample.gap < @extreme.gap - @wobble {
-    (@is_in_dip, @extreme) = (true, sample)
+inline fn DipFinder.add_start(edit self, leg: Leg, step: Size) {
+  @add(Bottom { leg, sample: leg.start(step) })
+}
+
+inline fn DipFinder.add_step(edit self, leg: Leg, step: Size) {
+  leg.each_sample(step, sample => @add(Bottom { leg, sample }))
+}
+
+inline fn DipFinder.add(edit self, spot: Bottom) {
+  gap = spot.sample.gap
+  if gap > @extreme + if @is_in_dip { @wobble } else { 0.0 } {
+    if @is_in_dip { @bottoms.push(@nearest) }
+    (@is_in_dip, @extreme, @nearest) = (false, gap, spot)
+    return
   }
+
+  if @is_in_dip or gap < @extreme - @wobble {
+    (@is_in_dip, @extreme) = (true, lesser(@extreme, gap))
+  }
+
+  if spot.is_nearer_than(@nearest) { @nearest = spot }
 }

@@ -2,18 +2,26 @@
 // are whole millimeters that an F64 holds exactly.
 
 import masks
-import ./lanes { lane_count, lanes_of }
+import ./lanes { lane_count, lanes_of, lesser }
+import ./squared_gap { SquaredGap }
 
-// A spot that's some fraction of the way along a step, and its gap from the landmark.
-pub data Sample { step: Size, fraction: F64, gap: F64 }
+// This many millimeters exceed any float error in the difference of two gaps.
+pub const float_slack = 0.001
 
-pub const far_away = Sample { step: 0, fraction: 0.0, gap: F64.infinity() }
+// A spot that's some fraction of the way along a step, and its gap from the landmark. Unless it's
+// abreast of the landmark, it's one of the step's ends.
+pub data Sample { step: Size, fraction: F64, gap: F64, is_abreast: Bool = false }
 
 // A step or a chord: where it starts, and how far it moves.
 pub data Leg { x: F64, y: F64, dx: F64, dy: F64 }
 
-// The nearest spot of a dip, and the step that it's on.
+// A spot that may be the nearest of its dip, and the step that it's on.
 pub data Bottom { leg: Leg, sample: Sample }
+
+pub const far_away = Bottom {
+  leg: Leg { x: 0.0, y: 0.0, dx: 0.0, dy: 0.0 },
+  sample: Sample { step: 0, fraction: 0.0, gap: F64.infinity() },
+}
 
 // Sixteen legs, end to end.
 pub data Legs {
@@ -28,6 +36,31 @@ pub data Nearing { at_start: u16, at_end: u16 }
 
 pub inline fn gap_at(x: F64, y: F64) -> F64 { (x * x + y * y).sqrt() }
 
+// This is exact. Two spots that are equally near can have different floats, and two that aren't can
+// have the same.
+pub inline fn Bottom.is_nearer_than(self, other: Bottom) -> Bool {
+  if @sample.gap >= other.sample.gap + float_slack { return false }
+  if @sample.gap < other.sample.gap - float_slack { return true }
+
+  // A stop can repeat one point thousands of times.
+  if not (@sample.is_abreast or other.sample.is_abreast) and @end() == other.end() { return false }
+  @squared_gap().is_less(other.squared_gap())
+}
+
+inline fn Bottom.squared_gap(self) -> SquaredGap {
+  if @sample.is_abreast {
+    return SquaredGap.of_line(Int(@leg.x), Int(@leg.y), Int(@leg.dx), Int(@leg.dy))
+  }
+
+  (x, y) = @end()
+  SquaredGap.of_point(Int(x), Int(y))
+}
+
+// Returns where a spot that isn't abreast is.
+inline fn Bottom.end(self) -> (F64, F64) {
+  (@leg.x + @sample.fraction * @leg.dx, @leg.y + @sample.fraction * @leg.dy)
+}
+
 pub inline fn Leg.start(self, step: Size) -> Sample {
   Sample { step, fraction: 0.0, gap: gap_at(@x, @y) }
 }
@@ -35,25 +68,41 @@ pub inline fn Leg.start(self, step: Size) -> Sample {
 // Returns the spot on the leg's line that's abreast of the landmark.
 pub inline fn Leg.abreast(self, step: Size) -> Sample {
   aside = @x * @dy - @y * @dx
-  Sample { step, fraction: @ahead() / @squared(), gap: (aside * aside / @squared()).sqrt() }
+  gap = (aside * aside / @squared()).sqrt()
+
+  // On a very long leg, rounding can put a spot that's just short of the end past it.
+  Sample { step, fraction: lesser(@ahead() / @squared(), 1.0), gap, is_abreast: true }
 }
 
 // Along a straight step the gap can only fall and then rise, so it's enough to sample the spot
 // that's abreast of the landmark, if there is one, and the end. The start is the last step's end.
 pub inline fn Leg.each_sample(self, step: Size, visit: fn(Sample)) {
-  if 0.0 < @ahead() < @squared() { visit(@abreast(step)) }
+  if @comes_abreast() { visit(@abreast(step)) }
   visit(Sample { step, fraction: 1.0, gap: gap_at(@x + @dx, @y + @dy) })
 }
 
-// Returns the first of each_sample's samples that has the least gap.
+// Returns the nearest of each_sample's samples.
 pub inline fn Leg.nearest(self, step: Size) -> Sample {
   (foot, end_gap) = (@abreast(step), gap_at(@x + @dx, @y + @dy))
-  is_foot = (0.0 < @ahead()) & (@ahead() < @squared()) & (foot.gap <= end_gap)
+  is_foot = @comes_abreast()
   Sample {
     step,
     fraction: if is_foot { foot.fraction } else { 1.0 },
     gap: if is_foot { foot.gap } else { end_gap },
+    is_abreast: is_foot,
   }
+}
+
+// Whether the leg is getting nearer to the landmark at its start, and farther at its end.
+inline fn Leg.comes_abreast(self) -> Bool {
+  @retreat_at(@x, @y) < 0.0 and @retreat_at(@x + @dx, @y + @dy) > 0.0
+}
+
+// Returns x * dx + y * dy. Its sign is exact, since what one product loses to rounding is added
+// back.
+inline fn Leg.retreat_at(self, x: F64, y: F64) -> F64 {
+  rounded = y * @dy
+  x.mul_add(@dx, rounded) + y.mul_add(@dy, -rounded)
 }
 
 inline fn Leg.ahead(self) -> F64 { -(@x * @dx + @y * @dy) }

@@ -8,8 +8,8 @@
 import cpu/simd512
 import ./bottom { Dip }
 import ./dips
-import ./gaps { Bottom, Leg }
-import ./geometry { Distance, Nanometers, Point, Step, length_of, share }
+import ./gaps { Bottom, float_slack }
+import ./geometry { Distance, Nanometers, Point, length_of, share }
 import ./lanes { greater }
 import ./route { Route }
 import ./sketch { Search }
@@ -17,9 +17,6 @@ import ./tree { Bounds }
 
 // More than a measuring bicycle weaves, and less than the tightest turnaround.
 const usual_wobble = 250
-
-// This many millimeters exceed any float error in a gap, which so can never split a pass.
-const float_slack = 0.001
 
 pub data Landmark {
   position: Point,
@@ -44,7 +41,7 @@ pub simd fn find_passes(route: Route, landmark: Landmark) -> List<RecordedPass> 
   search = Search {
     target: landmark.position,
     radius: F64(landmark.radius),
-    wobble: F64(wobble) + float_slack,
+    wobble: F64(wobble) + float_slack,  // So float error can never split a pass.
 
     // Anything beyond this ends every pass that's reported, so it doesn't matter how far it is. The
     // extra millimeter allows for the rounding of gaps.
@@ -76,12 +73,8 @@ simd fn add_pass(route: Route, landmark: Landmark, dip: Dip, edit passes: List<R
 
 fn search_in_full(route: Route, landmark: Landmark, search: Search) -> List<RecordedPass> {
   area = Bounds.around(search.target, search.reach)
-  dips.bottoms(route, search.target, area, search.wobble).filter_map(sample => {
-    Step { from, to, .. } = route.step(sample.step)
-    (x, y) = (F64(from.x - search.target.x), F64(from.y - search.target.y))
-    leg = Leg { x, y, dx: F64(to.x - from.x), dy: F64(to.y - from.y) }
-    pass_within(Bottom { leg, sample }, landmark)
-  })
+  dips.bottoms(route, search.target, area, search.wobble)
+    .filter_map(found => { pass_within(found, landmark) })
 }
 
 inline fn pass_within(found: Bottom, landmark: Landmark) -> RecordedPass? {

@@ -53,7 +53,7 @@ test "a rise that the chords can't tell from the wobble is settled by the steps"
   expect bottoms(route, search_for(target, 100, 250), 83) is none
   expect sketched(route, target, 100, 250) is some(found)
     and found.size == 2
-    and found == dips.bottoms(route, target, area, 250.001)
+    and found == dips.bottoms(route, target, area, 250.001).map(each => each.sample)
 }
 
 test "a rise that's well clear of the wobble is settled" {

@@ -144,6 +144,12 @@ test "the first is reported after a longer step too" {
   expect distances(race, near(131_874, 7216, 10_000)) == [131_874]
 }
 
+test "a later spot that's nearer is reported, by however little" {
+  far = 1_000_000_000
+  race = Course(path([(far, 1), (far + 50, 100), (far, 0)]))
+  expect race.passes(near(0, 0, far)).map(pass => pass.position) == [Point { x: far, y: 0 }]
+}
+
 test "the first of the nearest spots is reported and surveyed, on any line" (seed: u32) {
   var rng = random.new(seed)
   for _ in 0..10 {
