@@ -207,7 +207,7 @@ pub inline fn Narrow.distance_of(self, tape: Tape, index: StepIndex) -> Nanomete
   @start + @along(anchor_of(index / steps_per_row)) + side_of(index) * offset
 }
 
-pub inline fn Narrow.step(self, tape: Tape, index: StepIndex) -> Step {
+inline fn Narrow.step(self, tape: Tape, index: StepIndex) -> Step {
   proved require @is_on(tape)
 
   claim result.leaves(@points, index, @start)

@@ -248,15 +248,6 @@ pub inline fn Route.narrow_section(self, index: Size) -> read Narrow {
   section
 }
 
-// Returns the step that leaves the point with this index.
-pub simd fn Route.step(self, index: Size) -> Step {
-  simd512.enable()
-  match @sections[index / steps_per_section] {
-    :narrow(section) => section.step(@tape, index % steps_per_section)
-    :wide(section) => section.step(index % steps_per_section)
-  }
-}
-
 pub simd fn Route.point(self, index: Size) -> Point {
   require index < @point_count
 

@@ -104,7 +104,14 @@ test "a quick position is the searched one, even where a spot is about to round 
 ) {
   var rng = random.new(seed)
   route = Route(any_course(100, edit rng))
-  step = route.step(rng.below(100))
+  index = rng.below(100)
+  step = Step {
+    from: route.point(index),
+    to: route.point(index + 1),
+    start: route.distance_of(index),
+    end: route.distance_of(index + 1),
+  }
+
   longest = max((step.to.x - step.from.x).abs(), (step.to.y - step.from.y).abs())
   halfway = step.start
     + (step.end - step.start) / max(2 * longest, 1) * (2 * rng.below(max(longest, 1)) + 1)

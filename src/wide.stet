@@ -131,7 +131,7 @@ pub inline fn Wide.block(self, index: Size) -> Block {
   )
 }
 
-pub fn Wide.step(self, index: Size) -> Step {
+fn Wide.step(self, index: Size) -> Step {
   require index < @step_count
 
   claim never panics
