@@ -134,6 +134,14 @@ fn very_many_stops() {
   for k, range in ranges {
     ensure(range.first == 3 * k + 1 and range.last == range.first, "stop {k} loses its middle")
   }
+
+  undone = Clock.monotonic()
+  for range in ranges {
+    race.put_back(range.first, range.last)
+    ensure(Clock.monotonic() - undone < 1s, "undoing 100,000 stops takes under a second")
+  }
+
+  ensure(race.length() == 101_999_000 and race.left_out().is_empty(), "every stop is put back")
 }
 
 // The course is one stop, and every fourth point is a checkpoint at the start's spot.
