@@ -224,6 +224,13 @@ pub fn Course.put_back(edit self, first: Int, last: Int) fails BadRange {
   @set_kept(first, last, true)
 }
 
+// Puts back all of the ranges, or none if it's refused. They may come in any order, and overlap.
+pub fn Course.put_back_ranges(edit self, ranges: [PointRange]) fails BadRange {
+  var changed = copy self
+  for range in ranges { changed.put_back(range.first, range.last) }
+  self = changed
+}
+
 // Returns the ranges that are left out, in order. No two of them touch.
 pub fn Course.left_out(self) -> List<PointRange> {
   claim selection.lists_what_is_left_out(result, @selection.is_kept)

@@ -1,6 +1,6 @@
 // Runs every call on courses of a million points, including the shapes that defeat the tree.
 
-import course { Course, Landmark, Point }
+import course { Course, Landmark, Point, PointRange }
 import math { tau }
 import /demo/recording
 
@@ -135,12 +135,18 @@ fn very_many_stops() {
     ensure(range.first == 3 * k + 1 and range.last == range.first, "stop {k} loses its middle")
   }
 
-  undone = Clock.monotonic()
-  for range in ranges {
-    race.put_back(range.first, range.last)
-    ensure(Clock.monotonic() - undone < 1s, "undoing 100,000 stops takes under a second")
-  }
+  put_back_quickly(race, ranges)
+  put_back_quickly(race, ranges.reversed() + ranges)
 
+  // These have 15 billion points between them.
+  put_back_quickly(race, ranges.map(range => PointRange { first: range.first, last: 299_999 }))
+  put_back_quickly(race, ranges.map(range => PointRange { first: 0, last: range.last }))
+}
+
+fn put_back_quickly(take race: Course, ranges: [PointRange]) {
+  start = Clock.monotonic()
+  race.put_back_ranges(ranges)
+  ensure(Clock.monotonic() - start < 1s, "undoing 100,000 stops takes under a second")
   ensure(race.length() == 101_999_000 and race.left_out().is_empty(), "every stop is put back")
 }
 

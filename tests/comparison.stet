@@ -1,6 +1,6 @@
 // Asks the package and the plain version the same questions, on courses of many shapes.
 
-import course { Course, Landmark, Point }
+import course { Course, Landmark, Point, PointRange }
 import math { pi }
 import random
 import ./plain { Plain }
@@ -95,11 +95,24 @@ pub fn first_difference_as_edited(points: [Point], count: Size, edit rng: random
     if ask(race, plain, points, count, edit rng) is some(answer) { return answer }
   }
 
-  none
+  ranges = List.filled_by(rng.below(6), _ => any_range(points, fixed, edit rng))
+  if is_accepted(() => race.put_back_ranges(ranges)) != plain.put_back_ranges(ranges) {
+    return "whether {ranges} can be put back"
+  }
+
+  ask(race, plain, points, count, edit rng)
+}
+
+// Now and then, it's backward or goes past the finish.
+fn any_range(points: [Point], favorites: [Int], edit rng: random.Rng) -> PointRange {
+  a = any_index(points, favorites, edit rng).clamp(0, points.size - 1)
+  b = if rng.chance(0.5) { a } else { any_index(points, favorites, edit rng).clamp(0, points.size) }
+  if rng.chance(0.05) { return PointRange { first: a, last: b } }
+  PointRange { first: min(a, b), last: max(a, b) }
 }
 
 // Edits and surveys a course, and leaves out its stops. The plain version leaves out the ranges
-// that come back one at a time, and then the package puts them back.
+// that come back one at a time, and then the package puts them back in both ways.
 pub fn first_difference_without_stops(points: [Point], count: Size, edit rng: random.Rng) -> Text? {
   var race = Course(points) catch e { return "{e}" }
   var plain = Plain(points)
@@ -137,6 +150,10 @@ pub fn first_difference_without_stops(points: [Point], count: Size, edit rng: ra
   // Longer courses have too many choices, and rounding can favor any of them by a nanometer.
   if points.size <= 13 and plain.walk() != before.least_walk(inside) { return "the least shake" }
   if ask(race, plain, points, count, edit rng) is some(answer) { return answer }
+
+  var at_once = copy race
+  at_once.put_back_ranges(ranges) catch e { return "{e}" }
+  if ask(at_once, before, points, count, edit rng) is some(answer) { return answer }
 
   for range in ranges {
     race.put_back(range.first, range.last) catch e { return "{e}" }

@@ -1,7 +1,7 @@
 import course { BadCheckpoint, BadRange, Course, Landmark, Pass, Point }
 import random
 import ./comparison { any_landmark }
-import ./samples { Walk, path }
+import ./samples { Walk, path, point_ranges }
 
 // Point 2 is the wrong turn.
 fn wrong_turn() -> Course {
@@ -98,6 +98,7 @@ test "the first kept point is the start" {
 
   race.add_checkpoint(2, 0)
   expect race.put_back(1, 1) fails BadRange.contradicts(0, 0)
+  expect race.put_back_ranges(point_ranges([(5, 6), (1, 1)])) fails BadRange.contradicts(0, 0)
 }
 
 test "a checkpoint stays with its own point when two become one place" {
@@ -154,6 +155,7 @@ test "putting back can't make the course too long" {
   race.leave_out(9, 9)
   race.add_checkpoint(8, 1_000_000_000_000 - 999)
   expect race.put_back(9, 9) fails BadRange.too_long
+  expect race.put_back_ranges(point_ranges([(0, 0), (9, 9)])) fails BadRange.too_long
   expect ranges(race) == [(9, 9)]
 }
 

@@ -3,7 +3,7 @@
 // these answers are right, and this says that tuning hasn't changed them.
 
 import big { Integer }
-import course { Landmark, Pass, Point }
+import course { Landmark, Pass, Point, PointRange }
 
 data Knot { recorded: Int, official: Int }
 
@@ -54,6 +54,17 @@ pub fn Plain.set_kept(edit self, first: Int, last: Int, is_kept: Bool) -> Bool {
   }
 
   self = fresh
+  true
+}
+
+// Puts the ranges back one at a time, and returns whether they all can be. If not, none is.
+pub fn Plain.put_back_ranges(edit self, ranges: [PointRange]) -> Bool {
+  var changed = copy self
+  for range in ranges {
+    if not changed.set_kept(range.first, range.last, true) { return false }
+  }
+
+  self = changed
   true
 }
 

@@ -9,6 +9,10 @@ pub fn pairs(ranges: [PointRange]) -> List<(Int, Int)> {
   ranges.map(range => (Int(range.first), Int(range.last)))
 }
 
+pub fn point_ranges(ends: [(Int, Int)]) -> List<PointRange> {
+  ends.map(((first, last)) => PointRange { first, last })
+}
+
 // A straight 5 km, which stands and shakes from point 25,000 to point 28,000.
 pub fn five_minute_stop() -> List<Point> {
   List.filled_by(53_001, i => {

@@ -1,6 +1,6 @@
 import course { BadRange, Course, Landmark, Point }
 import random
-import ./samples { five_minute_stop, pairs, path }
+import ./samples { five_minute_stop, pairs, path, point_ranges }
 
 fn two_stops() -> Course {
   Course(path([
@@ -60,6 +60,35 @@ test "a point that was already out stays out, and is in none of the ranges" {
 
   for range in ranges { race.put_back(range.first, range.last) }
   expect pairs(race.left_out()) == [(3, 3)] and race.length() == 2120
+}
+
+test "one call undoes it, and a wrong turn stays out" {
+  var race = two_stops()
+  race.leave_out(8, 8)
+  expect pairs(race.leave_out_stops(50, 3)) == [(2, 3), (6, 6)] and race.length() == 2000
+
+  race.put_back_ranges([])
+  expect pairs(race.left_out()) == [(2, 3), (6, 6), (8, 8)] and race.length() == 2000
+
+  race.put_back_ranges(point_ranges([(6, 6), (2, 3), (3, 4)]))
+  expect pairs(race.left_out()) == [(8, 8)] and race.length() == 2220
+}
+
+test "if a list is refused, it says why, and none of its ranges is put back" {
+  var race = two_stops()
+  race.leave_out(2, 3)
+  race.leave_out(5, 7)
+  race.add_checkpoint_at_pass(Landmark { position: Point { x: 2500, y: 0 }, radius: 100 }, 0, 2500)
+
+  expect race.put_back_ranges(point_ranges([(2, 3), (5, 7)])) fails :loses_step(2500)
+  expect pairs(race.left_out()) == [(2, 3), (5, 7)] and race.distance_of(4) == 1000
+
+  expect race.put_back_ranges(point_ranges([(2, 3), (8, 9)])) fails BadRange.no_such_point
+  expect pairs(race.left_out()) == [(2, 3), (5, 7)] and race.distance_of(4) == 1000
+
+  // A backward range is refused even if another has all of its points.
+  expect race.put_back_ranges(point_ranges([(1, 4), (3, 2)])) fails :backward
+  expect pairs(race.left_out()) == [(2, 3), (5, 7)] and race.distance_of(4) == 1000
 }
 
 test "a stop that comes to light waits for another call" {
