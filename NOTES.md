@@ -28,6 +28,8 @@
 11. After leaving out the stops, every answer is the same as if the ranges that it gave back had been
     left out one at a time. Putting those ranges back restores every answer.
 12. Of the nearest spots in one pass, the first is reported, and a checkpoint at that pass goes there.
+13. After putting back a list of ranges, every answer is the same as if they had been put back one at
+    a time. If it's refused, nothing changes.
 
 ## Other rules
 - The wobble decides what's a second pass, so a turn or a lap at a steady distance from the
@@ -68,5 +70,10 @@
   very limit, since a straight join is only ever longer than the steps it replaces by rounding.
 - However many stops there are, leaving them out takes about as long as finding them and leaving out
   a few ranges.
+- A list of ranges to put back is judged by the course that it would end with, and not by those along
+  the way. If one of them is backward or names a point that doesn't exist, the first such is the
+  reason, even if another would disturb a checkpoint.
+- However many ranges there are, putting them back in one call takes about as long as leaving out the
+  stops.
 - A course with nothing left out packs its points once, and pays nothing for leaving out in its
   lookups. Finding a marathon's stops and leaving out a hundred takes a second or two at most.

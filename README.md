@@ -44,6 +44,7 @@ demo/main.stet measures a whole marathon: `stet build demo/main.stet -o tmp/demo
 | `add_checkpoint_at_pass(landmark, pass_index, official)` | Does the same for one pass of a survey mark, which may lie between points. |
 | `distance_of(index)`, `length_between(from, to)` | Return the distance to a recorded point, and between two. |
 | `leave_out(first, last)`, `put_back(first, last)` | Leave a range of points out of the course, and put one back. Both ends are included. |
+| `put_back_ranges(ranges)` | Puts back a list of ranges, all or none. It's the way to undo `leave_out_stops`. |
 | `left_out()` | Returns the ranges that are left out, in order, joining those that touch. |
 | `find_stops(reach, least_count)` | Returns each stop's first and last points, in order. It changes nothing. |
 | `leave_out_stops(reach, least_count)` | Finds the stops, and leaves out what's between each one's first and last points. Returns the ranges that it left out. |
@@ -51,8 +52,9 @@ demo/main.stet measures a whole marathon: `stet build demo/main.stet -o tmp/demo
 
 Indexes count from 0. Asking about a point or a distance that's off the course returns none.
 Coordinates can be up to 100,000 km from the origin, and a course up to a million km long. A number
-outside `Coordinate`, `Distance` or `StopSize` (a least count, which is three or more) panics where
-it's used as one, so test input with their `of`.
+outside `Coordinate`, `Distance`, `StopSize` (a least count, which is three or more) or `Size` (an
+end of a `PointRange`, which can't be negative) panics where it's used as one, so test input with
+their `of`.
 
 **Checkpoints** can be added in any order, though in course order is fastest if there are very
 many. The recording is stretched evenly between them, and keeps its recorded length after the last.
@@ -100,17 +102,20 @@ fn main() {
   Console.print("The recording is {race.length()} long")
 
   // Here a stop is at least 20 points in a row that are within 50 mm of the first of them.
-  for range in race.leave_out_stops(50, 20) {
-    Console.print("Points {range.first} to {range.last} are left out")
-  }
-
+  ranges = race.leave_out_stops(50, 20)
+  for range in ranges { Console.print("Points {range.first} to {range.last} are left out") }
   Console.print("The course is {race.length()} long")
+
+  // To try another reach, first undo the call. Anything else that was left out stays out.
+  race.put_back_ranges(ranges)
+  Console.print("It's {race.length()} long again")
 }
 ```
 ```text
 The recording is 210000 long
 Points 2 to 1000 are left out
 The course is 200000 long
+It's 210000 long again
 ```
 
 **Make the reach the shake's whole width, from corner to corner,** since it's measured from a point
@@ -119,7 +124,7 @@ so use **29 mm**. A smaller reach can leave some or all of a stop in, with no wa
 above it, since a stop at a turn can cut the corner by up to twice the reach.
 
 `leave_out_stops` returns just the points that it left out, as ranges in order, joining those that
-touch, so putting those back undoes it. It searches once, and any stops that it brings to light wait
+touch, so `put_back_ranges` undoes it. It searches once, and any stops that it brings to light wait
 for another call. Inside a stop, it keeps only what checkpoints need:
 
 - a checkpoint's point, or both ends of its step;
@@ -144,6 +149,10 @@ that says why, and nothing changes, if:
 - fewer than two points would be kept, or the course would be too long;
 - a checkpoint's point would be left out, or its step would no longer be a step of the course;
 - a checkpoint would contradict another, or the start.
+
+`put_back_ranges` gives the same answers as a `put_back` for each range, but packs the course just
+once. The ranges may come in any order, overlap, or have points that are already kept, and an empty
+list changes nothing. It's refused for the same reasons, and then none of them is put back.
 
 ## How it works
 
@@ -187,7 +196,8 @@ unusual courses, and bench/main.stet times each call on the demo's.
 Leaving out or putting back takes time for every point of the recording, however short the range. In
 bench/stops.stet, a marathon with a hundred five-minute stops has 700,000 points. Finding its stops
 takes about 5 ms. `leave_out_stops` takes about 15 ms, where a `leave_out` for each takes half a
-second. On 300,000 points with 100,000 stops, it takes about 11 ms.
+second. On 300,000 points with 100,000 stops, it takes about 11 ms. On both, `put_back_ranges` undoes
+it in less time than that.
 
 ## What's proved
 
@@ -213,8 +223,11 @@ and most lemmas are in src/proofs/. The proofs go by IEEE floats, and cover the 
 - **Leaving out and putting back change just their range.** The course then runs through exactly the
   kept points, and every checkpoint keeps its spot and its official distance. `left_out` lists just
   the points that aren't kept, in ranges that don't touch.
-- **A range is refused just for the reasons above,** and then nothing changes. That it gives the
-  right reason is only tested.
+- **`put_back_ranges` puts back just the points in its ranges,** and every checkpoint keeps its spot
+  and its official distance. An empty list changes nothing. If it's given what `leave_out_stops` just
+  returned, the same points are kept as before. That it never refuses those is only tested.
+- **A range, or a list of them, is refused just for the reasons above,** and then nothing changes.
+  That it gives the right reason is only tested.
 - **`find_stops` finds every stop, in order, and nothing else.** A stop is a kept point and those that
   follow it while they stay within reach of it, if that makes at least the least count. The search
   goes on after a stop's last point.
@@ -235,8 +248,8 @@ These rules share four gaps:
 - **Markers.** Only the marker for a checkpoint at a point is proved, and that rests on a check, on
   every call, that the right step was found. The other markers, and their order, are only tested.
 - **Panics.** `Course(points)`, `position_at`, `passes`, `add_checkpoint_at_pass`, `leave_out`,
-  `put_back`, `find_stops` and `leave_out_stops` aren't proved never to panic. What's said of them
-  holds of every call that returns.
+  `put_back`, `put_back_ranges`, `find_stops` and `leave_out_stops` aren't proved never to panic.
+  What's said of them holds of every call that returns.
 
 ## What's only tested
 
@@ -258,5 +271,7 @@ other has to give the very same numbers (tests/plain.stet, test/same_answers.ste
 - After `leave_out_stops`, every answer is as if its ranges had been left out one at a time, and
   putting them back restores every answer. On short courses, no other choice of the stops' points
   leaves less shake (tests/comparison.stet). Of points that are equally near, it keeps the first.
+- After `put_back_ranges`, every answer is as if its ranges had been put back one at a time. It takes
+  under a second for 100,000 of them, however they overlap.
 - A checkpoint at a pass that's at a point is tied to that point, and not to a step beside it.
 - Only nearby rows are decoded, even beside a long part that's left out.

@@ -226,9 +226,18 @@ pub fn Course.put_back(edit self, first: Int, last: Int) fails BadRange {
 
 // Puts back all of the ranges, or none if it's refused. They may come in any order, and overlap.
 pub fn Course.put_back_ranges(edit self, ranges: [PointRange]) fails BadRange {
-  var changed = copy self
-  for range in ranges { changed.put_back(range.first, range.last) }
-  self = changed
+  claim terminates
+  claim succeeds == (old self).can_put_back(ranges)
+  claim if fails or ranges.is_empty() { identical(self, old self) }
+  claim @recording() == (old self).recording() and @checkpoints.given == old @checkpoints.given
+  claim if succeeds {
+    every index in 0..@point_count() {
+      @is_kept(index) == ((old self).is_kept(index) or selection.is_in_any(ranges, index))
+    }
+  }
+
+  for range in ranges { @check_range(range.first, range.last) }
+  if not ranges.is_empty() { @select(@selection.with_ranges_kept(ranges)) }
 }
 
 // Returns the ranges that are left out, in order. No two of them touch.
@@ -311,10 +320,13 @@ fn Course.set_kept(edit self, first: Int, last: Int, is_kept: Bool) fails BadRan
 
   claim succeeds == (old self).can_set_kept(first, last, is_kept)
 
+  @check_range(first, last)
+  @select(@selection.with_range(PointRange { first, last }, is_kept))
+}
+
+fn Course.check_range(self, first: Int, last: Int) fails BadRange {
   if first > last { fail :backward }
   if not (@has_point(first) and @has_point(last)) { fail :no_such_point }
-
-  @select(@selection.with_range(PointRange { first, last }, is_kept))
 }
 
 // Packs the chosen points afresh, and fits the checkpoints to them.
@@ -444,6 +456,12 @@ spec fn Course.keeps_checkpoints_of(self, earlier: Course) -> Bool {
 spec fn Course.can_set_kept(self, first: Int, last: Int, is_kept: Bool) -> Bool {
   if not (0 <= first <= last < @point_count()) { return false }
   @can_select(@selection.with_range(PointRange { first, last }, is_kept))
+}
+
+// This says the same of a list of ranges that are put back.
+spec fn Course.can_put_back(self, ranges: [PointRange]) -> Bool {
+  if any range in ranges { not (range.first <= range.last < @point_count()) } { return false }
+  ranges.is_empty() or @can_select(@selection.with_ranges_kept(ranges))
 }
 
 // Whether the chosen points make a course that every checkpoint fits.

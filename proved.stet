@@ -1,6 +1,6 @@
 // Laws about several calls. This file is only here for its proofs, and users can't import it.
 
-import ./course { Course, Distance, Landmark, StopSize, distances_never_run_backward }
+import ./course { Course, Distance, Landmark, PointRange, StopSize, distances_never_run_backward }
 
 // Any three kept points, in order along the course, make two stretches that add up to the whole.
 pub fn adjoining_stretches_add_up(race: Course, from: Int, via: Int, to: Int) -> Bool {
@@ -26,6 +26,7 @@ pub type Change =
   | fix(Checkpoint)
   | leave_out(Int, Int)
   | put_back(Int, Int)
+  | put_back_ranges(List<PointRange>)
   | leave_out_stops(Distance, StopSize)
 
 // A checkpoint stays exact, in both directions, whatever is later added, left out, put back or
@@ -47,6 +48,7 @@ pub fn checkpoint_stays_exact(
       :fix(other) => add_if_it_fits(edit race, other)
       :leave_out(first, last) => race.leave_out(first, last) catch _ {}
       :put_back(first, last) => race.put_back(first, last) catch _ {}
+      :put_back_ranges(ranges) => race.put_back_ranges(ranges) catch _ {}
       :leave_out_stops(reach, count) => _ = race.leave_out_stops(reach, count) catch _ {}
     }
   }
@@ -70,6 +72,16 @@ pub fn pass_stays_exact(
 
     add_if_it_fits(edit race, other)
   }
+}
+
+// Putting back the ranges that leaving out the stops returned leaves just the same points kept.
+pub fn stops_can_be_undone(edit race: Course, reach: Distance, least_count: StopSize) {
+  claim if succeeds {
+    every index in 0..race.point_count() { race.is_kept(index) == (old race).is_kept(index) }
+  }
+
+  ranges = race.leave_out_stops(reach, least_count)
+  race.put_back_ranges(ranges)
 }
 
 fn add_if_it_fits(edit race: Course, checkpoint: Checkpoint) {

@@ -1,5 +1,5 @@
 // Times finding a marathon's stops, and leaving out a hundred of them: in one call, and one at a
-// time.
+// time. It also times undoing the one call.
 
 import course { Course, Point }
 import random
@@ -28,6 +28,10 @@ fn main() {
   before = Clock.monotonic()
   ranges = other.leave_out_stops(50, 2000)
   Console.print("One call left out {ranges.size} ranges in {Clock.monotonic() - before}")
+
+  undone = Clock.monotonic()
+  other.put_back_ranges(ranges)
+  Console.print("One call put them back in {Clock.monotonic() - undone}")
 
   start = Clock.monotonic()
   stops = race.find_stops(50, 2000)

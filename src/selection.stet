@@ -65,6 +65,42 @@ pub fn Selection.with_range(self, range: PointRange, is_kept: Bool) -> Selection
   Selection.of(flags)
 }
 
+// Returns this selection with every range all kept. It visits each point once, however much the
+// ranges overlap.
+pub fn Selection.with_ranges_kept(self, ranges: [PointRange]) -> Selection {
+  require every range in ranges { range.first <= range.last < @point_count }
+
+  claim result.point_count == @point_count
+  claim every number in 0..@point_count {
+    result.is_kept[number] == (@is_kept[number] or is_in_any(ranges, number))
+  }
+
+  // For each point, this is just past the end of the longest range that starts there.
+  var ends = List.filled(@point_count, 0)
+  for at, range in ranges {
+    invariant every i in 0..at { ranges[i].last < ends[ranges[i].first] }
+    invariant every first in 0..@point_count {
+      every n in first..ends[first] { is_in_any(ranges, n) }
+    }
+
+    ends[range.first] = max(ends[range.first], range.last + 1)
+  }
+
+  var flags = @flags(), end = 0
+  for number in 0..@point_count {
+    invariant every first in 0..number { ends[first] <= end }
+    invariant every n in number..end { is_in_any(ranges, n) }
+    invariant every n in 0..@point_count {
+      flags[n] == (@is_kept[n] or (n < number and is_in_any(ranges, n)))
+    }
+
+    end = max(end, ends[number])
+    if number < end { flags[number] = true }
+  }
+
+  Selection.of(flags)
+}
+
 // Returns a flag for each point, which is set if it's kept.
 pub fn Selection.flags(self) -> List<Bool> {
   claim result == @is_kept

@@ -28,6 +28,10 @@ pub spec fn Selection.picks(self, recording: [Point], kept: [Point]) -> Bool {
     }
 }
 
+pub spec fn is_in_any(ranges: [PointRange], number: Int) -> Bool {
+  any range in ranges { range.first <= number <= range.last }
+}
+
 // Whether ranges are in order, don't touch, and have just the points that aren't kept.
 pub spec fn lists_what_is_left_out(ranges: [PointRange], is_kept: [Bool]) -> Bool {
   (every range in ranges { range.first <= range.last < is_kept.size })
