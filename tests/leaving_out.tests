@@ -150,6 +150,19 @@ test "a checkpoint at a pass stays with the first of a point's repeats" {
   expect race.distance_of(1) == 1010
 }
 
+test "so does one that's under half a nanometer past them" {
+  var race = Course(path([(-1000, 0), (0, 0), (0, 0), (each(0, 1), 3_000_000)]))
+  mark = near(1, 0, 5)
+  expect race.passes(mark).map(pass => (pass.distance, pass.position))
+    == [(1000, Point { x: 0, y: 0 })]
+
+  race.add_checkpoint_at_pass(mark, 0, 1000)
+  expect race.leave_out(1, 1) fails :loses_point(1000)
+
+  race.leave_out(2, 2)
+  expect race.distance_of(1) == 1000
+}
+
 test "putting back can't make the course too long" {
   var race = straight()
   race.leave_out(9, 9)
