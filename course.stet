@@ -180,6 +180,9 @@ pub fn Course.add_checkpoint_at_pass(
   }
 
   claim @keeps_checkpoints_of(old self) and @gains_no_checkpoint_but(official, old self)
+  claim every given in @checkpoints.given {
+    (old @checkpoints.given).has(given) or not given.spot.is_later_repeat(@route.points, @selection)
+  }
 
   passes = find_passes(@route, landmark)
   pass = passes.get(pass_index) else fail :no_such_pass

@@ -71,6 +71,7 @@ pub fn spot_of(pass: RecordedPass, route: Route, selection: Selection) -> Spot {
 
   claim result.is_on(selection)
   claim result.recorded(route.points, selection) == walked(route.points, pass.index) + pass.beyond
+  claim not result.is_later_repeat(route.points, selection)
 
   from = selection.number_at(pass.index)
   if pass.beyond == 0 { return :at_point(from) }

@@ -163,6 +163,26 @@ test "so does one that's under half a nanometer past them" {
   expect race.distance_of(1) == 1000
 }
 
+type RepeatCount = Int where 2 <= it <= 1100
+
+test "it's the first repeat that's kept, however many there are" (count: RepeatCount, seed: u32) {
+  var rng = random.new(seed)
+  far = [3000, 3_000_000, 90_000_000_000][rng.below(3)]
+  lead_in = List.filled_by(rng.below(3), n => (1000 * n - 5000, 0))
+  var race = Course(path(lead_in + List.filled(count, (0, 0)) + [(Int(far > 3000), far)]))
+
+  // The first few repeats may be left out already.
+  first = lead_in.size + rng.below(min(count - 1, 3))
+  if first > lead_in.size { race.leave_out(lead_in.size, first - 1) }
+
+  official = 7 * lead_in.size
+  race.add_checkpoint_at_pass(near(1, 0, 5), 0, official)
+  expect race.leave_out(first, first) fails :loses_point(_)
+
+  race.leave_out(first + 1, lead_in.size + count - 1)
+  expect race.distance_of(first) == official
+}
+
 test "putting back can't make the course too long" {
   var race = straight()
   race.leave_out(9, 9)

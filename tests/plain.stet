@@ -132,9 +132,7 @@ pub fn Plain.add_checkpoint_at_pass(
   bottoms = @bottoms(landmark)
   bottom = bottoms.get(pass_index) else return false
   (step, recorded) = (bottom.step, @recorded_of(bottom))
-  for end in [step, step + 1] {
-    if recorded == @walked[end] { return @add_checkpoint(@numbers[end], official) }
-  }
+  if @walked.find(recorded) is some(first) { return @add_checkpoint(@numbers[first], official) }
 
   beyond = recorded - @walked[step]
   @add(Nail { from: @numbers[step], to: @numbers[step + 1], beyond, official })

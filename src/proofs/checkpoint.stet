@@ -10,6 +10,12 @@ pub spec fn Spot.is_on(self, selection: Selection) -> Bool {
   }
 }
 
+// Whether the spot is a point that's at the same place as the kept point before it.
+pub spec fn Spot.is_later_repeat(self, kept: [Point], selection: Selection) -> Bool {
+  self is :at_point(number)
+    and kept.get(selection.rank(number) - 1) == kept.get(selection.rank(number))
+}
+
 // How far the spot is along the kept points, before any stretching.
 pub spec fn Spot.recorded(self, kept: [Point], selection: Selection) -> Int {
   match self {
