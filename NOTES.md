@@ -1,14 +1,7 @@
 # Notes
 
 ## Open questions
-- **What should leaving out the stops do about a checkpoint inside one?** The ticket doesn't say, and
-  rule 10 forbids losing it. So the points that checkpoints need stay, as the other rules say, and
-  the rest of the stop goes. The alternatives are to skip that stop or to refuse the call, but both
-  leave more shake in. The call doesn't report such points, though they show as gaps in its ranges.
-- **Is a pass that's under half a nanometer past a repeated point at that point?** Today its checkpoint
-  goes to the last repeat, whose step it's on, and not to the first. It takes a step of over 2 km, as
-  from (0, 0) to (1, 3000000) with a mark at (1, 0). It's left so, since the ticket that made the first
-  repeat the rule also says that the other calls stay as they are.
+None.
 
 ## Rules that must always hold
 1. Distances are whole millimeters, and never run backward along the course.
@@ -30,6 +23,7 @@
 12. Of the nearest spots in one pass, the first is reported, and a checkpoint at that pass goes there.
 13. After putting back a list of ranges, every answer is the same as if they had been put back one at
     a time. If it's refused, nothing changes.
+14. A checkpoint at a pass is never tied to a later repeat of a point in place of the first.
 
 ## Other rules
 - The wobble decides what's a second pass, so a turn or a lap at a steady distance from the
@@ -52,6 +46,8 @@
   stretch and can't be checkpoints.
 - A checkpoint stays with the point that it was given for. One at a pass stays with the point there
   (the first, if it has repeats), or else at its spot on the step between two.
+- A pass is at a point if it's within half a nanometer of it. The first repeat is the first that's
+  kept when the checkpoint is added, and putting back an earlier one doesn't move the checkpoint.
 - A checkpoint can't be removed, so a wrong one means building the course again.
 - Leaving out or putting back is refused if the range is backward or names a point that doesn't
   exist, if fewer than two points would be kept, if the course would be too long, if a checkpoint
@@ -62,7 +58,8 @@
 - Leaving out the stops searches once, and leaves out the points between each stop's first and last,
   so that as little shake as possible counts as distance. It gives back just the points that it left
   out, as ranges in order, joining those that touch. With none, it changes nothing.
-- Inside a stop, a checkpoint's point stays, and so do both ends of a checkpoint's step.
+- Inside a stop, only the points that checkpoints need stay: a checkpoint's point, and both ends of a
+  checkpoint's step. They show as gaps in the ranges that come back.
 - If leaving out the stops would make one place of two checkpoints that are apart, or of one and the
   start, one point between them stays. It's the nearest that isn't at that place, and the first of
   those that tie.

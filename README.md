@@ -220,6 +220,8 @@ and most lemmas are in src/proofs/. The proofs go by IEEE floats, and cover the 
 - **A checkpoint at a pass stays exact as other checkpoints are added.** After points are left out or
   put back, its spot keeps the official distance, but the course may now come nearer to the survey
   mark somewhere else. `passes` then reports that other spot and its distance.
+- **A checkpoint at a pass is never tied to a later repeat of a point.** When it's added, the kept
+  point before its own is at another place.
 - **Leaving out and putting back change just their range.** The course then runs through exactly the
   kept points, and every checkpoint keeps its spot and its official distance. `left_out` lists just
   the points that aren't kept, in ranges that don't touch.
@@ -244,7 +246,8 @@ These rules share four gaps:
 
 - **One step's length.** The proofs take its formula as given.
 - **Finding passes.** A pass's distance is proved to be stretched like a point's. That each pass is
-  found, and at the right spot, is only tested. So is which point or step its checkpoint is tied to.
+  found, and at the right spot, is only tested. So is whether its checkpoint is tied to a point or
+  to a step.
 - **Markers.** Only the marker for a checkpoint at a point is proved, and that rests on a check, on
   every call, that the right step was found. The other markers, and their order, are only tested.
 - **Panics.** `Course(points)`, `position_at`, `passes`, `add_checkpoint_at_pass`, `leave_out`,

@@ -73,12 +73,28 @@ pub fn spot_of(pass: RecordedPass, route: Route, selection: Selection) -> Spot {
   claim result.recorded(route.points, selection) == walked(route.points, pass.index) + pass.beyond
   claim not result.is_later_repeat(route.points, selection)
 
-  from = selection.number_at(pass.index)
-  if pass.beyond == 0 { return :at_point(from) }
+  if pass.beyond == 0 {
+    return :at_point(selection.number_at(first_repeat(route, pass.index)))
+  }
 
-  to = selection.number_at(pass.index + 1)
+  // This step has some length, so its end is the first of any repeats.
+  (from, to) = (selection.number_at(pass.index), selection.number_at(pass.index + 1))
   length = route.distance_of(pass.index + 1) - route.distance_of(pass.index)
   if pass.beyond == length { :at_point(to) } else { :on_step(from, to, pass.beyond) }
+}
+
+// Returns the index where a point's run of repeats begins.
+fn first_repeat(route: Route, index: Size) -> Size {
+  place = route.point(index)
+  var first = index
+  while first > 0 and route.point(first - 1) == place {
+    invariant first <= index and route.points[first] == place
+    invariant walked(route.points, first) == walked(route.points, index)
+
+    first -= 1
+  }
+
+  first
 }
 
 // Stretches a route afresh to fit the checkpoints.
