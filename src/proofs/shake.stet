@@ -112,8 +112,10 @@ proof fn moves_alike(
   if from < to {
     moves_alike(fixed, from, to - 1, recording, was_kept, is_kept)
 
-    // In both selections, the course moves just if it does before the last pair, or within it.
+    // The course moved just if it did before the last pair, or within it.
     moves_in_two_parts(recording, fixed[from], fixed[to - 1], fixed[to], was_kept)
+
+    // The same goes for the new selection.
     moves_in_two_parts(recording, fixed[from], fixed[to - 1], fixed[to], is_kept)
   }
 }
