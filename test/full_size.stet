@@ -11,7 +11,9 @@ fn main() {
   tiny_steps()
   laps_of_a_track()
   shuttle()
+  shuttle_in_one_pass()
   long_stop()
+  checkpoint_after_a_long_stop()
   marathon_with_stops()
   very_many_stops()
   stop_full_of_checkpoints()
@@ -91,9 +93,24 @@ fn shuttle() {
   }
 }
 
+// Every step is equally near, and from so far away that comparing them takes big integers.
+fn shuttle_in_one_pass() {
+  race = Course(List.filled_by(step_count + 1, i => Point { x: i % 2 * (900_000 + i % 999), y: 0 }))
+  far = 90_000_000_000
+  passes = race.passes(near(3000, far, far))
+  ensure(passes.size == 1 and passes[0].distance == 3000, "the first of a million ties is reported")
+}
+
 fn long_stop() {
   race = Course(List.filled(step_count + 1, Point { x: 7, y: 7 }))
   ensure(race.length() == 0 and race.passes(near(0, 0, 100)).size == 1, "a stop is one pass")
+}
+
+fn checkpoint_after_a_long_stop() {
+  var race = Course(List.filled(step_count, Point { x: 0, y: 0 }) + [Point { x: 1, y: 3_000_000 }])
+  race.add_checkpoint_at_pass(near(1, 0, 5), 0, 0)
+  race.leave_out(1, step_count - 1)
+  ensure(race.distance_of(0) == 0, "a checkpoint needs only the first of a million repeats")
 }
 
 // Each of a hundred stops lasts five minutes, and ends where it began.

@@ -224,7 +224,8 @@ test "passes agree with the plain version" (walk: Walk, seed: u32) {
       expect is_nearest(pass.gap, expected[i].gap)
       expect (spot_of(pass.position).gap_to(spot_of(position)) - expected[i].gap).abs() < 0.71
 
-      // Float error decides between spots that are equally near, so any of them will do.
+      // The model's floats can't tell apart spots that are all but equally near, so any of them
+      // will do.
       tied = sightings.filter(other => (other.gap - expected[i].gap).abs() < 0.00001)
       expect tied.any(other => is_nearest(pass.distance, other.distance))
     }
