@@ -74,7 +74,7 @@ simd fn add_pass(route: Route, landmark: Landmark, dip: Dip, edit passes: List<R
 fn search_in_full(route: Route, landmark: Landmark, search: Search) -> List<RecordedPass> {
   area = Bounds.around(search.target, search.reach)
   dips.bottoms(route, search.target, area, search.wobble)
-    .filter_map(found => { pass_within(found, landmark) })
+    .filter_map(found => pass_within(found, landmark))
 }
 
 inline fn pass_within(found: Bottom, landmark: Landmark) -> RecordedPass? {
