@@ -1,7 +1,7 @@
 import course { BadCheckpoint, BadRange, Course, Landmark, Pass, Point }
 import random
 import ./comparison { any_landmark }
-import ./samples { Walk, path, point_ranges }
+import ./samples { Walk, path, point_ranges, refusal }
 
 // Point 2 is the wrong turn.
 fn wrong_turn() -> Course {
@@ -69,6 +69,17 @@ test "a checkpoint between two points needs its step" {
   expect race.put_back(2, 2) fails :loses_step(4500)
 }
 
+test "leaving out can move a surveyed mark's pass off its official distance" {
+  var race = wrong_turn()
+  mark = near(3400, -300, 1000)
+  expect passes(race, mark) == [(3000, 500)]
+
+  race.add_checkpoint_at_pass(mark, 0, 3000)
+  race.leave_out(2, 2)
+  expect passes(race, mark) == [(3400, 300)]
+  expect race.distance_of(1) == 3000 and race.position_at(3000) == Point { x: 3000, y: 0 }
+}
+
 test "the ends can be left out, and ranges that touch are listed as one" {
   var race = straight()
   race.leave_out(0, 1)
@@ -99,6 +110,17 @@ test "the first kept point is the start" {
   race.add_checkpoint(2, 0)
   expect race.put_back(1, 1) fails BadRange.contradicts(0, 0)
   expect race.put_back_ranges(point_ranges([(5, 6), (1, 1)])) fails BadRange.contradicts(0, 0)
+}
+
+test "the start can be left out until it's made a checkpoint" {
+  var race = Course(path([(0, 0), (1000, 0), (2000, 0)]))
+  expect race.leave_out(0, 0) succeeds
+
+  race.put_back(0, 0)
+  race.add_checkpoint(0, 0)
+  expect refusal(() => race.leave_out(0, 0))
+    == "the checkpoint at 0 mm is at a point that would be left out"
+  expect race.length() == 2000
 }
 
 test "a checkpoint stays with its own point when two become one place" {
@@ -161,6 +183,18 @@ test "so does one that's under half a nanometer past them" {
 
   race.leave_out(2, 2)
   expect race.distance_of(1) == 1000
+}
+
+test "putting back an earlier repeat doesn't move a checkpoint" {
+  var race = Course(path([(0, 0), (1000, 0), (1000, 0), (1000, 0), (2000, 0)]))
+  race.leave_out(1, 1)
+  race.add_checkpoint_at_pass(near(1000, 30, 50), 0, 1010)
+  race.put_back(1, 1)
+  for index in 1..=3 { expect race.distance_of(index) == 1010 }
+  expect race.leave_out(2, 2) fails :loses_point(1010)
+
+  race.leave_out(1, 1)
+  expect race.length() == 2010
 }
 
 type RepeatCount = Int where 2 <= it <= 1100

@@ -17,6 +17,17 @@ test "a pass is the nearest spot, even in the middle of a step" {
   expect race.passes(near(1234, 500, 499)) == []
 }
 
+test "a gap is rounded before it meets the radius" {
+  race = Course(path([(0, 0), (3000, 4000)]))
+
+  // These two marks are 1.4 and 1.6 away.
+  expect race.passes(near(1499, 2001, 1))
+    == [Pass { distance: 2500, position: Point { x: 1500, y: 2000 }, gap: 1 }]
+  expect race.passes(near(1502, 2000, 1)) == []
+  expect race.passes(near(1502, 2000, 2))
+    == [Pass { distance: 2501, position: Point { x: 1501, y: 2001 }, gap: 2 }]
+}
+
 test "a course that heads straight for a landmark is nearest at its finish" {
   race = Course(subdivided(path([(0, 0), (90_000, 0)]), each(1, 64, 900)))
   expect distances(race, near(91_000, 0, 50_000)) == [90_000]
@@ -175,6 +186,17 @@ test "each pass of a survey mark can be a checkpoint" {
   expect race.distance_of(1) == 10_000 and race.length() == 19_000
   expect race.add_checkpoint_at_pass(nail, 0, 2001) fails :contradicts(2000)
   expect race.add_checkpoint_at_pass(nail, each(-1, 2), 18_500) fails :no_such_pass
+}
+
+test "a pass that's under a millimeter from the start can't be a checkpoint at 0" {
+  var race = Course(path([(0, 0), (3000, 4000)]))
+  mark = near(-1, 1, 10)  // It's nearest 0.2 along the course.
+  expect race.passes(mark) == [Pass { distance: 0, position: Point { x: 0, y: 0 }, gap: 1 }]
+  expect race.add_checkpoint_at_pass(mark, 0, 0) fails :contradicts(0)
+  expect race.length() == 5000
+
+  race.add_checkpoint_at_pass(mark, 0, 1)
+  expect race.length() == 5001
 }
 
 test "a checkpoint at a pass is exact, however much it stretches" (walk: Walk, seed: u32) {

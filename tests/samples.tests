@@ -1,6 +1,6 @@
 // Courses for the tests.
 
-import course { Point, PointRange }
+import course { BadRange, Point, PointRange }
 import random
 
 pub fn path(corners: [(Int, Int)]) -> List<Point> { corners.map(((x, y)) => Point { x, y }) }
@@ -11,6 +11,12 @@ pub fn pairs(ranges: [PointRange]) -> List<(Int, Int)> {
 
 pub fn point_ranges(ends: [(Int, Int)]) -> List<PointRange> {
   ends.map(((first, last)) => PointRange { first, last })
+}
+
+// Returns the text that a change is refused with, or none if it's accepted.
+pub fn refusal(change: fn() fails BadRange) -> Text? {
+  change() catch e { return "{e}" }
+  none
 }
 
 // A straight 5 km, which stands and shakes from point 25,000 to point 28,000.

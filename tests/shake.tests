@@ -1,6 +1,6 @@
 import course { BadRange, Course, Landmark, Point }
 import random
-import ./samples { five_minute_stop, pairs, path, point_ranges }
+import ./samples { five_minute_stop, pairs, path, point_ranges, refusal }
 
 fn two_stops() -> Course {
   Course(path([
@@ -89,6 +89,25 @@ test "if a list is refused, it says why, and none of its ranges is put back" {
   // A backward range is refused even if another has all of its points.
   expect race.put_back_ranges(point_ranges([(1, 4), (3, 2)])) fails :backward
   expect pairs(race.left_out()) == [(2, 3), (5, 7)] and race.distance_of(4) == 1000
+}
+
+test "a list's first range that's backward or off the course is the reason, before any checkpoint" {
+  var race = two_stops()
+  race.leave_out(2, 3)
+  race.leave_out(5, 7)
+  race.add_checkpoint_at_pass(Landmark { position: Point { x: 2500, y: 0 }, radius: 100 }, 0, 2500)
+
+  expect refusal(() => race.put_back_ranges(point_ranges([(5, 7), (8, 9), (3, 2)])))
+    == "the range names a point that the course doesn't have"
+  expect pairs(race.left_out()) == [(2, 3), (5, 7)] and race.length() == 3000
+
+  expect refusal(() => race.put_back_ranges(point_ranges([(5, 7), (3, 2), (8, 9)])))
+    == "the range's first point is after its last"
+  expect pairs(race.left_out()) == [(2, 3), (5, 7)] and race.length() == 3000
+
+  expect refusal(() => race.put_back_ranges(point_ranges([(5, 7)])))
+    == "the checkpoint at 2,500 mm is on a step that the course would no longer take"
+  expect pairs(race.left_out()) == [(2, 3), (5, 7)] and race.length() == 3000
 }
 
 test "a stop that comes to light waits for another call" {
