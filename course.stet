@@ -6,7 +6,7 @@ pub module
 import cpu/simd512
 import ./src/checkpoint { Checkpoint, Checkpoints, is_fitted }
 import ./src/geometry { Estimate, Nanometers, walked, walked_never_falls }
-import ./src/landmark { RecordedPass, find_passes }
+import ./src/landmark { RoutePass, find_passes }
 import ./src/route { Route }
 import ./src/scale { Knot, Scale }
 import ./src/selection { Selection }
@@ -78,6 +78,7 @@ pub fn Course.point(self, index: Int) -> Point? {
   claim never panics
   claim result == @recording().get(index)
 
+  // In a route of every point, ranks are indexes.
   if @has_point(index) { @every_point().point(index) } else { none }
 }
 
@@ -138,7 +139,7 @@ pub simd fn Course.passes(self, landmark: Landmark) -> List<Pass> {
   simd512.enable()
   find_passes(@route, landmark).map(pass => {
     Pass {
-      distance: @distance_beyond(pass.index, pass.beyond),
+      distance: @distance_beyond(pass.rank, pass.beyond),
       position: pass.position,
       gap: pass.gap,
     }
@@ -186,7 +187,7 @@ pub fn Course.add_checkpoint_at_pass(
 
   passes = find_passes(@route, landmark)
   pass = passes.get(pass_index) else fail :no_such_pass
-  recorded = @route.distance_of(pass.index) + pass.beyond
+  recorded = @route.distance_of(pass.rank) + pass.beyond
   @fix(Checkpoint { spot: checkpoint.spot_of(pass, @route, @selection), official }, recorded)
 }
 
@@ -259,13 +260,16 @@ pub fn Course.find_stops(self, reach: Distance, least_count: StopSize) -> List<P
   claim result.size == found.size
   claim every i, stop in result {
     @is_kept(stop.first)
-      and @selection.rank(stop.first) == found[i].first
+      and @selection.rank(stop.first) == found[i].first_rank
       and @is_kept(stop.last)
-      and @selection.rank(stop.last) == found[i].last
+      and @selection.rank(stop.last) == found[i].last_rank
   }
 
   stops.find(@route.unpack(), reach, least_count).map(stop => {
-    PointRange { first: @selection.number_at(stop.first), last: @selection.number_at(stop.last) }
+    PointRange {
+      first: @selection.number_at(stop.first_rank),
+      last: @selection.number_at(stop.last_rank),
+    }
   })
 }
 
@@ -412,8 +416,8 @@ spec fn Course.has_room_for(self, index: Int, official: Distance) -> Bool {
     and @scale.has_room_for(Knot { recorded: @route.distance_of(rank), official })
 }
 
-spec fn Course.recorded_at(self, pass: RecordedPass) -> Int {
-  walked(@route.points, pass.index) + pass.beyond
+spec fn Course.recorded_at(self, pass: RoutePass) -> Int {
+  walked(@route.points, pass.rank) + pass.beyond
 }
 
 // Whether a checkpoint was given for this very point, and not just for a repeat of it.

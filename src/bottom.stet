@@ -9,7 +9,7 @@ import ./lanes { fold, greater, lane_count, lanes_of, lesser, rounding }
 import ./narrow { NearSteps, rows_per_section }
 import ./route { Route }
 
-// The places here are indexes of points, and everything between the two peaks is in narrow
+// The places here are ranks of points, and everything between the two peaks is in narrow
 // sections.
 pub data Dip {
   from: Size,  // The peaks on either side.

@@ -3,7 +3,7 @@
 part proofs/checkpoint
 
 import ./geometry { Distance, Nanometers, Point, max_distance, nanometers_per_mm, walked }
-import ./landmark { RecordedPass }
+import ./landmark { RoutePass }
 import ./route { Route }
 import ./scale { Knot, Scale }
 import ./selection { Selection }
@@ -66,30 +66,30 @@ pub BadRange is Shown {
 fn named(official: Distance) -> Text { "the checkpoint at {official.with_commas()} mm" }
 
 // In this file, a route is made of the points that its selection keeps.
-pub fn spot_of(pass: RecordedPass, route: Route, selection: Selection) -> Spot {
-  proved require route.point_count == selection.kept_count() and pass.index < route.point_count
+pub fn spot_of(pass: RoutePass, route: Route, selection: Selection) -> Spot {
+  proved require route.point_count == selection.kept_count() and pass.rank < route.point_count
 
   claim result.is_on(selection)
-  claim result.recorded(route.points, selection) == walked(route.points, pass.index) + pass.beyond
+  claim result.recorded(route.points, selection) == walked(route.points, pass.rank) + pass.beyond
   claim not result.is_later_repeat(route.points, selection)
 
   if pass.beyond == 0 {
-    return :at_point(selection.number_at(first_repeat(route, pass.index)))
+    return :at_point(selection.number_at(first_repeat(route, pass.rank)))
   }
 
   // This step has some length, so its end is the first of any repeats.
-  (from, to) = (selection.number_at(pass.index), selection.number_at(pass.index + 1))
-  length = route.distance_of(pass.index + 1) - route.distance_of(pass.index)
+  (from, to) = (selection.number_at(pass.rank), selection.number_at(pass.rank + 1))
+  length = route.distance_of(pass.rank + 1) - route.distance_of(pass.rank)
   if pass.beyond == length { :at_point(to) } else { :on_step(from, to, pass.beyond) }
 }
 
-// Returns the index where a point's run of repeats begins.
-fn first_repeat(route: Route, index: Size) -> Size {
-  place = route.point(index)
-  var first = index
+// Returns the rank where a point's run of repeats begins.
+fn first_repeat(route: Route, rank: Size) -> Size {
+  place = route.point(rank)
+  var first = rank
   while first > 0 and route.point(first - 1) == place {
-    invariant first <= index and route.points[first] == place
-    invariant walked(route.points, first) == walked(route.points, index)
+    invariant first <= rank and route.points[first] == place
+    invariant walked(route.points, first) == walked(route.points, rank)
 
     first -= 1
   }

@@ -12,8 +12,8 @@ fn scale_with(checkpoints: [(Spot, Distance)]) -> Scale {
   scale_for(given, line([0, 1000, 3000, 4000]), kept())
 }
 
-fn spot_at(index: Size, beyond: Nanometers) -> Spot {
-  pass = RecordedPass { index, beyond, position: Point { x: 0, y: 0 }, gap: 0 }
+fn spot_at(rank: Size, beyond: Nanometers) -> Spot {
+  pass = RoutePass { rank, beyond, position: Point { x: 0, y: 0 }, gap: 0 }
   spot_of(pass, line([0, 1000, 3000, 4000]), kept())
 }
 

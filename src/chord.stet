@@ -72,7 +72,7 @@ type Axis { ends: Steps, steps: Steps, span: i32 }
 // A number for each step of a chord.
 type Steps = [i32; steps_per_chord]
 
-// Whether these are the steps that follow a recording's point.
+// Whether these are the steps that follow one of a section's points.
 pub spec fn Row.has_steps(self, points: [Point], first: Int) -> Bool {
   every k in 0..lane_count {
     (from, to) = (point_at(points, first + k), point_at(points, first + k + 1))
@@ -130,7 +130,7 @@ inline fn step_from(bits: u32, width: Width, span: i32) -> i32 {
   mean_step(span) -% (i32.wrap(bits) >> ((32 - width) % 32))
 }
 
-// Whether this is the chord that leaves a recording's point.
+// Whether this is the chord that leaves one of a section's points.
 pub spec fn Chord.encodes(self, points: [Point], first: Int) -> Bool {
   (from, to) = (point_at(points, first), point_at(points, first + steps_per_chord))
   @width > 0

@@ -9,7 +9,8 @@ import ./squared_gap { SquaredGap }
 pub const float_slack = 0.001
 
 // A spot that's some fraction of the way along a step, and its gap from the landmark. Unless it's
-// abreast of the landmark, it's one of the step's ends.
+// abreast of the landmark, it's one of the step's ends. `step` is the rank of the step's first
+// point.
 pub data Sample { step: Size, fraction: F64, gap: F64, is_abreast: Bool = false }
 
 // A step or a chord: where it starts, and how far it moves.

@@ -27,7 +27,7 @@ pub type Distance = Int where 0 <= it <= max_distance
 // so rounding each one to a millimeter would take 172 m off a marathon.
 pub type Nanometers = Int where 0 <= it <= max_nanometers
 
-// A step from one point to the next, and how far along the recording each of its ends is.
+// A step from one point to the next, and how far along the route each of its ends is.
 pub data Step { from: Point, to: Point, start: Nanometers, end: Nanometers }
 
 // A recorded distance that's somewhere from `low` to `high`. `nearby` is known sooner, since it
@@ -74,33 +74,35 @@ pub fn Step.position_at(self, recorded: Nanometers) -> Point {
 // sign, so that a step has the same middle in both directions.
 pub inline fn share(whole: F64, fraction: F64) -> F64 { (whole * fraction).round_half_ceiling() }
 
-// A recording's point. The course stays at its last one, which is how a short section is filled
-// out.
-pub spec fn point_at(points: [Point], index: Int) -> Point {
-  if points.is_empty() { Point { x: 0, y: 0 } } else { points[index.clamp(0, points.size - 1)] }
+// The spec functions below take any list of points, such as a route's or one section's, and `at` is
+// a place in that list.
+
+// The course stays at the last point, which is how a short section is filled out.
+pub spec fn point_at(points: [Point], at: Int) -> Point {
+  if points.is_empty() { Point { x: 0, y: 0 } } else { points[at.clamp(0, points.size - 1)] }
 }
 
-// The length of the step that leaves a recording's point.
-pub spec fn length_after(points: [Point], index: Int) -> Int {
+// The length of the step that leaves a point.
+pub spec fn length_after(points: [Point], at: Int) -> Int {
   claim result >= 0
 
-  (from, to) = (point_at(points, index), point_at(points, index + 1))
+  (from, to) = (point_at(points, at), point_at(points, at + 1))
   step_length(to.x - from.x, to.y - from.y)
 }
 
 // The recorded distance of a point, which is the sum of the steps before it.
-pub spec fn walked(points: [Point], index: Int) -> Int {
+pub spec fn walked(points: [Point], at: Int) -> Int {
   claim result >= 0
 
-  if index <= 0 { 0 } else { walked(points, index - 1) + length_after(points, index - 1) }
+  if at <= 0 { 0 } else { walked(points, at - 1) + length_after(points, at - 1) }
 }
 
-// Whether this is the step that leaves a point, in a run that's `offset` along the recording.
-pub spec fn Step.leaves(self, points: [Point], index: Int, offset: Int) -> Bool {
-  @from == point_at(points, index)
-    and @to == point_at(points, index + 1)
-    and @start == offset + walked(points, index)
-    and @end == offset + walked(points, index + 1)
+// Whether this is the step that leaves a point, in a run that's `offset` along the route.
+pub spec fn Step.leaves(self, points: [Point], at: Int, offset: Int) -> Bool {
+  @from == point_at(points, at)
+    and @to == point_at(points, at + 1)
+    and @start == offset + walked(points, at)
+    and @end == offset + walked(points, at + 1)
 }
 
 // The points that `count` steps join, from the one at `first`. There are fewer at the finish.

@@ -29,11 +29,11 @@ pub data Landmark {
   wobble: Distance? = none,
 }
 
-// A pass that's `beyond` nanometers past the recorded point with this index.
-pub data RecordedPass { index: Size, beyond: Nanometers, position: Point, gap: Distance }
+// A pass that's `beyond` nanometers past the route's point of this rank.
+pub data RoutePass { rank: Size, beyond: Nanometers, position: Point, gap: Distance }
 
 // Returns the passes in order along the route.
-pub simd fn find_passes(route: Route, landmark: Landmark) -> List<RecordedPass> {
+pub simd fn find_passes(route: Route, landmark: Landmark) -> List<RoutePass> {
   claim terminates
 
   simd512.enable()
@@ -50,7 +50,7 @@ pub simd fn find_passes(route: Route, landmark: Landmark) -> List<RecordedPass> 
 
   // If the chords make it too close to call, the second try follows every step.
   for max_drift in [search.usual_drift(), 0][..] {
-    var passes = List<RecordedPass>()
+    var passes = List<RoutePass>()
     outcome = sketch.each_dip(route, search, max_drift, dip => {
       add_pass(route, landmark, dip, edit passes)
     })
@@ -65,19 +65,19 @@ pub simd fn find_passes(route: Route, landmark: Landmark) -> List<RecordedPass> 
   search_in_full(route, landmark, search)
 }
 
-simd fn add_pass(route: Route, landmark: Landmark, dip: Dip, edit passes: List<RecordedPass>) {
+simd fn add_pass(route: Route, landmark: Landmark, dip: Dip, edit passes: List<RoutePass>) {
   simd512.enable()
   found = bottom.find(route, landmark.position, dip)
   if pass_within(found, landmark) is some(pass) { passes.push(pass) }
 }
 
-fn search_in_full(route: Route, landmark: Landmark, search: Search) -> List<RecordedPass> {
+fn search_in_full(route: Route, landmark: Landmark, search: Search) -> List<RoutePass> {
   area = Bounds.around(search.target, search.reach)
   dips.bottoms(route, search.target, area, search.wobble)
     .filter_map(found => pass_within(found, landmark))
 }
 
-inline fn pass_within(found: Bottom, landmark: Landmark) -> RecordedPass? {
+inline fn pass_within(found: Bottom, landmark: Landmark) -> RoutePass? {
   Bottom { leg, sample } = found
   if sample.gap >= F64(landmark.radius) + 0.5 { return none }
 
@@ -90,5 +90,5 @@ inline fn pass_within(found: Bottom, landmark: Landmark) -> RecordedPass? {
     y: landmark.position.y + Int(leg.y + share(leg.dy, fraction)),
   }
 
-  RecordedPass { index: sample.step, beyond: Int(beyond), position, gap: Int(sample.gap.round()) }
+  RoutePass { rank: sample.step, beyond: Int(beyond), position, gap: Int(sample.gap.round()) }
 }

@@ -1,6 +1,6 @@
 // Guesses which row holds a recorded distance, without walking down the tree.
 //
-// Posts stand at even distances along the recording, and each says how many rows come before it.
+// Posts stand at even distances along the route, and each says how many rows come before it.
 // Between two posts the rows are taken to be equally long, so a caller has to check the guess.
 
 import ./geometry { Nanometers }

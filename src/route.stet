@@ -1,5 +1,6 @@
-// A recording, as packed sections under a tree. It knows nothing of checkpoints, or of points that
-// are left out.
+// A line through some points, as packed sections under a tree. It knows nothing of checkpoints, or
+// of points that are left out, so it counts its own points, by rank (selection.stet). Only a
+// section has an index here.
 
 part proofs/route
 
@@ -40,7 +41,7 @@ const usual_tape_size = rows_per_section * 2 * 7
 // A part doesn't fail when it's too long, since no proof can follow a parallel pass that may fail.
 type Part { tape: Tape, is_too_long: Bool = false }
 
-// Point n is in section n / 512, so the last section may have no steps.
+// The point of rank n is in section n / 512, so the last section may have no steps.
 pub type Route {
   pub readonly sections: List<Section>,
   pub readonly tape: Tape,
@@ -248,15 +249,15 @@ pub inline fn Route.narrow_section(self, index: Size) -> read Narrow {
   section
 }
 
-pub simd fn Route.point(self, index: Size) -> Point {
-  require index < @point_count
+pub simd fn Route.point(self, rank: Size) -> Point {
+  require rank < @point_count
 
-  claim result == @points[index]
+  claim result == @points[rank]
 
   simd512.enable()
-  match @sections[index / steps_per_section] {
-    :narrow(section) => section.point(@tape, index % steps_per_section)
-    :wide(section) => section.point(index % steps_per_section)
+  match @sections[rank / steps_per_section] {
+    :narrow(section) => section.point(@tape, rank % steps_per_section)
+    :wide(section) => section.point(rank % steps_per_section)
   }
 }
 
@@ -277,36 +278,36 @@ pub simd fn Route.unpack(self) -> List<Point> {
   points
 }
 
-pub simd fn Route.distance_of(self, index: Size) -> Nanometers {
-  require index < @point_count
+pub simd fn Route.distance_of(self, rank: Size) -> Nanometers {
+  require rank < @point_count
 
-  claim result == walked(@points, index)
+  claim result == walked(@points, rank)
 
   simd512.enable()
   proof run_agrees(
     @points,
-    index - index % steps_per_section,
+    rank - rank % steps_per_section,
     steps_per_section,
-    index % steps_per_section,
+    rank % steps_per_section,
   )
-  match @sections[index / steps_per_section] {
-    :narrow(section) => section.distance_of(@tape, index % steps_per_section)
-    :wide(section) => section.distance_of(index % steps_per_section)
+  match @sections[rank / steps_per_section] {
+    :narrow(section) => section.distance_of(@tape, rank % steps_per_section)
+    :wide(section) => section.distance_of(rank % steps_per_section)
   }
 }
 
 // Returns none in a wide section.
-pub inline fn Route.estimate_distance(self, index: Size) -> Estimate? {
-  claim if result is some(near) { near.low <= walked(@points, index) <= near.high }
+pub inline fn Route.estimate_distance(self, rank: Size) -> Estimate? {
+  claim if result is some(near) { near.low <= walked(@points, rank) <= near.high }
 
-  :narrow(section) = @sections[index / steps_per_section] else return none
+  :narrow(section) = @sections[rank / steps_per_section] else return none
   proof run_agrees(
     @points,
-    index - index % steps_per_section,
+    rank - rank % steps_per_section,
     steps_per_section,
-    index % steps_per_section,
+    rank % steps_per_section,
   )
-  section.estimate_distance(@tape, index % steps_per_section)
+  section.estimate_distance(@tape, rank % steps_per_section)
 }
 
 pub inline fn Route.position_at(self, recorded: Nanometers) -> Point {
@@ -323,8 +324,8 @@ pub inline fn Route.position_at(self, recorded: Nanometers) -> Point {
 
 // This is position_at with no shortcuts.
 pub simd fn Route.search_for_position(self, recorded: Nanometers) -> Point {
-  claim every index in 0..@point_count {
-    if walked(@points, index) == recorded { result == @points[index] }
+  claim every rank in 0..@point_count {
+    if walked(@points, rank) == recorded { result == @points[rank] }
   }
 
   simd512.enable()
@@ -338,13 +339,13 @@ pub simd fn Route.search_for_position(self, recorded: Nanometers) -> Point {
   proof step_is_in_whole(step, @points, from, steps_per_section, 0)
   spot = step.position_at(recorded)
   prove every first in from..from + steps_per_section {
-    every index in 0..@point_count {
-      if step.leaves(@points, first, 0) and walked(@points, index) == recorded {
-        spot == @points[index]
+    every rank in 0..@point_count {
+      if step.leaves(@points, first, 0) and walked(@points, rank) == recorded {
+        spot == @points[rank]
       }
     }
   } by {
-    point_is_an_end(step, @points, first, index)
+    point_is_an_end(step, @points, first, rank)
   }
 
   spot

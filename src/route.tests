@@ -8,13 +8,13 @@ import ./geometry { max_coordinate, step_length }
 fn expect_to_match(points: [Point]) {
   route = Route(points)
   var walked = 0
-  for index, point in points {
-    if index > 0 {
-      walked += step_length(point.x - points[index - 1].x, point.y - points[index - 1].y)
+  for rank, point in points {
+    if rank > 0 {
+      walked += step_length(point.x - points[rank - 1].x, point.y - points[rank - 1].y)
     }
 
-    expect route.point(index) == point
-    expect route.distance_of(index) == walked
+    expect route.point(rank) == point
+    expect route.distance_of(rank) == walked
     expect route.position_at(walked) == point
   }
 
@@ -92,9 +92,9 @@ test "an estimate is within its error of the true distance" (seed: u32) {
   var rng = random.new(seed)
   points = any_course(600, edit rng)
   route = Route(points)
-  for index in 0..points.size {
-    estimate = route.estimate_distance(index) else continue
-    exact = route.distance_of(index)
+  for rank in 0..points.size {
+    estimate = route.estimate_distance(rank) else continue
+    exact = route.distance_of(rank)
     expect estimate.low <= exact <= estimate.high
   }
 }
@@ -104,12 +104,12 @@ test "a quick position is the searched one, even where a spot is about to round 
 ) {
   var rng = random.new(seed)
   route = Route(any_course(100, edit rng))
-  index = rng.below(100)
+  rank = rng.below(100)
   step = Step {
-    from: route.point(index),
-    to: route.point(index + 1),
-    start: route.distance_of(index),
-    end: route.distance_of(index + 1),
+    from: route.point(rank),
+    to: route.point(rank + 1),
+    start: route.distance_of(rank),
+    end: route.distance_of(rank + 1),
   }
 
   longest = max((step.to.x - step.from.x).abs(), (step.to.y - step.from.y).abs())

@@ -1,5 +1,5 @@
 // Converts between recorded and official distances. The two are tied together at knots, and the
-// recording is stretched evenly from each knot to the next.
+// route is stretched evenly from each knot to the next.
 
 must only panic explicitly
 

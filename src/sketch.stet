@@ -19,7 +19,7 @@ import ./tree { Bounds, Cursor }
 // Dips that are beyond `radius` needn't be found, and the gap doesn't matter beyond `reach`.
 pub data Search { target: Point, radius: F64, wobble: F64, reach: Size }
 
-// Places are indexes of points.
+// Places are ranks of points.
 type Sketch {
   search: Search,
   max_drift: u8,

@@ -1,27 +1,29 @@
-// Finds where a recording stays in one place.
+// Finds where a course stays in one place.
 
 import ./geometry { Distance, Point }
-import ./selection { PointRange }
 
 // With fewer points, a stop would have none between its first and its last.
 pub type StopSize = Int where it >= 3
 
-// Returns the indexes of each stop's first and last points, in order.
-pub fn find(points: [Point], reach: Distance, least_count: StopSize) -> List<PointRange> {
+// Both of these points are in the stop.
+pub data Stop { first_rank: Size, last_rank: Size }
+
+// Returns the stops among a course's kept points, in order.
+pub fn find(points: [Point], reach: Distance, least_count: StopSize) -> List<Stop> {
   claim terminates
   claim every stop in result { is_stop(stop, points, reach, least_count) }
-  claim every i in 1..result.size { result[i - 1].last < result[i].first }
+  claim every i in 1..result.size { result[i - 1].last_rank < result[i].first_rank }
 
   // None is missed: a point that has enough others after it within reach is part of a stop.
-  claim every index in 0..points.size {
-    if stays_near(points, index, index + least_count, reach) { is_in(result, index) }
+  claim every rank in 0..points.size {
+    if stays_near(points, rank, rank + least_count, reach) { is_in(result, rank) }
   }
 
-  var stops = List<PointRange>(), first = 0, stray = 0
+  var stops = List<Stop>(), first = 0, stray = 0
   while least_count <= points.size - first {
     invariant 0 <= first <= points.size and 0 <= stray < first + least_count
     invariant every stop in stops {
-      is_stop(stop, points, reach, least_count) and stop.last < first
+      is_stop(stop, points, reach, least_count) and stop.last_rank < first
     }
 
     decreases points.size - first
@@ -44,7 +46,7 @@ pub fn find(points: [Point], reach: Distance, least_count: StopSize) -> List<Poi
         last += 1
       }
 
-      stops.push(PointRange { first, last })
+      stops.push(Stop { first_rank: first, last_rank: last })
       first = last + 1
     }
   }
@@ -68,18 +70,18 @@ spec fn is_near(point: Point, center: Point, reach: Int) -> Bool {
   dx * dx + dy * dy <= reach * reach
 }
 
-// Whether there's a point at each index from `first` up to `end`, all within reach of the first.
+// Whether there's a point at each rank from `first` up to `end`, all within reach of the first.
 spec fn stays_near(points: [Point], first: Int, end: Int, reach: Int) -> Bool {
   0 <= first < end <= points.size
     and every i in first..end { is_near(points[i], points[first], reach) }
 }
 
-spec fn is_stop(stop: PointRange, points: [Point], reach: Int, least_count: Int) -> Bool {
-  stop.last - stop.first + 1 >= least_count
-    and stays_near(points, stop.first, stop.last + 1, reach)
-    and not stays_near(points, stop.first, stop.last + 2, reach)
+spec fn is_stop(stop: Stop, points: [Point], reach: Int, least_count: Int) -> Bool {
+  stop.last_rank - stop.first_rank + 1 >= least_count
+    and stays_near(points, stop.first_rank, stop.last_rank + 1, reach)
+    and not stays_near(points, stop.first_rank, stop.last_rank + 2, reach)
 }
 
-spec fn is_in(stops: [PointRange], index: Int) -> Bool {
-  any stop in stops { stop.first <= index <= stop.last }
+spec fn is_in(stops: [Stop], rank: Int) -> Bool {
+  any stop in stops { stop.first_rank <= rank <= stop.last_rank }
 }

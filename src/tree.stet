@@ -29,7 +29,7 @@ pub const nowhere = Bounds {
   north: i32.min_value(),
 }
 
-// Where a section, or all that's under a node, starts along the recording and lies on the map.
+// Where a section, or all that's under a node, starts along the route and lies on the map.
 pub data Summary { start: Nanometers, bounds: Bounds }
 
 // An unused slot keeps these defaults, which no search matches.

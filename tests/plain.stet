@@ -113,9 +113,9 @@ pub fn Plain.least_walk(self, optional: [Int]) -> Int {
 pub fn Plain.walk(self) -> Int { @walked[@points.size - 1] }
 
 // Returns a point's place among those that are kept.
-fn Plain.place_of(self, number: Int) -> Int? {
-  place = @numbers.partition_point(other => other < number)
-  if @numbers.get(place) == number { place } else { none }
+fn Plain.rank_of(self, number: Int) -> Int? {
+  rank = @numbers.partition_point(other => other < number)
+  if @numbers.get(rank) == number { rank } else { none }
 }
 
 // These two return whether the checkpoint fits. It has to leave the course within the longest.
@@ -139,8 +139,8 @@ pub fn Plain.add_checkpoint_at_pass(
 }
 
 fn Plain.add(edit self, nail: Nail) -> Bool {
-  from = @place_of(nail.from) else return false
-  to = @place_of(nail.to) else return false
+  from = @rank_of(nail.from) else return false
+  to = @rank_of(nail.to) else return false
   if to > from + 1 { return false }
 
   knot = Knot { recorded: @walked[from] + nail.beyond, official: nail.official }
@@ -158,7 +158,7 @@ fn Plain.add(edit self, nail: Nail) -> Bool {
 
 pub fn Plain.length(self) -> Int { @official_at(@walk()) }
 
-pub fn Plain.distance_of(self, index: Int) -> Int? { @official_at(@walked[try @place_of(index)]) }
+pub fn Plain.distance_of(self, index: Int) -> Int? { @official_at(@walked[try @rank_of(index)]) }
 
 pub fn Plain.position_at(self, official: Int) -> Point {
   recorded = @recorded_at(official)
