@@ -1,5 +1,6 @@
 // A packed route that converts between distance from the start and position on the ground.
-// Coordinates and distances are whole millimeters, and points are counted from 0.
+// Coordinates and distances are whole millimeters. A point is named by its index, which is its
+// place in the recording, counting from 0. Leaving points out changes no index.
 
 pub module
 
@@ -267,8 +268,8 @@ pub fn Course.find_stops(self, reach: Distance, least_count: StopSize) -> List<P
 
   stops.find(@route.unpack(), reach, least_count).map(stop => {
     PointRange {
-      first: @selection.number_at(stop.first_rank),
-      last: @selection.number_at(stop.last_rank),
+      first: @selection.index_at(stop.first_rank),
+      last: @selection.index_at(stop.last_rank),
     }
   })
 }
@@ -423,7 +424,7 @@ spec fn Course.recorded_at(self, pass: RoutePass) -> Int {
 // Whether a checkpoint was given for this very point, and not just for a repeat of it.
 internal spec fn Course.was_surveyed(self, index: Int, official: Distance) -> Bool {
   any given in @checkpoints.given {
-    given.spot is :at_point(number) and number == index and given.official == official
+    given.spot is :at_point(at) and at == index and given.official == official
   }
 }
 

@@ -1,4 +1,4 @@
-// Checkpoints as they were given: by point number, so that they stay put whatever is left out.
+// Checkpoints as they were given: by point index, so that they stay put whatever is left out.
 
 part proofs/checkpoint
 
@@ -74,11 +74,11 @@ pub fn spot_of(pass: RoutePass, route: Route, selection: Selection) -> Spot {
   claim not result.is_later_repeat(route.points, selection)
 
   if pass.beyond == 0 {
-    return :at_point(selection.number_at(first_repeat(route, pass.rank)))
+    return :at_point(selection.index_at(first_repeat(route, pass.rank)))
   }
 
   // This step has some length, so its end is the first of any repeats.
-  (from, to) = (selection.number_at(pass.rank), selection.number_at(pass.rank + 1))
+  (from, to) = (selection.index_at(pass.rank), selection.index_at(pass.rank + 1))
   length = route.distance_of(pass.rank + 1) - route.distance_of(pass.rank)
   if pass.beyond == length { :at_point(to) } else { :on_step(from, to, pass.beyond) }
 }
@@ -150,8 +150,8 @@ fn Checkpoint.knot(self, route: Route, selection: Selection) -> Knot fails BadRa
   claim if succeeds { @is_at(result, route.points, selection) }
 
   recorded = match @spot {
-    :at_point(number) => {
-      rank = selection.rank_of(number) else fail :loses_point(@official)
+    :at_point(index) => {
+      rank = selection.rank_of(index) else fail :loses_point(@official)
       route.distance_of(rank)
     }
     :on_step(from, to, beyond) => {

@@ -1,11 +1,12 @@
-// Says which points of a recording are kept. A point's *number* is its place in the recording, and
-// its *rank* is its place among those that are kept, which is its index in a route of just those.
+// Says which points of a recording are kept. There are two ways to count points. A point's *index*
+// is its place in the recording, which never changes, and is all that a user sees. Its *rank* is
+// its place among those that are kept, which is how a route of just those counts it.
 
 part proofs/selection
 
 import ./geometry { Point }
 
-// The numbers of a first and a last point. Both are in the range.
+// The indexes of a first and a last point. Both are in the range.
 pub data PointRange { first: Size, last: Size }
 
 // A range that's left out, and how many points are kept before it.
@@ -34,16 +35,16 @@ pub fn Selection.of(is_kept: [Bool]) -> Selection {
   claim result.is_kept == is_kept
 
   var cuts = List<Cut>(), kept_before = 0
-  for number in 0..is_kept.size {
+  for index in 0..is_kept.size {
     // The cuts are right as far as this point, which may yet lengthen the last of them.
-    invariant kept_before == count_kept(is_kept, number) and describes(cuts, is_kept, number)
+    invariant kept_before == count_kept(is_kept, index) and describes(cuts, is_kept, index)
 
-    if is_kept[number] {
+    if is_kept[index] {
       kept_before += 1
-    } else if number > 0 and not is_kept[number - 1] {
-      cuts[cuts.size - 1].last = number
+    } else if index > 0 and not is_kept[index - 1] {
+      cuts[cuts.size - 1].last = index
     } else {
-      cuts.push(Cut { first: number, last: number, kept_before })
+      cuts.push(Cut { first: index, last: index, kept_before })
     }
   }
 
@@ -55,9 +56,9 @@ pub fn Selection.with_range(self, range: PointRange, is_kept: Bool) -> Selection
   require range.first <= range.last < @point_count
 
   claim result.point_count == @point_count
-  claim every number in 0..@point_count {
-    result.is_kept[number]
-      == if range.first <= number <= range.last { is_kept } else { @is_kept[number] }
+  claim every index in 0..@point_count {
+    result.is_kept[index]
+      == if range.first <= index <= range.last { is_kept } else { @is_kept[index] }
   }
 
   var flags = @flags()
@@ -71,8 +72,8 @@ pub fn Selection.with_ranges_kept(self, ranges: [PointRange]) -> Selection {
   require every range in ranges { range.first <= range.last < @point_count }
 
   claim result.point_count == @point_count
-  claim every number in 0..@point_count {
-    result.is_kept[number] == (@is_kept[number] or is_in_any(ranges, number))
+  claim every index in 0..@point_count {
+    result.is_kept[index] == (@is_kept[index] or is_in_any(ranges, index))
   }
 
   // For each point, this is just past the end of the longest range that starts there.
@@ -87,15 +88,15 @@ pub fn Selection.with_ranges_kept(self, ranges: [PointRange]) -> Selection {
   }
 
   var flags = @flags(), end = 0
-  for number in 0..@point_count {
-    invariant every first in 0..number { ends[first] <= end }
-    invariant every n in number..end { is_in_any(ranges, n) }
+  for index in 0..@point_count {
+    invariant every first in 0..index { ends[first] <= end }
+    invariant every n in index..end { is_in_any(ranges, n) }
     invariant every n in 0..@point_count {
-      flags[n] == (@is_kept[n] or (n < number and is_in_any(ranges, n)))
+      flags[n] == (@is_kept[n] or (n < index and is_in_any(ranges, n)))
     }
 
-    end = max(end, ends[number])
-    if number < end { flags[number] = true }
+    end = max(end, ends[index])
+    if index < end { flags[index] = true }
   }
 
   Selection.of(flags)
@@ -116,7 +117,7 @@ pub fn Selection.flags(self) -> List<Bool> {
 }
 
 pub fn Selection.keeps_all(self) -> Bool {
-  claim result == every number in 0..@point_count { @is_kept[number] }
+  claim result == every index in 0..@point_count { @is_kept[index] }
 
   prove if @cuts.first() is some(cut) { not @is_kept[cut.first] }
   @cuts.is_empty()
@@ -139,19 +140,19 @@ pub fn Selection.left_out_since(self, earlier: Selection) -> List<PointRange> {
 }
 
 // Returns none if the point is left out, or doesn't exist.
-pub inline fn Selection.rank_of(self, number: Int) -> Size? {
+pub inline fn Selection.rank_of(self, index: Int) -> Size? {
   claim never panics
-  claim (result is not none) == @keeps(number)
-  claim if result is some(rank) { rank == @rank(number) }
+  claim (result is not none) == @keeps(index)
+  claim if result is some(rank) { rank == @rank(index) }
 
-  if not (0 <= number < @point_count) { return none }
-  passed = @cuts.partition_point(each => each.first <= number)
+  if not (0 <= index < @point_count) { return none }
+  passed = @cuts.partition_point(each => each.first <= index)
   proof ranks_after_cut(self, passed)
-  cut = @cuts.get(passed - 1) else return number
-  if number > cut.last { cut.kept_before + (number - cut.last - 1) } else { none }
+  cut = @cuts.get(passed - 1) else return index
+  if index > cut.last { cut.kept_before + (index - cut.last - 1) } else { none }
 }
 
-pub fn Selection.number_at(self, rank: Size) -> Size {
+pub fn Selection.index_at(self, rank: Size) -> Size {
   claim if rank < @kept_count() { @keeps(result) and @rank(result) == rank }
 
   passed = @cuts.partition_point(each => each.kept_before <= rank)

@@ -4,10 +4,10 @@ test "ranges are listed in order, and those that touch are one" {
   expect not selection.keeps_all()
 }
 
-test "with nothing left out, a point's rank is its number" {
+test "with nothing left out, a point's rank is its index" {
   selection = Selection(3)
   expect selection.keeps_all() and Selection.of([true, true, true]).keeps_all()
-  expect selection.rank_of(2) == 2 and selection.number_at(2) == 2
+  expect selection.rank_of(2) == 2 and selection.index_at(2) == 2
   expect selection.rank_of(each(Int.min_value(), -1, 3, Int.max_value())) is none
 }
 
@@ -16,12 +16,12 @@ test "the kept points are counted in order" (is_kept: List<Bool>) {
   expect selection.flags() == is_kept
 
   var rank = 0
-  for number, flag in is_kept {
+  for index, flag in is_kept {
     if flag {
-      expect selection.rank_of(number) == rank and selection.number_at(rank) == number
+      expect selection.rank_of(index) == rank and selection.index_at(rank) == index
       rank += 1
     } else {
-      expect selection.rank_of(number) is none
+      expect selection.rank_of(index) is none
     }
   }
 }

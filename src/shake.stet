@@ -40,7 +40,7 @@ pub fn take_out(
     is_kept[stop.first + 1..stop.last].fill(false)
   }
 
-  start = selection.number_at(0)
+  start = selection.index_at(0)
   prove every n in 0..recording.size {
     if selection.keeps(n) and n != start { start < n and selection.rank(n) > 0 }
   }
@@ -58,9 +58,9 @@ pub fn take_out(
     }
 
     match given.spot {
-      :at_point(number) => {
-        is_kept[number] = true
-        fixed.push(number)
+      :at_point(index) => {
+        is_kept[index] = true
+        fixed.push(index)
       }
       :on_step(from, to, _) => (is_kept[from], is_kept[to]) = (true, true)
     }
@@ -99,12 +99,12 @@ fn keep_apart(fixed: [Size], recording: [Point], was_kept: [Bool], edit is_kept:
       }
     }
 
-    if detour(recording, fixed[i - 1], fixed[i], was_kept, is_kept) is some(number) {
+    if detour(recording, fixed[i - 1], fixed[i], was_kept, is_kept) is some(index) {
       spec before = is_kept
-      is_kept[number] = true
+      is_kept[index] = true
 
       // This point is the detour for its own pair, and the earlier pairs still have theirs.
-      prove is_least_detour(number, recording, fixed[i - 1], fixed[i], was_kept, is_kept)
+      prove is_least_detour(index, recording, fixed[i - 1], fixed[i], was_kept, is_kept)
       prove every j in 1..i {
         every n in 0..recording.size {
           if is_least_detour(n, recording, fixed[j - 1], fixed[j], was_kept, before) {
@@ -133,26 +133,26 @@ fn detour(recording: [Point], from: Size, to: Size, was_kept: [Bool], is_kept: [
 
   claim (result is none)
     == (moves(recording, from, to, is_kept) or not moves(recording, from, to, was_kept))
-  claim if result is some(number) { is_nearest(number, recording, from, to, was_kept) }
+  claim if result is some(index) { is_nearest(index, recording, from, to, was_kept) }
 
   place = recording[from]
   var nearest: Size? = none
-  for number in from + 1..to + 1 {
+  for index in from + 1..to + 1 {
     invariant if nearest is some(best) {
-      is_nearest(best, recording, from, number - 1, was_kept)
+      is_nearest(best, recording, from, index - 1, was_kept)
     } else {
-      not moves(recording, from, number - 1, was_kept)
+      not moves(recording, from, index - 1, was_kept)
     }
 
-    if not was_kept[number] or recording[number] == place { continue }
-    if is_kept[number] { return none }
+    if not was_kept[index] or recording[index] == place { continue }
+    if is_kept[index] { return none }
 
     if nearest is some(best)
-        and squared_gap(recording[best], place) <= squared_gap(recording[number], place) {
+        and squared_gap(recording[best], place) <= squared_gap(recording[index], place) {
       continue
     }
 
-    nearest = number
+    nearest = index
   }
 
   nearest

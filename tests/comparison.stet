@@ -139,12 +139,12 @@ pub fn first_difference_without_stops(points: [Point], count: Size, edit rng: ra
   for at, range in ranges {
     if at > 0 and ranges[at - 1].last + 1 >= range.first { return "the order of {ranges}" }
     if not plain.set_kept(range.first, range.last, false) { return "whether {range} can go" }
-    for number in range.first..=range.last { gone.add(number) }
+    for index in range.first..=range.last { gone.add(index) }
   }
 
   if not Set.of(inside).has_all(gone) { return "whether {ranges} were kept, and inside stops" }
-  for number in inside.filter(number => not gone.has(number)) {
-    if plain.set_kept(number, number, false) { return "whether point {number} is needed" }
+  for index in inside.filter(index => not gone.has(index)) {
+    if plain.set_kept(index, index, false) { return "whether point {index} is needed" }
   }
 
   // Longer courses have too many choices, and rounding can favor any of them by a nanometer.

@@ -7,15 +7,15 @@ import course { Landmark, Pass, Point, PointRange }
 
 data Knot { recorded: Int, official: Int }
 
-// A checkpoint that's `beyond` point number `from` on the step to `to`. At a point, both are that
-// point.
+// A checkpoint that's `beyond` the point with the index `from` on the step to `to`. At a point,
+// both are that point.
 data Nail { from: Int, to: Int, beyond: Int, official: Int }
 
-// `numbers`, `points` and `walked` are of the kept points. `walked`, `beyond` and a knot's
+// `indexes`, `points` and `walked` are of the kept points. `walked`, `beyond` and a knot's
 // `recorded` are in nanometers.
 pub type Plain {
   recording: List<Point>,
-  numbers: List<Int>,
+  indexes: List<Int>,
   points: List<Point>,
   walked: List<Int>,
   knots: List<Knot>,
@@ -27,8 +27,8 @@ data Sample { step: Int, fraction: F64, gap: F64, is_abreast: Bool = false }
 
 pub fn Plain.new(points: [Point]) -> Plain { keeping(points, List.filled_by(points.size, n => n)) }
 
-fn keeping(recording: [Point], numbers: [Int]) -> Plain {
-  points = numbers.map(number => recording[number])
+fn keeping(recording: [Point], indexes: [Int]) -> Plain {
+  points = indexes.map(index => recording[index])
   var walked: List<Int> = [0]
   for i in 1..points.size {
     (dx, dy) = (F64(points[i].x - points[i - 1].x), F64(points[i].y - points[i - 1].y))
@@ -36,19 +36,19 @@ fn keeping(recording: [Point], numbers: [Int]) -> Plain {
   }
 
   knots: List<Knot> = [Knot { recorded: 0, official: 0 }]
-  Plain { recording: copy recording, numbers: copy numbers, points, walked, knots, nails: [] }
+  Plain { recording: copy recording, indexes: copy indexes, points, walked, knots, nails: [] }
 }
 
 // Leaves out a range or puts it back, by starting again and entering every checkpoint. It returns
 // whether that can be done, and the course has to stay within the longest.
 pub fn Plain.set_kept(edit self, first: Int, last: Int, is_kept: Bool) -> Bool {
   if not (0 <= first <= last < @recording.size) { return false }
-  numbers = @numbers.filter(number => number < first)
+  indexes = @indexes.filter(index => index < first)
     + List.filled_by(if is_kept { last - first + 1 } else { 0 }, n => first + n)
-    + @numbers.filter(number => number > last)
-  if numbers.size < 2 { return false }
+    + @indexes.filter(index => index > last)
+  if indexes.size < 2 { return false }
 
-  var fresh = keeping(@recording, numbers)
+  var fresh = keeping(@recording, indexes)
   for nail in @nails {
     if not fresh.add(nail) { return false }
   }
@@ -68,18 +68,18 @@ pub fn Plain.put_back_ranges(edit self, ranges: [PointRange]) -> Bool {
   true
 }
 
-// Returns the first and last numbers of each range that's left out.
+// Returns the first and last indexes of each range that's left out.
 pub fn Plain.left_out(self) -> List<(Int, Int)> {
   var ranges = List<(Int, Int)>(), next = 0
-  for number in @numbers + [@recording.size] {
-    if number > next { ranges.push((next, number - 1)) }
-    next = number + 1
+  for index in @indexes + [@recording.size] {
+    if index > next { ranges.push((next, index - 1)) }
+    next = index + 1
   }
 
   ranges
 }
 
-// Returns the numbers of the kept points that are between a stop's first and last.
+// Returns the indexes of the kept points that are between a stop's first and last.
 pub fn Plain.inside_stops(self, reach: Int, least_count: Int) -> List<Int> {
   var inside = List<Int>(), at = 0
   while at < @points.size {
@@ -89,7 +89,7 @@ pub fn Plain.inside_stops(self, reach: Int, least_count: Int) -> List<Int> {
       dx * dx + dy * dy > i128(reach) * reach
     }) else rest.size
 
-    if count >= least_count { inside.extend(@numbers[at + 1..at + count - 1]) }
+    if count >= least_count { inside.extend(@indexes[at + 1..at + count - 1]) }
     at += if count >= least_count { count } else { 1 }
   }
 
@@ -101,21 +101,21 @@ pub fn Plain.inside_stops(self, reach: Int, least_count: Int) -> List<Int> {
 pub fn Plain.least_walk(self, optional: [Int]) -> Int {
   claim terminates
 
-  number = optional.first() else return @walk()
+  index = optional.first() else return @walk()
 
   // allow(deep-input): trying every choice is only feasible for a dozen points or so.
   with_it = @least_walk(optional[1..])
   var without = copy self
-  if not without.set_kept(number, number, false) { return with_it }
+  if not without.set_kept(index, index, false) { return with_it }
   min(with_it, without.least_walk(optional[1..]))
 }
 
 pub fn Plain.walk(self) -> Int { @walked[@points.size - 1] }
 
 // Returns a point's place among those that are kept.
-fn Plain.rank_of(self, number: Int) -> Int? {
-  rank = @numbers.partition_point(other => other < number)
-  if @numbers.get(rank) == number { rank } else { none }
+fn Plain.rank_of(self, index: Int) -> Int? {
+  rank = @indexes.partition_point(other => other < index)
+  if @indexes.get(rank) == index { rank } else { none }
 }
 
 // These two return whether the checkpoint fits. It has to leave the course within the longest.
@@ -132,10 +132,10 @@ pub fn Plain.add_checkpoint_at_pass(
   bottoms = @bottoms(landmark)
   bottom = bottoms.get(pass_index) else return false
   (step, recorded) = (bottom.step, @recorded_of(bottom))
-  if @walked.find(recorded) is some(first) { return @add_checkpoint(@numbers[first], official) }
+  if @walked.find(recorded) is some(first) { return @add_checkpoint(@indexes[first], official) }
 
   beyond = recorded - @walked[step]
-  @add(Nail { from: @numbers[step], to: @numbers[step + 1], beyond, official })
+  @add(Nail { from: @indexes[step], to: @indexes[step + 1], beyond, official })
 }
 
 fn Plain.add(edit self, nail: Nail) -> Bool {

@@ -63,8 +63,8 @@ test "stops are those that a plain search of the kept points finds" (
 ) {
   all = [(0, 0, true)] + spots.map(((x, y, is_kept)) => (Int(x), Int(y), is_kept)) + [(1, 1, true)]
   var race = Course(all.map(((x, y, _)) => Point { x, y })), kept = List<(Int, Int, Int)>()
-  for number, (x, y, is_kept) in all {
-    if is_kept { kept.push((number, x, y)) } else { race.leave_out(number, number) }
+  for index, (x, y, is_kept) in all {
+    if is_kept { kept.push((index, x, y)) } else { race.leave_out(index, index) }
   }
 
   var expected = List<(Int, Int)>(), at = 0

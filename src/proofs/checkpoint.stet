@@ -3,7 +3,7 @@ part of checkpoint
 // Whether the spot's point is kept, or its step is still one from a kept point to the next.
 pub spec fn Spot.is_on(self, selection: Selection) -> Bool {
   match self {
-    :at_point(number) => selection.keeps(number)
+    :at_point(index) => selection.keeps(index)
     :on_step(from, to, _) => selection.keeps(from)
       and selection.keeps(to)
       and selection.rank(to) == selection.rank(from) + 1
@@ -12,14 +12,14 @@ pub spec fn Spot.is_on(self, selection: Selection) -> Bool {
 
 // Whether the spot is a point that's at the same place as the kept point before it.
 pub spec fn Spot.is_later_repeat(self, kept: [Point], selection: Selection) -> Bool {
-  self is :at_point(number)
-    and kept.get(selection.rank(number) - 1) == kept.get(selection.rank(number))
+  self is :at_point(index)
+    and kept.get(selection.rank(index) - 1) == kept.get(selection.rank(index))
 }
 
 // How far the spot is along the kept points, before any stretching.
 pub spec fn Spot.recorded(self, kept: [Point], selection: Selection) -> Int {
   match self {
-    :at_point(number) => walked(kept, selection.rank(number))
+    :at_point(index) => walked(kept, selection.rank(index))
     :on_step(from, _, beyond) => walked(kept, selection.rank(from)) + beyond
   }
 }

@@ -9,72 +9,69 @@ pub spec fn is_taken_out(
   checkpoints: [Checkpoint],
   recording: [Point],
 ) -> Bool {
-  chosen.point_count == earlier.point_count == recording.size
-    and every number in 0..recording.size {
-      if not earlier.keeps(number) {
-        not chosen.keeps(number)
-      } else if is_tied(checkpoints, number) or not is_inside(found, number) {
-        chosen.keeps(number)
-      } else {
-        not chosen.keeps(number) or any from in 0..number {
-          any to in number + 1..recording.size {
-            is_fixed(earlier, checkpoints, from)
-              and is_fixed(earlier, checkpoints, to)
-              and is_least_detour(number, recording, from, to, earlier.is_kept, chosen.is_kept)
-          }
+  chosen.point_count == earlier.point_count == recording.size and every index in 0..recording.size {
+    if not earlier.keeps(index) {
+      not chosen.keeps(index)
+    } else if is_tied(checkpoints, index) or not is_inside(found, index) {
+      chosen.keeps(index)
+    } else {
+      not chosen.keeps(index) or any from in 0..index {
+        any to in index + 1..recording.size {
+          is_fixed(earlier, checkpoints, from)
+            and is_fixed(earlier, checkpoints, to)
+            and is_least_detour(index, recording, from, to, earlier.is_kept, chosen.is_kept)
         }
       }
     }
+  }
 }
 
-spec fn is_inside(found: [PointRange], number: Int) -> Bool {
-  any stop in found { stop.first < number < stop.last }
+spec fn is_inside(found: [PointRange], index: Int) -> Bool {
+  any stop in found { stop.first < index < stop.last }
 }
 
 // Whether a checkpoint is at this point, or on a step that it's an end of.
-spec fn is_tied(checkpoints: [Checkpoint], number: Int) -> Bool {
+spec fn is_tied(checkpoints: [Checkpoint], index: Int) -> Bool {
   any given in checkpoints {
     match given.spot {
-      :at_point(at) => at == number
-      :on_step(from, to, _) => from == number or to == number
+      :at_point(at) => at == index
+      :on_step(from, to, _) => from == index or to == index
     }
   }
 }
 
 // Whether a point is the start or a checkpoint, and so has an official distance of its own.
-spec fn is_fixed(selection: Selection, checkpoints: [Checkpoint], number: Int) -> Bool {
-  (selection.keeps(number) and selection.rank(number) == 0)
-    or any given in checkpoints { given.spot is :at_point(at) and at == number }
+spec fn is_fixed(selection: Selection, checkpoints: [Checkpoint], index: Int) -> Bool {
+  (selection.keeps(index) and selection.rank(index) == 0)
+    or any given in checkpoints { given.spot is :at_point(at) and at == index }
 }
 
 // Whether this is a kept point that's somewhere other than `from`.
-spec fn is_away(number: Int, recording: [Point], from: Int, is_kept: [Bool]) -> Bool {
-  is_kept.get(number) == true and recording.get(number) != recording.get(from)
+spec fn is_away(index: Int, recording: [Point], from: Int, is_kept: [Bool]) -> Bool {
+  is_kept.get(index) == true and recording.get(index) != recording.get(from)
 }
 
 // Whether this is the only kept point from `from` to `to` that's away from their place, and none of
 // those that were kept is nearer.
 spec fn is_least_detour(
-  number: Int,
+  index: Int,
   recording: [Point],
   from: Int,
   to: Int,
   was_kept: [Bool],
   is_kept: [Bool],
 ) -> Bool {
-  0 <= from < number < to < recording.size
-    and is_nearest(number, recording, from, to, was_kept)
-    and every other in from..=to {
-      is_away(other, recording, from, is_kept) == (other == number)
-    }
+  0 <= from < index < to < recording.size
+    and is_nearest(index, recording, from, to, was_kept)
+    and every other in from..=to { is_away(other, recording, from, is_kept) == (other == index) }
 }
 
-spec fn is_nearest(number: Int, recording: [Point], from: Int, to: Int, was_kept: [Bool]) -> Bool {
-  0 <= from < number <= to < recording.size
-    and is_away(number, recording, from, was_kept)
+spec fn is_nearest(index: Int, recording: [Point], from: Int, to: Int, was_kept: [Bool]) -> Bool {
+  0 <= from < index <= to < recording.size
+    and is_away(index, recording, from, was_kept)
     and every other in from..=to {
       not is_away(other, recording, from, was_kept)
-        or squared(recording[number], recording[from]) <= squared(recording[other], recording[from])
+        or squared(recording[index], recording[from]) <= squared(recording[other], recording[from])
     }
 }
 
@@ -84,7 +81,7 @@ spec fn squared(point: Point, place: Point) -> Int {
 
 // Whether the kept points from `from` to `to` are more than one place.
 spec fn moves(recording: [Point], from: Int, to: Int, is_kept: [Bool]) -> Bool {
-  any number in from..=to { is_away(number, recording, from, is_kept) }
+  any index in from..=to { is_away(index, recording, from, is_kept) }
 }
 
 // If two selections agree on whether the course moves from each fixed point to the next, they agree
