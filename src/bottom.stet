@@ -3,27 +3,12 @@
 import masks
 import cpu/simd512
 import ./chord { max_step_length, steps_per_row }
-import ./gaps { Bottom, Leg, far_away }
+import ./gaps { Leg, Sample, far_away }
 import ./geometry { Point }
 import ./lanes { fold, greater, lane_count, lanes_of, lesser, rounding }
 import ./narrow { NearSteps, rows_per_section }
 import ./route { Route }
-
-// The places here are ranks of points, and everything between the two peaks is in narrow
-// sections.
-pub data Dip {
-  from: Size,  // The peaks on either side.
-  to: Size,
-
-  // The bottom is where the sketch is no higher than `ceiling`. Going outward from `first` and
-  // `last`, once the sketch has risen above that it stays there.
-  first: Size,
-  last: Size,
-  ceiling: F64,
-
-  // The sketch followed the steps of any chord that drifts by more.
-  max_drift: u8,
-}
+import ./sketch { Dip }
 
 // Each lane's nearest step so far, as judged by F32s.
 type Leaders {
@@ -43,7 +28,7 @@ const greatest_exact = F32(1 << 24)
 const gap_error = 8.0 * rounding
 
 // Returns the first of the dip's nearest spots.
-pub inline fn find(route: Route, target: Point, outline: Dip) -> Bottom {
+pub inline fn find(route: Route, target: Point, outline: Dip) -> Sample {
   // The points that fill out the last section would all tie with the finish.
   dip = Dip { ..outline, to: min(outline.to, route.point_count - 1) }
   (low, high) = rows_to_search(route, target, dip)
@@ -86,7 +71,7 @@ simd fn starts_above(route: Route, target: Point, dip: Dip, row: Size) -> Bool {
 }
 
 // Returns the bottom, if one step is nearer than all the rest by more than F32s could be wrong.
-inline fn standout(route: Route, target: Point, dip: Dip, low: Size, high: Size) -> Bottom? {
+inline fn standout(route: Route, target: Point, dip: Dip, low: Size, high: Size) -> Sample? {
   // A step that could be the nearest starts within this of the target.
   magnitude = F32(dip.ceiling + max_step_length)
   if magnitude > greatest_exact / 2.0 or high - low > u32.max_value() { return none }
@@ -118,7 +103,7 @@ inline fn standout(route: Route, target: Point, dip: Dip, low: Size, high: Size)
   lane = try leaders.clear_winner(magnitude)
   (x, y) = (F64(leaders.x[lane]), F64(leaders.y[lane]))
   leg = Leg { x, y, dx: F64(leaders.dx[lane]), dy: F64(leaders.dy[lane]) }
-  Bottom { leg, sample: leg.nearest((low + leaders.rows[lane]) * steps_per_row + lane) }
+  leg.nearest((low + leaders.rows[lane]) * steps_per_row + lane)
 }
 
 // Returns the square of a step's least gap. A step that's surely leaving is nearest at its start,
@@ -157,7 +142,7 @@ inline fn steps_of(route: Route, row: Size, target: Point) -> NearSteps {
 }
 
 // Searches the steps between two points.
-simd fn sample_every_step(route: Route, target: Point, from: Size, to: Size) -> Bottom {
+simd fn sample_every_step(route: Route, target: Point, from: Size, to: Size) -> Sample {
   require from < to  // With no step to sample, the pass would be silently lost.
 
   simd512.enable()
@@ -166,10 +151,9 @@ simd fn sample_every_step(route: Route, target: Point, from: Size, to: Size) -> 
     steps = steps_of(route, row, target)
     for step in max(from, row * steps_per_row)..min(to, (row + 1) * steps_per_row) {
       leg = steps.leg(step % steps_per_row)
-      if step == 0 { best = Bottom { leg, sample: leg.start(0) } }
+      if step == 0 { best = leg.start(0) }
       leg.each_sample(step, sample => {
-        spot = Bottom { leg, sample }
-        if spot.is_nearer_than(best) { best = spot }
+        if sample.is_nearer_than(best) { best = sample }
       })
     }
   }

@@ -4,7 +4,7 @@
 import cpu/simd512
 import ./block { steps_per_block }
 import ./chord { steps_per_row }
-import ./gaps { Bottom, Leg, far_away }
+import ./gaps { Leg, Sample, far_away }
 import ./geometry { Point }
 import ./lanes { lesser }
 import ./narrow { Narrow, chord_count, steps_per_section }
@@ -22,12 +22,12 @@ type DipFinder {
   extreme: F64 = F64.infinity(),
 
   // The first of the nearest spots since that greatest gap.
-  nearest: Bottom = far_away,
-  bottoms: List<Bottom> = [],
+  nearest: Sample = far_away,
+  bottoms: List<Sample> = [],
 }
 
 // Returns the bottom of each dip, in order. What's outside the area counts as infinitely far away.
-pub fn bottoms(route: Route, target: Point, area: Bounds, wobble: F64) -> List<Bottom> {
+pub fn bottoms(route: Route, target: Point, area: Bounds, wobble: F64) -> List<Sample> {
   var dips = DipFinder { wobble }
   var next_section = 0
   for index in route.tree.sections_in(area) {
@@ -59,7 +59,7 @@ simd fn DipFinder.add_narrow(
   for row in 0..2 * chord_count {
     legs = section.steps_near(tape, row, target).legs()
     first = first_step + row * steps_per_row
-    @add_start(legs.leg(0), first)
+    @add(legs.leg(0).start(first))
     if legs.nearing().is_monotonic() { continue }
     for k in 0..steps_per_row { @add_step(legs.leg(k), first + k) }
   }
@@ -75,7 +75,7 @@ fn DipFinder.add_wide(edit self, section: Wide, first_step: Size, target: Point,
     steps = section.block(index)
     first = first_step + index * steps_per_block
     var x = F64(steps.first_point().x - target.x), y = F64(steps.first_point().y - target.y)
-    @add_start(Leg { x, y, dx: 0.0, dy: 0.0 }, first)
+    @add(Leg { x, y, dx: 0.0, dy: 0.0 }.start(first))
 
     // The course ends in a section that isn't full, and unlike a narrow one it isn't filled out.
     has_next = section.step_count == steps_per_section or index + 1 < section.block_count()
@@ -87,16 +87,12 @@ fn DipFinder.add_wide(edit self, section: Wide, first_step: Size, target: Point,
   }
 }
 
-inline fn DipFinder.add_start(edit self, leg: Leg, step: Size) {
-  @add(Bottom { leg, sample: leg.start(step) })
+inline fn DipFinder.add_step(edit self, leg: Leg, rank: Size) {
+  leg.each_sample(rank, sample => @add(sample))
 }
 
-inline fn DipFinder.add_step(edit self, leg: Leg, step: Size) {
-  leg.each_sample(step, sample => @add(Bottom { leg, sample }))
-}
-
-inline fn DipFinder.add(edit self, spot: Bottom) {
-  gap = spot.sample.gap
+inline fn DipFinder.add(edit self, spot: Sample) {
+  gap = spot.gap
   if gap > @extreme + if @is_in_dip { @wobble } else { 0.0 } {
     if @is_in_dip { @bottoms.push(@nearest) }
     (@is_in_dip, @extreme, @nearest) = (false, gap, spot)

@@ -1,5 +1,3 @@
-import ./gaps { Sample }
-
 test "only the row that's abreast of a landmark is sampled in full, whatever the radius" {
   route = Route(List.filled_by(100 * steps_per_section + 1, i => Point { x: i * 100, y: i % 2 }))
   position = Point { x: 40 * steps_per_section * 100 + 4000, y: 5000 }
@@ -21,11 +19,11 @@ test "only the row that's abreast of a landmark is sampled in full, whatever the
 
 test "a spot isn't passed over because only the float of a later tie is low enough to start a dip" {
   var dips = DipFinder { wobble: 250.0, extreme: 0.0 }
-  for step, (x, gap) in [(1250.0, 1250.0), (1000.0, 1000.0), (-1000.0, 999.999_999)] {
+  for rank, (x, gap) in [(1250.0, 1250.0), (1000.0, 1000.0), (-1000.0, 999.999_999)] {
     leg = Leg { x, y: 0.0, dx: 0.0, dy: 0.0 }
-    dips.add(Bottom { leg, sample: Sample { step, fraction: 0.0, gap } })
+    dips.add(Sample { leg, rank, fraction: 0.0, gap })
   }
 
   dips.add(far_away)
-  expect dips.bottoms.map(found => found.sample.step) == [1]
+  expect dips.bottoms.map(found => found.rank) == [1]
 }

@@ -8,20 +8,19 @@ import ./squared_gap { SquaredGap }
 // This many millimeters exceed any float error in the difference of two gaps.
 pub const float_slack = 0.001
 
-// A spot that's some fraction of the way along a step, and its gap from the landmark. Unless it's
-// abreast of the landmark, it's one of the step's ends. `step` is the rank of the step's first
-// point.
-pub data Sample { step: Size, fraction: F64, gap: F64, is_abreast: Bool = false }
-
 // A step or a chord: where it starts, and how far it moves.
 pub data Leg { x: F64, y: F64, dx: F64, dy: F64 }
 
-// A spot that may be the nearest of its dip, and the step that it's on.
-pub data Bottom { leg: Leg, sample: Sample }
+// A spot that's some fraction of the way along a leg, and its gap from the landmark. Unless it's
+// abreast of the landmark, it's one of the leg's ends. `rank` is that of the leg's first point.
+pub data Sample { leg: Leg, rank: Size, fraction: F64, gap: F64, is_abreast: Bool = false }
 
-pub const far_away = Bottom {
+// This stands for any part of the course that's out of reach.
+pub const far_away = Sample {
   leg: Leg { x: 0.0, y: 0.0, dx: 0.0, dy: 0.0 },
-  sample: Sample { step: 0, fraction: 0.0, gap: F64.infinity() },
+  rank: 0,
+  fraction: 0.0,
+  gap: F64.infinity(),
 }
 
 // Sixteen legs, end to end.
@@ -39,17 +38,17 @@ pub inline fn gap_at(x: F64, y: F64) -> F64 { (x * x + y * y).sqrt() }
 
 // This is exact. Two spots that are equally near can have different floats, and two that aren't can
 // have the same.
-pub inline fn Bottom.is_nearer_than(self, other: Bottom) -> Bool {
-  if @sample.gap >= other.sample.gap + float_slack { return false }
-  if @sample.gap < other.sample.gap - float_slack { return true }
+pub inline fn Sample.is_nearer_than(self, other: Sample) -> Bool {
+  if @gap >= other.gap + float_slack { return false }
+  if @gap < other.gap - float_slack { return true }
 
   // A stop can repeat one point thousands of times.
-  if not (@sample.is_abreast or other.sample.is_abreast) and @end() == other.end() { return false }
+  if not (@is_abreast or other.is_abreast) and @end() == other.end() { return false }
   @squared_gap().is_less(other.squared_gap())
 }
 
-inline fn Bottom.squared_gap(self) -> SquaredGap {
-  if @sample.is_abreast {
+inline fn Sample.squared_gap(self) -> SquaredGap {
+  if @is_abreast {
     return SquaredGap.of_line(Int(@leg.x), Int(@leg.y), Int(@leg.dx), Int(@leg.dy))
   }
 
@@ -58,36 +57,37 @@ inline fn Bottom.squared_gap(self) -> SquaredGap {
 }
 
 // Returns where a spot that isn't abreast is.
-inline fn Bottom.end(self) -> (F64, F64) {
-  (@leg.x + @sample.fraction * @leg.dx, @leg.y + @sample.fraction * @leg.dy)
+inline fn Sample.end(self) -> (F64, F64) {
+  (@leg.x + @fraction * @leg.dx, @leg.y + @fraction * @leg.dy)
 }
 
-pub inline fn Leg.start(self, step: Size) -> Sample {
-  Sample { step, fraction: 0.0, gap: gap_at(@x, @y) }
+pub inline fn Leg.start(self, rank: Size) -> Sample {
+  Sample { leg: self, rank, fraction: 0.0, gap: gap_at(@x, @y) }
 }
 
 // Returns the spot on the leg's line that's abreast of the landmark.
-pub inline fn Leg.abreast(self, step: Size) -> Sample {
+pub inline fn Leg.abreast(self, rank: Size) -> Sample {
   aside = @x * @dy - @y * @dx
   gap = (aside * aside / @squared()).sqrt()
 
   // On a very long leg, rounding can put a spot that's just short of the end past it.
-  Sample { step, fraction: lesser(@ahead() / @squared(), 1.0), gap, is_abreast: true }
+  Sample { leg: self, rank, fraction: lesser(@ahead() / @squared(), 1.0), gap, is_abreast: true }
 }
 
 // Along a straight step the gap can only fall and then rise, so it's enough to sample the spot
 // that's abreast of the landmark, if there is one, and the end. The start is the last step's end.
-pub inline fn Leg.each_sample(self, step: Size, visit: fn(Sample)) {
-  if @comes_abreast() { visit(@abreast(step)) }
-  visit(Sample { step, fraction: 1.0, gap: gap_at(@x + @dx, @y + @dy) })
+pub inline fn Leg.each_sample(self, rank: Size, visit: fn(Sample)) {
+  if @comes_abreast() { visit(@abreast(rank)) }
+  visit(Sample { leg: self, rank, fraction: 1.0, gap: gap_at(@x + @dx, @y + @dy) })
 }
 
 // Returns the nearest of each_sample's samples.
-pub inline fn Leg.nearest(self, step: Size) -> Sample {
-  (foot, end_gap) = (@abreast(step), gap_at(@x + @dx, @y + @dy))
+pub inline fn Leg.nearest(self, rank: Size) -> Sample {
+  (foot, end_gap) = (@abreast(rank), gap_at(@x + @dx, @y + @dy))
   is_foot = @comes_abreast()
   Sample {
-    step,
+    leg: self,
+    rank,
     fraction: if is_foot { foot.fraction } else { 1.0 },
     gap: if is_foot { foot.gap } else { end_gap },
     is_abreast: is_foot,

@@ -6,13 +6,13 @@
 // hairpin stay separate even if the whole turn is inside it.
 
 import cpu/simd512
-import ./bottom { Dip }
+import ./bottom
 import ./dips
-import ./gaps { Bottom, float_slack }
+import ./gaps { Sample, float_slack }
 import ./geometry { Distance, Nanometers, Point, length_of, share }
 import ./lanes { greater }
 import ./route { Route }
-import ./sketch { Search }
+import ./sketch { Dip, Search }
 import ./tree { Bounds }
 
 // More than a measuring bicycle weaves, and less than the tightest turnaround.
@@ -77,18 +77,18 @@ fn search_in_full(route: Route, landmark: Landmark, search: Search) -> List<Rout
     .filter_map(found => pass_within(found, landmark))
 }
 
-inline fn pass_within(found: Bottom, landmark: Landmark) -> RoutePass? {
-  Bottom { leg, sample } = found
-  if sample.gap >= F64(landmark.radius) + 0.5 { return none }
+inline fn pass_within(found: Sample, landmark: Landmark) -> RoutePass? {
+  if found.gap >= F64(landmark.radius) + 0.5 { return none }
 
   // The position comes from the rounded distance, so that it's where a marker there would be.
+  leg = found.leg
   length = length_of(leg.dx, leg.dy)
-  beyond = share(length, sample.fraction)
+  beyond = share(length, found.fraction)
   fraction = beyond / greater(length, 1.0)
   position = Point {
     x: landmark.position.x + Int(leg.x + share(leg.dx, fraction)),
     y: landmark.position.y + Int(leg.y + share(leg.dy, fraction)),
   }
 
-  RoutePass { rank: sample.step, beyond: Int(beyond), position, gap: Int(sample.gap.round()) }
+  RoutePass { rank: found.rank, beyond: Int(beyond), position, gap: Int(found.gap.round()) }
 }

@@ -7,7 +7,6 @@
 
 import masks
 import cpu/simd512
-import ./bottom { Dip }
 import ./chord { max_step_length, steps_per_chord, steps_per_row }
 import ./gaps { Leg, Nearing, gap_at }
 import ./geometry { Point, nanometers_per_mm }
@@ -18,6 +17,22 @@ import ./tree { Bounds, Cursor }
 
 // Dips that are beyond `radius` needn't be found, and the gap doesn't matter beyond `reach`.
 pub data Search { target: Point, radius: F64, wobble: F64, reach: Size }
+
+// The outline of a dip, in which bottom.stet finds the very spot. The places here are ranks of
+// points, and everything between the two peaks is in narrow sections.
+pub data Dip {
+  from: Size,  // The peaks on either side.
+  to: Size,
+
+  // The bottom is where the sketch is no higher than `ceiling`. Going outward from `first` and
+  // `last`, once the sketch has risen above that it stays there.
+  first: Size,
+  last: Size,
+  ceiling: F64,
+
+  // The sketch followed the steps of any chord that drifts by more.
+  max_drift: u8,
+}
 
 // Places are ranks of points.
 type Sketch {

@@ -1,5 +1,6 @@
 import random
 import /bench/streets
+import ./bottom
 import ./dips
 import ./gaps { Sample }
 
@@ -9,12 +10,8 @@ fn search_for(target: Point, radius: Int, wobble: Int) -> Search {
 
 fn bottoms(route: Route, search: Search, max_drift: u8) -> List<Sample>? {
   var found = List<Sample>()
-  outcome = each_dip(
-    route,
-    search,
-    max_drift,
-    dip => found.push(bottom.find(route, search.target, dip).sample),
-  )
+  outcome =
+    each_dip(route, search, max_drift, dip => found.push(bottom.find(route, search.target, dip)))
   if outcome is :settled { found } else { none }
 }
 
@@ -53,7 +50,7 @@ test "a rise that the chords can't tell from the wobble is settled by the steps"
   expect bottoms(route, search_for(target, 100, 250), 83) is none
   expect sketched(route, target, 100, 250) is some(found)
     and found.size == 2
-    and found == dips.bottoms(route, target, area, 250.001).map(each => each.sample)
+    and found == dips.bottoms(route, target, area, 250.001)
 }
 
 test "a rise that's well clear of the wobble is settled" {
