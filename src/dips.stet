@@ -16,15 +16,14 @@ import ./wide { Wide }
 // Follows the gap along the route.
 type DipFinder {
   wobble: F64,
-  is_in_dip: Bool = false,
-
-  // In a dip, this is its least gap. Otherwise it's the greatest since the last one.
-  extreme: F64 = F64.infinity(),
-
-  // The first of the nearest spots since that greatest gap.
-  nearest: Sample = far_away,
+  stage: Stage = :past_peak(F64.infinity()),
+  nearest: Sample = far_away,  // The first of the nearest spots since the last peak.
   bottoms: List<Sample> = [],
 }
+
+type Stage =
+  | past_peak(F64)  // The greatest gap since the last dip.
+  | in_dip(F64)     // The dip's least gap so far.
 
 // Returns the bottom of each dip, in order. What's outside the area counts as infinitely far away.
 pub fn bottoms(route: Route, target: Point, area: Bounds, wobble: F64) -> List<Sample> {
@@ -91,17 +90,29 @@ inline fn DipFinder.add_step(edit self, leg: Leg, rank: Size) {
   leg.each_sample(rank, sample => @add(sample))
 }
 
+// A dip begins where the gap has fallen from its peak by more than the wobble, and ends where it
+// has risen from its least by more than that.
 inline fn DipFinder.add(edit self, spot: Sample) {
-  gap = spot.gap
-  if gap > @extreme + if @is_in_dip { @wobble } else { 0.0 } {
-    if @is_in_dip { @bottoms.push(@nearest) }
-    (@is_in_dip, @extreme, @nearest) = (false, gap, spot)
-    return
+  match @stage {
+    :past_peak(peak) => {
+      if spot.gap > peak { return @take_as_peak(spot) }
+      if spot.gap < peak - @wobble { @stage = :in_dip(spot.gap) }
+    }
+    :in_dip(least) => {
+      if spot.gap > least + @wobble {
+        @bottoms.push(@nearest)
+        return @take_as_peak(spot)
+      }
+
+      @stage = :in_dip(lesser(least, spot.gap))
+    }
   }
 
-  if @is_in_dip or gap < @extreme - @wobble {
-    (@is_in_dip, @extreme) = (true, lesser(@extreme, gap))
-  }
-
+  // This is kept up even before a dip begins, since the spot that begins it may tie with an earlier
+  // one whose float is a little higher.
   if spot.is_nearer_than(@nearest) { @nearest = spot }
+}
+
+inline fn DipFinder.take_as_peak(edit self, spot: Sample) {
+  (@stage, @nearest) = (:past_peak(spot.gap), spot)
 }

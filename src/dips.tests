@@ -18,7 +18,7 @@ test "only the row that's abreast of a landmark is sampled in full, whatever the
 }
 
 test "a spot isn't passed over because only the float of a later tie is low enough to start a dip" {
-  var dips = DipFinder { wobble: 250.0, extreme: 0.0 }
+  var dips = DipFinder { wobble: 250.0, stage: :past_peak(0.0) }
   for rank, (x, gap) in [(1250.0, 1250.0), (1000.0, 1000.0), (-1000.0, 999.999_999)] {
     leg = Leg { x, y: 0.0, dx: 0.0, dy: 0.0 }
     dips.add(Sample { leg, rank, fraction: 0.0, gap })
