@@ -5,7 +5,7 @@ part proofs/shake
 import ./checkpoint { Checkpoint }
 import ./geometry { Point }
 import ./selection { PointRange, Selection }
-import ./stops { squared_gap }
+import ./squared_gap { squared_gap }
 
 // Returns a selection without the points between each stop's first and last, apart from those that
 // checkpoints need. A straight step is the shortest way, so that leaves the least shake.

@@ -1,14 +1,20 @@
-// The square of a gap from a landmark, as an exact fraction. Positions are measured from the
-// landmark.
+// The exact squares of gaps, for comparisons that floats can't be trusted with.
 
 import big { Integer }
-import ./geometry { Span }
+import ./geometry { Point, Span }
 
-// It's a * b / over. The top is kept as two factors, since it may not fit in an i128.
+pub inline fn squared_gap(point: Point, other: Point) -> i128 {
+  squared_length(point.x - other.x, point.y - other.y)
+}
+
+inline fn squared_length(dx: Span, dy: Span) -> i128 { i128(dx) * dx + i128(dy) * dy }
+
+// The square of a gap from a landmark, which positions are measured from. It's the fraction
+// a * b / over. The top is kept as two factors, since it may not fit in an i128.
 pub type SquaredGap { a: i128, b: i128, over: i128 }
 
 pub inline fn SquaredGap.of_point(x: Span, y: Span) -> SquaredGap {
-  SquaredGap { a: i128(x) * x + i128(y) * y, b: 1, over: 1 }
+  SquaredGap { a: squared_length(x, y), b: 1, over: 1 }
 }
 
 // The line goes through (x, y) in the direction (dx, dy).
@@ -16,7 +22,7 @@ pub inline fn SquaredGap.of_line(x: Span, y: Span, dx: Span, dy: Span) -> Square
   require dx != 0 or dy != 0
 
   aside = i128(x) * dy - i128(y) * dx
-  SquaredGap { a: aside, b: aside, over: i128(dx) * dx + i128(dy) * dy }
+  SquaredGap { a: aside, b: aside, over: squared_length(dx, dy) }
 }
 
 pub fn SquaredGap.is_less(self, other: SquaredGap) -> Bool {

@@ -1,6 +1,7 @@
 // Finds where a course stays in one place.
 
 import ./geometry { Distance, Point }
+import ./squared_gap { squared_gap }
 
 // With fewer points, a stop would have none between its first and its last.
 pub type StopSize = Int where it >= 3
@@ -58,11 +59,6 @@ inline fn is_within(point: Point, center: Point, reach: Distance) -> Bool {
   claim result == is_near(point, center, reach)
 
   squared_gap(point, center) <= i128(reach) * reach
-}
-
-pub inline fn squared_gap(point: Point, center: Point) -> i128 {
-  (dx, dy) = (i128(point.x - center.x), i128(point.y - center.y))
-  dx * dx + dy * dy
 }
 
 spec fn is_near(point: Point, center: Point, reach: Int) -> Bool {
