@@ -8,12 +8,11 @@
 import cpu/simd512
 import ./bottom
 import ./dips
-import ./gaps { Sample, float_slack }
+import ./gaps { Sample }
 import ./geometry { Distance, Nanometers, Point, length_of, share }
 import ./lanes { greater }
 import ./route { Route }
 import ./sketch { Dip, Search }
-import ./tree { Bounds }
 
 // More than a measuring bicycle weaves, and less than the tightest turnaround.
 const usual_wobble = 250
@@ -38,15 +37,7 @@ pub simd fn find_passes(route: Route, landmark: Landmark) -> List<RoutePass> {
 
   simd512.enable()
   wobble = landmark.wobble else min(usual_wobble, landmark.radius)
-  search = Search {
-    target: landmark.position,
-    radius: F64(landmark.radius),
-    wobble: F64(wobble) + float_slack,  // So float error can never split a pass.
-
-    // Anything beyond this ends every pass that's reported, so it doesn't matter how far it is. The
-    // extra millimeter allows for the rounding of gaps.
-    reach: landmark.radius + wobble + 1,
-  }
+  search = Search(landmark.position, landmark.radius, wobble)
 
   // If the chords make it too close to call, the second try follows every step.
   for max_drift in [search.usual_drift(), 0][..] {
@@ -72,8 +63,7 @@ simd fn add_pass(route: Route, landmark: Landmark, dip: Dip, edit passes: List<R
 }
 
 fn search_in_full(route: Route, landmark: Landmark, search: Search) -> List<RoutePass> {
-  area = Bounds.around(search.target, search.reach)
-  dips.bottoms(route, search.target, area, search.wobble)
+  dips.bottoms(route, search.target, search.area(), search.wobble)
     .filter_map(found => pass_within(found, landmark))
 }
 

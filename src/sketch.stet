@@ -8,8 +8,8 @@
 import masks
 import cpu/simd512
 import ./chord { max_step_length, steps_per_chord, steps_per_row }
-import ./gaps { Leg, Nearing, gap_at }
-import ./geometry { Point, nanometers_per_mm }
+import ./gaps { Leg, Nearing, float_slack, gap_at }
+import ./geometry { Distance, Point, nanometers_per_mm }
 import ./lanes { greater, lane_count, lesser }
 import ./narrow { Narrow, chord_count, steps_per_section }
 import ./route { Route }
@@ -53,6 +53,20 @@ type Sketch {
   last: Size = 0,
 }
 
+pub inline fn Search.new(target: Point, radius: Distance, wobble: Distance) -> Search {
+  Search {
+    target,
+    radius: F64(radius),
+    wobble: F64(wobble) + float_slack,  // So float error can never split a pass.
+
+    // Anything beyond this ends every pass that's reported, so it doesn't matter how far it is. The
+    // extra millimeter allows for the rounding of gaps.
+    reach: radius + wobble + 1,
+  }
+}
+
+pub inline fn Search.area(self) -> Bounds { Bounds.around(@target, @reach) }
+
 // Returns the most that a chord can drift and still be worth following.
 pub fn Search.usual_drift(self) -> u8 {
   u8((@wobble / 3.0).to_int_clamped(0, narrow.unknown_drift - 1))
@@ -74,7 +88,7 @@ pub inline fn each_dip(route: Route, search: Search, max_drift: u8, visit: fn(Di
 
   // The run of sections that's being followed ends before this one. It's 0 if there's none.
   var end: Size = 0, cursor = Cursor()
-  area = Bounds.around(search.target, search.reach)
+  area = search.area()
   while route.tree.next_section_in(area, edit cursor) is some(index) {
     decreases route.sections.size - end
 

@@ -4,10 +4,6 @@ import ./bottom
 import ./dips
 import ./gaps { Sample }
 
-fn search_for(target: Point, radius: Int, wobble: Int) -> Search {
-  Search { target, radius: F64(radius), wobble: F64(wobble) + 0.001, reach: radius + wobble + 1 }
-}
-
 fn bottoms(route: Route, search: Search, max_drift: u8) -> List<Sample>? {
   var found = List<Sample>()
   outcome =
@@ -17,7 +13,7 @@ fn bottoms(route: Route, search: Search, max_drift: u8) -> List<Sample>? {
 
 // Makes the same two tries as landmark.find_passes.
 fn sketched(route: Route, target: Point, radius: Int, wobble: Int) -> List<Sample>? {
-  search = search_for(target, radius, wobble)
+  search = Search(target, radius, wobble)
   bottoms(route, search, search.usual_drift()) else bottoms(route, search, 0)
 }
 
@@ -46,11 +42,11 @@ fn out_and_back() -> Route {
 
 test "a rise that the chords can't tell from the wobble is settled by the steps" {
   (route, target) = (out_and_back(), Point { x: 6080, y: 0 })
-  area = Bounds.around(target, 400)
-  expect bottoms(route, search_for(target, 100, 250), 83) is none
+  search = Search(target, 100, 250)
+  expect bottoms(route, search, search.usual_drift()) is none
   expect sketched(route, target, 100, 250) is some(found)
     and found.size == 2
-    and found == dips.bottoms(route, target, area, 250.001)
+    and found == dips.bottoms(route, target, search.area(), search.wobble)
 }
 
 test "a rise that's well clear of the wobble is settled" {
@@ -71,7 +67,7 @@ test "a gap is off by at most a quarter of the float error" (seed: u32) {
     (dx, dy) = (rng.between(1, long), rng.between(-long, long))
     exact = F64(i128(x) * dy - i128(y) * dx).abs() / F64(dx).hypot(F64(dy))
     foot = Leg { x: F64(x), y: F64(y), dx: F64(dx), dy: F64(dy) }.abreast(0)
-    allowed = search_for(Point { x: 0, y: 0 }, reach, 0).float_error() / 4.0
+    allowed = Search(Point { x: 0, y: 0 }, reach, 0).float_error() / 4.0
     expect (foot.gap - exact).abs() <= allowed
     expect (gap_at(F64(x), F64(y)) - F64(x).hypot(F64(y))).abs() <= allowed
   }
