@@ -21,7 +21,7 @@ pub type Distance = geometry.Distance
 pub type Point = geometry.Point
 pub type Landmark = landmark.Landmark
 pub type BadRecording = route.BadRecording
-pub type BadCheckpoint = scale.BadCheckpoint
+pub type BadCheckpoint = checkpoint.BadCheckpoint
 pub type BadRange = checkpoint.BadRange
 pub type PointRange = selection.PointRange
 pub type StopSize = stops.StopSize
@@ -200,9 +200,15 @@ inline fn Course.fix(edit self, given: Checkpoint, recorded: Nanometers) fails B
   proved require given.spot.is_on(@selection)
   proved require given.spot.recorded(@route.points, @selection) == recorded
 
-  knot_count = @scale.knots.size
-  @scale.add(Knot { recorded, official: given.official })
-  @checkpoints.add(given, @scale.knots.size > knot_count)
+  is_new_knot = @scale.add(Knot { recorded, official: given.official }) catch e {
+    fail match e {
+      :contradicts(other) => :contradicts(other)
+      :too_long => :too_long
+    }
+  }
+
+  // A place has just one knot, so a checkpoint that brings a new one is the first there.
+  @checkpoints.add(given, is_first_there: is_new_knot)
 }
 
 // Leaves out the points from `first` to `last`, both included, so that the course goes straight

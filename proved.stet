@@ -20,10 +20,11 @@ pub fn adjoining_stretches_add_up(race: Course, from: Int, via: Int, to: Int) ->
   first + second == whole and whole == end - start
 }
 
-pub type Checkpoint = at_point(Int, Distance) | at_pass(Landmark, Int, Distance)
+// The arguments of a call to add_checkpoint, or to add_checkpoint_at_pass.
+pub type CheckpointCall = at_point(Int, Distance) | at_pass(Landmark, Int, Distance)
 
 pub type Change =
-  | fix(Checkpoint)
+  | add_checkpoint(CheckpointCall)
   | leave_out(Int, Int)
   | put_back(Int, Int)
   | put_back_ranges(List<PointRange>)
@@ -45,7 +46,7 @@ pub fn checkpoint_stays_exact(
     invariant race.was_surveyed(index, official)
 
     match change {
-      :fix(other) => add_if_it_fits(edit race, other)
+      :add_checkpoint(other) => add_if_it_fits(edit race, other)
       :leave_out(first, last) => race.leave_out(first, last) catch _ {}
       :put_back(first, last) => race.put_back(first, last) catch _ {}
       :put_back_ranges(ranges) => race.put_back_ranges(ranges) catch _ {}
@@ -60,7 +61,7 @@ pub fn pass_stays_exact(
   landmark: Landmark,
   pass_index: Int,
   official: Distance,
-  others: [Checkpoint],
+  others: [CheckpointCall],
 ) {
   claim if succeeds and race.passes(landmark) returns passes {
     passes.get(pass_index)?.distance == official
@@ -84,8 +85,8 @@ pub fn stops_can_be_undone(edit race: Course, reach: Distance, least_count: Stop
   race.put_back_ranges(ranges)
 }
 
-fn add_if_it_fits(edit race: Course, checkpoint: Checkpoint) {
-  match checkpoint {
+fn add_if_it_fits(edit race: Course, call: CheckpointCall) {
+  match call {
     :at_point(index, official) => race.add_checkpoint(index, official) catch _ {}
     :at_pass(landmark, index, official) => race.add_checkpoint_at_pass(
       landmark, index, official,

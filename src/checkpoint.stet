@@ -24,6 +24,7 @@ pub type Checkpoints {
 
 pub fn Checkpoints.new() -> Checkpoints { Checkpoints {} }
 
+// `is_first_there` says that neither the start nor an earlier checkpoint is at the same place.
 pub fn Checkpoints.add(edit self, checkpoint: Checkpoint, is_first_there: Bool) {
   claim @given == old @given + [checkpoint]
 
@@ -35,6 +36,23 @@ pub fn Checkpoints.all(self) -> List<Checkpoint> {
   claim every each: Checkpoint { result.has(each) == @given.has(each) }
 
   @firsts + @others.keys()
+}
+
+// Why a checkpoint can't be added.
+// `contradicts` has the official distance of the checkpoint that's in the way, or 0 for the start.
+pub type BadCheckpoint = no_such_point | left_out | no_such_pass | contradicts(Distance) | too_long
+
+pub BadCheckpoint is Shown {
+  fn text(self) -> Text {
+    match self {
+      :no_such_point => "the checkpoint is at a point that the course doesn't have"
+      :left_out => "the checkpoint is at a point that's left out"
+      :no_such_pass => "the checkpoint is at a pass that the course doesn't make"
+      :contradicts(0) => "the checkpoint contradicts the start, which is at 0 mm"
+      :contradicts(other) => "the checkpoint contradicts the one at {other.with_commas()} mm"
+      :too_long => "the checkpoint would stretch the course past {max_distance.with_commas()} mm"
+    }
+  }
 }
 
 // Why a range can't be left out or put back. A checkpoint is named by its official distance.
@@ -165,7 +183,10 @@ fn Checkpoint.knot(self, route: Route, selection: Selection) -> Knot fails BadRa
 }
 
 fn add_again(edit scale: Scale, knot: Knot) fails BadRange {
-  scale.add(knot) catch e {
-    fail if e is :contradicts(other) { :contradicts(knot.official, other) } else { :too_long }
+  _ = scale.add(knot) catch e {
+    fail match e {
+      :contradicts(other) => :contradicts(knot.official, other)
+      :too_long => :too_long
+    }
   }
 }

@@ -23,21 +23,8 @@ pub type Scale {
   claim every knot in @knots { knot.recorded <= @recorded_length }
   claim unstretched(@knots[@knots.size - 1], @recorded_length) == @official_length
 
-// `contradicts` has the official distance of the checkpoint that's in the way, or 0 for the start.
-pub type BadCheckpoint = no_such_point | left_out | no_such_pass | contradicts(Distance) | too_long
-
-pub BadCheckpoint is Shown {
-  fn text(self) -> Text {
-    match self {
-      :no_such_point => "the checkpoint is at a point that the course doesn't have"
-      :left_out => "the checkpoint is at a point that's left out"
-      :no_such_pass => "the checkpoint is at a pass that the course doesn't make"
-      :contradicts(0) => "the checkpoint contradicts the start, which is at 0 mm"
-      :contradicts(other) => "the checkpoint contradicts the one at {other.with_commas()} mm"
-      :too_long => "the checkpoint would stretch the course past {max_distance.with_commas()} mm"
-    }
-  }
-}
+// `contradicts` has the official distance of the knot that's in the way.
+pub type BadKnot = contradicts(Distance) | too_long
 
 // Both are strict, since one place can't have two distances, nor one distance two places.
 pub fn Knot.is_before(self, other: Knot) -> Bool {
@@ -58,8 +45,8 @@ pub fn Scale.new(recorded_length: Nanometers) -> Scale {
   }
 }
 
-// Adding a knot that's already there does nothing.
-pub fn Scale.add(edit self, knot: Knot) fails BadCheckpoint {
+// Returns whether the knot is new. Adding one that's already there does nothing.
+pub fn Scale.add(edit self, knot: Knot) -> Bool fails BadKnot {
   require knot.recorded <= @recorded_length
 
   claim succeeds == (old self).has_room_for(knot)
@@ -70,7 +57,7 @@ pub fn Scale.add(edit self, knot: Knot) fails BadCheckpoint {
 
   at = @knots_up_to_recorded(knot.recorded)
   previous = @knots[at - 1]
-  if previous == knot { return }
+  if previous == knot { return false }
   if not previous.is_before(knot) { fail :contradicts(previous.official) }
   if @knots.get(at) is some(next) {
     if not knot.is_before(next) { fail :contradicts(next.official) }
@@ -81,6 +68,7 @@ pub fn Scale.add(edit self, knot: Knot) fails BadCheckpoint {
   @knots.insert(at, knot)
   @recorded_guide.add(knot.recorded)
   @official_guide.add(knot.official)
+  true
 }
 
 // Whether a knot is in the same order with each other one by both of its distances, and if it's the

@@ -7,8 +7,8 @@ fn knot(recorded_mm: Int, official: Distance) -> Knot {
 // The first 100 mm are doubled, the next 300 are cut to a third, and the last 600 aren't surveyed.
 fn sample() -> Scale {
   var scale = Scale(1000 * mm)
-  scale.add(knot(400, 300))
-  scale.add(knot(100, 200))
+  _ = scale.add(knot(400, 300))
+  _ = scale.add(knot(100, 200))
   scale
 }
 
@@ -50,6 +50,13 @@ test "a refusal names the knot that's in the way" {
   expect scale.add(knot(150, 200)) fails :contradicts(200)
   expect scale.add(knot(150, 300)) fails :contradicts(300)
   expect scale == sample()
+}
+
+test "a knot is new only the first time that it's added, and the start never is" {
+  var scale = sample()
+  expect scale.add(knot(700, 700))
+  expect not scale.add(knot(700, 700))
+  expect not scale.add(knot(0, 0))
 }
 
 type Small = Int where 0 <= it <= 12
