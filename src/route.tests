@@ -1,6 +1,6 @@
 import random
 import /bench/streets
-import /tests/comparison { any_course }
+import /tests/samples { any_course }
 import ./block { steps_per_block }
 import ./geometry { max_coordinate, step_length }
 

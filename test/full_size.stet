@@ -1,8 +1,9 @@
 // Runs every call on courses of a million points, including the shapes that defeat the tree.
 
-import course { Course, Landmark, Point, PointRange }
+import course { Course, Point, PointRange }
 import math { tau }
 import /demo/recording
+import /tests/helpers { near, whole }
 
 const step_count = 1_000_000
 
@@ -24,8 +25,6 @@ fn main() {
 fn ensure(holds: Bool, rule: Str) {
   if not holds { panic("expected that {rule}") }
 }
-
-fn near(x: Int, y: Int, radius: Int) -> Landmark { Landmark { position: Point { x, y }, radius } }
 
 fn marathon() {
   points = recording.marathon()
@@ -81,8 +80,6 @@ fn laps_of_a_track() {
   passes = race.passes(near(0, 66_000, 10_000))
   ensure(passes.size == step_count / steps_per_lap, "every lap is a pass")
 }
-
-fn whole(mm: F64) -> Int { mm.round().to_int() else panic("the track is off the map") }
 
 fn shuttle() {
   race = Course(List.filled_by(step_count + 1, i => Point { x: i % 2 * 1000, y: 0 }))

@@ -9,9 +9,9 @@ import /tests/close_calls {
   bowed_laps, changing_roughness, retraced_steps, shuttle, sides_of_a_square,
 }
 import /tests/comparison {
-  any_course, first_difference, first_difference_as_edited, first_difference_without_stops,
-  on_a_grid,
+  first_difference, first_difference_as_edited, first_difference_without_stops,
 }
+import /tests/samples { any_course, on_a_grid }
 
 fn main() {
   rounds = Env.args().first()?.to_int() else 1

@@ -2,6 +2,7 @@
 
 import course { Course, Landmark, Point }
 import random
+import ./helpers { whole }
 import ./plain { Plain }
 
 pub data CloseCall { points: List<Point>, landmark: Landmark }
@@ -151,5 +152,3 @@ pub fn sides_of_a_square(edit rng: random.Rng) -> CloseCall {
   landmark = Landmark { position: Point { x: 0, y: 0 }, radius: 2 * size, wobble: 20 * size }
   CloseCall { points, landmark }
 }
-
-fn whole(mm: F64) -> Int { mm.round().to_int() else panic("the course is off the map") }

@@ -1,60 +1,10 @@
-// Asks the package and the plain version the same questions, on courses of many shapes.
+// Asks the package and the plain version the same questions, and describes any difference.
 
 import course { Course, Landmark, Point, PointRange }
-import math { pi }
 import random
+import ./helpers { pick }
 import ./plain { Plain }
-
-// Returns a course of straights, bends, corners, hairpins, stops and gaps in the recording. Its
-// spacing is anything from a millimeter to 20 m, and it may or may not be even, or shake.
-pub fn any_course(step_count: Size, edit rng: random.Rng) -> List<Point> {
-  spacing = pick([1.0, 7.0, 100.0, 100.0, 100.0, 1000.0, 8150.0, 20_000.0], edit rng)
-  shake = pick([0, 0, 1, 2, 10, 10, 40, 150], edit rng)
-  unevenness = pick([0.0, 0.0, 0.2, 0.9], edit rng)
-  var x = F64(rng.between(-90_000_000_000, 90_000_000_000)), y = F64(rng.below(6_000_000_000))
-  var heading = 0.0, points = List<Point>()
-  while points.size <= step_count {
-    heading += pick([0.0, 0.0, pi / 2.0, pi, rng.float() * 2.0 * pi], edit rng)
-    turn = pick([0.0, 0.0, 0.0, 0.002, -0.01, 0.05], edit rng)
-    stride = spacing * pick([1.0, 1.0, 1.0, 1.0, 0.0, rng.float()], edit rng)
-    if rng.chance(0.02) {
-      x += -x.sign() * pick([8191.0, 8193.0, 50_000.0, 4_294_967_296.0], edit rng)
-    }
-
-    for _ in 0..rng.between(1, pick([20, 300, 700], edit rng)) {
-      heading += turn
-      step = stride * (1.0 + unevenness * (2.0 * rng.float() - 1.0))
-      (x, y) = (x + step * heading.cos(), y + step * heading.sin())
-      points.push(Point { x: shaken(x, shake, edit rng), y: shaken(y, shake, edit rng) })
-    }
-  }
-
-  points.truncate(step_count + 1)
-  points
-}
-
-// Returns a course among six places, so that leaving out a part often joins two repeats.
-pub fn on_a_grid(step_count: Size, edit rng: random.Rng) -> List<Point> {
-  spacing = pick([1, 1000, 20_000], edit rng)
-  List.filled_by(step_count + 1, _ => Point {
-    x: spacing * rng.below(3),
-    y: spacing * rng.below(2),
-  })
-}
-
-// Returns a landmark that's on, beside or well away from a course.
-pub fn any_landmark(points: [Point], edit rng: random.Rng) -> Landmark {
-  beside = points[rng.below(points.size)]
-  spread = pick([0, 3, 300, 3000, 30_000, 30_000, 1_000_000, 20_000_000, 9_000_000_000], edit rng)
-  Landmark {
-    position: Point {
-      x: beside.x + rng.between(-spread, spread),
-      y: beside.y + rng.between(-spread, spread),
-    },
-    radius: rng.between(0, pick([2 * spread, 50_000], edit rng)),
-    wobble: if rng.chance(0.7) { none } else { rng.below(pick([1, 100, 5000], edit rng)) },
-  }
-}
+import ./samples { any_landmark }
 
 // Surveys a course, asks `count` questions of each kind, and describes the first answer that
 // differs.
@@ -259,10 +209,4 @@ fn remeasured(distance: Int, edit rng: random.Rng) -> Int {
 fn is_accepted<E>(change: fn() fails E) -> Bool {
   change() catch _ { return false }
   true
-}
-
-fn pick<T: Copy>(choices: [T], edit rng: random.Rng) -> T { choices[rng.below(choices.size)] }
-
-fn shaken(exact: F64, shake: Int, edit rng: random.Rng) -> Int {
-  (exact.round().to_int() else panic("the course is off the map")) + rng.between(-shake, shake)
 }

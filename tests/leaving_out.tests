@@ -1,7 +1,7 @@
 import course { BadCheckpoint, BadRange, Course, Landmark, Pass, Point }
 import random
-import ./comparison { any_landmark }
-import ./samples { Walk, path, point_ranges, refusal }
+import ./helpers { near, pairs, point_ranges, refusal }
+import ./samples { Walk, any_landmark, path }
 
 // Point 2 is the wrong turn.
 fn wrong_turn() -> Course {
@@ -10,15 +10,9 @@ fn wrong_turn() -> Course {
 
 fn straight() -> Course { Course(List.filled_by(10, i => Point { x: 1000 * i, y: 0 })) }
 
-fn near(x: Int, y: Int, radius: Int) -> Landmark { Landmark { position: Point { x, y }, radius } }
-
 // Returns each pass's distance and gap.
 fn passes(race: Course, landmark: Landmark) -> List<(Int, Int)> {
   race.passes(landmark).map(pass => (Int(pass.distance), Int(pass.gap)))
-}
-
-fn ranges(race: Course) -> List<(Int, Int)> {
-  race.left_out().map(range => (Int(range.first), Int(range.last)))
 }
 
 test "the course goes straight across a wrong turn" {
@@ -35,7 +29,7 @@ test "the course goes straight across a wrong turn" {
   expect race.add_checkpoint(2, 4000) fails :left_out
 
   race.put_back(0, 4)
-  expect race.length() == 16_000 and ranges(race) == []
+  expect race.length() == 16_000 and pairs(race.left_out()) == []
   expect race.byte_size() == wrong_turn().byte_size()
 }
 
@@ -93,10 +87,10 @@ test "the ends can be left out, and ranges that touch are listed as one" {
 
   race.leave_out(4, 5)
   race.leave_out(2, 4)
-  expect ranges(race) == [(0, 5), (8, 9)] and race.length() == 1000
+  expect pairs(race.left_out()) == [(0, 5), (8, 9)] and race.length() == 1000
 
   race.put_back(1, 3)
-  expect ranges(race) == [(0, 0), (4, 5), (8, 9)] and race.length() == 6000
+  expect pairs(race.left_out()) == [(0, 0), (4, 5), (8, 9)] and race.length() == 6000
 }
 
 test "the first kept point is the start" {
@@ -223,7 +217,7 @@ test "putting back can't make the course too long" {
   race.add_checkpoint(8, 1_000_000_000_000 - 999)
   expect race.put_back(9, 9) fails BadRange.too_long
   expect race.put_back_ranges(point_ranges([(0, 0), (9, 9)])) fails BadRange.too_long
-  expect ranges(race) == [(9, 9)]
+  expect pairs(race.left_out()) == [(9, 9)]
 }
 
 test "a range has to be on the course" {

@@ -1,10 +1,9 @@
 import course { Course, Landmark, Pass, Point }
 import random
 import ./close_calls { shuttle }
+import ./helpers { near }
 import ./model { Model, is_nearest, spot_of }
 import ./samples { Walk, path, subdivided }
-
-fn near(x: Int, y: Int, radius: Int) -> Landmark { Landmark { position: Point { x, y }, radius } }
 
 fn distances(race: Course, landmark: Landmark) -> List<Int> {
   race.passes(landmark).map(pass => Int(pass.distance))

@@ -1,11 +1,8 @@
 import random
 import /bench/streets
 import ./close_calls { bowed_laps, changing_roughness, retraced_steps, shuttle, sides_of_a_square }
-import ./comparison {
-  any_course, first_difference, first_difference_as_edited, first_difference_without_stops,
-  on_a_grid,
-}
-import ./samples { Walk }
+import ./comparison { first_difference, first_difference_as_edited, first_difference_without_stops }
+import ./samples { Walk, any_course, on_a_grid }
 
 type LongStepCount = Int where 1 <= it <= 2100
 

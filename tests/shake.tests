@@ -1,6 +1,7 @@
-import course { BadRange, Course, Landmark, Point }
+import course { BadRange, Course, Point }
 import random
-import ./samples { five_minute_stop, pairs, path, point_ranges, refusal }
+import ./helpers { near, pairs, point_ranges, refusal }
+import ./samples { five_minute_stop, path }
 
 fn two_stops() -> Course {
   Course(path([
@@ -78,7 +79,7 @@ test "if a list is refused, it says why, and none of its ranges is put back" {
   var race = two_stops()
   race.leave_out(2, 3)
   race.leave_out(5, 7)
-  race.add_checkpoint_at_pass(Landmark { position: Point { x: 2500, y: 0 }, radius: 100 }, 0, 2500)
+  race.add_checkpoint_at_pass(near(2500, 0, 100), 0, 2500)
 
   expect race.put_back_ranges(point_ranges([(2, 3), (5, 7)])) fails :loses_step(2500)
   expect pairs(race.left_out()) == [(2, 3), (5, 7)] and race.distance_of(4) == 1000
@@ -95,7 +96,7 @@ test "a list's first range that's backward or off the course is the reason, befo
   var race = two_stops()
   race.leave_out(2, 3)
   race.leave_out(5, 7)
-  race.add_checkpoint_at_pass(Landmark { position: Point { x: 2500, y: 0 }, radius: 100 }, 0, 2500)
+  race.add_checkpoint_at_pass(near(2500, 0, 100), 0, 2500)
 
   expect refusal(() => race.put_back_ranges(point_ranges([(5, 7), (8, 9), (3, 2)])))
     == "the range names a point that the course doesn't have"
@@ -169,14 +170,12 @@ fn zigzag() -> Course {
   ]))
 }
 
-fn nail(x: Int, y: Int) -> Landmark { Landmark { position: Point { x, y }, radius: 0 } }
-
 test "a checkpoint's point stays, and the rest of its stop goes" {
   var race = zigzag()
   if each(true, false) {
     race.add_checkpoint(4, 1100)
   } else {
-    race.add_checkpoint_at_pass(nail(1010, -20), 0, 1100)
+    race.add_checkpoint_at_pass(near(1010, -20, 0), 0, 1100)
   }
 
   expect pairs(race.leave_out_stops(50, 3)) == [(2, 3), (5, 6)]
@@ -186,15 +185,15 @@ test "a checkpoint's point stays, and the rest of its stop goes" {
 
 test "both ends of a checkpoint's step stay" {
   var race = zigzag()
-  race.add_checkpoint_at_pass(nail(1010, 5), 0, 1100)
+  race.add_checkpoint_at_pass(near(1010, 5, 0), 0, 1100)
   expect pairs(race.leave_out_stops(50, 3)) == [(2, 2), (5, 6)]
-  expect race.passes(nail(1010, 5)).map(pass => pass.distance) == [1100]
+  expect race.passes(near(1010, 5, 0)).map(pass => pass.distance) == [1100]
 }
 
 test "so do the ends of a straight join, and what's under it stays out" {
   var race = zigzag()
   race.leave_out(4, 5)
-  race.add_checkpoint_at_pass(nail(1015, 20), 0, 1100)
+  race.add_checkpoint_at_pass(near(1015, 20, 0), 0, 1100)
   expect pairs(race.leave_out_stops(50, 3)) == [(2, 2)]
   expect pairs(race.left_out()) == [(2, 2), (4, 5)]
   expect race.position_at(1100) == Point { x: 1015, y: 20 }
@@ -202,7 +201,7 @@ test "so do the ends of a straight join, and what's under it stays out" {
 
 test "of a point's repeats, just those with a checkpoint stay" {
   var race = Course(path([(0, 0), (990, 0)] + List.filled(6, (1000, 0)) + [(2000, 0)]))
-  race.add_checkpoint_at_pass(nail(1000, 0), 0, 1010)
+  race.add_checkpoint_at_pass(near(1000, 0, 0), 0, 1010)
   race.add_checkpoint(5, 1010)
   expect pairs(race.leave_out_stops(50, 3)) == [(3, 4), (6, 6)]
   expect race.distance_of(2) == 1010 and race.distance_of(5) == 1010
@@ -243,7 +242,7 @@ test "a checkpoint between them keeps them apart by itself" {
   var race = rocking()
   race.add_checkpoint(1, 1000)
   race.add_checkpoint(7, 1100)
-  race.add_checkpoint_at_pass(nail(1005, -5), 0, 1050)
+  race.add_checkpoint_at_pass(near(1005, -5, 0), 0, 1050)
   expect pairs(race.leave_out_stops(50, 3)) == [(2, 3), (6, 6)]
 }
 

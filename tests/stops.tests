@@ -1,5 +1,6 @@
 import course { Course, Point }
-import ./samples { five_minute_stop, pairs, path }
+import ./helpers { pairs }
+import ./samples { five_minute_stop, path }
 
 fn stops(race: Course, reach: Int, least_count: Int) -> List<(Int, Int)> {
   pairs(race.find_stops(reach, least_count))
