@@ -1,4 +1,5 @@
 import random
+import ./gap_errors { gap_errors }
 import ./geometry { max_coordinate }
 
 // Two gaps that are compared can then be off by at most half of it.
@@ -6,12 +7,7 @@ test "a gap is off by at most a quarter of the slack, even across the map" (seed
   var rng = random.new(seed)
   for _ in 0..1000 {
     (far, long) = (2 * max_coordinate, (2 * max_coordinate) >> rng.between(0, 36))
-    (x, y) = (rng.between(-far, far), rng.between(-far, far))
-    (dx, dy) = (rng.between(1, long), rng.between(-long, long))
-    exact = F64(i128(x) * dy - i128(y) * dx).abs() / F64(dx).hypot(F64(dy))
-    foot = Leg { x: F64(x), y: F64(y), dx: F64(dx), dy: F64(dy) }.abreast(0)
-    expect (foot.gap - exact).abs() <= float_slack / 4.0
-    expect (gap_at(F64(x), F64(y)) - F64(x).hypot(F64(y))).abs() <= float_slack / 4.0
+    for error in gap_errors(far, long, edit rng) { expect error <= float_slack / 4.0 }
   }
 }
 

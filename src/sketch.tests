@@ -2,6 +2,7 @@ import random
 import /bench/streets
 import ./bottom
 import ./dips
+import ./gap_errors { gap_errors }
 import ./gaps { Sample }
 
 fn bottoms(route: Route, search: Search, max_drift: u8) -> List<Sample>? {
@@ -63,12 +64,7 @@ test "a gap is off by at most a quarter of the float error" (seed: u32) {
   var rng = random.new(seed)
   for _ in 0..1000 {
     (reach, long) = (1 << rng.between(0, 37), 1 << rng.between(1, 18))
-    (x, y) = (rng.between(-reach, reach), rng.between(-reach, reach))
-    (dx, dy) = (rng.between(1, long), rng.between(-long, long))
-    exact = F64(i128(x) * dy - i128(y) * dx).abs() / F64(dx).hypot(F64(dy))
-    foot = Leg { x: F64(x), y: F64(y), dx: F64(dx), dy: F64(dy) }.abreast(0)
     allowed = Search(Point { x: 0, y: 0 }, reach, 0).float_error() / 4.0
-    expect (foot.gap - exact).abs() <= allowed
-    expect (gap_at(F64(x), F64(y)) - F64(x).hypot(F64(y))).abs() <= allowed
+    for error in gap_errors(reach, long, edit rng) { expect error <= allowed }
   }
 }
