@@ -257,8 +257,9 @@ These rules share four gaps:
 ## What's only tested
 
 These are tested on worked examples, on courses of a million points (test/full_size.stet), and on
-generated courses against two plain versions. One allows for rounding (tests/model.tests), and the
-other has to give the very same numbers (tests/plain.stet, test/same_answers.stet).
+generated courses against two slow models. The rough one allows for rounding
+(tests/rough_model.tests), and the exact one has to give the very same numbers
+(tests/exact_model.stet, test/same_answers.stet).
 
 - A step of up to 1,000 km is measured to a nanometer, so a million tiny steps measure within a
   millimeter of their true length.

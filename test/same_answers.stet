@@ -1,4 +1,4 @@
-// Compares the package with the plain version on whole marathons, and on many odd courses. Unlike
+// Compares the package with the exact model on whole marathons, and on many odd courses. Unlike
 // the tests, this runs the real vector instructions. An argument multiplies the number of courses.
 
 import random
@@ -36,8 +36,8 @@ fn main() {
     ]
 
     for call in calls {
-      if not call.has_plain_passes() {
-        panic("in round {n}, the passes of {call.landmark} aren't the plain version's")
+      if not call.has_exact_passes() {
+        panic("in round {n}, the passes of {call.landmark} aren't the exact model's")
       }
     }
   }
@@ -63,5 +63,5 @@ fn main() {
 }
 
 fn ensure_none(name: Str, difference: Text?) {
-  if difference is some(answer) { panic("on {name}, {answer} isn't the plain version's") }
+  if difference is some(answer) { panic("on {name}, {answer} isn't the exact model's") }
 }

@@ -3,13 +3,13 @@
 import course { Course, Landmark, Point }
 import random
 import ./helpers { whole }
-import ./plain { Plain }
+import ./exact_model { ExactModel }
 
 pub data CloseCall { points: List<Point>, landmark: Landmark }
 
-pub fn CloseCall.has_plain_passes(self) -> Bool {
+pub fn CloseCall.has_exact_passes(self) -> Bool {
   race = Course(@points) catch _ { return false }
-  race.passes(@landmark) == Plain(@points).passes(@landmark)
+  race.passes(@landmark) == ExactModel(@points).passes(@landmark)
 }
 
 // Circles the landmark. Each run of 32 steps bows toward it or away by nearly a third of the usual

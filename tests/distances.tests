@@ -1,6 +1,6 @@
 import course { BadCheckpoint, BadRecording, Course, Point }
 import random
-import ./model { Model, is_nearest }
+import ./rough_model { RoughModel, is_nearest }
 import ./samples { Walk, path, subdivided }
 
 fn corner() -> Course {
@@ -58,7 +58,7 @@ test "the rounding of tiny steps doesn't pile up" {
 
 // Picks a few points, and gives them distances that are up to a fifth longer or shorter.
 fn survey(points: [Point], edit rng: random.Rng) -> List<(Int, Int)> {
-  walked = Model(points, []).walked
+  walked = RoughModel(points, []).walked
   var checkpoints = List<(Int, Int)>()
   for index in 1..points.size {
     (last, last_official) = checkpoints.last() else (0, 0)
@@ -78,21 +78,21 @@ fn surveyed(points: [Point], checkpoints: [(Int, Int)], edit rng: random.Rng) ->
   race
 }
 
-test "distances and markers agree with the plain version" (walk: Walk, seed: u32) {
+test "distances and markers agree with the rough model" (walk: Walk, seed: u32) {
   var rng = random.new(seed)
   points = walk.points()
   checkpoints = survey(points, edit rng)
   race = surveyed(points, checkpoints, edit rng)
-  plain = Model(points, checkpoints)
+  model = RoughModel(points, checkpoints)
   for index, point in points {
     expect race.point(index) == point
     expect race.distance_of(index) is some(distance)
-      and is_nearest(distance, plain.distance_of(index))
+      and is_nearest(distance, model.distance_of(index))
   }
 
   for _ in 0..30 {
     marker = rng.between(0, race.length())
-    exact = plain.position_at(marker)
+    exact = model.position_at(marker)
     expect race.position_at(marker) is some(spot)
       and is_nearest(spot.x, exact.x)
       and is_nearest(spot.y, exact.y)

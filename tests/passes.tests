@@ -2,7 +2,7 @@ import course { Course, Landmark, Pass, Point }
 import random
 import ./close_calls { shuttle }
 import ./helpers { near }
-import ./model { Model, is_nearest, spot_of }
+import ./rough_model { RoughModel, is_nearest, spot_of }
 import ./samples { Walk, path, subdivided }
 
 fn distances(race: Course, landmark: Landmark) -> List<Int> {
@@ -222,10 +222,10 @@ test "a checkpoint at a pass is exact, however much it stretches" (walk: Walk, s
   }
 }
 
-test "passes agree with the plain version" (walk: Walk, seed: u32) {
+test "passes agree with the rough model" (walk: Walk, seed: u32) {
   var rng = random.new(seed)
   points = walk.points()
-  (race, plain) = (Course(points), Model(points, []))
+  (race, model) = (Course(points), RoughModel(points, []))
   for _ in 0..5 {
     beside = points[rng.below(points.size)]
     spread = [0, 1, 5, 40][rng.below(4)] * walk.stride.mm
@@ -237,8 +237,8 @@ test "passes agree with the plain version" (walk: Walk, seed: u32) {
     radius = rng.between(0, 3 * spread)
     wobble = rng.between(0, [0, 1, 30][rng.below(3)] * walk.stride.mm)
 
-    sightings = plain.sightings(position)
-    expected = model.passes(sightings, radius, wobble)
+    sightings = model.sightings(position)
+    expected = rough_model.passes(sightings, radius, wobble)
     passes = race.passes(Landmark { position, radius, wobble })
     expect passes.size == expected.size and passes.map(pass => pass.distance).is_sorted()
     for i, pass in passes {

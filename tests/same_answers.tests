@@ -6,7 +6,7 @@ import ./samples { Walk, any_course, on_a_grid }
 
 type LongStepCount = Int where 1 <= it <= 2100
 
-test "a walk has exactly the plain version's answers" (walk: Walk, seed: u32) {
+test "a walk has the exact model's answers" (walk: Walk, seed: u32) {
   var rng = random.new(seed)
   expect first_difference(walk.points(), 5, edit rng) is none
 }
@@ -23,24 +23,24 @@ test "so does a recording of streets" {
 
 test "so do laps whose chords mislead" (seed: u32) {
   var rng = random.new(seed)
-  expect bowed_laps(edit rng).has_plain_passes()
+  expect bowed_laps(edit rng).has_exact_passes()
 }
 
 test "so does a course that gets rougher or smoother during a pass" (seed: u32) {
   var rng = random.new(seed)
-  for _ in 0..30 { expect changing_roughness(edit rng).has_plain_passes() }
+  for _ in 0..30 { expect changing_roughness(edit rng).has_exact_passes() }
 }
 
 test "so does a pass whose nearest spots tie" (seed: u32) {
   var rng = random.new(seed)
-  expect retraced_steps(edit rng).has_plain_passes()
+  expect retraced_steps(edit rng).has_exact_passes()
 }
 
 test "so does one whose nearest spots tie on different steps, or nearly tie" (seed: u32) {
   var rng = random.new(seed)
   for _ in 0..10 {
-    expect shuttle(edit rng).call.has_plain_passes()
-    expect sides_of_a_square(edit rng).has_plain_passes()
+    expect shuttle(edit rng).call.has_exact_passes()
+    expect sides_of_a_square(edit rng).has_exact_passes()
   }
 }
 

@@ -1,6 +1,7 @@
-// The package's answers, worked out in the plainest way that gives the very same numbers. It keeps
-// every point, looks at every step, and shares no code with the package. model.tests says that
-// these answers are right, and this says that tuning hasn't changed them.
+// The exact model works out the package's answers in the plainest way that gives the very same
+// numbers. It keeps every point, looks at every step, and shares no code with the package or with
+// the rough model. The rough model says that these answers are right, and this one says that tuning
+// hasn't changed them.
 
 import big { Integer }
 import course { Landmark, Pass, Point, PointRange }
@@ -13,7 +14,7 @@ data Nail { from: Int, to: Int, beyond: Int, official: Int }
 
 // `indexes`, `points` and `walked` are of the kept points. `walked`, `beyond` and a knot's
 // `recorded` are in nanometers.
-pub type Plain {
+pub type ExactModel {
   recording: List<Point>,
   indexes: List<Int>,
   points: List<Point>,
@@ -25,9 +26,11 @@ pub type Plain {
 // A spot that's `is_abreast` is between its step's ends. Any other is at one of them.
 data Sample { step: Int, fraction: F64, gap: F64, is_abreast: Bool = false }
 
-pub fn Plain.new(points: [Point]) -> Plain { keeping(points, List.filled_by(points.size, n => n)) }
+pub fn ExactModel.new(points: [Point]) -> ExactModel {
+  keeping(points, List.filled_by(points.size, n => n))
+}
 
-fn keeping(recording: [Point], indexes: [Int]) -> Plain {
+fn keeping(recording: [Point], indexes: [Int]) -> ExactModel {
   points = indexes.map(index => recording[index])
   var walked: List<Int> = [0]
   for i in 1..points.size {
@@ -36,12 +39,12 @@ fn keeping(recording: [Point], indexes: [Int]) -> Plain {
   }
 
   knots: List<Knot> = [Knot { recorded: 0, official: 0 }]
-  Plain { recording: copy recording, indexes: copy indexes, points, walked, knots, nails: [] }
+  ExactModel { recording: copy recording, indexes: copy indexes, points, walked, knots, nails: [] }
 }
 
 // Leaves out a range or puts it back, by starting again and entering every checkpoint. It returns
 // whether that can be done, and the course has to stay within the longest.
-pub fn Plain.set_kept(edit self, first: Int, last: Int, is_kept: Bool) -> Bool {
+pub fn ExactModel.set_kept(edit self, first: Int, last: Int, is_kept: Bool) -> Bool {
   if not (0 <= first <= last < @recording.size) { return false }
   indexes = @indexes.filter(index => index < first)
     + List.filled_by(if is_kept { last - first + 1 } else { 0 }, n => first + n)
@@ -58,7 +61,7 @@ pub fn Plain.set_kept(edit self, first: Int, last: Int, is_kept: Bool) -> Bool {
 }
 
 // Puts the ranges back one at a time, and returns whether they all can be. If not, none is.
-pub fn Plain.put_back_ranges(edit self, ranges: [PointRange]) -> Bool {
+pub fn ExactModel.put_back_ranges(edit self, ranges: [PointRange]) -> Bool {
   var changed = copy self
   for range in ranges {
     if not changed.set_kept(range.first, range.last, true) { return false }
@@ -69,7 +72,7 @@ pub fn Plain.put_back_ranges(edit self, ranges: [PointRange]) -> Bool {
 }
 
 // Returns the first and last indexes of each range that's left out.
-pub fn Plain.left_out(self) -> List<(Int, Int)> {
+pub fn ExactModel.left_out(self) -> List<(Int, Int)> {
   var ranges = List<(Int, Int)>(), next = 0
   for index in @indexes + [@recording.size] {
     if index > next { ranges.push((next, index - 1)) }
@@ -80,7 +83,7 @@ pub fn Plain.left_out(self) -> List<(Int, Int)> {
 }
 
 // Returns the indexes of the kept points that are between a stop's first and last.
-pub fn Plain.inside_stops(self, reach: Int, least_count: Int) -> List<Int> {
+pub fn ExactModel.inside_stops(self, reach: Int, least_count: Int) -> List<Int> {
   var inside = List<Int>(), at = 0
   while at < @points.size {
     rest = @points[at..]
@@ -98,7 +101,7 @@ pub fn Plain.inside_stops(self, reach: Int, least_count: Int) -> List<Int> {
 
 // Returns the least that the recorded length can be if any of these points may be left out. It
 // tries every choice of them.
-pub fn Plain.least_walk(self, optional: [Int]) -> Int {
+pub fn ExactModel.least_walk(self, optional: [Int]) -> Int {
   claim terminates
 
   index = optional.first() else return @walk()
@@ -110,20 +113,20 @@ pub fn Plain.least_walk(self, optional: [Int]) -> Int {
   min(with_it, without.least_walk(optional[1..]))
 }
 
-pub fn Plain.walk(self) -> Int { @walked[@points.size - 1] }
+pub fn ExactModel.walk(self) -> Int { @walked[@points.size - 1] }
 
 // Returns a point's place among those that are kept.
-fn Plain.rank_of(self, index: Int) -> Int? {
+fn ExactModel.rank_of(self, index: Int) -> Int? {
   rank = @indexes.partition_point(other => other < index)
   if @indexes.get(rank) == index { rank } else { none }
 }
 
 // These two return whether the checkpoint fits. It has to leave the course within the longest.
-pub fn Plain.add_checkpoint(edit self, index: Int, official: Int) -> Bool {
+pub fn ExactModel.add_checkpoint(edit self, index: Int, official: Int) -> Bool {
   @add(Nail { from: index, to: index, beyond: 0, official })
 }
 
-pub fn Plain.add_checkpoint_at_pass(
+pub fn ExactModel.add_checkpoint_at_pass(
   edit self,
   landmark: Landmark,
   pass_index: Int,
@@ -138,7 +141,7 @@ pub fn Plain.add_checkpoint_at_pass(
   @add(Nail { from: @indexes[step], to: @indexes[step + 1], beyond, official })
 }
 
-fn Plain.add(edit self, nail: Nail) -> Bool {
+fn ExactModel.add(edit self, nail: Nail) -> Bool {
   from = @rank_of(nail.from) else return false
   to = @rank_of(nail.to) else return false
   if to > from + 1 { return false }
@@ -156,20 +159,22 @@ fn Plain.add(edit self, nail: Nail) -> Bool {
   true
 }
 
-pub fn Plain.length(self) -> Int { @official_at(@walk()) }
+pub fn ExactModel.length(self) -> Int { @official_at(@walk()) }
 
-pub fn Plain.distance_of(self, index: Int) -> Int? { @official_at(@walked[try @rank_of(index)]) }
+pub fn ExactModel.distance_of(self, index: Int) -> Int? {
+  @official_at(@walked[try @rank_of(index)])
+}
 
-pub fn Plain.position_at(self, official: Int) -> Point {
+pub fn ExactModel.position_at(self, official: Int) -> Point {
   recorded = @recorded_at(official)
   @spot(max(@walked.partition_point(walked => walked < recorded) - 1, 0), recorded)
 }
 
-pub fn Plain.passes(self, landmark: Landmark) -> List<Pass> {
+pub fn ExactModel.passes(self, landmark: Landmark) -> List<Pass> {
   @bottoms(landmark).map(bottom => @pass_at(bottom))
 }
 
-fn Plain.bottoms(self, landmark: Landmark) -> List<Sample> {
+fn ExactModel.bottoms(self, landmark: Landmark) -> List<Sample> {
   wobble = F64(landmark.wobble else min(250, landmark.radius)) + 0.001
   far_away = Sample { step: 0, fraction: 0.0, gap: F64.infinity() }
   samples = @samples(landmark.position) + [far_away]
@@ -192,7 +197,7 @@ fn Plain.bottoms(self, landmark: Landmark) -> List<Sample> {
   bottoms
 }
 
-fn Plain.first_nearest(self, samples: [Sample], target: Point) -> Sample {
+fn ExactModel.first_nearest(self, samples: [Sample], target: Point) -> Sample {
   var best = samples[0]
   for sample in samples[1..] {
     (top, bottom) = @squared_gap(sample, target)
@@ -204,7 +209,7 @@ fn Plain.first_nearest(self, samples: [Sample], target: Point) -> Sample {
 }
 
 // Returns the top and the bottom of an exact fraction.
-fn Plain.squared_gap(self, sample: Sample, target: Point) -> (Integer, Integer) {
+fn ExactModel.squared_gap(self, sample: Sample, target: Point) -> (Integer, Integer) {
   (from, to) = (@points[sample.step], @points[sample.step + 1])
   if not sample.is_abreast {
     end = if sample.fraction == 0.0 { from } else { to }
@@ -223,7 +228,7 @@ fn dot(from: Point, a: Point, b: Point) -> i128 {
 }
 
 // Returns the gap at each point, and at each spot between two that's abreast of the target.
-fn Plain.samples(self, target: Point) -> List<Sample> {
+fn ExactModel.samples(self, target: Point) -> List<Sample> {
   var x = F64(@points[0].x - target.x), y = F64(@points[0].y - target.y)
   var samples: List<Sample> = [Sample { step: 0, fraction: 0.0, gap: (x * x + y * y).sqrt() }]
   for step in 0..@points.size - 1 {
@@ -242,18 +247,18 @@ fn Plain.samples(self, target: Point) -> List<Sample> {
   samples
 }
 
-fn Plain.recorded_of(self, sample: Sample) -> Int {
+fn ExactModel.recorded_of(self, sample: Sample) -> Int {
   (start, end) = (@walked[sample.step], @walked[sample.step + 1])
   start + nearest(F64(end - start) * sample.fraction)
 }
 
-fn Plain.pass_at(self, sample: Sample) -> Pass {
+fn ExactModel.pass_at(self, sample: Sample) -> Pass {
   recorded = @recorded_of(sample)
   position = @spot(sample.step, recorded)
   Pass { distance: @official_at(recorded), position, gap: nearest(sample.gap) }
 }
 
-fn Plain.spot(self, step: Int, recorded: Int) -> Point {
+fn ExactModel.spot(self, step: Int, recorded: Int) -> Point {
   (from, to) = (@points[step], @points[step + 1])
   if recorded == @walked[step + 1] { return to }
   fraction = F64(recorded - @walked[step]) / F64(@walked[step + 1] - @walked[step])
@@ -263,7 +268,7 @@ fn Plain.spot(self, step: Int, recorded: Int) -> Point {
   }
 }
 
-fn Plain.official_at(self, recorded: Int) -> Int {
+fn ExactModel.official_at(self, recorded: Int) -> Int {
   from = @knots.last_where(knot => knot.recorded <= recorded) else panic("before the start")
   past = recorded - from.recorded
   match @knots.first_where(knot => knot.recorded > recorded) {
@@ -273,7 +278,7 @@ fn Plain.official_at(self, recorded: Int) -> Int {
   }
 }
 
-fn Plain.recorded_at(self, official: Int) -> Int {
+fn ExactModel.recorded_at(self, official: Int) -> Int {
   from = @knots.last_where(knot => knot.official <= official) else panic("before the start")
   past = official - from.official
   match @knots.first_where(knot => knot.official > official) {

@@ -1,5 +1,6 @@
-// A plain version of the package, which shares none of its code. It keeps every point, searches
-// from the start, and works in unrounded millimeters.
+// The rough model is a slow version of the package, which shares no code with it or with the exact
+// model. It keeps every point, searches from the start, and works in unrounded millimeters, so its
+// answers match the package's only to within rounding.
 
 import course { Point }
 
@@ -12,7 +13,7 @@ pub fn Spot.gap_to(self, other: Spot) -> F64 { (@x - other.x).hypot(@y - other.y
 // Whether a whole number is the nearest to an exact one, allowing for the model's own float error.
 pub fn is_nearest(whole: Int, exact: F64) -> Bool { (F64(whole) - exact).abs() <= 0.502 }
 
-pub data Model {
+pub data RoughModel {
   points: List<Spot>,
   walked: List<F64>,    // The recorded distance of each point.
   recorded: List<F64>,  // These two are the start, the checkpoints and the finish.
@@ -20,7 +21,7 @@ pub data Model {
 }
 
 // Each checkpoint is a point's index and its official distance. They have to be in order.
-pub fn Model.new(points: [Point], checkpoints: [(Int, Int)]) -> Model {
+pub fn RoughModel.new(points: [Point], checkpoints: [(Int, Int)]) -> RoughModel {
   spots = points.map(spot_of)
   var walked: List<F64> = [0.0]
   for i in 1..spots.size { walked.push(walked[i - 1] + spots[i - 1].gap_to(spots[i])) }
@@ -29,14 +30,14 @@ pub fn Model.new(points: [Point], checkpoints: [(Int, Int)]) -> Model {
   rest = walked[spots.size - 1] - walked[last]
   recorded = [0.0] + checkpoints.map(((index, _)) => walked[index]) + [walked[spots.size - 1]]
   official = [0.0] + checkpoints.map(((_, mm)) => F64(mm)) + [F64(last_official) + rest]
-  Model { points: spots, walked, recorded, official }
+  RoughModel { points: spots, walked, recorded, official }
 }
 
-pub fn Model.distance_of(self, index: Int) -> F64 {
+pub fn RoughModel.distance_of(self, index: Int) -> F64 {
   read_graph(@recorded, @official, @walked[index])
 }
 
-pub fn Model.position_at(self, distance: Int) -> Spot {
+pub fn RoughModel.position_at(self, distance: Int) -> Spot {
   if F64(distance) >= @official[@official.size - 1].round() { return @points[@points.size - 1] }
   along = read_graph(@official, @recorded, F64(distance))
   Spot {
@@ -54,7 +55,7 @@ fn read_graph(xs: [F64], ys: [F64], x: F64) -> F64 {
 pub data Sighting { distance: F64, gap: F64 }
 
 // Returns the gap to a landmark at each point, and at the nearest spot of each step.
-pub fn Model.sightings(self, landmark: Point) -> List<Sighting> {
+pub fn RoughModel.sightings(self, landmark: Point) -> List<Sighting> {
   target = spot_of(landmark)
   var sightings: List<Sighting> = [Sighting { distance: 0.0, gap: @points[0].gap_to(target) }]
   for i in 1..@points.size {
