@@ -166,7 +166,7 @@ test "a checkpoint at a pass stays with the first of a point's repeats" {
   expect race.distance_of(1) == 1010
 }
 
-test "so does one that's under half a nanometer past them" {
+test "a checkpoint that's under half a nanometer past a point's repeats stays with the first" {
   var race = Course(path([(-1000, 0), (0, 0), (0, 0), (each(0, 1), 3_000_000)]))
   mark = near(1, 0, 5)
   expect race.passes(mark).map(pass => (pass.distance, pass.position))
@@ -193,7 +193,10 @@ test "putting back an earlier repeat doesn't move a checkpoint" {
 
 type RepeatCount = Int where 2 <= it <= 1100
 
-test "it's the first repeat that's kept, however many there are" (count: RepeatCount, seed: u32) {
+test "a checkpoint at a pass stays with the first kept repeat, however many there are" (
+  count: RepeatCount,
+  seed: u32,
+) {
   var rng = random.new(seed)
   far = [3000, 3_000_000, 90_000_000_000][rng.below(3)]
   lead_in = List.filled_by(rng.below(3), n => (1000 * n - 5000, 0))

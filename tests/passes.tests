@@ -149,7 +149,7 @@ test "of two equally near spots in one pass, the first is reported and surveyed"
   expect race.length() == 108_000
 }
 
-test "the first is reported after a longer step too" {
+test "the first of two equally near spots is reported after a step of over 100 m" {
   race = Course(path([(0, 0), (133_761, 0), (-77_678, 0)]))
   expect distances(race, near(131_874, 7216, 10_000)) == [131_874]
 }

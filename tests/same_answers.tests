@@ -11,32 +11,32 @@ test "a walk has the exact model's answers" (walk: Walk, seed: u32) {
   expect first_difference(walk.points(), 5, edit rng) is none
 }
 
-test "so does a course of any shape" (step_count: LongStepCount, seed: u32) {
+test "a course of any shape has the exact model's answers" (step_count: LongStepCount, seed: u32) {
   var rng = random.new(seed)
   expect first_difference(any_course(step_count, edit rng), 5, edit rng) is none
 }
 
-test "so does a recording of streets" {
+test "a recording of streets has the exact model's answers" {
   var rng = random.new(each(1, 2))
   expect first_difference(streets.recording(10_000, 100.0, edit rng), 20, edit rng) is none
 }
 
-test "so do laps whose chords mislead" (seed: u32) {
+test "laps whose chords mislead have the exact model's passes" (seed: u32) {
   var rng = random.new(seed)
   expect bowed_laps(edit rng).has_exact_passes()
 }
 
-test "so does a course that gets rougher or smoother during a pass" (seed: u32) {
+test "a course whose roughness changes during a pass has the exact model's passes" (seed: u32) {
   var rng = random.new(seed)
   for _ in 0..30 { expect changing_roughness(edit rng).has_exact_passes() }
 }
 
-test "so does a pass whose nearest spots tie" (seed: u32) {
+test "retraced steps, whose nearest spots tie, have the exact model's passes" (seed: u32) {
   var rng = random.new(seed)
   expect retraced_steps(edit rng).has_exact_passes()
 }
 
-test "so does one whose nearest spots tie on different steps, or nearly tie" (seed: u32) {
+test "ties and near ties on different steps give the exact model's passes" (seed: u32) {
   var rng = random.new(seed)
   for _ in 0..10 {
     expect shuttle(edit rng).call.has_exact_passes()
@@ -44,24 +44,33 @@ test "so does one whose nearest spots tie on different steps, or nearly tie" (se
   }
 }
 
-test "so does a walk that has parts left out and put back" (walk: Walk, seed: u32) {
+test "a walk with parts left out and put back has the exact model's answers" (
+  walk: Walk,
+  seed: u32,
+) {
   var rng = random.new(seed)
   expect first_difference_as_edited(walk.points(), 1, edit rng) is none
 }
 
 type FewSteps = Int where 1 <= it <= 12
 
-test "so does one that keeps coming back to the same few places" (step_count: FewSteps, seed: u32) {
+test "a course among a few places, with parts left out and put back, has the exact model's answers" (
+  step_count: FewSteps,
+  seed: u32,
+) {
   var rng = random.new(seed)
   expect first_difference_as_edited(on_a_grid(step_count, edit rng), 1, edit rng) is none
 }
 
-test "so does a walk that has its stops left out" (walk: Walk, seed: u32) {
+test "a walk with its stops left out has the exact model's answers" (walk: Walk, seed: u32) {
   var rng = random.new(seed)
   expect first_difference_without_stops(walk.points(), 1, edit rng) is none
 }
 
-test "so do stops that are crowded with checkpoints" (step_count: FewSteps, seed: u32) {
+test "leaving out stops that are crowded with checkpoints gives the exact model's answers" (
+  step_count: FewSteps,
+  seed: u32,
+) {
   var rng = random.new(seed)
   expect first_difference_without_stops(on_a_grid(step_count, edit rng), 1, edit rng) is none
 }

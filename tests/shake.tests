@@ -63,7 +63,7 @@ test "a point that was already out stays out, and is in none of the ranges" {
   expect pairs(race.left_out()) == [(3, 3)] and race.length() == 2120
 }
 
-test "one call undoes it, and a wrong turn stays out" {
+test "put_back_ranges undoes leave_out_stops, and a wrong turn stays out" {
   var race = two_stops()
   race.leave_out(8, 8)
   expect pairs(race.leave_out_stops(50, 3)) == [(2, 3), (6, 6)] and race.length() == 2000
@@ -190,7 +190,7 @@ test "both ends of a checkpoint's step stay" {
   expect race.passes(near(1010, 5, 0)).map(pass => pass.distance) == [1100]
 }
 
-test "so do the ends of a straight join, and what's under it stays out" {
+test "both ends of a straight join with a checkpoint stay, and what's under it stays out" {
   var race = zigzag()
   race.leave_out(4, 5)
   race.add_checkpoint_at_pass(near(1015, 20, 0), 0, 1100)
@@ -230,7 +230,7 @@ test "two checkpoints at one spot are kept apart by the first of the nearest poi
   expect race.distance_of(1) == 1000 and race.distance_of(4) == 1050 and race.distance_of(7) == 1100
 }
 
-test "each such pair has a point of its own, and never one that was already out" {
+test "each pair of checkpoints at one spot is kept apart by its own point, never one that was out" {
   var race = rocking()
   race.leave_out(4, 5)
   for index in [1, 3, 7] { race.add_checkpoint(index, 1000 + index) }
@@ -238,7 +238,7 @@ test "each such pair has a point of its own, and never one that was already out"
   expect pairs(race.left_out()) == [(4, 5)]
 }
 
-test "a checkpoint between them keeps them apart by itself" {
+test "two checkpoints at one spot need no other point if a third is between them" {
   var race = rocking()
   race.add_checkpoint(1, 1000)
   race.add_checkpoint(7, 1100)
@@ -254,7 +254,7 @@ test "a checkpoint is kept apart from the start, which is the first kept point" 
   expect race.distance_of(7) == 100 and race.length() == 1100
 }
 
-test "the call is refused if rounding would make the course too long" {
+test "leaving out the stops is refused if rounding would make the course too long" {
   // The step from point 1 to point 3 rounds to a nanometer more than the two that it replaces.
   var race = Course(path([(-1000, 0), (0, 0), (2, 2), (10, 10), (1307, 530)]))
   race.add_checkpoint(1, 1_000_000_000_000 - 1411)
