@@ -7,6 +7,21 @@ import ./helpers { pick, whole }
 
 pub fn path(corners: [(Int, Int)]) -> List<Point> { corners.map(((x, y)) => Point { x, y }) }
 
+// The stops are points 1 to 4, and 5 to 7.
+pub fn two_stops() -> List<Point> {
+  path([
+    (0, 0),
+    (1000, 0),
+    (1000, 30),
+    (1000, -30),
+    (1000, 0),
+    (2000, 0),
+    (2030, 40),
+    (2000, 0),
+    (3000, 0),
+  ])
+}
+
 // A straight 5 km, which stands and shakes from point 25,000 to point 28,000.
 pub fn five_minute_stop() -> List<Point> {
   List.filled_by(53_001, i => {

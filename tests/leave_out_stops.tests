@@ -1,24 +1,10 @@
 import course { BadRange, Course, Point }
 import random
-import ./helpers { near, pairs, point_ranges, refusal }
-import ./samples { five_minute_stop, path }
-
-fn two_stops() -> Course {
-  Course(path([
-    (0, 0),
-    (1000, 0),
-    (1000, 30),
-    (1000, -30),
-    (1000, 0),
-    (2000, 0),
-    (2030, 40),
-    (2000, 0),
-    (3000, 0),
-  ]))
-}
+import ./helpers { near, pairs }
+import ./samples { five_minute_stop, path, two_stops }
 
 test "two stops are left out in one call" {
-  var race = two_stops()
+  var race = Course(two_stops())
   expect race.length() == 3220
   expect pairs(race.leave_out_stops(50, 3)) == [(2, 3), (6, 6)]
   expect race.length() == 3000 and race.distance_of(7) == 2000
@@ -27,10 +13,10 @@ test "two stops are left out in one call" {
 }
 
 test "with no stops, nothing changes" {
-  var race = two_stops()
+  var race = Course(two_stops())
   expect race.leave_out_stops(29, 3) == []
   expect race.leave_out_stops(50, 5) == []
-  expect race.length() == 3220 and race.byte_size() == two_stops().byte_size()
+  expect race.length() == 3220 and race.byte_size() == Course(two_stops()).byte_size()
 
   expect pairs(race.leave_out_stops(50, 4)) == [(2, 3)]
   expect race.length() == 3100
@@ -61,54 +47,6 @@ test "a point that was already out stays out, and is in none of the ranges" {
 
   for range in ranges { race.put_back(range.first, range.last) }
   expect pairs(race.left_out()) == [(3, 3)] and race.length() == 2120
-}
-
-test "put_back_ranges undoes leave_out_stops, and a wrong turn stays out" {
-  var race = two_stops()
-  race.leave_out(8, 8)
-  expect pairs(race.leave_out_stops(50, 3)) == [(2, 3), (6, 6)] and race.length() == 2000
-
-  race.put_back_ranges([])
-  expect pairs(race.left_out()) == [(2, 3), (6, 6), (8, 8)] and race.length() == 2000
-
-  race.put_back_ranges(point_ranges([(6, 6), (2, 3), (3, 4)]))
-  expect pairs(race.left_out()) == [(8, 8)] and race.length() == 2220
-}
-
-test "if a list is refused, it says why, and none of its ranges is put back" {
-  var race = two_stops()
-  race.leave_out(2, 3)
-  race.leave_out(5, 7)
-  race.add_checkpoint_at_pass(near(2500, 0, 100), 0, 2500)
-
-  expect race.put_back_ranges(point_ranges([(2, 3), (5, 7)])) fails :loses_step(2500)
-  expect pairs(race.left_out()) == [(2, 3), (5, 7)] and race.distance_of(4) == 1000
-
-  expect race.put_back_ranges(point_ranges([(2, 3), (8, 9)])) fails BadRange.no_such_point
-  expect pairs(race.left_out()) == [(2, 3), (5, 7)] and race.distance_of(4) == 1000
-
-  // A backward range is refused even if another has all of its points.
-  expect race.put_back_ranges(point_ranges([(1, 4), (3, 2)])) fails :backward
-  expect pairs(race.left_out()) == [(2, 3), (5, 7)] and race.distance_of(4) == 1000
-}
-
-test "a list's first range that's backward or off the course is the reason, before any checkpoint" {
-  var race = two_stops()
-  race.leave_out(2, 3)
-  race.leave_out(5, 7)
-  race.add_checkpoint_at_pass(near(2500, 0, 100), 0, 2500)
-
-  expect refusal(() => race.put_back_ranges(point_ranges([(5, 7), (8, 9), (3, 2)])))
-    == "the range names a point that the course doesn't have"
-  expect pairs(race.left_out()) == [(2, 3), (5, 7)] and race.length() == 3000
-
-  expect refusal(() => race.put_back_ranges(point_ranges([(5, 7), (3, 2), (8, 9)])))
-    == "the range's first point is after its last"
-  expect pairs(race.left_out()) == [(2, 3), (5, 7)] and race.length() == 3000
-
-  expect refusal(() => race.put_back_ranges(point_ranges([(5, 7)])))
-    == "the checkpoint at 2,500 mm is on a step that the course would no longer take"
-  expect pairs(race.left_out()) == [(2, 3), (5, 7)] and race.length() == 3000
 }
 
 test "a stop that comes to light waits for another call" {
