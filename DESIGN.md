@@ -27,9 +27,9 @@ adds up 32-bit floats. If the guess is wrong, or their error could change the ro
 the tree and adds exactly, as it always does for a checkpoint's marker (src/narrow_lookups.stet).
 
 **Passes.** A search follows the nearby chords, and decodes only the steps at the bottom of each dip
-in the gap (src/sketch.stet, src/bottom.stet). Where the chords are too rough to tell, it follows the
-steps, and near a section of blocks it samples them one by one (src/dips.stet). Two spots whose gaps
-are within a micrometer are compared as exact fractions (src/squared_gap.stet).
+in the gap (src/sketch.stet, src/bottom.stet). Where the chords are too rough to tell, it follows
+the steps, and near a section of blocks it samples them one by one (src/dips.stet). Two spots whose
+gaps are within a micrometer are compared as exact fractions (src/squared_gap.stet).
 
 **Leaving out.** Each change packs the kept points afresh, as if no others had been recorded, so a
 lookup never meets what's left out. A list of the ranges converts between indexes and ranks
@@ -54,8 +54,8 @@ unusual courses, and bench/main.stet times each call on the demo's.
 Leaving out or putting back takes time for every point of the recording, however short the range. In
 bench/stops.stet, a marathon with a hundred five-minute stops has 700,000 points. Finding its stops
 takes about 5 ms. `leave_out_stops` takes about 15 ms, where a `leave_out` for each takes half a
-second. On 300,000 points with 100,000 stops, it takes about 11 ms. On both, `put_back_ranges` undoes
-it in less time than that.
+second. On 300,000 points with 100,000 stops, it takes about 11 ms. On both, `put_back_ranges`
+undoes it in less time than that.
 
 ## Where the checks are
 
