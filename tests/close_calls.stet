@@ -2,8 +2,8 @@
 
 import course { Course, Landmark, Point }
 import random
-import ./helpers { whole }
 import ./exact_model { ExactModel }
+import ./helpers { whole }
 
 pub data CloseCall { points: List<Point>, landmark: Landmark }
 

@@ -2,8 +2,8 @@
 
 import course { Course, Landmark, Point, PointRange }
 import random
-import ./helpers { pick }
 import ./exact_model { ExactModel }
+import ./helpers { pick }
 import ./samples { any_landmark }
 
 // Surveys a course, asks `count` questions of each kind, and describes the first answer that
